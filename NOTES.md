@@ -1,0 +1,17 @@
+# Notes
+
+## Open questions about the spec
+- **Can a single reading be unusable?** The spec names only saturation, so a pixel's usable readings
+  are those before its first saturated one. The caller can rule out a whole pixel, but not one
+  reading or a frame in the middle of the stack. Frames are taken to be evenly spaced.
+- **Which flag bits does the pipeline use?** The spec doesn't say. The library gives a meaning to
+  the lowest six bits of 32, and leaves the others to the caller.
+
+## Rules that must always hold
+1. A jump that was detected never contributes to my slope.
+2. Nothing from a pixel's first saturated reading onward is used, whether the pixel is lit or in the
+   border.
+3. A pixel without two consecutive usable readings is flagged as unknown, and isn't given a number.
+4. A flag bit that I set is never cleared.
+5. A call that's refused leaves my images as they were, and no data crashes my pipeline.
+6. Slopes aren't biased, and they scatter by as much as their uncertainties say.

@@ -1,0 +1,1 @@
+// Turns a stack of infrared detector readings into a brightness for each pixel.
