@@ -1,0 +1,25 @@
+// Pixels are fitted in blocks, side by side, so that a loop over a block's lanes becomes a few
+// vector instructions.
+
+// How many pixels a block has.
+pub const lanes = 16
+
+// A number for each pixel of a block.
+pub type Numbers = [F64; lanes]
+
+// A rise is how many counts a pixel gained from one frame to the next, and a ramp is kept as a list
+// of them. A rise that mustn't be used is overwritten with this, so no later stage can see it.
+pub const blank = F64.nan()
+
+// What each pixel's noise is made of.
+pub data Noise {
+  // The variance of a single reading, in counts squared.
+  read_variance: Numbers,
+  // One over the gain. Photons add this much variance for each count that they add.
+  counts_per_electron: Numbers,
+}
+
+// The variance that photons add to a rise. A ramp that falls has collected none.
+pub inline fn photon_variance(rise: F64, counts_per_electron: F64) -> F64 {
+  if rise > 0.0 { rise * counts_per_electron } else { 0.0 }
+}
