@@ -1,0 +1,52 @@
+// What the caller passes in, and the checks on it. They fail instead of being `where` clauses, so
+// that C gets an error for a mistake, and not an abort.
+
+// A stack of frames from one exposure.
+pub data Exposure {
+  width: Int,
+  height: Int,
+  frames: Int,
+  // The time from one frame to the next.
+  frame_seconds: F64,
+  // Raw counts, a frame at a time and then a row at a time: readings[(frame * height + y) * width +
+  // x].
+  readings: [u16],
+}
+
+// What's known of each pixel. Each array is an image, laid out like one frame.
+pub data Calibration {
+  // A raw reading at or above this is saturated.
+  saturation: [u16],
+  // Electrons per count.
+  gain: [F32],
+  // The standard deviation of a single reading, in counts.
+  read_noise: [F32],
+}
+
+// Why a call was refused.
+pub table Problem      | message: Str {
+  bad_shape            | "width and height must be at least 1, and frames can't be negative"
+  bad_frame_seconds    | "frame_seconds must be positive and finite"
+  bad_readings_size    | "readings must have width * height * frames items"
+  bad_calibration_size | "a calibration array doesn't have an item for each pixel"
+  bad_image_size       | "slope, uncertainty and flags must each have width * height items"
+}
+
+// Returns the number of pixels in a frame.
+pub fn Exposure.check(self) -> Size fails Problem {
+  if @width < 1 or @height < 1 or @frames < 0 { fail :bad_shape }
+  if not is_positive(@frame_seconds) { fail :bad_frame_seconds }
+
+  pixels = @width.checked_mul(@height) else fail :bad_shape
+  if pixels.checked_mul(@frames) != @readings.size { fail :bad_readings_size }
+  Size.of(pixels) else fail :bad_shape
+}
+
+pub fn Calibration.check(self, pixels: Size) fails Problem {
+  if @saturation.size != pixels or @gain.size != pixels or @read_noise.size != pixels {
+    fail :bad_calibration_size
+  }
+}
+
+// Whether a number is above zero and finite.
+pub inline fn is_positive(number: F64) -> Bool { 0.0 < number < F64.infinity() }

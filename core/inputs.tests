@@ -1,0 +1,32 @@
+const twelve = [u16(0); 12]
+
+fn exposure(width: Int, height: Int, frames: Int, frame_seconds: F64 = 1.0) -> Exposure {
+  Exposure { width, height, frames, frame_seconds, readings: twelve }
+}
+
+test "an exposure's readings have to fill its shape" {
+  expect exposure(3, 2, 2).check() == 6
+  expect exposure(3, 2, each(0, 1, 3)).check() fails :bad_readings_size
+  expect exposure(each(0, -3), 2, 2).check() fails :bad_shape
+  expect exposure(3, each(0, -2), 2).check() fails :bad_shape
+  expect exposure(3, 2, -2).check() fails :bad_shape
+}
+
+test "a shape whose size would wrap around to the right one is refused" {
+  expect exposure((1 << 62) + 3, 4, 1).check() fails :bad_shape
+  expect exposure(2, 2, (1 << 62) + 3).check() fails :bad_readings_size
+}
+
+test "the time between frames has to be positive and finite" {
+  seconds = each(0.0, -1.0, F64.nan(), F64.infinity())
+  expect exposure(3, 2, 2, seconds).check() fails :bad_frame_seconds
+}
+
+test "each calibration array needs an item for each pixel" {
+  ones = [F32(1); 12]
+  good = Calibration { saturation: twelve, gain: ones, read_noise: ones }
+  expect good.check(12) succeeds
+  expect Calibration { ..good, saturation: twelve[1..] }.check(12) fails :bad_calibration_size
+  expect Calibration { ..good, gain: ones[1..] }.check(12) fails :bad_calibration_size
+  expect Calibration { ..good, read_noise: [] }.check(12) fails :bad_calibration_size
+}
