@@ -23,3 +23,20 @@ pub data Noise {
 pub inline fn photon_variance(rise: F64, counts_per_electron: F64) -> F64 {
   if rise > 0.0 { rise * counts_per_electron } else { 0.0 }
 }
+
+// The pixels of a block, which are next to each other in a row. `first` is an index into an image.
+pub data Span { first: Size, size: Int } where 1 <= size <= lanes
+
+// Reads a block's items from an image. Spare lanes repeat the last pixel, so they need no care.
+pub inline fn Span.load<T: Plain>(self, image: [T]) -> [T; lanes] {
+  require @first + @size <= image.size
+
+  var items = [image[@first + @size - 1]; lanes]
+  if @size == lanes {
+    for lane in 0..lanes { items[lane] = image[@first + lane] }
+  } else {
+    for lane in 0..@size { items[lane] = image[@first + lane] }
+  }
+
+  items
+}

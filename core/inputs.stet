@@ -42,6 +42,11 @@ pub fn Exposure.check(self) -> Size fails Problem {
   Size.of(pixels) else fail :bad_shape
 }
 
+// One frame's readings.
+pub inline fn Exposure.frame(self, frame: Size) -> [u16] {
+  @readings.chunk(frame, @width * @height)
+}
+
 pub fn Calibration.check(self, pixels: Size) fails Problem {
   if @saturation.size != pixels or @gain.size != pixels or @read_noise.size != pixels {
     fail :bad_calibration_size
