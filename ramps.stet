@@ -1,1 +1,38 @@
 // Turns a stack of infrared detector readings into a brightness for each pixel.
+
+import parallel
+
+import ./core/inputs { Calibration, Exposure, Problem }
+import ./core/rows
+
+// Fits every pixel's ramp. `slope` and `uncertainty`, which is one standard deviation, are
+// overwritten, in counts per second. `flags` is read and added to, so it has to be initialized. A
+// call that fails changes nothing.
+export fn fit(
+  exposure: Exposure,
+  calibration: Calibration,
+  edit slope: [F32],
+  edit uncertainty: [F32],
+  edit flags: [u32],
+) fails Problem {
+  pixels = exposure.check()
+  calibration.check(pixels)
+  if slope.size != pixels or uncertainty.size != pixels or flags.size != pixels {
+    fail :bad_image_size
+  }
+
+  width = exposure.width
+  parallel.each_index(exposure.height, y => {
+    rows.fit(
+      exposure,
+      calibration,
+      y,
+      edit slope.chunk(y, width),
+      edit uncertainty.chunk(y, width),
+      edit flags.chunk(y, width),
+    )
+  })
+}
+
+// Says what was wrong with a call, in English. The text isn't followed by a zero byte.
+export fn explain(problem: Problem) -> Str { problem.message }

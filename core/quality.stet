@@ -1,0 +1,18 @@
+// The bits of the flags image. The library only ever sets them, and bits 6 to 31 are the caller's.
+
+// Set by the caller, to rule a pixel out. The pixel is then unknown.
+export const flag_do_not_use: u32 = 1
+
+// A reading was saturated, so it and all the later ones were left out.
+export const flag_saturated: u32 = 2
+
+// The pixel has no slope. Its slope and uncertainty are NaN.
+export const flag_unknown: u32 = 8
+
+// The pixel's calibration makes no sense, or gives a result that a float can't hold. The pixel is
+// then unknown.
+export const flag_bad_calibration: u32 = 16
+
+pub inline fn flag_if(condition: Bool, flag: u32) -> u32 {
+  if condition { flag } else { 0 }
+}

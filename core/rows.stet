@@ -1,0 +1,83 @@
+// Takes a row of pixels through each stage of the fit, a block at a time.
+
+import ./block { Noise, Numbers, Span, lanes }
+import ./inputs { Calibration, Exposure, is_positive }
+import ./quality { flag_bad_calibration, flag_do_not_use, flag_if, flag_saturated, flag_unknown }
+import ./rises
+import ./slopes
+
+// Fits row `y`. The last three arguments are that row of each image.
+pub fn fit(
+  exposure: Exposure,
+  calibration: Calibration,
+  y: Size,
+  edit slope: [F32],
+  edit uncertainty: [F32],
+  edit flags: [u32],
+) {
+  var ramps = List.filled(exposure.frames, [0.0; lanes])
+  var x = 0
+  while x < exposure.width {
+    end = min(x + lanes, exposure.width)
+    span = Span { first: y * exposure.width + x, size: end - x }
+    found = fit_block(exposure, calibration, span, edit ramps)
+    write(found, edit slope[x..end], edit uncertainty[x..end], edit flags[x..end])
+    x = end
+  }
+}
+
+// What was found for each pixel of a block.
+data Findings {
+  slope: [F32; lanes] = [0.0; lanes],
+  uncertainty: [F32; lanes] = [0.0; lanes],
+  flags: [u32; lanes] = [0; lanes],
+}
+
+// `ramps` is scratch space, with an item for each frame.
+simd fn fit_block(
+  exposure: Exposure,
+  calibration: Calibration,
+  span: Span,
+  edit ramps: [Numbers],
+) -> Findings {
+  gain = span.load(calibration.gain)
+  read_noise = span.load(calibration.read_noise)
+  var noise = Noise { read_variance: [0.0; lanes], counts_per_electron: [0.0; lanes] }
+  for lane in 0..lanes {
+    noise.read_variance[lane] = F64(read_noise[lane]) * F64(read_noise[lane])
+    noise.counts_per_electron[lane] = 1.0 / F64(gain[lane])
+  }
+
+  usable = rises.read_into(edit ramps, exposure, calibration, span)
+  fitted = slopes.fit(ramps, noise)
+
+  var found = Findings {}
+  for lane in 0..lanes {
+    slope = F32(fitted.rise[lane] / exposure.frame_seconds)
+    uncertainty = F32(fitted.variance[lane].sqrt() / exposure.frame_seconds)
+    is_short = usable[lane] < 2
+    is_calibrated = is_positive(gain[lane])
+      and is_positive(read_noise[lane])
+      and (is_short or (slope.is_finite() and uncertainty.is_finite()))
+
+    found.slope[lane] = slope
+    found.uncertainty[lane] = uncertainty
+    found.flags[lane] = flag_if(usable[lane] < exposure.frames, flag_saturated)
+      | flag_if(is_short, flag_unknown)
+      | flag_if(not is_calibrated, flag_bad_calibration | flag_unknown)
+  }
+
+  found
+}
+
+fn write(found: Findings, edit slope: [F32], edit uncertainty: [F32], edit flags: [u32]) {
+  require flags.size <= lanes, slope.size == flags.size, uncertainty.size == flags.size
+
+  for lane in 0..flags.size {
+    added = found.flags[lane] | flag_if((flags[lane] & flag_do_not_use) != 0, flag_unknown)
+    is_unknown = (added & flag_unknown) != 0
+    slope[lane] = if is_unknown { F32.nan() } else { found.slope[lane] }
+    uncertainty[lane] = if is_unknown { F32.nan() } else { found.uncertainty[lane] }
+    flags[lane] |= added
+  }
+}

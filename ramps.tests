@@ -1,0 +1,75 @@
+import ./core/quality { flag_bad_calibration, flag_do_not_use, flag_saturated, flag_unknown }
+import ./tests/scene { Scene }
+
+test "each pixel gets its own slope, in counts per second, whatever the width" {
+  width = each(1, 15, 16, 17, 40)
+  images = Scene.new(width, 3, 4, (frame, x, y) => 1000 + 2 * frame * (y * width + x)).fit()
+  for pixel, slope in images.slope { expect slope.is_near(F32(pixel), 1e-4) }
+  expect images.flags.all(flags => flags == 0)
+}
+
+test "two readings are enough for a slope and an uncertainty" {
+  images = Scene.of_ramp([1000, 1400]).fit()
+  expect images.slope == [200.0]
+  expect images.uncertainty == [10.0]  // The variance of the rise is 2 * 10 * 10 + 400 / 2.
+}
+
+test "a ramp that saturates is fitted as if it had ended there" {
+  images = Scene.of_ramp([1000, 1100, 1210, 60_000, 1300, 1400]).fit()
+  short = Scene.of_ramp([1000, 1100, 1210]).fit()
+  expect images.slope == short.slope and images.uncertainty == short.uncertainty
+  expect images.flags == [flag_saturated]
+}
+
+test "a pixel that saturates in its first two readings is unknown" {
+  images = Scene.of_ramp(each([60_000, 10, 20, 30], [10, 60_000, 20, 30])).fit()
+  expect images.flags == [flag_saturated | flag_unknown]
+  expect images.has_no_number(0)
+}
+
+test "with fewer than two frames, every pixel is unknown" {
+  images = Scene.new(2, 1, each(0, 1), (_, _, _) => 1000).fit()
+  expect images.flags == [flag_unknown, flag_unknown]
+  expect images.has_no_number(0) and images.has_no_number(1)
+}
+
+test "a pixel that the caller ruled out is unknown" {
+  images = Scene { ..Scene.of_ramp([10, 20, 30]), flags: [flag_do_not_use] }.fit()
+  expect images.flags == [flag_do_not_use | flag_unknown]
+  expect images.has_no_number(0)
+}
+
+test "the caller's other flags are kept, and don't stop the fit" {
+  images = Scene { ..Scene.of_ramp([10, 20, 30]), flags: [~flag_do_not_use] }.fit()
+  expect images.flags == [~flag_do_not_use]
+  expect images.slope == [5.0]
+}
+
+test "a bad gain or read noise spoils only its own pixel" {
+  var scene = Scene.new(2, 1, 3, (frame, _, _) => 10 * frame)
+  bad = each(F32(0), F32(-1), F32.nan(), F32.infinity())
+  if each(true, false) { scene.gain[0] = bad } else { scene.read_noise[0] = bad }
+  images = scene.fit()
+  expect images.flags == [flag_bad_calibration | flag_unknown, 0]
+  expect images.has_no_number(0) and images.slope[1] == 5.0
+}
+
+test "a slope that a float can't hold is unknown" {
+  images = Scene { ..Scene.of_ramp([10, 20]), frame_seconds: 1e-40 }.fit()
+  expect images.flags == [flag_bad_calibration | flag_unknown]
+  expect images.has_no_number(0)
+}
+
+test "an image of the wrong size is refused, and nothing is written" {
+  scene = Scene.of_ramp([60_000, 20])
+  var images = scene.unfitted()
+  match each(0..3) {
+    0 => images.slope.push(0.0)
+    1 => images.uncertainty.clear()
+    else => images.flags.push(0)
+  }
+
+  before = copy images
+  expect scene.fit_into(edit images) fails :bad_image_size
+  expect images == before
+}

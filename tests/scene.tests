@@ -1,0 +1,76 @@
+// A made-up detector and exposure, which owns its arrays so that a test can edit them.
+
+import ../core/inputs { Calibration, Exposure }
+import ../ramps
+
+pub data Scene {
+  width: Size,
+  height: Size,
+  frames: Size,
+  frame_seconds: F64,
+  readings: List<u16>,
+  saturation: List<u16>,
+  gain: List<F32>,
+  read_noise: List<F32>,
+  flags: List<u32>,
+}
+
+pub data Images { slope: List<F32>, uncertainty: List<F32>, flags: List<u32> }
+
+// A scene whose readings are `reading(frame, x, y)`, with a frame every two seconds.
+pub fn Scene.new(
+  width: Size,
+  height: Size,
+  frames: Size,
+  reading: fn(Int, Int, Int) -> Int,
+) -> Scene {
+  pixels = width * height
+  Scene {
+    width,
+    height,
+    frames,
+    frame_seconds: 2.0,
+    readings: List.filled_by(
+      pixels * frames,
+      i => u16(reading(i / pixels, i % width, i % pixels / width)),
+    ),
+    saturation: List.filled(pixels, u16(60_000)),
+    gain: List.filled(pixels, F32(2)),
+    read_noise: List.filled(pixels, F32(10)),
+    flags: List.filled(pixels, u32(0)),
+  }
+}
+
+// A detector with just one pixel.
+pub fn Scene.of_ramp(ramp: [Int]) -> Scene {
+  Scene.new(1, 1, ramp.size, (frame, _, _) => ramp[frame])
+}
+
+pub fn Scene.fit_into(self, edit images: Images) {
+  exposure = Exposure {
+    width: @width,
+    height: @height,
+    frames: @frames,
+    frame_seconds: @frame_seconds,
+    readings: @readings,
+  }
+
+  calibration = Calibration { saturation: @saturation, gain: @gain, read_noise: @read_noise }
+  ramps.fit(exposure, calibration, edit images.slope, edit images.uncertainty, edit images.flags)
+}
+
+// The images before a fit. No test expects a result of -1.
+pub fn Scene.unfitted(self) -> Images {
+  stale = List.filled(@flags.size, F32(-1))
+  Images { slope: stale, uncertainty: stale, flags: @flags }
+}
+
+pub fn Scene.fit(self) -> Images {
+  var images = @unfitted()
+  @fit_into(edit images)
+  images
+}
+
+pub fn Images.has_no_number(self, pixel: Int) -> Bool {
+  @slope[pixel].is_nan() and @uncertainty[pixel].is_nan()
+}
