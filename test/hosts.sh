@@ -1,0 +1,18 @@
+#!/bin/sh
+# Builds the library, and runs its callers in C. It runs in the package's folder.
+set -eu
+
+stet build --lib c ramps.stet -o dist/c
+
+compile() {
+  cc -O2 -Wall -Wextra -Werror -iquote dist/c "hosts/c/$1.c" dist/c/ramps_rt.c dist/c/libramps.a \
+    -pthread -lm -o "dist/$1"
+}
+
+compile first
+dist/first > dist/first.txt
+diff - dist/first.txt <<'END'
+10.00 +- 0.48 counts/s
+2000.00 +- 7.11 counts/s, saturated
+unknown, saturated
+END
