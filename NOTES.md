@@ -15,3 +15,9 @@
 4. A flag bit that I set is never cleared.
 5. A call that's refused leaves my images as they were, and no data crashes my pipeline.
 6. Slopes aren't biased, and they scatter by as much as their uncertainties say.
+
+## Other rules
+- Jumps are cut one at a time, the worst first, and may go up or down. Of two rises that disagree,
+  the one nearer to zero is kept. A pixel always keeps at least one rise, so if most of its rises
+  were hit, the slope can be a jump's. It's still flagged as having a jump.
+- A pixel with just two usable readings can't be searched for jumps, and is fitted as it is.

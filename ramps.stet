@@ -2,7 +2,7 @@
 
 import parallel
 
-import ./core/inputs { Calibration, Exposure, Problem }
+import ./core/inputs { Calibration, Exposure, Options, Problem }
 import ./core/rows
 
 // Fits every pixel's ramp. `slope` and `uncertainty`, which is one standard deviation, are
@@ -11,12 +11,14 @@ import ./core/rows
 export fn fit(
   exposure: Exposure,
   calibration: Calibration,
+  options: Options,
   edit slope: [F32],
   edit uncertainty: [F32],
   edit flags: [u32],
 ) fails Problem {
   pixels = exposure.check()
   calibration.check(pixels)
+  options.check()
   if slope.size != pixels or uncertainty.size != pixels or flags.size != pixels {
     fail :bad_image_size
   }
@@ -26,6 +28,7 @@ export fn fit(
     rows.fit(
       exposure,
       calibration,
+      options,
       y,
       edit slope.chunk(y, width),
       edit uncertainty.chunk(y, width),
@@ -33,6 +36,8 @@ export fn fit(
     )
   })
 }
+
+export fn default_options() -> Options { Options {} }
 
 // Says what was wrong with a call, in English. The text isn't followed by a zero byte.
 export fn explain(problem: Problem) -> Str { problem.message }

@@ -1,4 +1,6 @@
-import ./core/quality { flag_bad_calibration, flag_do_not_use, flag_saturated, flag_unknown }
+import ./core/quality {
+  flag_bad_calibration, flag_do_not_use, flag_jump, flag_saturated, flag_unknown,
+}
 import ./tests/scene { Scene }
 
 test "each pixel gets its own slope, in counts per second, whatever the width" {
@@ -58,6 +60,27 @@ test "a slope that a float can't hold is unknown" {
   images = Scene { ..Scene.of_ramp([10, 20]), frame_seconds: 1e-40 }.fit()
   expect images.flags == [flag_bad_calibration | flag_unknown]
   expect images.has_no_number(0)
+}
+
+test "a jump is flagged, and its size makes no difference to the slope" {
+  hit = each(300, 5000, 50_000)
+  images = Scene.of_ramp([1000, 1100, 1200 + hit, 1310 + hit]).fit()
+  expect images.flags == [flag_jump]
+  expect images.slope == [52.5]
+  expect images.uncertainty[0].is_near(5.6181, 1e-4)  // Each rise has a variance of 200 + 105 / 2.
+}
+
+test "a jump into saturation is just saturation" {
+  images = Scene.of_ramp([1000, 1100, 1200, 65_535]).fit()
+  expect images.flags == [flag_saturated]
+  expect images.slope == [50.0]
+}
+
+test "an infinite threshold turns the search for jumps off" {
+  var scene = Scene.of_ramp([1000, 1100, 5000])
+  scene.options.jump_threshold = F64.infinity()
+  expect scene.fit().flags == [0]
+  expect scene.fit().slope == [1000.0]
 }
 
 test "an image of the wrong size is refused, and nothing is written" {

@@ -23,12 +23,20 @@ pub data Calibration {
   read_noise: [F32],
 }
 
+// The choices that a pipeline may want to tune. Start from `default_options`.
+pub data Options {
+  // A rise is a jump if it's more than this many standard deviations from its pixel's mean rise.
+  // Infinity turns the search off.
+  jump_threshold: F64 = 4.5,
+}
+
 // Why a call was refused.
 pub table Problem      | message: Str {
   bad_shape            | "width and height must be at least 1, and frames can't be negative"
   bad_frame_seconds    | "frame_seconds must be positive and finite"
   bad_readings_size    | "readings must have width * height * frames items"
   bad_calibration_size | "a calibration array doesn't have an item for each pixel"
+  bad_jump_threshold   | "jump_threshold must be positive"
   bad_image_size       | "slope, uncertainty and flags must each have width * height items"
 }
 
@@ -51,6 +59,10 @@ pub fn Calibration.check(self, pixels: Size) fails Problem {
   if @saturation.size != pixels or @gain.size != pixels or @read_noise.size != pixels {
     fail :bad_calibration_size
   }
+}
+
+pub fn Options.check(self) fails Problem {
+  if not (@jump_threshold > 0.0) { fail :bad_jump_threshold }
 }
 
 // Whether a number is above zero and finite.

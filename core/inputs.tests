@@ -30,3 +30,8 @@ test "each calibration array needs an item for each pixel" {
   expect Calibration { ..good, gain: ones[1..] }.check(12) fails :bad_calibration_size
   expect Calibration { ..good, read_noise: [] }.check(12) fails :bad_calibration_size
 }
+
+test "the jump threshold has to be positive" {
+  expect Options { jump_threshold: each(0.1, F64.infinity()) }.check() succeeds
+  expect Options { jump_threshold: each(0.0, -4.0, F64.nan()) }.check() fails :bad_jump_threshold
+}

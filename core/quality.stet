@@ -6,6 +6,9 @@ export const flag_do_not_use: u32 = 1
 // A reading was saturated, so it and all the later ones were left out.
 export const flag_saturated: u32 = 2
 
+// A jump was found, and left out of the slope.
+export const flag_jump: u32 = 4
+
 // The pixel has no slope. Its slope and uncertainty are NaN.
 export const flag_unknown: u32 = 8
 

@@ -1,8 +1,11 @@
 // Takes a row of pixels through each stage of the fit, a block at a time.
 
 import ./block { Noise, Numbers, Span, lanes }
-import ./inputs { Calibration, Exposure, is_positive }
-import ./quality { flag_bad_calibration, flag_do_not_use, flag_if, flag_saturated, flag_unknown }
+import ./inputs { Calibration, Exposure, Options, is_positive }
+import ./jumps
+import ./quality {
+  flag_bad_calibration, flag_do_not_use, flag_if, flag_jump, flag_saturated, flag_unknown,
+}
 import ./rises
 import ./slopes
 
@@ -10,6 +13,7 @@ import ./slopes
 pub fn fit(
   exposure: Exposure,
   calibration: Calibration,
+  options: Options,
   y: Size,
   edit slope: [F32],
   edit uncertainty: [F32],
@@ -20,7 +24,7 @@ pub fn fit(
   while x < exposure.width {
     end = min(x + lanes, exposure.width)
     span = Span { first: y * exposure.width + x, size: end - x }
-    found = fit_block(exposure, calibration, span, edit ramps)
+    found = fit_block(exposure, calibration, options, span, edit ramps)
     write(found, edit slope[x..end], edit uncertainty[x..end], edit flags[x..end])
     x = end
   }
@@ -37,6 +41,7 @@ data Findings {
 simd fn fit_block(
   exposure: Exposure,
   calibration: Calibration,
+  options: Options,
   span: Span,
   edit ramps: [Numbers],
 ) -> Findings {
@@ -49,6 +54,7 @@ simd fn fit_block(
   }
 
   usable = rises.read_into(edit ramps, exposure, calibration, span)
+  has_jump = jumps.cut(edit ramps, noise, options.jump_threshold)
   fitted = slopes.fit(ramps, noise)
 
   var found = Findings {}
@@ -56,13 +62,13 @@ simd fn fit_block(
     slope = F32(fitted.rise[lane] / exposure.frame_seconds)
     uncertainty = F32(fitted.variance[lane].sqrt() / exposure.frame_seconds)
     is_short = usable[lane] < 2
-    is_calibrated = is_positive(gain[lane])
-      and is_positive(read_noise[lane])
-      and (is_short or (slope.is_finite() and uncertainty.is_finite()))
+    is_in_range = is_short or (slope.is_finite() and uncertainty.is_finite())
+    is_calibrated = is_positive(gain[lane]) and is_positive(read_noise[lane]) and is_in_range
 
     found.slope[lane] = slope
     found.uncertainty[lane] = uncertainty
     found.flags[lane] = flag_if(usable[lane] < exposure.frames, flag_saturated)
+      | flag_if(has_jump[lane] and is_calibrated, flag_jump)
       | flag_if(is_short, flag_unknown)
       | flag_if(not is_calibrated, flag_bad_calibration | flag_unknown)
   }

@@ -13,6 +13,7 @@ compile first
 dist/first > dist/first.txt
 diff - dist/first.txt <<'END'
 10.00 +- 0.48 counts/s
+10.00 +- 0.76 counts/s, jump
 2000.00 +- 7.11 counts/s, saturated
 unknown, saturated
 END

@@ -1,6 +1,6 @@
 // A made-up detector and exposure, which owns its arrays so that a test can edit them.
 
-import ../core/inputs { Calibration, Exposure }
+import ../core/inputs { Calibration, Exposure, Options }
 import ../ramps
 
 pub data Scene {
@@ -13,6 +13,7 @@ pub data Scene {
   gain: List<F32>,
   read_noise: List<F32>,
   flags: List<u32>,
+  options: Options = Options {},
 }
 
 pub data Images { slope: List<F32>, uncertainty: List<F32>, flags: List<u32> }
@@ -56,7 +57,14 @@ pub fn Scene.fit_into(self, edit images: Images) {
   }
 
   calibration = Calibration { saturation: @saturation, gain: @gain, read_noise: @read_noise }
-  ramps.fit(exposure, calibration, edit images.slope, edit images.uncertainty, edit images.flags)
+  ramps.fit(
+    exposure,
+    calibration,
+    @options,
+    edit images.slope,
+    edit images.uncertainty,
+    edit images.flags,
+  )
 }
 
 // The images before a fit. No test expects a result of -1.
