@@ -21,3 +21,5 @@
   the one nearer to zero is kept. A pixel always keeps at least one rise, so if most of its rises
   were hit, the slope can be a jump's. It's still flagged as having a jump.
 - A pixel with just two usable readings can't be searched for jumps, and is fitted as it is.
+- Saturation is judged on the raw reading. Gain and read noise are taken to describe the corrected
+  counts.

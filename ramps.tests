@@ -83,6 +83,30 @@ test "an infinite threshold turns the search for jumps off" {
   expect scene.fit().slope == [1000.0]
 }
 
+test "a bent ramp is straightened before it's searched for jumps" {
+  // s + s^2 / 100,000 is 0, 11,000, 22,000 and 33,000, to the nearest count.
+  var scene = Scene.of_ramp([5000, 15_000, 23_557, 31_158])
+  expect scene.fit().flags == [flag_jump]
+
+  scene.bias = [5000.0]
+  scene.nonlinearity = [1e-5]
+  expect scene.fit().flags == [0]
+  expect scene.fit().slope[0].is_near(5500.0, 0.2)
+}
+
+test "saturation is judged on the raw reading" {
+  scene = Scene { ..Scene.of_ramp([0, 59_999]), bias: [0.0], nonlinearity: [1e-5] }
+  expect scene.fit().flags == [0]
+}
+
+test "a bias or a coefficient that isn't finite makes its pixel unknown" {
+  var scene = Scene { ..Scene.of_ramp([0, 10, 20, 30]), bias: [0.0], nonlinearity: [0.0, 0.0] }
+  bad = each(F32.nan(), F32.infinity(), -F32.infinity())
+  if each(true, false) { scene.bias[0] = bad } else { scene.nonlinearity[each(0, 1)] = bad }
+  expect scene.fit().flags == [flag_bad_calibration | flag_unknown]
+  expect scene.fit().has_no_number(0)
+}
+
 test "an image of the wrong size is refused, and nothing is written" {
   scene = Scene.of_ramp([60_000, 20])
   var images = scene.unfitted()

@@ -40,3 +40,9 @@ pub inline fn Span.load<T: Plain>(self, image: [T]) -> [T; lanes] {
 
   items
 }
+
+pub inline fn widen(narrow: [F32; lanes]) -> Numbers {
+  var wide = [0.0; lanes]
+  for lane in 0..lanes { wide[lane] = F64(narrow[lane]) }
+  wide
+}

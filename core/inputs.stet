@@ -21,6 +21,11 @@ pub data Calibration {
   gain: [F32],
   // The standard deviation of a single reading, in counts.
   read_noise: [F32],
+  // What an empty pixel reads. It may be left empty if `nonlinearity` is.
+  bias: [F32] = [],
+  // Any number of images, one after another, which hold the coefficients c2, c3 and so on. A signal
+  // of s counts above the bias is corrected to s + c2 * s^2 + c3 * s^3 + ...
+  nonlinearity: [F32] = [],
 }
 
 // The choices that a pipeline may want to tune. Start from `default_options`.
@@ -56,9 +61,14 @@ pub inline fn Exposure.frame(self, frame: Size) -> [u16] {
 }
 
 pub fn Calibration.check(self, pixels: Size) fails Problem {
+  require pixels > 0
+
   if @saturation.size != pixels or @gain.size != pixels or @read_noise.size != pixels {
     fail :bad_calibration_size
   }
+
+  has_enough_bias = @bias.size == pixels or (@bias.is_empty() and @nonlinearity.is_empty())
+  if not has_enough_bias or @nonlinearity.size % pixels != 0 { fail :bad_calibration_size }
 }
 
 pub fn Options.check(self) fails Problem {

@@ -31,6 +31,22 @@ test "each calibration array needs an item for each pixel" {
   expect Calibration { ..good, read_noise: [] }.check(12) fails :bad_calibration_size
 }
 
+test "nonlinearity has to be whole images, and needs a bias" {
+  ones = [F32(1); 12]
+  good = Calibration {
+    saturation: twelve[..4],
+    gain: ones[..4],
+    read_noise: ones[..4],
+    bias: ones[..4],
+    nonlinearity: ones,
+  }
+
+  expect good.check(4) succeeds
+  expect Calibration { ..good, nonlinearity: [] }.check(4) succeeds
+  expect Calibration { ..good, nonlinearity: ones[1..] }.check(4) fails :bad_calibration_size
+  expect Calibration { ..good, bias: ones[..each(0, 3, 5)] }.check(4) fails :bad_calibration_size
+}
+
 test "the jump threshold has to be positive" {
   expect Options { jump_threshold: each(0.1, F64.infinity()) }.check() succeeds
   expect Options { jump_threshold: each(0.0, -4.0, F64.nan()) }.check() fails :bad_jump_threshold

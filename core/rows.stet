@@ -1,8 +1,9 @@
 // Takes a row of pixels through each stage of the fit, a block at a time.
 
-import ./block { Noise, Numbers, Span, lanes }
+import ./block { Noise, Numbers, Span, lanes, widen }
 import ./inputs { Calibration, Exposure, Options, is_positive }
 import ./jumps
+import ./linearity { Curves }
 import ./quality {
   flag_bad_calibration, flag_do_not_use, flag_if, flag_jump, flag_saturated, flag_unknown,
 }
@@ -19,16 +20,23 @@ pub fn fit(
   edit uncertainty: [F32],
   edit flags: [u32],
 ) {
-  var ramps = List.filled(exposure.frames, [0.0; lanes])
+  var scratch = Scratch {
+    ramps: List.filled(exposure.frames, [0.0; lanes]),
+    curves: Curves.new(calibration, calibration.gain.size),
+  }
+
   var x = 0
   while x < exposure.width {
     end = min(x + lanes, exposure.width)
     span = Span { first: y * exposure.width + x, size: end - x }
-    found = fit_block(exposure, calibration, options, span, edit ramps)
+    found = fit_block(exposure, calibration, options, span, edit scratch)
     write(found, edit slope[x..end], edit uncertainty[x..end], edit flags[x..end])
     x = end
   }
 }
+
+// Space that each block of a row uses in turn. `ramps` has an item for each frame.
+data Scratch { ramps: List<Numbers>, curves: Curves }
 
 // What was found for each pixel of a block.
 data Findings {
@@ -37,31 +45,33 @@ data Findings {
   flags: [u32; lanes] = [0; lanes],
 }
 
-// `ramps` is scratch space, with an item for each frame.
 simd fn fit_block(
   exposure: Exposure,
   calibration: Calibration,
   options: Options,
   span: Span,
-  edit ramps: [Numbers],
+  edit scratch: Scratch,
 ) -> Findings {
-  gain = span.load(calibration.gain)
-  read_noise = span.load(calibration.read_noise)
+  gain = widen(span.load(calibration.gain))
+  read_noise = widen(span.load(calibration.read_noise))
   var noise = Noise { read_variance: [0.0; lanes], counts_per_electron: [0.0; lanes] }
   for lane in 0..lanes {
-    noise.read_variance[lane] = F64(read_noise[lane]) * F64(read_noise[lane])
-    noise.counts_per_electron[lane] = 1.0 / F64(gain[lane])
+    noise.read_variance[lane] = read_noise[lane] * read_noise[lane]
+    noise.counts_per_electron[lane] = 1.0 / gain[lane]
   }
 
-  usable = rises.read_into(edit ramps, exposure, calibration, span)
-  has_jump = jumps.cut(edit ramps, noise, options.jump_threshold)
-  fitted = slopes.fit(ramps, noise)
+  scratch.curves.load(calibration, calibration.gain.size, span)
+  usable = rises.read_into(edit scratch.ramps, exposure, calibration, scratch.curves, span)
+  has_jump = jumps.cut(edit scratch.ramps, noise, options.jump_threshold)
+  fitted = slopes.fit(scratch.ramps, noise)
 
   var found = Findings {}
   for lane in 0..lanes {
     slope = F32(fitted.rise[lane] / exposure.frame_seconds)
     uncertainty = F32(fitted.variance[lane].sqrt() / exposure.frame_seconds)
     is_short = usable[lane] < 2
+
+    // A bias or a coefficient that isn't finite shows up here too.
     is_in_range = is_short or (slope.is_finite() and uncertainty.is_finite())
     is_calibrated = is_positive(gain[lane]) and is_positive(read_noise[lane]) and is_in_range
 

@@ -13,6 +13,8 @@ pub data Scene {
   gain: List<F32>,
   read_noise: List<F32>,
   flags: List<u32>,
+  bias: List<F32> = [],
+  nonlinearity: List<F32> = [],
   options: Options = Options {},
 }
 
@@ -56,7 +58,14 @@ pub fn Scene.fit_into(self, edit images: Images) {
     readings: @readings,
   }
 
-  calibration = Calibration { saturation: @saturation, gain: @gain, read_noise: @read_noise }
+  calibration = Calibration {
+    saturation: @saturation,
+    gain: @gain,
+    read_noise: @read_noise,
+    bias: @bias,
+    nonlinearity: @nonlinearity,
+  }
+
   ramps.fit(
     exposure,
     calibration,

@@ -1,0 +1,36 @@
+// Corrects for a pixel's falling response as it fills up.
+
+import ./block { Numbers, Span, lanes, widen }
+import ./inputs { Calibration }
+
+// A block's polynomials. `terms` has the coefficients of the square, the cube and so on.
+pub type Curves { bias: Numbers, terms: List<Numbers> }
+
+// Makes room for the curves of a detector with this many pixels. Each block then loads its own.
+pub fn Curves.new(calibration: Calibration, pixels: Size) -> Curves {
+  require pixels > 0
+
+  zeros = [0.0; lanes]
+  Curves { bias: zeros, terms: List.filled(calibration.nonlinearity.size / pixels, zeros) }
+}
+
+pub inline fn Curves.load(edit self, calibration: Calibration, pixels: Size, span: Span) {
+  if @terms.is_empty() { return }  // Without a polynomial, the bias would cancel in every rise.
+
+  @bias = widen(span.load(calibration.bias))
+  for term in 0..@terms.size {
+    @terms[term] = widen(span.load(calibration.nonlinearity.chunk(term, pixels)))
+  }
+}
+
+// Returns the counts above the bias that a linear detector would have read.
+pub inline fn Curves.correct(self, levels: Numbers) -> Numbers {
+  var signal = [0.0; lanes], excess = [0.0; lanes]
+  for lane in 0..lanes { signal[lane] = levels[lane] - @bias[lane] }
+  for term in reverse @terms {
+    for lane in 0..lanes { excess[lane] = (excess[lane] + term[lane]) * signal[lane] }
+  }
+
+  for lane in 0..lanes { signal[lane] *= 1.0 + excess[lane] }
+  signal
+}
