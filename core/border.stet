@@ -1,0 +1,61 @@
+// Measures how much the unlit border pixels moved from one frame to the next.
+
+import sorted/numbers
+
+import ./inputs { Calibration, Exposure }
+import ./quality { flag_do_not_use }
+
+// A border pixel, with the number of readings that it has before its first saturated one.
+pub data Reference { pixel: Size, usable: Size }
+
+pub fn Reference.new(
+  exposure: Exposure,
+  calibration: Calibration,
+  flags: [u32],
+  pixel: Size,
+) -> Reference {
+  if (flags[pixel] & flag_do_not_use) != 0 { return Reference { pixel, usable: 0 } }
+
+  for frame in 0..exposure.frames {
+    if exposure.frame(frame)[pixel] >= calibration.saturation[pixel] {
+      return Reference { pixel, usable: frame }
+    }
+  }
+
+  Reference { pixel, usable: exposure.frames }
+}
+
+// What the pixel gained since the frame before, if both readings are usable.
+pub fn Reference.rise(self, exposure: Exposure, frame: Size) -> F64? {
+  if frame == 0 or frame >= @usable { return none }
+  F64(exposure.frame(frame)[@pixel]) - F64(exposure.frame(frame - 1)[@pixel])
+}
+
+// Tukey's limit for far outliers, in interquartile ranges. It's 4.7 standard deviations from the
+// mean of normal noise.
+const fence = 3.0
+
+// The mean of some border pixels' rises, without those that a cosmic ray hit. It sorts them.
+//
+// The limits come from the rises' own spread, because border pixels often have no calibration. A
+// median would be simpler, but it moves in whole counts, and its errors add up from frame to frame
+// where a mean's cancel.
+pub fn common_rise(edit rises: [F64]) -> F64? {
+  if rises.is_empty() { return none }
+
+  numbers.sort_floats(edit rises)
+  quarter = (rises.size - 1) / 4
+  (lower, upper) = (rises[quarter], rises[rises.size - 1 - quarter])
+
+  // Readings are whole counts, so a quiet border's quartiles can be equal.
+  reach = fence * max(upper - lower, 1.0)
+  var total = 0.0, count = 0.0
+  for rise in rises {
+    if lower - reach <= rise <= upper + reach {
+      total += rise
+      count += 1.0
+    }
+  }
+
+  total / count
+}
