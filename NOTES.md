@@ -23,3 +23,11 @@
 - A pixel with just two usable readings can't be searched for jumps, and is fitted as it is.
 - Saturation is judged on the raw reading. Gain and read noise are taken to describe the corrected
   counts.
+- Drift is what the border has gained since the first frame. A border pixel counts until it first
+  saturates, unless the caller flags it `do_not_use`, and it needs no gain or read noise.
+- A border pixel's rise is left out of the drift if it's over three interquartile ranges outside the
+  quartiles of the rises that it's pooled with. That takes a pool of five or more, with under a
+  quarter of it hit. A smaller hit is averaged in, even if the border pixel's own fit flags it.
+- The uncertainty has read noise and photon noise. It leaves out the error of the drift and of the
+  calibration, so read noise should be measured on frames whose drift was subtracted.
+- Border pixels are fitted and flagged like any others.

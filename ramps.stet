@@ -2,6 +2,7 @@
 
 import parallel
 
+import ./core/drift { Drift }
 import ./core/inputs { Calibration, Exposure, Options, Problem }
 import ./core/rows
 
@@ -23,12 +24,14 @@ export fn fit(
     fail :bad_image_size
   }
 
+  drift = Drift.measure(exposure, calibration, options, flags)
   width = exposure.width
   parallel.each_index(exposure.height, y => {
     rows.fit(
       exposure,
       calibration,
       options,
+      drift,
       y,
       edit slope.chunk(y, width),
       edit uncertainty.chunk(y, width),

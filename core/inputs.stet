@@ -1,16 +1,22 @@
 // What the caller passes in, and the checks on it. They fail instead of being `where` clauses, so
 // that C gets an error for a mistake, and not an abort.
 
+// How many unlit rows or columns a frame has on each side. `top` is the side where y is 0.
+pub data Border { top: Int = 0, bottom: Int = 0, left: Int = 0, right: Int = 0 }
+
 // A stack of frames from one exposure.
 pub data Exposure {
+  // The size of a frame, including its border.
   width: Int,
   height: Int,
   frames: Int,
   // The time from one frame to the next.
   frame_seconds: F64,
-  // Raw counts, a frame at a time and then a row at a time: readings[(frame * height + y) * width +
-  // x].
+  // Raw counts. A pixel's reading is at (frame * height + y) * width + x.
   readings: [u16],
+  border: Border = Border {},
+  // How many amplifiers read the frame. Each has an equal strip of its columns.
+  channels: Int = 1,
 }
 
 // What's known of each pixel. Each array is an image, laid out like one frame.
@@ -33,27 +39,43 @@ pub data Options {
   // A rise is a jump if it's more than this many standard deviations from its pixel's mean rise.
   // Infinity turns the search off.
   jump_threshold: F64 = 4.5,
+  // A row's drift is measured in its side columns, and in those of this many rows above and below.
+  row_smoothing: Int = 5,
 }
 
 // Why a call was refused.
 pub table Problem      | message: Str {
   bad_shape            | "width and height must be at least 1, and frames can't be negative"
+  bad_border           | "the border must fit in the frame, and no side of it can be negative"
+  bad_channels         | "channels must be at least 1, and divide the width"
   bad_frame_seconds    | "frame_seconds must be positive and finite"
   bad_readings_size    | "readings must have width * height * frames items"
   bad_calibration_size | "a calibration array doesn't have an item for each pixel"
   bad_jump_threshold   | "jump_threshold must be positive"
+  bad_row_smoothing    | "row_smoothing can't be negative"
   bad_image_size       | "slope, uncertainty and flags must each have width * height items"
 }
 
 // Returns the number of pixels in a frame.
 pub fn Exposure.check(self) -> Size fails Problem {
   if @width < 1 or @height < 1 or @frames < 0 { fail :bad_shape }
+  if not fits(@border.top, @border.bottom, @height) { fail :bad_border }
+  if not fits(@border.left, @border.right, @width) { fail :bad_border }
+  if @channels < 1 or @width % @channels != 0 { fail :bad_channels }
   if not is_positive(@frame_seconds) { fail :bad_frame_seconds }
 
   pixels = @width.checked_mul(@height) else fail :bad_shape
   if pixels.checked_mul(@frames) != @readings.size { fail :bad_readings_size }
   Size.of(pixels) else fail :bad_shape
 }
+
+fn fits(near: Int, far: Int, length: Int) -> Bool {
+  0 <= near <= length and 0 <= far <= length - near
+}
+
+pub inline fn Exposure.channel_width(self) -> Int { @width / @channels }
+
+pub inline fn Exposure.channel_of(self, x: Int) -> Int { x / @channel_width() }
 
 // One frame's readings.
 pub inline fn Exposure.frame(self, frame: Size) -> [u16] {
@@ -73,6 +95,7 @@ pub fn Calibration.check(self, pixels: Size) fails Problem {
 
 pub fn Options.check(self) fails Problem {
   if not (@jump_threshold > 0.0) { fail :bad_jump_threshold }
+  if @row_smoothing < 0 { fail :bad_row_smoothing }
 }
 
 // Whether a number is above zero and finite.

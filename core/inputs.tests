@@ -51,3 +51,27 @@ test "the jump threshold has to be positive" {
   expect Options { jump_threshold: each(0.1, F64.infinity()) }.check() succeeds
   expect Options { jump_threshold: each(0.0, -4.0, F64.nan()) }.check() fails :bad_jump_threshold
 }
+
+test "the border has to fit in the frame" {
+  good = exposure(3, 2, 2)
+  expect Exposure { ..good, border: Border { top: 1, bottom: 1, left: 3 } }.check() succeeds
+
+  border = each(
+    Border { top: 2, bottom: 1 },
+    Border { left: 2, right: 2 },
+    Border { top: -1 },
+    Border { right: -1 },
+    Border { left: Int.max_value(), right: Int.max_value() },
+  )
+  expect Exposure { ..good, border }.check() fails :bad_border
+}
+
+test "the channels have to share the width equally" {
+  expect Exposure { ..exposure(6, 1, 2), channels: each(1, 2, 3, 6) }.check() succeeds
+  expect Exposure { ..exposure(6, 1, 2), channels: each(0, -2, 4, 12) }.check() fails :bad_channels
+}
+
+test "row smoothing can't be negative" {
+  expect Options { row_smoothing: each(0, Int.max_value()) }.check() succeeds
+  expect Options { row_smoothing: -1 }.check() fails :bad_row_smoothing
+}

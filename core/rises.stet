@@ -13,16 +13,17 @@ pub simd fn read_into(
   exposure: Exposure,
   calibration: Calibration,
   curves: Curves,
+  drift: [F64],
   span: Span,
 ) -> [Int; lanes] {
-  require rises.size == exposure.frames
+  require rises.size == exposure.frames, drift.size == exposure.frames
 
   saturation = span.load(calibration.saturation)
   var usable = [0; lanes], previous = [blank; lanes]
   for frame in 0..rises.size {
     readings = span.load(exposure.frame(frame))
     var raw = [0.0; lanes]
-    for lane in 0..lanes { raw[lane] = F64(readings[lane]) }
+    for lane in 0..lanes { raw[lane] = F64(readings[lane]) - drift[frame] }
     levels = curves.correct(raw)
 
     for lane in 0..lanes {

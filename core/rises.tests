@@ -4,10 +4,14 @@ fn read_one(readings: [u16], saturation: u16) -> (Int, List<F64?>) {
   levels = [saturation]
   calibration = Calibration { saturation: levels, gain: [], read_noise: [] }
   var rises = List.filled(readings.size, [0.0; lanes])
-  usable = read_into(edit rises, exposure, calibration, Curves.new(calibration, 1), Span {
-    first: 0,
-    size: 1,
-  })
+  usable = read_into(
+    edit rises,
+    exposure,
+    calibration,
+    Curves.new(calibration, 1),
+    List.filled(readings.size, 0.0),
+    Span { first: 0, size: 1 },
+  )
 
   (usable[0], rises.map(rise => if rise[0].is_nan() { none } else { some(rise[0]) }))
 }

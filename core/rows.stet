@@ -1,11 +1,13 @@
 // Takes a row of pixels through each stage of the fit, a block at a time.
 
 import ./block { Noise, Numbers, Span, lanes, widen }
+import ./drift { Drift }
 import ./inputs { Calibration, Exposure, Options, is_positive }
 import ./jumps
 import ./linearity { Curves }
 import ./quality {
-  flag_bad_calibration, flag_do_not_use, flag_if, flag_jump, flag_saturated, flag_unknown,
+  flag_bad_calibration, flag_do_not_use, flag_drift_unmeasured, flag_if, flag_jump, flag_saturated,
+  flag_unknown,
 }
 import ./rises
 import ./slopes
@@ -15,6 +17,7 @@ pub fn fit(
   exposure: Exposure,
   calibration: Calibration,
   options: Options,
+  drift: Drift,
   y: Size,
   edit slope: [F32],
   edit uncertainty: [F32],
@@ -22,21 +25,34 @@ pub fn fit(
 ) {
   var scratch = Scratch {
     ramps: List.filled(exposure.frames, [0.0; lanes]),
+    offsets: List.filled(exposure.frames, 0.0),
     curves: Curves.new(calibration, calibration.gain.size),
   }
 
-  var x = 0
+  // A block stays inside one channel, so that its pixels share their drift.
+  var x = 0, channel_end = 0, is_drift_measured = true
   while x < exposure.width {
-    end = min(x + lanes, exposure.width)
+    if x == channel_end {
+      is_drift_measured = drift.offsets_into(edit scratch.offsets, exposure.channel_of(x), y)
+      channel_end += exposure.channel_width()
+    }
+
+    end = min(x + lanes, channel_end)
     span = Span { first: y * exposure.width + x, size: end - x }
     found = fit_block(exposure, calibration, options, span, edit scratch)
-    write(found, edit slope[x..end], edit uncertainty[x..end], edit flags[x..end])
+    write(
+      found,
+      is_drift_measured,
+      edit slope[x..end],
+      edit uncertainty[x..end],
+      edit flags[x..end],
+    )
     x = end
   }
 }
 
-// Space that each block of a row uses in turn. `ramps` has an item for each frame.
-data Scratch { ramps: List<Numbers>, curves: Curves }
+// Space that each block of a row uses in turn. The lists have an item for each frame.
+data Scratch { ramps: List<Numbers>, offsets: List<F64>, curves: Curves }
 
 // What was found for each pixel of a block.
 data Findings {
@@ -61,7 +77,14 @@ simd fn fit_block(
   }
 
   scratch.curves.load(calibration, calibration.gain.size, span)
-  usable = rises.read_into(edit scratch.ramps, exposure, calibration, scratch.curves, span)
+  usable = rises.read_into(
+    edit scratch.ramps,
+    exposure,
+    calibration,
+    scratch.curves,
+    scratch.offsets,
+    span,
+  )
   has_jump = jumps.cut(edit scratch.ramps, noise, options.jump_threshold)
   fitted = slopes.fit(scratch.ramps, noise)
 
@@ -86,11 +109,19 @@ simd fn fit_block(
   found
 }
 
-fn write(found: Findings, edit slope: [F32], edit uncertainty: [F32], edit flags: [u32]) {
+fn write(
+  found: Findings,
+  is_drift_measured: Bool,
+  edit slope: [F32],
+  edit uncertainty: [F32],
+  edit flags: [u32],
+) {
   require flags.size <= lanes, slope.size == flags.size, uncertainty.size == flags.size
 
   for lane in 0..flags.size {
-    added = found.flags[lane] | flag_if((flags[lane] & flag_do_not_use) != 0, flag_unknown)
+    added = found.flags[lane]
+      | flag_if((flags[lane] & flag_do_not_use) != 0, flag_unknown)
+      | flag_if(not is_drift_measured, flag_drift_unmeasured)
     is_unknown = (added & flag_unknown) != 0
     slope[lane] = if is_unknown { F32.nan() } else { found.slope[lane] }
     uncertainty[lane] = if is_unknown { F32.nan() } else { found.uncertainty[lane] }

@@ -1,6 +1,6 @@
 // A made-up detector and exposure, which owns its arrays so that a test can edit them.
 
-import ../core/inputs { Calibration, Exposure, Options }
+import ../core/inputs { Border, Calibration, Exposure, Options }
 import ../ramps
 
 pub data Scene {
@@ -13,6 +13,8 @@ pub data Scene {
   gain: List<F32>,
   read_noise: List<F32>,
   flags: List<u32>,
+  border: Border = Border {},
+  channels: Int = 1,
   bias: List<F32> = [],
   nonlinearity: List<F32> = [],
   options: Options = Options {},
@@ -49,6 +51,10 @@ pub fn Scene.of_ramp(ramp: [Int]) -> Scene {
   Scene.new(1, 1, ramp.size, (frame, _, _) => ramp[frame])
 }
 
+pub fn Scene.set(edit self, frame: Int, x: Int, y: Int, reading: u16) {
+  @readings[(frame * @height + y) * @width + x] = reading
+}
+
 pub fn Scene.fit_into(self, edit images: Images) {
   exposure = Exposure {
     width: @width,
@@ -56,6 +62,8 @@ pub fn Scene.fit_into(self, edit images: Images) {
     frames: @frames,
     frame_seconds: @frame_seconds,
     readings: @readings,
+    border: @border,
+    channels: @channels,
   }
 
   calibration = Calibration {

@@ -18,7 +18,7 @@ int main(void) {
 
   ramps_Exposure exposure = {
     .width = PIXELS, .height = 1, .frames = FRAMES, .frame_seconds = 10,
-    .readings = {readings, FRAMES * PIXELS},
+    .readings = {readings, FRAMES * PIXELS}, .channels = 1,
   };
   ramps_Calibration calibration = {
     .saturation = {saturation, PIXELS}, .gain = {gain, PIXELS}, .read_noise = {read_noise, PIXELS},

@@ -1,0 +1,98 @@
+import ../core/inputs { Border }
+import ../core/quality { flag_do_not_use, flag_drift_unmeasured, flag_jump }
+import ./scene { Images, Scene }
+
+const width = 40
+const height = 12
+
+fn is_lit(x: Int, y: Int) -> Bool { 2 <= x < width - 4 and 1 <= y < height - 2 }
+
+// Two channels, whose lit pixels gain 50 counts a second.
+fn drifting(drift: fn(Int, Int, Int) -> Int) -> Scene {
+  scene = Scene.new(width, height, 5, (frame, x, y) => {
+    5000 + 7 * x + (if is_lit(x, y) { 100 * frame } else { 0 }) + drift(frame, x, y)
+  })
+
+  Scene { ..scene, border: Border { top: 1, bottom: 2, left: 2, right: 4 }, channels: 2 }
+}
+
+fn by_channel(frame: Int, x: Int, _y: Int) -> Int {
+  if x < 20 { [0, 400, -300, 20, 900][frame] } else { -60 * frame }
+}
+
+fn is_right(images: Images, x: Int, y: Int) -> Bool {
+  pixel = y * width + x
+  images.flags[pixel] == 0 and images.slope[pixel].is_near(50.0, 1e-4)
+}
+
+fn expect_lit_pixels_right(images: Images) {
+  for y in 0..height {
+    for x in 0..width { expect not is_lit(x, y) or is_right(images, x, y) }
+  }
+}
+
+test "each channel's drift is subtracted" {
+  var scene = drifting(by_channel)
+  expect_lit_pixels_right(scene.fit())
+
+  scene.border = Border { top: 1 }
+  expect_lit_pixels_right(scene.fit())
+
+  scene.border = Border {}
+  expect scene.fit().flags[5 * width + 10] == flag_jump
+  expect scene.fit().slope[5 * width + 30] == 20.0
+}
+
+test "each row's drift is subtracted, on top of its channel's" {
+  var scene = drifting((frame, x, y) => by_channel(frame, x, y) + frame * frame * (y * 5 % 7))
+  scene.options.row_smoothing = 0
+  expect_lit_pixels_right(scene.fit())
+}
+
+test "smoothing pools a row with its neighbors" {
+  var scene = drifting((frame, _, y) => if y == 5 { 60 * frame } else { 0 })
+  scene.options.row_smoothing = 1
+  images = scene.fit()
+  for at, slope in [F32(50), 40.0, 70.0, 40.0, 50.0] {
+    expect images.slope[(3 + at) * width + 10].is_near(slope, 1e-4)
+  }
+
+  scene.options.row_smoothing = Int.max_value()
+  expect is_right(scene.fit(), 10, 4)
+}
+
+test "a cosmic ray in the border doesn't reach the lit pixels" {
+  hit = each((10, 0), (1, 6), (39, 11))
+  scene = drifting(
+    (frame, x, y) => by_channel(frame, x, y) + if (x, y) == hit and frame >= 2 { 3000 } else { 0 }
+  )
+  expect_lit_pixels_right(scene.fit())
+}
+
+test "drift is subtracted before the nonlinearity is corrected" {
+  bias = List.filled(width * height, F32(5000))
+  nonlinearity = List.filled(width * height, F32(1e-4))
+  steady = Scene { ..drifting((_, _, _) => 0), bias, nonlinearity }
+  expect Scene { ..drifting(by_channel), bias, nonlinearity }.fit().slope == steady.fit().slope
+}
+
+test "a channel whose border saturates is flagged, and the other is still right" {
+  var scene = drifting(by_channel)
+  for y in [0, 10, 11] {
+    for x in 20..width { scene.set(3, x, y, 65_535) }
+  }
+
+  images = scene.fit()
+  expect (images.flags[5 * width + 20] & flag_drift_unmeasured) != 0
+  expect is_right(images, 19, 5)
+}
+
+test "a row whose side pixels are all ruled out is flagged" {
+  var scene = drifting(by_channel)
+  scene.options.row_smoothing = 0
+  for x in [0, 1, 36, 37, 38, 39] { scene.flags[5 * width + x] = flag_do_not_use }
+  images = scene.fit()
+  expect images.flags[5 * width + 10] == flag_drift_unmeasured
+  expect images.slope[5 * width + 10].is_near(50.0, 1e-4)
+  expect is_right(images, 10, 4) and is_right(images, 10, 6)
+}
