@@ -1,0 +1,110 @@
+// Tries the whole fit on small exposures that have some of everything.
+
+import random
+
+import ../core/inputs { Border }
+import ./plain
+import ./scene { Scene }
+
+fn random_scene(seed: u64) -> Scene {
+  var rng = random.new(seed)
+  channels = rng.between(1, 3)
+  (width, height) = (channels * rng.between(1, 35 / channels), rng.between(1, 5))
+  var scene = Scene.new(width, height, rng.between(0, 9), (_, _, _) => 0)
+  (top, left) = (rng.between(0, 1), rng.between(0, min(width, 2)))
+  (bottom, right) = (rng.between(0, min(height - top, 1)), rng.between(0, min(width - left, 2)))
+  scene.border = Border { top, bottom, left, right }
+  scene.channels = channels
+  scene.frame_seconds = 0.1 + 10.0 * rng.float()
+  scene.options.row_smoothing = rng.between(0, 3)
+  scene.options.jump_threshold = 2.0 + 4.0 * rng.float()
+
+  pixels = width * height
+  for _ in 0..pixels { scene.bias.push(F32(rng.between(4900, 5100))) }
+  for term in 0..rng.between(0, 3) {
+    for _ in 0..pixels {
+      scene.nonlinearity.push(F32(0.1 * rng.float() / 30_000.0.powi(term + 1)))
+    }
+  }
+
+  drift = List.filled_by(scene.frames * channels, _ => 100.0 * rng.normal())
+  for pixel in 0..pixels {
+    (x, y) = (pixel % width, pixel / width)
+    is_lit = top <= y < height - bottom and left <= x < width - right
+    scene.saturation[pixel] = u16(rng.between(20_000, 65_535))
+    scene.gain[pixel] = if rng.chance(0.05) { 0.0 } else { F32(0.5 + 3.0 * rng.float()) }
+    scene.read_noise[pixel] = F32(5.0 + 10.0 * rng.float())
+    scene.flags[pixel] = if rng.chance(0.2) { u32.wrap(rng.next()) } else { 0 }
+
+    rise = if is_lit { 20_000.0 * rng.float().powi(6) } else { 0.0 }
+    var level = 5000.0
+    for frame in 0..scene.frames {
+      if rng.chance(0.08) { level += 3000.0 * rng.float() - 300.0 }
+      level += rise + rise.sqrt() * rng.normal()
+      reading = level + drift[frame * channels + x * channels / width] + 10.0 * rng.normal()
+      scene.set(
+        frame,
+        x,
+        y,
+        if rng.chance(0.03) { 65_535 } else { u16(reading.to_int_clamped(0, 65_535)) },
+      )
+    }
+  }
+
+  scene
+}
+
+test "the fit agrees with the plain version" (seed: u64) {
+  set_time_limit(120s)
+  scene = random_scene(seed)
+  images = scene.fit()
+  for pixel, flags in images.flags {
+    expected = plain.answer(scene, pixel % scene.width, pixel / scene.width)
+    expect flags == expected.flags
+    if expected.fit is some((slope, uncertainty)) {
+      expect F64(images.slope[pixel]).is_near(slope, 1e-6 * (slope.abs() + uncertainty))
+      expect F64(images.uncertainty[pixel]).is_near(uncertainty, 1e-6 * uncertainty)
+    } else {
+      expect images.has_no_number(pixel)
+    }
+  }
+}
+
+fn bits(image: [F32]) -> List<u32> { image.map(value => value.bits()) }
+
+test "rewriting all that follows saturation changes no bit of any image" (seed: u64) {
+  scene = random_scene(seed)
+  var rewritten = copy scene, rng = random.new(seed)
+  for pixel, level in scene.saturation {
+    var has_saturated = false
+    for frame in 0..scene.frames {
+      at = frame * scene.saturation.size + pixel
+      if has_saturated {
+        rewritten.readings[at] = u16(rng.between(0, 65_535))
+      } else if scene.readings[at] >= level {
+        rewritten.readings[at] = u16(rng.between(level, 65_535))
+        has_saturated = true
+      }
+    }
+  }
+
+  (before, after) = (scene.fit(), rewritten.fit())
+  expect bits(before.slope) == bits(after.slope)
+  expect bits(before.uncertainty) == bits(after.uncertainty)
+  expect before.flags == after.flags
+}
+
+test "making a jump larger changes no bit of the slope" (seed: u64) {
+  var rng = random.new(seed)
+  (frames, rise) = (rng.between(3, 30), rng.between(0, 500))
+  ramp = List.filled_by(frames, frame => 1000 + rise * frame + rng.between(-10, 10))
+  hit_at = rng.between(1, frames - 1)
+  [small, large] = [500, rng.between(501, 40_000)].map(hit => {
+    Scene.of_ramp(
+      List.filled_by(frames, frame => ramp[frame] + if frame >= hit_at { hit } else { 0 })
+    ).fit()
+  }) else panic("there are two")
+
+  expect small.flags == [4]
+  expect small == large
+}
