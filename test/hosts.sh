@@ -17,3 +17,7 @@ diff - dist/first.txt <<'END'
 2000.00 +- 7.11 counts/s, saturated
 unknown, saturated
 END
+
+compile observe
+dist/observe 2048 10
+dist/observe 512 100
