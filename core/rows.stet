@@ -55,11 +55,7 @@ pub fn fit(
 data Scratch { ramps: List<Numbers>, offsets: List<F64>, curves: Curves }
 
 // What was found for each pixel of a block.
-data Findings {
-  slope: [F32; lanes] = [0.0; lanes],
-  uncertainty: [F32; lanes] = [0.0; lanes],
-  flags: [u32; lanes] = [0; lanes],
-}
+data Findings { slope: [F32; lanes], uncertainty: [F32; lanes], flags: [u32; lanes] }
 
 simd fn fit_block(
   exposure: Exposure,
@@ -68,14 +64,7 @@ simd fn fit_block(
   span: Span,
   edit scratch: Scratch,
 ) -> Findings {
-  gain = widen(span.load(calibration.gain))
-  read_noise = widen(span.load(calibration.read_noise))
-  var noise = Noise { read_variance: [0.0; lanes], counts_per_electron: [0.0; lanes] }
-  for lane in 0..lanes {
-    noise.read_variance[lane] = read_noise[lane] * read_noise[lane]
-    noise.counts_per_electron[lane] = 1.0 / gain[lane]
-  }
-
+  noise = load_noise(calibration, span)
   scratch.curves.load(calibration, calibration.gain.size, span)
   usable = rises.read_into(
     edit scratch.ramps,
@@ -88,25 +77,45 @@ simd fn fit_block(
   has_jump = jumps.cut(edit scratch.ramps, noise, options.jump_threshold)
   fitted = slopes.fit(scratch.ramps, noise)
 
-  var found = Findings {}
+  var slope = [F32(0); lanes], uncertainty = [F32(0); lanes], flags = [u32(0); lanes]
   for lane in 0..lanes {
-    slope = F32(fitted.rise[lane] / exposure.frame_seconds)
-    uncertainty = F32(fitted.variance[lane].sqrt() / exposure.frame_seconds)
+    slope[lane] = F32(fitted.rise[lane] / exposure.frame_seconds)
+    uncertainty[lane] = F32(fitted.variance[lane].sqrt() / exposure.frame_seconds)
+  }
+
+  for lane in 0..lanes {
     is_short = usable[lane] < 2
 
     // A bias or a coefficient that isn't finite shows up here too.
-    is_in_range = is_short or (slope.is_finite() and uncertainty.is_finite())
-    is_calibrated = is_positive(gain[lane]) and is_positive(read_noise[lane]) and is_in_range
-
-    found.slope[lane] = slope
-    found.uncertainty[lane] = uncertainty
-    found.flags[lane] = flag_if(usable[lane] < exposure.frames, flag_saturated)
-      | flag_if(has_jump[lane] and is_calibrated, flag_jump)
+    is_in_range = is_short | (slope[lane].is_finite() & uncertainty[lane].is_finite())
+    is_calibrated = is_in_range & (not noise.read_variance[lane].is_nan())
+    flags[lane] = flag_if(usable[lane] < exposure.frames, flag_saturated)
+      | flag_if(has_jump[lane] & is_calibrated, flag_jump)
       | flag_if(is_short, flag_unknown)
       | flag_if(not is_calibrated, flag_bad_calibration | flag_unknown)
   }
 
-  found
+  Findings { slope, uncertainty, flags }
+}
+
+// A pixel with a bad gain or read noise gets a read variance of NaN, so that it has no jumps. With
+// a noise of zero, its whole block would go through a round of the search for each frame.
+inline fn load_noise(calibration: Calibration, span: Span) -> Noise {
+  gain = widen(span.load(calibration.gain))
+  read_noise = widen(span.load(calibration.read_noise))
+  var noise = Noise { read_variance: [0.0; lanes], counts_per_electron: [0.0; lanes] }
+  for lane in 0..lanes {
+    is_good = is_positive(gain[lane]) & is_positive(read_noise[lane])
+    noise.read_variance[lane] = if is_good {
+      read_noise[lane] * read_noise[lane]
+    } else {
+      F64.nan()
+    }
+
+    noise.counts_per_electron[lane] = 1.0 / gain[lane]
+  }
+
+  noise
 }
 
 fn write(
