@@ -18,6 +18,9 @@ diff - dist/first.txt <<'END'
 unknown, saturated
 END
 
+compile boundary
+dist/boundary
+
 compile observe
 dist/observe 2048 10
 dist/observe 512 100
