@@ -4,6 +4,7 @@ import parallel
 
 import ./core/drift { Drift }
 import ./core/inputs { Calibration, Exposure, Options, Problem }
+import ./core/quality { has }
 import ./core/rows
 
 // Fits every pixel's ramp. `slope` and `uncertainty`, which is one standard deviation, are
@@ -17,6 +18,23 @@ export fn fit(
   edit uncertainty: [F32],
   edit flags: [u32],
 ) fails Problem {
+  spec area = exposure.width * exposure.height
+
+  // A call is refused only for a mistake in its arguments, and then it changes nothing.
+  claim succeeds
+    == (exposure.is_valid()
+      and calibration.is_valid(area)
+      and options.is_valid()
+      and slope.size == area
+      and uncertainty.size == area
+      and flags.size == area)
+  claim if fails {
+    identical(slope, old slope) and identical(uncertainty, old uncertainty) and flags == old flags
+  }
+
+  // No flag is ever cleared.
+  claim every pixel in 0..flags.size { has(flags[pixel], (old flags)[pixel]) }
+
   pixels = exposure.check()
   calibration.check(pixels)
   options.check()

@@ -56,8 +56,40 @@ pub table Problem      | message: Str {
   bad_image_size       | "slope, uncertainty and flags must each have width * height items"
 }
 
+pub spec fn Exposure.is_valid(self) -> Bool {
+  @width >= 1
+    and @height >= 1
+    and @frames >= 0
+    and @width * @height <= Size.largest()
+    and @readings.size == @width * @height * @frames
+    and @border.top >= 0
+    and @border.bottom >= 0
+    and @border.top + @border.bottom <= @height
+    and @border.left >= 0
+    and @border.right >= 0
+    and @border.left + @border.right <= @width
+    and @channels >= 1
+    and @width % @channels == 0
+    and @frame_seconds > 0.0
+    and @frame_seconds.is_finite()
+}
+
+pub spec fn Calibration.is_valid(self, pixels: Int) -> Bool {
+  pixels > 0
+    and @saturation.size == pixels
+    and @gain.size == pixels
+    and @read_noise.size == pixels
+    and @nonlinearity.size % pixels == 0
+    and (@bias.size == pixels or (@bias.size == 0 and @nonlinearity.size == 0))
+}
+
+pub spec fn Options.is_valid(self) -> Bool { @jump_threshold > 0.0 and @row_smoothing >= 0 }
+
 // Returns the number of pixels in a frame.
 pub fn Exposure.check(self) -> Size fails Problem {
+  claim succeeds == @is_valid()
+  claim if succeeds { result == @width * @height }
+
   if @width < 1 or @height < 1 or @frames < 0 { fail :bad_shape }
   if not fits(@border.top, @border.bottom, @height) { fail :bad_border }
   if not fits(@border.left, @border.right, @width) { fail :bad_border }
@@ -84,6 +116,7 @@ pub inline fn Exposure.frame(self, frame: Size) -> [u16] {
 
 pub fn Calibration.check(self, pixels: Size) fails Problem {
   require pixels > 0
+  claim succeeds == @is_valid(pixels)
 
   if @saturation.size != pixels or @gain.size != pixels or @read_noise.size != pixels {
     fail :bad_calibration_size
@@ -94,6 +127,8 @@ pub fn Calibration.check(self, pixels: Size) fails Problem {
 }
 
 pub fn Options.check(self) fails Problem {
+  claim succeeds == @is_valid()
+
   if not (@jump_threshold > 0.0) { fail :bad_jump_threshold }
   if @row_smoothing < 0 { fail :bad_row_smoothing }
 }

@@ -20,6 +20,9 @@ export const flag_bad_calibration: u32 = 16
 // still fitted, with that part of the drift left in.
 export const flag_drift_unmeasured: u32 = 32
 
+// Whether every bit of `wanted` is set in `flags`.
+pub spec fn has(flags: u32, wanted: u32) -> Bool { (flags & wanted) == wanted }
+
 pub inline fn flag_if(condition: Bool, flag: u32) -> u32 {
   if condition { flag } else { 0 }
 }

@@ -7,7 +7,7 @@ import ./jumps
 import ./linearity { Curves }
 import ./quality {
   flag_bad_calibration, flag_do_not_use, flag_drift_unmeasured, flag_if, flag_jump, flag_saturated,
-  flag_unknown,
+  flag_unknown, has,
 }
 import ./rises
 import ./slopes
@@ -23,6 +23,11 @@ pub fn fit(
   edit uncertainty: [F32],
   edit flags: [u32],
 ) {
+  require slope.size == exposure.width,
+    uncertainty.size == exposure.width,
+    flags.size == exposure.width
+  claim every x in 0..flags.size { has(flags[x], (old flags)[x]) }
+
   var scratch = Scratch {
     ramps: List.filled(exposure.frames, [0.0; lanes]),
     offsets: List.filled(exposure.frames, 0.0),
@@ -126,6 +131,7 @@ fn write(
   edit flags: [u32],
 ) {
   require flags.size <= lanes, slope.size == flags.size, uncertainty.size == flags.size
+  claim every lane in 0..flags.size { has(flags[lane], (old flags)[lane]) }
 
   for lane in 0..flags.size {
     added = found.flags[lane]
