@@ -30,6 +30,7 @@ pub data Span { first: Size, size: Int } where 1 <= size <= lanes
 // Reads a block's items from an image. Spare lanes repeat the last pixel, so they need no care.
 pub inline fn Span.load<T: Plain>(self, image: [T]) -> [T; lanes] {
   require @first + @size <= image.size
+  claim every lane in 0..@size { identical(result[lane], image[@first + lane]) }
 
   var items = [image[@first + @size - 1]; lanes]
   if @size == lanes {

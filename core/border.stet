@@ -4,6 +4,7 @@ import sorted/numbers
 
 import ./inputs { Calibration, Exposure }
 import ./quality { flag_do_not_use }
+import ./usable { is_usable }
 
 // A border pixel, with the number of readings that it has before its first saturated one.
 pub data Reference { pixel: Size, usable: Size }
@@ -14,6 +15,9 @@ pub fn Reference.new(
   flags: [u32],
   pixel: Size,
 ) -> Reference {
+  claim result.pixel == pixel
+  claim every frame in 0..result.usable { is_usable(exposure, calibration, pixel, frame) }
+
   if (flags[pixel] & flag_do_not_use) != 0 { return Reference { pixel, usable: 0 } }
 
   for frame in 0..exposure.frames {
@@ -27,6 +31,8 @@ pub fn Reference.new(
 
 // What the pixel gained since the frame before, if both readings are usable.
 pub fn Reference.rise(self, exposure: Exposure, frame: Size) -> F64? {
+  claim (result is not none) == (1 <= frame < @usable)
+
   if frame == 0 or frame >= @usable { return none }
   F64(exposure.frame(frame)[@pixel]) - F64(exposure.frame(frame - 1)[@pixel])
 }

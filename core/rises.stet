@@ -3,6 +3,7 @@
 import ./block { Numbers, Span, blank, lanes }
 import ./inputs { Calibration, Exposure }
 import ./linearity { Curves }
+import ./usable { has_usable, is_saturated, is_usable }
 
 // Sets `rises[frame]` to what each pixel gained since the frame before. The first frame has no
 // rise, so that's blank. Returns how many usable readings each pixel has.
@@ -17,23 +18,43 @@ pub simd fn read_into(
   span: Span,
 ) -> [Int; lanes] {
   require rises.size == exposure.frames, drift.size == exposure.frames
+  claim every lane in 0..span.size {
+    has_usable(exposure, calibration, span.first + lane, result[lane])
+  }
+
+  // Nothing from the first saturated reading onward gets into a rise.
+  claim every lane in 0..span.size {
+    every frame in 0..rises.size {
+      is_usable(exposure, calibration, span.first + lane, frame) or rises[frame][lane].is_nan()
+    }
+  }
 
   saturation = span.load(calibration.saturation)
-  var usable = [0; lanes], previous = [blank; lanes]
+  var counts = [0; lanes], previous = [blank; lanes]
   for frame in 0..rises.size {
+    invariant every lane in 0..span.size {
+      0 <= counts[lane] <= frame
+        and every earlier in 0..counts[lane] {
+          not is_saturated(exposure, calibration, span.first + lane, earlier)
+        }
+        and (counts[lane] == frame
+          or is_saturated(exposure, calibration, span.first + lane, counts[lane]))
+        and every later in counts[lane]..frame { rises[later][lane].is_nan() }
+    }
+
     readings = span.load(exposure.frame(frame))
     var raw = [0.0; lanes]
     for lane in 0..lanes { raw[lane] = F64(readings[lane]) - drift[frame] }
     levels = curves.correct(raw)
 
     for lane in 0..lanes {
-      is_usable = (usable[lane] == frame) & (readings[lane] < saturation[lane])
-      usable[lane] = if is_usable { frame + 1 } else { usable[lane] }
-      rises[frame][lane] = if is_usable { levels[lane] - previous[lane] } else { blank }
+      is_good = (counts[lane] == frame) & (readings[lane] < saturation[lane])
+      counts[lane] = if is_good { frame + 1 } else { counts[lane] }
+      rises[frame][lane] = if is_good { levels[lane] - previous[lane] } else { blank }
     }
 
     previous = levels
   }
 
-  usable
+  counts
 }

@@ -1,0 +1,37 @@
+// The spec's words about saturation, as terms for claims. None of this is built.
+
+import ./inputs { Calibration, Exposure }
+
+pub spec fn is_saturated(
+  exposure: Exposure,
+  calibration: Calibration,
+  pixel: Int,
+  frame: Int,
+) -> Bool {
+  exposure.readings.get(frame * (exposure.width * exposure.height) + pixel) is some(reading)
+    and calibration.saturation.get(pixel) is some(level)
+    and reading >= level
+}
+
+// A reading is usable if it comes before the pixel's first saturated one.
+pub spec fn is_usable(
+  exposure: Exposure,
+  calibration: Calibration,
+  pixel: Int,
+  frame: Int,
+) -> Bool {
+  0 <= frame < exposure.frames
+    and every earlier in 0..frame + 1 { not is_saturated(exposure, calibration, pixel, earlier) }
+}
+
+// Whether a pixel's usable readings are exactly its first `count`.
+pub spec fn has_usable(
+  exposure: Exposure,
+  calibration: Calibration,
+  pixel: Int,
+  count: Int,
+) -> Bool {
+  0 <= count <= exposure.frames
+    and every frame in 0..count { not is_saturated(exposure, calibration, pixel, frame) }
+    and (count == exposure.frames or is_saturated(exposure, calibration, pixel, count))
+}
