@@ -4,8 +4,9 @@ import parallel
 
 import ./core/drift { Drift }
 import ./core/inputs { Calibration, Exposure, Options, Problem }
-import ./core/quality { has }
+import ./core/quality { has, is_marked_unknown }
 import ./core/rows
+import ./core/usable { has_usable_pair }
 
 // Fits every pixel's ramp. `slope` and `uncertainty`, which is one standard deviation, are
 // overwritten, in counts per second. `flags` is read and added to, so it has to be initialized. A
@@ -34,6 +35,22 @@ export fn fit(
 
   // No flag is ever cleared.
   claim every pixel in 0..flags.size { has(flags[pixel], (old flags)[pixel]) }
+
+  // A pixel without two consecutive usable readings is unknown.
+  claim if succeeds {
+    every pixel in 0..flags.size {
+      has_usable_pair(exposure, calibration, pixel)
+        or is_marked_unknown(slope[pixel], uncertainty[pixel], flags[pixel])
+    }
+  }
+
+  // An infinity or a NaN never reaches the caller without that flag.
+  claim if succeeds {
+    every pixel in 0..flags.size {
+      is_marked_unknown(slope[pixel], uncertainty[pixel], flags[pixel])
+        or (slope[pixel].is_finite() and uncertainty[pixel].is_finite())
+    }
+  }
 
   pixels = exposure.check()
   calibration.check(pixels)

@@ -23,6 +23,10 @@ export const flag_drift_unmeasured: u32 = 32
 // Whether every bit of `wanted` is set in `flags`.
 pub spec fn has(flags: u32, wanted: u32) -> Bool { (flags & wanted) == wanted }
 
+pub spec fn is_marked_unknown(slope: F32, uncertainty: F32, flags: u32) -> Bool {
+  has(flags, flag_unknown) and slope.is_nan() and uncertainty.is_nan()
+}
+
 pub inline fn flag_if(condition: Bool, flag: u32) -> u32 {
   if condition { flag } else { 0 }
 }

@@ -7,10 +7,11 @@ import ./jumps
 import ./linearity { Curves }
 import ./quality {
   flag_bad_calibration, flag_do_not_use, flag_drift_unmeasured, flag_if, flag_jump, flag_saturated,
-  flag_unknown, has,
+  flag_unknown, has, is_marked_unknown,
 }
 import ./rises
 import ./slopes
+import ./usable { has_usable_pair, pair_by_count }
 
 // Fits row `y`. The last three arguments are that row of each image.
 pub fn fit(
@@ -27,6 +28,15 @@ pub fn fit(
     uncertainty.size == exposure.width,
     flags.size == exposure.width
   claim every x in 0..flags.size { has(flags[x], (old flags)[x]) }
+  claim every x in 0..flags.size {
+    has_usable_pair(exposure, calibration, y * exposure.width + x)
+      or is_marked_unknown(slope[x], uncertainty[x], flags[x])
+  }
+
+  claim every x in 0..flags.size {
+    is_marked_unknown(slope[x], uncertainty[x], flags[x])
+      or (slope[x].is_finite() and uncertainty[x].is_finite())
+  }
 
   var scratch = Scratch {
     ramps: List.filled(exposure.frames, [0.0; lanes]),
@@ -37,6 +47,16 @@ pub fn fit(
   // A block stays inside one channel, so that its pixels share their drift.
   var x = 0, channel_end = 0, is_drift_measured = true
   while x < exposure.width {
+    invariant every done in 0..x {
+      has_usable_pair(exposure, calibration, y * exposure.width + done)
+        or is_marked_unknown(slope[done], uncertainty[done], flags[done])
+    }
+
+    invariant every done in 0..x {
+      is_marked_unknown(slope[done], uncertainty[done], flags[done])
+        or (slope[done].is_finite() and uncertainty[done].is_finite())
+    }
+
     if x == channel_end {
       is_drift_measured = drift.offsets_into(edit scratch.offsets, exposure.channel_of(x), y)
       channel_end += exposure.channel_width()
@@ -69,9 +89,19 @@ simd fn fit_block(
   span: Span,
   edit scratch: Scratch,
 ) -> Findings {
+  claim every lane in 0..span.size {
+    has_usable_pair(exposure, calibration, span.first + lane)
+      or has(result.flags[lane], flag_unknown)
+  }
+
+  claim every lane in 0..lanes {
+    has(result.flags[lane], flag_unknown)
+      or (result.slope[lane].is_finite() and result.uncertainty[lane].is_finite())
+  }
+
   noise = load_noise(calibration, span)
   scratch.curves.load(calibration, calibration.gain.size, span)
-  usable = rises.read_into(
+  counts = rises.read_into(
     edit scratch.ramps,
     exposure,
     calibration,
@@ -79,6 +109,12 @@ simd fn fit_block(
     scratch.offsets,
     span,
   )
+  prove every lane in 0..span.size {
+    has_usable_pair(exposure, calibration, span.first + lane) == (counts[lane] >= 2)
+  } by {
+    pair_by_count(exposure, calibration, span.first + lane, counts[lane])
+  }
+
   has_jump = jumps.cut(edit scratch.ramps, noise, options.jump_threshold)
   fitted = slopes.fit(scratch.ramps, noise)
 
@@ -89,12 +125,12 @@ simd fn fit_block(
   }
 
   for lane in 0..lanes {
-    is_short = usable[lane] < 2
+    is_short = counts[lane] < 2
 
     // A bias or a coefficient that isn't finite shows up here too.
     is_in_range = is_short | (slope[lane].is_finite() & uncertainty[lane].is_finite())
     is_calibrated = is_in_range & (not noise.read_variance[lane].is_nan())
-    flags[lane] = flag_if(usable[lane] < exposure.frames, flag_saturated)
+    flags[lane] = flag_if(counts[lane] < exposure.frames, flag_saturated)
       | flag_if(has_jump[lane] & is_calibrated, flag_jump)
       | flag_if(is_short, flag_unknown)
       | flag_if(not is_calibrated, flag_bad_calibration | flag_unknown)
@@ -132,6 +168,14 @@ fn write(
 ) {
   require flags.size <= lanes, slope.size == flags.size, uncertainty.size == flags.size
   claim every lane in 0..flags.size { has(flags[lane], (old flags)[lane]) }
+  claim every lane in 0..flags.size {
+    if has(found.flags[lane], flag_unknown) or has((old flags)[lane], flag_do_not_use) {
+      is_marked_unknown(slope[lane], uncertainty[lane], flags[lane])
+    } else {
+      identical(slope[lane], found.slope[lane])
+        and identical(uncertainty[lane], found.uncertainty[lane])
+    }
+  }
 
   for lane in 0..flags.size {
     added = found.flags[lane]

@@ -35,3 +35,19 @@ pub spec fn has_usable(
     and every frame in 0..count { not is_saturated(exposure, calibration, pixel, frame) }
     and (count == exposure.frames or is_saturated(exposure, calibration, pixel, count))
 }
+
+pub spec fn has_usable_pair(exposure: Exposure, calibration: Calibration, pixel: Int) -> Bool {
+  any frame in 1..exposure.frames {
+    is_usable(exposure, calibration, pixel, frame - 1)
+      and is_usable(exposure, calibration, pixel, frame)
+  }
+}
+
+pub proof fn pair_by_count(exposure: Exposure, calibration: Calibration, pixel: Int, count: Int) {
+  require has_usable(exposure, calibration, pixel, count)
+  claim has_usable_pair(exposure, calibration, pixel) == (count >= 2)
+
+  prove if count >= 2 {
+    is_usable(exposure, calibration, pixel, 0) and is_usable(exposure, calibration, pixel, 1)
+  }
+}
