@@ -5,21 +5,25 @@ import ./block { Noise, Numbers, blank, lanes, photon_variance }
 // Blanks each pixel's outliers, the worst first, since a large jump pulls the mean far enough to
 // make clean rises look wrong, or to hide a small jump. Returns which pixels had any.
 pub simd fn cut(edit rises: [Numbers], noise: Noise, threshold: F64) -> [Bool; lanes] {
+  claim is_clean(rises, noise, threshold)
+  claim only_blanked(old rises, rises)
+  claim every lane in 0..lanes { result[lane] == lost_a_rise(old rises, rises, lane) }
+
   var has_jump = [false; lanes]
 
   // Each round blanks at least one rise of every pixel that still has an outlier.
-  for _ in 0..rises.size {
+  loop {
+    invariant only_blanked(old rises, rises)
+    invariant every lane in 0..lanes { has_jump[lane] == lost_a_rise(old rises, rises, lane) }
+
     outliers = worst_outliers(rises, noise, threshold)
     if outliers.all(outlier => outlier.is_nan()) { break }
 
-    for frame in 0..rises.size {
-      for lane in 0..lanes {
-        rises[frame][lane] = if rises[frame][lane] == outliers[lane] {
-          blank
-        } else {
-          rises[frame][lane]
-        }
-      }
+    spec before = rises
+    blank_equal(edit rises, outliers)
+    prove every lane in 0..lanes {
+      lost_a_rise(old rises, rises, lane)
+        == (lost_a_rise(old rises, before, lane) or not outliers[lane].is_nan())
     }
 
     for lane in 0..lanes { has_jump[lane] |= not outliers[lane].is_nan() }
@@ -28,12 +32,59 @@ pub simd fn cut(edit rises: [Numbers], noise: Noise, threshold: F64) -> [Bool; l
   has_jump
 }
 
+inline fn blank_equal(edit rises: [Numbers], outliers: Numbers) {
+  claim every frame in 0..rises.size {
+    every lane in 0..lanes {
+      if (old rises)[frame][lane] == outliers[lane] {
+        rises[frame][lane].is_nan()
+      } else {
+        identical(rises[frame][lane], (old rises)[frame][lane])
+      }
+    }
+  }
+
+  for edit rise in rises {
+    for lane in 0..lanes {
+      rise[lane] = if rise[lane] == outliers[lane] { blank } else { rise[lane] }
+    }
+  }
+}
+
+// Whether the search finds no jump in these rises.
+pub spec fn is_clean(rises: [Numbers], noise: Noise, threshold: F64) -> Bool {
+  every lane in 0..lanes { worst_outliers(rises, noise, threshold)[lane].is_nan() }
+}
+
+spec fn only_blanked(before: [Numbers], after: [Numbers]) -> Bool {
+  before.size == after.size and every frame in 0..after.size {
+    every lane in 0..lanes {
+      after[frame][lane].is_nan() or identical(after[frame][lane], before[frame][lane])
+    }
+  }
+}
+
+spec fn lost_a_rise(before: [Numbers], after: [Numbers], lane: Int) -> Bool {
+  any frame in 0..after.size {
+    after[frame][lane].is_nan() and not before[frame][lane].is_nan()
+  }
+}
+
 // Returns each pixel's rise that's furthest from its mean, if that's more than `threshold` standard
 // deviations away, and otherwise a blank.
 inline fn worst_outliers(rises: [Numbers], noise: Noise, threshold: F64) -> Numbers {
+  claim every lane in 0..lanes {
+    result[lane].is_nan() or any rise in rises { rise[lane] == result[lane] }
+  }
+
   var counts = [0.0; lanes], totals = [0.0; lanes]
   var lows = [F64.infinity(); lanes], highs = [-F64.infinity(); lanes]
-  for rise in rises {
+  for done, rise in rises {
+    invariant every lane in 0..lanes {
+      (lows[lane] == F64.infinity() or any frame in 0..done { rises[frame][lane] == lows[lane] })
+        and (highs[lane] == -F64.infinity()
+          or any frame in 0..done { rises[frame][lane] == highs[lane] })
+    }
+
     for lane in 0..lanes {
       counts[lane] += if rise[lane].is_nan() { 0.0 } else { 1.0 }
       totals[lane] += if rise[lane].is_nan() { 0.0 } else { rise[lane] }

@@ -11,7 +11,7 @@ import ./quality {
 }
 import ./rises
 import ./slopes
-import ./usable { has_usable_pair, pair_by_count }
+import ./usable { has_usable_pair, is_usable, pair_by_count }
 
 // Fits row `y`. The last three arguments are that row of each image.
 pub fn fit(
@@ -89,6 +89,15 @@ simd fn fit_block(
   span: Span,
   edit scratch: Scratch,
 ) -> Findings {
+  // The slope is fitted to rises with no jump left in them, and none from saturation onward.
+  claim before slopes.fit(ramps, noise) {
+    jumps.is_clean(ramps, noise, options.jump_threshold) and every lane in 0..span.size {
+      every frame in 0..ramps.size {
+        is_usable(exposure, calibration, span.first + lane, frame) or ramps[frame][lane].is_nan()
+      }
+    }
+  }
+
   claim every lane in 0..span.size {
     has_usable_pair(exposure, calibration, span.first + lane)
       or has(result.flags[lane], flag_unknown)
