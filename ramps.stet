@@ -1,5 +1,7 @@
 // Turns a stack of infrared detector readings into a brightness for each pixel.
 
+must not panic
+
 import parallel
 
 import ./core/drift { Drift }
@@ -19,7 +21,7 @@ export fn fit(
   edit uncertainty: [F32],
   edit flags: [u32],
 ) fails Problem {
-  spec area = exposure.width * exposure.height
+  spec area = exposure.area()
 
   // A call is refused only for a mistake in its arguments, and then it changes nothing.
   claim succeeds

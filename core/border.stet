@@ -15,7 +15,9 @@ pub fn Reference.new(
   flags: [u32],
   pixel: Size,
 ) -> Reference {
-  claim result.pixel == pixel
+  proved require exposure.is_valid() and pixel < exposure.area()
+  proved require calibration.saturation.size == exposure.area() and flags.size == exposure.area()
+  claim result.is_in(exposure) and result.pixel == pixel
   claim every frame in 0..result.usable { is_usable(exposure, calibration, pixel, frame) }
 
   if (flags[pixel] & flag_do_not_use) != 0 { return Reference { pixel, usable: 0 } }
@@ -29,8 +31,13 @@ pub fn Reference.new(
   Reference { pixel, usable: exposure.frames }
 }
 
+pub spec fn Reference.is_in(self, exposure: Exposure) -> Bool {
+  @pixel < exposure.area() and @usable <= exposure.frames
+}
+
 // What the pixel gained since the frame before, if both readings are usable.
 pub fn Reference.rise(self, exposure: Exposure, frame: Size) -> F64? {
+  proved require exposure.is_valid() and @is_in(exposure)
   claim (result is not none) == (1 <= frame < @usable)
 
   if frame == 0 or frame >= @usable { return none }

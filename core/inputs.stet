@@ -88,7 +88,7 @@ pub spec fn Options.is_valid(self) -> Bool { @jump_threshold > 0.0 and @row_smoo
 // Returns the number of pixels in a frame.
 pub fn Exposure.check(self) -> Size fails Problem {
   claim succeeds == @is_valid()
-  claim if succeeds { result == @width * @height }
+  claim if succeeds { result > 0 and result == @area() }
 
   if @width < 1 or @height < 1 or @frames < 0 { fail :bad_shape }
   if not fits(@border.top, @border.bottom, @height) { fail :bad_border }
@@ -105,12 +105,26 @@ fn fits(near: Int, far: Int, length: Int) -> Bool {
   0 <= near <= length and 0 <= far <= length - near
 }
 
-pub inline fn Exposure.channel_width(self) -> Int { @width / @channels }
+pub spec fn Exposure.area(self) -> Int { @width * @height }
 
-pub inline fn Exposure.channel_of(self, x: Int) -> Int { x / @channel_width() }
+pub inline fn Exposure.channel_width(self) -> Int {
+  proved require @is_valid()
+  claim result >= 1 and result * @channels == @width
+
+  @width / @channels
+}
+
+pub inline fn Exposure.channel_of(self, x: Int) -> Int {
+  proved require @is_valid() and 0 <= x < @width
+  claim 0 <= result < @channels
+
+  x / @channel_width()
+}
 
 // One frame's readings.
 pub inline fn Exposure.frame(self, frame: Size) -> [u16] {
+  proved require @is_valid() and frame < @frames
+
   @readings.chunk(frame, @width * @height)
 }
 

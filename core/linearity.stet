@@ -6,6 +6,11 @@ import ./inputs { Calibration }
 // A block's polynomials. `terms` has the coefficients of the square, the cube and so on.
 pub type Curves { bias: Numbers, terms: List<Numbers> }
 
+pub spec fn Curves.suit(self, calibration: Calibration, pixels: Int) -> Bool {
+  @terms.size * pixels == calibration.nonlinearity.size
+    and (@terms.is_empty() or calibration.bias.size == pixels)
+}
+
 // Makes room for the curves of a detector with this many pixels. Each block then loads its own.
 pub fn Curves.new(calibration: Calibration, pixels: Size) -> Curves {
   require pixels > 0
@@ -15,6 +20,9 @@ pub fn Curves.new(calibration: Calibration, pixels: Size) -> Curves {
 }
 
 pub inline fn Curves.load(edit self, calibration: Calibration, pixels: Size, span: Span) {
+  proved require @suit(calibration, pixels) and span.first + span.size <= pixels
+  claim @suit(calibration, pixels)
+
   if @terms.is_empty() { return }  // Without a polynomial, the bias would cancel in every rise.
 
   @bias = widen(span.load(calibration.bias))

@@ -18,6 +18,8 @@ pub simd fn read_into(
   span: Span,
 ) -> [Int; lanes] {
   require rises.size == exposure.frames, drift.size == exposure.frames
+  proved require exposure.is_valid() and span.first + span.size <= exposure.area()
+  proved require calibration.saturation.size == exposure.area()
   claim every lane in 0..span.size {
     has_usable(exposure, calibration, span.first + lane, result[lane])
   }

@@ -27,6 +27,8 @@ pub fn fit(
   require slope.size == exposure.width,
     uncertainty.size == exposure.width,
     flags.size == exposure.width
+  proved require exposure.is_valid() and calibration.is_valid(exposure.area())
+  proved require drift.covers(exposure) and y < exposure.height
   claim every x in 0..flags.size { has(flags[x], (old flags)[x]) }
   claim every x in 0..flags.size {
     has_usable_pair(exposure, calibration, y * exposure.width + x)
@@ -47,6 +49,9 @@ pub fn fit(
   // A block stays inside one channel, so that its pixels share their drift.
   var x = 0, channel_end = 0, is_drift_measured = true
   while x < exposure.width {
+    invariant 0 <= x <= channel_end <= exposure.width
+      and channel_end % exposure.channel_width() == 0
+    invariant scratch.suits(exposure, calibration)
     invariant every done in 0..x {
       has_usable_pair(exposure, calibration, y * exposure.width + done)
         or is_marked_unknown(slope[done], uncertainty[done], flags[done])
@@ -79,6 +84,12 @@ pub fn fit(
 // Space that each block of a row uses in turn. The lists have an item for each frame.
 data Scratch { ramps: List<Numbers>, offsets: List<F64>, curves: Curves }
 
+spec fn Scratch.suits(self, exposure: Exposure, calibration: Calibration) -> Bool {
+  @ramps.size == exposure.frames
+    and @offsets.size == exposure.frames
+    and @curves.suit(calibration, exposure.area())
+}
+
 // What was found for each pixel of a block.
 data Findings { slope: [F32; lanes], uncertainty: [F32; lanes], flags: [u32; lanes] }
 
@@ -89,6 +100,10 @@ simd fn fit_block(
   span: Span,
   edit scratch: Scratch,
 ) -> Findings {
+  proved require exposure.is_valid() and calibration.is_valid(exposure.area())
+  proved require span.first + span.size <= exposure.area() and scratch.suits(exposure, calibration)
+  claim scratch.suits(exposure, calibration)
+
   // The slope is fitted to rises with no jump left in them, and none from saturation onward.
   claim before slopes.fit(ramps, noise) {
     jumps.is_clean(ramps, noise, options.jump_threshold) and every lane in 0..span.size {
