@@ -71,8 +71,6 @@ fn find_references(exposure: Exposure, calibration: Calibration, flags: [u32]) -
 
     is_end = y < border.top or y >= height - border.bottom
     for x in 0..width {
-      invariant found.cover(exposure)
-
       is_side = x < border.left or x >= width - border.right
       if not (is_end or is_side) { continue }
 

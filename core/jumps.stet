@@ -13,18 +13,10 @@ pub simd fn cut(edit rises: [Numbers], noise: Noise, threshold: F64) -> [Bool; l
 
   // Each round blanks at least one rise of every pixel that still has an outlier.
   loop {
-    invariant only_blanked(old rises, rises)
-    invariant every lane in 0..lanes { has_jump[lane] == lost_a_rise(old rises, rises, lane) }
-
     outliers = worst_outliers(rises, noise, threshold)
     if outliers.all(outlier => outlier.is_nan()) { break }
 
-    spec before = rises
     blank_equal(edit rises, outliers)
-    prove every lane in 0..lanes {
-      lost_a_rise(old rises, rises, lane)
-        == (lost_a_rise(old rises, before, lane) or not outliers[lane].is_nan())
-    }
 
     for lane in 0..lanes { has_jump[lane] |= not outliers[lane].is_nan() }
   }

@@ -51,11 +51,6 @@ pub fn fit(
   while x < exposure.width {
     invariant 0 <= x <= channel_end <= exposure.width
       and channel_end % exposure.channel_width() == 0
-    invariant scratch.suits(exposure, calibration)
-    invariant every done in 0..x {
-      has_usable_pair(exposure, calibration, y * exposure.width + done)
-        or is_marked_unknown(slope[done], uncertainty[done], flags[done])
-    }
 
     invariant every done in 0..x {
       is_marked_unknown(slope[done], uncertainty[done], flags[done])

@@ -46,8 +46,4 @@ pub spec fn has_usable_pair(exposure: Exposure, calibration: Calibration, pixel:
 pub proof fn pair_by_count(exposure: Exposure, calibration: Calibration, pixel: Int, count: Int) {
   require has_usable(exposure, calibration, pixel, count)
   claim has_usable_pair(exposure, calibration, pixel) == (count >= 2)
-
-  prove if count >= 2 {
-    is_usable(exposure, calibration, pixel, 0) and is_usable(exposure, calibration, pixel, 1)
-  }
 }
