@@ -23,4 +23,5 @@ dist/boundary
 
 compile observe
 dist/observe 2048 10
+dist/observe 1024 10
 dist/observe 512 100

@@ -142,6 +142,10 @@ static bool check_errors(const Observation *o, const char *group, double faintes
   double count = 0, errors = 0, uncertainties = 0, squares = 0;
   for (size_t i = 0; i < o->pixels; i++) {
     if (o->flags[i] & ramps_flag_unknown || o->sky[i] < faintest || o->sky[i] >= brightest) continue;
+
+    // With just two usable readings, a hit looks like light. `check_jumps` counts it as missed.
+    if (o->is_hit[i] && o->readings[2 * o->pixels + i] >= SATURATION) continue;
+
     double error = o->slope[i] - o->sky[i];
     count++;
     errors += error;
