@@ -8,12 +8,13 @@
   the lowest six bits of 32, and leaves the others to the caller.
 
 ## Rules that must always hold
-1. A jump that was detected never contributes to my slope.
+1. A jump that was detected never contributes to its pixel's slope.
 2. Nothing from a pixel's first saturated reading onward is used, whether the pixel is lit or in the
    border.
 3. A pixel without two consecutive usable readings is flagged as unknown, and isn't given a number.
 4. A flag bit that I set is never cleared.
-5. A call that's refused leaves my images as they were, and no data crashes my pipeline.
+5. A call that's refused leaves my images as they were, and no reading or calibration value crashes
+   my pipeline.
 6. Slopes aren't biased, and they scatter by as much as their uncertainties say.
 
 ## Other rules
@@ -31,3 +32,4 @@
 - The uncertainty has read noise and photon noise. It leaves out the error of the drift and of the
   calibration, so read noise should be measured on frames whose drift was subtracted.
 - Border pixels are fitted and flagged like any others.
+- An `unknown` flag that the caller set is kept, but only `do_not_use` stops a pixel from being fitted.

@@ -1,3 +1,84 @@
 # ramps
 
 A library for C that turns a stack of infrared detector readings into a brightness for each pixel.
+One call, `ramps_fit`, does all of this, and writes images of slope, uncertainty and quality flags:
+
+1. It ends each pixel's ramp at its first saturated reading.
+2. It subtracts the drift of each readout channel and each row, as seen in the unlit border.
+3. It corrects nonlinearity, with a polynomial for each pixel.
+4. It cuts out cosmic ray jumps: rises, from one frame to the next, that are too far from the mean.
+5. It fits one slope to the clean segments, with the best weights for read noise and photon noise.
+
+## Build it and try it
+
+    stet release ramps.stet --lib c -o out
+    cc -O2 -iquote out hosts/c/first.c out/ramps_rt.c out/libramps.a -pthread -o out/first
+    out/first
+
+That prints:
+
+    10.00 +- 0.48 counts/s
+    10.00 +- 0.76 counts/s, jump
+    2000.00 +- 7.11 counts/s, saturated
+    unknown, saturated
+
+[hosts/c/first.c](hosts/c/first.c) is the caller to copy, and out/ramps.h documents each field.
+[hosts/c/observe.c](hosts/c/observe.c) uses the rest of the interface. It simulates a star field,
+checks the fit against the true sky, and saves a picture of before and after:
+
+    cc -O2 -iquote out hosts/c/observe.c out/ramps_rt.c out/libramps.a -pthread -lm -o out/observe
+    out/observe 1024 10 out/sky.pgm
+
+## What goes in and out
+
+| Argument | What it holds |
+|-|-|
+| `ramps_Exposure` | 16-bit readings, frame after frame; the frame's size and border; the number of channels, at least 1; and the seconds between frames |
+| `ramps_Calibration` | For each pixel, its saturation level, gain and read noise, and optionally its bias and nonlinearity coefficients |
+| `ramps_Options` | The jump threshold (4.5 standard deviations) and the rows to smooth drift over (5 on each side). Start from `ramps_default_options()` |
+| `slope`, `uncertainty` | Float images that are overwritten, in counts per second |
+| `flags` | A 32-bit image that you initialize, and the library adds to. Bits 6 to 31 are yours |
+
+| `ramps_flag_…` | Value | Meaning |
+|-|-:|-|
+| `do_not_use` | 1 | You set this to rule a pixel out. It's then unknown, and isn't used for drift |
+| `saturated` | 2 | The ramp was ended early |
+| `jump` | 4 | A jump was cut out |
+| `unknown` | 8 | There's no slope. Slope and uncertainty are NaN |
+| `bad_calibration` | 16 | Gain or read noise isn't positive and finite, or the result isn't a finite float. The pixel is unknown |
+| `drift_unmeasured` | 32 | For some frame, this pixel's part of the border had no usable pixel, so that drift was left in |
+
+A wrong size or option is refused with a `ramps_Problem`, which `ramps_explain` puts in words. The
+three images mustn't overlap each other or an input, and the call aborts if they do. It also aborts
+if memory runs out, unless you make it inside `ramps_TRY`, as
+[hosts/c/boundary.c](hosts/c/boundary.c) does.
+
+The stack isn't copied. A call uses every core unless you call `ramps_limit_threads`, and several
+threads may call at once. On four cores with AVX-512, 2048 x 2048 x 10 readings took 0.1 s, and
+4096 x 4096 x 100 took 3 s. Each jump in a pixel costs another pass over its ramp, so a threshold or
+read noise that's far too low is slow: cutting nearly every rise of 1,000 took 45 times as long.
+
+## What's proved
+For every input:
+- No flag bit that you set is cleared.
+- A pixel without two consecutive usable readings is flagged unknown, and gets NaNs. Any pixel that
+  isn't flagged unknown has a finite slope and uncertainty.
+- Every rise from a pixel's first saturated reading onward is erased before the slope is fitted, and
+  a border pixel gives no such rise to the drift.
+- The search for jumps finds nothing in the rises that the slope is fitted to. It changes a ramp only
+  by erasing rises.
+- A call is refused exactly when a size, the frame's layout, the frame time or an option is invalid,
+  and a refused call changes nothing.
+- No index or integer overflow can crash a call.
+
+## What's only tested
+- That the search recognizes real jumps, that every call ends, and that good pixels aren't flagged.
+- That erased readings have no effect at all. Rewriting everything after saturation, or making a jump
+  larger, changes no bit of the images.
+- The arithmetic of drift, nonlinearity, slope and uncertainty, and the other flags. Random exposures
+  are compared with a plain version that solves each pixel's whole covariance matrix.
+- That slopes are unbiased and scatter by their uncertainties, to within 5% of an uncertainty and 3%,
+  on simulated exposures. No real detector's data has been tried.
+- That the images are the same on one thread or several.
+
+[NOTES.md](NOTES.md) has the open questions, and the finer rules.
