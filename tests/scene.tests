@@ -55,6 +55,18 @@ pub fn Scene.set(edit self, frame: Int, x: Int, y: Int, reading: u16) {
   @readings[(frame * @height + y) * @width + x] = reading
 }
 
+// Adds `counts(frame, x, y)` to each reading.
+pub fn Scene.add(edit self, counts: fn(Int, Int, Int) -> Int) {
+  (width, pixels) = (@width, @width * @height)
+  for i in 0..@readings.size {
+    @readings[i] = u16(Int(@readings[i]) + counts(i / pixels, i % width, i % pixels / width))
+  }
+}
+
+pub fn Scene.is_lit(self, x: Int, y: Int) -> Bool {
+  @border.left <= x < @width - @border.right and @border.top <= y < @height - @border.bottom
+}
+
 pub fn Scene.fit_into(self, edit images: Images) {
   exposure = Exposure {
     width: @width,

@@ -1,0 +1,84 @@
+// Cosmic rays that strike the unlit border.
+
+import ../core/inputs { Border }
+import ../core/quality { flag_bad_calibration, flag_jump, flag_unknown }
+import ./scene { Images, Scene }
+
+// A frame each second, in which lit pixels gain `light` and the border stays level.
+fn steady(width: Size, height: Size, frames: Size, border: Border, light: Int) -> Scene {
+  dark = Scene { ..Scene.new(width, height, frames, (_, _, _) => 1000), border, frame_seconds: 1.0 }
+  var scene = copy dark
+  scene.add((frame, x, y) => if dark.is_lit(x, y) { light * frame } else { 0 })
+  scene
+}
+
+fn square() -> Scene {
+  steady(48, 48, 10, Border { top: 4, bottom: 4, left: 4, right: 4 }, 5)
+}
+
+fn one_row(side: Size) -> Scene {
+  steady(2 * side + 2, 1, 4, Border { left: side, right: side }, 100)
+}
+
+fn shown(images: Images, pixel: Int) -> Text {
+  "{F64(images.slope[pixel]).to_fixed(2)} ± {F64(images.uncertainty[pixel]).to_fixed(2)}"
+}
+
+// Adds a hit, and expects it to flag the struck pixels and to change nothing else.
+fn expect_harmless(
+  take scene: Scene,
+  counts: Int,
+  at: Int,
+  is_struck: fn(Int, Int) -> Bool,
+  lit: Str,
+) {
+  scene.add((frame, x, y) => if frame >= at and is_struck(x, y) { counts } else { 0 })
+  images = scene.fit()
+  for pixel, flags in images.flags {
+    (x, y) = (pixel % scene.width, pixel / scene.width)
+    if scene.is_lit(x, y) {
+      expect shown(images, pixel) == lit
+    } else {
+      expect images.slope[pixel].abs() < 0.005
+    }
+
+    expect flags == if is_struck(x, y) { flag_jump } else { 0 }
+  }
+}
+
+test "a hit on six rows of the left border leaves no stripe" {
+  expect_harmless(square(), each(150, 3000), 5, (x, y) => x < 4 and 20 <= y <= 25, "5.00 ± 1.23")
+}
+
+test "a hit on two of a row's eight border pixels is left out of its drift" {
+  expect_harmless(one_row(4), each(200, 3000), 2, (x, _) => x < 2, "100.00 ± 6.08")
+}
+
+test "a hit on one of a row's four border pixels is left out of its drift" {
+  expect_harmless(one_row(2), 200, 2, (x, _) => x == 0, "100.00 ± 6.08")
+}
+
+test "a hit is left out of a channel's drift, in the frame where that's most sudden" {
+  var scene = Scene { ..steady(16, 4, 6, Border { top: 2 }, 100), channels: 2 }
+  scene.add((frame, x, _) => if x < 8 { [0, 40, -30, 500, 480, 0][frame] } else { -20 * frame })
+  expect_harmless(scene, 200, 3, (x, y) => x < 5 and y == 0, "100.00 ± 4.02")
+}
+
+test "a sudden drift of the whole frame isn't a jump" {
+  var scene = square()
+  scene.add((frame, _, _) => if frame >= 5 { 500 } else { 0 })
+  expect_harmless(scene, 0, 0, (_, _) => false, "5.00 ± 1.23")
+}
+
+test "a border with no gain measures drift, without its far outliers" {
+  var scene = one_row(4)
+  for x in [0, 1, 2, 3, 6, 7, 8, 9] { scene.gain[x] = 0.0 }
+  scene.add(
+    (frame, x, _) => [0, 40, -30, 500][frame] + if x == 0 and frame >= 2 { 3000 } else { 0 }
+  )
+  images = scene.fit()
+  expect shown(images, 4) == "100.00 ± 6.08" and shown(images, 5) == "100.00 ± 6.08"
+  for x, flags in images.flags {
+    expect flags == if scene.is_lit(x, 0) { 0 } else { flag_unknown | flag_bad_calibration }
+  }
+}
