@@ -1,0 +1,134 @@
+// Draws cosmic rays in the border, and checks that no other pixel suffers for them.
+
+import random
+
+import ../core/inputs { Border }
+import ../core/quality { flag_jump, flag_saturated }
+import ./scene { Scene }
+
+const light = 100
+
+// The drift is sudden, and differs by channel if the border can show that. The noise is too small
+// to be taken for a jump, even in the drift.
+fn quiet_scene(edit rng: random.Rng) -> Scene {
+  channels = rng.between(1, 3)
+  (width, height) = (channels * rng.between(7, 36 / channels), rng.between(5, 12))
+  var scene = Scene.new(width, height, rng.between(4, 7), (_, _, _) => 0)
+  (top, bottom) = (rng.between(0, 2), rng.between(0, 2))
+  (left, right) = (rng.between(if top + bottom == 0 { 1 } else { 0 }, 3), rng.between(0, 3))
+  scene.border = Border { top, bottom, left, right }
+  scene.channels = channels
+  scene.options.row_smoothing = rng.between(0, 5)
+
+  for frame in 0..scene.frames {
+    drift = List.filled_by(channels, _ => rng.between(-1000, 1000))
+    for y in 0..height {
+      for x in 0..width {
+        signal = if scene.is_lit(x, y) { light * frame } else { 0 }
+        channel = if top + bottom == 0 { 0 } else { x * channels / width }
+        scene.set(frame, x, y, u16(5000 + signal + drift[channel] + rng.between(-5, 5)))
+      }
+    }
+  }
+
+  scene
+}
+
+// The pixels that measure each channel's drift, and each row's.
+fn pools(scene: Scene) -> List<List<Int>> {
+  (width, border) = (scene.width, scene.border)
+  pixels = List.filled_by(width * scene.height, pixel => pixel)
+  ends = pixels.filter(pixel => not (border.top <= pixel / width < scene.height - border.bottom))
+  sides = pixels.filter(pixel => not (border.left <= pixel % width < width - border.right))
+  List.filled_by(
+    scene.channels,
+    channel => ends.filter(pixel => pixel % width * scene.channels / width == channel),
+  )
+    + List.filled_by(
+      scene.height,
+      y => sides.filter(pixel => (pixel / width - y).abs() <= scene.options.row_smoothing),
+    )
+}
+
+// Returns the frame at which each pixel is struck, if it is. One frame gets as many hits as it can
+// without reaching half of any pool, and then another does.
+fn minority(scene: Scene, edit rng: random.Rng) -> List<Int?> {
+  all_pools = pools(scene)
+  var struck = List<Int?>.filled(scene.flags.size, none)
+  for frame in rng.sample(List.filled_by(scene.frames - 1, at => at + 1), 2) {
+    var pixels = List.filled_by(struck.size, pixel => pixel)
+    rng.shuffle(edit pixels)
+    for pixel in pixels {
+      if struck[pixel] is not none or scene.is_lit(pixel % scene.width, pixel / scene.width) {
+        continue
+      }
+
+      struck[pixel] = frame
+      is_too_many =
+        all_pools.any(pool => 2 * pool.count(other => struck[other] == frame) >= max(pool.size, 1))
+      if is_too_many { struck[pixel] = none }
+    }
+  }
+
+  struck
+}
+
+fn with_hits(take scene: Scene, struck: [Int?], edit rng: random.Rng) -> Scene {
+  (width, largest) = (scene.width, if rng.chance(0.5) { 300 } else { 30_000 })
+  sizes = struck.map(_ => rng.between(250, largest))
+  scene.add((frame, x, y) => {
+    if struck[y * width + x] is some(at) and frame >= at { sizes[y * width + x] } else { 0 }
+  })
+
+  scene
+}
+
+test "hits on under half of a pool flag no other pixel, and their sizes change nothing" (
+  seed: u64,
+) {
+  set_time_limit(120s)
+  var rng = random.new(seed)
+  scene = quiet_scene(edit rng)
+  struck = minority(scene, edit rng)
+  images = with_hits(scene, struck, edit rng).fit()
+  for pixel, flags in images.flags {
+    expect flags == if struck[pixel] is none { 0 } else { flag_jump }
+    rise = if scene.is_lit(pixel % scene.width, pixel / scene.width) { light } else { 0 }
+    error = F64(images.slope[pixel]) - F64(rise) / scene.frame_seconds
+    expect error.abs() < 3.0 * F64(images.uncertainty[pixel])
+  }
+
+  expect with_hits(scene, struck, edit rng).fit() == images
+}
+
+// The hits here may be faint, go down, or strike the whole border. They come in the last frame, so
+// that saturating a pixel there takes away the same rise.
+test "a border pixel that's flagged for a jump might as well have saturated there" (seed: u64) {
+  set_time_limit(120s)
+  var rng = random.new(seed)
+  var scene = quiet_scene(edit rng)
+  (width, last, share) = (scene.width, scene.frames - 1, rng.float())
+  largest = rng.choice([100, 300, 3000]) else panic("there are three")
+  var sizes = List.filled(scene.flags.size, 0)
+  for pixel in 0..sizes.size {
+    if scene.is_lit(pixel % width, pixel / width) {
+      scene.read_noise[pixel] = 1e4  // So that it keeps every rise, whatever the drift.
+    } else if rng.chance(share) {
+      sizes[pixel] = rng.between(-largest / 4, largest)
+    }
+  }
+
+  scene.add((frame, x, y) => if frame == last { sizes[y * width + x] } else { 0 })
+  images = scene.fit()
+
+  scene.options.jump_threshold = F64.infinity()
+  for pixel, flags in images.flags {
+    if (flags & flag_jump) != 0 { scene.set(last, pixel % width, pixel / width, 65_535) }
+  }
+
+  saturated = scene.fit()
+  for pixel in 0..sizes.size {
+    expect images.slope[pixel].is_near(saturated.slope[pixel], 1e-3)
+    expect (images.flags[pixel] & ~flag_jump) == (saturated.flags[pixel] & ~flag_saturated)
+  }
+}
