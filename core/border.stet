@@ -1,5 +1,6 @@
 // Measures how much the unlit border pixels moved from one frame to the next.
 
+import parallel
 import sorted/numbers
 
 import ./inputs { Calibration, Exposure }
@@ -33,6 +34,34 @@ pub fn Reference.new(
 
 pub spec fn Reference.is_in(self, exposure: Exposure) -> Bool {
   @pixel < exposure.area() and @usable <= exposure.frames
+}
+
+// Each row's border pixels, from left to right. A top or bottom row has one in every column.
+pub type References = List<List<Reference>>
+
+pub spec fn covers(references: References, exposure: Exposure) -> Bool {
+  references.size == exposure.height
+    and every y in 0..references.size { covers_row(references[y], exposure, y) }
+}
+
+pub spec fn covers_row(row: [Reference], exposure: Exposure, y: Int) -> Bool {
+  is_end = y < exposure.border.top or y >= exposure.height - exposure.border.bottom
+  row.size == (if is_end { exposure.width } else { exposure.border.left + exposure.border.right })
+    and every reference in row { reference.is_in(exposure) }
+}
+
+pub fn find_references(exposure: Exposure, calibration: Calibration, flags: [u32]) -> References {
+  proved require exposure.is_valid() and calibration.is_valid(exposure.area())
+  proved require flags.size == exposure.area()
+  claim covers(result, exposure)
+
+  parallel.filled_by(exposure.height, y => {
+    (start, end) = exposure.lit_columns(y)
+    List.filled_by(exposure.width - (end - start), at => {
+      x = if at < start { at } else { at + (end - start) }
+      Reference.new(exposure, calibration, flags, y * exposure.width + x)
+    })
+  })
 }
 
 // What the pixel gained since the frame before, if both readings are usable.

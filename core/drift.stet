@@ -3,7 +3,7 @@
 
 import parallel
 
-import ./border { Reference, common_rise }
+import ./border { Reference, References, common_rise, covers, find_references }
 import ./inputs { Calibration, Exposure, Options }
 
 // How far each channel and each row drifted since the frame before. It's zero where the detector
@@ -16,22 +16,6 @@ pub type Drift { steps: List<Step> }
 pub spec fn Drift.covers(self, exposure: Exposure) -> Bool {
   @steps.size == max(exposure.frames - 1, 0) and every step in @steps {
     step.channels.size == exposure.channels and step.rows.size == exposure.height
-  }
-}
-
-// The top and bottom rows' pixels by channel, and the side columns' by row. A corner is in both.
-data References { ends: List<List<Reference>>, sides: List<List<Reference>> }
-
-spec fn References.cover(self, exposure: Exposure) -> Bool {
-  @ends.size == exposure.channels
-    and all_in(@ends, exposure)
-    and @sides.size == exposure.height
-    and all_in(@sides, exposure)
-}
-
-spec fn all_in(groups: [List<Reference>], exposure: Exposure) -> Bool {
-  every group in groups {
-    every reference in group { reference.is_in(exposure) }
   }
 }
 
@@ -55,49 +39,30 @@ pub fn Drift.measure(
   Drift { steps }
 }
 
-fn find_references(exposure: Exposure, calibration: Calibration, flags: [u32]) -> References {
-  proved require exposure.is_valid() and calibration.is_valid(exposure.area())
-  proved require flags.size == exposure.area()
-  claim result.cover(exposure)
+fn measure_step(exposure: Exposure, options: Options, references: References, frame: Size) -> Step {
+  proved require exposure.is_valid() and options.is_valid() and covers(references, exposure)
+  claim result.channels.size == exposure.channels and result.rows.size == exposure.height
 
-  (width, height, border) = (exposure.width, exposure.height, exposure.border)
-  var found = References {
-    ends: List.filled(exposure.channels, List<Reference>()),
-    sides: List.filled(height, List<Reference>()),
-  }
+  channels =
+    List.filled_by(exposure.channels, channel => channel_step(exposure, references, channel, frame))
+  Step { channels, rows: row_steps(exposure, options, references, channels, frame) }
+}
 
-  for y in 0..height {
-    invariant found.cover(exposure)
+fn channel_step(exposure: Exposure, references: References, channel: Size, frame: Size) -> F64? {
+  proved require exposure.is_valid() and covers(references, exposure)
+  proved require channel < exposure.channels
 
-    is_end = y < border.top or y >= height - border.bottom
-    for x in 0..width {
-      is_side = x < border.left or x >= width - border.right
-      if not (is_end or is_side) { continue }
+  if exposure.border.top + exposure.border.bottom == 0 { return 0.0 }
 
-      reference = Reference.new(exposure, calibration, flags, y * width + x)
-      if is_end { found.ends[exposure.channel_of(x)].push(reference) }
-      if is_side { found.sides[y].push(reference) }
+  var rises = List<F64>()
+  for y, row in references {
+    if not exposure.is_end(y) { continue }
+
+    for reference in row.chunk(channel, exposure.channel_width()) {
+      if reference.rise(exposure, frame) is some(rise) { rises.push(rise) }
     }
   }
 
-  found
-}
-
-fn measure_step(exposure: Exposure, options: Options, references: References, frame: Size) -> Step {
-  proved require exposure.is_valid() and options.is_valid() and references.cover(exposure)
-  claim result.channels.size == exposure.channels and result.rows.size == exposure.height
-
-  var channels = List<F64?>()
-  for ends in references.ends { channels.push(channel_step(exposure, ends, frame)) }
-  Step { channels, rows: row_steps(exposure, options, references.sides, channels, frame) }
-}
-
-fn channel_step(exposure: Exposure, references: [Reference], frame: Size) -> F64? {
-  proved require exposure.is_valid() and every reference in references { reference.is_in(exposure) }
-
-  if references.is_empty() { return 0.0 }
-
-  var rises = references.filter_map(reference => reference.rise(exposure, frame))
   common_rise(edit rises)
 }
 
@@ -105,34 +70,37 @@ fn channel_step(exposure: Exposure, references: [Reference], frame: Size) -> F64
 fn row_steps(
   exposure: Exposure,
   options: Options,
-  sides: [List<Reference>],
+  references: References,
   channels: [F64?],
   frame: Size,
 ) -> List<F64?> {
   proved require exposure.is_valid() and options.is_valid()
-  proved require all_in(sides, exposure) and channels.size == exposure.channels
-  claim result.size == sides.size
+  proved require covers(references, exposure) and channels.size == exposure.channels
+  claim result.size == references.size
 
-  if sides.all(references => references.is_empty()) { return List<F64?>.filled(sides.size, 0.0) }
+  (left, right) = (exposure.border.left, exposure.border.right)
+  if left + right == 0 { return List<F64?>.filled(references.size, 0.0) }
 
   // Row y's rises are `rises[starts[y]..starts[y + 1]]`.
   var rises = List<F64>(), starts: List<Size> = [0]
-  for y, references in sides {
+  for y, row in references {
     invariant starts.size == y + 1
       and starts.is_sorted()
       and every start in starts { start <= rises.size }
 
-    rises.append(
-      references.filter_map(reference => side_rise(exposure, reference, channels, frame))
-    )
+    for at in 0..left + right {
+      reference = row[if at < left { at } else { row.size - (left + right) + at }]
+      if side_rise(exposure, reference, channels, frame) is some(rise) { rises.push(rise) }
+    }
+
     starts.push(rises.size)
   }
 
-  reach = min(options.row_smoothing, sides.size)
+  reach = min(options.row_smoothing, references.size)
   var steps = List<F64?>(), pool = List<F64>()
-  for y in 0..sides.size {
+  for y in 0..references.size {
     pool.clear()
-    pool.extend(rises[starts[max(y - reach, 0)]..starts[min(y + reach + 1, sides.size)]])
+    pool.extend(rises[starts[max(y - reach, 0)]..starts[min(y + reach + 1, references.size)]])
     steps.push(common_rise(edit pool))
   }
 

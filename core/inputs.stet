@@ -121,6 +121,20 @@ pub inline fn Exposure.channel_of(self, x: Int) -> Int {
   x / @channel_width()
 }
 
+// Whether row `y` is in the top or the bottom border.
+pub inline fn Exposure.is_end(self, y: Int) -> Bool {
+  proved require @is_valid()
+
+  y < @border.top or y >= @height - @border.bottom
+}
+
+// Where row `y`'s lit pixels start and end.
+pub inline fn Exposure.lit_columns(self, y: Int) -> (Int, Int) {
+  proved require @is_valid()
+
+  (@border.left, if @is_end(y) { @border.left } else { @width - @border.right })
+}
+
 // One frame's readings.
 pub inline fn Exposure.frame(self, frame: Size) -> [u16] {
   proved require @is_valid() and frame < @frames
