@@ -1,14 +1,10 @@
 # Notes
 
 ## Open questions about the spec
-- **Can a single reading be unusable?** The spec names only saturation, so a pixel's usable readings
-  are those before its first saturated one. The caller can rule out a whole pixel, but not one
-  reading or a frame in the middle of the stack. Frames are taken to be evenly spaced.
-- **Which flag bits does the pipeline use?** The spec doesn't say. The library gives a meaning to
-  the lowest six bits of 32, and leaves the others to the caller.
+None.
 
 ## Rules that must always hold
-1. A jump that was detected never contributes to its pixel's slope.
+1. A jump that was detected, in a lit pixel or a border pixel, contributes to no pixel's slope.
 2. Nothing from a pixel's first saturated reading onward is used, whether the pixel is lit or in the
    border.
 3. A pixel without two consecutive usable readings is flagged as unknown, and isn't given a number.
@@ -18,6 +14,7 @@
 6. Slopes aren't biased, and they scatter by as much as their uncertainties say.
 
 ## Other rules
+- Frames are evenly spaced, and only saturation makes a single reading unusable.
 - Jumps are cut one at a time, the worst first, and may go up or down. Of two rises that disagree,
   the one nearer to zero is kept. A pixel always keeps at least one rise, so if most of its rises
   were hit, the slope can be a jump's. It's still flagged as having a jump.
@@ -26,10 +23,13 @@
   counts.
 - Drift is what the border has gained since the first frame. A border pixel counts until it first
   saturates, unless the caller flags it `do_not_use`, and it needs no gain or read noise.
-- A border pixel's rise is left out of the drift if it's over three interquartile ranges outside the
-  quartiles of the rises that it's pooled with. That takes a pool of five or more, with under a
-  quarter of it hit. A smaller hit is averaged in, even if the border pixel's own fit flags it.
+- A rise that's cut from a border pixel as a jump plays no part in any channel's or row's drift,
+  however small its pool is. The pixel's other rises still count.
+- A rise that isn't cut is still left out of the drift if it's over three interquartile ranges outside
+  the quartiles of the others that weren't. That takes a pool of five or more, with under a quarter of
+  it that far out.
 - The uncertainty has read noise and photon noise. It leaves out the error of the drift and of the
   calibration, so read noise should be measured on frames whose drift was subtracted.
-- Border pixels are fitted and flagged like any others.
+- Border pixels are fitted and flagged like any others, except that their jumps are settled before
+  the final drift is measured, against an estimate of it.
 - An `unknown` flag that the caller set is kept, but only `do_not_use` stops a pixel from being fitted.

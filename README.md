@@ -4,7 +4,8 @@ A library for C that turns a stack of infrared detector readings into a brightne
 One call, `ramps_fit`, does all of this, and writes images of slope, uncertainty and quality flags:
 
 1. It ends each pixel's ramp at its first saturated reading.
-2. It subtracts the drift of each readout channel and each row, as seen in the unlit border.
+2. It subtracts the drift of each readout channel and each row, as seen in the unlit border, whose own
+   jumps are left out.
 3. It corrects nonlinearity, with a polynomial for each pixel.
 4. It cuts out cosmic ray jumps: rises, from one frame to the next, that are too far from the mean.
 5. It fits one slope to the clean segments, with the best weights for read noise and photon noise.
@@ -46,7 +47,7 @@ checks the fit against the true sky, and saves a picture of before and after:
 | `jump` | 4 | A jump was cut out |
 | `unknown` | 8 | There's no slope. Slope and uncertainty are NaN |
 | `bad_calibration` | 16 | Gain or read noise isn't positive and finite, or the result isn't a finite float. The pixel is unknown |
-| `drift_unmeasured` | 32 | For some frame, this pixel's part of the border had no usable pixel, so that drift was left in |
+| `drift_unmeasured` | 32 | For some frame, this pixel's part of the border had no usable pixel, or only jumps, so that drift was left in |
 
 A wrong size or option is refused with a `ramps_Problem`, which `ramps_explain` puts in words. The
 three images mustn't overlap each other or an input, and the call aborts if they do. It also aborts
@@ -57,6 +58,20 @@ The stack isn't copied. A call uses every core unless you call `ramps_limit_thre
 threads may call at once. On four cores with AVX-512, 2048 x 2048 x 10 readings took 0.1 s, and
 4096 x 4096 x 100 took 3 s. Each jump in a pixel costs another pass over its ramp, so a threshold or
 read noise that's far too low is slow: cutting nearly every rise of 1,000 took 45 times as long.
+
+## Cosmic rays in the border
+A channel's drift is measured by a pool of pixels, those in its top and bottom border. A row's pool is
+the side pixels of that row, and of the rows that it's smoothed with. A rise that's cut from a border
+pixel as a jump is left out of every pool. If clear hits strike fewer than half of a pool in one
+frame, only the struck pixels are flagged.
+
+**Half of a pool is the limit.** From there on, the readings can't tell a hit from drift, and the
+pool's median is taken for the drift:
+- If most of the pool is hit alike, the hit is subtracted as drift. It's then the unharmed pixels,
+  lit or border, that seem to jump. They lose that rise and are flagged, or if the hit is too small
+  for that, their slopes are too low.
+- If the median agrees with no pixel, as when exactly half are hit hard, those that show no drift are
+  kept. If there are none, the drift is flagged as unmeasured.
 
 ## What's proved
 For every input:

@@ -4,7 +4,7 @@ must not panic
 
 import parallel
 
-import ./core/drift { Drift }
+import ./core/border_jumps
 import ./core/inputs { Calibration, Exposure, Options, Problem }
 import ./core/quality { has, is_marked_unknown }
 import ./core/rows
@@ -61,7 +61,7 @@ export fn fit(
     fail :bad_image_size
   }
 
-  drift = Drift.measure(exposure, calibration, options, flags)
+  drift = border_jumps.measure_drift(exposure, calibration, options, flags)
   width = exposure.width
   parallel.each_index(exposure.height, y => {
     rows.fit(

@@ -7,8 +7,9 @@ import ./inputs { Calibration, Exposure }
 import ./quality { flag_do_not_use }
 import ./usable { is_usable }
 
-// A border pixel, with the number of readings that it has before its first saturated one.
-pub data Reference { pixel: Size, usable: Size }
+// A border pixel, with the number of readings that it has before its first saturated one, and
+// the frames whose rises were cut from it as jumps.
+pub data Reference { pixel: Size, usable: Size, jumps: List<Size> = [] }
 
 pub fn Reference.new(
   exposure: Exposure,
@@ -33,7 +34,9 @@ pub fn Reference.new(
 }
 
 pub spec fn Reference.is_in(self, exposure: Exposure) -> Bool {
-  @pixel < exposure.area() and @usable <= exposure.frames
+  @pixel < exposure.area()
+    and @usable <= exposure.frames
+    and every frame in @jumps { frame < exposure.frames }
 }
 
 // Each row's border pixels, from left to right. A top or bottom row has one in every column.
@@ -58,26 +61,48 @@ pub fn find_references(exposure: Exposure, calibration: Calibration, flags: [u32
   parallel.filled_by(exposure.height, y => {
     (start, end) = exposure.lit_columns(y)
     List.filled_by(exposure.width - (end - start), at => {
-      x = if at < start { at } else { at + (end - start) }
-      Reference.new(exposure, calibration, flags, y * exposure.width + x)
+      Reference.new(
+        exposure,
+        calibration,
+        flags,
+        y * exposure.width + exposure.border_column(y, at),
+      )
     })
   })
 }
 
-// What the pixel gained since the frame before, if both readings are usable.
+// What the pixel gained since the frame before, if both readings are usable and it's no jump.
 pub fn Reference.rise(self, exposure: Exposure, frame: Size) -> F64? {
   proved require exposure.is_valid() and @is_in(exposure)
-  claim (result is not none) == (1 <= frame < @usable)
+  claim (result is not none) == (1 <= frame < @usable and not @jumps.has(frame))
 
-  if frame == 0 or frame >= @usable { return none }
+  if frame == 0 or frame >= @usable or @jumps.has(frame) { return none }
   F64(exposure.frame(frame)[@pixel]) - F64(exposure.frame(frame - 1)[@pixel])
+}
+
+// A way to sum up a pool of rises.
+pub type Average = median | mean
+
+// It sorts the rises.
+pub fn Average.of(self, edit rises: [F64]) -> F64? {
+  match self {
+    :median => median(edit rises)
+    :mean => common_rise(edit rises)
+  }
+}
+
+pub fn median(edit values: [F64]) -> F64? {
+  if values.is_empty() { return none }
+
+  numbers.sort_floats(edit values)
+  (values[(values.size - 1) / 2] + values[values.size / 2]) / 2.0
 }
 
 // Tukey's limit for far outliers, in interquartile ranges. It's 4.7 standard deviations from the
 // mean of normal noise.
 const fence = 3.0
 
-// The mean of some border pixels' rises, without those that a cosmic ray hit. It sorts them.
+// The mean of some border pixels' rises, without their far outliers. It sorts them.
 //
 // The limits come from the rises' own spread, because border pixels often have no calibration. A
 // median would be simpler, but it moves in whole counts, and its errors add up from frame to frame

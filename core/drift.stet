@@ -3,52 +3,65 @@
 
 import parallel
 
-import ./border { Reference, References, common_rise, covers, find_references }
-import ./inputs { Calibration, Exposure, Options }
+import ./border { Average, Reference, References, covers }
+import ./inputs { Exposure, Options }
 
 // How far each channel and each row drifted since the frame before. It's zero where the detector
-// has no border to show it, and none where the border has no usable pixel.
+// has no border to show it, and none where the border has no usable rise.
 data Step { channels: List<F64?>, rows: List<F64?> }
 
-// `steps` has an item for each frame after the first.
-pub type Drift { steps: List<Step> }
+// `steps` has an item for each frame after the first. The drift keeps the references that it was
+// measured from, so that the jumps that the fit cuts from them are the ones that it left out.
+pub type Drift { steps: List<Step>, pub readonly references: References }
 
 pub spec fn Drift.covers(self, exposure: Exposure) -> Bool {
-  @steps.size == max(exposure.frames - 1, 0) and every step in @steps {
-    step.channels.size == exposure.channels and step.rows.size == exposure.height
-  }
+  covers(@references, exposure)
+    and @steps.size == max(exposure.frames - 1, 0)
+    and every step in @steps {
+      step.channels.size == exposure.channels and step.rows.size == exposure.height
+    }
 }
 
 pub fn Drift.measure(
   exposure: Exposure,
-  calibration: Calibration,
   options: Options,
-  flags: [u32],
+  take references: References,
+  average: Average,
 ) -> Drift {
-  proved require exposure.is_valid()
-    and calibration.is_valid(exposure.area())
-    and options.is_valid()
-  proved require flags.size == exposure.area()
+  proved require exposure.is_valid() and options.is_valid() and covers(references, exposure)
   claim result.covers(exposure)
 
-  references = find_references(exposure, calibration, flags)
   steps = parallel.filled_by(
     max(exposure.frames - 1, 0),
-    before => measure_step(exposure, options, references, before + 1),
+    before => measure_step(exposure, options, references, before + 1, average),
   )
-  Drift { steps }
+  Drift { steps, references }
 }
 
-fn measure_step(exposure: Exposure, options: Options, references: References, frame: Size) -> Step {
+fn measure_step(
+  exposure: Exposure,
+  options: Options,
+  references: References,
+  frame: Size,
+  average: Average,
+) -> Step {
   proved require exposure.is_valid() and options.is_valid() and covers(references, exposure)
   claim result.channels.size == exposure.channels and result.rows.size == exposure.height
 
-  channels =
-    List.filled_by(exposure.channels, channel => channel_step(exposure, references, channel, frame))
-  Step { channels, rows: row_steps(exposure, options, references, channels, frame) }
+  channels = List.filled_by(
+    exposure.channels,
+    channel => channel_step(exposure, references, channel, frame, average),
+  )
+  Step { channels, rows: row_steps(exposure, options, references, channels, frame, average) }
 }
 
-fn channel_step(exposure: Exposure, references: References, channel: Size, frame: Size) -> F64? {
+fn channel_step(
+  exposure: Exposure,
+  references: References,
+  channel: Size,
+  frame: Size,
+  average: Average,
+) -> F64? {
   proved require exposure.is_valid() and covers(references, exposure)
   proved require channel < exposure.channels
 
@@ -63,7 +76,7 @@ fn channel_step(exposure: Exposure, references: References, channel: Size, frame
     }
   }
 
-  common_rise(edit rises)
+  average.of(edit rises)
 }
 
 // A row has only a few side pixels, so it pools them with those of the rows around it.
@@ -73,6 +86,7 @@ fn row_steps(
   references: References,
   channels: [F64?],
   frame: Size,
+  average: Average,
 ) -> List<F64?> {
   proved require exposure.is_valid() and options.is_valid()
   proved require covers(references, exposure) and channels.size == exposure.channels
@@ -101,7 +115,7 @@ fn row_steps(
   for y in 0..references.size {
     pool.clear()
     pool.extend(rises[starts[max(y - reach, 0)]..starts[min(y + reach + 1, references.size)]])
-    steps.push(common_rise(edit pool))
+    steps.push(average.of(edit pool))
   }
 
   steps

@@ -1,6 +1,8 @@
 // What the caller passes in, and the checks on it. They fail instead of being `where` clauses, so
 // that C gets an error for a mistake, and not an abort.
 
+import ./block { lanes }
+
 // How many unlit rows or columns a frame has on each side. `top` is the side where y is 0.
 pub data Border { top: Int = 0, bottom: Int = 0, left: Int = 0, right: Int = 0 }
 
@@ -133,6 +135,25 @@ pub inline fn Exposure.lit_columns(self, y: Int) -> (Int, Int) {
   proved require @is_valid()
 
   (@border.left, if @is_end(y) { @border.left } else { @width - @border.right })
+}
+
+// The column of row `y`'s border pixel number `at`, counting from the left.
+pub inline fn Exposure.border_column(self, y: Int, at: Size) -> Int {
+  proved require @is_valid()
+
+  (start, end) = @lit_columns(y)
+  if at < start { at } else { at + (end - start) }
+}
+
+// Where a block that starts at column `x` ends. It stays inside one channel, so that its pixels
+// share their drift, and they're either all lit or all in the border.
+pub inline fn Exposure.block_end(self, x: Int, y: Int) -> Int {
+  proved require @is_valid() and 0 <= x < @width
+  claim x < result <= min(x + lanes, @width)
+
+  (start, end) = @lit_columns(y)
+  edge = if x < start { start } else if x < end { end } else { @width }
+  min(min(x + lanes, edge), (@channel_of(x) + 1) * @channel_width())
 }
 
 // One frame's readings.

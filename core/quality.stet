@@ -16,7 +16,7 @@ export const flag_unknown: u32 = 8
 // then unknown.
 export const flag_bad_calibration: u32 = 16
 
-// For at least one frame, the border had no usable pixel to show this pixel's drift. The pixel is
+// For at least one frame, the border had no usable rise to show this pixel's drift. The pixel is
 // still fitted, with that part of the drift left in.
 export const flag_drift_unmeasured: u32 = 32
 

@@ -1,6 +1,7 @@
 // Takes a row of pixels through each stage of the fit, a block at a time.
 
-import ./block { Noise, Numbers, Span, lanes, widen }
+import ./block { Noise, Numbers, Span, blank, lanes, widen }
+import ./border { Reference }
 import ./drift { Drift }
 import ./inputs { Calibration, Exposure, Options, is_positive }
 import ./jumps
@@ -46,25 +47,25 @@ pub fn fit(
     curves: Curves.new(calibration, calibration.gain.size),
   }
 
-  // A block stays inside one channel, so that its pixels share their drift.
-  var x = 0, channel_end = 0, is_drift_measured = true
+  (lit_start, lit_end) = exposure.lit_columns(y)
+  var x = 0, channel = -1, is_drift_measured = true
   while x < exposure.width {
-    invariant 0 <= x <= channel_end <= exposure.width
-      and channel_end % exposure.channel_width() == 0
-
     invariant every done in 0..x {
       is_marked_unknown(slope[done], uncertainty[done], flags[done])
         or (slope[done].is_finite() and uncertainty[done].is_finite())
     }
 
-    if x == channel_end {
-      is_drift_measured = drift.offsets_into(edit scratch.offsets, exposure.channel_of(x), y)
-      channel_end += exposure.channel_width()
+    if exposure.channel_of(x) != channel {
+      channel = exposure.channel_of(x)
+      is_drift_measured = drift.offsets_into(edit scratch.offsets, channel, y)
     }
 
-    end = min(x + lanes, channel_end)
+    end = exposure.block_end(x, y)
     span = Span { first: y * exposure.width + x, size: end - x }
-    found = fit_block(exposure, calibration, options, span, edit scratch)
+    references = drift.references[y][
+      references_before(x, lit_start, lit_end)..references_before(end, lit_start, lit_end)
+    ]
+    found = fit_block(exposure, calibration, options, span, references, edit scratch)
     write(
       found,
       is_drift_measured,
@@ -74,6 +75,11 @@ pub fn fit(
     )
     x = end
   }
+}
+
+// How many of a row's border pixels are to the left of column `x`.
+inline fn references_before(x: Size, lit_start: Size, lit_end: Size) -> Int {
+  min(x, lit_start) + max(x - lit_end, 0)
 }
 
 // Space that each block of a row uses in turn. The lists have an item for each frame.
@@ -88,11 +94,13 @@ spec fn Scratch.suits(self, exposure: Exposure, calibration: Calibration) -> Boo
 // What was found for each pixel of a block.
 data Findings { slope: [F32; lanes], uncertainty: [F32; lanes], flags: [u32; lanes] }
 
+// `references` has an item for each pixel of a block in the border, and none for a lit block.
 simd fn fit_block(
   exposure: Exposure,
   calibration: Calibration,
   options: Options,
   span: Span,
+  references: [Reference],
   edit scratch: Scratch,
 ) -> Findings {
   proved require exposure.is_valid() and calibration.is_valid(exposure.area())
@@ -134,7 +142,13 @@ simd fn fit_block(
     pair_by_count(exposure, calibration, span.first + lane, counts[lane])
   }
 
-  has_jump = jumps.cut(edit scratch.ramps, noise, options.jump_threshold)
+  // The border isn't searched again, since a jump that was found now would already be in the drift.
+  has_jump = if references.is_empty() {
+    jumps.cut(edit scratch.ramps, noise, options.jump_threshold)
+  } else {
+    cut_known_jumps(edit scratch.ramps, references)
+  }
+
   fitted = slopes.fit(scratch.ramps, noise)
 
   var slope = [F32(0); lanes], uncertainty = [F32(0); lanes], flags = [u32(0); lanes]
@@ -158,9 +172,20 @@ simd fn fit_block(
   Findings { slope, uncertainty, flags }
 }
 
+// Returns which pixels had any.
+fn cut_known_jumps(edit ramps: [Numbers], references: [Reference]) -> [Bool; lanes] {
+  var has_jump = [false; lanes]
+  for lane, reference in references {
+    for frame in reference.jumps { ramps[frame][lane] = blank }
+    has_jump[lane] = not reference.jumps.is_empty()
+  }
+
+  has_jump
+}
+
 // A pixel with a bad gain or read noise gets a read variance of NaN, so that it has no jumps. With
 // a noise of zero, its whole block would go through a round of the search for each frame.
-inline fn load_noise(calibration: Calibration, span: Span) -> Noise {
+pub inline fn load_noise(calibration: Calibration, span: Span) -> Noise {
   gain = widen(span.load(calibration.gain))
   read_noise = widen(span.load(calibration.read_noise))
   var noise = Noise { read_variance: [0.0; lanes], counts_per_electron: [0.0; lanes] }

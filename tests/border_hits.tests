@@ -1,7 +1,7 @@
 // Cosmic rays that strike the unlit border.
 
 import ../core/inputs { Border }
-import ../core/quality { flag_bad_calibration, flag_jump, flag_unknown }
+import ../core/quality { flag_bad_calibration, flag_drift_unmeasured, flag_jump, flag_unknown }
 import ./scene { Images, Scene }
 
 // A frame each second, in which lit pixels gain `light` and the border stays level.
@@ -80,5 +80,46 @@ test "a border with no gain measures drift, without its far outliers" {
   expect shown(images, 4) == "100.00 ± 6.08" and shown(images, 5) == "100.00 ± 6.08"
   for x, flags in images.flags {
     expect flags == if scene.is_lit(x, 0) { 0 } else { flag_unknown | flag_bad_calibration }
+  }
+}
+
+test "a hit on just under half of a noisy pool doesn't get the rest flagged" {
+  // The median is then at the top of the noise, and the last pixel is a jump's distance below it.
+  var scene = steady(11, 1, 10, Border { left: 9 }, 100)
+  scene.add((frame, x, _) => if frame >= 5 {
+    [900, 900, 900, 900, 40, 0, 0, 0, -40, 0, 0][x]
+  } else {
+    0
+  })
+
+  images = scene.fit()
+  expect images.flags == [flag_jump, flag_jump, flag_jump, flag_jump, 0, 0, 0, 0, 0, 0, 0]
+  expect images.slope[10] == 100.0
+}
+
+test "a hit on half of a pool is cut, if the other half shows no drift" {
+  expect_harmless(one_row(2), each(200, 3000), 2, (x, _) => x < 2, "100.00 ± 6.08")
+}
+
+test "if cutting leaves no border pixel, the drift is flagged as unmeasured" {
+  var scene = one_row(2)
+  scene.add((frame, x, _) => if frame < 2 { 0 } else if x < 2 { 3500 } else { 500 })
+  expect scene.fit().flags == List.filled(6, flag_jump | flag_drift_unmeasured)
+}
+
+test "a hit on most of a pool is taken for drift" {
+  var scene = one_row(2)
+  scene.add((frame, x, _) => if frame >= 2 and x is 0 | 1 | 4 { 3000 } else { 0 })
+  images = scene.fit()
+  expect images.flags == [0, 0, flag_jump, flag_jump, 0, flag_jump]
+  expect images.slope == [0.0, 0.0, 100.0, 100.0, 0.0, 0.0]
+}
+
+test "a drift that's too steep for the pools at the frame's edge doesn't cost the other rows" {
+  var scene = square()
+  scene.add((frame, _, y) => if frame >= 5 { 30 * y } else { 0 })
+  images = scene.fit()
+  for y in 10..38 {
+    expect shown(images, y * 48 + 24) == "5.00 ± 1.23" and images.flags[y * 48 + 24] == 0
   }
 }

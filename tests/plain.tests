@@ -5,36 +5,76 @@ import ./scene { Scene }
 // A slope and its uncertainty, if there are any, and the flags.
 pub data Answer { fit: (F64, F64)?, flags: u32 }
 
-pub fn answer(scene: Scene, x: Int, y: Int) -> Answer {
-  pixel = y * scene.width + x
-  var flags = scene.flags[pixel]
-  raw = usable_readings(scene, x, y)
-  if raw.size < scene.frames { flags |= 2 }
+// A way to measure drift: by medians or by means, and without some of each pixel's rises. A rise's
+// position is that of the frame before it.
+data Method { is_median: Bool, cut: List<List<Int>> }
 
-  var levels = List<F64>(), drift = 0.0
-  for frame in 0..scene.frames {
-    if frame > 0 {
-      steps = [channel_step(scene, frame, x), row_step(scene, frame, y)]
-      for step in steps {
-        if step is some(counts) { drift += counts } else { flags |= 32 }
-      }
-    }
-
-    if frame < raw.size { levels.push(linear(scene, pixel, raw[frame] - drift)) }
+// The border is searched with the medians' drift, and then again with the means of what that kept.
+pub fn answers(scene: Scene) -> List<Answer> {
+  pixels = scene.width * scene.height
+  var method = Method { is_median: true, cut: List.filled(pixels, List<Int>()) }
+  for _ in 0..2 {
+    cut = List.filled_by(pixels, pixel => border_jumps(scene, method, pixel))
+    method = Method { is_median: false, cut }
   }
+
+  List.filled_by(pixels, pixel => answer(scene, method, pixel))
+}
+
+fn border_jumps(scene: Scene, method: Method, pixel: Int) -> List<Int> {
+  (gain, noise) = (F64(scene.gain[pixel]), F64(scene.read_noise[pixel]))
+  if scene.is_lit(pixel % scene.width, pixel / scene.width) { return [] }
+  if not (gain > 0.0 and noise > 0.0) { return [] }
+
+  (rises, _) = corrected_rises(scene, method, pixel)
+  clean = clean_positions(rises, gain, noise, scene.options.jump_threshold)
+  List.filled_by(rises.size, at => at).filter(at => not clean.has(at))
+}
+
+fn answer(scene: Scene, method: Method, pixel: Int) -> Answer {
+  (x, y) = (pixel % scene.width, pixel / scene.width)
+  var flags = scene.flags[pixel]
+  if usable_readings(scene, x, y).size < scene.frames { flags |= 2 }
+
+  (rises, is_measured) = corrected_rises(scene, method, pixel)
+  if not is_measured { flags |= 32 }
 
   (gain, noise) = (F64(scene.gain[pixel]), F64(scene.read_noise[pixel]))
   if not (gain > 0.0 and noise > 0.0) { return Answer { fit: none, flags: flags | 16 | 8 } }
-  if levels.size < 2 { return Answer { fit: none, flags: flags | 8 } }
+  if rises.is_empty() { return Answer { fit: none, flags: flags | 8 } }
 
-  rises = List.filled_by(levels.size - 1, at => levels[at + 1] - levels[at])
-  clean = clean_positions(rises, gain, noise, scene.options.jump_threshold)
+  clean = if scene.is_lit(x, y) {
+    clean_positions(rises, gain, noise, scene.options.jump_threshold)
+  } else {
+    List.filled_by(rises.size, at => at).filter(at => not method.cut[pixel].has(at))
+  }
+
   if clean.size < rises.size { flags |= 4 }
   if (flags & 1) != 0 { return Answer { fit: none, flags: flags | 8 } }
 
   (first, _) = weighted_fit(rises, clean, mean(clean.map(at => rises[at])), gain, noise)
   (rise, variance) = weighted_fit(rises, clean, first, gain, noise)
   Answer { fit: (rise / scene.frame_seconds, variance.sqrt() / scene.frame_seconds), flags }
+}
+
+// Also returns whether all of the pixel's drift was measured.
+fn corrected_rises(scene: Scene, method: Method, pixel: Int) -> (List<F64>, Bool) {
+  (x, y) = (pixel % scene.width, pixel / scene.width)
+  raw = usable_readings(scene, x, y)
+  var levels = List<F64>(), drift = 0.0, is_measured = true
+  for frame in 0..scene.frames {
+    if frame > 0 {
+      channels = channel_steps(scene, method, frame)
+      steps = [channels[channel_of(scene, x)], row_step(scene, method, frame, channels, y)]
+      for step in steps {
+        if step is some(counts) { drift += counts } else { is_measured = false }
+      }
+    }
+
+    if frame < raw.size { levels.push(linear(scene, pixel, raw[frame] - drift)) }
+  }
+
+  (List.filled_by(max(levels.size - 1, 0), at => levels[at + 1] - levels[at]), is_measured)
 }
 
 fn usable_readings(scene: Scene, x: Int, y: Int) -> List<F64> {
@@ -48,47 +88,58 @@ fn usable_readings(scene: Scene, x: Int, y: Int) -> List<F64> {
   usable
 }
 
-fn border_rise(scene: Scene, frame: Int, x: Int, y: Int) -> F64? {
-  if (scene.flags[y * scene.width + x] & 1) != 0 { return none }
+fn border_rise(scene: Scene, method: Method, frame: Int, x: Int, y: Int) -> F64? {
+  pixel = y * scene.width + x
+  if (scene.flags[pixel] & 1) != 0 or method.cut[pixel].has(frame - 1) { return none }
 
   readings = usable_readings(scene, x, y)
   (try readings.get(frame)) - readings[frame - 1]
 }
 
-fn channel_step(scene: Scene, frame: Int, x: Int) -> F64? {
-  if scene.border.top + scene.border.bottom == 0 { return 0.0 }
+fn channel_of(scene: Scene, x: Int) -> Int { x * scene.channels / scene.width }
 
-  var rises = List<F64>()
+fn channel_steps(scene: Scene, method: Method, frame: Int) -> List<F64?> {
+  if scene.border.top + scene.border.bottom == 0 { return List<F64?>.filled(scene.channels, 0.0) }
+
+  var pools = List.filled(scene.channels, List<F64>())
   for y in 0..scene.height {
     if scene.border.top <= y < scene.height - scene.border.bottom { continue }
-    for other in 0..scene.width {
-      if other * scene.channels / scene.width != x * scene.channels / scene.width { continue }
-      if border_rise(scene, frame, other, y) is some(rise) { rises.push(rise) }
+    for x in 0..scene.width {
+      rise = border_rise(scene, method, frame, x, y) else continue
+      pools[channel_of(scene, x)].push(rise)
     }
   }
 
-  mean_without_outliers(rises)
+  pools.map(rises => average(method, rises))
 }
 
-fn row_step(scene: Scene, frame: Int, y: Int) -> F64? {
+fn row_step(scene: Scene, method: Method, frame: Int, channels: [F64?], y: Int) -> F64? {
   if scene.border.left + scene.border.right == 0 { return 0.0 }
 
   var rises = List<F64>()
   for x in 0..scene.width {
     if scene.border.left <= x < scene.width - scene.border.right { continue }
-    channel = channel_step(scene, frame, x) else continue
+    channel = channels[channel_of(scene, x)] else continue
     for other in 0..scene.height {
       if (other - y).abs() > scene.options.row_smoothing { continue }
-      if border_rise(scene, frame, x, other) is some(rise) { rises.push(rise - channel) }
+      if border_rise(scene, method, frame, x, other) is some(rise) { rises.push(rise - channel) }
     }
   }
 
-  mean_without_outliers(rises)
+  average(method, rises)
 }
 
-fn mean_without_outliers(values: [F64]) -> F64? {
+fn average(method: Method, values: [F64]) -> F64? {
   if values.is_empty() { return none }
+  if method.is_median { median(values) } else { mean_without_outliers(values) }
+}
 
+fn median(values: [F64]) -> F64 {
+  outer = (values.size - 1) / 2
+  mean(values.sorted_by(value => value)[outer..values.size - outer])
+}
+
+fn mean_without_outliers(values: [F64]) -> F64 {
   lower = values.sorted_by(value => value)[(values.size - 1) / 4]
   upper = values.sorted_by(value => -value)[(values.size - 1) / 4]
   reach = 3.0 * max(upper - lower, 1.0)

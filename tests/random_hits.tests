@@ -98,7 +98,15 @@ test "hits on under half of a pool flag no other pixel, and their sizes change n
     expect error.abs() < 3.0 * F64(images.uncertainty[pixel])
   }
 
-  expect with_hits(scene, struck, edit rng).fit() == images
+  resized = with_hits(scene, struck, edit rng).fit()
+  expect resized.flags == images.flags
+  for pixel, frame in struck {
+    // A struck pixel's later readings are higher, so they round differently once drift is taken
+    // off.
+    rounding: F32 = if frame is none { 0.0 } else { 1e-6 }
+    expect (resized.slope[pixel] - images.slope[pixel]).abs() <= rounding
+    expect (resized.uncertainty[pixel] - images.uncertainty[pixel]).abs() <= rounding
+  }
 }
 
 // The hits here may be faint, go down, or strike the whole border. They come in the last frame, so

@@ -58,9 +58,8 @@ test "the fit agrees with the plain version" (seed: u64) {
   set_time_limit(120s)
   scene = random_scene(seed)
   images = scene.fit()
-  for pixel, flags in images.flags {
-    expected = plain.answer(scene, pixel % scene.width, pixel / scene.width)
-    expect flags == expected.flags
+  for pixel, expected in plain.answers(scene) {
+    expect images.flags[pixel] == expected.flags
     if expected.fit is some((slope, uncertainty)) {
       expect F64(images.slope[pixel]).is_near(slope, 1e-6 * (slope.abs() + uncertainty))
       expect F64(images.uncertainty[pixel]).is_near(uncertainty, 1e-6 * uncertainty)

@@ -1,0 +1,93 @@
+// Finds the border's jumps before the drift is measured, so that none of them gets into it.
+
+import parallel
+
+import ./block { Numbers, Span, lanes }
+import ./border { Reference, References, covers, covers_row, find_references }
+import ./drift { Drift }
+import ./inputs { Calibration, Exposure, Options }
+import ./jumps
+import ./linearity { Curves }
+import ./rises
+import ./rows { load_noise }
+
+// A jump only shows once the drift is gone, so the search starts from the median, which hits on
+// under half of a pool can't move far. They do move it to the edge of the noise, where unharmed
+// pixels can look hit, so the search is made afresh with the mean of what the first one kept.
+//
+// That second search is final. If it were repeated until nothing changed, then under a steep drift
+// from row to row, each row that was cut would skew the next one's pool, all the way down the
+// frame.
+pub fn measure_drift(
+  exposure: Exposure,
+  calibration: Calibration,
+  options: Options,
+  flags: [u32],
+) -> Drift {
+  proved require exposure.is_valid() and calibration.is_valid(exposure.area())
+  proved require options.is_valid() and flags.size == exposure.area()
+  claim result.covers(exposure)
+
+  rough = Drift.measure(exposure, options, find_references(exposure, calibration, flags), :median)
+  better = Drift.measure(exposure, options, search(exposure, calibration, options, rough), :mean)
+  Drift.measure(exposure, options, search(exposure, calibration, options, better), :mean)
+}
+
+// Returns the border pixels, each with just the jumps that it shows when `drift` is subtracted.
+fn search(
+  exposure: Exposure,
+  calibration: Calibration,
+  options: Options,
+  drift: Drift,
+) -> References {
+  proved require exposure.is_valid() and calibration.is_valid(exposure.area())
+  proved require drift.covers(exposure)
+  claim covers(result, exposure)
+
+  parallel.filled_by(exposure.height, y => search_row(exposure, calibration, options, drift, y))
+}
+
+fn search_row(
+  exposure: Exposure,
+  calibration: Calibration,
+  options: Options,
+  drift: Drift,
+  y: Size,
+) -> List<Reference> {
+  proved require exposure.is_valid() and calibration.is_valid(exposure.area())
+  proved require drift.covers(exposure) and y < exposure.height
+  claim covers_row(result, exposure, y)
+
+  var row = copy drift.references[y]
+  var ramps = List.filled(exposure.frames, [0.0; lanes])
+  var offsets = List.filled(exposure.frames, 0.0)
+  var curves = Curves.new(calibration, calibration.gain.size)
+  var at = 0
+  while at < row.size {
+    x = exposure.border_column(y, at)
+    span = Span { first: y * exposure.width + x, size: exposure.block_end(x, y) - x }
+    _ = drift.offsets_into(edit offsets, exposure.channel_of(x), y)
+    curves.load(calibration, calibration.gain.size, span)
+    counts = rises.read_into(edit ramps, exposure, calibration, curves, offsets, span)
+    has_jump = jumps.cut(edit ramps, load_noise(calibration, span), options.jump_threshold)
+    for lane in 0..span.size {
+      row[at + lane].jumps = if has_jump[lane] { cut_frames(ramps, lane, counts[lane]) } else { [] }
+    }
+
+    at += span.size
+  }
+
+  row
+}
+
+// The frames whose rises are blank, though they're among a pixel's `usable` readings.
+fn cut_frames(ramps: [Numbers], lane: Size, usable: Int) -> List<Size> {
+  proved require lane < lanes and usable <= ramps.size
+
+  var frames = List<Size>()
+  for frame in 1..usable {
+    if ramps[frame][lane].is_nan() { frames.push(frame) }
+  }
+
+  frames
+}
