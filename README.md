@@ -73,6 +73,9 @@ pool's median is taken for the drift:
 - If the median agrees with no pixel, as when exactly half are hit hard, those that show no drift are
   kept. If there are none, the drift is flagged as unmeasured.
 
+A hit is clear if it stands out from the rest of its pool, so the limit comes sooner where those
+disagree among themselves: if some glow, or if rows drift apart faster than their pools can follow.
+
 ## What's proved
 For every input:
 - No flag bit that you set is cleared.

@@ -48,38 +48,88 @@ fn measure_step(
   proved require exposure.is_valid() and options.is_valid() and covers(references, exposure)
   claim result.channels.size == exposure.channels and result.rows.size == exposure.height
 
-  channels = List.filled_by(
-    exposure.channels,
-    channel => channel_step(exposure, references, channel, frame, average),
-  )
-  Step { channels, rows: row_steps(exposure, options, references, channels, frame, average) }
+  channels = channel_steps(exposure, options, references, frame, average)
+  rows = row_steps(exposure, options, references, channels, frame, average, 0, exposure.height)
+  Step { channels, rows }
 }
 
-fn channel_step(
+// The top and bottom rows have their rows' drift too. That does no harm while each channel takes
+// the same share of it, but a median takes one row's or another's, and a cut leaves a row short of
+// pixels. So then the channels are measured again, with the rows' drift taken off.
+fn channel_steps(
   exposure: Exposure,
+  options: Options,
   references: References,
-  channel: Size,
   frame: Size,
   average: Average,
-) -> F64? {
-  proved require exposure.is_valid() and covers(references, exposure)
-  proved require channel < exposure.channels
+) -> List<F64?> {
+  proved require exposure.is_valid() and options.is_valid() and covers(references, exposure)
+  claim result.size == exposure.channels
 
-  if exposure.border.top + exposure.border.bottom == 0 { return 0.0 }
+  (height, top, bottom) = (exposure.height, exposure.border.top, exposure.border.bottom)
+  if top + bottom == 0 { return List<F64?>.filled(exposure.channels, 0.0) }
 
-  var rises = List<F64>()
-  for y, row in references {
-    if not exposure.is_end(y) { continue }
+  plain = measure_ends(exposure, references, List<F64?>.filled(height, 0.0), frame, average)
+  is_uneven = average is :median
+    or has_jump(references[..top], frame)
+    or has_jump(references[height - bottom..], frame)
+  if exposure.channels == 1 or not is_uneven { return plain.steps }
 
-    for reference in row.chunk(channel, exposure.channel_width()) {
-      if reference.rise(exposure, frame) is some(rise) { rises.push(rise) }
-    }
-  }
+  rows = row_steps(exposure, options, references, plain.steps, frame, average, 0, top)
+    + List<F64?>.filled(height - top - bottom, none)
+    + row_steps(exposure, options, references, plain.steps, frame, average, height - bottom, height)
+  leveled = measure_ends(exposure, references, rows, frame, average)
 
-  average.of(edit rises)
+  // What looks like the rows' drift may be a hit in a corner, or noise, so it has to explain the
+  // top and bottom rows better. A median's scatter includes the hits, which nothing would halve.
+  margin = if average is :median { 1.0 } else { 2.0 }
+  if margin * leveled.scatter < plain.scatter { leveled.steps } else { plain.steps }
 }
 
-// A row has only a few side pixels, so it pools them with those of the rows around it.
+fn has_jump(rows: [List<Reference>], frame: Size) -> Bool {
+  rows.any(row => row.any(reference => reference.jumps.has(frame)))
+}
+
+// Each channel's step, and the total distance of the rises from their channels' steps.
+data Ends { steps: List<F64?>, scatter: F64 }
+
+// Averages the rises of the top and bottom rows, less `rows`.
+fn measure_ends(
+  exposure: Exposure,
+  references: References,
+  rows: [F64?],
+  frame: Size,
+  average: Average,
+) -> Ends {
+  proved require exposure.is_valid()
+    and covers(references, exposure)
+    and rows.size == exposure.height
+  claim result.steps.size == exposure.channels
+
+  var ends = Ends { steps: [], scatter: 0.0 }, rises = List<F64>()
+  for channel in 0..exposure.channels {
+    rises.clear()
+    for y, row in references {
+      if not exposure.is_end(y) { continue }
+
+      for reference in row.chunk(channel, exposure.channel_width()) {
+        if reference.rise(exposure, frame) is some(rise) { rises.push(rise - (rows[y] else 0.0)) }
+      }
+    }
+
+    step = average.of(edit rises)
+    if step is some(center) {
+      for rise in rises { ends.scatter += (rise - center).abs() }
+    }
+
+    ends.steps.push(step)
+  }
+
+  ends
+}
+
+// Returns the steps of the rows `first..end`. A row has only a few side pixels, so it pools them
+// with those of the rows around it.
 fn row_steps(
   exposure: Exposure,
   options: Options,
@@ -87,17 +137,23 @@ fn row_steps(
   channels: [F64?],
   frame: Size,
   average: Average,
+  first: Size,
+  end: Size,
 ) -> List<F64?> {
-  proved require exposure.is_valid() and options.is_valid()
+  proved require exposure.is_valid() and options.is_valid() and first <= end <= exposure.height
   proved require covers(references, exposure) and channels.size == exposure.channels
-  claim result.size == references.size
+  claim result.size == end - first
 
   (left, right) = (exposure.border.left, exposure.border.right)
-  if left + right == 0 { return List<F64?>.filled(references.size, 0.0) }
+  if left + right == 0 { return List<F64?>.filled(end - first, 0.0) }
 
-  // Row y's rises are `rises[starts[y]..starts[y + 1]]`.
+  reach = min(options.row_smoothing, references.size)
+  skipped = max(first - reach, 0)
+  near = references[skipped..min(end + reach, references.size)]
+
+  // The rises of `near[y]` are `rises[starts[y]..starts[y + 1]]`.
   var rises = List<F64>(), starts: List<Size> = [0]
-  for y, row in references {
+  for y, row in near {
     invariant starts.size == y + 1
       and starts.is_sorted()
       and every start in starts { start <= rises.size }
@@ -110,11 +166,10 @@ fn row_steps(
     starts.push(rises.size)
   }
 
-  reach = min(options.row_smoothing, references.size)
   var steps = List<F64?>(), pool = List<F64>()
-  for y in 0..references.size {
+  for y in first - skipped..end - skipped {
     pool.clear()
-    pool.extend(rises[starts[max(y - reach, 0)]..starts[min(y + reach + 1, references.size)]])
+    pool.extend(rises[starts[max(y - reach, 0)]..starts[min(y + reach + 1, near.size)]])
     steps.push(average.of(edit pool))
   }
 

@@ -1,7 +1,9 @@
 // Cosmic rays that strike the unlit border.
 
 import ../core/inputs { Border }
-import ../core/quality { flag_bad_calibration, flag_drift_unmeasured, flag_jump, flag_unknown }
+import ../core/quality {
+  flag_bad_calibration, flag_do_not_use, flag_drift_unmeasured, flag_jump, flag_unknown,
+}
 import ./scene { Images, Scene }
 
 // A frame each second, in which lit pixels gain `light` and the border stays level.
@@ -121,5 +123,49 @@ test "a drift that's too steep for the pools at the frame's edge doesn't cost th
   images = scene.fit()
   for y in 10..38 {
     expect shown(images, y * 48 + 24) == "5.00 ± 1.23" and images.flags[y * 48 + 24] == 0
+  }
+}
+
+// Three channels, in which the top of the frame suddenly drifts away from the bottom.
+fn torn() -> Scene {
+  var scene = steady(24, 10, 4, Border { top: 2, bottom: 2, left: 4, right: 4 }, 100)
+  scene.channels = 3
+  scene.options.row_smoothing = 0
+  scene.add((frame, x, y) => if frame >= 2 {
+    70 * (x / 8) + if y < 5 { 900 } else { 0 }
+  } else {
+    0
+  })
+
+  scene
+}
+
+test "a hit in the top or bottom border doesn't turn the rows' drift into a channel's" {
+  (first, last) = each((4, 4), (9, 9), (8, 10), (13, 18))
+  rows = each(0, 4)
+  is_struck_row = List.filled_by(10, y => y / 2 == rows)
+  expect_harmless(
+    torn(),
+    each(200, 3000),
+    2,
+    (x, y) => first <= x <= last and is_struck_row[y],
+    "100.00 ± 6.08",
+  )
+}
+
+test "a sudden drift of rows isn't a jump where a border pixel is ruled out" {
+  var scene = torn()
+  scene.flags[each(9, 9 * 24 + 9)] = flag_do_not_use
+  expect scene.fit().flags.all(flags => (flags & flag_jump) == 0)
+}
+
+test "a hit on half of the top rows' side pixels doesn't spoil the channels" {
+  var scene = Scene { ..square(), channels: 3 }
+  scene.add((frame, x, y) => if frame >= 5 and x < 4 and y < 9 { 3000 } else { 0 })
+  images = scene.fit()
+  for y in 9..44 {
+    for x in 4..44 {
+      expect shown(images, y * 48 + x) == "5.00 ± 1.23" and images.flags[y * 48 + x] == 0
+    }
   }
 }

@@ -101,16 +101,53 @@ fn channel_of(scene: Scene, x: Int) -> Int { x * scene.channels / scene.width }
 fn channel_steps(scene: Scene, method: Method, frame: Int) -> List<F64?> {
   if scene.border.top + scene.border.bottom == 0 { return List<F64?>.filled(scene.channels, 0.0) }
 
+  pools = end_pools(scene, method, frame, _ => 0.0)
+  steps = pools.map(rises => average(method, rises))
+  has_jump = List
+    .filled_by(method.cut.size, pixel => pixel)
+    .any(pixel => is_end(scene, pixel / scene.width) and method.cut[pixel].has(frame - 1))
+  if scene.channels == 1 or not (method.is_median or has_jump) { return steps }
+
+  leveled = end_pools(scene, method, frame, y => row_step(scene, method, frame, steps, y) else 0.0)
+  limit = scatter(method, pools) / if method.is_median { 1.0 } else { 2.0 }
+  if scatter(method, leveled) < limit {
+    leveled.map(rises => average(method, rises))
+  } else {
+    steps
+  }
+}
+
+fn is_end(scene: Scene, y: Int) -> Bool {
+  not (scene.border.top <= y < scene.height - scene.border.bottom)
+}
+
+fn end_pools(
+  scene: Scene,
+  method: Method,
+  frame: Int,
+  row_drift: fn(Int) -> F64,
+) -> List<List<F64>> {
   var pools = List.filled(scene.channels, List<F64>())
   for y in 0..scene.height {
-    if scene.border.top <= y < scene.height - scene.border.bottom { continue }
+    if not is_end(scene, y) { continue }
+    drift = row_drift(y)
     for x in 0..scene.width {
       rise = border_rise(scene, method, frame, x, y) else continue
-      pools[channel_of(scene, x)].push(rise)
+      pools[channel_of(scene, x)].push(rise - drift)
     }
   }
 
-  pools.map(rises => average(method, rises))
+  pools
+}
+
+fn scatter(method: Method, pools: [List<F64>]) -> F64 {
+  var total = 0.0
+  for rises in pools {
+    center = average(method, rises) else continue
+    for rise in rises { total += (rise - center).abs() }
+  }
+
+  total
 }
 
 fn row_step(scene: Scene, method: Method, frame: Int, channels: [F64?], y: Int) -> F64? {

@@ -28,6 +28,8 @@ fn random_scene(seed: u64) -> Scene {
   }
 
   drift = List.filled_by(scene.frames * channels, _ => 100.0 * rng.normal())
+  row_noise = if rng.chance(0.5) { 0.0 } else { 60.0 }
+  row_drift = List.filled_by(scene.frames * height, _ => row_noise * rng.normal())
   for pixel in 0..pixels {
     (x, y) = (pixel % width, pixel / width)
     is_lit = top <= y < height - bottom and left <= x < width - right
@@ -41,7 +43,8 @@ fn random_scene(seed: u64) -> Scene {
     for frame in 0..scene.frames {
       if rng.chance(0.08) { level += 3000.0 * rng.float() - 300.0 }
       level += rise + rise.sqrt() * rng.normal()
-      reading = level + drift[frame * channels + x * channels / width] + 10.0 * rng.normal()
+      offset = drift[frame * channels + x * channels / width] + row_drift[frame * height + y]
+      reading = level + offset + 10.0 * rng.normal()
       scene.set(
         frame,
         x,
