@@ -25,6 +25,8 @@ None.
   saturates, unless the caller flags it `do_not_use`, and it needs no gain or read noise.
 - A rise that's cut from a border pixel as a jump plays no part in any channel's or row's drift,
   however small its pool is. The pixel's other rises still count.
+- A border pixel with a bad calibration is still searched for jumps, though it isn't flagged for
+  them. If it has no read noise, it borrows the median of the middle row, or of the next that has any.
 - In a frame where a top or bottom pixel's rise is cut, those rows' own drift is taken off before
   the channels are measured, if that more than halves their scatter.
 - A rise that isn't cut is still left out of the drift if it's over three interquartile ranges outside

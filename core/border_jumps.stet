@@ -2,14 +2,13 @@
 
 import parallel
 
-import ./block { Numbers, Span, lanes }
-import ./border { Reference, References, covers, covers_row, find_references }
+import ./block { Noise, Numbers, Span, lanes, widen }
+import ./border { Reference, References, covers, covers_row, find_references, median }
 import ./drift { Drift }
-import ./inputs { Calibration, Exposure, Options }
+import ./inputs { Calibration, Exposure, Options, is_positive }
 import ./jumps
 import ./linearity { Curves }
 import ./rises
-import ./rows { load_noise }
 
 // A jump only shows once the drift is gone, so the search starts from the median, which hits on
 // under half of a pool can't move far. They do move it to the edge of the noise, where unharmed
@@ -44,7 +43,11 @@ fn search(
   proved require drift.covers(exposure)
   claim covers(result, exposure)
 
-  parallel.filled_by(exposure.height, y => search_row(exposure, calibration, options, drift, y))
+  usual = usual_read_noise(exposure, calibration)
+  parallel.filled_by(
+    exposure.height,
+    y => search_row(exposure, calibration, options, drift, usual, y),
+  )
 }
 
 fn search_row(
@@ -52,6 +55,7 @@ fn search_row(
   calibration: Calibration,
   options: Options,
   drift: Drift,
+  usual_noise: F64,
   y: Size,
 ) -> List<Reference> {
   proved require exposure.is_valid() and calibration.is_valid(exposure.area())
@@ -68,8 +72,10 @@ fn search_row(
     span = Span { first: y * exposure.width + x, size: exposure.block_end(x, y) - x }
     _ = drift.offsets_into(edit offsets, exposure.channel_of(x), y)
     curves.load(calibration, calibration.gain.size, span)
+    curves.drop_unknown_terms()
     counts = rises.read_into(edit ramps, exposure, calibration, curves, offsets, span)
-    has_jump = jumps.cut(edit ramps, load_noise(calibration, span), options.jump_threshold)
+    noise = load_noise(calibration, span, usual_noise)
+    has_jump = jumps.cut(edit ramps, noise, options.jump_threshold)
     for lane in 0..span.size {
       row[at + lane].jumps = if has_jump[lane] { cut_frames(ramps, lane, counts[lane]) } else { [] }
     }
@@ -78,6 +84,36 @@ fn search_row(
   }
 
   row
+}
+
+// A border pixel measures drift even with no calibration, so its jumps still have to be found. It
+// sees no light, so it can do without a gain.
+inline fn load_noise(calibration: Calibration, span: Span, usual_noise: F64) -> Noise {
+  gain = widen(span.load(calibration.gain))
+  own = widen(span.load(calibration.read_noise))
+  var noise = Noise { read_variance: [0.0; lanes], counts_per_electron: [0.0; lanes] }
+  for lane in 0..lanes {
+    read_noise = if is_positive(own[lane]) { own[lane] } else { usual_noise }
+    noise.read_variance[lane] = read_noise * read_noise
+    noise.counts_per_electron[lane] = if is_positive(gain[lane]) { 1.0 / gain[lane] } else { 0.0 }
+  }
+
+  noise
+}
+
+// The median read noise of the middle row, or of the next that has any. If no pixel has one, it's
+// NaN, and no jump is found.
+fn usual_read_noise(exposure: Exposure, calibration: Calibration) -> F64 {
+  proved require exposure.is_valid() and calibration.is_valid(exposure.area())
+
+  for step in 0..exposure.height {
+    y = (exposure.height / 2 + step) % exposure.height
+    row = calibration.read_noise.chunk(y, exposure.width)
+    var known = row.map(noise => F64(noise)).filter(noise => is_positive(noise))
+    if median(edit known) is some(noise) { return noise }
+  }
+
+  F64.nan()
 }
 
 // The frames whose rises are blank, though they're among a pixel's `usable` readings.

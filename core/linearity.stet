@@ -1,5 +1,7 @@
 // Corrects for a pixel's falling response as it fills up.
 
+import arrays
+
 import ./block { Numbers, Span, lanes, widen }
 import ./inputs { Calibration }
 
@@ -29,6 +31,18 @@ pub inline fn Curves.load(edit self, calibration: Calibration, pixels: Size, spa
   for term in 0..@terms.size {
     @terms[term] = widen(span.load(calibration.nonlinearity.chunk(term, pixels)))
   }
+}
+
+// Takes each bias or coefficient that isn't finite to be zero.
+pub inline fn Curves.drop_unknown_terms(edit self) {
+  claim @terms.size == (old @terms).size
+
+  @bias = finite_or_zero(@bias)
+  for edit term in @terms { term = finite_or_zero(term) }
+}
+
+inline fn finite_or_zero(numbers: Numbers) -> Numbers {
+  arrays.map(numbers, number => if number.is_finite() { number } else { 0.0 })
 }
 
 // Returns the counts above the bias that a linear detector would have read.

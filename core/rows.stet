@@ -185,7 +185,7 @@ fn cut_known_jumps(edit ramps: [Numbers], references: [Reference]) -> [Bool; lan
 
 // A pixel with a bad gain or read noise gets a read variance of NaN, so that it has no jumps. With
 // a noise of zero, its whole block would go through a round of the search for each frame.
-pub inline fn load_noise(calibration: Calibration, span: Span) -> Noise {
+inline fn load_noise(calibration: Calibration, span: Span) -> Noise {
   gain = widen(span.load(calibration.gain))
   read_noise = widen(span.load(calibration.read_noise))
   var noise = Noise { read_variance: [0.0; lanes], counts_per_electron: [0.0; lanes] }

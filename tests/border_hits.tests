@@ -169,3 +169,22 @@ test "a hit on half of the top rows' side pixels doesn't spoil the channels" {
     }
   }
 }
+
+test "a hit on border pixels with no calibration doesn't reach the lit pixels, in a small pool" {
+  var scene = Scene { ..one_row(2), bias: [1000.0; 6], nonlinearity: [0.0; 6] }
+  bad = each(F32(0), F32.nan())
+  for x in [0, 1, 4, 5].first_items(each(1, 4)) {
+    match each(0..3) {
+      0 => scene.gain[x] = bad
+      1 => scene.read_noise[x] = bad
+      else => scene.nonlinearity[x] = F32.nan()
+    }
+  }
+
+  hit = each(200, 3000)
+  scene.add((frame, x, _) => [0, 40, -30, 500][frame] + if x == 0 and frame >= 2 { hit } else { 0 })
+  images = scene.fit()
+  expect images.flags[0] == (flag_unknown | flag_bad_calibration)
+  expect images.flags.all(flags => (flags & flag_jump) == 0)
+  expect shown(images, 2) == "100.00 ± 6.08" and images.flags[2] == 0
+}

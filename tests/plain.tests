@@ -22,13 +22,23 @@ pub fn answers(scene: Scene) -> List<Answer> {
 }
 
 fn border_jumps(scene: Scene, method: Method, pixel: Int) -> List<Int> {
-  (gain, noise) = (F64(scene.gain[pixel]), F64(scene.read_noise[pixel]))
   if scene.is_lit(pixel % scene.width, pixel / scene.width) { return [] }
-  if not (gain > 0.0 and noise > 0.0) { return [] }
 
+  gain = if scene.gain[pixel] > 0.0 { F64(scene.gain[pixel]) } else { F64.infinity() }
+  own = F64(scene.read_noise[pixel])
+  noise = if own > 0.0 { own } else { usual_read_noise(scene) else return [] }
   (rises, _) = corrected_rises(scene, method, pixel)
   clean = clean_positions(rises, gain, noise, scene.options.jump_threshold)
   List.filled_by(rises.size, at => at).filter(at => not clean.has(at))
+}
+
+fn usual_read_noise(scene: Scene) -> F64? {
+  rows = List.filled_by(scene.height, y => {
+    scene.read_noise.chunk(y, scene.width).map(noise => F64(noise)).filter(noise => noise > 0.0)
+  })
+
+  middle = scene.height / 2
+  median(try (rows[middle..] + rows[..middle]).first_where(row => not row.is_empty()))
 }
 
 fn answer(scene: Scene, method: Method, pixel: Int) -> Answer {

@@ -35,7 +35,7 @@ fn random_scene(seed: u64) -> Scene {
     is_lit = top <= y < height - bottom and left <= x < width - right
     scene.saturation[pixel] = u16(rng.between(20_000, 65_535))
     scene.gain[pixel] = if rng.chance(0.05) { 0.0 } else { F32(0.5 + 3.0 * rng.float()) }
-    scene.read_noise[pixel] = F32(5.0 + 10.0 * rng.float())
+    scene.read_noise[pixel] = if rng.chance(0.05) { 0.0 } else { F32(5.0 + 10.0 * rng.float()) }
     scene.flags[pixel] = if rng.chance(0.2) { u32.wrap(rng.next()) } else { 0 }
 
     rise = if is_lit { 20_000.0 * rng.float().powi(6) } else { 0.0 }
