@@ -151,6 +151,10 @@ fn row_steps(
   skipped = max(first - reach, 0)
   near = references[skipped..min(end + reach, references.size)]
 
+  channel_drifts = List.filled_by(left + right, at => {
+    channels[exposure.channel_of(if at < left { at } else { exposure.width - (left + right) + at })]
+  })
+
   // The rises of `near[y]` are `rises[starts[y]..starts[y + 1]]`.
   var rises = List<F64>(), starts: List<Size> = [0]
   for y, row in near {
@@ -159,8 +163,11 @@ fn row_steps(
       and every start in starts { start <= rises.size }
 
     for at in 0..left + right {
+      // If a channel's drift isn't known, its pixels are left out, or that drift would be taken for
+      // the row's, and reach the other channels.
+      channel_drift = channel_drifts[at] else continue
       reference = row[if at < left { at } else { row.size - (left + right) + at }]
-      if side_rise(exposure, reference, channels, frame) is some(rise) { rises.push(rise) }
+      if reference.rise(exposure, frame) is some(rise) { rises.push(rise - channel_drift) }
     }
 
     starts.push(rises.size)
@@ -174,17 +181,6 @@ fn row_steps(
   }
 
   steps
-}
-
-// A side pixel's rise, less its channel's drift. If that isn't known, the pixel is left out, or its
-// channel's drift would be taken for the row's, and reach the other channels.
-fn side_rise(exposure: Exposure, reference: Reference, channels: [F64?], frame: Size) -> F64? {
-  proved require exposure.is_valid()
-    and reference.is_in(exposure)
-    and channels.size == exposure.channels
-
-  rise = try reference.rise(exposure, frame)
-  rise - (try channels[exposure.channel_of(reference.pixel % exposure.width)])
 }
 
 // Sets `offsets[frame]` to the drift since the first frame, in one channel of one row. Returns
