@@ -75,6 +75,8 @@ pool's median is taken for the drift:
 
 A hit is clear if it stands out from the rest of its pool, so the limit comes sooner where those
 disagree among themselves: if some glow, or if rows drift apart faster than their pools can follow.
+A hit is also missed in a pixel that has no clean rises to outnumber it, and then only the limit on
+far outliers in [NOTES.md](NOTES.md) keeps it out of the drift.
 
 ## What's proved
 For every input:
@@ -83,16 +85,21 @@ For every input:
   isn't flagged unknown has a finite slope and uncertainty.
 - Every rise from a pixel's first saturated reading onward is erased before the slope is fitted, and
   a border pixel gives no such rise to the drift.
-- The search for jumps finds nothing in the rises that the slope is fitted to. It changes a ramp only
-  by erasing rises.
+- The search for jumps finds nothing in the rises that a lit pixel's slope is fitted to. It changes a
+  ramp only by erasing rises.
+- A border pixel gives the drift none of the rises that are listed as its jumps. They're erased before
+  its own slope is fitted, and the fit doesn't search it for more.
 - A call is refused exactly when a size, the frame's layout, the frame time or an option is invalid,
   and a refused call changes nothing.
 - No index or integer overflow can crash a call.
 
 ## What's only tested
 - That the search recognizes real jumps, that every call ends, and that good pixels aren't flagged.
-- That erased readings have no effect at all. Rewriting everything after saturation, or making a jump
-  larger, changes no bit of the images.
+- That the border's jumps are listed rightly, so that hits on under half of a pool flag no other
+  pixel. They're found before the final drift is known, so a rise that's close to the threshold may
+  be judged otherwise than it would be with that drift.
+- That erased readings have no effect at all. Rewriting everything after saturation changes no bit of
+  the images, and making a jump larger changes nothing but the rounding of that pixel's own fit.
 - The arithmetic of drift, nonlinearity, slope and uncertainty, and the other flags. Random exposures
   are compared with a plain version that solves each pixel's whole covariance matrix.
 - That slopes are unbiased and scatter by their uncertainties, to within 5% of an uncertainty and 3%,

@@ -49,8 +49,16 @@ pub spec fn covers(references: References, exposure: Exposure) -> Bool {
 
 pub spec fn covers_row(row: [Reference], exposure: Exposure, y: Int) -> Bool {
   is_end = y < exposure.border.top or y >= exposure.height - exposure.border.bottom
-  row.size == (if is_end { exposure.width } else { exposure.border.left + exposure.border.right })
-    and every reference in row { reference.is_in(exposure) }
+  lit = if is_end {
+    0
+  } else {
+    exposure.width - exposure.border.left - exposure.border.right
+  }
+
+  row.size == exposure.width - lit and every at in 0..row.size {
+    row[at].is_in(exposure)
+      and row[at].pixel == y * exposure.width + at + if at < exposure.border.left { 0 } else { lit }
+  }
 }
 
 pub fn find_references(exposure: Exposure, calibration: Calibration, flags: [u32]) -> References {
@@ -58,17 +66,26 @@ pub fn find_references(exposure: Exposure, calibration: Calibration, flags: [u32
   proved require flags.size == exposure.area()
   claim covers(result, exposure)
 
-  parallel.filled_by(exposure.height, y => {
-    (start, end) = exposure.lit_columns(y)
-    List.filled_by(exposure.width - (end - start), at => {
-      Reference.new(
-        exposure,
-        calibration,
-        flags,
-        y * exposure.width + exposure.border_column(y, at),
-      )
-    })
-  })
+  parallel.filled_by(exposure.height, y => find_in_row(exposure, calibration, flags, y))
+}
+
+fn find_in_row(
+  exposure: Exposure,
+  calibration: Calibration,
+  flags: [u32],
+  y: Size,
+) -> List<Reference> {
+  proved require exposure.is_valid() and calibration.is_valid(exposure.area())
+  proved require flags.size == exposure.area() and y < exposure.height
+  claim covers_row(result, exposure, y)
+
+  (start, end) = exposure.lit_columns(y)
+  first = y * exposure.width
+  prove first + exposure.width <= exposure.area()
+  List.filled_by(
+    exposure.width - (end - start),
+    at => Reference.new(exposure, calibration, flags, first + exposure.border_column(y, at)),
+  )
 }
 
 // What the pixel gained since the frame before, if both readings are usable and it's no jump.

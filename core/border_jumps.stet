@@ -119,6 +119,8 @@ fn usual_read_noise(exposure: Exposure, calibration: Calibration) -> F64 {
 // The frames whose rises are blank, though they're among a pixel's `usable` readings.
 fn cut_frames(ramps: [Numbers], lane: Size, usable: Int) -> List<Size> {
   proved require lane < lanes and usable <= ramps.size
+  claim every frame in result { frame < usable }
+  claim every frame in 1..usable { result.has(frame) == ramps[frame][lane].is_nan() }
 
   var frames = List<Size>()
   for frame in 1..usable {

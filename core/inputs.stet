@@ -123,6 +123,10 @@ pub inline fn Exposure.channel_of(self, x: Int) -> Int {
   x / @channel_width()
 }
 
+pub spec fn Exposure.is_lit(self, x: Int, y: Int) -> Bool {
+  @border.left <= x < @width - @border.right and @border.top <= y < @height - @border.bottom
+}
+
 // Whether row `y` is in the top or the bottom border.
 pub inline fn Exposure.is_end(self, y: Int) -> Bool {
   proved require @is_valid()

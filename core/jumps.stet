@@ -47,7 +47,7 @@ pub spec fn is_clean(rises: [Numbers], noise: Noise, threshold: F64) -> Bool {
   every lane in 0..lanes { worst_outliers(rises, noise, threshold)[lane].is_nan() }
 }
 
-spec fn only_blanked(before: [Numbers], after: [Numbers]) -> Bool {
+pub spec fn only_blanked(before: [Numbers], after: [Numbers]) -> Bool {
   before.size == after.size and every frame in 0..after.size {
     every lane in 0..lanes {
       after[frame][lane].is_nan() or identical(after[frame][lane], before[frame][lane])

@@ -30,6 +30,14 @@ pub fn fit(
     flags.size == exposure.width
   proved require exposure.is_valid() and calibration.is_valid(exposure.area())
   proved require drift.covers(exposure) and y < exposure.height
+
+  // Only lit pixels are fitted without their references.
+  claim before fit_block(span: block, references: known) {
+    every x in block.first - y * exposure.width..block.first + block.size - y * exposure.width {
+      exposure.is_lit(x, y) == known.is_empty()
+    }
+  }
+
   claim every x in 0..flags.size { has(flags[x], (old flags)[x]) }
   claim every x in 0..flags.size {
     has_usable_pair(exposure, calibration, y * exposure.width + x)
@@ -105,11 +113,28 @@ simd fn fit_block(
 ) -> Findings {
   proved require exposure.is_valid() and calibration.is_valid(exposure.area())
   proved require span.first + span.size <= exposure.area() and scratch.suits(exposure, calibration)
+  proved require references.is_empty() or references.size == span.size
+  proved require every lane in 0..references.size {
+    references[lane].is_in(exposure) and references[lane].pixel == span.first + lane
+  }
+
   claim scratch.suits(exposure, calibration)
 
-  // The slope is fitted to rises with no jump left in them, and none from saturation onward.
+  // A lit pixel's slope is fitted to rises with no jump left in them. A border pixel loses the
+  // jumps that the drift was measured without, and no search can find it another.
   claim before slopes.fit(ramps, noise) {
-    jumps.is_clean(ramps, noise, options.jump_threshold) and every lane in 0..span.size {
+    if references.is_empty() {
+      jumps.is_clean(ramps, noise, options.jump_threshold)
+    } else {
+      lacks_jumps(ramps, references)
+    }
+  }
+
+  claim if not references.is_empty() { jumps.cut never called }
+
+  // No slope is fitted to a rise from saturation onward.
+  claim before slopes.fit(ramps, _) {
+    every lane in 0..span.size {
       every frame in 0..ramps.size {
         is_usable(exposure, calibration, span.first + lane, frame) or ramps[frame][lane].is_nan()
       }
@@ -172,8 +197,22 @@ simd fn fit_block(
   Findings { slope, uncertainty, flags }
 }
 
+spec fn lacks_jumps(ramps: [Numbers], references: [Reference]) -> Bool {
+  references.size <= lanes and every lane in 0..references.size {
+    every frame in references[lane].jumps { frame < ramps.size and ramps[frame][lane].is_nan() }
+  }
+}
+
 // Returns which pixels had any.
 fn cut_known_jumps(edit ramps: [Numbers], references: [Reference]) -> [Bool; lanes] {
+  proved require references.size <= lanes
+  proved require every reference in references {
+    every frame in reference.jumps { frame < ramps.size }
+  }
+
+  claim lacks_jumps(ramps, references) and jumps.only_blanked(old ramps, ramps)
+  claim every lane in 0..references.size { result[lane] == (references[lane].jumps.size > 0) }
+
   var has_jump = [false; lanes]
   for lane, reference in references {
     for frame in reference.jumps { ramps[frame][lane] = blank }
