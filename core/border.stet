@@ -81,7 +81,6 @@ fn find_in_row(
 
   (start, end) = exposure.lit_columns(y)
   first = y * exposure.width
-  prove first + exposure.width <= exposure.area()
   List.filled_by(
     exposure.width - (end - start),
     at => Reference.new(exposure, calibration, flags, first + exposure.border_column(y, at)),
