@@ -75,6 +75,13 @@ static void calibrate(Observation *o) {
   }
 }
 
+// In each frame, a cosmic ray runs along ten rows of the left border, at a different height. That's
+// nearly half of the side pixels that those rows' drift is measured from.
+static bool is_on_track(const Observation *o, size_t frame, size_t x, size_t y) {
+  size_t first = frame * 97 % (o->side - 10);
+  return frame > 0 && x < BORDER && y >= first && y < first + 10;
+}
+
 static void expose(Observation *o) {
   double *collected = zeros(o->pixels, sizeof *collected);
   for (size_t frame = 0; frame < o->frames; frame++) {
@@ -86,6 +93,7 @@ static void expose(Observation *o) {
       if (x == 0) row_drift = 15 * sin(band_phase + y / 30.0);
       bool is_struck = frame > 0 && uniform() < hit_chance;
       if (is_struck) collected[i] += 500 + 5000 * uniform();
+      if (is_on_track(o, frame, x, y)) is_struck = true, collected[i] += 300;
       collected[i] += poisson(o->sky[i] * frame_seconds * o->gain[i]) / o->gain[i];
 
       // This solves s + c2 * s^2 = linear.
