@@ -30,8 +30,8 @@ None.
 - In a frame where a top or bottom pixel's rise is cut, those rows' own drift is taken off before
   the channels are measured, if that more than halves their scatter.
 - A rise that isn't cut is still left out of the drift if it's over three interquartile ranges outside
-  the quartiles of the others that weren't. That takes a pool of five or more, with under a quarter of
-  it that far out.
+  the quartiles of its pool's uncut rises. That takes five or more of those, with under a quarter of
+  them that far out.
 - The uncertainty has read noise and photon noise. It leaves out the error of the drift and of the
   calibration, so read noise should be measured on frames whose drift was subtracted.
 - Border pixels are fitted and flagged like any others, except that their jumps are settled before

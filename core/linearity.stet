@@ -1,7 +1,5 @@
 // Corrects for a pixel's falling response as it fills up.
 
-import arrays
-
 import ./block { Numbers, Span, lanes, widen }
 import ./inputs { Calibration }
 
@@ -42,7 +40,12 @@ pub inline fn Curves.drop_unknown_terms(edit self) {
 }
 
 inline fn finite_or_zero(numbers: Numbers) -> Numbers {
-  arrays.map(numbers, number => if number.is_finite() { number } else { 0.0 })
+  var known = [0.0; lanes]
+  for lane in 0..lanes {
+    known[lane] = if numbers[lane].is_finite() { numbers[lane] } else { 0.0 }
+  }
+
+  known
 }
 
 // Returns the counts above the bias that a linear detector would have read.
