@@ -53,6 +53,10 @@ fn measure_step(
   Step { channels, rows }
 }
 
+// The rows' drift is itself measured against the channels', so where rows have different side
+// pixels, a round may only halve the error. Most frames stop after one or two.
+const max_levelings = 6
+
 // The top and bottom rows have their rows' drift too. That does no harm while each channel takes
 // the same share of it, but a median takes one row's or another's, and a cut leaves a row short of
 // pixels. So then the channels are measured again, with the rows' drift taken off.
@@ -69,21 +73,34 @@ fn channel_steps(
   (height, top, bottom) = (exposure.height, exposure.border.top, exposure.border.bottom)
   if top + bottom == 0 { return List<F64?>.filled(exposure.channels, 0.0) }
 
-  plain = measure_ends(exposure, references, List<F64?>.filled(height, 0.0), frame, average)
+  var best = measure_ends(exposure, references, List<F64?>.filled(height, 0.0), frame, average)
   is_uneven = average is :median
     or has_jump(references[..top], frame)
     or has_jump(references[height - bottom..], frame)
-  if exposure.channels == 1 or not is_uneven { return plain.steps }
-
-  rows = row_steps(exposure, options, references, plain.steps, frame, average, 0, top)
-    + List<F64?>.filled(height - top - bottom, none)
-    + row_steps(exposure, options, references, plain.steps, frame, average, height - bottom, height)
-  leveled = measure_ends(exposure, references, rows, frame, average)
+  if exposure.channels == 1 or not is_uneven { return best.steps }
 
   // What looks like the rows' drift may be a hit in a corner, or noise, so it has to explain the
   // top and bottom rows better. A median's scatter includes the hits, which nothing would halve.
   margin = if average is :median { 1.0 } else { 2.0 }
-  if margin * leveled.scatter < plain.scatter { leveled.steps } else { plain.steps }
+  for _ in 0..max_levelings {
+    rows = row_steps(exposure, options, references, best.steps, frame, average, 0, top)
+      + List<F64?>.filled(height - top - bottom, none)
+      + row_steps(
+        exposure,
+        options,
+        references,
+        best.steps,
+        frame,
+        average,
+        height - bottom,
+        height,
+      )
+    leveled = measure_ends(exposure, references, rows, frame, average)
+    if not (margin * leveled.scatter < best.scatter) { break }
+    best = leveled
+  }
+
+  best.steps
 }
 
 fn has_jump(rows: [List<Reference>], frame: Size) -> Bool {

@@ -159,6 +159,14 @@ test "a sudden drift of rows isn't a jump where a border pixel is ruled out" {
   expect scene.fit().flags.all(flags => (flags & flag_jump) == 0)
 }
 
+test "a sudden drift of the top rows isn't a jump where they have different side pixels" {
+  var scene = Scene { ..steady(24, 6, 8, Border { top: 2, left: 2, right: 1 }, 100), channels: 3 }
+  scene.options.row_smoothing = 0
+  scene.add((frame, _, y) => if frame >= 2 and y == 0 { 400 } else { 0 })
+  for pixel in [22, 24] { scene.flags[pixel] = flag_do_not_use }
+  expect scene.fit().flags.all(flags => (flags & flag_jump) == 0)
+}
+
 test "a hit on half of the top rows' side pixels doesn't spoil the channels" {
   var scene = Scene { ..square(), channels: 3 }
   scene.add((frame, x, y) => if frame >= 5 and x < 4 and y < 9 { 3000 } else { 0 })

@@ -111,20 +111,21 @@ fn channel_of(scene: Scene, x: Int) -> Int { x * scene.channels / scene.width }
 fn channel_steps(scene: Scene, method: Method, frame: Int) -> List<F64?> {
   if scene.border.top + scene.border.bottom == 0 { return List<F64?>.filled(scene.channels, 0.0) }
 
-  pools = end_pools(scene, method, frame, _ => 0.0)
-  steps = pools.map(rises => average(method, rises))
+  var pools = end_pools(scene, method, frame, _ => 0.0)
   has_jump = List
     .filled_by(method.cut.size, pixel => pixel)
     .any(pixel => is_end(scene, pixel / scene.width) and method.cut[pixel].has(frame - 1))
-  if scene.channels == 1 or not (method.is_median or has_jump) { return steps }
-
-  leveled = end_pools(scene, method, frame, y => row_step(scene, method, frame, steps, y) else 0.0)
-  limit = scatter(method, pools) / if method.is_median { 1.0 } else { 2.0 }
-  if scatter(method, leveled) < limit {
-    leveled.map(rises => average(method, rises))
-  } else {
-    steps
+  rounds = if scene.channels > 1 and (method.is_median or has_jump) { 6 } else { 0 }
+  for _ in 0..rounds {
+    steps = pools.map(rises => average(method, rises))
+    leveled =
+      end_pools(scene, method, frame, y => row_step(scene, method, frame, steps, y) else 0.0)
+    limit = scatter(method, pools) / if method.is_median { 1.0 } else { 2.0 }
+    if scatter(method, leveled) >= limit { break }
+    pools = leveled
   }
+
+  pools.map(rises => average(method, rises))
 }
 
 fn is_end(scene: Scene, y: Int) -> Bool {
