@@ -56,8 +56,9 @@ if memory runs out, unless you make it inside `ramps_TRY`, as
 
 The stack isn't copied. A call uses every core unless you call `ramps_limit_threads`, and several
 threads may call at once. On four cores with AVX-512, 2048 x 2048 x 10 readings took 0.1 s, and
-4096 x 4096 x 100 took under 4 s. Each jump in a pixel costs another pass over its ramp, so a threshold or
-read noise that's far too low is slow: cutting nearly every rise of 1,000 took 45 times as long.
+4096 x 4096 x 100 took about 3 s. Each jump in a pixel costs another pass over its ramp, so a
+threshold or read noise that's far too low is slow: cutting nearly every rise of 1,000 took at least
+45 times as long.
 
 ## Cosmic rays in the border
 A channel's drift is measured by a pool of pixels, those in its top and bottom border. A row's pool is
