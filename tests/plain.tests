@@ -14,20 +14,33 @@ pub fn answers(scene: Scene) -> List<Answer> {
   pixels = scene.width * scene.height
   var method = Method { is_median: true, cut: List.filled(pixels, List<Int>()) }
   for _ in 0..2 {
-    cut = List.filled_by(pixels, pixel => border_jumps(scene, method, pixel))
+    rough = drift_steps(scene, method)
+    cut = List.filled_by(pixels, pixel => border_jumps(scene, rough, pixel))
     method = Method { is_median: false, cut }
   }
 
-  List.filled_by(pixels, pixel => answer(scene, method, pixel))
+  steps = drift_steps(scene, method)
+  List.filled_by(pixels, pixel => answer(scene, method, steps, pixel))
 }
 
-fn border_jumps(scene: Scene, method: Method, pixel: Int) -> List<Int> {
+// How far each channel and each row drifted from one frame to the next.
+data Step { channels: List<F64?>, rows: List<F64?> }
+
+fn drift_steps(scene: Scene, method: Method) -> List<Step> {
+  List.filled_by(max(scene.frames - 1, 0), before => {
+    channels = channel_steps(scene, method, before + 1)
+    rows = List.filled_by(scene.height, y => row_step(scene, method, before + 1, channels, y))
+    Step { channels, rows }
+  })
+}
+
+fn border_jumps(scene: Scene, steps: [Step], pixel: Int) -> List<Int> {
   if scene.is_lit(pixel % scene.width, pixel / scene.width) { return [] }
 
   gain = if scene.gain[pixel] > 0.0 { F64(scene.gain[pixel]) } else { F64.infinity() }
   own = F64(scene.read_noise[pixel])
   noise = if own > 0.0 { own } else { usual_read_noise(scene) else return [] }
-  (rises, _) = corrected_rises(scene, method, pixel)
+  (rises, _) = corrected_rises(scene, steps, pixel)
   clean = clean_positions(rises, gain, noise, scene.options.jump_threshold)
   List.filled_by(rises.size, at => at).filter(at => not clean.has(at))
 }
@@ -41,12 +54,12 @@ fn usual_read_noise(scene: Scene) -> F64? {
   median(try (rows[middle..] + rows[..middle]).first_where(row => not row.is_empty()))
 }
 
-fn answer(scene: Scene, method: Method, pixel: Int) -> Answer {
+fn answer(scene: Scene, method: Method, steps: [Step], pixel: Int) -> Answer {
   (x, y) = (pixel % scene.width, pixel / scene.width)
   var flags = scene.flags[pixel]
   if usable_readings(scene, x, y).size < scene.frames { flags |= 2 }
 
-  (rises, is_measured) = corrected_rises(scene, method, pixel)
+  (rises, is_measured) = corrected_rises(scene, steps, pixel)
   if not is_measured { flags |= 32 }
 
   (gain, noise) = (F64(scene.gain[pixel]), F64(scene.read_noise[pixel]))
@@ -68,15 +81,13 @@ fn answer(scene: Scene, method: Method, pixel: Int) -> Answer {
 }
 
 // Also returns whether all of the pixel's drift was measured.
-fn corrected_rises(scene: Scene, method: Method, pixel: Int) -> (List<F64>, Bool) {
+fn corrected_rises(scene: Scene, steps: [Step], pixel: Int) -> (List<F64>, Bool) {
   (x, y) = (pixel % scene.width, pixel / scene.width)
   raw = usable_readings(scene, x, y)
   var levels = List<F64>(), drift = 0.0, is_measured = true
   for frame in 0..scene.frames {
     if frame > 0 {
-      channels = channel_steps(scene, method, frame)
-      steps = [channels[channel_of(scene, x)], row_step(scene, method, frame, channels, y)]
-      for step in steps {
+      for step in [steps[frame - 1].channels[channel_of(scene, x)], steps[frame - 1].rows[y]] {
         if step is some(counts) { drift += counts } else { is_measured = false }
       }
     }

@@ -6,8 +6,8 @@ import ../core/inputs { Border }
 import ./plain
 import ./scene { Scene }
 
-fn random_scene(seed: u64) -> Scene {
-  var rng = random.new(seed)
+// A frame of a few rows, whose pools are often tiny or empty.
+fn cramped_frame(edit rng: random.Rng) -> Scene {
   channels = rng.between(1, 3)
   (width, height) = (channels * rng.between(1, 35 / channels), rng.between(1, 5))
   var scene = Scene.new(width, height, rng.between(0, 9), (_, _, _) => 0)
@@ -15,10 +15,45 @@ fn random_scene(seed: u64) -> Scene {
   (bottom, right) = (rng.between(0, min(height - top, 1)), rng.between(0, min(width - left, 2)))
   scene.border = Border { top, bottom, left, right }
   scene.channels = channels
-  scene.frame_seconds = 0.1 + 10.0 * rng.float()
   scene.options.row_smoothing = rng.between(0, 3)
   scene.options.jump_threshold = 2.0 + 4.0 * rng.float()
+  scene
+}
 
+// A real detector in small, with the default options, and more rows than those smooth over.
+fn usual_frame(edit rng: random.Rng) -> Scene {
+  channels = rng.between(2, 4)
+  (width, height) = (channels * rng.between(6, 48 / channels), rng.between(14, 26))
+  scene = Scene.new(width, height, rng.between(3, 12), (_, _, _) => 0)
+  Scene { ..scene, channels, border: Border { top: 4, bottom: 4, left: 4, right: 4 } }
+}
+
+// A side of the border may be wider than a block or a channel, or leave no pixel lit.
+fn lopsided_frame(edit rng: random.Rng) -> Scene {
+  channels = rng.between(1, 8)
+  (width, height) = (channels * rng.between(1, 40 / channels), rng.between(2, 16))
+  var scene = Scene.new(width, height, rng.between(2, 16), (_, _, _) => 0)
+  (ends, sides) = (rng.between(0, height), rng.between(0, width))
+  (top, left) = (rng.between(0, ends), rng.between(0, sides))
+  scene.border = Border { top, bottom: ends - top, left, right: sides - left }
+  scene.channels = channels
+  scene.options.row_smoothing = rng.between(0, 8)
+  scene.options.jump_threshold = 2.0 + 4.0 * rng.float()
+  scene
+}
+
+type Layout = cramped | usual | lopsided
+
+fn random_scene(layout: Layout, seed: u64) -> Scene {
+  var rng = random.new(seed)
+  var scene = match layout {
+    :cramped => cramped_frame(edit rng)
+    :usual => usual_frame(edit rng)
+    :lopsided => lopsided_frame(edit rng)
+  }
+
+  scene.frame_seconds = 0.1 + 10.0 * rng.float()
+  (width, height, channels) = (scene.width, scene.height, scene.channels)
   pixels = width * height
   for _ in 0..pixels { scene.bias.push(F32(rng.between(4900, 5100))) }
   for term in 0..rng.between(0, 3) {
@@ -32,13 +67,12 @@ fn random_scene(seed: u64) -> Scene {
   row_drift = List.filled_by(scene.frames * height, _ => row_noise * rng.normal())
   for pixel in 0..pixels {
     (x, y) = (pixel % width, pixel / width)
-    is_lit = top <= y < height - bottom and left <= x < width - right
     scene.saturation[pixel] = u16(rng.between(20_000, 65_535))
     scene.gain[pixel] = if rng.chance(0.05) { 0.0 } else { F32(0.5 + 3.0 * rng.float()) }
     scene.read_noise[pixel] = if rng.chance(0.05) { 0.0 } else { F32(5.0 + 10.0 * rng.float()) }
     scene.flags[pixel] = if rng.chance(0.2) { u32.wrap(rng.next()) } else { 0 }
 
-    rise = if is_lit { 20_000.0 * rng.float().powi(6) } else { 0.0 }
+    rise = if scene.is_lit(x, y) { 20_000.0 * rng.float().powi(6) } else { 0.0 }
     var level = 5000.0
     for frame in 0..scene.frames {
       if rng.chance(0.08) { level += 3000.0 * rng.float() - 300.0 }
@@ -59,7 +93,7 @@ fn random_scene(seed: u64) -> Scene {
 
 test "the fit agrees with the plain version" (seed: u64) {
   set_time_limit(120s)
-  scene = random_scene(seed)
+  scene = random_scene(each(Layout.all), seed)
   images = scene.fit()
   for pixel, expected in plain.answers(scene) {
     expect images.flags[pixel] == expected.flags
@@ -75,7 +109,8 @@ test "the fit agrees with the plain version" (seed: u64) {
 fn bits(image: [F32]) -> List<u32> { image.map(value => value.bits()) }
 
 test "rewriting all that follows saturation changes no bit of any image" (seed: u64) {
-  scene = random_scene(seed)
+  set_time_limit(120s)
+  scene = random_scene(each(Layout.all), seed)
   var rewritten = copy scene, rng = random.new(seed)
   for pixel, level in scene.saturation {
     var has_saturated = false
