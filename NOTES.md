@@ -27,8 +27,9 @@ None.
   however small its pool is. The pixel's other rises still count.
 - A border pixel with a bad calibration is still searched for jumps, though it isn't flagged for
   them. If it has no read noise, it borrows the median of the middle row, or of the next that has any.
-- In a frame where a top or bottom pixel's rise is cut, those rows' own drift is taken off before
-  the channels are measured, if that more than halves their scatter.
+- In a frame where a top or bottom pixel gives no rise, because it's cut, saturated or ruled out,
+  those rows' own drift is taken off before the channels are measured, if that more than halves their
+  scatter.
 - A rise that isn't cut is still left out of the drift if it's over three interquartile ranges outside
   the quartiles of its pool's uncut rises. That takes five or more of those, with under a quarter of
   them that far out.

@@ -58,8 +58,8 @@ fn measure_step(
 const max_levelings = 6
 
 // The top and bottom rows have their rows' drift too. That does no harm while each channel takes
-// the same share of it, but a median takes one row's or another's, and a cut leaves a row short of
-// pixels. So then the channels are measured again, with the rows' drift taken off.
+// the same share of it, but a median takes one row's or another's, and a missing rise leaves a row
+// short of pixels. So then the channels are measured again, with the rows' drift taken off.
 fn channel_steps(
   exposure: Exposure,
   options: Options,
@@ -75,8 +75,8 @@ fn channel_steps(
 
   var best = measure_ends(exposure, references, List<F64?>.filled(height, 0.0), frame, average)
   is_uneven = average is :median
-    or has_jump(references[..top], frame)
-    or has_jump(references[height - bottom..], frame)
+    or lacks_a_rise(references[..top], exposure, frame)
+    or lacks_a_rise(references[height - bottom..], exposure, frame)
   if exposure.channels == 1 or not is_uneven { return best.steps }
 
   // What looks like the rows' drift may be a hit in a corner, or noise, so it has to explain the
@@ -103,8 +103,13 @@ fn channel_steps(
   best.steps
 }
 
-fn has_jump(rows: [List<Reference>], frame: Size) -> Bool {
-  rows.any(row => row.any(reference => reference.jumps.has(frame)))
+fn lacks_a_rise(rows: [List<Reference>], exposure: Exposure, frame: Size) -> Bool {
+  proved require exposure.is_valid()
+  proved require every row in rows {
+    every reference in row { reference.is_in(exposure) }
+  }
+
+  rows.any(row => row.any(reference => reference.rise(exposure, frame) is none))
 }
 
 // Each channel's step, and the total distance of the rises from their channels' steps.

@@ -153,6 +153,28 @@ test "a hit in the top or bottom border doesn't turn the rows' drift into a chan
   )
 }
 
+test "top pixels that saturate or are ruled out don't turn the rows' drift into a channel's" {
+  var scene = torn()
+  is_ruled_out = each(true, false)
+  for x in 9..each(10, 14) {
+    if is_ruled_out { scene.flags[x] = flag_do_not_use } else { scene.set(2, x, 0, 65_535) }
+  }
+
+  images = scene.fit()
+  expect shown(images, 4 * 24 + 12) == "100.00 ± 6.08" and images.flags[4 * 24 + 12] == 0
+}
+
+test "a hit on a top pixel that's ruled out changes no other pixel" {
+  var scene = torn()
+  scene.flags[9] = flag_do_not_use
+  before = scene.fit()
+  scene.add((frame, x, y) => if frame >= 2 and (x, y) == (9, 0) { 3000 } else { 0 })
+  after = scene.fit()
+  for pixel in 0..scene.flags.size {
+    if pixel != 9 { expect after.slope[pixel] == before.slope[pixel] }
+  }
+}
+
 test "a sudden drift of rows isn't a jump where a border pixel is ruled out" {
   var scene = torn()
   scene.flags[each(9, 9 * 24 + 9)] = flag_do_not_use

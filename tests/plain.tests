@@ -123,10 +123,10 @@ fn channel_steps(scene: Scene, method: Method, frame: Int) -> List<F64?> {
   if scene.border.top + scene.border.bottom == 0 { return List<F64?>.filled(scene.channels, 0.0) }
 
   var pools = end_pools(scene, method, frame, _ => 0.0)
-  has_jump = List
-    .filled_by(method.cut.size, pixel => pixel)
-    .any(pixel => is_end(scene, pixel / scene.width) and method.cut[pixel].has(frame - 1))
-  rounds = if scene.channels > 1 and (method.is_median or has_jump) { 6 } else { 0 }
+  is_short = List
+    .filled_by(method.cut.size, pixel => (pixel % scene.width, pixel / scene.width))
+    .any(((x, y)) => is_end(scene, y) and border_rise(scene, method, frame, x, y) is none)
+  rounds = if scene.channels > 1 and (method.is_median or is_short) { 6 } else { 0 }
   for _ in 0..rounds {
     steps = pools.map(rises => average(method, rises))
     leveled =

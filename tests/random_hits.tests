@@ -115,13 +115,6 @@ test "a border pixel that's flagged for a jump might as well have saturated ther
   set_time_limit(120s)
   var rng = random.new(seed)
   var scene = quiet_scene(edit rng)
-
-  // A cut in the top or bottom border lets the channels be corrected for their rows' drift, which
-  // saturation doesn't. With one pool for all the rows, there's nothing to correct.
-  if scene.channels > 1 and scene.border.top + scene.border.bottom > 1 {
-    scene.options.row_smoothing = scene.height
-  }
-
   (width, last, share) = (scene.width, scene.frames - 1, rng.float())
   largest = rng.choice([100, 300, 3000]) else panic("there are three")
   var sizes = List.filled(scene.flags.size, 0)

@@ -3,6 +3,7 @@
 import random
 
 import ../core/inputs { Border }
+import ../core/quality { flag_do_not_use }
 import ./plain
 import ./scene { Scene }
 
@@ -129,6 +130,21 @@ test "rewriting all that follows saturation changes no bit of any image" (seed: 
   expect bits(before.slope) == bits(after.slope)
   expect bits(before.uncertainty) == bits(after.uncertainty)
   expect before.flags == after.flags
+}
+
+test "rewriting a pixel that the caller ruled out changes no bit of any other" (seed: u64) {
+  set_time_limit(120s)
+  scene = random_scene(each(Layout.all), seed)
+  var rewritten = copy scene, rng = random.new(seed)
+  is_ruled_out = scene.flags.map(flags => (flags & flag_do_not_use) != 0)
+  for at in 0..scene.readings.size {
+    if is_ruled_out[at % scene.flags.size] { rewritten.readings[at] = u16(rng.between(0, 25_000)) }
+  }
+
+  (before, after) = (scene.fit(), rewritten.fit())
+  expect bits(before.slope) == bits(after.slope)
+  expect bits(before.uncertainty) == bits(after.uncertainty)
+  for pixel, flags in after.flags { expect is_ruled_out[pixel] or flags == before.flags[pixel] }
 }
 
 test "making a jump larger changes no bit of the slope" (seed: u64) {
