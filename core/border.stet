@@ -47,14 +47,17 @@ pub spec fn covers(references: References, exposure: Exposure) -> Bool {
     and every y in 0..references.size { covers_row(references[y], exposure, y) }
 }
 
-pub spec fn covers_row(row: [Reference], exposure: Exposure, y: Int) -> Bool {
+spec fn lit_width(exposure: Exposure, y: Int) -> Int {
   is_end = y < exposure.border.top or y >= exposure.height - exposure.border.bottom
-  lit = if is_end {
+  if is_end {
     0
   } else {
     exposure.width - exposure.border.left - exposure.border.right
   }
+}
 
+pub spec fn covers_row(row: [Reference], exposure: Exposure, y: Int) -> Bool {
+  lit = lit_width(exposure, y)
   row.size == exposure.width - lit and every at in 0..row.size {
     row[at].is_in(exposure)
       and row[at].pixel == y * exposure.width + at + if at < exposure.border.left { 0 } else { lit }
@@ -94,6 +97,32 @@ pub fn Reference.rise(self, exposure: Exposure, frame: Size) -> F64? {
 
   if frame == 0 or frame >= @usable or @jumps.has(frame) { return none }
   F64(exposure.frame(frame)[@pixel]) - F64(exposure.frame(frame - 1)[@pixel])
+}
+
+// One frame's rise for each border pixel that has one, laid out like `References`.
+pub type Rises = List<List<F64?>>
+
+pub spec fn fills(rises: Rises, exposure: Exposure) -> Bool {
+  rises.size == exposure.height
+    and every y in 0..rises.size { rises[y].size == exposure.width - lit_width(exposure, y) }
+}
+
+pub fn rises_at(references: References, exposure: Exposure, frame: Size) -> Rises {
+  proved require exposure.is_valid() and covers(references, exposure)
+  claim fills(result, exposure)
+  claim every y, row in references {
+    every at, reference in row { identical(result[y][at], reference.rise(exposure, frame)) }
+  }
+
+  references.map(row => rises_in_row(row, exposure, frame))
+}
+
+fn rises_in_row(row: [Reference], exposure: Exposure, frame: Size) -> List<F64?> {
+  proved require exposure.is_valid() and every reference in row { reference.is_in(exposure) }
+  claim result.size == row.size
+  claim every at, reference in row { identical(result[at], reference.rise(exposure, frame)) }
+
+  row.map(reference => reference.rise(exposure, frame))
 }
 
 // A way to sum up a pool of rises.

@@ -109,6 +109,9 @@ fn fits(near: Int, far: Int, length: Int) -> Bool {
 
 pub spec fn Exposure.area(self) -> Int { @width * @height }
 
+// The same frame, border and channels, with no readings.
+pub fn Exposure.layout(self) -> Exposure { Exposure { ..self, frames: 0, readings: [] } }
+
 pub inline fn Exposure.channel_width(self) -> Int {
   proved require @is_valid()
   claim result >= 1 and result * @channels == @width

@@ -1,0 +1,140 @@
+// Works out one frame's drift from the border's rises. Each readout channel has its own, which the
+// top and bottom rows show. What's left in the side columns is a drift that a whole row shares.
+//
+// `layout` is an exposure with no readings, so a rise that was left out can't reach this module.
+
+import ./border { Average, Rises, fills }
+import ./inputs { Exposure, Options }
+
+// How far each channel and each row drifted since the frame before. It's zero where the detector
+// has no border to show it, and none where the border has no usable rise.
+pub data Step { channels: List<F64?>, rows: List<F64?> }
+
+pub fn Step.measure(layout: Exposure, options: Options, rises: Rises, average: Average) -> Step {
+  proved require layout.is_valid() and options.is_valid() and fills(rises, layout)
+  claim result.channels.size == layout.channels and result.rows.size == layout.height
+
+  channels = channel_steps(layout, options, rises, average)
+  rows = row_steps(layout, options, rises, channels, average, 0, layout.height)
+  Step { channels, rows }
+}
+
+// The rows' drift is itself measured against the channels', so where rows have different side
+// pixels, a round may only halve the error. Most frames stop after one or two.
+const max_levelings = 6
+
+// The top and bottom rows have their rows' drift too. That does no harm while each channel takes
+// the same share of it, but a median takes one row's or another's, and a missing rise leaves a row
+// short of pixels. So then the channels are measured again, with the rows' drift taken off.
+fn channel_steps(layout: Exposure, options: Options, rises: Rises, average: Average) -> List<F64?> {
+  proved require layout.is_valid() and options.is_valid() and fills(rises, layout)
+  claim result.size == layout.channels
+
+  (height, top, bottom) = (layout.height, layout.border.top, layout.border.bottom)
+  if top + bottom == 0 { return List<F64?>.filled(layout.channels, 0.0) }
+
+  var best = measure_ends(layout, rises, List<F64?>.filled(height, 0.0), average)
+  is_uneven =
+    average is :median or lacks_a_rise(rises[..top]) or lacks_a_rise(rises[height - bottom..])
+  if layout.channels == 1 or not is_uneven { return best.steps }
+
+  // What looks like the rows' drift may be a hit in a corner, or noise, so it has to explain the
+  // top and bottom rows better. A median's scatter includes the hits, which nothing would halve.
+  margin = if average is :median { 1.0 } else { 2.0 }
+  for _ in 0..max_levelings {
+    rows = row_steps(layout, options, rises, best.steps, average, 0, top)
+      + List<F64?>.filled(height - top - bottom, none)
+      + row_steps(layout, options, rises, best.steps, average, height - bottom, height)
+    leveled = measure_ends(layout, rises, rows, average)
+    if not (margin * leveled.scatter < best.scatter) { break }
+    best = leveled
+  }
+
+  best.steps
+}
+
+fn lacks_a_rise(rows: [List<F64?>]) -> Bool { rows.any(row => row.any(rise => rise is none)) }
+
+// Each channel's step, and the total distance of the rises from their channels' steps.
+data Ends { steps: List<F64?>, scatter: F64 }
+
+// Averages the rises of the top and bottom rows, less `rows`.
+fn measure_ends(layout: Exposure, rises: Rises, rows: [F64?], average: Average) -> Ends {
+  proved require layout.is_valid() and fills(rises, layout) and rows.size == layout.height
+  claim result.steps.size == layout.channels
+
+  var ends = Ends { steps: [], scatter: 0.0 }, pool = List<F64>()
+  for channel in 0..layout.channels {
+    pool.clear()
+    for y, row in rises {
+      if not layout.is_end(y) { continue }
+
+      for known in row.chunk(channel, layout.channel_width()) {
+        if known is some(rise) { pool.push(rise - (rows[y] else 0.0)) }
+      }
+    }
+
+    step = average.of(edit pool)
+    if step is some(center) {
+      for rise in pool { ends.scatter += (rise - center).abs() }
+    }
+
+    ends.steps.push(step)
+  }
+
+  ends
+}
+
+// Returns the steps of the rows `first..end`. A row has only a few side pixels, so it pools them
+// with those of the rows around it.
+fn row_steps(
+  layout: Exposure,
+  options: Options,
+  rises: Rises,
+  channels: [F64?],
+  average: Average,
+  first: Size,
+  end: Size,
+) -> List<F64?> {
+  proved require layout.is_valid() and options.is_valid() and first <= end <= layout.height
+  proved require fills(rises, layout) and channels.size == layout.channels
+  claim result.size == end - first
+
+  (left, right) = (layout.border.left, layout.border.right)
+  if left + right == 0 { return List<F64?>.filled(end - first, 0.0) }
+
+  reach = min(options.row_smoothing, rises.size)
+  skipped = max(first - reach, 0)
+  near = rises[skipped..min(end + reach, rises.size)]
+
+  channel_drifts = List.filled_by(left + right, at => {
+    channels[layout.channel_of(if at < left { at } else { layout.width - (left + right) + at })]
+  })
+
+  // The rises of `near[y]` are `sides[starts[y]..starts[y + 1]]`.
+  var sides = List<F64>(), starts: List<Size> = [0]
+  for y, row in near {
+    invariant starts.size == y + 1
+      and starts.is_sorted()
+      and every start in starts { start <= sides.size }
+
+    for at in 0..left + right {
+      // If a channel's drift isn't known, its pixels are left out, or that drift would be taken for
+      // the row's, and reach the other channels.
+      channel_drift = channel_drifts[at] else continue
+      rise = row[if at < left { at } else { row.size - (left + right) + at }] else continue
+      sides.push(rise - channel_drift)
+    }
+
+    starts.push(sides.size)
+  }
+
+  var steps = List<F64?>(), pool = List<F64>()
+  for y in first - skipped..end - skipped {
+    pool.clear()
+    pool.extend(sides[starts[max(y - reach, 0)]..starts[min(y + reach + 1, near.size)]])
+    steps.push(average.of(edit pool))
+  }
+
+  steps
+}
