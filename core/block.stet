@@ -11,12 +11,38 @@ pub type Numbers = [F64; lanes]
 // of them. A rise that mustn't be used is overwritten with this, so no later stage can see it.
 pub const blank = F64.nan()
 
+// One pixel's rises.
+pub spec fn ramp_of(rises: [Numbers], lane: Int) -> [F64] {
+  require 0 <= lane < lanes
+  claim result.size == rises.size
+  claim every frame in 0..rises.size { identical(result[frame], rises[frame][lane]) }
+
+  rises.map(rise => rise[lane])
+}
+
 // What each pixel's noise is made of.
 pub data Noise {
   // The variance of a single reading, in counts squared.
   read_variance: Numbers,
   // One over the gain. Photons add this much variance for each count that they add.
   counts_per_electron: Numbers,
+}
+
+// One pixel's part of a `Noise`.
+pub spec data PixelNoise { read_variance: F64, counts_per_electron: F64 }
+
+pub spec fn Noise.of_lane(self, lane: Int) -> PixelNoise {
+  require 0 <= lane < lanes
+
+  PixelNoise {
+    read_variance: @read_variance[lane],
+    counts_per_electron: @counts_per_electron[lane],
+  }
+}
+
+// The claims' own `photon_variance`, so that a slip in that doesn't change them too.
+pub spec fn PixelNoise.photons(self, rise: F64) -> F64 {
+  if rise > 0.0 { rise * @counts_per_electron } else { 0.0 }
 }
 
 // The variance that photons add to a rise. A ramp that falls has collected none.

@@ -1,10 +1,22 @@
 // Finds the rises that cosmic rays have spoiled, and blanks them.
 
-import ./block { Noise, Numbers, blank, lanes, photon_variance }
+import ./block { Noise, Numbers, blank, lanes, photon_variance, ramp_of }
+import ../rules/outliers as rule
 
 // Blanks each pixel's outliers, the worst first, since a large jump pulls the mean far enough to
 // make clean rises look wrong, or to hide a small jump. Returns which pixels had any.
 pub simd fn cut(edit rises: [Numbers], noise: Noise, threshold: F64) -> [Bool; lanes] {
+  claim every lane in 0..lanes {
+    identical(
+      ramp_of(rises, lane),
+      rule.without_jumps(ramp_of(old rises, lane), noise.of_lane(lane), threshold),
+    )
+  }
+
+  claim every lane in 0..lanes {
+    result[lane] == rule.has_jump(ramp_of(old rises, lane), noise.of_lane(lane), threshold)
+  }
+
   claim is_clean(rises, noise, threshold)
   claim only_blanked(old rises, rises)
   claim every lane in 0..lanes { result[lane] == lost_a_rise(old rises, rises, lane) }
@@ -13,10 +25,29 @@ pub simd fn cut(edit rises: [Numbers], noise: Noise, threshold: F64) -> [Bool; l
 
   // Each round blanks at least one rise of every pixel that still has an outlier.
   loop {
+    invariant every lane in 0..lanes {
+      identical(
+        rule.without_jumps(ramp_of(rises, lane), noise.of_lane(lane), threshold),
+        rule.without_jumps(ramp_of(old rises, lane), noise.of_lane(lane), threshold),
+      )
+    }
+
+    invariant every lane in 0..lanes {
+      if has_jump[lane] {
+        rule.has_jump(ramp_of(old rises, lane), noise.of_lane(lane), threshold)
+      } else {
+        identical(ramp_of(rises, lane), ramp_of(old rises, lane))
+      }
+    }
+
     outliers = worst_outliers(rises, noise, threshold)
     if outliers.all(outlier => outlier.is_nan()) { break }
 
+    spec before = rises
     blank_equal(edit rises, outliers)
+    prove every lane in 0..lanes {
+      identical(ramp_of(rises, lane), rule.erased(ramp_of(before, lane), outliers[lane]))
+    }
 
     for lane in 0..lanes { has_jump[lane] |= not outliers[lane].is_nan() }
   }
@@ -42,9 +73,11 @@ inline fn blank_equal(edit rises: [Numbers], outliers: Numbers) {
   }
 }
 
-// Whether the search finds no jump in these rises.
+// Whether no pixel has a jump, by the rule and not by the search.
 pub spec fn is_clean(rises: [Numbers], noise: Noise, threshold: F64) -> Bool {
-  every lane in 0..lanes { worst_outliers(rises, noise, threshold)[lane].is_nan() }
+  every lane in 0..lanes {
+    not rule.has_jump(ramp_of(rises, lane), noise.of_lane(lane), threshold)
+  }
 }
 
 pub spec fn only_blanked(before: [Numbers], after: [Numbers]) -> Bool {
@@ -68,13 +101,24 @@ inline fn worst_outliers(rises: [Numbers], noise: Noise, threshold: F64) -> Numb
     result[lane].is_nan() or any rise in rises { rise[lane] == result[lane] }
   }
 
+  claim every lane in 0..lanes {
+    ramp = ramp_of(rises, lane)
+    if rule.has_jump(ramp, noise.of_lane(lane), threshold) {
+      identical(result[lane], rule.furthest(ramp)) and not result[lane].is_nan()
+    } else {
+      result[lane].is_nan()
+    }
+  }
+
   var counts = [0.0; lanes], totals = [0.0; lanes]
   var lows = [F64.infinity(); lanes], highs = [-F64.infinity(); lanes]
   for done, rise in rises {
     invariant every lane in 0..lanes {
-      (lows[lane] == F64.infinity() or any frame in 0..done { rises[frame][lane] == lows[lane] })
-        and (highs[lane] == -F64.infinity()
-          or any frame in 0..done { rises[frame][lane] == highs[lane] })
+      ramp = ramp_of(rises, lane)[..done]
+      identical(counts[lane], rule.kept(ramp))
+        and identical(totals[lane], rule.total(ramp))
+        and identical(lows[lane], rule.lowest(ramp))
+        and identical(highs[lane], rule.highest(ramp))
     }
 
     for lane in 0..lanes {
@@ -92,7 +136,7 @@ inline fn worst_outliers(rises: [Numbers], noise: Noise, threshold: F64) -> Numb
 
     // Two rises are equally far from their mean, so the one that's further from zero is blamed.
     center = if count == 2.0 { 0.0 } else { mean }
-    suspect = if high - center >= center - low { high } else { low }
+    suspect = if (high - center).abs() >= (low - center).abs() { high } else { low }
 
     // The photon noise comes from the other rises, or a jump would widen its own limit.
     photons = photon_variance((total - suspect) / (count - 1.0), noise.counts_per_electron[lane])
