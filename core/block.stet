@@ -69,6 +69,8 @@ pub inline fn Span.load<T: Plain>(self, image: [T]) -> [T; lanes] {
 }
 
 pub inline fn widen(narrow: [F32; lanes]) -> Numbers {
+  claim every lane in 0..lanes { identical(result[lane], F64(narrow[lane])) }
+
   var wide = [0.0; lanes]
   for lane in 0..lanes { wide[lane] = F64(narrow[lane]) }
   wide

@@ -2,6 +2,7 @@
 
 import ./block { Numbers, Span, lanes, widen }
 import ./inputs { Calibration }
+import ../rules/levels as rule { Curve, curve_of }
 
 // A block's polynomials. `terms` has the coefficients of the square, the cube and so on.
 pub type Curves { bias: Numbers, terms: List<Numbers> }
@@ -9,6 +10,13 @@ pub type Curves { bias: Numbers, terms: List<Numbers> }
 pub spec fn Curves.suit(self, calibration: Calibration, pixels: Int) -> Bool {
   @terms.size * pixels == calibration.nonlinearity.size
     and (@terms.is_empty() or calibration.bias.size == pixels)
+    and (not @terms.is_empty() or every lane in 0..lanes { identical(@bias[lane], 0.0) })
+}
+
+pub spec fn Curves.of_lane(self, lane: Int) -> Curve {
+  require 0 <= lane < lanes
+
+  Curve { bias: @bias[lane], terms: @terms.map(term => term[lane]) }
 }
 
 // Makes room for the curves of a detector with this many pixels. Each block then loads its own.
@@ -21,12 +29,25 @@ pub fn Curves.new(calibration: Calibration, pixels: Size) -> Curves {
 
 pub inline fn Curves.load(edit self, calibration: Calibration, pixels: Size, span: Span) {
   proved require @suit(calibration, pixels) and span.first + span.size <= pixels
+  proved require pixels == calibration.gain.size
   claim @suit(calibration, pixels)
+  claim every lane in 0..span.size {
+    identical(@of_lane(lane), curve_of(calibration, span.first + lane))
+  }
 
   if @terms.is_empty() { return }  // Without a polynomial, the bias would cancel in every rise.
 
   @bias = widen(span.load(calibration.bias))
   for term in 0..@terms.size {
+    invariant every done in 0..term {
+      every lane in 0..span.size {
+        identical(
+          @terms[done][lane],
+          rule.item(calibration.nonlinearity, done * pixels + span.first + lane),
+        )
+      }
+    }
+
     @terms[term] = widen(span.load(calibration.nonlinearity.chunk(term, pixels)))
   }
 }
@@ -50,9 +71,17 @@ inline fn finite_or_zero(numbers: Numbers) -> Numbers {
 
 // Returns the counts above the bias that a linear detector would have read.
 pub inline fn Curves.correct(self, levels: Numbers) -> Numbers {
+  claim every lane in 0..lanes {
+    identical(result[lane], @of_lane(lane).correct(levels[lane]))
+  }
+
   var signal = [0.0; lanes], excess = [0.0; lanes]
   for lane in 0..lanes { signal[lane] = levels[lane] - @bias[lane] }
-  for term in reverse @terms {
+  for at, term in reverse @terms {
+    invariant every lane in 0..lanes {
+      identical(excess[lane], rule.excess(@of_lane(lane).terms[at..], signal[lane]))
+    }
+
     for lane in 0..lanes { excess[lane] = (excess[lane] + term[lane]) * signal[lane] }
   }
 
