@@ -2,6 +2,7 @@
 
 import parallel
 
+import ../rules/offsets { is_all_measured, offset, offsets_of }
 import ./border { Average, References, covers, rises_at }
 import ./inputs { Exposure, Options }
 import ./step { Step }
@@ -52,10 +53,16 @@ pub fn Drift.measure(
 pub fn Drift.offsets_into(self, edit offsets: [F64], channel: Size, y: Size) -> Bool {
   proved require @steps.size == max(offsets.size - 1, 0)
   proved require every step in @steps { channel < step.channels.size and y < step.rows.size }
+  claim identical(offsets, offsets_of(@steps, channel, y, offsets.size))
+  claim result == is_all_measured(@steps, channel, y)
 
   offsets.fill(0.0)
   var is_measured = true
   for before, step in @steps {
+    invariant every frame in 0..min(before + 1, offsets.size) {
+      identical(offsets[frame], offset(@steps, channel, y, frame))
+    }
+
     offsets[before + 1] =
       offsets[before] + (step.channels[channel] else 0.0) + (step.rows[y] else 0.0)
     if step.channels[channel] is none or step.rows[y] is none { is_measured = false }

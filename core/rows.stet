@@ -1,6 +1,9 @@
 // Takes a row of pixels through each stage of the fit, a block at a time.
 
-import ./block { Noise, Numbers, Span, blank, lanes, widen }
+import ../rules/answer {
+  Answer, Kept, finding, kept_of, noise_of, without_frames, has_gain_and_noise,
+}
+import ./block { Noise, Numbers, Span, blank, lanes, ramp_of, widen }
 import ./border { Reference }
 import ./drift { Drift }
 import ./inputs { Calibration, Exposure, Options, is_positive }
@@ -12,7 +15,7 @@ import ./quality {
 }
 import ./rises
 import ./slopes
-import ./usable { has_usable_pair, is_usable, pair_by_count }
+import ./usable { has_usable_pair, is_usable, pair_by_count, saturates }
 
 // Fits row `y`. The last three arguments are that row of each image.
 pub fn fit(
@@ -102,6 +105,16 @@ spec fn Scratch.suits(self, exposure: Exposure, calibration: Calibration) -> Boo
 // What was found for each pixel of a block.
 data Findings { slope: [F32; lanes], uncertainty: [F32; lanes], flags: [u32; lanes] }
 
+spec fn Findings.of_lane(self, lane: Int) -> Answer {
+  require 0 <= lane < lanes
+
+  Answer { slope: @slope[lane], uncertainty: @uncertainty[lane], flags: @flags[lane] }
+}
+
+spec fn listed_jumps(references: [Reference], lane: Int) -> List<Size>? {
+  references.get(lane)?.jumps
+}
+
 // `references` has an item for each pixel of a block in the border, and none for a lit block.
 simd fn fit_block(
   exposure: Exposure,
@@ -118,7 +131,19 @@ simd fn fit_block(
     references[lane].is_in(exposure) and references[lane].pixel == span.first + lane
   }
 
-  claim scratch.suits(exposure, calibration)
+  claim scratch.suits(exposure, calibration) and identical(scratch.offsets, old scratch.offsets)
+  claim every lane in 0..span.size {
+    pixel = span.first + lane
+    kept = kept_of(
+      exposure,
+      calibration,
+      options,
+      pixel,
+      scratch.offsets,
+      listed_jumps(references, lane),
+    )
+    identical(result.of_lane(lane), finding(exposure, calibration, pixel, kept))
+  }
 
   // A lit pixel's slope is fitted to rises with no jump left in them. A border pixel loses the
   // jumps that the drift was measured without, and no search can find it another.
@@ -163,6 +188,7 @@ simd fn fit_block(
   )
   prove every lane in 0..span.size {
     has_usable_pair(exposure, calibration, span.first + lane) == (counts[lane] >= 2)
+      and saturates(exposure, calibration, span.first + lane) == (counts[lane] < exposure.frames)
   } by {
     pair_by_count(exposure, calibration, span.first + lane, counts[lane])
   }
@@ -172,6 +198,20 @@ simd fn fit_block(
     jumps.cut(edit scratch.ramps, noise, options.jump_threshold)
   } else {
     cut_known_jumps(edit scratch.ramps, references)
+  }
+
+  prove every lane in 0..span.size {
+    identical(
+      Kept { rises: ramp_of(scratch.ramps, lane), had_jump: has_jump[lane] },
+      kept_of(
+        exposure,
+        calibration,
+        options,
+        span.first + lane,
+        scratch.offsets,
+        listed_jumps(references, lane),
+      ),
+    )
   }
 
   fitted = slopes.fit(scratch.ramps, noise)
@@ -211,11 +251,36 @@ fn cut_known_jumps(edit ramps: [Numbers], references: [Reference]) -> [Bool; lan
   }
 
   claim lacks_jumps(ramps, references) and jumps.only_blanked(old ramps, ramps)
+  claim every lane in 0..references.size {
+    identical(
+      ramp_of(ramps, lane),
+      without_frames(ramp_of(old ramps, lane), references[lane].jumps),
+    )
+  }
+
   claim every lane in 0..references.size { result[lane] == (references[lane].jumps.size > 0) }
 
   var has_jump = [false; lanes]
   for lane, reference in references {
-    for frame in reference.jumps { ramps[frame][lane] = blank }
+    invariant every frame in 0..ramps.size {
+      every other in 0..lanes {
+        is_cut = other < lane and references[other].jumps.has(frame)
+        identical(ramps[frame][other], if is_cut { blank } else { (old ramps)[frame][other] })
+      }
+    }
+
+    for done, jump in reference.jumps {
+      invariant every frame in 0..ramps.size {
+        every other in 0..lanes {
+          is_cut = (other < lane and references[other].jumps.has(frame))
+            or (other == lane and reference.jumps[..done].has(frame))
+          identical(ramps[frame][other], if is_cut { blank } else { (old ramps)[frame][other] })
+        }
+      }
+
+      ramps[jump][lane] = blank
+    }
+
     has_jump[lane] = not reference.jumps.is_empty()
   }
 
@@ -225,6 +290,12 @@ fn cut_known_jumps(edit ramps: [Numbers], references: [Reference]) -> [Bool; lan
 // A pixel with a bad gain or read noise gets a read variance of NaN, so that it has no jumps. With
 // a noise of zero, its whole block would go through a round of the search for each frame.
 inline fn load_noise(calibration: Calibration, span: Span) -> Noise {
+  proved require span.first + span.size <= min(calibration.gain.size, calibration.read_noise.size)
+  claim every lane in 0..span.size {
+    identical(result.of_lane(lane), noise_of(calibration, span.first + lane))
+      and result.read_variance[lane].is_nan() != has_gain_and_noise(calibration, span.first + lane)
+  }
+
   gain = widen(span.load(calibration.gain))
   read_noise = widen(span.load(calibration.read_noise))
   var noise = Noise { read_variance: [0.0; lanes], counts_per_electron: [0.0; lanes] }

@@ -13,6 +13,10 @@ pub spec fn is_saturated(
     and reading >= level
 }
 
+pub spec fn saturates(exposure: Exposure, calibration: Calibration, pixel: Int) -> Bool {
+  any frame in 0..exposure.frames { is_saturated(exposure, calibration, pixel, frame) }
+}
+
 // A reading is usable if it comes before the pixel's first saturated one.
 pub spec fn is_usable(
   exposure: Exposure,
@@ -46,4 +50,5 @@ pub spec fn has_usable_pair(exposure: Exposure, calibration: Calibration, pixel:
 pub proof fn pair_by_count(exposure: Exposure, calibration: Calibration, pixel: Int, count: Int) {
   require has_usable(exposure, calibration, pixel, count)
   claim has_usable_pair(exposure, calibration, pixel) == (count >= 2)
+  claim saturates(exposure, calibration, pixel) == (count < exposure.frames)
 }

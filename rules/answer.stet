@@ -1,0 +1,105 @@
+// What a call has to write for one pixel, given what the border says of it. None of this is built.
+
+import ../core/block { PixelNoise, blank }
+import ../core/inputs { Calibration, Exposure, Options }
+import ../core/quality {
+  flag_bad_calibration, flag_do_not_use, flag_drift_unmeasured, flag_jump, flag_saturated,
+  flag_unknown, has,
+}
+import ../core/usable { has_usable_pair, saturates }
+import ./levels { curve_of, item, rises_of }
+import ./outliers { has_jump, without_jumps }
+import ./weighting { line_through }
+
+// A pixel's item in each of the three images.
+pub spec data Answer { slope: F32, uncertainty: F32, flags: u32 }
+
+// A pixel's rises once its jumps are erased, and whether it had any.
+pub spec data Kept { rises: List<F64>, had_jump: Bool }
+
+// `listed` has a border pixel's jumps, and is none for a lit pixel, which is searched for its own.
+pub spec fn kept_of(
+  exposure: Exposure,
+  calibration: Calibration,
+  options: Options,
+  pixel: Int,
+  offsets: [F64],
+  listed: List<Size>?,
+) -> Kept {
+  rises = rises_of(exposure, calibration, curve_of(calibration, pixel), offsets, pixel)
+  if listed is some(jumps) {
+    return Kept { rises: without_frames(rises, jumps), had_jump: jumps.size > 0 }
+  }
+
+  noise = noise_of(calibration, pixel)
+  Kept {
+    rises: without_jumps(rises, noise, options.jump_threshold),
+    had_jump: has_jump(rises, noise, options.jump_threshold),
+  }
+}
+
+pub spec fn without_frames(rises: [F64], frames: [Size]) -> [F64] {
+  opaque
+
+  claim result.size == rises.size
+  claim every frame, rise in rises {
+    identical(result[frame], if frames.has(frame) { blank } else { rise })
+  }
+
+  range_list(0, rises.size)
+    .map(frame => if frames.has(frame) { blank } else { rises.get(frame) else blank })
+}
+
+pub spec fn has_gain_and_noise(calibration: Calibration, pixel: Int) -> Bool {
+  0.0 < item(calibration.gain, pixel) < F64.infinity()
+    and 0.0 < item(calibration.read_noise, pixel) < F64.infinity()
+}
+
+pub spec fn noise_of(calibration: Calibration, pixel: Int) -> PixelNoise {
+  read_noise = item(calibration.read_noise, pixel)
+  PixelNoise {
+    read_variance: if has_gain_and_noise(calibration, pixel) {
+      read_noise * read_noise
+    } else {
+      F64.nan()
+    },
+    counts_per_electron: 1.0 / item(calibration.gain, pixel),
+  }
+}
+
+// What the pixel's own ramp shows. Its numbers come from no reading except by way of `kept`.
+pub spec fn finding(
+  exposure: Exposure,
+  calibration: Calibration,
+  pixel: Int,
+  kept: Kept,
+) -> Answer {
+  line = line_through(kept.rises, noise_of(calibration, pixel))
+  slope = F32(line.rise / exposure.frame_seconds)
+  uncertainty = F32(line.variance.sqrt() / exposure.frame_seconds)
+  has_pair = has_usable_pair(exposure, calibration, pixel)
+  is_bad = not has_gain_and_noise(calibration, pixel)
+    or (has_pair and not (slope.is_finite() and uncertainty.is_finite()))
+  flags = bit(saturates(exposure, calibration, pixel), flag_saturated)
+    | bit(kept.had_jump and not is_bad, flag_jump)
+    | bit(not has_pair, flag_unknown)
+    | bit(is_bad, flag_bad_calibration | flag_unknown)
+  Answer { slope, uncertainty, flags }
+}
+
+// Adds the flags that the caller gave, and withholds the numbers of a pixel that's unknown.
+pub spec fn Answer.reported(self, given: u32, is_drift_measured: Bool) -> Answer {
+  is_unknown = has(@flags, flag_unknown) or has(given, flag_do_not_use)
+  added = @flags
+    | bit(has(given, flag_do_not_use), flag_unknown)
+    | bit(not is_drift_measured, flag_drift_unmeasured)
+  Answer {
+    slope: if is_unknown { F32.nan() } else { @slope },
+    uncertainty: if is_unknown { F32.nan() } else { @uncertainty },
+    flags: given | added,
+  }
+}
+
+spec fn bit(condition: Bool, flag: u32) -> u32 {
+  if condition { flag } else { 0 }
+}
