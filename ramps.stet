@@ -9,6 +9,7 @@ import ./core/inputs { Calibration, Exposure, Options, Problem }
 import ./core/quality { has, is_marked_unknown }
 import ./core/rows
 import ./core/usable { has_usable_pair }
+import ./rules/answer { Answer, answer_at }
 
 // Fits every pixel's ramp. `slope` and `uncertainty`, which is one standard deviation, are
 // overwritten, in counts per second. `flags` is read and added to, so it has to be initialized. A
@@ -22,15 +23,15 @@ export fn fit(
   edit flags: [u32],
 ) fails Problem {
   spec area = exposure.area()
+  spec is_valid = exposure.is_valid()
+    and calibration.is_valid(area)
+    and options.is_valid()
+    and (old slope).size == area
+    and (old uncertainty).size == area
+    and (old flags).size == area
 
   // A call is refused only for a mistake in its arguments, and then it changes nothing.
-  claim succeeds
-    == (exposure.is_valid()
-      and calibration.is_valid(area)
-      and options.is_valid()
-      and slope.size == area
-      and uncertainty.size == area
-      and flags.size == area)
+  claim succeeds == is_valid
   claim if fails {
     identical(slope, old slope) and identical(uncertainty, old uncertainty) and flags == old flags
   }
@@ -51,6 +52,19 @@ export fn fit(
     every pixel in 0..flags.size {
       is_marked_unknown(slope[pixel], uncertainty[pixel], flags[pixel])
         or (slope[pixel].is_finite() and uncertainty[pixel].is_finite())
+    }
+  }
+
+  // Each pixel gets the line through just the rises that are left once those from saturation
+  // onward, and its jumps, are erased.
+  claim if is_valid {
+    measured = border_jumps.measure_drift(exposure, calibration, options, old flags)
+    every pixel in 0..flags.size {
+      (x, y) = (pixel % exposure.width, pixel / exposure.width)
+      identical(
+        Answer { slope: slope[pixel], uncertainty: uncertainty[pixel], flags: flags[pixel] },
+        answer_at(exposure, calibration, options, measured, x, y, (old flags)[pixel]),
+      )
     }
   }
 

@@ -47,7 +47,7 @@ pub spec fn covers(references: References, exposure: Exposure) -> Bool {
     and every y in 0..references.size { covers_row(references[y], exposure, y) }
 }
 
-spec fn lit_width(exposure: Exposure, y: Int) -> Int {
+pub spec fn lit_width(exposure: Exposure, y: Int) -> Int {
   is_end = y < exposure.border.top or y >= exposure.height - exposure.border.bottom
   if is_end {
     0
@@ -62,6 +62,14 @@ pub spec fn covers_row(row: [Reference], exposure: Exposure, y: Int) -> Bool {
     row[at].is_in(exposure)
       and row[at].pixel == y * exposure.width + at + if at < exposure.border.left { 0 } else { lit }
   }
+}
+
+// The jumps that are listed for a border pixel. A lit pixel has no list.
+pub spec fn jumps_at(references: References, exposure: Exposure, x: Int, y: Int) -> List<Size>? {
+  if exposure.is_lit(x, y) { return none }
+
+  row = try references.get(y)
+  row.get(if x < exposure.border.left { x } else { x - lit_width(exposure, y) })?.jumps
 }
 
 pub fn find_references(exposure: Exposure, calibration: Calibration, flags: [u32]) -> References {

@@ -157,6 +157,7 @@ pub inline fn Exposure.border_column(self, y: Int, at: Size) -> Int {
 pub inline fn Exposure.block_end(self, x: Int, y: Int) -> Int {
   proved require @is_valid() and 0 <= x < @width
   claim x < result <= min(x + lanes, @width)
+  claim every other in x..result { @channel_of(other) == @channel_of(x) }
 
   (start, end) = @lit_columns(y)
   edge = if x < start { start } else if x < end { end } else { @width }

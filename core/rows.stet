@@ -1,10 +1,11 @@
 // Takes a row of pixels through each stage of the fit, a block at a time.
 
 import ../rules/answer {
-  Answer, Kept, finding, kept_of, noise_of, without_frames, has_gain_and_noise,
+  Answer, Kept, answer_at, finding, kept_of, noise_of, without_frames, has_gain_and_noise,
 }
+import ../rules/offsets { channel_at, is_all_measured, offsets_of }
 import ./block { Noise, Numbers, Span, blank, lanes, ramp_of, widen }
-import ./border { Reference }
+import ./border { Reference, jumps_at }
 import ./drift { Drift }
 import ./inputs { Calibration, Exposure, Options, is_positive }
 import ./jumps
@@ -52,6 +53,13 @@ pub fn fit(
       or (slope[x].is_finite() and uncertainty[x].is_finite())
   }
 
+  claim every x in 0..flags.size {
+    identical(
+      Answer { slope: slope[x], uncertainty: uncertainty[x], flags: flags[x] },
+      answer_at(exposure, calibration, options, drift, x, y, (old flags)[x]),
+    )
+  }
+
   var scratch = Scratch {
     ramps: List.filled(exposure.frames, [0.0; lanes]),
     offsets: List.filled(exposure.frames, 0.0),
@@ -66,6 +74,19 @@ pub fn fit(
         or (slope[done].is_finite() and uncertainty[done].is_finite())
     }
 
+    invariant every done in 0..x {
+      identical(
+        Answer { slope: slope[done], uncertainty: uncertainty[done], flags: flags[done] },
+        answer_at(exposure, calibration, options, drift, done, y, (old flags)[done]),
+      )
+    }
+
+    invariant every later in x..flags.size { flags[later] == (old flags)[later] }
+    invariant if channel >= 0 {
+      identical(scratch.offsets, offsets_of(drift.steps, channel, y, exposure.frames))
+        and is_drift_measured == is_all_measured(drift.steps, channel, y)
+    }
+
     if exposure.channel_of(x) != channel {
       channel = exposure.channel_of(x)
       is_drift_measured = drift.offsets_into(edit scratch.offsets, channel, y)
@@ -76,7 +97,21 @@ pub fn fit(
     references = drift.references[y][
       references_before(x, lit_start, lit_end)..references_before(end, lit_start, lit_end)
     ]
+    prove every lane in 0..span.size { channel_at(exposure, x + lane) == channel }
+    prove every lane in 0..span.size {
+      listed_jumps(references, lane) == jumps_at(drift.references, exposure, x + lane, y)
+    }
+
     found = fit_block(exposure, calibration, options, span, references, edit scratch)
+    prove every at in x..end {
+      identical(
+        found.of_lane(at - x).reported(flags[at], is_drift_measured),
+        answer_at(exposure, calibration, options, drift, at, y, flags[at]),
+      )
+    } by {
+      unfold answer_at(exposure, calibration, options, drift, at, y, flags[at])
+    }
+
     write(
       found,
       is_drift_measured,
@@ -329,6 +364,13 @@ fn write(
       identical(slope[lane], found.slope[lane])
         and identical(uncertainty[lane], found.uncertainty[lane])
     }
+  }
+
+  claim every lane in 0..flags.size {
+    identical(
+      Answer { slope: slope[lane], uncertainty: uncertainty[lane], flags: flags[lane] },
+      found.of_lane(lane).reported((old flags)[lane], is_drift_measured),
+    )
   }
 
   for lane in 0..flags.size {

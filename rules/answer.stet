@@ -1,6 +1,8 @@
 // What a call has to write for one pixel, given what the border says of it. None of this is built.
 
 import ../core/block { PixelNoise, blank }
+import ../core/border { jumps_at }
+import ../core/drift { Drift }
 import ../core/inputs { Calibration, Exposure, Options }
 import ../core/quality {
   flag_bad_calibration, flag_do_not_use, flag_drift_unmeasured, flag_jump, flag_saturated,
@@ -8,11 +10,32 @@ import ../core/quality {
 }
 import ../core/usable { has_usable_pair, saturates }
 import ./levels { curve_of, item, rises_of }
+import ./offsets { channel_at, is_all_measured, offsets_of }
 import ./outliers { has_jump, without_jumps }
 import ./weighting { line_through }
 
 // A pixel's item in each of the three images.
 pub spec data Answer { slope: F32, uncertainty: F32, flags: u32 }
+
+// `given` is the flags that the caller passed in.
+pub spec fn answer_at(
+  exposure: Exposure,
+  calibration: Calibration,
+  options: Options,
+  drift: Drift,
+  x: Int,
+  y: Int,
+  given: u32,
+) -> Answer {
+  opaque
+
+  (pixel, channel) = (y * exposure.width + x, channel_at(exposure, x))
+  offsets = offsets_of(drift.steps, channel, y, exposure.frames)
+  listed = jumps_at(drift.references, exposure, x, y)
+  kept = kept_of(exposure, calibration, options, pixel, offsets, listed)
+  finding(exposure, calibration, pixel, kept)
+    .reported(given, is_all_measured(drift.steps, channel, y))
+}
 
 // A pixel's rises once its jumps are erased, and whether it had any.
 pub spec data Kept { rises: List<F64>, had_jump: Bool }
@@ -26,6 +49,8 @@ pub spec fn kept_of(
   offsets: [F64],
   listed: List<Size>?,
 ) -> Kept {
+  opaque
+
   rises = rises_of(exposure, calibration, curve_of(calibration, pixel), offsets, pixel)
   if listed is some(jumps) {
     return Kept { rises: without_frames(rises, jumps), had_jump: jumps.size > 0 }
@@ -43,11 +68,19 @@ pub spec fn without_frames(rises: [F64], frames: [Size]) -> [F64] {
 
   claim result.size == rises.size
   claim every frame, rise in rises {
-    identical(result[frame], if frames.has(frame) { blank } else { rise })
+    identical(result[frame], if is_listed(frames, frame) { blank } else { rise })
   }
 
   range_list(0, rises.size)
-    .map(frame => if frames.has(frame) { blank } else { rises.get(frame) else blank })
+    .map(frame => if 0 <= frame < rises.size and not is_listed(frames, frame) {
+      rises[frame]
+    } else {
+      blank
+    })
+}
+
+pub spec fn is_listed(frames: [Size], frame: Int) -> Bool {
+  any listed in frames { listed == frame }
 }
 
 pub spec fn has_gain_and_noise(calibration: Calibration, pixel: Int) -> Bool {
@@ -74,6 +107,8 @@ pub spec fn finding(
   pixel: Int,
   kept: Kept,
 ) -> Answer {
+  opaque
+
   line = line_through(kept.rises, noise_of(calibration, pixel))
   slope = F32(line.rise / exposure.frame_seconds)
   uncertainty = F32(line.variance.sqrt() / exposure.frame_seconds)
