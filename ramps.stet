@@ -10,6 +10,7 @@ import ./core/quality { has, is_marked_unknown }
 import ./core/rows
 import ./core/usable { has_usable_pair }
 import ./rules/answer { Answer, answer_at }
+import ./rules/flags as flag_rules { answer_is_flagged_rightly, is_flagged_rightly }
 
 // Fits every pixel's ramp. `slope` and `uncertainty`, which is one standard deviation, are
 // overwritten, in counts per second. `flags` is read and added to, so it has to be initialized. A
@@ -55,6 +56,15 @@ export fn fit(
     }
   }
 
+  // A pixel is flagged as saturated exactly if it saturated. It's unknown if it's ruled out or has
+  // no calibration, and never without a reason.
+  claim if succeeds {
+    every pixel in 0..flags.size {
+      written = Answer { slope: slope[pixel], uncertainty: uncertainty[pixel], flags: flags[pixel] }
+      is_flagged_rightly(exposure, calibration, pixel, (old flags)[pixel], written)
+    }
+  }
+
   // Each pixel gets the line through just the rises that are left once those from saturation
   // onward, and its jumps, are erased.
   claim if is_valid {
@@ -89,6 +99,22 @@ export fn fit(
       edit flags.chunk(y, width),
     )
   })
+
+  prove every pixel in 0..flags.size {
+    given = (old flags)[pixel]
+    wanted = answer_at(exposure, calibration, options, drift, pixel % width, pixel / width, given)
+    is_flagged_rightly(exposure, calibration, pixel, given, wanted)
+  } by {
+    answer_is_flagged_rightly(
+      exposure,
+      calibration,
+      options,
+      drift,
+      pixel % width,
+      pixel / width,
+      (old flags)[pixel],
+    )
+  }
 }
 
 export fn default_options() -> Options { Options {} }

@@ -109,6 +109,17 @@ pub spec fn finding(
 ) -> Answer {
   opaque
 
+  claim (result.flags & ~(flag_saturated | flag_jump | flag_unknown | flag_bad_calibration)) == 0
+  claim has(result.flags, flag_saturated) == saturates(exposure, calibration, pixel)
+  claim has(result.flags, flag_jump)
+    == (kept.had_jump and not has(result.flags, flag_bad_calibration))
+  claim has(result.flags, flag_unknown)
+    == (has(result.flags, flag_bad_calibration)
+      or not has_usable_pair(exposure, calibration, pixel))
+  claim has(result.flags, flag_bad_calibration) or has_gain_and_noise(calibration, pixel)
+  claim has(result.flags, flag_unknown)
+    or (result.slope.is_finite() and result.uncertainty.is_finite())
+
   line = line_through(kept.rises, noise_of(calibration, pixel))
   slope = F32(line.rise / exposure.frame_seconds)
   uncertainty = F32(line.variance.sqrt() / exposure.frame_seconds)
@@ -124,6 +135,13 @@ pub spec fn finding(
 
 // Adds the flags that the caller gave, and withholds the numbers of a pixel that's unknown.
 pub spec fn Answer.reported(self, given: u32, is_drift_measured: Bool) -> Answer {
+  claim has(result.flags, flag_saturated)
+    == (has(given, flag_saturated) or has(@flags, flag_saturated))
+  claim has(result.flags, flag_bad_calibration)
+    == (has(given, flag_bad_calibration) or has(@flags, flag_bad_calibration))
+  claim has(result.flags, flag_unknown)
+    == (has(given, flag_unknown) or has(@flags, flag_unknown) or has(given, flag_do_not_use))
+
   is_unknown = has(@flags, flag_unknown) or has(given, flag_do_not_use)
   added = @flags
     | bit(has(given, flag_do_not_use), flag_unknown)
