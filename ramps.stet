@@ -10,7 +10,7 @@ import ./core/quality { has, is_marked_unknown }
 import ./core/rows
 import ./core/usable { has_usable_pair }
 import ./rules/answer { Answer, answer_at }
-import ./rules/flags as flag_rules { answer_is_flagged_rightly, is_flagged_rightly }
+import ./rules/flags as flag_rules { is_flagged_rightly }
 
 // Fits every pixel's ramp. `slope` and `uncertainty`, which is one standard deviation, are
 // overwritten, in counts per second. `flags` is read and added to, so it has to be initialized. A
@@ -99,22 +99,6 @@ export fn fit(
       edit flags.chunk(y, width),
     )
   })
-
-  prove every pixel in 0..flags.size {
-    given = (old flags)[pixel]
-    wanted = answer_at(exposure, calibration, options, drift, pixel % width, pixel / width, given)
-    is_flagged_rightly(exposure, calibration, pixel, given, wanted)
-  } by {
-    answer_is_flagged_rightly(
-      exposure,
-      calibration,
-      options,
-      drift,
-      pixel % width,
-      pixel / width,
-      (old flags)[pixel],
-    )
-  }
 }
 
 export fn default_options() -> Options { Options {} }

@@ -3,9 +3,10 @@
 import parallel
 import sorted/numbers
 
+import ../rules/levels { reading_of }
 import ./inputs { Calibration, Exposure }
-import ./quality { flag_do_not_use }
-import ./usable { is_usable }
+import ./quality { flag_do_not_use, has }
+import ./usable { has_usable, is_usable }
 
 // A border pixel, with the number of readings that it has before its first saturated one, and
 // the frames whose rises were cut from it as jumps.
@@ -21,6 +22,7 @@ pub fn Reference.new(
   proved require calibration.saturation.size == exposure.area() and flags.size == exposure.area()
   claim result.is_in(exposure) and result.pixel == pixel
   claim every frame in 0..result.usable { is_usable(exposure, calibration, pixel, frame) }
+  claim result.is_counted(exposure, calibration, flags) and result.jumps.is_empty()
 
   if (flags[pixel] & flag_do_not_use) != 0 { return Reference { pixel, usable: 0 } }
 
@@ -39,6 +41,35 @@ pub spec fn Reference.is_in(self, exposure: Exposure) -> Bool {
     and every frame in @jumps { frame < exposure.frames }
 }
 
+// Whether `usable` is right. It's zero for a pixel that the caller ruled out.
+pub spec fn Reference.is_counted(
+  self,
+  exposure: Exposure,
+  calibration: Calibration,
+  flags: [u32],
+) -> Bool {
+  if is_ruled_out(flags, @pixel) {
+    @usable == 0
+  } else {
+    has_usable(exposure, calibration, @pixel, @usable)
+  }
+}
+
+pub spec fn is_ruled_out(flags: [u32], pixel: Int) -> Bool {
+  0 <= pixel < flags.size and has(flags[pixel], flag_do_not_use)
+}
+
+pub spec fn are_counted(
+  references: References,
+  exposure: Exposure,
+  calibration: Calibration,
+  flags: [u32],
+) -> Bool {
+  every row in references {
+    every reference in row { reference.is_counted(exposure, calibration, flags) }
+  }
+}
+
 // Each row's border pixels, from left to right. A top or bottom row has one in every column.
 pub type References = List<List<Reference>>
 
@@ -54,6 +85,11 @@ pub spec fn lit_width(exposure: Exposure, y: Int) -> Int {
   } else {
     exposure.width - exposure.border.left - exposure.border.right
   }
+}
+
+// The column of row `y`'s reference number `at`.
+pub spec fn column_of(exposure: Exposure, y: Int, at: Int) -> Int {
+  if at < exposure.border.left { at } else { at + lit_width(exposure, y) }
 }
 
 pub spec fn covers_row(row: [Reference], exposure: Exposure, y: Int) -> Bool {
@@ -75,7 +111,10 @@ pub spec fn jumps_at(references: References, exposure: Exposure, x: Int, y: Int)
 pub fn find_references(exposure: Exposure, calibration: Calibration, flags: [u32]) -> References {
   proved require exposure.is_valid() and calibration.is_valid(exposure.area())
   proved require flags.size == exposure.area()
-  claim covers(result, exposure)
+  claim covers(result, exposure) and are_counted(result, exposure, calibration, flags)
+  claim every row in result {
+    every reference in row { reference.jumps.is_empty() }
+  }
 
   parallel.filled_by(exposure.height, y => find_in_row(exposure, calibration, flags, y))
 }
@@ -89,6 +128,9 @@ fn find_in_row(
   proved require exposure.is_valid() and calibration.is_valid(exposure.area())
   proved require flags.size == exposure.area() and y < exposure.height
   claim covers_row(result, exposure, y)
+  claim every reference in result {
+    reference.is_counted(exposure, calibration, flags) and reference.jumps.is_empty()
+  }
 
   (start, end) = exposure.lit_columns(y)
   first = y * exposure.width
@@ -102,6 +144,12 @@ fn find_in_row(
 pub fn Reference.rise(self, exposure: Exposure, frame: Size) -> F64? {
   proved require exposure.is_valid() and @is_in(exposure)
   claim (result is not none) == (1 <= frame < @usable and not @jumps.has(frame))
+  claim if result is some(rise) {
+    identical(
+      rise,
+      F64(reading_of(exposure, @pixel, frame)) - F64(reading_of(exposure, @pixel, frame - 1)),
+    )
+  }
 
   if frame == 0 or frame >= @usable or @jumps.has(frame) { return none }
   F64(exposure.frame(frame)[@pixel]) - F64(exposure.frame(frame - 1)[@pixel])

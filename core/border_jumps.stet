@@ -2,13 +2,20 @@
 
 import parallel
 
-import ./block { Noise, Numbers, Span, lanes, widen }
-import ./border { Reference, References, covers, covers_row, find_references, median }
+import ../rules/answer { is_listed }
+import ../rules/offsets { channel_at }
+import ../rules/outliers { without_jumps }
+import ../rules/references { Search, border_noise }
+import ./block { Noise, Numbers, Span, lanes, ramp_of, widen }
+import ./border {
+  Reference, References, are_counted, column_of, covers, covers_row, find_references, median,
+}
 import ./drift { Drift }
 import ./inputs { Calibration, Exposure, Options, is_positive }
 import ./jumps
 import ./linearity { Curves }
 import ./rises
+import ./usable { is_usable }
 
 // A jump only shows once the drift is gone, so the search starts from the median, which hits on
 // under half of a pool can't move far. They do move it to the edge of the noise, where unharmed
@@ -25,11 +32,56 @@ pub fn measure_drift(
 ) -> Drift {
   proved require exposure.is_valid() and calibration.is_valid(exposure.area())
   proved require options.is_valid() and flags.size == exposure.area()
-  claim result.covers(exposure)
+  claim result.covers(exposure) and are_counted(result.references, exposure, calibration, flags)
+
+  // The references list just the jumps that show against the estimate, and the drift is made from
+  // the rises that they have left.
+  claim lists_jumps(result.references, exposure, calibration, Search {
+    estimate: estimate_drift(exposure, calibration, options, flags).steps,
+    usual_noise: usual_read_noise(exposure.layout(), calibration),
+    threshold: options.jump_threshold,
+  })
+
+  claim identical(result, Drift.measure(exposure, options, result.references, :mean))
+
+  estimate = estimate_drift(exposure, calibration, options, flags)
+  Drift.measure(exposure, options, search(exposure, calibration, options, estimate), :mean)
+}
+
+// The drift that the border's jumps are settled against.
+pub fn estimate_drift(
+  exposure: Exposure,
+  calibration: Calibration,
+  options: Options,
+  flags: [u32],
+) -> Drift {
+  proved require exposure.is_valid() and calibration.is_valid(exposure.area())
+  proved require options.is_valid() and flags.size == exposure.area()
+  claim result.covers(exposure) and are_counted(result.references, exposure, calibration, flags)
 
   rough = Drift.measure(exposure, options, find_references(exposure, calibration, flags), :median)
-  better = Drift.measure(exposure, options, search(exposure, calibration, options, rough), :mean)
-  Drift.measure(exposure, options, search(exposure, calibration, options, better), :mean)
+  Drift.measure(exposure, options, search(exposure, calibration, options, rough), :mean)
+}
+
+pub spec fn lists_jumps(
+  border: References,
+  exposure: Exposure,
+  calibration: Calibration,
+  method: Search,
+) -> Bool {
+  opaque
+
+  every y, row in border {
+    every at, reference in row {
+      method.finds(exposure, calibration, column_of(exposure, y, at), y, reference.jumps)
+    }
+  }
+}
+
+spec fn are_same_pixels(before: [Reference], after: [Reference]) -> Bool {
+  before.size == after.size and every at in 0..after.size {
+    after[at].pixel == before[at].pixel and after[at].usable == before[at].usable
+  }
 }
 
 // Returns the border pixels, each with just the jumps that it shows when `drift` is subtracted.
@@ -42,8 +94,14 @@ fn search(
   proved require exposure.is_valid() and calibration.is_valid(exposure.area())
   proved require drift.covers(exposure)
   claim covers(result, exposure)
+  claim every y, row in result { are_same_pixels(drift.references[y], row) }
+  claim lists_jumps(result, exposure, calibration, Search {
+    estimate: drift.steps,
+    usual_noise: usual_read_noise(exposure.layout(), calibration),
+    threshold: options.jump_threshold,
+  })
 
-  usual = usual_read_noise(exposure, calibration)
+  usual = usual_read_noise(exposure.layout(), calibration)
   parallel.filled_by(
     exposure.height,
     y => search_row(exposure, calibration, options, drift, usual, y),
@@ -58,9 +116,14 @@ fn search_row(
   usual_noise: F64,
   y: Size,
 ) -> List<Reference> {
+  spec method = Search { estimate: drift.steps, usual_noise, threshold: options.jump_threshold }
+
   proved require exposure.is_valid() and calibration.is_valid(exposure.area())
   proved require drift.covers(exposure) and y < exposure.height
-  claim covers_row(result, exposure, y)
+  claim covers_row(result, exposure, y) and are_same_pixels(drift.references[y], result)
+  claim every at, reference in result {
+    method.finds(exposure, calibration, column_of(exposure, y, at), y, reference.jumps)
+  }
 
   var row = copy drift.references[y]
   var ramps = List.filled(exposure.frames, [0.0; lanes])
@@ -68,16 +131,44 @@ fn search_row(
   var curves = Curves.new(calibration, calibration.gain.size)
   var at = 0
   while at < row.size {
+    invariant covers_row(row, exposure, y) and are_same_pixels(drift.references[y], row)
+    invariant 0 <= at <= row.size and every done in 0..at {
+      method.finds(exposure, calibration, column_of(exposure, y, done), y, row[done].jumps)
+    }
+
     x = exposure.border_column(y, at)
     span = Span { first: y * exposure.width + x, size: exposure.block_end(x, y) - x }
     _ = drift.offsets_into(edit offsets, exposure.channel_of(x), y)
     curves.load(calibration, calibration.gain.size, span)
     curves.drop_unknown_terms()
     counts = rises.read_into(edit ramps, exposure, calibration, curves, offsets, span)
+    prove at + span.size <= row.size
+    prove every lane in 0..span.size { column_of(exposure, y, at + lane) == x + lane }
+    prove every lane in 0..span.size { channel_at(exposure, x + lane) == exposure.channel_of(x) }
+    prove every lane in 0..span.size {
+      identical(ramp_of(ramps, lane), method.rises(exposure, calibration, x + lane, y))
+    }
+
+    prove every lane in 0..span.size {
+      every frame in 0..ramps.size {
+        is_usable(exposure, calibration, span.first + lane, frame) == (frame < counts[lane])
+      }
+    }
+
     noise = load_noise(calibration, span, usual_noise)
     has_jump = jumps.cut(edit ramps, noise, options.jump_threshold)
     for lane in 0..span.size {
-      row[at + lane].jumps = if has_jump[lane] { cut_frames(ramps, lane, counts[lane]) } else { [] }
+      invariant covers_row(row, exposure, y) and are_same_pixels(drift.references[y], row)
+      invariant every done in 0..at + lane {
+        method.finds(exposure, calibration, column_of(exposure, y, done), y, row[done].jumps)
+      }
+
+      cut = if has_jump[lane] { cut_frames(ramps, lane, counts[lane]) } else { [] }
+      prove method.finds(exposure, calibration, x + lane, y, cut) by {
+        unfold method.finds(exposure, calibration, x + lane, y, cut)
+      }
+
+      row[at + lane].jumps = cut
     }
 
     at += span.size
@@ -89,6 +180,11 @@ fn search_row(
 // A border pixel measures drift even with no calibration, so its jumps still have to be found. It
 // sees no light, so it can do without a gain.
 inline fn load_noise(calibration: Calibration, span: Span, usual_noise: F64) -> Noise {
+  proved require span.first + span.size <= min(calibration.gain.size, calibration.read_noise.size)
+  claim every lane in 0..span.size {
+    identical(result.of_lane(lane), border_noise(calibration, span.first + lane, usual_noise))
+  }
+
   gain = widen(span.load(calibration.gain))
   own = widen(span.load(calibration.read_noise))
   var noise = Noise { read_variance: [0.0; lanes], counts_per_electron: [0.0; lanes] }
@@ -119,7 +215,7 @@ fn usual_read_noise(exposure: Exposure, calibration: Calibration) -> F64 {
 // The frames whose rises are blank, though they're among a pixel's `usable` readings.
 fn cut_frames(ramps: [Numbers], lane: Size, usable: Int) -> List<Size> {
   proved require lane < lanes and usable <= ramps.size
-  claim every frame in result { frame < usable }
+  claim every frame in result { 1 <= frame < usable }
   claim every frame in 1..usable { result.has(frame) == ramps[frame][lane].is_nan() }
 
   var frames = List<Size>()

@@ -55,12 +55,24 @@ pub inline fn Curves.load(edit self, calibration: Calibration, pixels: Size, spa
 // Takes each bias or coefficient that isn't finite to be zero.
 pub inline fn Curves.drop_unknown_terms(edit self) {
   claim @terms.size == (old @terms).size
+  claim every lane in 0..lanes {
+    identical(@of_lane(lane), (old self).of_lane(lane).known_part())
+  }
+
+  claim every lane in 0..lanes { identical(@bias[lane], rule.known((old @bias)[lane])) }
 
   @bias = finite_or_zero(@bias)
-  for edit term in @terms { term = finite_or_zero(term) }
+  for term in 0..@terms.size { @terms[term] = finite_or_zero(@terms[term]) }
+  prove every term in 0..@terms.size {
+    every lane in 0..lanes {
+      identical(@terms[term][lane], rule.known((old @terms)[term][lane]))
+    }
+  }
 }
 
 inline fn finite_or_zero(numbers: Numbers) -> Numbers {
+  claim every lane in 0..lanes { identical(result[lane], rule.known(numbers[lane])) }
+
   var known = [0.0; lanes]
   for lane in 0..lanes {
     known[lane] = if numbers[lane].is_finite() { numbers[lane] } else { 0.0 }

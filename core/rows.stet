@@ -3,6 +3,7 @@
 import ../rules/answer {
   Answer, Kept, answer_at, finding, kept_of, noise_of, without_frames, has_gain_and_noise,
 }
+import ../rules/flags as flag_rules { answer_is_flagged_rightly, is_flagged_rightly }
 import ../rules/offsets { channel_at, is_all_measured, offsets_of }
 import ./block { Noise, Numbers, Span, blank, lanes, ramp_of, widen }
 import ./border { Reference, jumps_at }
@@ -58,6 +59,13 @@ pub fn fit(
       Answer { slope: slope[x], uncertainty: uncertainty[x], flags: flags[x] },
       answer_at(exposure, calibration, options, drift, x, y, (old flags)[x]),
     )
+  }
+
+  claim every x in 0..flags.size {
+    written = Answer { slope: slope[x], uncertainty: uncertainty[x], flags: flags[x] }
+    is_flagged_rightly(exposure, calibration, y * exposure.width + x, (old flags)[x], written)
+  } by {
+    answer_is_flagged_rightly(exposure, calibration, options, drift, x, y, (old flags)[x])
   }
 
   var scratch = Scratch {

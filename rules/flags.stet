@@ -19,6 +19,8 @@ pub spec fn is_flagged_rightly(
   given: u32,
   answer: Answer,
 ) -> Bool {
+  opaque
+
   Answer { slope, uncertainty, flags } = answer
   is_calibrated = has_gain_and_noise(calibration, pixel)
   can_be_fitted = is_calibrated

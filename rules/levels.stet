@@ -16,6 +16,15 @@ pub spec fn curve_of(calibration: Calibration, pixel: Int) -> Curve {
   Curve { bias: if terms.is_empty() { 0.0 } else { item(calibration.bias, pixel) }, terms }
 }
 
+// The curve with a zero for each number that isn't finite.
+pub spec fn Curve.known_part(self) -> Curve {
+  Curve { bias: known(@bias), terms: @terms.map(term => known(term)) }
+}
+
+pub spec fn known(number: F64) -> F64 {
+  if number.is_finite() { number } else { 0.0 }
+}
+
 pub spec fn Curve.correct(self, level: F64) -> F64 {
   signal = level - @bias
   signal * (1.0 + excess(@terms, signal))

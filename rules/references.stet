@@ -1,0 +1,80 @@
+// Which of a border pixel's rises count toward the drift, as terms for claims. None of this is
+// built.
+
+import ../core/block { PixelNoise }
+import ../core/inputs { Calibration, Exposure }
+import ../core/step { Step }
+import ../core/usable { is_usable }
+import ./answer { is_listed, without_frames }
+import ./levels { curve_of, item, rises_of }
+import ./offsets { channel_at, offsets_of }
+import ./outliers { has_jump, without_jumps }
+
+// What the border is searched with. `usual_noise` is lent to a pixel that has no read noise.
+pub spec data Search { estimate: List<Step>, usual_noise: F64, threshold: F64 }
+
+pub spec fn Search.rises(
+  self,
+  exposure: Exposure,
+  calibration: Calibration,
+  x: Int,
+  y: Int,
+) -> [F64] {
+  pixel = y * exposure.width + x
+  offsets = offsets_of(@estimate, channel_at(exposure, x), y, exposure.frames)
+  rises_of(exposure, calibration, curve_of(calibration, pixel).known_part(), offsets, pixel)
+}
+
+pub spec fn border_noise(calibration: Calibration, pixel: Int, usual_noise: F64) -> PixelNoise {
+  (gain, own) = (item(calibration.gain, pixel), item(calibration.read_noise, pixel))
+  read_noise = if 0.0 < own < F64.infinity() { own } else { usual_noise }
+  PixelNoise {
+    read_variance: read_noise * read_noise,
+    counts_per_electron: if 0.0 < gain < F64.infinity() { 1.0 / gain } else { 0.0 },
+  }
+}
+
+// Whether `jumps` has exactly the frames whose rises are usable, and are erased by this search.
+pub spec fn Search.finds(
+  self,
+  exposure: Exposure,
+  calibration: Calibration,
+  x: Int,
+  y: Int,
+  jumps: [Size],
+) -> Bool {
+  opaque
+
+  pixel = y * exposure.width + x
+  noise = border_noise(calibration, pixel, @usual_noise)
+  rises = @rises(exposure, calibration, x, y)
+  every frame, rise in without_jumps(rises, noise, @threshold) {
+    is_listed(jumps, frame)
+      == (has_jump(rises, noise, @threshold)
+        and frame > 0
+        and is_usable(exposure, calibration, pixel, frame)
+        and rise.is_nan())
+  }
+}
+
+// With the estimate of the drift taken off, there's no jump in the rises that a border pixel keeps.
+pub proof fn kept_rises_have_no_jump(
+  search: Search,
+  exposure: Exposure,
+  calibration: Calibration,
+  x: Int,
+  y: Int,
+  jumps: [Size],
+) {
+  require search.finds(exposure, calibration, x, y, jumps)
+  claim not has_jump(
+    without_frames(search.rises(exposure, calibration, x, y), jumps),
+    border_noise(calibration, y * exposure.width + x, search.usual_noise),
+    search.threshold,
+  )
+
+  unfold search.finds(exposure, calibration, x, y, jumps)
+  rises = search.rises(exposure, calibration, x, y)
+  noise = border_noise(calibration, y * exposure.width + x, search.usual_noise)
+  prove identical(without_frames(rises, jumps), without_jumps(rises, noise, search.threshold))
+}
