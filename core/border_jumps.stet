@@ -85,7 +85,7 @@ spec fn are_same_pixels(before: [Reference], after: [Reference]) -> Bool {
 }
 
 // Returns the border pixels, each with just the jumps that it shows when `drift` is subtracted.
-fn search(
+pub fn search(
   exposure: Exposure,
   calibration: Calibration,
   options: Options,
@@ -199,7 +199,7 @@ inline fn load_noise(calibration: Calibration, span: Span, usual_noise: F64) -> 
 
 // The median read noise of the middle row, or of the next that has any. If no pixel has one, it's
 // NaN, and no jump is found.
-fn usual_read_noise(exposure: Exposure, calibration: Calibration) -> F64 {
+pub fn usual_read_noise(exposure: Exposure, calibration: Calibration) -> F64 {
   proved require exposure.is_valid() and calibration.is_valid(exposure.area())
 
   for step in 0..exposure.height {

@@ -1,0 +1,303 @@
+// The steps that take two exposures through each stage side by side.
+
+part of proved
+
+proof fn same_estimate(
+  a: Exposure,
+  b: Exposure,
+  calibration: Calibration,
+  options: Options,
+  flags: [u32],
+) {
+  require are_alike(a, b),
+    calibration.is_valid(a.area()),
+    options.is_valid(),
+    flags.size == a.area()
+  require borders_agree(a, b, calibration, flags)
+  claim identical(
+    estimate_drift(a, calibration, options, flags).steps,
+    estimate_drift(b, calibration, options, flags).steps,
+  )
+
+  (first, second) = (find_references(a, calibration, flags), find_references(b, calibration, flags))
+  same_before_search(a, b, calibration, flags, first, second)
+  same_steps(a, b, options, first, second, :median)
+  (rough_a, rough_b) =
+    (Drift.measure(a, options, first, :median), Drift.measure(b, options, second, :median))
+  prove identical(a.layout(), b.layout())
+  method = Search {
+    estimate: rough_a.steps,
+    usual_noise: usual_read_noise(a.layout(), calibration),
+    threshold: options.jump_threshold,
+  }
+
+  (cut_a, cut_b) =
+    (search(a, calibration, options, rough_a), search(b, calibration, options, rough_b))
+  same_after_search(a, b, calibration, flags, method, cut_a, cut_b)
+  same_steps(a, b, options, cut_a, cut_b, :mean)
+}
+
+proof fn same_before_search(
+  a: Exposure,
+  b: Exposure,
+  calibration: Calibration,
+  flags: [u32],
+  first: References,
+  second: References,
+) {
+  require are_alike(a, b),
+    borders_agree(a, b, calibration, flags),
+    covers(first, a),
+    covers(second, b)
+  require are_counted(first, a, calibration, flags), are_counted(second, b, calibration, flags)
+  require every row in first {
+    every reference in row { reference.jumps.is_empty() }
+  }
+
+  require every row in second {
+    every reference in row { reference.jumps.is_empty() }
+  }
+
+  claim give_same_rises(a, b, first, second)
+
+  unfold give_same_rises(a, b, first, second)
+  prove every y, row in first {
+    every at, reference in row {
+      every frame in 0..a.frames {
+        identical(reference.rise(a, frame), second[y][at].rise(b, frame))
+      }
+    }
+  } by {
+    border_pixel_agrees(a, b, calibration, flags, column_of(a, y, at), y)
+    same_rise(a, b, calibration, flags, reference, second[y][at], frame)
+  }
+}
+
+proof fn same_after_search(
+  a: Exposure,
+  b: Exposure,
+  calibration: Calibration,
+  flags: [u32],
+  method: Search,
+  first: References,
+  second: References,
+) {
+  require are_alike(a, b),
+    borders_agree(a, b, calibration, flags),
+    covers(first, a),
+    covers(second, b)
+  require are_counted(first, a, calibration, flags), are_counted(second, b, calibration, flags)
+  require lists_jumps(first, a, calibration, method), lists_jumps(second, b, calibration, method)
+  claim give_same_rises(a, b, first, second)
+
+  unfold give_same_rises(a, b, first, second)
+  unfold lists_jumps(first, a, calibration, method)
+  unfold lists_jumps(second, b, calibration, method)
+  prove every y, row in first {
+    every at, reference in row {
+      every frame in 0..a.frames {
+        identical(reference.rise(a, frame), second[y][at].rise(b, frame))
+      }
+    }
+  } by {
+    border_pixel_agrees(a, b, calibration, flags, column_of(a, y, at), y)
+    if not is_ruled_out(flags, reference.pixel) {
+      same_jumps(
+        a,
+        b,
+        calibration,
+        method,
+        column_of(a, y, at),
+        y,
+        reference.jumps,
+        second[y][at].jumps,
+      )
+    }
+
+    same_rise(a, b, calibration, flags, reference, second[y][at], frame)
+  }
+}
+
+proof fn border_pixel_agrees(
+  a: Exposure,
+  b: Exposure,
+  calibration: Calibration,
+  flags: [u32],
+  x: Int,
+  y: Int,
+) {
+  require borders_agree(a, b, calibration, flags),
+    0 <= x < a.width,
+    0 <= y < a.height,
+    not a.is_lit(x, y)
+  claim is_ruled_out(flags, y * a.width + x) or agree_at(a, b, calibration, y * a.width + x)
+
+  unfold borders_agree(a, b, calibration, flags)
+}
+
+spec fn list_same_frames(first: [Size], second: [Size], frames: Int) -> Bool {
+  every frame in 0..frames { is_listed(first, frame) == is_listed(second, frame) }
+}
+
+proof fn same_rise(
+  a: Exposure,
+  b: Exposure,
+  calibration: Calibration,
+  flags: [u32],
+  first: Reference,
+  second: Reference,
+  frame: Size,
+) {
+  require are_alike(a, b),
+    first.is_in(a),
+    second.is_in(b),
+    first.pixel == second.pixel,
+    frame < a.frames
+  require first.is_counted(a, calibration, flags), second.is_counted(b, calibration, flags)
+  require is_ruled_out(flags, first.pixel)
+    or (agree_at(a, b, calibration, first.pixel)
+      and list_same_frames(first.jumps, second.jumps, a.frames))
+  claim identical(first.rise(a, frame), second.rise(b, frame))
+
+  if is_ruled_out(flags, first.pixel) or frame == 0 { return }
+
+  unfold agree_at(a, b, calibration, first.pixel)
+  prove is_usable(a, calibration, first.pixel, frame) == (frame < first.usable)
+  prove is_usable(b, calibration, first.pixel, frame) == (frame < second.usable)
+  prove is_usable(a, calibration, first.pixel, frame - 1) == (frame - 1 < first.usable)
+  prove is_listed(first.jumps, frame) == is_listed(second.jumps, frame)
+}
+
+proof fn same_rises(
+  a: Exposure,
+  b: Exposure,
+  calibration: Calibration,
+  curve: Curve,
+  offsets: [F64],
+  pixel: Int,
+) {
+  require a.frames == b.frames, agree_at(a, b, calibration, pixel)
+  claim identical(
+    rises_of(a, calibration, curve, offsets, pixel),
+    rises_of(b, calibration, curve, offsets, pixel),
+  )
+
+  unfold agree_at(a, b, calibration, pixel)
+  prove every frame in 0..a.frames {
+    identical(
+      rise_of(a, calibration, curve, offsets, pixel, frame),
+      rise_of(b, calibration, curve, offsets, pixel, frame),
+    )
+  }
+}
+
+proof fn same_jumps(
+  a: Exposure,
+  b: Exposure,
+  calibration: Calibration,
+  method: Search,
+  x: Int,
+  y: Int,
+  first: [Size],
+  second: [Size],
+) {
+  require are_alike(a, b), agree_at(a, b, calibration, y * a.width + x)
+  require method.finds(a, calibration, x, y, first), method.finds(b, calibration, x, y, second)
+  claim list_same_frames(first, second, a.frames)
+
+  offsets = offsets_of(method.estimate, channel_at(a, x), y, a.frames)
+  same_rises(
+    a,
+    b,
+    calibration,
+    curve_of(calibration, y * a.width + x).known_part(),
+    offsets,
+    y * a.width + x,
+  )
+  unfold method.finds(a, calibration, x, y, first)
+  unfold method.finds(b, calibration, x, y, second)
+}
+
+proof fn same_lists(
+  a: Exposure,
+  b: Exposure,
+  calibration: Calibration,
+  method: Search,
+  first: References,
+  second: References,
+  x: Size,
+  y: Size,
+) {
+  require are_alike(a, b), x < a.width, y < a.height, agree_at(a, b, calibration, y * a.width + x)
+  require covers(first, a), covers(second, b)
+  require lists_jumps(first, a, calibration, method), lists_jumps(second, b, calibration, method)
+  claim a.is_lit(x, y)
+    or (jumps_at(first, a, x, y) is some(of_a)
+      and jumps_at(second, b, x, y) is some(of_b)
+      and list_same_frames(of_a, of_b, a.frames)
+      and of_a.is_empty() == of_b.is_empty())
+
+  if a.is_lit(x, y) { return }
+
+  unfold lists_jumps(first, a, calibration, method)
+  unfold lists_jumps(second, b, calibration, method)
+  at = if x < a.border.left { x } else { x - lit_width(a, y) }
+  prove column_of(a, y, at) == x and column_of(b, y, at) == x
+  same_jumps(a, b, calibration, method, x, y, first[y][at].jumps, second[y][at].jumps)
+  if first[y][at].jumps.first() is some(frame) { prove is_listed(second[y][at].jumps, frame) }
+  if second[y][at].jumps.first() is some(frame) { prove is_listed(first[y][at].jumps, frame) }
+}
+
+proof fn same_answer(
+  a: Exposure,
+  b: Exposure,
+  calibration: Calibration,
+  options: Options,
+  first: Drift,
+  second: Drift,
+  x: Size,
+  y: Size,
+  given: u32,
+) {
+  require are_alike(a, b),
+    agree_at(a, b, calibration, y * a.width + x),
+    identical(first.steps, second.steps)
+  require a.is_lit(x, y)
+    or (jumps_at(first.references, a, x, y) is some(of_a)
+      and jumps_at(second.references, b, x, y) is some(of_b)
+      and list_same_frames(of_a, of_b, a.frames)
+      and of_a.is_empty() == of_b.is_empty())
+  claim identical(
+    answer_at(a, calibration, options, first, x, y, given),
+    answer_at(b, calibration, options, second, x, y, given),
+  )
+
+  pixel = y * a.width + x
+  offsets = offsets_of(first.steps, channel_at(a, x), y, a.frames)
+  same_rises(a, b, calibration, curve_of(calibration, pixel), offsets, pixel)
+  (listed_a, listed_b) = (jumps_at(first.references, a, x, y), jumps_at(second.references, b, x, y))
+  kept = kept_of(a, calibration, options, pixel, offsets, listed_a)
+  prove identical(kept, kept_of(b, calibration, options, pixel, offsets, listed_b)) by {
+    unfold kept_of(a, calibration, options, pixel, offsets, listed_a)
+    unfold kept_of(b, calibration, options, pixel, offsets, listed_b)
+  }
+
+  same_saturation(a, b, calibration, pixel)
+  prove identical(finding(a, calibration, pixel, kept), finding(b, calibration, pixel, kept)) by {
+    unfold finding(a, calibration, pixel, kept)
+    unfold finding(b, calibration, pixel, kept)
+  }
+
+  unfold answer_at(a, calibration, options, first, x, y, given)
+  unfold answer_at(b, calibration, options, second, x, y, given)
+}
+
+proof fn same_saturation(a: Exposure, b: Exposure, calibration: Calibration, pixel: Int) {
+  require a.frames == b.frames, agree_at(a, b, calibration, pixel)
+  claim saturates(a, calibration, pixel) == saturates(b, calibration, pixel)
+  claim has_usable_pair(a, calibration, pixel) == has_usable_pair(b, calibration, pixel)
+
+  unfold agree_at(a, b, calibration, pixel)
+  prove is_usable(a, calibration, pixel, a.frames - 1)
+    == is_usable(b, calibration, pixel, a.frames - 1)
+}

@@ -1,0 +1,138 @@
+// Laws that compare two calls of `fit`, to show which readings can't affect a pixel. None of this
+// is built.
+
+part proofs/two_calls
+
+import ./core/border {
+  Average, Reference, References, are_counted, column_of, covers, find_references, is_ruled_out,
+  jumps_at, lit_width, rises_at,
+}
+import ./core/border_jumps { estimate_drift, lists_jumps, measure_drift, search, usual_read_noise }
+import ./core/drift { Drift }
+import ./core/inputs { Calibration, Exposure, Options }
+import ./core/usable { has_usable, has_usable_pair, is_usable, saturates }
+import ./rules/answer { answer_at, finding, is_listed, kept_of, without_frames }
+import ./rules/levels { Curve, curve_of, reading_of, rise_of, rises_of }
+import ./rules/offsets { channel_at, offsets_of }
+import ./rules/references { Search }
+
+// Whether two exposures differ in nothing but their readings.
+pub spec fn are_alike(a: Exposure, b: Exposure) -> Bool {
+  a.is_valid()
+    and b.is_valid()
+    and (a.width, a.height, a.frames, a.border, a.channels)
+      == (b.width, b.height, b.frames, b.border, b.channels)
+    and identical(a.frame_seconds, b.frame_seconds)
+}
+
+// Whether a pixel reads the same in both until it first saturates, which it does in the same frame.
+pub spec fn agree_at(a: Exposure, b: Exposure, calibration: Calibration, pixel: Int) -> Bool {
+  opaque
+
+  every frame in 0..a.frames {
+    is_usable(a, calibration, pixel, frame) == is_usable(b, calibration, pixel, frame)
+      and (not is_usable(a, calibration, pixel, frame)
+        or reading_of(a, pixel, frame) == reading_of(b, pixel, frame))
+  }
+}
+
+pub spec fn borders_agree(
+  a: Exposure,
+  b: Exposure,
+  calibration: Calibration,
+  flags: [u32],
+) -> Bool {
+  opaque
+
+  every y in 0..a.height {
+    every x in 0..a.width {
+      a.is_lit(x, y)
+        or is_ruled_out(flags, y * a.width + x)
+        or agree_at(a, b, calibration, y * a.width + x)
+    }
+  }
+}
+
+// A pixel's answer depends only on its own readings before saturation, and on those of the border
+// pixels that aren't ruled out. So nothing from saturation onward changes a bit of any image, and
+// no hit on a lit or ruled-out pixel changes a bit of another's.
+pub proof fn other_readings_are_ignored(
+  a: Exposure,
+  b: Exposure,
+  calibration: Calibration,
+  options: Options,
+  flags: [u32],
+  x: Size,
+  y: Size,
+  given: u32,
+) {
+  require are_alike(a, b),
+    calibration.is_valid(a.area()),
+    options.is_valid(),
+    flags.size == a.area()
+  require x < a.width, y < a.height
+  require borders_agree(a, b, calibration, flags), agree_at(a, b, calibration, y * a.width + x)
+  claim identical(
+    answer_at(a, calibration, options, measure_drift(a, calibration, options, flags), x, y, given),
+    answer_at(b, calibration, options, measure_drift(b, calibration, options, flags), x, y, given),
+  )
+
+  same_estimate(a, b, calibration, options, flags)
+  first = measure_drift(a, calibration, options, flags)
+  second = measure_drift(b, calibration, options, flags)
+  prove identical(a.layout(), b.layout())
+  method = Search {
+    estimate: estimate_drift(a, calibration, options, flags).steps,
+    usual_noise: usual_read_noise(a.layout(), calibration),
+    threshold: options.jump_threshold,
+  }
+
+  same_after_search(a, b, calibration, flags, method, first.references, second.references)
+  same_steps(a, b, options, first.references, second.references, :mean)
+  same_lists(a, b, calibration, method, first.references, second.references, x, y)
+  same_answer(a, b, calibration, options, first, second, x, y, given)
+}
+
+pub spec fn give_same_rises(
+  a: Exposure,
+  b: Exposure,
+  first: References,
+  second: References,
+) -> Bool {
+  opaque
+
+  are_alike(a, b) and covers(first, a) and covers(second, b) and every y, row in first {
+    every at, reference in row {
+      every frame in 0..a.frames {
+        identical(reference.rise(a, frame), second[y][at].rise(b, frame))
+      }
+    }
+  }
+}
+
+// The drift depends on the readings only by way of `Reference.rise`, which a listed jump never is.
+pub proof fn same_steps(
+  a: Exposure,
+  b: Exposure,
+  options: Options,
+  first: References,
+  second: References,
+  average: Average,
+) {
+  require are_alike(a, b), options.is_valid(), covers(first, a), covers(second, b)
+  require give_same_rises(a, b, first, second)
+  claim identical(
+    Drift.measure(a, options, first, average).steps,
+    Drift.measure(b, options, second, average).steps,
+  )
+
+  unfold give_same_rises(a, b, first, second)
+  prove identical(a.layout(), b.layout())
+  prove every before in 0..a.frames - 1 {
+    identical(rises_at(first, a, before + 1), rises_at(second, b, before + 1))
+  } by {
+    prove every y in 0..a.height {
+      identical(rises_at(first, a, before + 1)[y], rises_at(second, b, before + 1)[y])
+    }
+  }
+}
