@@ -31,6 +31,8 @@ export fn fit(
     and (old uncertainty).size == area
     and (old flags).size == area
 
+  claim terminates
+
   // A call is refused only for a mistake in its arguments, and then it changes nothing.
   claim succeeds == is_valid
   claim if fails {

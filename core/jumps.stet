@@ -25,6 +25,7 @@ pub simd fn cut(edit rises: [Numbers], noise: Noise, threshold: F64) -> [Bool; l
 
   // Each round blanks at least one rise of every pixel that still has an outlier.
   loop {
+    decreases rises_left(rises, lanes)
     invariant every lane in 0..lanes {
       identical(
         rule.without_jumps(ramp_of(rises, lane), noise.of_lane(lane), threshold),
@@ -49,10 +50,37 @@ pub simd fn cut(edit rises: [Numbers], noise: Noise, threshold: F64) -> [Bool; l
       identical(ramp_of(rises, lane), rule.erased(ramp_of(before, lane), outliers[lane]))
     }
 
+    proof round_makes_progress(before, rises, outliers, lanes)
+
     for lane in 0..lanes { has_jump[lane] |= not outliers[lane].is_nan() }
   }
 
   has_jump
+}
+
+// How many rises the first `count` lanes have.
+spec fn rises_left(rises: [Numbers], count: Int) -> Int {
+  claim result >= 0
+
+  if not (0 < count <= lanes) { return 0 }
+  rises_left(rises, count - 1) + rule.rises_left(ramp_of(rises, count - 1))
+}
+
+proof fn round_makes_progress(before: [Numbers], after: [Numbers], outliers: Numbers, count: Int) {
+  require 0 <= count <= lanes
+  require every lane in 0..lanes {
+    identical(ramp_of(after, lane), rule.erased(ramp_of(before, lane), outliers[lane]))
+      and (outliers[lane].is_nan() or any rise in ramp_of(before, lane) { rise == outliers[lane] })
+  }
+
+  claim rises_left(after, count) <= rises_left(before, count)
+  claim if any lane in 0..count { not outliers[lane].is_nan() } {
+    rises_left(after, count) < rises_left(before, count)
+  }
+
+  if count == 0 { return }
+  round_makes_progress(before, after, outliers, count - 1)
+  rule.erasing_shortens(ramp_of(before, count - 1), outliers[count - 1])
 }
 
 inline fn blank_equal(edit rises: [Numbers], outliers: Numbers) {
