@@ -44,6 +44,11 @@ pub fn measure_drift(
 
   claim identical(result, Drift.measure(exposure, options, result.references, :mean))
 
+  // If the second search changed nothing, the estimate is the final drift, so no jump shows against
+  // that either.
+  claim result.references != estimate_drift(exposure, calibration, options, flags).references
+    or identical(result.steps, estimate_drift(exposure, calibration, options, flags).steps)
+
   estimate = estimate_drift(exposure, calibration, options, flags)
   Drift.measure(exposure, options, search(exposure, calibration, options, estimate), :mean)
 }
@@ -58,6 +63,7 @@ pub fn estimate_drift(
   proved require exposure.is_valid() and calibration.is_valid(exposure.area())
   proved require options.is_valid() and flags.size == exposure.area()
   claim result.covers(exposure) and are_counted(result.references, exposure, calibration, flags)
+  claim identical(result, Drift.measure(exposure, options, result.references, :mean))
 
   rough = Drift.measure(exposure, options, find_references(exposure, calibration, flags), :median)
   Drift.measure(exposure, options, search(exposure, calibration, options, rough), :mean)

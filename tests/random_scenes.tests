@@ -22,7 +22,7 @@ fn cramped_frame(edit rng: random.Rng) -> Scene {
 }
 
 // A real detector in small, with the default options, and more rows than those smooth over.
-fn usual_frame(edit rng: random.Rng) -> Scene {
+pub fn usual_frame(edit rng: random.Rng) -> Scene {
   channels = rng.between(2, 4)
   (width, height) = (channels * rng.between(6, 48 / channels), rng.between(14, 26))
   scene = Scene.new(width, height, rng.between(3, 12), (_, _, _) => 0)
@@ -43,9 +43,9 @@ fn lopsided_frame(edit rng: random.Rng) -> Scene {
   scene
 }
 
-type Layout = cramped | usual | lopsided
+pub type Layout = cramped | usual | lopsided
 
-fn random_scene(layout: Layout, seed: u64) -> Scene {
+pub fn random_scene(layout: Layout, seed: u64) -> Scene {
   var rng = random.new(seed)
   var scene = match layout {
     :cramped => cramped_frame(edit rng)

@@ -67,8 +67,8 @@ pub fn Scene.is_lit(self, x: Int, y: Int) -> Bool {
   @border.left <= x < @width - @border.right and @border.top <= y < @height - @border.bottom
 }
 
-pub fn Scene.fit_into(self, edit images: Images) {
-  exposure = Exposure {
+pub fn Scene.exposure(self) -> Exposure {
+  Exposure {
     width: @width,
     height: @height,
     frames: @frames,
@@ -77,18 +77,22 @@ pub fn Scene.fit_into(self, edit images: Images) {
     border: @border,
     channels: @channels,
   }
+}
 
-  calibration = Calibration {
+pub fn Scene.calibration(self) -> Calibration {
+  Calibration {
     saturation: @saturation,
     gain: @gain,
     read_noise: @read_noise,
     bias: @bias,
     nonlinearity: @nonlinearity,
   }
+}
 
+pub fn Scene.fit_into(self, edit images: Images) {
   ramps.fit(
-    exposure,
-    calibration,
+    @exposure(),
+    @calibration(),
     @options,
     edit images.slope,
     edit images.uncertainty,
