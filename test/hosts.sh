@@ -25,3 +25,6 @@ compile observe
 dist/observe 2048 10
 dist/observe 1024 10
 dist/observe 512 100
+dist/observe 1024 30
+dist/observe --faint-border 1024 10
+dist/observe --faint-border 512 100
