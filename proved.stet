@@ -80,7 +80,6 @@ pub proof fn other_readings_are_ignored(
   same_estimate(a, b, calibration, options, flags)
   first = measure_drift(a, calibration, options, flags)
   second = measure_drift(b, calibration, options, flags)
-  prove identical(a.layout(), b.layout())
   method = Search {
     estimate: estimate_drift(a, calibration, options, flags).steps,
     usual_noise: usual_read_noise(a.layout(), calibration),
@@ -126,13 +125,7 @@ pub proof fn same_steps(
     Drift.measure(b, options, second, average).steps,
   )
 
-  unfold give_same_rises(a, b, first, second)
-  prove identical(a.layout(), b.layout())
   prove every before in 0..a.frames - 1 {
     identical(rises_at(first, a, before + 1), rises_at(second, b, before + 1))
-  } by {
-    prove every y in 0..a.height {
-      identical(rises_at(first, a, before + 1)[y], rises_at(second, b, before + 1)[y])
-    }
   }
 }

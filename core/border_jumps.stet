@@ -137,7 +137,7 @@ fn search_row(
   var curves = Curves.new(calibration, calibration.gain.size)
   var at = 0
   while at < row.size {
-    invariant covers_row(row, exposure, y) and are_same_pixels(drift.references[y], row)
+    // The pixels to the left have their new lists of jumps.
     invariant 0 <= at <= row.size and every done in 0..at {
       method.finds(exposure, calibration, column_of(exposure, y, done), y, row[done].jumps)
     }
@@ -148,7 +148,6 @@ fn search_row(
     curves.load(calibration, calibration.gain.size, span)
     curves.drop_unknown_terms()
     counts = rises.read_into(edit ramps, exposure, calibration, curves, offsets, span)
-    prove at + span.size <= row.size
     prove every lane in 0..span.size { column_of(exposure, y, at + lane) == x + lane }
     prove every lane in 0..span.size { channel_at(exposure, x + lane) == exposure.channel_of(x) }
     prove every lane in 0..span.size {
@@ -164,15 +163,8 @@ fn search_row(
     noise = load_noise(calibration, span, usual_noise)
     has_jump = jumps.cut(edit ramps, noise, options.jump_threshold)
     for lane in 0..span.size {
-      invariant covers_row(row, exposure, y) and are_same_pixels(drift.references[y], row)
-      invariant every done in 0..at + lane {
-        method.finds(exposure, calibration, column_of(exposure, y, done), y, row[done].jumps)
-      }
-
       cut = if has_jump[lane] { cut_frames(ramps, lane, counts[lane]) } else { [] }
-      prove method.finds(exposure, calibration, x + lane, y, cut) by {
-        unfold method.finds(exposure, calibration, x + lane, y, cut)
-      }
+      prove method.finds(exposure, calibration, x + lane, y, cut)
 
       row[at + lane].jumps = cut
     }

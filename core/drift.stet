@@ -59,10 +59,6 @@ pub fn Drift.offsets_into(self, edit offsets: [F64], channel: Size, y: Size) -> 
   offsets.fill(0.0)
   var is_measured = true
   for before, step in @steps {
-    invariant every frame in 0..min(before + 1, offsets.size) {
-      identical(offsets[frame], offset(@steps, channel, y, frame))
-    }
-
     offsets[before + 1] =
       offsets[before] + (step.channels[channel] else 0.0) + (step.rows[y] else 0.0)
     if step.channels[channel] is none or step.rows[y] is none { is_measured = false }

@@ -46,9 +46,6 @@ pub simd fn cut(edit rises: [Numbers], noise: Noise, threshold: F64) -> [Bool; l
 
     spec before = rises
     blank_equal(edit rises, outliers)
-    prove every lane in 0..lanes {
-      identical(ramp_of(rises, lane), rule.erased(ramp_of(before, lane), outliers[lane]))
-    }
 
     proof round_makes_progress(before, rises, outliers, lanes)
 

@@ -71,13 +71,6 @@ pub simd fn read_into(
     }
 
     prove every lane in 0..span.size {
-      identical(
-        levels[lane],
-        level_of(exposure, curves.of_lane(lane), drift, span.first + lane, frame),
-      )
-    }
-
-    prove every lane in 0..span.size {
       is_usable(exposure, calibration, span.first + lane, frame)
         == (counts[lane] == frame and readings[lane] < saturation[lane])
     }
@@ -94,15 +87,8 @@ pub simd fn read_into(
       identical(rises[frame][lane], if is_good { levels[lane] - previous[lane] } else { blank })
     }
 
+    // This is what leaves the first frame blank.
     prove every lane in 0..lanes { (levels[lane] - blank).is_nan() }
-    prove every lane in 0..lanes { identical(levels[lane] - blank, blank) }
-
-    prove every lane in 0..span.size {
-      identical(
-        rises[frame][lane],
-        rise_of(exposure, calibration, curves.of_lane(lane), drift, span.first + lane, frame),
-      )
-    }
 
     previous = levels
   }

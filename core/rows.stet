@@ -77,11 +77,7 @@ pub fn fit(
   (lit_start, lit_end) = exposure.lit_columns(y)
   var x = 0, channel = -1, is_drift_measured = true
   while x < exposure.width {
-    invariant every done in 0..x {
-      is_marked_unknown(slope[done], uncertainty[done], flags[done])
-        or (slope[done].is_finite() and uncertainty[done].is_finite())
-    }
-
+    // The pixels to the left have their answers, and `scratch` has the last channel's drift.
     invariant every done in 0..x {
       identical(
         Answer { slope: slope[done], uncertainty: uncertainty[done], flags: flags[done] },
@@ -89,7 +85,6 @@ pub fn fit(
       )
     }
 
-    invariant every later in x..flags.size { flags[later] == (old flags)[later] }
     invariant if channel >= 0 {
       identical(scratch.offsets, offsets_of(drift.steps, channel, y, exposure.frames))
         and is_drift_measured == is_all_measured(drift.steps, channel, y)
@@ -116,8 +111,6 @@ pub fn fit(
         found.of_lane(at - x).reported(flags[at], is_drift_measured),
         answer_at(exposure, calibration, options, drift, at, y, flags[at]),
       )
-    } by {
-      unfold answer_at(exposure, calibration, options, drift, at, y, flags[at])
     }
 
     write(
@@ -305,13 +298,6 @@ fn cut_known_jumps(edit ramps: [Numbers], references: [Reference]) -> [Bool; lan
 
   var has_jump = [false; lanes]
   for lane, reference in references {
-    invariant every frame in 0..ramps.size {
-      every other in 0..lanes {
-        is_cut = other < lane and references[other].jumps.has(frame)
-        identical(ramps[frame][other], if is_cut { blank } else { (old ramps)[frame][other] })
-      }
-    }
-
     for done, jump in reference.jumps {
       invariant every frame in 0..ramps.size {
         every other in 0..lanes {

@@ -60,7 +60,6 @@ proof fn same_before_search(
 
   claim give_same_rises(a, b, first, second)
 
-  unfold give_same_rises(a, b, first, second)
   prove every y, row in first {
     every at, reference in row {
       every frame in 0..a.frames {
@@ -68,7 +67,6 @@ proof fn same_before_search(
       }
     }
   } by {
-    border_pixel_agrees(a, b, calibration, flags, column_of(a, y, at), y)
     same_rise(a, b, calibration, flags, reference, second[y][at], frame)
   }
 }
@@ -90,9 +88,6 @@ proof fn same_after_search(
   require lists_jumps(first, a, calibration, method), lists_jumps(second, b, calibration, method)
   claim give_same_rises(a, b, first, second)
 
-  unfold give_same_rises(a, b, first, second)
-  unfold lists_jumps(first, a, calibration, method)
-  unfold lists_jumps(second, b, calibration, method)
   prove every y, row in first {
     every at, reference in row {
       every frame in 0..a.frames {
@@ -131,8 +126,6 @@ proof fn border_pixel_agrees(
     0 <= y < a.height,
     not a.is_lit(x, y)
   claim is_ruled_out(flags, y * a.width + x) or agree_at(a, b, calibration, y * a.width + x)
-
-  unfold borders_agree(a, b, calibration, flags)
 }
 
 spec fn list_same_frames(first: [Size], second: [Size], frames: Int) -> Bool {
@@ -161,10 +154,6 @@ proof fn same_rise(
 
   if is_ruled_out(flags, first.pixel) or frame == 0 { return }
 
-  unfold agree_at(a, b, calibration, first.pixel)
-  prove is_usable(a, calibration, first.pixel, frame) == (frame < first.usable)
-  prove is_usable(b, calibration, first.pixel, frame) == (frame < second.usable)
-  prove is_usable(a, calibration, first.pixel, frame - 1) == (frame - 1 < first.usable)
   prove is_listed(first.jumps, frame) == is_listed(second.jumps, frame)
 }
 
@@ -181,14 +170,6 @@ proof fn same_rises(
     rises_of(a, calibration, curve, offsets, pixel),
     rises_of(b, calibration, curve, offsets, pixel),
   )
-
-  unfold agree_at(a, b, calibration, pixel)
-  prove every frame in 0..a.frames {
-    identical(
-      rise_of(a, calibration, curve, offsets, pixel, frame),
-      rise_of(b, calibration, curve, offsets, pixel, frame),
-    )
-  }
 }
 
 proof fn same_jumps(
@@ -214,8 +195,6 @@ proof fn same_jumps(
     offsets,
     y * a.width + x,
   )
-  unfold method.finds(a, calibration, x, y, first)
-  unfold method.finds(b, calibration, x, y, second)
 }
 
 proof fn same_lists(
@@ -239,8 +218,6 @@ proof fn same_lists(
 
   if a.is_lit(x, y) { return }
 
-  unfold lists_jumps(first, a, calibration, method)
-  unfold lists_jumps(second, b, calibration, method)
   at = if x < a.border.left { x } else { x - lit_width(a, y) }
   prove column_of(a, y, at) == x and column_of(b, y, at) == x
   same_jumps(a, b, calibration, method, x, y, first[y][at].jumps, second[y][at].jumps)
@@ -277,27 +254,14 @@ proof fn same_answer(
   same_rises(a, b, calibration, curve_of(calibration, pixel), offsets, pixel)
   (listed_a, listed_b) = (jumps_at(first.references, a, x, y), jumps_at(second.references, b, x, y))
   kept = kept_of(a, calibration, options, pixel, offsets, listed_a)
-  prove identical(kept, kept_of(b, calibration, options, pixel, offsets, listed_b)) by {
-    unfold kept_of(a, calibration, options, pixel, offsets, listed_a)
-    unfold kept_of(b, calibration, options, pixel, offsets, listed_b)
-  }
+  prove identical(kept, kept_of(b, calibration, options, pixel, offsets, listed_b))
 
   same_saturation(a, b, calibration, pixel)
-  prove identical(finding(a, calibration, pixel, kept), finding(b, calibration, pixel, kept)) by {
-    unfold finding(a, calibration, pixel, kept)
-    unfold finding(b, calibration, pixel, kept)
-  }
-
-  unfold answer_at(a, calibration, options, first, x, y, given)
-  unfold answer_at(b, calibration, options, second, x, y, given)
+  prove identical(finding(a, calibration, pixel, kept), finding(b, calibration, pixel, kept))
 }
 
 proof fn same_saturation(a: Exposure, b: Exposure, calibration: Calibration, pixel: Int) {
   require a.frames == b.frames, agree_at(a, b, calibration, pixel)
   claim saturates(a, calibration, pixel) == saturates(b, calibration, pixel)
   claim has_usable_pair(a, calibration, pixel) == has_usable_pair(b, calibration, pixel)
-
-  unfold agree_at(a, b, calibration, pixel)
-  prove is_usable(a, calibration, pixel, a.frames - 1)
-    == is_usable(b, calibration, pixel, a.frames - 1)
 }

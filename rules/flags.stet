@@ -59,6 +59,4 @@ pub proof fn answer_is_flagged_rightly(
     given,
     answer_at(exposure, calibration, options, drift, x, y, given),
   )
-
-  unfold answer_at(exposure, calibration, options, drift, x, y, given)
 }

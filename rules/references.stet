@@ -73,7 +73,6 @@ pub proof fn kept_rises_have_no_jump(
     search.threshold,
   )
 
-  unfold search.finds(exposure, calibration, x, y, jumps)
   rises = search.rises(exposure, calibration, x, y)
   noise = border_noise(calibration, y * exposure.width + x, search.usual_noise)
   prove identical(without_frames(rises, jumps), without_jumps(rises, noise, search.threshold))
