@@ -1,7 +1,9 @@
 # Notes
 
 ## Open questions about the spec
-None.
+- Should a hit's neighbors lose that rise too? Rule 6 can't hold for a hit that's too faint to find,
+  such as the edge of a wide one, and README.md gives the bias. Cutting the neighbors would remove some
+  of it, but would flag unharmed pixels. For now, each pixel is judged by its own ramp.
 
 ## Rules that must always hold
 1. A jump that was detected, in a lit pixel or a border pixel, contributes to no pixel's slope.

@@ -79,32 +79,76 @@ disagree among themselves: if some glow, or if rows drift apart faster than thei
 A hit is also missed in a pixel that has no clean rises to outnumber it, and then only the limit on
 far outliers in [NOTES.md](NOTES.md) keeps it out of the drift.
 
+**The border's jumps are settled against an estimate of the drift,** and the final drift is then
+measured without them. A rise that was kept can be over the threshold against that, by up to twice
+the most that the two differ in a frame. In 100,000 drawn exposures with a border of four and one
+reading in a hundred hit, the worst was 1% over. Where small pools take many hits, a kept rise can be
+over ten times the threshold, with no flag.
+
+## Hits that are too faint to find
+Each pixel is searched by itself, so the faint edge of a wide hit is missed like any faint hit. In
+simulated exposures of 10 to 100 frames, with the default threshold:
+
+| Hit, in units of a rise's noise | Found | Those pixels' mean error, in uncertainties |
+|-|-|-|
+| under 3 | about 1% or less | +1.2 to +1.9 |
+| 3 to 6 | 30% to 41% | +1.7 to +2.7 |
+| 6 to 10 | over 96% | under +0.2 |
+
+In the border, a missed hit is taken for drift, so the rest of its channel or rows read low. Where
+about 5% of all pixels took a faint hit, the unharmed dim ones were low by 0.1 to 0.3 of an
+uncertainty. No flag shows either error.
+
 ## What's proved
-For every input:
-- No flag bit that you set is cleared.
-- A pixel without two consecutive usable readings is flagged unknown, and gets NaNs. Any pixel that
-  isn't flagged unknown has a finite slope and uncertainty.
-- Every rise from a pixel's first saturated reading onward is erased before the slope is fitted, and
-  a border pixel gives no such rise to the drift.
-- The search for jumps finds nothing in the rises that a lit pixel's slope is fitted to. It changes a
-  ramp only by erasing rises.
-- A border pixel gives the drift none of the rises that are listed as its jumps. They're erased before
-  its own slope is fitted, and the fit doesn't search it for more.
+For every input, the following holds of the images that `ramps_fit` writes. The main claims are in
+[ramps.stet](ramps.stet) and [proved.stet](proved.stet), and their terms are in [rules/](rules).
+
+**Flags**
+- No flag bit that you set is cleared, and `do_not_use` and bits 6 to 31 are never set for you.
+- `saturated` is added exactly when one of the pixel's readings is saturated.
+- A pixel is flagged unknown, and gets NaNs, if it lacks two consecutive usable readings, if you ruled
+  it out, if its gain or read noise is bad, or if its result isn't a finite float. Every other pixel
+  gets a finite slope and uncertainty, and isn't given that flag.
+- `jump` is added exactly when a rise was cut from a pixel that isn't badly calibrated.
+
+**Saturation**
+- Nothing from a pixel's first saturated reading onward changes any pixel's slope, uncertainty or
+  flags, whether it's lit or in the border.
+- Nor do the readings of a lit pixel, or of one that you ruled out, change any other pixel's.
+
+**Jumps**
+- A slope and its uncertainty are worked out from just the pixel's kept rises, its noise and the frame
+  time. A rise that was cut isn't among them.
+- A lit pixel loses exactly the rises that [rules/outliers.stet](rules/outliers.stet) calls jumps,
+  and never all of them. Unless the ones that it keeps are all equal, the furthest from their mean
+  isn't over the threshold.
+- The same goes for a border pixel, but against the estimate of the drift. It's only proved against
+  the final drift when the border's two searches list the same jumps.
+- The final drift is made only from the rises that border pixels keep, so from none that's cut as a
+  jump. A jump's size can still sway the searches, and so which other rises are cut.
+
+**Calls**
 - A call is refused exactly when a size, the frame's layout, the frame time or an option is invalid,
   and a refused call changes nothing.
-- No index or integer overflow can crash a call.
+- Every call ends, and no index or integer overflow can crash one.
+
+## What's checked at run time
+That the images don't overlap each other or an input, and that there's enough memory.
 
 ## What's only tested
-- That the search recognizes real jumps, that every call ends, and that good pixels aren't flagged.
-- That the border's jumps are listed rightly, so that hits on under half of a pool flag no other
-  pixel. They're found before the final drift is known, so a rise that's close to the threshold may
-  be judged otherwise than it would be with that drift.
-- That erased readings have no effect at all. Rewriting everything after saturation changes no bit of
-  the images, and making a jump larger changes nothing but the rounding of that pixel's own fit.
-- The arithmetic of drift, nonlinearity, slope and uncertainty, and the other flags. Random exposures
-  are compared with a plain version that solves each pixel's whole covariance matrix.
+- How the border's kept rises are pooled and averaged into drift, and so when that's unmeasured, and
+  that clear hits on under half of a pool flag no other pixel. So is the read noise that a border
+  pixel borrows.
+- That the formulas for nonlinearity, a jump's threshold, slope and uncertainty are the right ones.
+  The proofs only show that the code follows those in rules/. Random exposures, with tiny, lopsided
+  and realistic borders, are compared with a plain version that solves each pixel's whole covariance
+  matrix.
+- How far a border pixel's kept rises can be over the threshold against the final drift.
+- That real hits are found, whether they're single pixels, streaks or blobs, that faint ones are
+  found as often as the threshold says, and that good pixels are seldom flagged.
 - That slopes are unbiased and scatter by their uncertainties, to within 5% of an uncertainty and 3%,
-  on simulated exposures. No real detector's data has been tried.
+  on simulated exposures, apart from the hits that are too faint to find. No real detector's data has
+  been tried.
 - That the images are the same on one thread or several.
 
 [NOTES.md](NOTES.md) has the open questions, and the finer rules.
