@@ -153,11 +153,15 @@ test "a hit in the top or bottom border doesn't turn the rows' drift into a chan
   )
 }
 
-test "top pixels that saturate or are ruled out don't turn the rows' drift into a channel's" {
+test "saturated or ruled-out top or bottom pixels don't turn the rows' drift into a channel's" {
   var scene = torn()
-  is_ruled_out = each(true, false)
+  (is_ruled_out, y) = (each(true, false), each(0, 1, 8, 9))
   for x in 9..each(10, 14) {
-    if is_ruled_out { scene.flags[x] = flag_do_not_use } else { scene.set(2, x, 0, 65_535) }
+    if is_ruled_out {
+      scene.flags[y * 24 + x] = flag_do_not_use
+    } else {
+      scene.set(2, x, y, 65_535)
+    }
   }
 
   images = scene.fit()
