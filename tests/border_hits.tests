@@ -222,3 +222,20 @@ test "a hit on border pixels with no calibration doesn't reach the lit pixels, i
   expect images.flags.all(flags => (flags & flag_jump) == 0)
   expect shown(images, 2) == "100.00 ± 6.08" and images.flags[2] == 0
 }
+
+test "a border with no read noise doesn't borrow that of a row that's ruled out" {
+  var scene = square()
+  for pixel in 0..scene.flags.size {
+    if not scene.is_lit(pixel % 48, pixel / 48) { scene.read_noise[pixel] = 0.0 }
+  }
+
+  for pixel in 24 * 48..25 * 48 {
+    scene.flags[pixel] = flag_do_not_use
+    scene.read_noise[pixel] = 9999.0
+  }
+
+  scene.add((frame, x, y) => if frame >= 5 and x < 4 and 8 <= y < 16 { 100 } else { 0 })
+  images = scene.fit()
+  expect images.flags[12 * 48 + 24] == 0
+  expect shown(images, 12 * 48 + 24) == "5.00 ± 1.23"
+}
