@@ -141,6 +141,20 @@ test "rewriting a pixel that the caller ruled out changes no bit of any other" (
     if is_ruled_out[at % scene.flags.size] { rewritten.readings[at] = u16(rng.between(0, 25_000)) }
   }
 
+  // A pipeline's calibration often holds a placeholder for a bad pixel.
+  filler = rng.choice([F32(0), 0.01, 9999.0, F32.nan()]) else panic("there are four")
+  for pixel in 0..scene.flags.size {
+    if not is_ruled_out[pixel] { continue }
+    rewritten.saturation[pixel] = u16(rng.between(0, 65_535))
+    rewritten.gain[pixel] = filler
+    rewritten.read_noise[pixel] = filler
+    rewritten.bias[pixel] = filler
+  }
+
+  for at in 0..scene.nonlinearity.size {
+    if is_ruled_out[at % scene.flags.size] { rewritten.nonlinearity[at] = filler }
+  }
+
   (before, after) = (scene.fit(), rewritten.fit())
   expect bits(before.slope) == bits(after.slope)
   expect bits(before.uncertainty) == bits(after.uncertainty)
