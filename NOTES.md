@@ -29,6 +29,7 @@
   however small its pool is. The pixel's other rises still count.
 - A border pixel with a bad calibration is still searched for jumps, though it isn't flagged for
   them. If it has no read noise, it borrows the median of the middle row, or of the next that has any.
+  A pixel that's flagged `do_not_use` lends none.
 - In a frame where a top or bottom pixel gives no rise, because it's cut, saturated or ruled out,
   those rows' own drift is taken off before the channels are measured, if that more than halves their
   scatter.

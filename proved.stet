@@ -82,7 +82,7 @@ pub proof fn other_readings_are_ignored(
   second = measure_drift(b, calibration, options, flags)
   method = Search {
     estimate: estimate_drift(a, calibration, options, flags).steps,
-    usual_noise: usual_read_noise(a.layout(), calibration),
+    usual_noise: usual_read_noise(a.layout(), calibration, flags),
     threshold: options.jump_threshold,
   }
 

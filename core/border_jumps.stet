@@ -14,6 +14,7 @@ import ./drift { Drift }
 import ./inputs { Calibration, Exposure, Options, is_positive }
 import ./jumps
 import ./linearity { Curves }
+import ./quality { flag_do_not_use }
 import ./rises
 import ./usable { is_usable }
 
@@ -38,7 +39,7 @@ pub fn measure_drift(
   // the rises that they have left.
   claim lists_jumps(result.references, exposure, calibration, Search {
     estimate: estimate_drift(exposure, calibration, options, flags).steps,
-    usual_noise: usual_read_noise(exposure.layout(), calibration),
+    usual_noise: usual_read_noise(exposure.layout(), calibration, flags),
     threshold: options.jump_threshold,
   })
 
@@ -50,7 +51,7 @@ pub fn measure_drift(
     or identical(result.steps, estimate_drift(exposure, calibration, options, flags).steps)
 
   estimate = estimate_drift(exposure, calibration, options, flags)
-  Drift.measure(exposure, options, search(exposure, calibration, options, estimate), :mean)
+  Drift.measure(exposure, options, search(exposure, calibration, options, flags, estimate), :mean)
 }
 
 // The drift that the border's jumps are settled against.
@@ -66,7 +67,7 @@ pub fn estimate_drift(
   claim identical(result, Drift.measure(exposure, options, result.references, :mean))
 
   rough = Drift.measure(exposure, options, find_references(exposure, calibration, flags), :median)
-  Drift.measure(exposure, options, search(exposure, calibration, options, rough), :mean)
+  Drift.measure(exposure, options, search(exposure, calibration, options, flags, rough), :mean)
 }
 
 pub spec fn lists_jumps(
@@ -95,19 +96,20 @@ pub fn search(
   exposure: Exposure,
   calibration: Calibration,
   options: Options,
+  flags: [u32],
   drift: Drift,
 ) -> References {
   proved require exposure.is_valid() and calibration.is_valid(exposure.area())
-  proved require drift.covers(exposure)
+  proved require flags.size == exposure.area() and drift.covers(exposure)
   claim covers(result, exposure)
   claim every y, row in result { are_same_pixels(drift.references[y], row) }
   claim lists_jumps(result, exposure, calibration, Search {
     estimate: drift.steps,
-    usual_noise: usual_read_noise(exposure.layout(), calibration),
+    usual_noise: usual_read_noise(exposure.layout(), calibration, flags),
     threshold: options.jump_threshold,
   })
 
-  usual = usual_read_noise(exposure.layout(), calibration)
+  usual = usual_read_noise(exposure.layout(), calibration, flags)
   parallel.filled_by(
     exposure.height,
     y => search_row(exposure, calibration, options, drift, usual, y),
@@ -195,15 +197,20 @@ inline fn load_noise(calibration: Calibration, span: Span, usual_noise: F64) -> 
   noise
 }
 
-// The median read noise of the middle row, or of the next that has any. If no pixel has one, it's
-// NaN, and no jump is found.
-pub fn usual_read_noise(exposure: Exposure, calibration: Calibration) -> F64 {
+// The median read noise of the middle row, or of the next that has any, without the pixels that
+// are ruled out. If no pixel has one, it's NaN, and no jump is found.
+pub fn usual_read_noise(exposure: Exposure, calibration: Calibration, flags: [u32]) -> F64 {
   proved require exposure.is_valid() and calibration.is_valid(exposure.area())
+  proved require flags.size == exposure.area()
 
   for step in 0..exposure.height {
     y = (exposure.height / 2 + step) % exposure.height
-    row = calibration.read_noise.chunk(y, exposure.width)
-    var known = row.map(noise => F64(noise)).filter(noise => is_positive(noise))
+    given = flags.chunk(y, exposure.width)
+    var known = List<F64>()
+    for x, noise in calibration.read_noise.chunk(y, exposure.width) {
+      if is_positive(F64(noise)) and (given[x] & flag_do_not_use) == 0 { known.push(F64(noise)) }
+    }
+
     if median(edit known) is some(noise) { return noise }
   }
 

@@ -27,12 +27,14 @@ proof fn same_estimate(
   prove identical(a.layout(), b.layout())
   method = Search {
     estimate: rough_a.steps,
-    usual_noise: usual_read_noise(a.layout(), calibration),
+    usual_noise: usual_read_noise(a.layout(), calibration, flags),
     threshold: options.jump_threshold,
   }
 
-  (cut_a, cut_b) =
-    (search(a, calibration, options, rough_a), search(b, calibration, options, rough_b))
+  (cut_a, cut_b) = (
+    search(a, calibration, options, flags, rough_a),
+    search(b, calibration, options, flags, rough_b),
+  )
   same_after_search(a, b, calibration, flags, method, cut_a, cut_b)
   same_steps(a, b, options, cut_a, cut_b, :mean)
 }

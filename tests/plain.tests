@@ -47,7 +47,10 @@ fn border_jumps(scene: Scene, steps: [Step], pixel: Int) -> List<Int> {
 
 fn usual_read_noise(scene: Scene) -> F64? {
   rows = List.filled_by(scene.height, y => {
-    scene.read_noise.chunk(y, scene.width).map(noise => F64(noise)).filter(noise => noise > 0.0)
+    List
+      .filled_by(scene.width, x => y * scene.width + x)
+      .filter(pixel => (scene.flags[pixel] & 1) == 0 and scene.read_noise[pixel] > 0.0)
+      .map(pixel => F64(scene.read_noise[pixel]))
   })
 
   middle = scene.height / 2
