@@ -96,3 +96,13 @@ test "a row whose side pixels are all ruled out is flagged" {
   expect images.slope[5 * width + 10].is_near(50.0, 1e-4)
   expect is_right(images, 10, 4) and is_right(images, 10, 6)
 }
+
+test "a lone channel whose top and bottom are ruled out takes its drift from the sides" {
+  var scene = Scene { ..drifting((frame, _, _) => 20 * frame), channels: 1 }
+  for y in [0, 10, 11] {
+    for x in 0..width { scene.flags[y * width + x] = flag_do_not_use }
+  }
+
+  expect scene.fit().slope[5 * width + 10] == 50.0
+  expect_lit_pixels_right(scene.fit())
+}
