@@ -1,0 +1,72 @@
+// Draws gaps in the border, and checks that the rest of it still measures the drift.
+
+import random
+
+import ../core/inputs { Border }
+import ../core/quality { flag_do_not_use }
+import ./scene { Scene }
+
+const light = 100
+
+// Each channel and each row has its own drift. There's no noise, so the right slope is exact.
+fn exact_scene(channels: Int, edit rng: random.Rng) -> Scene {
+  (width, height) = (channels * rng.between(7, 12), rng.between(8, 14))
+  var scene = Scene.new(width, height, rng.between(2, 7), (_, _, _) => 0)
+  scene.border = Border {
+    top: rng.between(1, 3),
+    bottom: rng.between(0, 3),
+    left: rng.between(1, 3),
+    right: rng.between(0, 3),
+  }
+
+  scene.channels = channels
+  scene.options.row_smoothing = 0
+
+  for frame in 0..scene.frames {
+    by_channel = List.filled_by(channels, _ => rng.between(-1000, 1000))
+    for y in 0..height {
+      by_row = rng.between(-10, 10)
+      for x in 0..width {
+        signal = if scene.is_lit(x, y) { light * frame } else { 0 }
+        scene.set(frame, x, y, u16(5000 + signal + by_channel[x * channels / width] + by_row))
+      }
+    }
+  }
+
+  scene
+}
+
+// The pixel is ruled out, or else it saturates at some point.
+fn lose(edit scene: Scene, x: Int, y: Int, edit rng: random.Rng) {
+  if rng.chance(0.5) {
+    scene.flags[y * scene.width + x] = flag_do_not_use
+  } else {
+    scene.set(rng.between(0, scene.frames - 1), x, y, 65_535)
+  }
+}
+
+fn end_rows(scene: Scene) -> List<Int> {
+  List.filled_by(scene.height, y => y).filter(y => not scene.is_lit(scene.border.left, y))
+}
+
+fn expect_lit_pixels_right(scene: Scene) {
+  images = scene.fit()
+  for pixel, slope in images.slope {
+    if not scene.is_lit(pixel % scene.width, pixel / scene.width) { continue }
+    expect images.flags[pixel] == 0
+    expect F64(slope).is_near(F64(light) / scene.frame_seconds, 0.001)
+  }
+}
+
+test "one channel needs nothing from its top and bottom rows" (seed: u64) {
+  var rng = random.new(seed)
+  var scene = exact_scene(1, edit rng)
+  share = each(0.5, 1.0)
+  for y in end_rows(scene) {
+    for x in 0..scene.width {
+      if rng.chance(share) { lose(edit scene, x, y, edit rng) }
+    }
+  }
+
+  expect_lit_pixels_right(scene)
+}
