@@ -33,6 +33,8 @@
 - In a frame where a top or bottom pixel gives no rise, because it's cut, saturated or ruled out,
   those rows' own drift is taken off before the channels are measured, if that more than halves their
   scatter.
+- If there's just one channel, and its top and bottom rows give no rise, the side columns measure all
+  of the drift, and it isn't flagged as unmeasured.
 - A rise that isn't cut is still left out of the drift if it's over three interquartile ranges outside
   the quartiles of its pool's uncut rises. That takes five or more of those, with under a quarter of
   them that far out.

@@ -34,6 +34,11 @@ fn channel_steps(layout: Exposure, options: Options, rises: Rises, average: Aver
   if top + bottom == 0 { return List<F64?>.filled(layout.channels, 0.0) }
 
   var best = measure_ends(layout, rises, List<F64?>.filled(height, 0.0), average)
+
+  // Every row shares a lone channel's drift, so the side columns can measure all of it.
+  has_sides = layout.border.left + layout.border.right > 0
+  if layout.channels == 1 and has_sides { return [best.steps[0] else 0.0] }
+
   is_uneven =
     average is :median or lacks_a_rise(rises[..top]) or lacks_a_rise(rises[height - bottom..])
   if layout.channels == 1 or not is_uneven { return best.steps }

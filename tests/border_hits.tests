@@ -119,9 +119,12 @@ test "a hit on most of a pool is taken for drift" {
 
 test "a drift that's too steep for the pools at the frame's edge doesn't cost the other rows" {
   var scene = square()
-  scene.add((frame, _, y) => if frame >= 5 { 30 * y } else { 0 })
+
+  // At worst, each of the three measurements skews the pools of five more rows.
+  (steepness, edge) = each((30, 10), (40, 10), (300, 15))
+  scene.add((frame, _, y) => if frame >= 5 { steepness * y } else { 0 })
   images = scene.fit()
-  for y in 10..38 {
+  for y in edge..48 - edge {
     expect shown(images, y * 48 + 24) == "5.00 ± 1.23" and images.flags[y * 48 + 24] == 0
   }
 }

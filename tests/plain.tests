@@ -126,6 +126,8 @@ fn channel_steps(scene: Scene, method: Method, frame: Int) -> List<F64?> {
   if scene.border.top + scene.border.bottom == 0 { return List<F64?>.filled(scene.channels, 0.0) }
 
   var pools = end_pools(scene, method, frame, _ => 0.0)
+  if pools == [[]] and scene.border.left + scene.border.right > 0 { return [0.0] }
+
   is_short = List
     .filled_by(method.cut.size, pixel => (pixel % scene.width, pixel / scene.width))
     .any(((x, y)) => is_end(scene, y) and border_rise(scene, method, frame, x, y) is none)
