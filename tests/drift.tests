@@ -106,3 +106,19 @@ test "a lone channel whose top and bottom are ruled out takes its drift from the
   expect scene.fit().slope[5 * width + 10] == 50.0
   expect_lit_pixels_right(scene.fit())
 }
+
+test "a channel with no top rows isn't biased by a drift of rows that's under the noise" {
+  // The top of the frame creeps away from the bottom. The noise cancels in every pool.
+  var scene = drifting((frame, x, y) => {
+    (if y < 6 { 12 * frame } else { 0 }) + if (frame + x) % 2 == 0 { 10 } else { -10 }
+  })
+
+  scene.options.row_smoothing = 0
+  whole = scene.fit()
+  for x in 20..width { scene.flags[x] = flag_do_not_use }
+  images = scene.fit()
+  for pixel in [5 * width + 10, 5 * width + 30] {
+    expect images.flags[pixel] == 0
+    expect images.slope[pixel].is_near(whole.slope[pixel], 1e-4)
+  }
+}
