@@ -9,8 +9,8 @@ import ./scene { Scene }
 const light = 100
 
 // Each channel and each row has its own drift. There's no noise, so the right slope is exact.
-fn exact_scene(channels: Int, edit rng: random.Rng) -> Scene {
-  (width, height) = (channels * rng.between(7, 12), rng.between(8, 14))
+fn exact_scene(channels: Int, channel_width: Int, edit rng: random.Rng) -> Scene {
+  (width, height) = (channels * channel_width, rng.between(8, 14))
   var scene = Scene.new(width, height, rng.between(2, 7), (_, _, _) => 0)
   scene.border = Border {
     top: rng.between(1, 3),
@@ -36,12 +36,13 @@ fn exact_scene(channels: Int, edit rng: random.Rng) -> Scene {
   scene
 }
 
-// The pixel is ruled out, or else it saturates at some point.
-fn lose(edit scene: Scene, x: Int, y: Int, edit rng: random.Rng) {
+// The pixels are ruled out, or else they saturate together.
+fn lose(edit scene: Scene, columns: [Int], y: Int, edit rng: random.Rng) {
   if rng.chance(0.5) {
-    scene.flags[y * scene.width + x] = flag_do_not_use
+    for x in columns { scene.flags[y * scene.width + x] = flag_do_not_use }
   } else {
-    scene.set(rng.between(0, scene.frames - 1), x, y, 65_535)
+    frame = rng.between(0, scene.frames - 1)
+    for x in columns { scene.set(frame, x, y, 65_535) }
   }
 }
 
@@ -60,11 +61,40 @@ fn expect_lit_pixels_right(scene: Scene) {
 
 test "one channel needs nothing from its top and bottom rows" (seed: u64) {
   var rng = random.new(seed)
-  var scene = exact_scene(1, edit rng)
+  var scene = exact_scene(1, rng.between(7, 12), edit rng)
   share = each(0.5, 1.0)
   for y in end_rows(scene) {
     for x in 0..scene.width {
-      if rng.chance(share) { lose(edit scene, x, y, edit rng) }
+      if rng.chance(share) { lose(edit scene, [x], y, edit rng) }
+    }
+  }
+
+  expect_lit_pixels_right(scene)
+}
+
+test "gaps in the top and bottom rows bias no channel, so long as one of those rows is whole" (
+  seed: u64,
+) {
+  var rng = random.new(seed)
+  var scene = exact_scene(rng.between(2, 4), 2 * rng.between(6, 8), edit rng)
+  (width, ends) = (scene.width, end_rows(scene))
+  whole = rng.choice(ends) else panic("there's a top row")
+  for y in ends {
+    shares = List.filled_by(scene.channels, _ => if y == whole { 0.0 } else { 1.5 * rng.float() })
+
+    // Pixels go in pairs, whose noise hides the rows' drift but cancels in a mean.
+    for x in 0..width by 2 {
+      noise = List.filled_by(scene.frames, frame => rng.between(8, 10) * (frame % 2 * 2 - 1))
+      is_in_sides = x < scene.border.left or x + 1 >= width - scene.border.right
+      if not is_in_sides {
+        scene.add((frame, column, row) => {
+          if row == y and column / 2 == x / 2 { noise[frame] * (column % 2 * 2 - 1) } else { 0 }
+        })
+      }
+
+      if rng.chance(shares[x * scene.channels / width]) {
+        lose(edit scene, [x, x + 1], y, edit rng)
+      }
     }
   }
 
