@@ -31,7 +31,8 @@
   them. If it has no read noise, it borrows the median of the middle row, or of the next that has any.
   A pixel that's flagged `do_not_use` lends none.
 - In a frame where a top or bottom pixel gives no rise, because it's cut, saturated or ruled out,
-  those rows' own drift is taken off before the channels are measured, if that more than halves their
+  the channels are only compared within a row, so that each takes the same share of those rows' own
+  drift. Before that, what the side columns show of it is taken off, if that more than halves the
   scatter.
 - If there's just one channel, and its top and bottom rows give no rise, the side columns measure all
   of the drift, and it isn't flagged as unmeasured.

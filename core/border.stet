@@ -199,31 +199,47 @@ pub fn median(edit values: [F64]) -> F64? {
   (values[(values.size - 1) / 2] + values[values.size / 2]) / 2.0
 }
 
-// Tukey's limit for far outliers, in interquartile ranges. It's 4.7 standard deviations from the
-// mean of normal noise.
-const fence = 3.0
-
 // The mean of some border pixels' rises, without their far outliers. It sorts them.
 //
-// The limits come from the rises' own spread, because border pixels often have no calibration. A
-// median would be simpler, but it moves in whole counts, and its errors add up from frame to frame
-// where a mean's cancel.
-pub fn common_rise(edit rises: [F64]) -> F64? {
+// A median would be simpler, but it moves in whole counts, and its errors add up from frame to
+// frame where a mean's cancel.
+pub fn common_rise(edit rises: [F64]) -> F64? { (try Fence.of(edit rises)).tally(rises).mean() }
+
+// The sum of some rises, and how many they count for.
+pub data Tally { total: F64 = 0.0, weight: F64 = 0.0 }
+
+pub fn Tally.mean(self) -> F64? {
+  if @weight > 0.0 { @total / @weight } else { none }
+}
+
+// A pool's quartiles. Its outliers are judged by those, because border pixels often have no
+// calibration.
+pub type Fence { lower: F64, upper: F64 }
+
+// It sorts the rises.
+pub fn Fence.of(edit rises: [F64]) -> Fence? {
   if rises.is_empty() { return none }
 
   numbers.sort_floats(edit rises)
   quarter = (rises.size - 1) / 4
-  (lower, upper) = (rises[quarter], rises[rises.size - 1 - quarter])
+  Fence { lower: rises[quarter], upper: rises[rises.size - 1 - quarter] }
+}
 
+// Tukey's limit for far outliers, in interquartile ranges. It's 4.7 standard deviations from the
+// mean of normal noise.
+const far = 3.0
+
+// Adds up the rises that aren't far outliers.
+pub fn Fence.tally(self, rises: [F64]) -> Tally {
   // Readings are whole counts, so a quiet border's quartiles can be equal.
-  reach = fence * max(upper - lower, 1.0)
-  var total = 0.0, count = 0.0
+  reach = far * max(@upper - @lower, 1.0)
+  var tally = Tally {}
   for rise in rises {
-    if lower - reach <= rise <= upper + reach {
-      total += rise
-      count += 1.0
+    if @lower - reach <= rise <= @upper + reach {
+      tally.total += rise
+      tally.weight += 1.0
     }
   }
 
-  total / count
+  tally
 }

@@ -5,6 +5,7 @@
 
 import ./border { Average, Rises, fills }
 import ./inputs { Exposure, Options }
+import ./shares
 
 // How far each channel and each row drifted since the frame before. It's zero where the detector
 // has no border to show it, and none where the border has no usable rise.
@@ -33,7 +34,8 @@ fn channel_steps(layout: Exposure, options: Options, rises: Rises, average: Aver
   (height, top, bottom) = (layout.height, layout.border.top, layout.border.bottom)
   if top + bottom == 0 { return List<F64?>.filled(layout.channels, 0.0) }
 
-  var best = measure_ends(layout, rises, List<F64?>.filled(height, 0.0), average)
+  var taken_off = List<F64?>.filled(height, 0.0)
+  var best = measure_ends(layout, rises, taken_off, average)
 
   // Every row shares a lone channel's drift, so the side columns can measure all of it.
   has_sides = layout.border.left + layout.border.right > 0
@@ -53,9 +55,11 @@ fn channel_steps(layout: Exposure, options: Options, rises: Rises, average: Aver
     leveled = measure_ends(layout, rises, rows, average)
     if not (margin * leveled.scatter < best.scatter) { break }
     best = leveled
+    taken_off = rows
   }
 
-  best.steps
+  // That leaves any drift that's under the noise, which still adds up over an exposure.
+  if average is :mean { shares.even_out(layout, rises, taken_off) } else { best.steps }
 }
 
 fn lacks_a_rise(rows: [List<F64?>]) -> Bool { rows.any(row => row.any(rise => rise is none)) }

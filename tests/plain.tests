@@ -132,16 +132,50 @@ fn channel_steps(scene: Scene, method: Method, frame: Int) -> List<F64?> {
     .filled_by(method.cut.size, pixel => (pixel % scene.width, pixel / scene.width))
     .any(((x, y)) => is_end(scene, y) and border_rise(scene, method, frame, x, y) is none)
   rounds = if scene.channels > 1 and (method.is_median or is_short) { 6 } else { 0 }
+  var taken_off = List.filled(scene.height, 0.0)
   for _ in 0..rounds {
     steps = pools.map(rises => average(method, rises))
-    leveled =
-      end_pools(scene, method, frame, y => row_step(scene, method, frame, steps, y) else 0.0)
+    rows = List.filled_by(scene.height, y => row_step(scene, method, frame, steps, y) else 0.0)
+    leveled = end_pools(scene, method, frame, y => rows[y])
     limit = scatter(method, pools) / if method.is_median { 1.0 } else { 2.0 }
     if scatter(method, leveled) >= limit { break }
     pools = leveled
+    taken_off = rows
   }
 
-  pools.map(rises => average(method, rises))
+  if method.is_median or rounds == 0 { return pools.map(rises => average(method, rises)) }
+
+  var points = List<Point>()
+  for pixel in 0..method.cut.size {
+    (x, y) = (pixel % scene.width, pixel / scene.width)
+    if not is_end(scene, y) { continue }
+    raw = border_rise(scene, method, frame, x, y) else continue
+    point = Point { channel: channel_of(scene, x), y, rise: raw - taken_off[y] }
+    (low, high) = limits(pools[point.channel])
+    if low <= point.rise <= high { points.push(point) }
+  }
+
+  fit_channels_and_rows(scene, points)
+}
+
+data Point { channel: Int, y: Int, rise: F64 }
+
+// Fits the channels to what the rows leave, and the rows to what the channels leave, in turn.
+fn fit_channels_and_rows(scene: Scene, points: [Point]) -> List<F64?> {
+  (by_channel, by_row) =
+    (points.group_by(point => point.channel), points.group_by(point => point.y))
+  var channels = List.filled(scene.channels, 0.0), rows = List.filled(scene.height, 0.0)
+  for _ in 0..=64 {
+    for channel, own in by_channel {
+      channels[channel] = mean(own.map(point => point.rise - rows[point.y]))
+    }
+
+    for y, own in by_row {
+      rows[y] = mean(own.map(point => point.rise - channels[point.channel]))
+    }
+  }
+
+  List<F64?>.filled_by(scene.channels, at => if by_channel.has(at) { channels[at] } else { none })
 }
 
 fn is_end(scene: Scene, y: Int) -> Bool {
@@ -204,10 +238,15 @@ fn median(values: [F64]) -> F64 {
 }
 
 fn mean_without_outliers(values: [F64]) -> F64 {
+  (low, high) = limits(values)
+  mean(values.sorted_by(value => value).filter(value => low <= value <= high))
+}
+
+fn limits(values: [F64]) -> (F64, F64) {
   lower = values.sorted_by(value => value)[(values.size - 1) / 4]
   upper = values.sorted_by(value => -value)[(values.size - 1) / 4]
   reach = 3.0 * max(upper - lower, 1.0)
-  mean(values.sorted_by(value => value).filter(value => lower - reach <= value <= upper + reach))
+  (lower - reach, upper + reach)
 }
 
 fn mean(values: [F64]) -> F64 {
