@@ -122,3 +122,17 @@ test "a channel with no top rows isn't biased by a drift of rows that's under th
     expect images.slope[pixel].is_near(whole.slope[pixel], 1e-4)
   }
 }
+
+test "a noisy border pixel leaves no stripe, if its read noise says that it's noisy" {
+  var scene = Scene.new(10, 1, 100, (frame, x, _) => match x {
+    0 => 5000 + [0, 100, 50][frame % 3]
+    4 | 5 => 5000 + 100 * frame
+    else => 5000 + if (frame + x) % 2 == 0 { 5 } else { -5 }
+  })
+
+  scene.border = Border { left: 4, right: 4 }
+  scene.read_noise[0] = 50.0
+  images = scene.fit()
+  expect images.flags.all(flags => flags == 0)
+  expect images.slope[4].is_near(50.0, 0.1 * images.uncertainty[4])
+}
