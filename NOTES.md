@@ -30,15 +30,17 @@
 - A border pixel with a bad calibration is still searched for jumps, though it isn't flagged for
   them. If it has no read noise, it borrows the median of the middle row, or of the next that has any.
   A pixel that's flagged `do_not_use` lends none.
-- In a frame where a top or bottom pixel gives no rise, because it's cut, saturated or ruled out,
-  the channels are only compared within a row, so that each takes the same share of those rows' own
-  drift. Before that, what the side columns show of it is taken off, if that more than halves the
-  scatter.
+- A border pixel that's noisier than that median counts for less in the drift, by its variance. One
+  that's quieter counts for no more.
+- Channels are only compared within a row, so that each takes the same share of the top and bottom
+  rows' own drift. In a frame where a pixel of those gives no rise, because it's cut, saturated or
+  ruled out, what the side columns show of that drift is taken off first, if that more than halves
+  their scatter.
 - If there's just one channel, and its top and bottom rows give no rise, the side columns measure all
   of the drift, and it isn't flagged as unmeasured.
 - A rise that isn't cut is still left out of the drift if it's over three interquartile ranges outside
-  the quartiles of its pool's uncut rises. That takes five or more of those, with under a quarter of
-  them that far out.
+  the quartiles of its pool's uncut rises, and over 5.7 times its pixel's read noise outside them.
+  That takes five or more of those, with under a quarter of them that far out.
 - The uncertainty has read noise and photon noise. It leaves out the error of the drift and of the
   calibration, so read noise should be measured on frames whose drift was subtracted.
 - Border pixels are fitted and flagged like any others, except that their jumps are settled before

@@ -4,12 +4,15 @@
 part proofs/two_calls
 
 import ./core/border {
-  Average, Reference, References, are_counted, column_of, covers, find_references, is_ruled_out,
-  jumps_at, lit_width, rises_at,
+  Reference, References, are_counted, column_of, covers, find_references, is_ruled_out, jumps_at,
+  lit_width, rises_at,
 }
-import ./core/border_jumps { estimate_drift, lists_jumps, measure_drift, search, usual_read_noise }
+import ./core/border_jumps {
+  estimate_drift, lists_jumps, measure_drift, read_noise_of, search, usual_read_noise,
+}
 import ./core/drift { Drift }
 import ./core/inputs { Calibration, Exposure, Options }
+import ./core/pool { Average, ReadNoise }
 import ./core/usable { has_usable, has_usable_pair, is_usable, saturates }
 import ./rules/answer { answer_at, finding, is_listed, kept_of, without_frames }
 import ./rules/levels { Curve, curve_of, reading_of, rise_of, rises_of }
@@ -87,7 +90,8 @@ pub proof fn other_readings_are_ignored(
   }
 
   same_after_search(a, b, calibration, flags, method, first.references, second.references)
-  same_steps(a, b, options, first.references, second.references, :mean)
+  noise = read_noise_of(a.layout(), calibration, flags)
+  same_steps(a, b, options, noise, first.references, second.references, :mean)
   same_lists(a, b, calibration, method, first.references, second.references, x, y)
   same_answer(a, b, calibration, options, first, second, x, y, given)
 }
@@ -114,15 +118,16 @@ pub proof fn same_steps(
   a: Exposure,
   b: Exposure,
   options: Options,
+  noise: ReadNoise,
   first: References,
   second: References,
   average: Average,
 ) {
   require are_alike(a, b), options.is_valid(), covers(first, a), covers(second, b)
-  require give_same_rises(a, b, first, second)
+  require noise.own.size == a.area(), give_same_rises(a, b, first, second)
   claim identical(
-    Drift.measure(a, options, first, average).steps,
-    Drift.measure(b, options, second, average).steps,
+    Drift.measure(a, options, noise, first, average).steps,
+    Drift.measure(b, options, noise, second, average).steps,
   )
 
   prove every before in 0..a.frames - 1 {

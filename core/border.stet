@@ -1,7 +1,6 @@
 // Measures how much the unlit border pixels moved from one frame to the next.
 
 import parallel
-import sorted/numbers
 
 import ../rules/levels { reading_of }
 import ./inputs { Calibration, Exposure }
@@ -158,7 +157,7 @@ pub fn Reference.rise(self, exposure: Exposure, frame: Size) -> F64? {
 // One frame's rise for each border pixel that has one, laid out like `References`.
 pub type Rises = List<List<F64?>>
 
-pub spec fn fills(rises: Rises, exposure: Exposure) -> Bool {
+pub spec fn fills<T>(rises: [List<T>], exposure: Exposure) -> Bool {
   rises.size == exposure.height
     and every y in 0..rises.size { rises[y].size == exposure.width - lit_width(exposure, y) }
 }
@@ -179,67 +178,4 @@ fn rises_in_row(row: [Reference], exposure: Exposure, frame: Size) -> List<F64?>
   claim every at, reference in row { identical(result[at], reference.rise(exposure, frame)) }
 
   row.map(reference => reference.rise(exposure, frame))
-}
-
-// A way to sum up a pool of rises.
-pub type Average = median | mean
-
-// It sorts the rises.
-pub fn Average.of(self, edit rises: [F64]) -> F64? {
-  match self {
-    :median => median(edit rises)
-    :mean => common_rise(edit rises)
-  }
-}
-
-pub fn median(edit values: [F64]) -> F64? {
-  if values.is_empty() { return none }
-
-  numbers.sort_floats(edit values)
-  (values[(values.size - 1) / 2] + values[values.size / 2]) / 2.0
-}
-
-// The mean of some border pixels' rises, without their far outliers. It sorts them.
-//
-// A median would be simpler, but it moves in whole counts, and its errors add up from frame to
-// frame where a mean's cancel.
-pub fn common_rise(edit rises: [F64]) -> F64? { (try Fence.of(edit rises)).tally(rises).mean() }
-
-// The sum of some rises, and how many they count for.
-pub data Tally { total: F64 = 0.0, weight: F64 = 0.0 }
-
-pub fn Tally.mean(self) -> F64? {
-  if @weight > 0.0 { @total / @weight } else { none }
-}
-
-// A pool's quartiles. Its outliers are judged by those, because border pixels often have no
-// calibration.
-pub type Fence { lower: F64, upper: F64 }
-
-// It sorts the rises.
-pub fn Fence.of(edit rises: [F64]) -> Fence? {
-  if rises.is_empty() { return none }
-
-  numbers.sort_floats(edit rises)
-  quarter = (rises.size - 1) / 4
-  Fence { lower: rises[quarter], upper: rises[rises.size - 1 - quarter] }
-}
-
-// Tukey's limit for far outliers, in interquartile ranges. It's 4.7 standard deviations from the
-// mean of normal noise.
-const far = 3.0
-
-// Adds up the rises that aren't far outliers.
-pub fn Fence.tally(self, rises: [F64]) -> Tally {
-  // Readings are whole counts, so a quiet border's quartiles can be equal.
-  reach = far * max(@upper - @lower, 1.0)
-  var tally = Tally {}
-  for rise in rises {
-    if @lower - reach <= rise <= @upper + reach {
-      tally.total += rise
-      tally.weight += 1.0
-    }
-  }
-
-  tally
 }

@@ -1,20 +1,3 @@
-fn common(take rises: List<F64>) -> F64? { common_rise(edit rises) }
-
-test "the common rise is the mean, and isn't rounded to whole counts" {
-  expect common([3.0, 4.0, 3.0, 3.0, 3.0, 3.0, 3.0, 4.0]) == 3.25
-  expect common([7.0]) == 7.0
-  expect common([]) is none
-}
-
-test "a hit is left out of the common rise, whatever its size" {
-  hit = each(40.0, 60_000.0, -500.0)
-  expect common([1.0, 5.0, hit, 2.0, 4.0]) == 3.0
-}
-
-test "two halves of a border that disagree both count" {
-  expect common([-100.0, -101.0, -99.0, -100.0, 200.0, 201.0, 199.0, 200.0]) == 50.0
-}
-
 // Returns a lone border pixel's rise at each frame.
 fn rises_of(readings: [u16], flags: u32) -> List<F64?> {
   exposure = Exposure { width: 1, height: 1, frames: readings.size, frame_seconds: 1.0, readings }

@@ -8,12 +8,13 @@ import ../rules/outliers { without_jumps }
 import ../rules/references { Search, border_noise }
 import ./block { Noise, Numbers, Span, lanes, ramp_of, widen }
 import ./border {
-  Reference, References, are_counted, column_of, covers, covers_row, find_references, median,
+  Reference, References, are_counted, column_of, covers, covers_row, find_references,
 }
 import ./drift { Drift }
 import ./inputs { Calibration, Exposure, Options, is_positive }
 import ./jumps
 import ./linearity { Curves }
+import ./pool { ReadNoise, median }
 import ./quality { flag_do_not_use }
 import ./rises
 import ./usable { is_usable }
@@ -43,15 +44,17 @@ pub fn measure_drift(
     threshold: options.jump_threshold,
   })
 
-  claim identical(result, Drift.measure(exposure, options, result.references, :mean))
+  claim is_mean_of_references(result, exposure, calibration, options, flags)
 
   // If the second search changed nothing, the estimate is the final drift, so no jump shows against
   // that either.
   claim result.references != estimate_drift(exposure, calibration, options, flags).references
     or identical(result.steps, estimate_drift(exposure, calibration, options, flags).steps)
 
+  noise = read_noise_of(exposure.layout(), calibration, flags)
   estimate = estimate_drift(exposure, calibration, options, flags)
-  Drift.measure(exposure, options, search(exposure, calibration, options, flags, estimate), :mean)
+  references = search(exposure, calibration, options, flags, estimate)
+  Drift.measure(exposure, options, noise, references, :mean)
 }
 
 // The drift that the border's jumps are settled against.
@@ -64,10 +67,27 @@ pub fn estimate_drift(
   proved require exposure.is_valid() and calibration.is_valid(exposure.area())
   proved require options.is_valid() and flags.size == exposure.area()
   claim result.covers(exposure) and are_counted(result.references, exposure, calibration, flags)
-  claim identical(result, Drift.measure(exposure, options, result.references, :mean))
+  claim is_mean_of_references(result, exposure, calibration, options, flags)
 
-  rough = Drift.measure(exposure, options, find_references(exposure, calibration, flags), :median)
-  Drift.measure(exposure, options, search(exposure, calibration, options, flags, rough), :mean)
+  noise = read_noise_of(exposure.layout(), calibration, flags)
+  rough =
+    Drift.measure(exposure, options, noise, find_references(exposure, calibration, flags), :median)
+  references = search(exposure, calibration, options, flags, rough)
+  Drift.measure(exposure, options, noise, references, :mean)
+}
+
+pub spec fn is_mean_of_references(
+  drift: Drift,
+  exposure: Exposure,
+  calibration: Calibration,
+  options: Options,
+  flags: [u32],
+) -> Bool {
+  require exposure.is_valid() and calibration.is_valid(exposure.area())
+  require options.is_valid() and flags.size == exposure.area() and drift.covers(exposure)
+
+  noise = read_noise_of(exposure.layout(), calibration, flags)
+  identical(drift, Drift.measure(exposure, options, noise, drift.references, :mean))
 }
 
 pub spec fn lists_jumps(
@@ -197,6 +217,14 @@ inline fn load_noise(calibration: Calibration, span: Span, usual_noise: F64) -> 
   noise
 }
 
+pub fn read_noise_of(layout: Exposure, calibration: Calibration, flags: [u32]) -> ReadNoise {
+  proved require layout.is_valid() and calibration.is_valid(layout.area())
+  proved require flags.size == layout.area()
+  claim result.own.size == layout.area()
+
+  ReadNoise { own: calibration.read_noise, usual: usual_read_noise(layout, calibration, flags) }
+}
+
 // The median read noise of the middle row, or of the next that has any, without the pixels that
 // are ruled out. If no pixel has one, it's NaN, and no jump is found.
 pub fn usual_read_noise(exposure: Exposure, calibration: Calibration, flags: [u32]) -> F64 {
@@ -211,7 +239,7 @@ pub fn usual_read_noise(exposure: Exposure, calibration: Calibration, flags: [u3
       if is_positive(F64(noise)) and (given[x] & flag_do_not_use) == 0 { known.push(F64(noise)) }
     }
 
-    if median(edit known) is some(noise) { return noise }
+    if median(known) is some(noise) { return noise }
   }
 
   F64.nan()

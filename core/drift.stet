@@ -3,8 +3,9 @@
 import parallel
 
 import ../rules/offsets { is_all_measured, offset, offsets_of }
-import ./border { Average, References, covers, rises_at }
+import ./border { References, covers, rises_at }
 import ./inputs { Exposure, Options }
+import ./pool { Average, ReadNoise }
 import ./step { Step }
 
 // `steps` has an item for each frame after the first. The drift keeps the references that it was
@@ -22,17 +23,25 @@ pub spec fn Drift.covers(self, exposure: Exposure) -> Bool {
 pub fn Drift.measure(
   exposure: Exposure,
   options: Options,
+  noise: ReadNoise,
   take references: References,
   average: Average,
 ) -> Drift {
   proved require exposure.is_valid() and options.is_valid() and covers(references, exposure)
+  proved require noise.own.size == exposure.area()
   claim result.covers(exposure) and result.references == references
 
   // A step is made from nothing but the rises that those references give for its frame.
   claim every before, step in result.steps {
     identical(
       step,
-      Step.measure(exposure.layout(), options, rises_at(references, exposure, before + 1), average),
+      Step.measure(
+        exposure.layout(),
+        options,
+        noise,
+        rises_at(references, exposure, before + 1),
+        average,
+      ),
     )
   }
 
@@ -41,6 +50,7 @@ pub fn Drift.measure(
     before => Step.measure(
       exposure.layout(),
       options,
+      noise,
       rises_at(references, exposure, before + 1),
       average,
     ),

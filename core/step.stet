@@ -3,20 +3,29 @@
 //
 // `layout` is an exposure with no readings, so a rise that was left out can't reach this module.
 
-import ./border { Average, Rises, fills }
+import ./border { Rises, fills }
 import ./inputs { Exposure, Options }
+import ./pool { Average, ReadNoise, Sample, Samples }
 import ./shares
 
 // How far each channel and each row drifted since the frame before. It's zero where the detector
 // has no border to show it, and none where the border has no usable rise.
 pub data Step { channels: List<F64?>, rows: List<F64?> }
 
-pub fn Step.measure(layout: Exposure, options: Options, rises: Rises, average: Average) -> Step {
+pub fn Step.measure(
+  layout: Exposure,
+  options: Options,
+  noise: ReadNoise,
+  rises: Rises,
+  average: Average,
+) -> Step {
   proved require layout.is_valid() and options.is_valid() and fills(rises, layout)
+  proved require noise.own.size == layout.area()
   claim result.channels.size == layout.channels and result.rows.size == layout.height
 
-  channels = channel_steps(layout, options, rises, average)
-  rows = row_steps(layout, options, rises, channels, average, 0, layout.height)
+  samples = noise.samples(layout, rises)
+  channels = channel_steps(layout, options, samples, average)
+  rows = row_steps(layout, options, samples, channels, average, 0, layout.height)
   Step { channels, rows }
 }
 
@@ -27,65 +36,72 @@ const max_levelings = 6
 // The top and bottom rows have their rows' drift too. That does no harm while each channel takes
 // the same share of it, but a median takes one row's or another's, and a missing rise leaves a row
 // short of pixels. So then the channels are measured again, with the rows' drift taken off.
-fn channel_steps(layout: Exposure, options: Options, rises: Rises, average: Average) -> List<F64?> {
-  proved require layout.is_valid() and options.is_valid() and fills(rises, layout)
+fn channel_steps(
+  layout: Exposure,
+  options: Options,
+  samples: Samples,
+  average: Average,
+) -> List<F64?> {
+  proved require layout.is_valid() and options.is_valid() and fills(samples, layout)
   claim result.size == layout.channels
 
   (height, top, bottom) = (layout.height, layout.border.top, layout.border.bottom)
   if top + bottom == 0 { return List<F64?>.filled(layout.channels, 0.0) }
 
   var taken_off = List<F64?>.filled(height, 0.0)
-  var best = measure_ends(layout, rises, taken_off, average)
+  var best = measure_ends(layout, samples, taken_off, average)
 
   // Every row shares a lone channel's drift, so the side columns can measure all of it.
   has_sides = layout.border.left + layout.border.right > 0
-  if layout.channels == 1 and has_sides { return [best.steps[0] else 0.0] }
+  if layout.channels == 1 {
+    return if has_sides { [best.steps[0] else 0.0] } else { best.steps }
+  }
 
   is_uneven =
-    average is :median or lacks_a_rise(rises[..top]) or lacks_a_rise(rises[height - bottom..])
-  if layout.channels == 1 or not is_uneven { return best.steps }
+    average is :median or lacks_a_rise(samples[..top]) or lacks_a_rise(samples[height - bottom..])
+  levelings = if is_uneven { max_levelings } else { 0 }
 
   // What looks like the rows' drift may be a hit in a corner, or noise, so it has to explain the
   // top and bottom rows better. A median's scatter includes the hits, which nothing would halve.
   margin = if average is :median { 1.0 } else { 2.0 }
-  for _ in 0..max_levelings {
-    rows = row_steps(layout, options, rises, best.steps, average, 0, top)
+  for _ in 0..levelings {
+    rows = row_steps(layout, options, samples, best.steps, average, 0, top)
       + List<F64?>.filled(height - top - bottom, none)
-      + row_steps(layout, options, rises, best.steps, average, height - bottom, height)
-    leveled = measure_ends(layout, rises, rows, average)
+      + row_steps(layout, options, samples, best.steps, average, height - bottom, height)
+    leveled = measure_ends(layout, samples, rows, average)
     if not (margin * leveled.scatter < best.scatter) { break }
     best = leveled
     taken_off = rows
   }
 
-  // That leaves any drift that's under the noise, which still adds up over an exposure.
-  if average is :mean { shares.even_out(layout, rises, taken_off) } else { best.steps }
+  // That leaves any drift that's under the noise. Even with no gap, weights make the shares differ.
+  if average is :mean { shares.even_out(layout, samples, taken_off) } else { best.steps }
 }
 
-fn lacks_a_rise(rows: [List<F64?>]) -> Bool { rows.any(row => row.any(rise => rise is none)) }
+fn lacks_a_rise(rows: [List<Sample?>]) -> Bool { rows.any(row => row.any(known => known is none)) }
 
 // Each channel's step, and the total distance of the rises from their channels' steps.
 data Ends { steps: List<F64?>, scatter: F64 }
 
 // Averages the rises of the top and bottom rows, less `rows`.
-fn measure_ends(layout: Exposure, rises: Rises, rows: [F64?], average: Average) -> Ends {
-  proved require layout.is_valid() and fills(rises, layout) and rows.size == layout.height
+fn measure_ends(layout: Exposure, samples: Samples, rows: [F64?], average: Average) -> Ends {
+  proved require layout.is_valid() and fills(samples, layout) and rows.size == layout.height
   claim result.steps.size == layout.channels
 
-  var ends = Ends { steps: [], scatter: 0.0 }, pool = List<F64>()
+  var ends = Ends { steps: [], scatter: 0.0 }, pool = List<Sample>()
   for channel in 0..layout.channels {
     pool.clear()
-    for y, row in rises {
+    for y, row in samples {
       if not layout.is_end(y) { continue }
 
       for known in row.chunk(channel, layout.channel_width()) {
-        if known is some(rise) { pool.push(rise - (rows[y] else 0.0)) }
+        if known is some(sample) { pool.push(sample.less(rows[y] else 0.0)) }
       }
     }
 
-    step = average.of(edit pool)
+    step = average.of(pool)
     if step is some(center) {
-      for rise in pool { ends.scatter += (rise - center).abs() }
+      for sample in pool { ends.scatter += (sample.rise - center).abs() }
     }
 
     ends.steps.push(step)
@@ -99,29 +115,29 @@ fn measure_ends(layout: Exposure, rises: Rises, rows: [F64?], average: Average) 
 fn row_steps(
   layout: Exposure,
   options: Options,
-  rises: Rises,
+  samples: Samples,
   channels: [F64?],
   average: Average,
   first: Size,
   end: Size,
 ) -> List<F64?> {
   proved require layout.is_valid() and options.is_valid() and first <= end <= layout.height
-  proved require fills(rises, layout) and channels.size == layout.channels
+  proved require fills(samples, layout) and channels.size == layout.channels
   claim result.size == end - first
 
   (left, right) = (layout.border.left, layout.border.right)
   if left + right == 0 { return List<F64?>.filled(end - first, 0.0) }
 
-  reach = min(options.row_smoothing, rises.size)
+  reach = min(options.row_smoothing, samples.size)
   skipped = max(first - reach, 0)
-  near = rises[skipped..min(end + reach, rises.size)]
+  near = samples[skipped..min(end + reach, samples.size)]
 
   channel_drifts = List.filled_by(left + right, at => {
     channels[layout.channel_of(if at < left { at } else { layout.width - (left + right) + at })]
   })
 
   // The rises of `near[y]` are `sides[starts[y]..starts[y + 1]]`.
-  var sides = List<F64>(), starts: List<Size> = [0]
+  var sides = List<Sample>(), starts: List<Size> = [0]
   for y, row in near {
     invariant starts.size == y + 1
       and starts.is_sorted()
@@ -131,18 +147,16 @@ fn row_steps(
       // If a channel's drift isn't known, its pixels are left out, or that drift would be taken for
       // the row's, and reach the other channels.
       channel_drift = channel_drifts[at] else continue
-      rise = row[if at < left { at } else { row.size - (left + right) + at }] else continue
-      sides.push(rise - channel_drift)
+      sample = row[if at < left { at } else { row.size - (left + right) + at }] else continue
+      sides.push(sample.less(channel_drift))
     }
 
     starts.push(sides.size)
   }
 
-  var steps = List<F64?>(), pool = List<F64>()
+  var steps = List<F64?>()
   for y in first - skipped..end - skipped {
-    pool.clear()
-    pool.extend(sides[starts[max(y - reach, 0)]..starts[min(y + reach + 1, near.size)]])
-    steps.push(average.of(edit pool))
+    steps.push(average.of(sides[starts[max(y - reach, 0)]..starts[min(y + reach + 1, near.size)]]))
   }
 
   steps

@@ -21,9 +21,12 @@ proof fn same_estimate(
 
   (first, second) = (find_references(a, calibration, flags), find_references(b, calibration, flags))
   same_before_search(a, b, calibration, flags, first, second)
-  same_steps(a, b, options, first, second, :median)
-  (rough_a, rough_b) =
-    (Drift.measure(a, options, first, :median), Drift.measure(b, options, second, :median))
+  noise = read_noise_of(a.layout(), calibration, flags)
+  same_steps(a, b, options, noise, first, second, :median)
+  (rough_a, rough_b) = (
+    Drift.measure(a, options, noise, first, :median),
+    Drift.measure(b, options, noise, second, :median),
+  )
   prove identical(a.layout(), b.layout())
   method = Search {
     estimate: rough_a.steps,
@@ -36,7 +39,7 @@ proof fn same_estimate(
     search(b, calibration, options, flags, rough_b),
   )
   same_after_search(a, b, calibration, flags, method, cut_a, cut_b)
-  same_steps(a, b, options, cut_a, cut_b, :mean)
+  same_steps(a, b, options, noise, cut_a, cut_b, :mean)
 }
 
 proof fn same_before_search(

@@ -7,16 +7,17 @@ pub data Answer { fit: (F64, F64)?, flags: u32 }
 
 // A way to measure drift: by medians or by means, and without some of each pixel's rises. A rise's
 // position is that of the frame before it.
-data Method { is_median: Bool, cut: List<List<Int>> }
+data Method { is_median: Bool, cut: List<List<Int>>, usual_noise: F64? }
 
 // The border is searched with the medians' drift, and then again with the means of what that kept.
 pub fn answers(scene: Scene) -> List<Answer> {
   pixels = scene.width * scene.height
-  var method = Method { is_median: true, cut: List.filled(pixels, List<Int>()) }
+  usual_noise = usual_read_noise(scene)
+  var method = Method { is_median: true, cut: List.filled(pixels, List<Int>()), usual_noise }
   for _ in 0..2 {
     rough = drift_steps(scene, method)
     cut = List.filled_by(pixels, pixel => border_jumps(scene, rough, pixel))
-    method = Method { is_median: false, cut }
+    method = Method { is_median: false, cut, usual_noise }
   }
 
   steps = drift_steps(scene, method)
@@ -112,12 +113,21 @@ fn usable_readings(scene: Scene, x: Int, y: Int) -> List<F64> {
   usable
 }
 
-fn border_rise(scene: Scene, method: Method, frame: Int, x: Int, y: Int) -> F64? {
+// A border pixel's rise, with where it's from and how noisy it is.
+data Point { channel: Int, y: Int, rise: F64, noise: F64, weight: F64 }
+
+fn Point.less(self, drift: F64) -> Point { Point { ..self, rise: @rise - drift } }
+
+fn border_rise(scene: Scene, method: Method, frame: Int, x: Int, y: Int) -> Point? {
   pixel = y * scene.width + x
   if (scene.flags[pixel] & 1) != 0 or method.cut[pixel].has(frame - 1) { return none }
 
   readings = usable_readings(scene, x, y)
-  (try readings.get(frame)) - readings[frame - 1]
+  rise = (try readings.get(frame)) - readings[frame - 1]
+  (own, usual) = (F64(scene.read_noise[pixel]), method.usual_noise else 0.0)
+  noise = if own > 0.0 { own } else { usual }
+  weight = if noise > 0.0 { min(usual * usual / (noise * noise), 1.0) } else { 1.0 }
+  Point { channel: channel_of(scene, x), y, rise, noise, weight }
 }
 
 fn channel_of(scene: Scene, x: Int) -> Int { x * scene.channels / scene.width }
@@ -126,39 +136,26 @@ fn channel_steps(scene: Scene, method: Method, frame: Int) -> List<F64?> {
   if scene.border.top + scene.border.bottom == 0 { return List<F64?>.filled(scene.channels, 0.0) }
 
   var pools = end_pools(scene, method, frame, _ => 0.0)
-  if pools == [[]] and scene.border.left + scene.border.right > 0 { return [0.0] }
+  if pools.size == 1 and pools[0].is_empty() and scene.border.left + scene.border.right > 0 {
+    return [0.0]
+  }
 
   is_short = List
     .filled_by(method.cut.size, pixel => (pixel % scene.width, pixel / scene.width))
     .any(((x, y)) => is_end(scene, y) and border_rise(scene, method, frame, x, y) is none)
   rounds = if scene.channels > 1 and (method.is_median or is_short) { 6 } else { 0 }
-  var taken_off = List.filled(scene.height, 0.0)
   for _ in 0..rounds {
     steps = pools.map(rises => average(method, rises))
-    rows = List.filled_by(scene.height, y => row_step(scene, method, frame, steps, y) else 0.0)
-    leveled = end_pools(scene, method, frame, y => rows[y])
+    leveled =
+      end_pools(scene, method, frame, y => row_step(scene, method, frame, steps, y) else 0.0)
     limit = scatter(method, pools) / if method.is_median { 1.0 } else { 2.0 }
     if scatter(method, leveled) >= limit { break }
     pools = leveled
-    taken_off = rows
   }
 
-  if method.is_median or rounds == 0 { return pools.map(rises => average(method, rises)) }
-
-  var points = List<Point>()
-  for pixel in 0..method.cut.size {
-    (x, y) = (pixel % scene.width, pixel / scene.width)
-    if not is_end(scene, y) { continue }
-    raw = border_rise(scene, method, frame, x, y) else continue
-    point = Point { channel: channel_of(scene, x), y, rise: raw - taken_off[y] }
-    (low, high) = limits(pools[point.channel])
-    if low <= point.rise <= high { points.push(point) }
-  }
-
-  fit_channels_and_rows(scene, points)
+  if method.is_median or scene.channels == 1 { return pools.map(rises => average(method, rises)) }
+  fit_channels_and_rows(scene, pools.flat_map(rises => without_outliers(rises)))
 }
-
-data Point { channel: Int, y: Int, rise: F64 }
 
 // Fits the channels to what the rows leave, and the rows to what the channels leave, in turn.
 fn fit_channels_and_rows(scene: Scene, points: [Point]) -> List<F64?> {
@@ -167,11 +164,11 @@ fn fit_channels_and_rows(scene: Scene, points: [Point]) -> List<F64?> {
   var channels = List.filled(scene.channels, 0.0), rows = List.filled(scene.height, 0.0)
   for _ in 0..=64 {
     for channel, own in by_channel {
-      channels[channel] = mean(own.map(point => point.rise - rows[point.y]))
+      channels[channel] = weighted_mean(own.map(point => point.less(rows[point.y])))
     }
 
     for y, own in by_row {
-      rows[y] = mean(own.map(point => point.rise - channels[point.channel]))
+      rows[y] = weighted_mean(own.map(point => point.less(channels[point.channel])))
     }
   }
 
@@ -187,25 +184,25 @@ fn end_pools(
   method: Method,
   frame: Int,
   row_drift: fn(Int) -> F64,
-) -> List<List<F64>> {
-  var pools = List.filled(scene.channels, List<F64>())
+) -> List<List<Point>> {
+  var pools = List.filled(scene.channels, List<Point>())
   for y in 0..scene.height {
     if not is_end(scene, y) { continue }
     drift = row_drift(y)
     for x in 0..scene.width {
-      rise = border_rise(scene, method, frame, x, y) else continue
-      pools[channel_of(scene, x)].push(rise - drift)
+      point = border_rise(scene, method, frame, x, y) else continue
+      pools[point.channel].push(point.less(drift))
     }
   }
 
   pools
 }
 
-fn scatter(method: Method, pools: [List<F64>]) -> F64 {
+fn scatter(method: Method, pools: [List<Point>]) -> F64 {
   var total = 0.0
   for rises in pools {
     center = average(method, rises) else continue
-    for rise in rises { total += (rise - center).abs() }
+    for point in rises { total += (point.rise - center).abs() }
   }
 
   total
@@ -214,22 +211,25 @@ fn scatter(method: Method, pools: [List<F64>]) -> F64 {
 fn row_step(scene: Scene, method: Method, frame: Int, channels: [F64?], y: Int) -> F64? {
   if scene.border.left + scene.border.right == 0 { return 0.0 }
 
-  var rises = List<F64>()
+  var rises = List<Point>()
   for x in 0..scene.width {
     if scene.border.left <= x < scene.width - scene.border.right { continue }
     channel = channels[channel_of(scene, x)] else continue
     for other in 0..scene.height {
       if (other - y).abs() > scene.options.row_smoothing { continue }
-      if border_rise(scene, method, frame, x, other) is some(rise) { rises.push(rise - channel) }
+      if border_rise(scene, method, frame, x, other) is some(point) {
+        rises.push(point.less(channel))
+      }
     }
   }
 
   average(method, rises)
 }
 
-fn average(method: Method, values: [F64]) -> F64? {
-  if values.is_empty() { return none }
-  if method.is_median { median(values) } else { mean_without_outliers(values) }
+fn average(method: Method, points: [Point]) -> F64? {
+  if points.is_empty() { return none }
+  if method.is_median { return median(points.map(point => point.rise)) }
+  weighted_mean(without_outliers(points))
 }
 
 fn median(values: [F64]) -> F64 {
@@ -237,16 +237,19 @@ fn median(values: [F64]) -> F64 {
   mean(values.sorted_by(value => value)[outer..values.size - outer])
 }
 
-fn mean_without_outliers(values: [F64]) -> F64 {
-  (low, high) = limits(values)
-  mean(values.sorted_by(value => value).filter(value => low <= value <= high))
+fn without_outliers(points: [Point]) -> List<Point> {
+  if points.is_empty() { return [] }
+
+  lower = points.sorted_by(point => point.rise)[(points.size - 1) / 4].rise
+  upper = points.sorted_by(point => -point.rise)[(points.size - 1) / 4].rise
+  points.filter(point => {
+    reach = 3.0 * max(max(upper - lower, 1.0), 1.9 * point.noise)
+    lower - reach <= point.rise <= upper + reach
+  })
 }
 
-fn limits(values: [F64]) -> (F64, F64) {
-  lower = values.sorted_by(value => value)[(values.size - 1) / 4]
-  upper = values.sorted_by(value => -value)[(values.size - 1) / 4]
-  reach = 3.0 * max(upper - lower, 1.0)
-  (lower - reach, upper + reach)
+fn weighted_mean(points: [Point]) -> F64 {
+  mean(points.map(point => point.weight * point.rise)) / mean(points.map(point => point.weight))
 }
 
 fn mean(values: [F64]) -> F64 {

@@ -1,0 +1,100 @@
+// Sums up a pool of border pixels' rises.
+
+import sorted/numbers
+
+import ./border { Rises, fills }
+import ./inputs { Exposure, is_positive }
+
+// A border pixel's rise, with the pixel's read noise, and how much it counts for in a mean.
+pub data Sample { rise: F64, read_noise: F64, weight: F64 }
+
+pub fn Sample.less(self, drift: F64) -> Sample { Sample { ..self, rise: @rise - drift } }
+
+// One frame's samples, laid out like its `Rises`.
+pub type Samples = List<List<Sample?>>
+
+// `own` is the calibration's image, and `usual` stands in for a bad item of it. That's NaN if there
+// are only bad ones.
+pub data ReadNoise { own: [F32], usual: F64 }
+
+pub fn ReadNoise.samples(self, layout: Exposure, rises: Rises) -> Samples {
+  proved require layout.is_valid() and @own.size == layout.area() and fills(rises, layout)
+  claim fills(result, layout)
+
+  List.filled_by(layout.height, y => {
+    row = @own.chunk(y, layout.width)
+    List.filled_by(rises[y].size, at => {
+      rises[y][at].map(rise => sample(rise, F64(row[layout.border_column(y, at)]), @usual))
+    })
+  })
+}
+
+// A noisy pixel counts for less, by its variance. A quiet one counts for no more than usual, since
+// a dead pixel is the quietest of all.
+fn sample(rise: F64, own: F64, usual: F64) -> Sample {
+  read_noise = if is_positive(own) { own } else if is_positive(usual) { usual } else { 0.0 }
+  weight = if read_noise > usual { (usual / read_noise).powi(2) } else { 1.0 }
+  Sample { rise, read_noise, weight }
+}
+
+// A median moves in whole counts, and its errors add up from frame to frame where a mean's cancel.
+// So it's only for a first look. The mean leaves out far outliers.
+pub type Average = median | mean
+
+pub fn Average.of(self, pool: [Sample]) -> F64? {
+  match self {
+    :median => median(pool.map(sample => sample.rise))
+    :mean => (try Fence.of(pool)).tally(pool).mean()
+  }
+}
+
+pub fn median(take values: List<F64>) -> F64? {
+  if values.is_empty() { return none }
+
+  numbers.sort_floats(edit values)
+  (values[(values.size - 1) / 2] + values[values.size / 2]) / 2.0
+}
+
+// The weighted sum of some rises, and how many they count for.
+pub data Tally { total: F64 = 0.0, weight: F64 = 0.0 }
+
+pub fn Tally.mean(self) -> F64? {
+  if @weight > 0.0 { @total / @weight } else { none }
+}
+
+// A pool's quartiles, which its outliers are judged by.
+pub type Fence { lower: F64, upper: F64 }
+
+pub fn Fence.of(pool: [Sample]) -> Fence? {
+  var rises = pool.map(sample => sample.rise)
+  if rises.is_empty() { return none }
+
+  numbers.sort_floats(edit rises)
+  quarter = (rises.size - 1) / 4
+  Fence { lower: rises[quarter], upper: rises[rises.size - 1 - quarter] }
+}
+
+// Tukey's limit for far outliers, in interquartile ranges. It's 4.7 standard deviations from the
+// mean of normal noise.
+const far = 3.0
+
+// The interquartile range of a pixel's rises, for each count of its read noise.
+const range_per_noise = 1.9
+
+// Adds up the rises that aren't far outliers.
+pub fn Fence.tally(self, samples: [Sample]) -> Tally {
+  // Readings are whole counts, so a quiet border's quartiles can be equal.
+  pools_range = max(@upper - @lower, 1.0)
+  var tally = Tally {}
+  for sample in samples {
+    // A reading's noise is in two rises, and only cancels if both count. So a rise isn't left out
+    // for being as noisy as its pixel is known to be.
+    reach = far * max(pools_range, range_per_noise * sample.read_noise)
+    if @lower - reach <= sample.rise <= @upper + reach {
+      tally.total += sample.weight * sample.rise
+      tally.weight += sample.weight
+    }
+  }
+
+  tally
+}
