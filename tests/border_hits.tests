@@ -52,6 +52,15 @@ test "a hit on six rows of the left border leaves no stripe" {
   expect_harmless(square(), each(150, 3000), 5, (x, y) => x < 4 and 20 <= y <= 25, "5.00 ± 1.23")
 }
 
+test "a hit on six rows of the left border leaves no stripe in an exposure of two frames" {
+  var scene = steady(48, 48, 2, Border { top: 4, bottom: 4, left: 4, right: 4 }, 100)
+  scene.add((frame, x, y) => if frame == 1 and x < 4 and 20 <= y <= 25 { 3000 } else { 0 })
+  images = scene.fit()
+  for y in 4..44 {
+    expect shown(images, y * 48 + 24) == "100.00 ± 15.81" and images.flags[y * 48 + 24] == 0
+  }
+}
+
 test "a hit on two of a row's eight border pixels is left out of its drift" {
   expect_harmless(one_row(4), each(200, 3000), 2, (x, _) => x < 2, "100.00 ± 6.08")
 }
