@@ -4,16 +4,16 @@ import random
 
 import ../core/inputs { Border }
 import ../core/quality { flag_jump, flag_saturated }
-import ./scene { Scene }
+import ./scene { Images, Scene }
 
 const light = 100
 
 // The drift is sudden, and differs by channel if the border can show that. The noise is too small
 // to be taken for a jump, even in the drift.
-fn quiet_scene(edit rng: random.Rng) -> Scene {
+fn quiet_scene(frames: Size, edit rng: random.Rng) -> Scene {
   channels = rng.between(1, 3)
   (width, height) = (channels * rng.between(7, 36 / channels), rng.between(5, 12))
-  var scene = Scene.new(width, height, rng.between(4, 7), (_, _, _) => 0)
+  var scene = Scene.new(width, height, frames, (_, _, _) => 0)
   (top, bottom) = (rng.between(0, 2), rng.between(0, 2))
   (left, right) = (rng.between(if top + bottom == 0 { 1 } else { 0 }, 3), rng.between(0, 3))
   scene.border = Border { top, bottom, left, right }
@@ -51,11 +51,12 @@ fn pools(scene: Scene) -> List<List<Int>> {
 }
 
 // Returns the frame at which each pixel is struck, if it is. One frame gets as many hits as it can
-// without reaching half of any pool, and then another does.
+// without reaching half of any pool, and then another does, if there's room for both.
 fn minority(scene: Scene, edit rng: random.Rng) -> List<Int?> {
   all_pools = pools(scene)
   var struck = List<Int?>.filled(scene.flags.size, none)
-  for frame in rng.sample(List.filled_by(scene.frames - 1, at => at + 1), 2) {
+  frames = List.filled_by(scene.frames - 1, at => at + 1)
+  for frame in rng.sample(frames, if frames.size > 2 { 2 } else { 1 }) {
     var pixels = List.filled_by(struck.size, pixel => pixel)
     rng.shuffle(edit pixels)
     for pixel in pixels {
@@ -64,9 +65,12 @@ fn minority(scene: Scene, edit rng: random.Rng) -> List<Int?> {
       }
 
       struck[pixel] = frame
-      is_too_many =
-        all_pools.any(pool => 2 * pool.count(other => struck[other] == frame) >= max(pool.size, 1))
-      if is_too_many { struck[pixel] = none }
+      for at, pool in all_pools {
+        // With two frames, README.md's limit for a channel is a quarter.
+        parts = if at < scene.channels and scene.frames == 2 { 4 } else { 2 }
+        hits = pool.count(other => struck[other] == frame)
+        if parts * hits >= max(pool.size, 1) { struck[pixel] = none }
+      }
     }
   }
 
@@ -83,19 +87,23 @@ fn with_hits(take scene: Scene, struck: [Int?], edit rng: random.Rng) -> Scene {
   scene
 }
 
+fn is_near_the_truth(scene: Scene, images: Images, pixel: Int) -> Bool {
+  rise = if scene.is_lit(pixel % scene.width, pixel / scene.width) { light } else { 0 }
+  error = F64(images.slope[pixel]) - F64(rise) / scene.frame_seconds
+  error.abs() < 3.0 * F64(images.uncertainty[pixel])
+}
+
 test "hits on under half of a pool flag no other pixel, and their sizes change nothing" (
   seed: u64,
 ) {
   set_time_limit(120s)
   var rng = random.new(seed)
-  scene = quiet_scene(edit rng)
+  scene = quiet_scene(rng.between(4, 7), edit rng)
   struck = minority(scene, edit rng)
   images = with_hits(scene, struck, edit rng).fit()
   for pixel, flags in images.flags {
     expect flags == if struck[pixel] is none { 0 } else { flag_jump }
-    rise = if scene.is_lit(pixel % scene.width, pixel / scene.width) { light } else { 0 }
-    error = F64(images.slope[pixel]) - F64(rise) / scene.frame_seconds
-    expect error.abs() < 3.0 * F64(images.uncertainty[pixel])
+    expect is_near_the_truth(scene, images, pixel)
   }
 
   resized = with_hits(scene, struck, edit rng).fit()
@@ -109,12 +117,27 @@ test "hits on under half of a pool flag no other pixel, and their sizes change n
   }
 }
 
+test "however short the exposure, hits on under half of a row's pool spoil no other pixel" (
+  seed: u64,
+) {
+  set_time_limit(120s)
+  var rng = random.new(seed)
+  scene = quiet_scene(each(2, 3), edit rng)
+  struck = minority(scene, edit rng)
+  images = with_hits(scene, struck, edit rng).fit()
+  for pixel, frame in struck {
+    if frame is not none { continue }
+    expect images.flags[pixel] == 0
+    expect is_near_the_truth(scene, images, pixel)
+  }
+}
+
 // The hits here may be faint, go down, or strike the whole border. They come in the last frame, so
 // that saturating a pixel there takes away the same rise.
 test "a border pixel that's flagged for a jump might as well have saturated there" (seed: u64) {
   set_time_limit(120s)
   var rng = random.new(seed)
-  var scene = quiet_scene(edit rng)
+  var scene = quiet_scene(rng.between(4, 7), edit rng)
   (width, last, share) = (scene.width, scene.frames - 1, rng.float())
   largest = rng.choice([100, 300, 3000]) else panic("there are three")
   var sizes = List.filled(scene.flags.size, 0)
