@@ -40,7 +40,9 @@
   of the drift, and it isn't flagged as unmeasured.
 - A rise that isn't cut is still left out of the drift if it's over three interquartile ranges outside
   the quartiles of its pool's uncut rises, and over 5.7 times its pixel's read noise outside them.
-  That takes five or more of those, with under a quarter of them that far out.
+  That takes five or more of those, with under a quarter of them that far out. In an exposure of two
+  frames, a row's pool instead takes its quartiles to be its median, plus and minus the median
+  distance from that, which keeps out hits on under half of it.
 - The uncertainty has read noise and photon noise. It leaves out the error of the drift and of the
   calibration, so read noise should be measured on frames whose drift was subtracted.
 - Border pixels are fitted and flagged like any others, except that their jumps are settled before

@@ -77,7 +77,8 @@ pool's median is taken for the drift:
 A hit is clear if it stands out from the rest of its pool, so the limit comes sooner where those
 disagree among themselves: if some glow, or if rows drift apart faster than their pools can follow.
 A hit is also missed in a pixel that has no clean rises to outnumber it, and then only the limit on
-far outliers in [NOTES.md](NOTES.md) keeps it out of the drift.
+far outliers in [NOTES.md](NOTES.md) keeps it out of the drift. In an exposure of two frames, that's
+every hit: none is flagged, and the limit is half of a row's pool but a quarter of a channel's.
 
 **The border's jumps are settled against an estimate of the drift,** and the final drift is then
 measured without them. A rise that was kept can be over the threshold against that, by up to twice

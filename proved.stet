@@ -91,7 +91,15 @@ pub proof fn other_readings_are_ignored(
 
   same_after_search(a, b, calibration, flags, method, first.references, second.references)
   noise = read_noise_of(a.layout(), calibration, flags)
-  same_steps(a, b, options, noise, first.references, second.references, :mean)
+  same_steps(
+    a,
+    b,
+    options,
+    noise,
+    first.references,
+    second.references,
+    Average.for_frames(a.frames),
+  )
   same_lists(a, b, calibration, method, first.references, second.references, x, y)
   same_answer(a, b, calibration, options, first, second, x, y, given)
 }

@@ -14,7 +14,7 @@ import ./drift { Drift }
 import ./inputs { Calibration, Exposure, Options, is_positive }
 import ./jumps
 import ./linearity { Curves }
-import ./pool { ReadNoise, median }
+import ./pool { Average, ReadNoise, median }
 import ./quality { flag_do_not_use }
 import ./rises
 import ./usable { is_usable }
@@ -54,7 +54,7 @@ pub fn measure_drift(
   noise = read_noise_of(exposure.layout(), calibration, flags)
   estimate = estimate_drift(exposure, calibration, options, flags)
   references = search(exposure, calibration, options, flags, estimate)
-  Drift.measure(exposure, options, noise, references, :mean)
+  Drift.measure(exposure, options, noise, references, Average.for_frames(exposure.frames))
 }
 
 // The drift that the border's jumps are settled against.
@@ -73,7 +73,7 @@ pub fn estimate_drift(
   rough =
     Drift.measure(exposure, options, noise, find_references(exposure, calibration, flags), :median)
   references = search(exposure, calibration, options, flags, rough)
-  Drift.measure(exposure, options, noise, references, :mean)
+  Drift.measure(exposure, options, noise, references, Average.for_frames(exposure.frames))
 }
 
 pub spec fn is_mean_of_references(
@@ -87,7 +87,10 @@ pub spec fn is_mean_of_references(
   require options.is_valid() and flags.size == exposure.area() and drift.covers(exposure)
 
   noise = read_noise_of(exposure.layout(), calibration, flags)
-  identical(drift, Drift.measure(exposure, options, noise, drift.references, :mean))
+  identical(
+    drift,
+    Drift.measure(exposure, options, noise, drift.references, Average.for_frames(exposure.frames)),
+  )
 }
 
 pub spec fn lists_jumps(

@@ -38,13 +38,20 @@ fn sample(rise: F64, own: F64, usual: F64) -> Sample {
 }
 
 // A median moves in whole counts, and its errors add up from frame to frame where a mean's cancel.
-// So it's only for a first look. The mean leaves out far outliers.
-pub type Average = median | mean
+// So it's only for a first look. Either mean leaves out far outliers: `mean` if they're under a
+// quarter of the pool, and `wary_mean` if they're under half.
+pub type Average = median | mean | wary_mean
+
+// A pixel with just one rise can't be searched for jumps, so then the pools have all of their hits.
+pub fn Average.for_frames(frames: Int) -> Average {
+  if frames > 2 { :mean } else { :wary_mean }
+}
 
 pub fn Average.of(self, pool: [Sample]) -> F64? {
   match self {
     :median => median(pool.map(sample => sample.rise))
     :mean => (try Fence.of(pool)).tally(pool).mean()
+    :wary_mean => (try Fence.around_median(pool)).tally(pool).mean()
   }
 }
 
@@ -72,6 +79,13 @@ pub fn Fence.of(pool: [Sample]) -> Fence? {
   numbers.sort_floats(edit rises)
   quarter = (rises.size - 1) / 4
   Fence { lower: rises[quarter], upper: rises[rises.size - 1 - quarter] }
+}
+
+// Half of the rises are between these too, but it takes half of them to move one far.
+fn Fence.around_median(pool: [Sample]) -> Fence? {
+  center = try median(pool.map(sample => sample.rise))
+  distance = try median(pool.map(sample => (sample.rise - center).abs()))
+  Fence { lower: center - distance, upper: center + distance }
 }
 
 // Tukey's limit for far outliers, in interquartile ranges. It's 4.7 standard deviations from the

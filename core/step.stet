@@ -24,7 +24,11 @@ pub fn Step.measure(
   claim result.channels.size == layout.channels and result.rows.size == layout.height
 
   samples = noise.samples(layout, rises)
-  channels = channel_steps(layout, options, samples, average)
+
+  // The top rows are about half of a channel's pool. If they drifted away from the bottom, a wary
+  // mean would leave them out of some channels and not of others.
+  channels_average = if average is :wary_mean { Average.mean } else { average }
+  channels = channel_steps(layout, options, samples, channels_average)
   rows = row_steps(layout, options, samples, channels, average, 0, layout.height)
   Step { channels, rows }
 }

@@ -39,7 +39,7 @@ proof fn same_estimate(
     search(b, calibration, options, flags, rough_b),
   )
   same_after_search(a, b, calibration, flags, method, cut_a, cut_b)
-  same_steps(a, b, options, noise, cut_a, cut_b, :mean)
+  same_steps(a, b, options, noise, cut_a, cut_b, Average.for_frames(a.frames))
 }
 
 proof fn same_before_search(

@@ -180,6 +180,14 @@ test "saturated or ruled-out top or bottom pixels don't turn the rows' drift int
   expect shown(images, 4 * 24 + 12) == "100.00 ± 6.08" and images.flags[4 * 24 + 12] == 0
 }
 
+test "in two frames, gaps don't make one channel follow the top rows and another the bottom" {
+  var scene = Scene { ..steady(24, 10, 2, Border { top: 2, bottom: 2 }, 100), channels: 2 }
+  scene.add((frame, _, y) => if y < 2 { 900 * frame } else { 0 })
+  for pixel in [5, 9 * 24 + 17] { scene.flags[pixel] = flag_do_not_use }
+  images = scene.fit()
+  expect images.slope[5 * 24 + 5].is_near(images.slope[5 * 24 + 17], 1e-3)
+}
+
 test "a hit on a top pixel that's ruled out changes no other pixel" {
   var scene = torn()
   scene.flags[9] = flag_do_not_use

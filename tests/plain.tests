@@ -7,7 +7,7 @@ pub data Answer { fit: (F64, F64)?, flags: u32 }
 
 // A way to measure drift: by medians or by means, and without some of each pixel's rises. A rise's
 // position is that of the frame before it.
-data Method { is_median: Bool, cut: List<List<Int>>, usual_noise: F64? }
+data Method { is_median: Bool, cut: List<List<Int>>, usual_noise: F64?, is_wary: Bool = false }
 
 // The border is searched with the medians' drift, and then again with the means of what that kept.
 pub fn answers(scene: Scene) -> List<Answer> {
@@ -30,7 +30,8 @@ data Step { channels: List<F64?>, rows: List<F64?> }
 fn drift_steps(scene: Scene, method: Method) -> List<Step> {
   List.filled_by(max(scene.frames - 1, 0), before => {
     channels = channel_steps(scene, method, before + 1)
-    rows = List.filled_by(scene.height, y => row_step(scene, method, before + 1, channels, y))
+    for_rows = Method { ..method, is_wary: scene.frames == 2 }
+    rows = List.filled_by(scene.height, y => row_step(scene, for_rows, before + 1, channels, y))
     Step { channels, rows }
   })
 }
@@ -154,7 +155,7 @@ fn channel_steps(scene: Scene, method: Method, frame: Int) -> List<F64?> {
   }
 
   if method.is_median or scene.channels == 1 { return pools.map(rises => average(method, rises)) }
-  fit_channels_and_rows(scene, pools.flat_map(rises => without_outliers(rises)))
+  fit_channels_and_rows(scene, pools.flat_map(rises => without_outliers(method, rises)))
 }
 
 // Fits the channels to what the rows leave, and the rows to what the channels leave, in turn.
@@ -229,7 +230,7 @@ fn row_step(scene: Scene, method: Method, frame: Int, channels: [F64?], y: Int) 
 fn average(method: Method, points: [Point]) -> F64? {
   if points.is_empty() { return none }
   if method.is_median { return median(points.map(point => point.rise)) }
-  weighted_mean(without_outliers(points))
+  weighted_mean(without_outliers(method, points))
 }
 
 fn median(values: [F64]) -> F64 {
@@ -237,11 +238,19 @@ fn median(values: [F64]) -> F64 {
   mean(values.sorted_by(value => value)[outer..values.size - outer])
 }
 
-fn without_outliers(points: [Point]) -> List<Point> {
+fn without_outliers(method: Method, points: [Point]) -> List<Point> {
   if points.is_empty() { return [] }
 
-  lower = points.sorted_by(point => point.rise)[(points.size - 1) / 4].rise
-  upper = points.sorted_by(point => -point.rise)[(points.size - 1) / 4].rise
+  rises = points.map(point => point.rise)
+  (lower, upper) = if method.is_wary {
+    center = median(rises)
+    distance = median(rises.map(rise => (rise - center).abs()))
+    (center - distance, center + distance)
+  } else {
+    quarter = (rises.size - 1) / 4
+    (rises.sorted_by(rise => rise)[quarter], rises.sorted_by(rise => -rise)[quarter])
+  }
+
   points.filter(point => {
     reach = 3.0 * max(max(upper - lower, 1.0), 1.9 * point.noise)
     lower - reach <= point.rise <= upper + reach
