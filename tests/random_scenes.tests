@@ -92,9 +92,7 @@ pub fn random_scene(layout: Layout, seed: u64) -> Scene {
   scene
 }
 
-test "the fit agrees with the plain version" (seed: u64) {
-  set_time_limit(120s)
-  scene = random_scene(each(Layout.all), seed)
+fn expect_plain_answers(scene: Scene) {
   images = scene.fit()
   for pixel, expected in plain.answers(scene) {
     expect images.flags[pixel] == expected.flags
@@ -105,6 +103,16 @@ test "the fit agrees with the plain version" (seed: u64) {
       expect images.has_no_number(pixel)
     }
   }
+}
+
+test "the fit agrees with the plain version" (seed: u64) {
+  set_time_limit(120s)
+  expect_plain_answers(random_scene(each(Layout.all), seed))
+}
+
+// In some of this scene's frames, each channel has one top or bottom rise, and so no scatter.
+test "rounding doesn't decide whether the rows' drift is taken off" {
+  expect_plain_answers(random_scene(:lopsided, 7885337487766543167))
 }
 
 fn bits(image: [F32]) -> List<u32> { image.map(value => value.bits()) }
