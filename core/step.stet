@@ -37,6 +37,9 @@ pub fn Step.measure(
 // pixels, a round may only halve the error. Most frames stop after one or two.
 const max_levelings = 6
 
+// A scatter that falls by fewer counts than this may have done so by rounding alone.
+const rounding = 1e-6
+
 // The top and bottom rows have their rows' drift too. That does no harm while each channel takes
 // the same share of it, but a median takes one row's or another's, and a missing rise leaves a row
 // short of pixels. So then the channels are measured again, with the rows' drift taken off.
@@ -73,7 +76,7 @@ fn channel_steps(
       + List<F64?>.filled(height - top - bottom, none)
       + row_steps(layout, options, samples, best.steps, average, height - bottom, height)
     leveled = measure_ends(layout, samples, rows, average)
-    if not (margin * leveled.scatter < best.scatter) { break }
+    if not (margin * leveled.scatter + rounding < best.scatter) { break }
     best = leveled
     taken_off = rows
   }

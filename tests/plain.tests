@@ -149,7 +149,7 @@ fn channel_steps(scene: Scene, method: Method, frame: Int) -> List<F64?> {
     steps = pools.map(rises => average(method, rises))
     leveled =
       end_pools(scene, method, frame, y => row_step(scene, method, frame, steps, y) else 0.0)
-    limit = scatter(method, pools) / if method.is_median { 1.0 } else { 2.0 }
+    limit = (scatter(method, pools) - 1e-6) / if method.is_median { 1.0 } else { 2.0 }
     if scatter(method, leveled) >= limit { break }
     pools = leveled
   }
