@@ -14,6 +14,12 @@ test "a hit is left out of the common rise, whatever its size" {
   expect common([1.0, 5.0, hit, 2.0, 4.0]) == 3.0
 }
 
+test "a rise that's just at the limit is kept, however the drift that came off it rounds" {
+  drift = F64(each(1..40)) / 7.0
+  pool = [-3.0, 0.0, 1.0, 2.0, 8.0].map(rise => rise - drift)
+  expect ((common(pool) else F64.nan()) + drift).is_near(1.6, 1e-9)
+}
+
 test "two halves of a border that disagree both count" {
   expect common([-100.0, -101.0, -99.0, -100.0, 200.0, 201.0, 199.0, 200.0]) == 50.0
 }

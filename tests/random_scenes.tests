@@ -115,6 +115,10 @@ test "rounding doesn't decide whether the rows' drift is taken off" {
   expect_plain_answers(random_scene(:lopsided, 7885337487766543167))
 }
 
+test "rounding doesn't decide whether a side pixel's rise is a far outlier" {
+  expect_plain_answers(random_scene(:usual, 13447379931038286466))
+}
+
 fn bits(image: [F32]) -> List<u32> { image.map(value => value.bits()) }
 
 test "rewriting all that follows saturation changes no bit of any image" (seed: u64) {
