@@ -5,6 +5,9 @@ import sorted/numbers
 import ./border { Rises, fills }
 import ./inputs { Exposure, is_positive }
 
+// Readings are whole counts, so ties are common. Numbers of counts that are this close are a tie.
+pub const rounding = 1e-6
+
 // A border pixel's rise, with the pixel's read noise, and how much it counts for in a mean.
 pub data Sample { rise: F64, read_noise: F64, weight: F64 }
 
@@ -103,7 +106,7 @@ pub fn Fence.tally(self, samples: [Sample]) -> Tally {
   for sample in samples {
     // A reading's noise is in two rises, and only cancels if both count. So a rise isn't left out
     // for being as noisy as its pixel is known to be.
-    reach = far * max(pools_range, range_per_noise * sample.read_noise)
+    reach = far * max(pools_range, range_per_noise * sample.read_noise) + rounding
     if @lower - reach <= sample.rise <= @upper + reach {
       tally.total += sample.weight * sample.rise
       tally.weight += sample.weight

@@ -5,7 +5,7 @@
 
 import ./border { Rises, fills }
 import ./inputs { Exposure, Options }
-import ./pool { Average, ReadNoise, Sample, Samples }
+import ./pool { Average, ReadNoise, Sample, Samples, rounding }
 import ./shares
 
 // How far each channel and each row drifted since the frame before. It's zero where the detector
@@ -36,9 +36,6 @@ pub fn Step.measure(
 // The rows' drift is itself measured against the channels', so where rows have different side
 // pixels, a round may only halve the error. Most frames stop after one or two.
 const max_levelings = 6
-
-// A scatter that falls by fewer counts than this may have done so by rounding alone.
-const rounding = 1e-6
 
 // The top and bottom rows have their rows' drift too. That does no harm while each channel takes
 // the same share of it, but a median takes one row's or another's, and a missing rise leaves a row

@@ -252,7 +252,7 @@ fn without_outliers(method: Method, points: [Point]) -> List<Point> {
   }
 
   points.filter(point => {
-    reach = 3.0 * max(max(upper - lower, 1.0), 1.9 * point.noise)
+    reach = 3.0 * max(max(upper - lower, 1.0), 1.9 * point.noise) + 1e-6
     lower - reach <= point.rise <= upper + reach
   })
 }
