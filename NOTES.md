@@ -4,6 +4,17 @@
 - Should a hit's neighbors lose that rise too? Rule 6 can't hold for a hit that's too faint to find,
   such as the edge of a wide one, and README.md gives the bias. Cutting the neighbors would remove some
   of it, but would flag unharmed pixels. For now, each pixel is judged by its own ramp.
+- Should the uncertainty include the drift's error? Rule 6 doesn't hold where that's large: in small
+  pools, and in long, dark exposures whose border takes many hits. README.md has the sizes. For now,
+  it's left out.
+- What if a frame has several channels, but no top or bottom border? For now, they're taken to share
+  one drift, so if they don't, slopes are wrong with no flag. Instead, the outer channels could use
+  their own side columns, and the others be flagged `drift_unmeasured`.
+- Should a hot or dead border pixel be found? For now, it's taken for drift unless I rule it out.
+- Should lit pixels be flagged when half of their pool is hit? For now they often aren't, and can be
+  far off. Flagging them whenever much of a pool is cut would catch some of those, and some good rows.
+- Should a pixel that loses half of its rises be unknown? For now it gets a slope, which can be a
+  jump's. Making it unknown would also cost every pixel that has three readings and one hit.
 
 ## Rules that must always hold
 1. A jump that was detected, in a lit pixel or a border pixel, contributes to no pixel's slope.
@@ -16,10 +27,11 @@
 6. Slopes aren't biased, and they scatter by as much as their uncertainties say.
 
 ## Other rules
-- Frames are evenly spaced, and only saturation makes a single reading unusable.
+- Frames are evenly spaced, and only saturation makes a single reading unusable. A reading of zero
+  counts like any other.
 - Jumps are cut one at a time, the worst first, and may go up or down. Of two rises that disagree,
-  the one nearer to zero is kept. A pixel always keeps at least one rise, so if most of its rises
-  were hit, the slope can be a jump's. It's still flagged as having a jump.
+  the one nearer to zero is kept. A pixel always keeps at least one rise, so if half or more of its
+  rises were hit, the slope can be a jump's. It's flagged as having a jump, unless all were hit alike.
 - A pixel with just two usable readings can't be searched for jumps, and is fitted as it is.
 - Saturation is judged on the raw reading. Gain and read noise are taken to describe the corrected
   counts.
@@ -35,7 +47,8 @@
 - Channels are only compared within a row, so that each takes the same share of the top and bottom
   rows' own drift. In a frame where a pixel of those gives no rise, because it's cut, saturated or
   ruled out, what the side columns show of that drift is taken off first, if that more than halves
-  their scatter.
+  their scatter. Channels that have no usable row in common, even by way of other channels, can still
+  take different shares, with no flag.
 - If there's just one channel, and its top and bottom rows give no rise, the side columns measure all
   of the drift, and it isn't flagged as unmeasured.
 - A rise that isn't cut is still left out of the drift if it's over three interquartile ranges outside

@@ -58,7 +58,7 @@ The stack isn't copied. A call uses every core unless you call `ramps_limit_thre
 threads may call at once. On four cores with AVX-512, 2048 x 2048 x 10 readings took 0.1 s, and
 4096 x 4096 x 100 took about 3 s. Each jump in a pixel costs another pass over its ramp, so a
 threshold or read noise that's far too low is slow: cutting nearly every rise of 1,000 took at least
-45 times as long.
+45 times as long. Time also grows with `row_smoothing`: over all 2048 rows, it took 20 times as long.
 
 ## Cosmic rays in the border
 A channel's drift is measured by a pool of pixels, those in its top and bottom border. A row's pool is
@@ -100,6 +100,20 @@ In the border, a missed hit is taken for drift, so the rest of its channel or ro
 about 5% of all pixels took a faint hit, the unharmed dim ones were low by 0.1 to 0.3 of an
 uncertainty. No flag shows either error.
 
+## Errors in the drift
+The uncertainty leaves these out, and no flag shows them. The sizes are from simulated dark fields,
+where they matter most.
+
+- **A small pool is noisy.** With four pixels in a row's pool, slopes scattered by 1.1 times their
+  uncertainties, and with one, by 1.4 times.
+- **A rise that's cut from the border leaves its noise behind,** which adds up over a long exposure.
+  With one reading in 500 hit, slopes scattered by 1.01 times their uncertainties at 100 frames, and
+  1.3 times at 400. With `row_smoothing` at 0, false jumps alone made that 1.5 times at 400.
+- **A hot or dead border pixel is taken for drift,** so flag it `do_not_use`. One that gained 50 counts
+  a frame put its rows 3 uncertainties low, at 100 frames.
+- **With no top or bottom border, the channels share one drift.** If one of two drifts by 20 counts a
+  frame, it reads 10 too high, and the other 10 too low.
+
 ## What's proved
 For every input, the following holds of the images that `ramps_fit` writes. The main claims are in
 [ramps.stet](ramps.stet) and [proved.stet](proved.stet), and their terms are in [rules/](rules).
@@ -137,9 +151,12 @@ For every input, the following holds of the images that `ramps_fit` writes. The 
 That the images don't overlap each other or an input, and that there's enough memory.
 
 ## What's only tested
-- How the border's kept rises are pooled and averaged into drift, and so when that's unmeasured, and
-  that clear hits on under half of a pool flag no other pixel. So is the read noise that a border
-  pixel borrows.
+- How the border's kept rises are pooled, weighted and averaged into drift, and so when that's
+  unmeasured. The proofs would still hold if no drift were subtracted at all.
+- That clear hits on under half of a pool flag no other pixel, that the border's noise cancels from
+  frame to frame, and that gaps in the top and bottom rows bias no channel while one of those is whole.
+- The read noise that a border pixel borrows, and that a ruled-out pixel's calibration changes no
+  other pixel.
 - That the formulas for nonlinearity, a jump's threshold, slope and uncertainty are the right ones.
   The proofs only show that the code follows those in rules/. Random exposures, with tiny, lopsided
   and realistic borders, are compared with a plain version that solves each pixel's whole covariance
@@ -148,8 +165,8 @@ That the images don't overlap each other or an input, and that there's enough me
 - That real hits are found, whether they're single pixels, streaks or blobs, that faint ones are
   found as often as the threshold says, and that good pixels are seldom flagged.
 - That slopes are unbiased and scatter by their uncertainties, to within 5% of an uncertainty and 3%,
-  on simulated exposures, apart from the hits that are too faint to find. No real detector's data has
-  been tried.
+  on simulated exposures, apart from the hits that are too faint to find and the errors in the drift
+  above. No real detector's data has been tried.
 - That the images are the same on one thread or several.
 
 [NOTES.md](NOTES.md) has the open questions, and the finer rules.
