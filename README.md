@@ -108,7 +108,7 @@ where they matter most.
   uncertainties, and with one, by 1.4 times.
 - **A rise that's cut from the border leaves its noise behind,** which adds up over a long exposure.
   With one reading in 500 hit, slopes scattered by 1.01 times their uncertainties at 100 frames, and
-  1.3 times at 400. With `row_smoothing` at 0, false jumps alone made that 1.5 times at 400.
+  1.3 times at 400. With no hits, but `row_smoothing` at 0, it was 1.5 times at 400.
 - **A hot or dead border pixel is taken for drift,** so flag it `do_not_use`. One that gained 50 counts
   a frame put its rows 3 uncertainties low, at 100 frames.
 - **With no top or bottom border, the channels share one drift.** If one of two drifts by 20 counts a
