@@ -1,0 +1,100 @@
+// Stripes: frames with several channels and side columns, but no top or bottom border.
+
+import ../core/inputs { Border }
+import ../core/quality { flag_do_not_use, flag_drift_unmeasured, flag_jump, flag_unknown }
+import ./scene { Scene }
+
+// Each channel is eight columns wide, and lit pixels gain 100 counts a second.
+fn stripe(channels: Size, drift: fn(Int, Int, Int) -> Int, border: Border = sides) -> Scene {
+  width = 8 * channels
+  scene = Scene.new(width, 4, 6, (frame, x, y) => {
+    is_lit = border.left <= x < width - border.right
+    1000 + (if is_lit { 100 * frame } else { 0 }) + drift(frame, x / 8, y)
+  })
+
+  Scene { ..scene, border, channels, frame_seconds: 1.0 }
+}
+
+const sides = Border { left: 2, right: 2 }
+
+fn left_creeps(frame: Int, channel: Int, _y: Int) -> Int {
+  if channel == 0 { 20 * frame } else { 0 }
+}
+
+// Expects each strip of eight columns to have these flags, and its lit pixels to have this slope.
+// `others` gives the flags that some pixels have as well.
+fn expect_strips(scene: Scene, slopes: [F32], flags: [u32], others: [(Int, u32)] = []) {
+  images = scene.fit()
+  for pixel, slope in images.slope {
+    (x, y) = (pixel % scene.width, pixel / scene.width)
+    if scene.is_lit(x, y) {
+      expect slope.is_near(slopes[x / 8], 0.005)
+      expect slopes[x / 8] != 100.0 or images.uncertainty[pixel].is_near(4.02, 0.005)
+    }
+
+    own = others.first_where(other => other.0 == pixel).map(other => other.1) else 0
+    ruled_out = if scene.flags[pixel] == 0 { 0 } else { flag_do_not_use | flag_unknown }
+    expect images.flags[pixel] == (flags[x / 8] | own | ruled_out)
+  }
+}
+
+const inner_unmeasured = [0, flag_drift_unmeasured, flag_drift_unmeasured, 0]
+
+test "a channel's steady drift is measured in its own side columns" {
+  scene = stripe(2, left_creeps)
+  expect_strips(scene, [100.0, 100.0], [0, 0])
+  for pixel, slope in scene.fit().slope {
+    expect scene.is_lit(pixel % 16, pixel / 16) or slope.abs() < 0.005
+  }
+}
+
+test "a channel's sudden drift isn't a jump, if its own side columns show it" {
+  scene = stripe(2, (frame, channel, _) => if channel == 0 and frame >= 3 { 500 } else { 0 })
+  expect_strips(scene, [100.0, 100.0], [0, 0])
+  for pixel, slope in scene.fit().slope {
+    expect scene.is_lit(pixel % 16, pixel / 16) or slope.abs() < 0.005
+  }
+}
+
+test "a channel with no side columns is flagged, and takes the mean of the others' drift" {
+  scene = stripe(4, (frame, channel, _) => [20, 30, 0, -10][channel] * frame)
+  expect_strips(scene, [100.0, 125.0, 95.0, 100.0], inner_unmeasured)
+}
+
+test "drift that the whole detector or a whole row shares is subtracted from every channel" {
+  var scene = stripe(4, (frame, _, y) => [0, 40, -30, 500, 480, 0][frame] + 3 * y * frame)
+  scene.options.row_smoothing = 0
+  expect_strips(scene, [100.0; 4], inner_unmeasured)
+}
+
+test "a hit on a side pixel is left out of its channel's drift" {
+  var scene = stripe(2, left_creeps)
+  scene.add((frame, x, y) => if frame >= 3 and (x, y) == (0, 1) { 3000 } else { 0 })
+  expect_strips(scene, [100.0, 100.0], [0, 0], [(16, flag_jump)])
+}
+
+test "a gap in one side doesn't turn the rows' drift into a channel's" {
+  var scene = stripe(2, (frame, channel, y) => left_creeps(frame, channel, y) + 3 * y * frame)
+  scene.options.row_smoothing = 0
+  for x in 0..2 { scene.flags[x] = flag_do_not_use }
+  expect_strips(scene, [100.0, 100.0], [0, 0])
+}
+
+test "a channel whose side columns are ruled out is flagged, like one that has none" {
+  var scene = stripe(2, left_creeps)
+  for y in 0..4 {
+    for x in 14..16 { scene.flags[y * 16 + x] = flag_do_not_use }
+  }
+
+  expect_strips(scene, [100.0, 80.0], [0, flag_drift_unmeasured])
+  expect_strips(
+    stripe(2, left_creeps, Border { left: 2 }),
+    [100.0, 80.0],
+    [0, flag_drift_unmeasured],
+  )
+}
+
+test "one channel has one drift, and with no border none is subtracted" {
+  expect_strips(Scene { ..stripe(2, left_creeps), channels: 1 }, [110.0, 90.0], [0, 0])
+  expect_strips(stripe(2, left_creeps, Border {}), [120.0, 100.0], [0, 0])
+}
