@@ -1,5 +1,5 @@
-// Laws that compare two calls of `fit`, to show which readings can't affect a pixel. None of this
-// is built.
+// Laws about `fit`'s answers. Most compare two calls, to show which readings can't affect a pixel.
+// None of this is built.
 
 part proofs/two_calls
 
@@ -13,6 +13,7 @@ import ./core/border_jumps {
 import ./core/drift { Drift }
 import ./core/inputs { Calibration, Exposure, Options }
 import ./core/pool { Average, ReadNoise }
+import ./core/quality { flag_drift_unmeasured, has }
 import ./core/usable { has_usable, has_usable_pair, is_usable, saturates }
 import ./rules/answer { answer_at, finding, is_listed, kept_of, without_frames }
 import ./rules/levels { Curve, curve_of, reading_of, rise_of, rises_of }
@@ -141,4 +142,55 @@ pub proof fn same_steps(
   prove every before in 0..a.frames - 1 {
     identical(rises_at(first, a, before + 1), rises_at(second, b, before + 1))
   }
+}
+
+// Whether a pixel is in the border, and has a rise into this frame that's usable and wasn't cut.
+pub spec fn shows_drift(
+  exposure: Exposure,
+  calibration: Calibration,
+  flags: [u32],
+  references: References,
+  x: Int,
+  y: Int,
+  frame: Int,
+) -> Bool {
+  jumps_at(references, exposure, x, y) is some(jumps)
+    and not is_listed(jumps, frame)
+    and not is_ruled_out(flags, y * exposure.width + x)
+    and is_usable(exposure, calibration, y * exposure.width + x, frame)
+}
+
+// With side columns but no top or bottom border, a pixel is flagged if there's any frame in which no
+// pixel of its channel shows the drift.
+pub proof fn unseen_drift_is_flagged(
+  exposure: Exposure,
+  calibration: Calibration,
+  options: Options,
+  flags: [u32],
+  x: Size,
+  y: Size,
+  frame: Size,
+  given: u32,
+) {
+  require exposure.is_valid(),
+    calibration.is_valid(exposure.area()),
+    options.is_valid(),
+    flags.size == exposure.area()
+  require exposure.border.top + exposure.border.bottom == 0,
+    exposure.border.left + exposure.border.right > 0
+  require x < exposure.width, y < exposure.height, 1 <= frame < exposure.frames
+
+  spec drift = measure_drift(exposure, calibration, options, flags)
+
+  require every row in 0..exposure.height {
+    every column in 0..exposure.width {
+      channel_at(exposure, column) != channel_at(exposure, x)
+        or not shows_drift(exposure, calibration, flags, drift.references, column, row, frame)
+    }
+  }
+
+  claim has(
+    answer_at(exposure, calibration, options, drift, x, y, given).flags,
+    flag_drift_unmeasured,
+  )
 }

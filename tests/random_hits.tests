@@ -3,13 +3,13 @@
 import random
 
 import ../core/inputs { Border }
-import ../core/quality { flag_jump, flag_saturated }
+import ../core/quality { flag_drift_unmeasured, flag_jump, flag_saturated }
 import ./scene { Images, Scene }
 
 const light = 100
 
-// The drift is sudden, and differs by channel if the border can show that. The noise is too small
-// to be taken for a jump, even in the drift.
+// The drift is sudden, and differs by channel. One that has no pool follows the mean of the others.
+// The noise is too small to be taken for a jump, even in the drift.
 fn quiet_scene(frames: Size, edit rng: random.Rng) -> Scene {
   channels = rng.between(1, 3)
   (width, height) = (channels * rng.between(7, 36 / channels), rng.between(5, 12))
@@ -21,11 +21,14 @@ fn quiet_scene(frames: Size, edit rng: random.Rng) -> Scene {
   scene.options.row_smoothing = rng.between(0, 5)
 
   for frame in 0..scene.frames {
-    drift = List.filled_by(channels, _ => rng.between(-1000, 1000))
+    own = List.filled_by(channels, _ => rng.between(-1000, 1000))
+    shown = List.filled_by(channels, at => at).filter(at => has_pool(scene, at))
+    mean = shown.sum(at => own[at]) / shown.size
+    drift = List.filled_by(channels, at => if shown.has(at) { own[at] } else { mean })
     for y in 0..height {
       for x in 0..width {
         signal = if scene.is_lit(x, y) { light * frame } else { 0 }
-        channel = if top + bottom == 0 { 0 } else { x * channels / width }
+        channel = x * channels / width
         scene.set(frame, x, y, u16(5000 + signal + drift[channel] + rng.between(-5, 5)))
       }
     }
@@ -34,15 +37,29 @@ fn quiet_scene(frames: Size, edit rng: random.Rng) -> Scene {
   scene
 }
 
+fn has_pool(scene: Scene, channel: Int) -> Bool {
+  width = scene.width / scene.channels
+  scene.border.top + scene.border.bottom > 0
+    or channel * width < scene.border.left
+    or (channel + 1) * width > scene.width - scene.border.right
+}
+
+// The flags of a pixel that wasn't struck.
+fn unharmed_flags(scene: Scene, pixel: Int) -> u32 {
+  channel = pixel % scene.width * scene.channels / scene.width
+  if has_pool(scene, channel) { 0 } else { flag_drift_unmeasured }
+}
+
 // The pixels that measure each channel's drift, and each row's.
 fn pools(scene: Scene) -> List<List<Int>> {
   (width, border) = (scene.width, scene.border)
   pixels = List.filled_by(width * scene.height, pixel => pixel)
   ends = pixels.filter(pixel => not (border.top <= pixel / width < scene.height - border.bottom))
   sides = pixels.filter(pixel => not (border.left <= pixel % width < width - border.right))
+  for_channels = if ends.is_empty() and scene.channels > 1 { sides } else { ends }
   List.filled_by(
     scene.channels,
-    channel => ends.filter(pixel => pixel % width * scene.channels / width == channel),
+    channel => for_channels.filter(pixel => pixel % width * scene.channels / width == channel),
   )
     + List.filled_by(
       scene.height,
@@ -102,7 +119,7 @@ test "hits on under half of a pool flag no other pixel, and their sizes change n
   struck = minority(scene, edit rng)
   images = with_hits(scene, struck, edit rng).fit()
   for pixel, flags in images.flags {
-    expect flags == if struck[pixel] is none { 0 } else { flag_jump }
+    expect flags == if struck[pixel] is none { unharmed_flags(scene, pixel) } else { flag_jump }
     expect is_near_the_truth(scene, images, pixel)
   }
 
@@ -127,7 +144,7 @@ test "however short the exposure, hits on under half of a row's pool spoil no ot
   images = with_hits(scene, struck, edit rng).fit()
   for pixel, frame in struck {
     if frame is not none { continue }
-    expect images.flags[pixel] == 0
+    expect images.flags[pixel] == unharmed_flags(scene, pixel)
     expect is_near_the_truth(scene, images, pixel)
   }
 }
