@@ -7,9 +7,6 @@
 - Should the uncertainty include the drift's error? Rule 6 doesn't hold where that's large: in small
   pools, and in long, dark exposures whose border takes many hits. README.md has the sizes. For now,
   it's left out.
-- What if a frame has several channels, but no top or bottom border? For now, they're taken to share
-  one drift, so if they don't, slopes are wrong with no flag. Instead, the outer channels could use
-  their own side columns, and the others be flagged `drift_unmeasured`.
 - Should a hot or dead border pixel be found? For now, it's taken for drift unless I rule it out.
 - Should lit pixels be flagged when half of their pool is hit? For now they often aren't, and can be
   far off. Flagging them whenever much of a pool is cut would catch some of those, and some good rows.
@@ -25,6 +22,10 @@
 5. A call that's refused leaves my images as they were, and no reading or calibration value crashes
    my pipeline.
 6. Slopes aren't biased, and they scatter by as much as their uncertainties say.
+7. If my detector has side columns but no top or bottom border, a channel whose own border didn't show
+   its drift is always flagged `drift_unmeasured`.
+8. There, a channel's steady or sudden drift that its own side columns show is subtracted, and isn't
+   flagged as a jump in that channel.
 
 ## Other rules
 - Frames are evenly spaced, and only saturation makes a single reading unusable. A reading of zero
@@ -49,6 +50,11 @@
   ruled out, what the side columns show of that drift is taken off first, if that more than halves
   their scatter. Channels that have no usable row in common, even by way of other channels, can still
   take different shares, with no flag.
+- A stripe's channels are only compared within a row too, with the same exception. What the side columns
+  show of the rows' drift is always taken off before its far outliers are judged. If the only rows
+  that two channels share drift far from all the rest, those can still be taken for outliers.
+- A stripe's row whose pool gives no rise is flagged `drift_unmeasured`, and still takes its channel's
+  drift. With fewer than two frames there's no drift to measure, so no pixel gets that flag.
 - If there's just one channel, and its top and bottom rows give no rise, the side columns measure all
   of the drift, and it isn't flagged as unmeasured.
 - A rise that isn't cut is still left out of the drift if it's over three interquartile ranges outside

@@ -47,7 +47,7 @@ checks the fit against the true sky, and saves a picture of before and after:
 | `jump` | 4 | A jump was cut out |
 | `unknown` | 8 | There's no slope. Slope and uncertainty are NaN |
 | `bad_calibration` | 16 | Gain or read noise isn't positive and finite, or the result isn't a finite float. The pixel is unknown |
-| `drift_unmeasured` | 32 | For some frame, this pixel's part of the border had no usable pixel, or only jumps, so that drift was left in |
+| `drift_unmeasured` | 32 | For some frame, the border had no usable pixel, or only jumps, to show the drift of this pixel's channel or row. The pixel is still fitted, with that drift left in. In a [stripe](#stripes), a channel with no side columns has it too, and an unmeasured channel takes the mean drift of the others |
 
 A wrong size or option is refused with a `ramps_Problem`, which `ramps_explain` puts in words. The
 three images mustn't overlap each other or an input, and the call aborts if they do. It also aborts
@@ -60,11 +60,21 @@ threads may call at once. On four cores with AVX-512, 2048 x 2048 x 10 readings 
 threshold or read noise that's far too low is slow: cutting nearly every rise of 1,000 took at least
 45 times as long. Time also grows with `row_smoothing`: over all 2048 rows, it took 20 times as long.
 
+## Stripes
+A stripe is a frame with several channels and some side columns, but no top or bottom border. A channel
+that has side columns takes its drift from those, in all rows. The drift that a whole row shares is
+still measured from both sides.
+
+A channel that has no side columns, or whose side pixels give no usable rise in some frame, is flagged
+`drift_unmeasured` on every pixel, and is still fitted. For that frame it takes the rows' drift and the
+plain mean of the channels that were measured, so only what it doesn't share with them is left in. If
+none was measured, all of the drift is.
+
 ## Cosmic rays in the border
-A channel's drift is measured by a pool of pixels, those in its top and bottom border. A row's pool is
-the side pixels of that row, and of the rows that it's smoothed with. A rise that's cut from a border
-pixel as a jump is left out of every pool. If clear hits strike fewer than half of a pool in one
-frame, only the struck pixels are flagged.
+A channel's drift is measured by a pool of pixels: those in its top and bottom border, or in a stripe,
+its side pixels. A row's pool is the side pixels of that row, and of the rows that it's smoothed with.
+A rise that's cut from a border pixel as a jump is left out of every pool. If clear hits strike fewer
+than half of a pool in one frame, only the struck pixels are flagged for jumps.
 
 **Half of a pool is the limit.** From there on, the readings can't tell a hit from drift, and the
 pool's median is taken for the drift:
@@ -72,7 +82,8 @@ pool's median is taken for the drift:
   lit or border, that seem to jump. They lose that rise and are flagged, or if the hit is too small
   for that, their slopes are too low.
 - If the median agrees with no pixel, as when exactly half are hit hard, those that show no drift are
-  kept. If there are none, the drift is flagged as unmeasured.
+  kept, or in a stripe's channel, those that follow the other channels. If there are none, the drift
+  is flagged as unmeasured.
 
 A hit is clear if it stands out from the rest of its pool, so the limit comes sooner where those
 disagree among themselves: if some glow, or if rows drift apart faster than their pools can follow.
@@ -111,8 +122,6 @@ where they matter most.
   1.3 times at 400. With no hits, but `row_smoothing` at 0, it was 1.5 times at 400.
 - **A hot or dead border pixel is taken for drift,** so flag it `do_not_use`. One that gained 50 counts
   a frame put its rows 3 uncertainties low, at 100 frames.
-- **With no top or bottom border, the channels share one drift.** If one of two drifts by 20 counts a
-  frame, it reads 10 too high, and the other 10 too low.
 
 ## What's proved
 For every input, the following holds of the images that `ramps_fit` writes. The main claims are in
@@ -125,6 +134,8 @@ For every input, the following holds of the images that `ramps_fit` writes. The 
   it out, if its gain or read noise is bad, or if its result isn't a finite float. Every other pixel
   gets a finite slope and uncertainty, and isn't given that flag.
 - `jump` is added exactly when a rise was cut from a pixel that isn't badly calibrated.
+- With side columns but no top or bottom border, `drift_unmeasured` is added to all of a channel's
+  pixels if, in any frame after the first, none of its side pixels has a rise that's usable and kept.
 
 **Saturation**
 - Nothing from a pixel's first saturated reading onward changes any pixel's slope, uncertainty or
@@ -151,16 +162,18 @@ For every input, the following holds of the images that `ramps_fit` writes. The 
 That the images don't overlap each other or an input, and that there's enough memory.
 
 ## What's only tested
-- How the border's kept rises are pooled, weighted and averaged into drift, and so when that's
+- How the border's kept rises are pooled, weighted and averaged into drift, and when else that's
   unmeasured. The proofs would still hold if no drift were subtracted at all.
+- That a stripe's channel whose side columns show its drift has it subtracted, and isn't flagged, and
+  that the others take the mean.
 - That clear hits on under half of a pool flag no other pixel, that the border's noise cancels from
   frame to frame, and that gaps in the top and bottom rows bias no channel while one of those is whole.
 - The read noise that a border pixel borrows, and that a ruled-out pixel's calibration changes no
   other pixel.
 - That the formulas for nonlinearity, a jump's threshold, slope and uncertainty are the right ones.
-  The proofs only show that the code follows those in rules/. Random exposures, with tiny, lopsided
-  and realistic borders, are compared with a plain version that solves each pixel's whole covariance
-  matrix.
+  The proofs only show that the code follows those in rules/. Random exposures, with tiny, lopsided,
+  side-only and realistic borders, are compared with a plain version that solves each pixel's whole
+  covariance matrix.
 - How far a border pixel's kept rises can be over the threshold against the final drift.
 - That real hits are found, whether they're single pixels, streaks or blobs, that faint ones are
   found as often as the threshold says, and that good pixels are seldom flagged.

@@ -4,8 +4,8 @@
 part proofs/two_calls
 
 import ./core/border {
-  Reference, References, are_counted, column_of, covers, find_references, is_ruled_out, jumps_at,
-  lit_width, rises_at,
+  Reference, References, are_counted, column_of, covers, find_references, is_ruled_out, is_unseen,
+  jumps_at, lit_width, rises_at,
 }
 import ./core/border_jumps {
   estimate_drift, lists_jumps, measure_drift, read_noise_of, search, usual_read_noise,
@@ -17,7 +17,7 @@ import ./core/quality { flag_drift_unmeasured, has }
 import ./core/usable { has_usable, has_usable_pair, is_usable, saturates }
 import ./rules/answer { answer_at, finding, is_listed, kept_of, without_frames }
 import ./rules/levels { Curve, curve_of, reading_of, rise_of, rises_of }
-import ./rules/offsets { channel_at, offsets_of }
+import ./rules/offsets { channel_at, is_all_measured, offsets_of }
 import ./rules/references { Search }
 
 // Whether two exposures differ in nothing but their readings.
@@ -160,8 +160,8 @@ pub spec fn shows_drift(
     and is_usable(exposure, calibration, y * exposure.width + x, frame)
 }
 
-// With side columns but no top or bottom border, a pixel is flagged if there's any frame in which no
-// pixel of its channel shows the drift.
+// With side columns but no top or bottom border, a pixel is flagged if there's any frame in which
+// no pixel of its channel shows the drift.
 pub proof fn unseen_drift_is_flagged(
   exposure: Exposure,
   calibration: Calibration,
@@ -189,6 +189,57 @@ pub proof fn unseen_drift_is_flagged(
     }
   }
 
+  claim has(
+    answer_at(exposure, calibration, options, drift, x, y, given).flags,
+    flag_drift_unmeasured,
+  )
+
+  channel = channel_at(exposure, x)
+  rises = rises_at(drift.references, exposure, frame)
+  prove every row, line in rises {
+    every at, rise in line {
+      rise is none or channel_at(exposure, column_of(exposure, row, at)) != channel
+    }
+  } by {
+    rise_shows_drift(exposure, calibration, flags, drift.references, row, at, frame)
+  }
+
+  prove is_unseen(rises, exposure.layout(), channel)
+  prove 0 <= channel < exposure.channels
+  step = drift.steps[frame - 1]
+  prove step.channels[channel] is none or step.rows[y] is none
+  prove not is_all_measured(drift.steps, channel, y)
+  unmeasured_is_flagged(exposure, calibration, options, drift, x, y, given)
+}
+
+proof fn rise_shows_drift(
+  exposure: Exposure,
+  calibration: Calibration,
+  flags: [u32],
+  references: References,
+  y: Size,
+  at: Size,
+  frame: Size,
+) {
+  require exposure.is_valid(),
+    covers(references, exposure),
+    are_counted(references, exposure, calibration, flags)
+  require y < references.size, at < references[y].size
+  claim 0 <= column_of(exposure, y, at) < exposure.width
+  claim references[y][at].rise(exposure, frame) is none
+    or shows_drift(exposure, calibration, flags, references, column_of(exposure, y, at), y, frame)
+}
+
+proof fn unmeasured_is_flagged(
+  exposure: Exposure,
+  calibration: Calibration,
+  options: Options,
+  drift: Drift,
+  x: Size,
+  y: Size,
+  given: u32,
+) {
+  require not is_all_measured(drift.steps, channel_at(exposure, x), y)
   claim has(
     answer_at(exposure, calibration, options, drift, x, y, given).flags,
     flag_drift_unmeasured,

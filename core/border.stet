@@ -3,6 +3,7 @@
 import parallel
 
 import ../rules/levels { reading_of }
+import ../rules/offsets { channel_at }
 import ./inputs { Calibration, Exposure }
 import ./quality { flag_do_not_use, has }
 import ./usable { has_usable, is_usable }
@@ -160,6 +161,15 @@ pub type Rises = List<List<F64?>>
 pub spec fn fills<T>(rises: [List<T>], exposure: Exposure) -> Bool {
   rises.size == exposure.height
     and every y in 0..rises.size { rises[y].size == exposure.width - lit_width(exposure, y) }
+}
+
+// Whether none of a channel's border pixels has a rise.
+pub spec fn is_unseen<T>(rises: [List<T?>], exposure: Exposure, channel: Int) -> Bool {
+  every y, row in rises {
+    every at, rise in row {
+      rise is none or channel_at(exposure, column_of(exposure, y, at)) != channel
+    }
+  }
 }
 
 pub fn rises_at(references: References, exposure: Exposure, frame: Size) -> Rises {

@@ -59,7 +59,7 @@ pub fn Drift.measure(
 }
 
 // Sets `offsets[frame]` to the drift since the first frame, in one channel of one row. Returns
-// false if any of it couldn't be measured. That part is left out.
+// false if any of it couldn't be measured.
 pub fn Drift.offsets_into(self, edit offsets: [F64], channel: Size, y: Size) -> Bool {
   proved require @steps.size == max(offsets.size - 1, 0)
   proved require every step in @steps { channel < step.channels.size and y < step.rows.size }
@@ -70,7 +70,7 @@ pub fn Drift.offsets_into(self, edit offsets: [F64], channel: Size, y: Size) -> 
   var is_measured = true
   for before, step in @steps {
     offsets[before + 1] =
-      offsets[before] + (step.channels[channel] else 0.0) + (step.rows[y] else 0.0)
+      offsets[before] + (step.channels[channel] else step.stand_in) + (step.rows[y] else 0.0)
     if step.channels[channel] is none or step.rows[y] is none { is_measured = false }
   }
 

@@ -137,6 +137,26 @@ pub inline fn Exposure.is_end(self, y: Int) -> Bool {
   y < @border.top or y >= @height - @border.bottom
 }
 
+pub inline fn Exposure.has_only_sides(self) -> Bool {
+  proved require @is_valid()
+
+  @border.top + @border.bottom == 0 and @border.left + @border.right > 0
+}
+
+// A stripe has several channels, and only side columns to tell them apart by.
+pub inline fn Exposure.is_stripe(self) -> Bool {
+  proved require @is_valid()
+
+  @channels > 1 and @has_only_sides()
+}
+
+// Whether row `y`'s border pixels are in their channels' pools.
+pub inline fn Exposure.measures_channels(self, y: Int) -> Bool {
+  proved require @is_valid()
+
+  @is_end(y) or @is_stripe()
+}
+
 // Where row `y`'s lit pixels start and end.
 pub inline fn Exposure.lit_columns(self, y: Int) -> (Int, Int) {
   proved require @is_valid()
@@ -150,6 +170,20 @@ pub inline fn Exposure.border_column(self, y: Int, at: Size) -> Int {
 
   (start, end) = @lit_columns(y)
   if at < start { at } else { at + (end - start) }
+}
+
+// Where a channel's pixels start and end among row `y`'s border pixels.
+pub inline fn Exposure.border_in_channel(self, y: Int, channel: Size) -> (Int, Int) {
+  proved require @is_valid() and channel < @channels
+
+  (start, end) = @lit_columns(y)
+  first = channel * @channel_width()
+  (references_before(first, start, end), references_before(first + @channel_width(), start, end))
+}
+
+// How many of a row's border pixels are to the left of column `x`.
+pub inline fn references_before(x: Size, lit_start: Size, lit_end: Size) -> Int {
+  min(x, lit_start) + max(x - lit_end, 0)
 }
 
 // Where a block that starts at column `x` ends. It stays inside one channel, so that its pixels

@@ -23,6 +23,9 @@ pub data ReadNoise { own: [F32], usual: F64 }
 pub fn ReadNoise.samples(self, layout: Exposure, rises: Rises) -> Samples {
   proved require layout.is_valid() and @own.size == layout.area() and fills(rises, layout)
   claim fills(result, layout)
+  claim every y, row in result {
+    every at, known in row { (known is none) == (rises[y][at] is none) }
+  }
 
   List.filled_by(layout.height, y => {
     row = @own.chunk(y, layout.width)
@@ -51,11 +54,16 @@ pub fn Average.for_frames(frames: Int) -> Average {
 }
 
 pub fn Average.of(self, pool: [Sample]) -> F64? {
-  match self {
-    :median => median(pool.map(sample => sample.rise))
-    :mean => (try Fence.of(pool)).tally(pool).mean()
-    :wary_mean => (try Fence.around_median(pool)).tally(pool).mean()
-  }
+  claim if pool.is_empty() { result is none }
+
+  if self is :median { return median(pool.map(sample => sample.rise)) }
+  (try @fence(pool)).tally(pool).mean()
+}
+
+pub fn Average.fence(self, pool: [Sample]) -> Fence? {
+  claim if pool.is_empty() { result is none }
+
+  if self is :mean { Fence.of(pool) } else { Fence.around_median(pool) }
 }
 
 pub fn median(take values: List<F64>) -> F64? {
@@ -68,6 +76,11 @@ pub fn median(take values: List<F64>) -> F64? {
 // The weighted sum of some rises, and how many they count for.
 pub data Tally { total: F64 = 0.0, weight: F64 = 0.0 }
 
+pub fn Tally.add(edit self, rise: F64, weight: F64) {
+  @total += weight * rise
+  @weight += weight
+}
+
 pub fn Tally.mean(self) -> F64? {
   if @weight > 0.0 { @total / @weight } else { none }
 }
@@ -75,7 +88,7 @@ pub fn Tally.mean(self) -> F64? {
 // A pool's quartiles, which its outliers are judged by.
 pub type Fence { lower: F64, upper: F64 }
 
-pub fn Fence.of(pool: [Sample]) -> Fence? {
+fn Fence.of(pool: [Sample]) -> Fence? {
   var rises = pool.map(sample => sample.rise)
   if rises.is_empty() { return none }
 
@@ -107,10 +120,7 @@ pub fn Fence.tally(self, samples: [Sample]) -> Tally {
     // A reading's noise is in two rises, and only cancels if both count. So a rise isn't left out
     // for being as noisy as its pixel is known to be.
     reach = far * max(pools_range, range_per_noise * sample.read_noise) + rounding
-    if @lower - reach <= sample.rise <= @upper + reach {
-      tally.total += sample.weight * sample.rise
-      tally.weight += sample.weight
-    }
+    if @lower - reach <= sample.rise <= @upper + reach { tally.add(sample.rise, sample.weight) }
   }
 
   tally

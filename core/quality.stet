@@ -16,8 +16,10 @@ export const flag_unknown: u32 = 8
 // then unknown.
 export const flag_bad_calibration: u32 = 16
 
-// For at least one frame, the border had no usable rise to show this pixel's drift. The pixel is
-// still fitted, with that part of the drift left in.
+// For at least one frame, the border had no usable rise to show the drift of this pixel's channel
+// or row. The pixel is still fitted, with that part of the drift left in. With side columns but no
+// top or bottom border, that includes every channel that has no side columns of its own, and a
+// channel that wasn't measured takes the mean drift of those that were.
 export const flag_drift_unmeasured: u32 = 32
 
 // Whether every bit of `wanted` is set in `flags`.

@@ -8,7 +8,7 @@ import ../rules/offsets { channel_at, is_all_measured, offsets_of }
 import ./block { Noise, Numbers, Span, blank, lanes, ramp_of, widen }
 import ./border { Reference, jumps_at }
 import ./drift { Drift }
-import ./inputs { Calibration, Exposure, Options, is_positive }
+import ./inputs { Calibration, Exposure, Options, is_positive, references_before }
 import ./jumps
 import ./linearity { Curves }
 import ./quality {
@@ -122,11 +122,6 @@ pub fn fit(
     )
     x = end
   }
-}
-
-// How many of a row's border pixels are to the left of column `x`.
-inline fn references_before(x: Size, lit_start: Size, lit_end: Size) -> Int {
-  min(x, lit_start) + max(x - lit_end, 0)
 }
 
 // Space that each block of a row uses in turn. The lists have an item for each frame.

@@ -1,12 +1,13 @@
-// Gives every channel the same share of the top and bottom rows' own drift.
+// Gives every channel the same share of the drift of the rows that it's measured in.
 //
 // A channel that's short of pixels in one row, or has noisy ones, takes less of that row's drift
 // than the others do, which the side columns can't put right. So each rise is fitted as its
 // channel's step plus its row's, and channels are then only compared within a row.
 
-import ./border { fills }
+import ../rules/offsets { channel_at }
+import ./border { column_of, fills, is_unseen }
 import ./inputs { Exposure }
-import ./pool { Fence, Sample, Samples, Tally }
+import ./pool { Average, Sample, Samples, Tally }
 
 // A round leaves at most 7/8 of the error if one row in eight is whole, and usually far less.
 const rounds = 64
@@ -17,8 +18,10 @@ pub fn even_out(layout: Exposure, samples: Samples, rows: [F64?]) -> List<F64?> 
   claim result.size == layout.channels
 
   ends = List.filled_by(layout.height, y => y).filter(y => layout.is_end(y))
-  by_channel =
-    List.filled_by(layout.channels, channel => tally_rows(layout, samples, rows, ends, channel))
+  by_channel = List.filled_by(
+    layout.channels,
+    channel => tally_rows(layout, samples, rows, ends, channel, :mean),
+  )
   by_row = List.filled_by(ends.size, at => column(by_channel, at))
 
   var shifts = List<F64?>.filled(ends.size, 0.0)
@@ -26,30 +29,94 @@ pub fn even_out(layout: Exposure, samples: Samples, rows: [F64?]) -> List<F64?> 
   means_less(by_channel, shifts)
 }
 
-// Adds up a channel's rises in each of the rows `ends`, without the channel's far outliers.
+// The same for a stripe. It has so many rows that `even_out` could need thousands of rounds, so its
+// channels are taken one at a time, and compared with what the earlier ones show of the rows.
+pub fn link_up(layout: Exposure, samples: Samples, rows: [F64?], average: Average) -> List<F64?> {
+  proved require layout.is_valid() and fills(samples, layout) and rows.size == layout.height
+  claim result.size == layout.channels
+  claim every channel, step in result { step is none or not is_unseen(samples, layout, channel) }
+
+  all_rows = List.filled_by(layout.height, y => y)
+  by_channel = List.filled_by(
+    layout.channels,
+    channel => tally_rows(layout, samples, rows, all_rows, channel, average),
+  )
+  var steps = means_less(by_channel, List<F64?>.filled(layout.height, none))
+  var waiting = List
+    .filled_by(layout.channels, channel => channel)
+    .filter(channel => steps[channel] is not none)
+  var shown = List.filled(layout.height, Tally {})
+  while not waiting.is_empty() {
+    decreases waiting.size
+    invariant every other in waiting {
+      0 <= other < steps.size and not is_unseen(samples, layout, other)
+    }
+
+    invariant every other, step in steps { step is none or not is_unseen(samples, layout, other) }
+
+    // If none has a row in common with the earlier ones, the first keeps its own mean.
+    next = waiting.find_where(channel => mean_above(by_channel[channel], shown) is not none)
+    channel = waiting.remove(next else 0)
+    steps[channel] = mean_above(by_channel[channel], shown) else steps[channel]
+    step = steps[channel] else continue
+    for y, own in by_channel[channel] {
+      if own.mean() is some(rise) { shown[y].add(rise - step, own.weight) }
+    }
+  }
+
+  steps
+}
+
+// How far a channel's rises are above the others', in the rows that both have.
+fn mean_above(channel: [Tally], others: [Tally]) -> F64? {
+  proved require channel.size == others.size
+
+  var gaps = Tally {}
+  for y, own in channel {
+    other = others[y]
+    gap = (own.mean() else continue) - (other.mean() else continue)
+
+    // A gap counts by the inverse of its variance.
+    gaps.add(gap, 1.0 / (1.0 / own.weight + 1.0 / other.weight))
+  }
+
+  gaps.mean()
+}
+
+// Adds up a channel's rises in each of the rows `pooled`, without the channel's far outliers.
 fn tally_rows(
   layout: Exposure,
   samples: Samples,
   rows: [F64?],
-  ends: [Int],
+  pooled: [Int],
   channel: Size,
+  average: Average,
 ) -> List<Tally> {
   proved require layout.is_valid() and fills(samples, layout) and rows.size == layout.height
   proved require channel < layout.channels
-  proved require every y in ends { 0 <= y < layout.height and layout.is_end(y) }
-  claim result.size == ends.size
+  proved require every y in pooled { 0 <= y < layout.height }
+  claim result.size == pooled.size
+  claim if is_unseen(samples, layout, channel) {
+    every tally in result { tally.weight == 0.0 }
+  }
 
   var strips = List<List<Sample>>(), pool = List<Sample>()
-  for y in ends {
+  for y in pooled {
+    invariant pool.is_empty() or not is_unseen(samples, layout, channel)
+
     start = pool.size
-    for known in samples[y].chunk(channel, layout.channel_width()) {
+    (first, end) = layout.border_in_channel(y, channel)
+    prove every at in first..end { channel_at(layout, column_of(layout, y, at)) == channel }
+    for known in samples[y][first..end] {
+      invariant pool.is_empty() or not is_unseen(samples, layout, channel)
+
       if known is some(sample) { pool.push(sample.less(rows[y] else 0.0)) }
     }
 
     strips.push(copy pool[start..])
   }
 
-  fence = Fence.of(pool) else return List.filled(ends.size, Tally {})
+  fence = average.fence(pool) else return List.filled(pooled.size, Tally {})
   strips.map(strip => fence.tally(strip))
 }
 
@@ -64,6 +131,9 @@ fn column(lines: [List<Tally>], at: Size) -> List<Tally> {
 fn means_less(lines: [List<Tally>], shifts: [F64?]) -> List<F64?> {
   proved require every line in lines { line.size == shifts.size }
   claim result.size == lines.size
+  claim every at, line in lines {
+    result[at] is none or any tally in line { tally.weight != 0.0 }
+  }
 
   lines.map(line => {
     var sum = Tally {}

@@ -1,16 +1,18 @@
 // Works out one frame's drift from the border's rises. Each readout channel has its own, which the
-// top and bottom rows show. What's left in the side columns is a drift that a whole row shares.
+// top and bottom rows show, or in a stripe its side columns. What's left in the side columns is a
+// drift that a whole row shares.
 //
 // `layout` is an exposure with no readings, so a rise that was left out can't reach this module.
 
-import ./border { Rises, fills }
+import ./border { Rises, fills, is_unseen }
 import ./inputs { Exposure, Options }
-import ./pool { Average, ReadNoise, Sample, Samples, rounding }
+import ./pool { Average, ReadNoise, Sample, Samples, Tally, rounding }
 import ./shares
 
-// How far each channel and each row drifted since the frame before. It's zero where the detector
-// has no border to show it, and none where the border has no usable rise.
-pub data Step { channels: List<F64?>, rows: List<F64?> }
+// How far each channel and each row drifted since the frame before. It's zero if the detector has
+// no border to show any channel's, or any row's, and otherwise none where a pool has no usable
+// rise. `stand_in` is taken off a channel that has none.
+pub data Step { channels: List<F64?>, rows: List<F64?>, stand_in: F64 }
 
 pub fn Step.measure(
   layout: Exposure,
@@ -23,14 +25,36 @@ pub fn Step.measure(
   proved require noise.own.size == layout.area()
   claim result.channels.size == layout.channels and result.rows.size == layout.height
 
+  // With only side columns, a channel's drift is never taken as known unless its own pixels show
+  // it. The rows have all of a lone channel's.
+  claim if layout.has_only_sides() and average is not :median {
+    every channel, step in result.channels {
+      not is_unseen(rises, layout, channel) or step is none or result.rows.all(row => row is none)
+    }
+  }
+
   samples = noise.samples(layout, rises)
 
   // The top rows are about half of a channel's pool. If they drifted away from the bottom, a wary
   // mean would leave them out of some channels and not of others.
   channels_average = if average is :wary_mean { Average.mean } else { average }
-  channels = channel_steps(layout, options, samples, channels_average)
+  channels = if layout.is_stripe() and average is not :median {
+    stripe_means(layout, options, samples, average)
+  } else {
+    channel_steps(layout, options, samples, channels_average)
+  }
+
   rows = row_steps(layout, options, samples, channels, average, 0, layout.height)
-  Step { channels, rows }
+  Step { channels, rows, stand_in: if layout.is_stripe() { mean_of_known(channels) } else { 0.0 } }
+}
+
+fn mean_of_known(steps: [F64?]) -> F64 {
+  var tally = Tally {}
+  for known in steps {
+    if known is some(step) { tally.add(step, 1.0) }
+  }
+
+  tally.mean() else 0.0
 }
 
 // The rows' drift is itself measured against the channels', so where rows have different side
@@ -39,7 +63,8 @@ const max_levelings = 6
 
 // The top and bottom rows have their rows' drift too. That does no harm while each channel takes
 // the same share of it, but a median takes one row's or another's, and a missing rise leaves a row
-// short of pixels. So then the channels are measured again, with the rows' drift taken off.
+// short of pixels. So then the channels are measured again, with the rows' drift taken off. The
+// same goes for a stripe's medians.
 fn channel_steps(
   layout: Exposure,
   options: Options,
@@ -50,10 +75,11 @@ fn channel_steps(
   claim result.size == layout.channels
 
   (height, top, bottom) = (layout.height, layout.border.top, layout.border.bottom)
-  if top + bottom == 0 { return List<F64?>.filled(layout.channels, 0.0) }
+  is_stripe = layout.is_stripe()
+  if top + bottom == 0 and not is_stripe { return List<F64?>.filled(layout.channels, 0.0) }
 
   var taken_off = List<F64?>.filled(height, 0.0)
-  var best = measure_ends(layout, samples, taken_off, average)
+  var best = measure_pools(layout, samples, taken_off, average)
 
   // Every row shares a lone channel's drift, so the side columns can measure all of it.
   has_sides = layout.border.left + layout.border.right > 0
@@ -66,14 +92,29 @@ fn channel_steps(
   levelings = if is_uneven { max_levelings } else { 0 }
 
   // What looks like the rows' drift may be a hit in a corner, or noise, so it has to explain the
-  // top and bottom rows better. A median's scatter includes the hits, which nothing would halve.
+  // channels' pools better. A median's scatter includes the hits, which nothing would halve.
   margin = if average is :median { 1.0 } else { 2.0 }
+
+  // A stripe's channels may share too few rows to move a median, so they start out compared in
+  // those.
+  var guess = if is_stripe {
+    shares.link_up(layout, samples, taken_off, :wary_mean)
+  } else {
+    best.steps
+  }
+
   for _ in 0..levelings {
-    rows = row_steps(layout, options, samples, best.steps, average, 0, top)
-      + List<F64?>.filled(height - top - bottom, none)
-      + row_steps(layout, options, samples, best.steps, average, height - bottom, height)
-    leveled = measure_ends(layout, samples, rows, average)
+    rows = if is_stripe {
+      row_steps(layout, options, samples, guess, average, 0, height)
+    } else {
+      row_steps(layout, options, samples, guess, average, 0, top)
+        + List<F64?>.filled(height - top - bottom, none)
+        + row_steps(layout, options, samples, guess, average, height - bottom, height)
+    }
+
+    leveled = measure_pools(layout, samples, rows, average)
     if not (margin * leveled.scatter + rounding < best.scatter) { break }
+    guess = leveled.steps
     best = leveled
     taken_off = rows
   }
@@ -82,36 +123,64 @@ fn channel_steps(
   if average is :mean { shares.even_out(layout, samples, taken_off) } else { best.steps }
 }
 
+// Comparing channels within a row cancels the rows' drift, but that can still hide an outlier, or
+// make a good row look like one. So it's taken off, until no channel moves by a whole count.
+fn stripe_means(
+  layout: Exposure,
+  options: Options,
+  samples: Samples,
+  rows_average: Average,
+) -> List<F64?> {
+  proved require layout.is_valid() and options.is_valid() and fills(samples, layout)
+  claim result.size == layout.channels
+  claim every channel, step in result { step is none or not is_unseen(samples, layout, channel) }
+
+  var steps = shares.link_up(layout, samples, List<F64?>.filled(layout.height, none), :mean)
+  for _ in 0..max_levelings {
+    rows = row_steps(layout, options, samples, steps, rows_average, 0, layout.height)
+    before = replace(edit steps, shares.link_up(layout, samples, rows, :mean))
+    var moved = 0.0
+    for channel, step in steps {
+      moved = max(moved, ((step else 0.0) - (before[channel] else 0.0)).abs())
+    }
+
+    if moved + rounding < 1.0 { break }
+  }
+
+  steps
+}
+
 fn lacks_a_rise(rows: [List<Sample?>]) -> Bool { rows.any(row => row.any(known => known is none)) }
 
 // Each channel's step, and the total distance of the rises from their channels' steps.
-data Ends { steps: List<F64?>, scatter: F64 }
+data Pools { steps: List<F64?>, scatter: F64 }
 
-// Averages the rises of the top and bottom rows, less `rows`.
-fn measure_ends(layout: Exposure, samples: Samples, rows: [F64?], average: Average) -> Ends {
+// Averages the rises of each channel's pool, less `rows`.
+fn measure_pools(layout: Exposure, samples: Samples, rows: [F64?], average: Average) -> Pools {
   proved require layout.is_valid() and fills(samples, layout) and rows.size == layout.height
   claim result.steps.size == layout.channels
 
-  var ends = Ends { steps: [], scatter: 0.0 }, pool = List<Sample>()
+  var pools = Pools { steps: [], scatter: 0.0 }, pool = List<Sample>()
   for channel in 0..layout.channels {
     pool.clear()
     for y, row in samples {
-      if not layout.is_end(y) { continue }
+      if not layout.measures_channels(y) { continue }
 
-      for known in row.chunk(channel, layout.channel_width()) {
+      (start, end) = layout.border_in_channel(y, channel)
+      for known in row[start..end] {
         if known is some(sample) { pool.push(sample.less(rows[y] else 0.0)) }
       }
     }
 
     step = average.of(pool)
     if step is some(center) {
-      for sample in pool { ends.scatter += (sample.rise - center).abs() }
+      for sample in pool { pools.scatter += (sample.rise - center).abs() }
     }
 
-    ends.steps.push(step)
+    pools.steps.push(step)
   }
 
-  ends
+  pools
 }
 
 // Returns the steps of the rows `first..end`. A row has only a few side pixels, so it pools them
@@ -128,9 +197,18 @@ fn row_steps(
   proved require layout.is_valid() and options.is_valid() and first <= end <= layout.height
   proved require fills(samples, layout) and channels.size == layout.channels
   claim result.size == end - first
+  claim if layout.has_only_sides() and layout.channels == 1 and is_unseen(samples, layout, 0) {
+    every step in result { step is none }
+  }
 
   (left, right) = (layout.border.left, layout.border.right)
   if left + right == 0 { return List<F64?>.filled(end - first, 0.0) }
+
+  spec is_blank = every row in samples {
+    every known in row { known is none }
+  }
+
+  prove if layout.channels == 1 and is_unseen(samples, layout, 0) { is_blank }
 
   reach = min(options.row_smoothing, samples.size)
   skipped = max(first - reach, 0)
@@ -146,8 +224,11 @@ fn row_steps(
     invariant starts.size == y + 1
       and starts.is_sorted()
       and every start in starts { start <= sides.size }
+    invariant sides.is_empty() or not is_blank
 
     for at in 0..left + right {
+      invariant sides.is_empty() or not is_blank
+
       // If a channel's drift isn't known, its pixels are left out, or that drift would be taken for
       // the row's, and reach the other channels.
       channel_drift = channel_drifts[at] else continue
@@ -160,6 +241,10 @@ fn row_steps(
 
   var steps = List<F64?>()
   for y in first - skipped..end - skipped {
+    invariant if sides.is_empty() {
+      every step in steps { step is none }
+    }
+
     steps.push(average.of(sides[starts[max(y - reach, 0)]..starts[min(y + reach + 1, near.size)]]))
   }
 

@@ -11,12 +11,12 @@ spec fn measured(drifts: [F64?], at: Int) -> F64? {
   if 0 <= at < drifts.size { drifts[at] } else { none }
 }
 
-// The drift from the first frame to this one, without the parts that weren't measured.
+// The drift from the first frame to this one. A channel that wasn't measured takes the stand-in.
 pub spec fn offset(steps: [Step], channel: Int, y: Int, frame: Int) -> F64 {
   if not (1 <= frame <= steps.size) { return 0.0 }
 
   offset(steps, channel, y, frame - 1)
-    + (measured(steps[frame - 1].channels, channel) else 0.0)
+    + (measured(steps[frame - 1].channels, channel) else steps[frame - 1].stand_in)
     + (measured(steps[frame - 1].rows, y) else 0.0)
 }
 

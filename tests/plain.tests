@@ -1,5 +1,6 @@
 // A slow version of the fit, a pixel at a time, that calls none of the library's code.
 
+import ../core/inputs { Border }
 import ./scene { Scene }
 
 // A slope and its uncertainty, if there are any, and the flags.
@@ -92,8 +93,14 @@ fn corrected_rises(scene: Scene, steps: [Step], pixel: Int) -> (List<F64>, Bool)
   var levels = List<F64>(), drift = 0.0, is_measured = true
   for frame in 0..scene.frames {
     if frame > 0 {
-      for step in [steps[frame - 1].channels[channel_of(scene, x)], steps[frame - 1].rows[y]] {
+      channels = steps[frame - 1].channels
+      for step in [channels[channel_of(scene, x)], steps[frame - 1].rows[y]] {
         if step is some(counts) { drift += counts } else { is_measured = false }
+      }
+
+      measured = channels.filter_map(step => step)
+      if is_stripe(scene) and channels[channel_of(scene, x)] is none and not measured.is_empty() {
+        drift += mean(measured)
       }
     }
 
@@ -134,9 +141,12 @@ fn border_rise(scene: Scene, method: Method, frame: Int, x: Int, y: Int) -> Poin
 fn channel_of(scene: Scene, x: Int) -> Int { x * scene.channels / scene.width }
 
 fn channel_steps(scene: Scene, method: Method, frame: Int) -> List<F64?> {
-  if scene.border.top + scene.border.bottom == 0 { return List<F64?>.filled(scene.channels, 0.0) }
+  if is_stripe(scene) and not method.is_median { return stripe_steps(scene, method, frame) }
+  if scene.border.top + scene.border.bottom == 0 and not is_stripe(scene) {
+    return List<F64?>.filled(scene.channels, 0.0)
+  }
 
-  var pools = end_pools(scene, method, frame, _ => 0.0)
+  var pools = channel_pools(scene, method, frame, _ => 0.0)
   if pools.size == 1 and pools[0].is_empty() and scene.border.left + scene.border.right > 0 {
     return [0.0]
   }
@@ -145,10 +155,15 @@ fn channel_steps(scene: Scene, method: Method, frame: Int) -> List<F64?> {
     .filled_by(method.cut.size, pixel => (pixel % scene.width, pixel / scene.width))
     .any(((x, y)) => is_end(scene, y) and border_rise(scene, method, frame, x, y) is none)
   rounds = if scene.channels > 1 and (method.is_median or is_short) { 6 } else { 0 }
-  for _ in 0..rounds {
-    steps = pools.map(rises => average(method, rises))
+  for round in 0..rounds {
+    steps = if is_stripe(scene) and round == 0 {
+      compare_in_rows(Method { ..method, is_wary: true }, pools)
+    } else {
+      pools.map(rises => average(method, rises))
+    }
+
     leveled =
-      end_pools(scene, method, frame, y => row_step(scene, method, frame, steps, y) else 0.0)
+      channel_pools(scene, method, frame, y => row_step(scene, method, frame, steps, y) else 0.0)
     limit = (scatter(method, pools) - 1e-6) / if method.is_median { 1.0 } else { 2.0 }
     if scatter(method, leveled) >= limit { break }
     pools = leveled
@@ -176,11 +191,61 @@ fn fit_channels_and_rows(scene: Scene, points: [Point]) -> List<F64?> {
   List<F64?>.filled_by(scene.channels, at => if by_channel.has(at) { channels[at] } else { none })
 }
 
+fn is_stripe(scene: Scene) -> Bool {
+  Border { top, bottom, left, right } = scene.border
+  scene.channels > 1 and (top, bottom) == (0, 0) and (left, right) != (0, 0)
+}
+
+fn stripe_steps(scene: Scene, method: Method, frame: Int) -> List<F64?> {
+  var steps = compare_in_rows(method, channel_pools(scene, method, frame, _ => 0.0))
+  for_rows = Method { ..method, is_wary: scene.frames == 2 }
+  for _ in 0..6 {
+    pools =
+      channel_pools(scene, method, frame, y => row_step(scene, for_rows, frame, steps, y) else 0.0)
+    next = compare_in_rows(method, pools)
+    moves = List.filled_by(next.size, at => ((next[at] else 0.0) - (steps[at] else 0.0)).abs())
+    steps = next
+    if moves.all(move => move < 1.0 - 1e-6) { break }
+  }
+
+  steps
+}
+
+// Compares each of a channel's pixels with each in its row whose channel is already known.
+fn compare_in_rows(method: Method, pools: [List<Point>]) -> List<F64?> {
+  var steps = List<F64?>.filled(pools.size, none), known = List<Point>()
+  var left = pools.map(pool => without_outliers(method, pool)).filter(pool => not pool.is_empty())
+  while not left.is_empty() {
+    linked = left.find_where(pool => pool.any(point => known.any(other => other.y == point.y)))
+    own = left.remove(linked else 0)
+    var gaps = List<Point>()
+    for point in own {
+      var row_weight = 0.0
+      for other in own + known {
+        if other.y == point.y { row_weight += other.weight }
+      }
+
+      for other in known.filter(other => other.y == point.y) {
+        gaps.push(Point {
+          ..point.less(other.rise),
+          weight: point.weight * other.weight / row_weight,
+        })
+      }
+    }
+
+    step = weighted_mean(if linked is none { own } else { gaps })
+    steps[own[0].channel] = step
+    known += own.map(point => point.less(step))
+  }
+
+  steps
+}
+
 fn is_end(scene: Scene, y: Int) -> Bool {
   not (scene.border.top <= y < scene.height - scene.border.bottom)
 }
 
-fn end_pools(
+fn channel_pools(
   scene: Scene,
   method: Method,
   frame: Int,
@@ -188,9 +253,10 @@ fn end_pools(
 ) -> List<List<Point>> {
   var pools = List.filled(scene.channels, List<Point>())
   for y in 0..scene.height {
-    if not is_end(scene, y) { continue }
+    if not (is_end(scene, y) or is_stripe(scene)) { continue }
     drift = row_drift(y)
     for x in 0..scene.width {
+      if scene.is_lit(x, y) { continue }
       point = border_rise(scene, method, frame, x, y) else continue
       pools[point.channel].push(point.less(drift))
     }

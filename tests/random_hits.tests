@@ -149,6 +149,33 @@ test "however short the exposure, hits on under half of a row's pool spoil no ot
   }
 }
 
+test "in a stripe whose rows drift too, clear hits on under half of a pool flag no other pixel" (
+  seed: u64,
+) {
+  set_time_limit(120s)
+  var rng = random.new(seed)
+  var scene = Scene.new(16, rng.between(3, 12), rng.between(4, 6), (_, _, _) => 5000)
+  border = Border { left: rng.between(1, 4), right: rng.between(1, 4) }
+  scene = Scene { ..scene, border, channels: 2 }
+  scene.options.row_smoothing = 0
+  by_channel = List.filled_by(scene.frames, _ => [rng.between(-999, 999), rng.between(-999, 999)])
+  by_row =
+    List.filled_by(scene.frames, _ => List.filled_by(scene.height, _ => rng.between(-60, 60)))
+  struck = minority(scene, edit rng)
+  sizes = struck.map(_ => rng.between(3000, 30_000))
+  scene.add((frame, x, y) => {
+    signal = if border.left <= x < 16 - border.right { light * frame } else { 0 }
+    hit = if struck[y * 16 + x] is some(at) and frame >= at { sizes[y * 16 + x] } else { 0 }
+    signal + hit + by_channel[frame][x / 8] + by_row[frame][y]
+  })
+
+  images = scene.fit()
+  for pixel, flags in images.flags {
+    expect flags == if struck[pixel] is none { 0 } else { flag_jump }
+    expect is_near_the_truth(scene, images, pixel)
+  }
+}
+
 // The hits here may be faint, go down, or strike the whole border. They come in the last frame, so
 // that saturating a pixel there takes away the same rise.
 test "a border pixel that's flagged for a jump might as well have saturated there" (seed: u64) {

@@ -43,7 +43,13 @@ fn lopsided_frame(edit rng: random.Rng) -> Scene {
   scene
 }
 
-pub type Layout = cramped | usual | lopsided
+// A lopsided frame with no top or bottom border.
+fn stripe_frame(edit rng: random.Rng) -> Scene {
+  scene = lopsided_frame(edit rng)
+  Scene { ..scene, border: Border { left: scene.border.left, right: scene.border.right } }
+}
+
+pub type Layout = cramped | usual | lopsided | stripe
 
 pub fn random_scene(layout: Layout, seed: u64) -> Scene {
   var rng = random.new(seed)
@@ -51,6 +57,7 @@ pub fn random_scene(layout: Layout, seed: u64) -> Scene {
     :cramped => cramped_frame(edit rng)
     :usual => usual_frame(edit rng)
     :lopsided => lopsided_frame(edit rng)
+    :stripe => stripe_frame(edit rng)
   }
 
   scene.frame_seconds = 0.1 + 10.0 * rng.float()

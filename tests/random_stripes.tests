@@ -50,10 +50,7 @@ fn make_gaps(edit scene: Scene, edit rng: random.Rng) -> List<Int> {
   ends
 }
 
-test "a stripe's channel has the true slope, or else is flagged and takes the others' mean" (
-  seed: u64,
-) {
-  set_time_limit(120s)
+fn expect_true_slopes(seed: u64) {
   var rng = random.new(seed)
   var scene = still_stripe(edit rng)
   (width, frames, channels) = (scene.width, scene.frames, scene.channels)
@@ -109,4 +106,15 @@ test "a stripe's channel has the true slope, or else is flagged and takes the ot
       }
     }
   }
+}
+
+test "a stripe's channel has the true slope, or else is flagged and takes the others' mean" (
+  seed: u64,
+) {
+  set_time_limit(120s)
+  expect_true_slopes(seed)
+}
+
+test "under a steep tilt, the only row that all channels share isn't cut as a jump" {
+  expect_true_slopes(14871005605407486763)
 }

@@ -5,9 +5,15 @@ import ../core/quality { flag_do_not_use, flag_drift_unmeasured, flag_jump, flag
 import ./scene { Scene }
 
 // Each channel is eight columns wide, and lit pixels gain 100 counts a second.
-fn stripe(channels: Size, drift: fn(Int, Int, Int) -> Int, border: Border = sides) -> Scene {
+fn stripe(
+  channels: Size,
+  drift: fn(Int, Int, Int) -> Int,
+  border: Border = sides,
+  height: Size = 4,
+  frames: Size = 6,
+) -> Scene {
   width = 8 * channels
-  scene = Scene.new(width, 4, 6, (frame, x, y) => {
+  scene = Scene.new(width, height, frames, (frame, x, y) => {
     is_lit = border.left <= x < width - border.right
     1000 + (if is_lit { 100 * frame } else { 0 }) + drift(frame, x / 8, y)
   })
@@ -92,6 +98,66 @@ test "a channel whose side columns are ruled out is flagged, like one that has n
     [100.0, 80.0],
     [0, flag_drift_unmeasured],
   )
+}
+
+test "a channel whose side pixels saturate uses them until then, and is flagged" {
+  var scene = stripe(2, (frame, channel, _) => if channel == 1 { 30 * min(frame, 3) } else { 0 })
+  for y in 0..4 {
+    for x in 14..16 { scene.set(4, x, y, 65_535) }
+  }
+
+  images = scene.fit()
+  expect images.slope[4].is_near(100.0, 0.005) and images.flags[4] == 0
+  expect images.slope[12].is_near(100.0, 0.005) and images.flags[12] == flag_drift_unmeasured
+}
+
+test "a channel whose side pixels are all cut in one frame is flagged" {
+  var scene = stripe(2, (_, _, _) => 0)
+  scene.add((frame, x, _) => if frame >= 3 and x < 2 { [3500, 500][x] } else { 0 })
+  struck = List.filled_by(8, at => (at / 2 * 16 + at % 2, flag_jump))
+  expect_strips(scene, [100.0, 100.0], [flag_drift_unmeasured, 0], struck)
+}
+
+test "if no channel is measured, the drift is left in" {
+  var scene = stripe(2, left_creeps)
+  for pixel in 0..scene.flags.size {
+    if not scene.is_lit(pixel % 16, pixel / 16) { scene.flags[pixel] = flag_do_not_use }
+  }
+
+  expect_strips(scene, [120.0, 100.0], [flag_drift_unmeasured; 2])
+}
+
+test "channels are compared in their only common row, though it drifts far from the others" {
+  var scene = stripe(
+    2,
+    (frame, channel, y) => left_creeps(frame, channel, y) + if y == 3 { 900 * frame } else { 0 },
+    height: 12,
+  )
+  scene.options.row_smoothing = 0
+  for y in 0..12 {
+    for x in 14..16 {
+      scene.flags[y * 16 + x] = if y == 3 { 0 } else { flag_do_not_use }
+    }
+  }
+
+  expect_strips(scene, [100.0, 100.0], [0, 0])
+}
+
+test "in two frames, the rows' drift doesn't hide a hit from its channel's pool" {
+  var scene = stripe(2, (frame, _, y) => if y < 6 { 900 * frame } else { 0 }, height: 12, frames: 2)
+  scene.options.row_smoothing = 0
+  scene.add((frame, x, y) => if frame == 1 and x == 0 and y > 8 { 3000 } else { 0 })
+  images = scene.fit()
+  for y in 0..12 {
+    for x in 2..14 { expect images.slope[y * 16 + x].is_near(100.0, 0.005) }
+  }
+}
+
+test "a noisy side pixel counts for less in its channel's drift" {
+  var scene = stripe(2, left_creeps)
+  scene.read_noise[0] = 9999.0
+  scene.add((frame, x, y) => if (x, y) == (0, 0) { 40 * frame } else { 0 })
+  expect_strips(scene, [100.0, 100.0], [0, 0])
 }
 
 test "one channel has one drift, and with no border none is subtracted" {
