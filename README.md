@@ -179,7 +179,7 @@ That the images don't overlap each other or an input, and that there's enough me
   found as often as the threshold says, and that good pixels are seldom flagged.
 - That slopes are unbiased and scatter by their uncertainties, to within 5% of an uncertainty and 3%,
   on simulated exposures, apart from the hits that are too faint to find and the errors in the drift
-  above. No real detector's data has been tried.
+  above. That includes a stripe's outer channels. No real detector's data has been tried.
 - That the images are the same on one thread or several.
 
 [NOTES.md](NOTES.md) has the open questions, and the finer rules.

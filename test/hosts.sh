@@ -28,3 +28,5 @@ dist/observe 512 100
 dist/observe 1024 30
 dist/observe --faint-border 1024 10
 dist/observe --faint-border 512 100
+dist/observe --stripe 2048 10
+dist/observe --stripe 512 100

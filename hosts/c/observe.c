@@ -1,12 +1,14 @@
 // Simulates an exposure of a star field, fits it, and compares the result with the true sky. It
 // exits with 1 if the slopes are biased, their uncertainties are wrong, or jumps are misjudged.
 //
-//     observe [--faint-border] [SIDE [FRAMES [PICTURE.pgm]]]
+//     observe [--faint-border | --stripe] [SIDE [FRAMES [PICTURE.pgm]]]
 //
 // The picture has the last frame minus the first on the left, and the fitted slope on the right.
 //
 // A hit in the border that's too faint to find is taken for drift, which does bias the slopes. Only
 // --faint-border has those, and it checks that the bias is what they account for.
+//
+// --stripe has no top or bottom border. The inner channels have to be flagged, and the outer ones right.
 #include "ramps.h"
 #include <math.h>
 #include <stdio.h>
@@ -32,7 +34,7 @@ typedef struct {
   float *gain, *read_noise, *bias, *nonlinearity;
   float *sky;  // The true slope.
   Hits *hits;
-  bool has_faint_border;
+  bool has_faint_border, is_stripe;
   double false_drift;  // What the border's missed hits should take from the average slope.
   float *slope, *uncertainty;
   uint32_t *flags;
@@ -66,7 +68,13 @@ static double poisson(double mean) {
 
 static bool is_lit(const Observation *o, size_t pixel) {
   size_t x = pixel % o->side, y = pixel / o->side;
-  return x >= BORDER && x < o->side - BORDER && y >= BORDER && y < o->side - BORDER;
+  return x >= BORDER && x < o->side - BORDER && (o->is_stripe || (y >= BORDER && y < o->side - BORDER));
+}
+
+// Whether the pixel's channel has any border.
+static bool is_measured(const Observation *o, size_t pixel) {
+  size_t channel = pixel % o->side * CHANNELS / o->side;
+  return !o->is_stripe || channel == 0 || channel == CHANNELS - 1;
 }
 
 static void draw_sky(Observation *o) {
@@ -185,10 +193,11 @@ static void expose(Observation *o) {
 
 static void fit(Observation *o) {
   size_t n = o->pixels;
+  int ends = o->is_stripe ? 0 : BORDER;
   ramps_Exposure exposure = {
     .width = o->side, .height = o->side, .frames = o->frames, .frame_seconds = frame_seconds,
     .readings = {o->readings, n * o->frames}, .channels = CHANNELS,
-    .border = {.top = BORDER, .bottom = BORDER, .left = BORDER, .right = BORDER},
+    .border = {.top = ends, .bottom = ends, .left = BORDER, .right = BORDER},
   };
   ramps_Calibration calibration = {
     .saturation = {o->saturation, n}, .gain = {o->gain, n}, .read_noise = {o->read_noise, n},
@@ -228,7 +237,7 @@ static bool is_widely_hit(const Observation *o, size_t i) { return is_lit(o, i) 
 static bool check_errors(const Observation *o, const char *group, bool is_member(const Observation *, size_t)) {
   double count = 0, errors = 0, uncertainties = 0, squares = 0;
   for (size_t i = 0; i < o->pixels; i++) {
-    if (o->flags[i] & ramps_flag_unknown || !is_member(o, i)) continue;
+    if (o->flags[i] & ramps_flag_unknown || !is_measured(o, i) || !is_member(o, i)) continue;
     if (o->hits[i].is_faint) continue;  // `check_faint_hits` has these.
 
     // With just two usable readings, a hit looks like light. `check_jumps` counts it as missed.
@@ -248,7 +257,7 @@ static bool check_errors(const Observation *o, const char *group, bool is_member
 static bool check_jumps(const Observation *o) {
   double pixels = 0, hits = 0, missed = 0, invented = 0;
   for (size_t i = 0; i < o->pixels; i++) {
-    if (o->hits[i].is_faint) continue;
+    if (o->hits[i].is_faint || !is_measured(o, i)) continue;
     bool is_hit = o->hits[i].times, is_flagged = o->flags[i] & ramps_flag_jump;
     pixels++;
     hits += is_hit;
@@ -258,6 +267,14 @@ static bool check_jumps(const Observation *o) {
   printf("%.0f pixels hit by cosmic rays\n", hits);
   return check("  share of those that were missed", missed / hits, 0, 0.005)
        & check("  false jumps per thousand readings", 1000 * invented / pixels / o->frames, 0, 0.03);
+}
+
+static bool check_unmeasured(const Observation *o) {
+  double wrong = 0;
+  for (size_t i = 0; i < o->pixels; i++) {
+    wrong += is_measured(o, i) != !(o->flags[i] & ramps_flag_drift_unmeasured);
+  }
+  return check("pixels whose drift is wrongly flagged", wrong, 0, 0);
 }
 
 // Takes the dim pixels whose only hit is from `least` to `most` times the noise of a rise. The share
@@ -313,11 +330,12 @@ static void save_picture(const Observation *o, const char *path) {
 }
 
 // Every call has the same sky and the same noise.
-static Observation observe(int side, int frames, bool has_faint_border) {
+static Observation observe(int side, int frames, bool has_faint_border, bool is_stripe) {
   noise_state = 0, wide_state = 1;
   size_t n = (size_t)side * side;
   Observation o = {
     .side = side, .frames = frames, .pixels = n, .has_faint_border = has_faint_border,
+    .is_stripe = is_stripe,
     .readings = zeros(n * frames, sizeof(uint16_t)), .saturation = zeros(n, sizeof(uint16_t)),
     .gain = zeros(n, sizeof(float)), .read_noise = zeros(n, sizeof(float)),
     .bias = zeros(n, sizeof(float)), .nonlinearity = zeros(n, sizeof(float)),
@@ -334,25 +352,28 @@ static Observation observe(int side, int frames, bool has_faint_border) {
 
 int main(int argc, char **argv) {
   bool has_faint_border = argc > 1 && strcmp(argv[1], "--faint-border") == 0;
-  if (has_faint_border) argc--, argv++;
+  bool is_stripe = argc > 1 && strcmp(argv[1], "--stripe") == 0;
+  if (has_faint_border || is_stripe) argc--, argv++;
   int side = argc > 1 ? atoi(argv[1]) : 512, frames = argc > 2 ? atoi(argv[2]) : 10;
   if (side < 512 || side > 65536 || frames < 3) {
-    fputs("usage: observe [--faint-border] [SIDE (512 to 65536) [FRAMES (3 or more) [PICTURE.pgm]]]\n",
-          stderr);
+    fputs("usage: observe [--faint-border | --stripe] "
+          "[SIDE (512 to 65536) [FRAMES (3 or more) [PICTURE.pgm]]]\n", stderr);
     return 2;
   }
 
-  Observation o = observe(side, frames, has_faint_border);
+  Observation o = observe(side, frames, has_faint_border, is_stripe);
   if (argc > 3) save_picture(&o, argv[3]);
 
   if (has_faint_border) {
-    Observation clear = observe(side, frames, false);
+    Observation clear = observe(side, frames, false, false);
     bool is_explained = check_false_drift(&o, &clear);
     return !(check_jumps(&o) && is_explained);
   }
 
   bool is_good = check_errors(&o, "dim", is_dim);
   is_good &= check_errors(&o, "bright", is_bright);
+  is_good &= check_unmeasured(&o);
+  if (is_stripe) return !(check_jumps(&o) && is_good);
 
   // A wide hit's pixels share their rows' error in the drift. A smaller frame has so few such hits
   // that their mean error varies by half of its tolerance.
