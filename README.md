@@ -120,8 +120,10 @@ where they matter most.
 - **A rise that's cut from the border leaves its noise behind,** which adds up over a long exposure.
   With one reading in 500 hit, slopes scattered by 1.01 times their uncertainties at 100 frames, and
   1.3 times at 400. With no hits, but `row_smoothing` at 0, it was 1.5 times at 400.
-- **A hot or dead border pixel is taken for drift,** so flag it `do_not_use`. One that gained 50 counts
-  a frame put its rows 3 uncertainties low, at 100 frames.
+- **A hot or dead border pixel is taken for drift,** so flag it `do_not_use`. With a border of four and
+  100 frames a second apart, a side pixel that gains 50 counts a frame puts eleven rows 16 uncertainties
+  low, at -0.568 ± 0.035. Such a pixel shows in its own slope, which is 49.4 there, so look for border
+  pixels whose slopes are far from zero, rule them out, and fit again.
 
 ## What's proved
 For every input, the following holds of the images that `ramps_fit` writes. The main claims are in

@@ -136,3 +136,21 @@ test "a noisy border pixel leaves no stripe, if its read noise says that it's no
   expect images.flags.all(flags => flags == 0)
   expect images.slope[4].is_near(50.0, 0.1 * images.uncertainty[4])
 }
+
+// README.md gives these sizes.
+test "a hot border pixel is taken for drift until it's ruled out, and shows in its own slope" {
+  var scene =
+    Scene.new(48, 48, 100, (frame, x, y) => 1000 + if (x, y) == (1, 24) { 50 * frame } else { 0 })
+  scene.border = Border { top: 4, bottom: 4, left: 4, right: 4 }
+  scene.frame_seconds = 1.0
+  images = scene.fit()
+  expect images.flags.all(flags => flags == 0)
+  expect images.slope[24 * 48 + 1].is_near(49.4, 0.05)
+  for y in 4..44 {
+    expect images.slope[y * 48 + 24].is_near(if 19 <= y <= 29 { -0.568 } else { 0.0 }, 0.0005)
+    expect images.uncertainty[y * 48 + 24].is_near(0.035, 0.0005)
+  }
+
+  scene.flags[24 * 48 + 1] = flag_do_not_use
+  expect scene.fit().slope[24 * 48 + 24] == 0.0
+}
