@@ -1,17 +1,7 @@
 # Notes
 
 ## Open questions about the spec
-- Should a hit's neighbors lose that rise too? Rule 6 can't hold for a hit that's too faint to find,
-  such as the edge of a wide one, and README.md gives the bias. Cutting the neighbors would remove some
-  of it, but would flag unharmed pixels. For now, each pixel is judged by its own ramp.
-- Should the uncertainty include the drift's error? Rule 6 doesn't hold where that's large: in small
-  pools, and in long, dark exposures whose border takes many hits. README.md has the sizes. For now,
-  it's left out.
-- Should a hot or dead border pixel be found? For now, it's taken for drift unless I rule it out.
-- Should lit pixels be flagged when half of their pool is hit? For now they often aren't, and can be
-  far off. Flagging them whenever much of a pool is cut would catch some of those, and some good rows.
-- Should a pixel that loses half of its rises be unknown? For now it gets a slope, which can be a
-  jump's. Making it unknown would also cost every pixel that has three readings and one hit.
+None.
 
 ## Rules that must always hold
 1. A jump that was detected, in a lit pixel or a border pixel, contributes to no pixel's slope.
@@ -21,7 +11,8 @@
 4. A flag bit that I set is never cleared.
 5. A call that's refused leaves my images as they were, and no reading or calibration value crashes
    my pipeline.
-6. Slopes aren't biased, and they scatter by as much as their uncertainties say.
+6. Slopes aren't biased, and they scatter by as much as their uncertainties say, except within the
+   limits that README.md gives.
 7. If my detector has side columns but no top or bottom border, a channel whose own border didn't show
    its drift is always flagged `drift_unmeasured`.
 8. There, a channel's steady or sudden drift that its own side columns show is subtracted, and isn't
@@ -30,14 +21,17 @@
 ## Other rules
 - Frames are evenly spaced, and only saturation makes a single reading unusable. A reading of zero
   counts like any other.
+- Each pixel is judged by its own ramp. A hit's neighbors lose nothing.
 - Jumps are cut one at a time, the worst first, and may go up or down. Of two rises that disagree,
-  the one nearer to zero is kept. A pixel always keeps at least one rise, so if half or more of its
-  rises were hit, the slope can be a jump's. It's flagged as having a jump, unless all were hit alike.
+  the one nearer to zero is kept. A pixel always keeps at least one rise, and one that loses half or
+  more of them keeps its slope. It's flagged as having a jump, unless all were hit alike.
 - A pixel with just two usable readings can't be searched for jumps, and is fitted as it is.
 - Saturation is judged on the raw reading. Gain and read noise are taken to describe the corrected
   counts.
 - Drift is what the border has gained since the first frame. A border pixel counts until it first
   saturates, unless the caller flags it `do_not_use`, and it needs no gain or read noise.
+- A hot or dead border pixel is for the caller to rule out.
+- Hits on half of a pool or more are a limit, and add no further flag.
 - A rise that's cut from a border pixel as a jump plays no part in any channel's or row's drift,
   however small its pool is. The pixel's other rises still count.
 - A border pixel with a bad calibration is still searched for jumps, though it isn't flagged for

@@ -97,6 +97,10 @@ the most that the two differ in a frame. In 100,000 drawn exposures with a borde
 reading in a hundred hit, the worst was 1% over. Where small pools take many hits, a kept rise can be
 over ten times the threshold, with no flag.
 
+## Hits on half of a ramp
+A pixel that loses half or more of its rises keeps its slope, and that can be a jump's. Readings of 0,
+100, 3100 and 6500, a second apart, give 3000, flagged only as a jump.
+
 ## Hits that are too faint to find
 Each pixel is searched by itself, so the faint edge of a wide hit is missed like any faint hit. In
 simulated exposures of 10 to 100 frames, with the default threshold:
@@ -123,7 +127,10 @@ where they matter most.
 - **A hot or dead border pixel is taken for drift,** so flag it `do_not_use`. With a border of four and
   100 frames a second apart, a side pixel that gains 50 counts a frame puts eleven rows 16 uncertainties
   low, at -0.568 ± 0.035. Such a pixel shows in its own slope, which is 49.4 there, so look for border
-  pixels whose slopes are far from zero, rule them out, and fit again.
+  pixels whose slopes are far from zero, rule them out, and fit again. In a stripe, it also moves the
+  channels apart, in every row.
+- **Channels are only compared within a row.** If their pools have no usable row in common, or only rows
+  that are far outliers, the rows' drift is taken for a difference between the channels.
 
 ## What's proved
 For every input, the following holds of the images that `ramps_fit` writes. The main claims are in
@@ -180,8 +187,8 @@ That the images don't overlap each other or an input, and that there's enough me
 - That real hits are found, whether they're single pixels, streaks or blobs, that faint ones are
   found as often as the threshold says, and that good pixels are seldom flagged.
 - That slopes are unbiased and scatter by their uncertainties, to within 5% of an uncertainty and 3%,
-  on simulated exposures, apart from the hits that are too faint to find and the errors in the drift
-  above. That includes a stripe's outer channels. No real detector's data has been tried.
+  on simulated exposures, apart from the limits above. That includes a stripe's outer channels. No
+  real detector's data has been tried.
 - That the images are the same on one thread or several.
 
-[NOTES.md](NOTES.md) has the open questions, and the finer rules.
+[NOTES.md](NOTES.md) has the rules that must always hold, and the finer ones.

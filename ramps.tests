@@ -70,6 +70,12 @@ test "a jump is flagged, and its size makes no difference to the slope" {
   expect images.uncertainty[0].is_near(5.6181, 1e-4)  // Each rise has a variance of 200 + 105 / 2.
 }
 
+// README.md gives this limit.
+test "a pixel that's hit in most of its rises keeps a slope, which can be a jump's" {
+  images = Scene { ..Scene.of_ramp([0, 100, 3100, 6500]), frame_seconds: 1.0 }.fit()
+  expect images.slope == [3000.0] and images.flags == [flag_jump]
+}
+
 test "a jump into saturation is just saturation" {
   images = Scene.of_ramp([1000, 1100, 1200, 65_535]).fit()
   expect images.flags == [flag_saturated]
