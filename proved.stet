@@ -208,7 +208,6 @@ pub proof fn unseen_drift_is_flagged(
   prove 0 <= channel < exposure.channels
   step = drift.steps[frame - 1]
   prove step.channels[channel] is none or step.rows[y] is none
-  prove not is_all_measured(drift.steps, channel, y)
   unmeasured_is_flagged(exposure, calibration, options, drift, x, y, given)
 }
 
