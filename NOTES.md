@@ -4,32 +4,46 @@
 None.
 
 ## Rules that must always hold
-1. A jump that was detected, in a lit pixel or a border pixel, contributes to no pixel's slope.
+1. A jump that was detected, in a lit pixel or a border pixel, contributes to no pixel's slope, even
+   if it's in a rise across a gap.
 2. Nothing from a pixel's first saturated reading onward is used, whether the pixel is lit or in the
    border.
-3. A pixel without two consecutive usable readings is flagged as unknown, and isn't given a number.
-4. A flag bit that I set is never cleared.
-5. A call that's refused leaves my images as they were, and no reading or calibration value crashes
-   my pipeline.
-6. Slopes aren't biased, and they scatter by as much as their uncertainties say, except within the
-   limits that README.md gives.
+3. A pixel without usable readings in two neighboring frames is flagged as unknown, and isn't given a
+   number.
+4. A flag bit that I set, on a pixel or on a reading, is never cleared.
+5. A call that's refused leaves my images and my reading flags as they were, and no reading or
+   calibration value crashes my pipeline.
+6. Slopes aren't biased, and they scatter by as much as their uncertainties say, across gaps too,
+   except within the limits that README.md gives.
 7. If my detector has side columns but no top or bottom border, a channel whose own border didn't show
    its drift is always flagged `drift_unmeasured`.
 8. There, a channel's steady or sudden drift that its own side columns show is subtracted, and isn't
    flagged as a jump in that channel.
+9. What a ruled-out reading holds changes nothing that the library writes, for any pixel, lit or
+   border.
+10. The library gives a pixel `saturated` or `jump` exactly when it gives that flag to one of the
+    pixel's readings, if I pass reading flags. It adds no other bit to a reading.
 
 ## Other rules
-- Frames are evenly spaced, and only saturation makes a single reading unusable. A reading of zero
-  counts like any other.
+- Frames are evenly spaced. A single reading is unusable only from saturation onward, or if the caller
+  rules it out, by its own flag or as part of a lost frame. A reading of zero counts like any other.
+- A reading that's ruled out isn't saturated, whatever it holds. The rise from the usable reading
+  before a gap to the one after it counts, over the time between them.
 - Each pixel is judged by its own ramp. A hit's neighbors lose nothing.
 - Jumps are cut one at a time, the worst first, and may go up or down. Of two rises that disagree,
-  the one nearer to zero is kept. A pixel always keeps at least one rise, and one that loses half or
-  more of them keeps its slope. It's flagged as having a jump, unless all were hit alike.
+  the one nearer to zero per second is kept. A pixel always keeps at least one rise, and one that loses
+  half or more of them keeps its slope. It's flagged as having a jump, unless all were hit alike.
+- Neighboring readings are counted before jumps are cut, so a pixel may be fitted from just a rise
+  across a gap. One that's unknown for lack of them is still searched, and flagged for its jumps.
 - A pixel with just two usable readings can't be searched for jumps, and is fitted as it is.
 - Saturation is judged on the raw reading. Gain and read noise are taken to describe the corrected
   counts.
-- Drift is what the border has gained since the first frame. A border pixel counts until it first
-  saturates, unless the caller flags it `do_not_use`, and it needs no gain or read noise.
+- A frame whose readings are all ruled out is skipped, and drift is measured across it. `do_not_use`
+  on a whole pixel doesn't count toward that. Where a rule here counts an exposure's frames, it leaves
+  out the skipped ones.
+- Drift is what the border has gained since the first frame that isn't skipped. A border pixel counts
+  until it first saturates, unless the caller flags it `do_not_use`, and it needs no gain or read
+  noise. Its rise across any gap but skipped frames is left out.
 - A hot or dead border pixel is for the caller to rule out.
 - Hits on half of a pool or more are a limit, and add no further flag.
 - A rise that's cut from a border pixel as a jump plays no part in any channel's or row's drift,
