@@ -5,12 +5,34 @@ must not panic
 import parallel
 
 import ./core/border_jumps
-import ./core/inputs { Calibration, Exposure, Options, Problem }
+import ./core/inputs { Border, Calibration, Options, Problem }
 import ./core/quality { has, is_marked_unknown }
 import ./core/rows
 import ./core/usable { has_usable_pair }
 import ./rules/answer { Answer, answer_at }
 import ./rules/flags as flag_rules { is_flagged_rightly }
+
+// A stack of frames from one exposure.
+pub data Exposure {
+  // The size of a frame, including its border.
+  width: Int,
+  height: Int,
+  frames: Int,
+  // The time from one frame to the next.
+  frame_seconds: F64,
+  // Raw counts. A pixel's reading is at (frame * height + y) * width + x.
+  readings: [u16],
+  border: Border = Border {},
+  // How many amplifiers read the frame. Each has an equal strip of its columns.
+  channels: Int = 1,
+}
+
+// The stages have their own record, since a new field in C's could break a caller that fills it in
+// by position, or a field at a time.
+fn Exposure.stack(self) -> inputs.Exposure {
+  Exposure { width, height, frames, frame_seconds, readings, border, channels } = self
+  inputs.Exposure { width, height, frames, frame_seconds, readings, border, channels }
+}
 
 // Fits every pixel's ramp. `slope` and `uncertainty`, which is one standard deviation, are
 // overwritten, in counts per second. `flags` is read and added to, so it has to be initialized. A
@@ -23,8 +45,9 @@ export fn fit(
   edit uncertainty: [F32],
   edit flags: [u32],
 ) fails Problem {
-  spec area = exposure.area()
-  spec is_valid = exposure.is_valid()
+  spec given = exposure.stack()
+  spec area = given.area()
+  spec is_valid = given.is_valid()
     and calibration.is_valid(area)
     and options.is_valid()
     and (old slope).size == area
@@ -45,7 +68,7 @@ export fn fit(
   // A pixel without two consecutive usable readings is unknown.
   claim if succeeds {
     every pixel in 0..flags.size {
-      has_usable_pair(exposure, calibration, pixel)
+      has_usable_pair(given, calibration, pixel)
         or is_marked_unknown(slope[pixel], uncertainty[pixel], flags[pixel])
     }
   }
@@ -63,35 +86,36 @@ export fn fit(
   claim if succeeds {
     every pixel in 0..flags.size {
       written = Answer { slope: slope[pixel], uncertainty: uncertainty[pixel], flags: flags[pixel] }
-      is_flagged_rightly(exposure, calibration, pixel, (old flags)[pixel], written)
+      is_flagged_rightly(given, calibration, pixel, (old flags)[pixel], written)
     }
   }
 
   // Each pixel gets the line through just the rises that are left once those from saturation
   // onward, and its jumps, are erased.
   claim if is_valid {
-    measured = border_jumps.measure_drift(exposure, calibration, options, old flags)
+    measured = border_jumps.measure_drift(given, calibration, options, old flags)
     every pixel in 0..flags.size {
       (x, y) = (pixel % exposure.width, pixel / exposure.width)
       identical(
         Answer { slope: slope[pixel], uncertainty: uncertainty[pixel], flags: flags[pixel] },
-        answer_at(exposure, calibration, options, measured, x, y, (old flags)[pixel]),
+        answer_at(given, calibration, options, measured, x, y, (old flags)[pixel]),
       )
     }
   }
 
-  pixels = exposure.check()
+  stack = exposure.stack()
+  pixels = stack.check()
   calibration.check(pixels)
   options.check()
   if slope.size != pixels or uncertainty.size != pixels or flags.size != pixels {
     fail :bad_image_size
   }
 
-  drift = border_jumps.measure_drift(exposure, calibration, options, flags)
+  drift = border_jumps.measure_drift(stack, calibration, options, flags)
   width = exposure.width
   parallel.each_index(exposure.height, y => {
     rows.fit(
-      exposure,
+      stack,
       calibration,
       options,
       drift,

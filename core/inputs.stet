@@ -6,18 +6,14 @@ import ./block { lanes }
 // How many unlit rows or columns a frame has on each side. `top` is the side where y is 0.
 pub data Border { top: Int = 0, bottom: Int = 0, left: Int = 0, right: Int = 0 }
 
-// A stack of frames from one exposure.
+// What ramps.stet's `Exposure` holds, which documents these fields.
 pub data Exposure {
-  // The size of a frame, including its border.
   width: Int,
   height: Int,
   frames: Int,
-  // The time from one frame to the next.
   frame_seconds: F64,
-  // Raw counts. A pixel's reading is at (frame * height + y) * width + x.
   readings: [u16],
   border: Border = Border {},
-  // How many amplifiers read the frame. Each has an equal strip of its columns.
   channels: Int = 1,
 }
 

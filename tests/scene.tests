@@ -67,6 +67,11 @@ pub fn Scene.is_lit(self, x: Int, y: Int) -> Bool {
   @border.left <= x < @width - @border.right and @border.top <= y < @height - @border.bottom
 }
 
+fn Scene.as_passed(self) -> ramps.Exposure {
+  Exposure { width, height, frames, frame_seconds, readings, border, channels } = @exposure()
+  ramps.Exposure { width, height, frames, frame_seconds, readings, border, channels }
+}
+
 pub fn Scene.exposure(self) -> Exposure {
   Exposure {
     width: @width,
@@ -91,7 +96,7 @@ pub fn Scene.calibration(self) -> Calibration {
 
 pub fn Scene.fit_into(self, edit images: Images) {
   ramps.fit(
-    @exposure(),
+    @as_passed(),
     @calibration(),
     @options,
     edit images.slope,
