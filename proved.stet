@@ -14,7 +14,7 @@ import ./core/drift { Drift }
 import ./core/inputs { Calibration, Exposure, Options }
 import ./core/pool { Average, ReadNoise }
 import ./core/quality { flag_drift_unmeasured, has }
-import ./core/usable { has_usable, has_usable_pair, is_usable, saturates }
+import ./core/usable { has_usable_pair, is_usable, saturates }
 import ./rules/answer { answer_at, finding, is_listed, kept_of, without_frames }
 import ./rules/levels { Curve, curve_of, reading_of, rise_of, rises_of }
 import ./rules/offsets { channel_at, is_all_measured, offsets_of }

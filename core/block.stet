@@ -7,8 +7,9 @@ pub const lanes = 16
 // A number for each pixel of a block.
 pub type Numbers = [F64; lanes]
 
-// A rise is how many counts a pixel gained from one frame to the next, and a ramp is kept as a list
-// of them. A rise that mustn't be used is overwritten with this, so no later stage can see it.
+// A rise is how many counts a pixel gained from one usable reading to the next, and a ramp is kept
+// as a list of them, by the frames that they end in. It has this where none ends. A rise that
+// mustn't be used is overwritten with it too, so no later stage can see it.
 pub const blank = F64.nan()
 
 // One pixel's rises.

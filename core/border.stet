@@ -6,7 +6,7 @@ import ../rules/levels { reading_of }
 import ../rules/offsets { channel_at }
 import ./inputs { Calibration, Exposure }
 import ./quality { flag_do_not_use, has }
-import ./usable { has_usable, is_usable }
+import ./usable { ends_at, is_usable }
 
 // A border pixel, with the number of readings that it has before its first saturated one, and
 // the frames whose rises were cut from it as jumps.
@@ -51,7 +51,7 @@ pub spec fn Reference.is_counted(
   if is_ruled_out(flags, @pixel) {
     @usable == 0
   } else {
-    has_usable(exposure, calibration, @pixel, @usable)
+    ends_at(exposure, calibration, @pixel, @usable)
   }
 }
 

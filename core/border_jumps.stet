@@ -11,13 +11,14 @@ import ./border {
   Reference, References, are_counted, column_of, covers, covers_row, find_references,
 }
 import ./drift { Drift }
+import ./gaps { Gaps }
 import ./inputs { Calibration, Exposure, Options, is_positive }
 import ./jumps
 import ./linearity { Curves }
 import ./pool { Average, ReadNoise, median }
 import ./quality { flag_do_not_use }
 import ./rises
-import ./usable { is_usable }
+import ./usable { ends_rise }
 
 // A jump only shows once the drift is gone, so the search starts from the median, which hits on
 // under half of a pool can't move far. They do move it to the edge of the noise, where unharmed
@@ -159,6 +160,7 @@ fn search_row(
   var row = copy drift.references[y]
   var ramps = List.filled(exposure.frames, [0.0; lanes])
   var offsets = List.filled(exposure.frames, 0.0)
+  var gaps = Gaps { frames: exposure.frames }
   var curves = Curves.new(calibration, calibration.gain.size)
   var at = 0
   while at < row.size {
@@ -172,7 +174,8 @@ fn search_row(
     _ = drift.offsets_into(edit offsets, exposure.channel_of(x), y)
     curves.load(calibration, calibration.gain.size, span)
     curves.drop_unknown_terms()
-    counts = rises.read_into(edit ramps, exposure, calibration, curves, offsets, span)
+    gaps.load(exposure, span)
+    ends = rises.read_into(edit ramps, exposure, calibration, curves, offsets, span, gaps)
     prove every lane in 0..span.size { column_of(exposure, y, at + lane) == x + lane }
     prove every lane in 0..span.size { channel_at(exposure, x + lane) == exposure.channel_of(x) }
     prove every lane in 0..span.size {
@@ -181,14 +184,15 @@ fn search_row(
 
     prove every lane in 0..span.size {
       every frame in 0..ramps.size {
-        is_usable(exposure, calibration, span.first + lane, frame) == (frame < counts[lane])
+        ends_rise(exposure, calibration, span.first + lane, frame)
+          == (1 <= frame < ends[lane] and not gaps.of_lane(lane)[frame].is_nan())
       }
     }
 
     noise = load_noise(calibration, span, usual_noise)
     has_jump = jumps.cut(edit ramps, noise, options.jump_threshold)
     for lane in 0..span.size {
-      cut = if has_jump[lane] { cut_frames(ramps, lane, counts[lane]) } else { [] }
+      cut = if has_jump[lane] { jumps.cut_frames(ramps, gaps, lane, ends[lane]) } else { [] }
       prove method.finds(exposure, calibration, x + lane, y, cut)
 
       row[at + lane].jumps = cut
@@ -246,18 +250,4 @@ pub fn usual_read_noise(exposure: Exposure, calibration: Calibration, flags: [u3
   }
 
   F64.nan()
-}
-
-// The frames whose rises are blank, though they're among a pixel's `usable` readings.
-fn cut_frames(ramps: [Numbers], lane: Size, usable: Int) -> List<Size> {
-  proved require lane < lanes and usable <= ramps.size
-  claim every frame in result { 1 <= frame < usable }
-  claim every frame in 1..usable { result.has(frame) == ramps[frame][lane].is_nan() }
-
-  var frames = List<Size>()
-  for frame in 1..usable {
-    if ramps[frame][lane].is_nan() { frames.push(frame) }
-  }
-
-  frames
 }

@@ -6,7 +6,7 @@ import ./block { lanes }
 // How many unlit rows or columns a frame has on each side. `top` is the side where y is 0.
 pub data Border { top: Int = 0, bottom: Int = 0, left: Int = 0, right: Int = 0 }
 
-// What ramps.stet's `Exposure` holds, which documents these fields.
+// The fields of ramps.stet's `Exposure`, and which of its readings are ruled out.
 pub data Exposure {
   width: Int,
   height: Int,
@@ -15,6 +15,9 @@ pub data Exposure {
   readings: [u16],
   border: Border = Border {},
   channels: Int = 1,
+  // An item for each frame, and one for each reading. Either is empty if it wasn't given.
+  lost_frames: [Bool] = [],
+  reading_flags: [u8] = [],
 }
 
 // What's known of each pixel. Each array is an image, laid out like one frame.
@@ -42,16 +45,18 @@ pub data Options {
 }
 
 // Why a call was refused.
-pub table Problem      | message: Str {
-  bad_shape            | "width and height must be at least 1, and frames can't be negative"
-  bad_border           | "the border must fit in the frame, and no side of it can be negative"
-  bad_channels         | "channels must be at least 1, and divide the width"
-  bad_frame_seconds    | "frame_seconds must be positive and finite"
-  bad_readings_size    | "readings must have width * height * frames items"
-  bad_calibration_size | "a calibration array doesn't have an item for each pixel"
-  bad_jump_threshold   | "jump_threshold must be positive"
-  bad_row_smoothing    | "row_smoothing can't be negative"
-  bad_image_size       | "slope, uncertainty and flags must each have width * height items"
+pub table Problem        | message: Str {
+  bad_shape              | "width and height must be at least 1, and frames can't be negative"
+  bad_border             | "the border must fit in the frame, and no side of it can be negative"
+  bad_channels           | "channels must be at least 1, and divide the width"
+  bad_frame_seconds      | "frame_seconds must be positive and finite"
+  bad_readings_size      | "readings must have width * height * frames items"
+  bad_calibration_size   | "a calibration array doesn't have an item for each pixel"
+  bad_jump_threshold     | "jump_threshold must be positive"
+  bad_row_smoothing      | "row_smoothing can't be negative"
+  bad_image_size         | "slope, uncertainty and flags must each have width * height items"
+  bad_lost_frames_size   | "lost_frames must be empty, or have an item for each frame"
+  bad_reading_flags_size | "reading_flags must be empty, or have width * height * frames items"
 }
 
 pub spec fn Exposure.is_valid(self) -> Bool {
@@ -60,6 +65,8 @@ pub spec fn Exposure.is_valid(self) -> Bool {
     and @frames >= 0
     and @width * @height <= Size.largest()
     and @readings.size == @width * @height * @frames
+    and (@lost_frames.size == 0 or @lost_frames.size == @frames)
+    and (@reading_flags.size == 0 or @reading_flags.size == @readings.size)
     and @border.top >= 0
     and @border.bottom >= 0
     and @border.top + @border.bottom <= @height
@@ -96,6 +103,11 @@ pub fn Exposure.check(self) -> Size fails Problem {
 
   pixels = @width.checked_mul(@height) else fail :bad_shape
   if pixels.checked_mul(@frames) != @readings.size { fail :bad_readings_size }
+  if not @lost_frames.is_empty() and @lost_frames.size != @frames { fail :bad_lost_frames_size }
+  if not @reading_flags.is_empty() and @reading_flags.size != @readings.size {
+    fail :bad_reading_flags_size
+  }
+
   Size.of(pixels) else fail :bad_shape
 }
 
@@ -106,7 +118,9 @@ fn fits(near: Int, far: Int, length: Int) -> Bool {
 pub spec fn Exposure.area(self) -> Int { @width * @height }
 
 // The same frame, border and channels, with no readings.
-pub fn Exposure.layout(self) -> Exposure { Exposure { ..self, frames: 0, readings: [] } }
+pub fn Exposure.layout(self) -> Exposure {
+  Exposure { ..self, frames: 0, readings: [], lost_frames: [], reading_flags: [] }
+}
 
 pub inline fn Exposure.channel_width(self) -> Int {
   proved require @is_valid()

@@ -75,3 +75,18 @@ test "row smoothing can't be negative" {
   expect Options { row_smoothing: each(0, Int.max_value()) }.check() succeeds
   expect Options { row_smoothing: -1 }.check() fails :bad_row_smoothing
 }
+
+test "lost frames and reading flags are each left out, or have the right size" {
+  (good, lost, flags) = (exposure(3, 2, 2), [false; 3], [u8(0); 13])
+  expect Exposure {
+    ..good,
+    lost_frames: lost[..each(0, 2)],
+    reading_flags: flags[..each(0, 12)],
+  }.check() succeeds
+
+  expect Exposure { ..good, lost_frames: lost[..each(1, 3)] }.check() fails :bad_lost_frames_size
+  expect Exposure {
+    ..good,
+    reading_flags: flags[..each(6, 11, 13)],
+  }.check() fails :bad_reading_flags_size
+}

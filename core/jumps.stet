@@ -1,6 +1,7 @@
 // Finds the rises that cosmic rays have spoiled, and blanks them.
 
 import ./block { Noise, Numbers, blank, lanes, photon_variance, ramp_of }
+import ./gaps { Gaps }
 import ../rules/outliers as rule
 
 // Blanks each pixel's outliers, the worst first, since a large jump pulls the mean far enough to
@@ -53,6 +54,24 @@ pub simd fn cut(edit rises: [Numbers], noise: Noise, threshold: F64) -> [Bool; l
   }
 
   has_jump
+}
+
+// The frames in which a pixel whose ramp stops at `end` has a rise, but it's blank.
+pub fn cut_frames(rises: [Numbers], gaps: Gaps, lane: Size, end: Int) -> List<Size> {
+  proved require lane < lanes and end <= rises.size and gaps.frames == rises.size
+  claim every frame in result { 1 <= frame < end }
+  claim every frame in 1..end {
+    result.has(frame) == (rises[frame][lane].is_nan() and not gaps.of_lane(lane)[frame].is_nan())
+  }
+
+  var frames = List<Size>()
+  for frame in 1..end {
+    if rises[frame][lane].is_nan() and not gaps.at(frame, gaps.has_any)[lane].is_nan() {
+      frames.push(frame)
+    }
+  }
+
+  frames
 }
 
 // How many rises the first `count` lanes have.

@@ -2,12 +2,13 @@
 
 import ./block { Numbers, Span, blank, lanes, ramp_of }
 import ../rules/levels { level_of, reading_of, rise_of, rises_of }
+import ./gaps { Gaps, present_in }
 import ./inputs { Calibration, Exposure }
 import ./linearity { Curves }
-import ./usable { has_usable, is_saturated, is_usable }
+import ./usable { ends_at, is_saturated, is_usable, is_whole, last_present }
 
-// Sets `rises[frame]` to what each pixel gained since the frame before. The first frame has no
-// rise, so that's blank. Returns how many usable readings each pixel has.
+// Sets `rises[frame]` to what each pixel gained since its last usable reading. Returns the frame
+// of each pixel's first saturated reading, or the number of frames if it has none.
 //
 // A saturated pixel can read low again later, so it's the first saturated reading that ends a ramp.
 pub simd fn read_into(
@@ -17,44 +18,75 @@ pub simd fn read_into(
   curves: Curves,
   drift: [F64],
   span: Span,
+  gaps: Gaps,
+) -> [Int; lanes] {
+  require rises.size == exposure.frames, drift.size == exposure.frames
+  proved require exposure.is_valid() and span.first + span.size <= exposure.area()
+  proved require calibration.saturation.size == exposure.area() and gaps.are_of(exposure, span)
+  claim are_read(rises, result, exposure, calibration, curves, drift, span)
+
+  if gaps.has_any {
+    read(edit rises, exposure, calibration, curves, drift, span, true)
+  } else {
+    read(edit rises, exposure, calibration, curves, drift, span, false)
+  }
+}
+
+pub spec fn are_read(
+  rises: [Numbers],
+  ends: [Int; lanes],
+  exposure: Exposure,
+  calibration: Calibration,
+  curves: Curves,
+  drift: [F64],
+  span: Span,
+) -> Bool {
+  every lane in 0..span.size {
+    pixel = span.first + lane
+    ends_at(exposure, calibration, pixel, ends[lane])
+      and identical(
+        ramp_of(rises, lane),
+        rises_of(exposure, calibration, curves.of_lane(lane), drift, pixel),
+      )
+      // No rise ends at a reading that's ruled out, or from the first saturated one onward.
+      and every frame in 0..rises.size {
+        is_usable(exposure, calibration, pixel, frame) or rises[frame][lane].is_nan()
+      }
+  }
+}
+
+inline fn read(
+  edit rises: [Numbers],
+  exposure: Exposure,
+  calibration: Calibration,
+  curves: Curves,
+  drift: [F64],
+  span: Span,
+  has_gaps: Bool,
 ) -> [Int; lanes] {
   require rises.size == exposure.frames, drift.size == exposure.frames
   proved require exposure.is_valid() and span.first + span.size <= exposure.area()
   proved require calibration.saturation.size == exposure.area()
-  claim every lane in 0..span.size {
-    has_usable(exposure, calibration, span.first + lane, result[lane])
-  }
+  proved require has_gaps or every lane in 0..span.size { is_whole(exposure, span.first + lane) }
 
-  // Nothing from the first saturated reading onward gets into a rise.
-  claim every lane in 0..span.size {
-    every frame in 0..rises.size {
-      is_usable(exposure, calibration, span.first + lane, frame) or rises[frame][lane].is_nan()
-    }
-  }
-
-  claim every lane in 0..span.size {
-    identical(
-      ramp_of(rises, lane),
-      rises_of(exposure, calibration, curves.of_lane(lane), drift, span.first + lane),
-    )
-  }
+  claim are_read(rises, result, exposure, calibration, curves, drift, span)
 
   saturation = span.load(calibration.saturation)
-  var counts = [0; lanes], previous = [blank; lanes]
+  var ends = [0; lanes], previous = [blank; lanes]
   for frame in 0..rises.size {
     invariant every lane in 0..span.size {
-      0 <= counts[lane] <= frame
-        and every earlier in 0..counts[lane] {
+      0 <= ends[lane] <= frame
+        and every earlier in 0..ends[lane] {
           not is_saturated(exposure, calibration, span.first + lane, earlier)
         }
-        and (counts[lane] == frame
-          or is_saturated(exposure, calibration, span.first + lane, counts[lane]))
-        and every later in counts[lane]..frame { rises[later][lane].is_nan() }
+        and (ends[lane] == frame
+          or is_saturated(exposure, calibration, span.first + lane, ends[lane]))
     }
 
     invariant every lane in 0..span.size {
-      level = level_of(exposure, curves.of_lane(lane), drift, span.first + lane, frame - 1)
-      identical(previous[lane], if frame == 0 { blank } else { level })
+      last = last_present(exposure, span.first + lane, frame)
+      level = level_of(exposure, curves.of_lane(lane), drift, span.first + lane, last)
+      identical(previous[lane], if last < 0 { blank } else { level })
     }
 
     invariant every lane in 0..span.size {
@@ -63,6 +95,7 @@ pub simd fn read_into(
     }
 
     readings = span.load(exposure.frame(frame))
+    is_present = if has_gaps { present_in(exposure, span, frame) } else { [true; lanes] }
     var raw = [0.0; lanes]
     for lane in 0..lanes { raw[lane] = F64(readings[lane]) - drift[frame] }
     levels = curves.correct(raw)
@@ -72,26 +105,34 @@ pub simd fn read_into(
 
     prove every lane in 0..span.size {
       is_usable(exposure, calibration, span.first + lane, frame)
-        == (counts[lane] == frame and readings[lane] < saturation[lane])
+        == (ends[lane] == frame and is_present[lane] and readings[lane] < saturation[lane])
     }
 
-    spec counted = counts
+    spec (counted, earlier_levels) = (ends, previous)
     for lane in 0..lanes {
-      is_good = (counts[lane] == frame) & (readings[lane] < saturation[lane])
-      counts[lane] = if is_good { frame + 1 } else { counts[lane] }
-      rises[frame][lane] = if is_good { levels[lane] - previous[lane] } else { blank }
+      is_absent = has_gaps and not is_present[lane]
+      goes_on = (ends[lane] == frame) & (is_absent | (readings[lane] < saturation[lane]))
+      ends[lane] = if goes_on { frame + 1 } else { ends[lane] }
+      rises[frame][lane] = if goes_on & (not is_absent) {
+        levels[lane] - previous[lane]
+      } else {
+        blank
+      }
+
+      previous[lane] = if is_absent { previous[lane] } else { levels[lane] }
     }
 
     prove every lane in 0..lanes {
-      is_good = counted[lane] == frame and readings[lane] < saturation[lane]
-      identical(rises[frame][lane], if is_good { levels[lane] - previous[lane] } else { blank })
+      is_good = counted[lane] == frame and is_present[lane] and readings[lane] < saturation[lane]
+      identical(
+        rises[frame][lane],
+        if is_good { levels[lane] - earlier_levels[lane] } else { blank },
+      )
     }
 
-    // This is what leaves the first frame blank.
+    // This is what leaves the first reading's rise blank.
     prove every lane in 0..lanes { (levels[lane] - blank).is_nan() }
-
-    previous = levels
   }
 
-  counts
+  ends
 }

@@ -8,6 +8,7 @@ import ../rules/offsets { channel_at, is_all_measured, offsets_of }
 import ./block { Noise, Numbers, Span, blank, lanes, ramp_of, widen }
 import ./border { Reference, jumps_at }
 import ./drift { Drift }
+import ./gaps { Gaps }
 import ./inputs { Calibration, Exposure, Options, is_positive, references_before }
 import ./jumps
 import ./linearity { Curves }
@@ -17,7 +18,7 @@ import ./quality {
 }
 import ./rises
 import ./slopes
-import ./usable { has_usable_pair, is_usable, pair_by_count, saturates }
+import ./usable { has_usable_pair, is_usable, saturates }
 
 // Fits row `y`. The last three arguments are that row of each image.
 pub fn fit(
@@ -71,6 +72,7 @@ pub fn fit(
   var scratch = Scratch {
     ramps: List.filled(exposure.frames, [0.0; lanes]),
     offsets: List.filled(exposure.frames, 0.0),
+    gaps: Gaps { frames: exposure.frames },
     curves: Curves.new(calibration, calibration.gain.size),
   }
 
@@ -125,11 +127,12 @@ pub fn fit(
 }
 
 // Space that each block of a row uses in turn. The lists have an item for each frame.
-data Scratch { ramps: List<Numbers>, offsets: List<F64>, curves: Curves }
+data Scratch { ramps: List<Numbers>, offsets: List<F64>, gaps: Gaps, curves: Curves }
 
 spec fn Scratch.suits(self, exposure: Exposure, calibration: Calibration) -> Bool {
   @ramps.size == exposure.frames
     and @offsets.size == exposure.frames
+    and @gaps.frames == exposure.frames
     and @curves.suit(calibration, exposure.area())
 }
 
@@ -178,7 +181,7 @@ simd fn fit_block(
 
   // A lit pixel's slope is fitted to rises with no jump left in them. A border pixel loses the
   // jumps that the drift was measured without, and no search can find it another.
-  claim before slopes.fit(ramps, noise) {
+  claim before slopes.fit(ramps, _, noise) {
     if references.is_empty() {
       jumps.is_clean(ramps, noise, options.jump_threshold)
     } else {
@@ -188,8 +191,8 @@ simd fn fit_block(
 
   claim if not references.is_empty() { jumps.cut never called }
 
-  // No slope is fitted to a rise from saturation onward.
-  claim before slopes.fit(ramps, _) {
+  // No slope is fitted to a rise that ends at an unusable reading.
+  claim before slopes.fit(ramps, _, _) {
     every lane in 0..span.size {
       every frame in 0..ramps.size {
         is_usable(exposure, calibration, span.first + lane, frame) or ramps[frame][lane].is_nan()
@@ -209,19 +212,20 @@ simd fn fit_block(
 
   noise = load_noise(calibration, span)
   scratch.curves.load(calibration, calibration.gain.size, span)
-  counts = rises.read_into(
+  scratch.gaps.load(exposure, span)
+  ends = rises.read_into(
     edit scratch.ramps,
     exposure,
     calibration,
     scratch.curves,
     scratch.offsets,
     span,
+    scratch.gaps,
   )
   prove every lane in 0..span.size {
-    has_usable_pair(exposure, calibration, span.first + lane) == (counts[lane] >= 2)
-      and saturates(exposure, calibration, span.first + lane) == (counts[lane] < exposure.frames)
-  } by {
-    pair_by_count(exposure, calibration, span.first + lane, counts[lane])
+    has_usable_pair(exposure, calibration, span.first + lane)
+        == (scratch.gaps.first_pairs[lane] < ends[lane])
+      and saturates(exposure, calibration, span.first + lane) == (ends[lane] < exposure.frames)
   }
 
   // The border isn't searched again, since a jump that was found now would already be in the drift.
@@ -245,7 +249,7 @@ simd fn fit_block(
     )
   }
 
-  fitted = slopes.fit(scratch.ramps, noise)
+  fitted = slopes.fit(scratch.ramps, scratch.gaps, noise)
 
   var slope = [F32(0); lanes], uncertainty = [F32(0); lanes], flags = [u32(0); lanes]
   for lane in 0..lanes {
@@ -254,12 +258,12 @@ simd fn fit_block(
   }
 
   for lane in 0..lanes {
-    is_short = counts[lane] < 2
+    is_short = ends[lane] <= scratch.gaps.first_pairs[lane]
 
     // A bias or a coefficient that isn't finite shows up here too.
     is_in_range = is_short | (slope[lane].is_finite() & uncertainty[lane].is_finite())
     is_calibrated = is_in_range & (not noise.read_variance[lane].is_nan())
-    flags[lane] = flag_if(counts[lane] < exposure.frames, flag_saturated)
+    flags[lane] = flag_if(ends[lane] < exposure.frames, flag_saturated)
       | flag_if(has_jump[lane] & is_calibrated, flag_jump)
       | flag_if(is_short, flag_unknown)
       | flag_if(not is_calibrated, flag_bad_calibration | flag_unknown)

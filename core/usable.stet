@@ -1,6 +1,20 @@
-// The spec's words about saturation, as terms for claims. None of this is built.
+// The spec's words about which readings count, as terms for claims. None of this is built.
 
 import ./inputs { Calibration, Exposure }
+import ./quality { flag_do_not_use, has }
+
+// Whether the caller ruled a reading out, by either means.
+pub spec fn rules_out(exposure: Exposure, pixel: Int, frame: Int) -> Bool {
+  exposure.lost_frames.get(frame) == true
+    or (exposure.reading_flags.get(frame * (exposure.width * exposure.height) + pixel)
+        is some(flags)
+      and has(u32(flags), flag_do_not_use))
+}
+
+// Whether none of a pixel's readings is ruled out.
+pub spec fn is_whole(exposure: Exposure, pixel: Int) -> Bool {
+  every frame in 0..exposure.frames { not rules_out(exposure, pixel, frame) }
+}
 
 pub spec fn is_saturated(
   exposure: Exposure,
@@ -8,7 +22,8 @@ pub spec fn is_saturated(
   pixel: Int,
   frame: Int,
 ) -> Bool {
-  exposure.readings.get(frame * (exposure.width * exposure.height) + pixel) is some(reading)
+  not rules_out(exposure, pixel, frame)
+    and exposure.readings.get(frame * (exposure.width * exposure.height) + pixel) is some(reading)
     and calibration.saturation.get(pixel) is some(level)
     and reading >= level
 }
@@ -17,7 +32,7 @@ pub spec fn saturates(exposure: Exposure, calibration: Calibration, pixel: Int) 
   any frame in 0..exposure.frames { is_saturated(exposure, calibration, pixel, frame) }
 }
 
-// A reading is usable if it comes before the pixel's first saturated one.
+// A reading is usable if it isn't ruled out, and comes before the pixel's first saturated one.
 pub spec fn is_usable(
   exposure: Exposure,
   calibration: Calibration,
@@ -25,19 +40,15 @@ pub spec fn is_usable(
   frame: Int,
 ) -> Bool {
   0 <= frame < exposure.frames
+    and not rules_out(exposure, pixel, frame)
     and every earlier in 0..frame + 1 { not is_saturated(exposure, calibration, pixel, earlier) }
 }
 
-// Whether a pixel's usable readings are exactly its first `count`.
-pub spec fn has_usable(
-  exposure: Exposure,
-  calibration: Calibration,
-  pixel: Int,
-  count: Int,
-) -> Bool {
-  0 <= count <= exposure.frames
-    and every frame in 0..count { not is_saturated(exposure, calibration, pixel, frame) }
-    and (count == exposure.frames or is_saturated(exposure, calibration, pixel, count))
+// Whether `end` is the frame of a pixel's first saturated reading, or is past the last if none is.
+pub spec fn ends_at(exposure: Exposure, calibration: Calibration, pixel: Int, end: Int) -> Bool {
+  0 <= end <= exposure.frames
+    and every frame in 0..end { not is_saturated(exposure, calibration, pixel, frame) }
+    and (end == exposure.frames or is_saturated(exposure, calibration, pixel, end))
 }
 
 pub spec fn has_usable_pair(exposure: Exposure, calibration: Calibration, pixel: Int) -> Bool {
@@ -47,8 +58,33 @@ pub spec fn has_usable_pair(exposure: Exposure, calibration: Calibration, pixel:
   }
 }
 
-pub proof fn pair_by_count(exposure: Exposure, calibration: Calibration, pixel: Int, count: Int) {
-  require has_usable(exposure, calibration, pixel, count)
-  claim has_usable_pair(exposure, calibration, pixel) == (count >= 2)
-  claim saturates(exposure, calibration, pixel) == (count < exposure.frames)
+// Whether `frame` is the first in which neither a pixel's reading nor the one before is ruled out.
+// If there's none, it's past the last.
+pub spec fn is_first_pair(exposure: Exposure, pixel: Int, frame: Int) -> Bool {
+  frame >= 1
+    and every earlier in 1..frame {
+      rules_out(exposure, pixel, earlier - 1) or rules_out(exposure, pixel, earlier)
+    }
+    and (frame >= exposure.frames
+      or not (rules_out(exposure, pixel, frame - 1) or rules_out(exposure, pixel, frame)))
+}
+
+// The frame of a pixel's last reading before this frame that isn't ruled out, or -1 if it has none.
+pub spec fn last_present(exposure: Exposure, pixel: Int, frame: Int) -> Int {
+  claim result == -1 or (0 <= result < frame and not rules_out(exposure, pixel, result))
+  claim every later in result + 1..frame { rules_out(exposure, pixel, later) }
+
+  if frame <= 0 { return -1 }
+  if not rules_out(exposure, pixel, frame - 1) { return frame - 1 }
+  last_present(exposure, pixel, frame - 1)
+}
+
+// Every usable reading but a pixel's first ends a rise.
+pub spec fn ends_rise(
+  exposure: Exposure,
+  calibration: Calibration,
+  pixel: Int,
+  frame: Int,
+) -> Bool {
+  is_usable(exposure, calibration, pixel, frame) and last_present(exposure, pixel, frame) >= 0
 }

@@ -9,7 +9,7 @@ import ../core/quality {
   flag_unknown, has,
 }
 import ../core/usable { has_usable_pair, saturates }
-import ./levels { curve_of, item, rises_of }
+import ./levels { curve_of, item, lengths_of, rises_of }
 import ./offsets { channel_at, is_all_measured, offsets_of }
 import ./outliers { has_jump, without_jumps }
 import ./weighting { line_through }
@@ -120,7 +120,7 @@ pub spec fn finding(
   claim has(result.flags, flag_unknown)
     or (result.slope.is_finite() and result.uncertainty.is_finite())
 
-  line = line_through(kept.rises, noise_of(calibration, pixel))
+  line = line_through(kept.rises, lengths_of(exposure, pixel), noise_of(calibration, pixel))
   slope = F32(line.rise / exposure.frame_seconds)
   uncertainty = F32(line.variance.sqrt() / exposure.frame_seconds)
   has_pair = has_usable_pair(exposure, calibration, pixel)

@@ -2,7 +2,7 @@
 
 import ../core/block { blank }
 import ../core/inputs { Calibration, Exposure }
-import ../core/usable { is_usable }
+import ../core/usable { ends_rise, last_present, rules_out }
 
 pub spec fn item(image: [F32], at: Int) -> F64 { F64(image.get(at) else F32.nan()) }
 
@@ -51,7 +51,7 @@ pub spec fn level_of(
   curve.correct(F64(reading_of(exposure, pixel, frame)) - (offsets.get(frame) else 0.0))
 }
 
-// What the pixel gained in each frame. It's blank in the first, and from saturation onward.
+// What the pixel gained since its last usable reading, in each frame that ends a rise.
 pub spec fn rises_of(
   exposure: Exposure,
   calibration: Calibration,
@@ -78,8 +78,38 @@ pub spec fn rise_of(
   pixel: Int,
   frame: Int,
 ) -> F64 {
-  if frame == 0 or not is_usable(exposure, calibration, pixel, frame) { return blank }
+  if not ends_rise(exposure, calibration, pixel, frame) { return blank }
 
   level_of(exposure, curve, offsets, pixel, frame)
-    - level_of(exposure, curve, offsets, pixel, frame - 1)
+    - level_of(exposure, curve, offsets, pixel, last_present(exposure, pixel, frame))
+}
+
+// How many frames the rise that ends in each frame took, if the pixel hasn't saturated. No rise
+// ends in the first frame, so that has a 1, as every frame does if there are no gaps.
+pub spec fn lengths_of(exposure: Exposure, pixel: Int) -> [F64] {
+  opaque
+
+  claim result.size == max(exposure.frames, 0)
+  claim every frame in 0..result.size {
+    identical(result[frame], length_of(exposure, pixel, frame))
+  }
+
+  range_list(0, exposure.frames).map(frame => length_of(exposure, pixel, frame))
+}
+
+pub spec fn length_of(exposure: Exposure, pixel: Int, frame: Int) -> F64 {
+  if frame == 0 { return 1.0 }
+  if rules_out(exposure, pixel, frame) { blank } else { frames_since(exposure, pixel, frame) }
+}
+
+// How many frames ago the pixel last had a reading that isn't ruled out. It's blank if it had none.
+pub spec fn frames_since(exposure: Exposure, pixel: Int, frame: Int) -> F64 {
+  claim result.is_nan() == (last_present(exposure, pixel, frame) < 0)
+
+  if frame <= 0 { return blank }
+  if rules_out(exposure, pixel, frame - 1) {
+    frames_since(exposure, pixel, frame - 1) + 1.0
+  } else {
+    1.0
+  }
 }

@@ -14,6 +14,15 @@ pub spec fn total(ramp: [F64]) -> F64 {
   total(ramp[..ramp.size - 1]) + if last.is_nan() { 0.0 } else { last }
 }
 
+pub spec fn length_at(lengths: [F64], frame: Int) -> F64 { lengths.get(frame) else blank }
+
+// How many frames the rises that aren't blank took.
+pub spec fn time(ramp: [F64], lengths: [F64]) -> F64 {
+  last = ramp.last() else return 0.0
+  time(ramp[..ramp.size - 1], lengths)
+    + if last.is_nan() { 0.0 } else { length_at(lengths, ramp.size - 1) }
+}
+
 pub spec fn mean(ramp: [F64]) -> F64 { total(ramp) / kept(ramp) }
 
 pub spec fn lowest(ramp: [F64]) -> F64 {

@@ -4,7 +4,7 @@
 import ../core/block { PixelNoise }
 import ../core/inputs { Calibration, Exposure }
 import ../core/step { Step }
-import ../core/usable { is_usable }
+import ../core/usable { ends_rise }
 import ./answer { is_listed, without_frames }
 import ./levels { curve_of, item, rises_of }
 import ./offsets { channel_at, offsets_of }
@@ -51,8 +51,7 @@ pub spec fn Search.finds(
   every frame, rise in without_jumps(rises, noise, @threshold) {
     is_listed(jumps, frame)
       == (has_jump(rises, noise, @threshold)
-        and frame > 0
-        and is_usable(exposure, calibration, pixel, frame)
+        and ends_rise(exposure, calibration, pixel, frame)
         and rise.is_nan())
   }
 }

@@ -4,33 +4,42 @@
 // is only tested.
 
 import ../core/block { PixelNoise }
-import ./outliers { mean }
+import ./outliers { length_at, time, total }
 
 pub spec data Line { rise: F64, variance: F64 }
 
-pub spec fn line_through(ramp: [F64], noise: PixelNoise) -> Line {
-  line_expecting(line_expecting(mean(ramp), ramp, noise).rise, ramp, noise)
+pub spec fn line_through(ramp: [F64], lengths: [F64], noise: PixelNoise) -> Line {
+  first = line_expecting(total(ramp) / time(ramp, lengths), ramp, lengths, noise)
+  line_expecting(first.rise, ramp, lengths, noise)
 }
 
-pub spec fn line_expecting(expected: F64, ramp: [F64], noise: PixelNoise) -> Line {
-  sums = eliminate(ramp, 2.0 + noise.photons(expected) / noise.read_variance)
+pub spec fn line_expecting(expected: F64, ramp: [F64], lengths: [F64], noise: PixelNoise) -> Line {
+  sums = eliminate(ramp, lengths, noise.photons(expected) / noise.read_variance)
   Line { rise: sums.total / sums.weight, variance: noise.read_variance / sums.weight }
 }
 
-pub spec data Sums { carry: F64, ones: F64, values: F64, weight: F64, total: F64 }
+pub spec data Sums { carry: F64, times: F64, values: F64, weight: F64, total: F64 }
 
-pub spec fn eliminate(ramp: [F64], diagonal: F64) -> Sums {
+// `photons` is the variance that a frame's light adds, in units of the read variance.
+pub spec fn eliminate(ramp: [F64], lengths: [F64], photons: F64) -> Sums {
   rise = ramp.last()
-    else return Sums { carry: 0.0, ones: 0.0, values: 0.0, weight: 0.0, total: 0.0 }
-  above = eliminate(ramp[..ramp.size - 1], diagonal)
-  ones = 1.0 + above.carry * above.ones
-  values = if rise.is_nan() { 0.0 } else { rise + above.carry * above.values }
-  carry = if rise.is_nan() { 0.0 } else { 1.0 / (diagonal - above.carry) }
+    else return Sums { carry: 0.0, times: 0.0, values: 0.0, weight: 0.0, total: 0.0 }
+  eliminate(ramp[..ramp.size - 1], lengths, photons)
+    .after(rise, length_at(lengths, ramp.size - 1), photons)
+}
+
+pub spec fn Sums.after(self, rise: F64, length: F64, photons: F64) -> Sums {
+  if length.is_nan() { return self }
+  if rise.is_nan() { return Sums { ..self, carry: 0.0, values: 0.0 } }
+
+  times = length + @carry * @times
+  values = rise + @carry * @values
+  carry = 1.0 / (2.0 + photons * length - @carry)
   Sums {
     carry,
-    ones,
+    times,
     values,
-    weight: above.weight + carry * ones * ones,
-    total: above.total + carry * ones * values,
+    weight: @weight + carry * times * times,
+    total: @total + carry * times * values,
   }
 }

@@ -68,7 +68,7 @@ pub fn Scene.is_lit(self, x: Int, y: Int) -> Bool {
 }
 
 fn Scene.as_passed(self) -> ramps.Exposure {
-  Exposure { width, height, frames, frame_seconds, readings, border, channels } = @exposure()
+  Exposure { width, height, frames, frame_seconds, readings, border, channels, .. } = @exposure()
   ramps.Exposure { width, height, frames, frame_seconds, readings, border, channels }
 }
 

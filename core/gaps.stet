@@ -1,0 +1,123 @@
+// The gaps that the caller makes by ruling readings out, with their own flags or as a lost frame.
+
+import ../rules/levels { frames_since, length_of, lengths_of }
+import ./block { Numbers, Span, blank, lanes, ramp_of }
+import ./inputs { Exposure }
+import ./quality { flag_do_not_use }
+import ./usable { is_first_pair, is_whole, rules_out }
+
+// A block's gaps. `lengths` has how many frames each rise took, and is blank in a gap. It's only
+// read if there are any. `first_pairs` has the frame where each pixel first has a second reading in
+// a row.
+pub data Gaps {
+  frames: Size,
+  has_any: Bool = false,
+  lengths: List<Numbers> = [],
+  first_pairs: [Int; lanes] = [1; lanes],
+} where not has_any or lengths.size == frames
+
+// One pixel's lengths.
+pub spec fn Gaps.of_lane(self, lane: Int) -> [F64] {
+  require 0 <= lane < lanes
+  claim result.size == @frames
+  claim every frame in 0..@frames {
+    identical(result[frame], if @has_any { @lengths[frame][lane] } else { 1.0 })
+  }
+
+  if @has_any { @lengths.map(length => length[lane]) } else { range_list(0, @frames).map(_ => 1.0) }
+}
+
+// A hot loop is inlined twice, with a constant for `has_gaps`, so that a block with none doesn't
+// pay for them.
+pub inline fn Gaps.at(self, frame: Size, has_gaps: Bool) -> Numbers {
+  proved require frame < @frames and has_gaps == @has_any
+  claim every lane in 0..lanes { identical(result[lane], @of_lane(lane)[frame]) }
+
+  if has_gaps { @lengths[frame] } else { [1.0; lanes] }
+}
+
+pub spec fn Gaps.are_of(self, exposure: Exposure, span: Span) -> Bool {
+  @frames == exposure.frames and every lane in 0..span.size {
+    identical(@of_lane(lane), lengths_of(exposure, span.first + lane))
+      and is_first_pair(exposure, span.first + lane, @first_pairs[lane])
+      and (@has_any or is_whole(exposure, span.first + lane))
+  }
+}
+
+pub inline fn Gaps.load(edit self, exposure: Exposure, span: Span) {
+  proved require exposure.is_valid() and span.first + span.size <= exposure.area()
+  proved require @frames == exposure.frames
+  claim @are_of(exposure, span)
+
+  @has_any = false
+  @first_pairs = [1; lanes]
+  if exposure.lost_frames.is_empty() and exposure.reading_flags.is_empty() { return }
+
+  if @lengths.size != @frames { @lengths = List.filled(@frames, [1.0; lanes]) }
+  (has_any, first_pairs) = measure_into(edit @lengths, exposure, span)
+  @has_any = has_any
+  @first_pairs = first_pairs
+}
+
+// Returns whether there are any gaps, and each pixel's first pair.
+simd fn measure_into(
+  edit lengths: [Numbers],
+  exposure: Exposure,
+  span: Span,
+) -> (Bool, [Int; lanes]) {
+  proved require exposure.is_valid() and span.first + span.size <= exposure.area()
+  proved require lengths.size == exposure.frames
+  claim every lane in 0..span.size {
+    identical(ramp_of(lengths, lane), lengths_of(exposure, span.first + lane))
+      and is_first_pair(exposure, span.first + lane, result.1[lane])
+      and (result.0 or is_whole(exposure, span.first + lane))
+  }
+
+  var since = [blank; lanes], last_absent = [-1; lanes], first_pairs = [1; lanes]
+  for frame in 0..lengths.size {
+    is_present = present_in(exposure, span, frame)
+    for lane in 0..lanes {
+      lengths[frame][lane] = if is_present[lane] { since[lane] } else { blank }
+      since[lane] = if is_present[lane] { 1.0 } else { since[lane] + 1.0 }
+      last_absent[lane] = if is_present[lane] { last_absent[lane] } else { frame }
+      spoils_pair = (not is_present[lane]) & (first_pairs[lane] >= frame)
+      first_pairs[lane] = if spoils_pair { frame + 2 } else { first_pairs[lane] }
+    }
+  }
+
+  if not lengths.is_empty() { lengths[0] = [1.0; lanes] }
+  (last_absent.any(frame => frame >= 0), first_pairs)
+}
+
+// Which pixels of a block have a reading in this frame that isn't ruled out.
+pub inline fn present_in(exposure: Exposure, span: Span, frame: Size) -> [Bool; lanes] {
+  proved require exposure.is_valid() and frame < exposure.frames
+  proved require span.first + span.size <= exposure.area()
+  claim every lane in 0..span.size {
+    result[lane] != rules_out(exposure, span.first + lane, frame)
+  }
+
+  if is_lost(exposure, frame) { return [false; lanes] }
+
+  var is_present = [true; lanes]
+  if exposure.reading_flags.is_empty() { return is_present }
+
+  flags = span.load(flags_of(exposure, frame))
+  for lane in 0..lanes { is_present[lane] = allows(flags[lane]) }
+  is_present
+}
+
+inline fn is_lost(exposure: Exposure, frame: Size) -> Bool {
+  proved require exposure.is_valid() and frame < exposure.frames
+
+  not exposure.lost_frames.is_empty() and exposure.lost_frames[frame]
+}
+
+inline fn flags_of(exposure: Exposure, frame: Size) -> [u8] {
+  proved require exposure.is_valid() and frame < exposure.frames
+  proved require not exposure.reading_flags.is_empty()
+
+  exposure.reading_flags.chunk(frame, exposure.width * exposure.height)
+}
+
+inline fn allows(flags: u8) -> Bool { (flags & u8(flag_do_not_use)) == 0 }
