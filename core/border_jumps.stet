@@ -190,7 +190,7 @@ fn search_row(
     }
 
     noise = load_noise(calibration, span, usual_noise)
-    has_jump = jumps.cut(edit ramps, noise, options.jump_threshold)
+    has_jump = jumps.cut(edit ramps, gaps, noise, options.jump_threshold)
     for lane in 0..span.size {
       cut = if has_jump[lane] { jumps.cut_frames(ramps, gaps, lane, ends[lane]) } else { [] }
       prove method.finds(exposure, calibration, x + lane, y, cut)

@@ -1,24 +1,32 @@
 // Finds the rises that cosmic rays have spoiled, and blanks them.
 
 import ./block { Noise, Numbers, blank, lanes, photon_variance, ramp_of }
+import ./gap_jumps { Outliers }
 import ./gaps { Gaps }
 import ../rules/outliers as rule
 
 // Blanks each pixel's outliers, the worst first, since a large jump pulls the mean far enough to
 // make clean rises look wrong, or to hide a small jump. Returns which pixels had any.
-pub simd fn cut(edit rises: [Numbers], noise: Noise, threshold: F64) -> [Bool; lanes] {
+pub simd fn cut(edit rises: [Numbers], gaps: Gaps, noise: Noise, threshold: F64) -> [Bool; lanes] {
+  proved require gaps.frames == rises.size
   claim every lane in 0..lanes {
     identical(
       ramp_of(rises, lane),
-      rule.without_jumps(ramp_of(old rises, lane), noise.of_lane(lane), threshold),
+      rule.without_jumps(
+        ramp_of(old rises, lane),
+        gaps.of_lane(lane),
+        noise.of_lane(lane),
+        threshold,
+      ),
     )
   }
 
   claim every lane in 0..lanes {
-    result[lane] == rule.has_jump(ramp_of(old rises, lane), noise.of_lane(lane), threshold)
+    result[lane]
+      == rule.has_jump(ramp_of(old rises, lane), gaps.of_lane(lane), noise.of_lane(lane), threshold)
   }
 
-  claim is_clean(rises, noise, threshold)
+  claim is_clean(rises, gaps, noise, threshold)
   claim only_blanked(old rises, rises)
   claim every lane in 0..lanes { result[lane] == lost_a_rise(old rises, rises, lane) }
 
@@ -29,28 +37,42 @@ pub simd fn cut(edit rises: [Numbers], noise: Noise, threshold: F64) -> [Bool; l
     decreases rises_left(rises, lanes)
     invariant every lane in 0..lanes {
       identical(
-        rule.without_jumps(ramp_of(rises, lane), noise.of_lane(lane), threshold),
-        rule.without_jumps(ramp_of(old rises, lane), noise.of_lane(lane), threshold),
+        rule.without_jumps(
+          ramp_of(rises, lane),
+          gaps.of_lane(lane),
+          noise.of_lane(lane),
+          threshold,
+        ),
+        rule.without_jumps(
+          ramp_of(old rises, lane),
+          gaps.of_lane(lane),
+          noise.of_lane(lane),
+          threshold,
+        ),
       )
     }
 
     invariant every lane in 0..lanes {
       if has_jump[lane] {
-        rule.has_jump(ramp_of(old rises, lane), noise.of_lane(lane), threshold)
+        rule.has_jump(ramp_of(old rises, lane), gaps.of_lane(lane), noise.of_lane(lane), threshold)
       } else {
         identical(ramp_of(rises, lane), ramp_of(old rises, lane))
       }
     }
 
-    outliers = worst_outliers(rises, noise, threshold)
-    if outliers.all(outlier => outlier.is_nan()) { break }
+    outliers = worst_jumps(rises, gaps, noise, threshold)
+    if outliers.counts.all(outlier => outlier.is_nan()) { break }
 
     spec before = rises
-    blank_equal(edit rises, outliers)
+    if gaps.has_any {
+      blank_equal(edit rises, gaps, true, outliers)
+    } else {
+      blank_equal(edit rises, gaps, false, outliers)
+    }
 
-    proof round_makes_progress(before, rises, outliers, lanes)
+    proof round_makes_progress(before, rises, gaps, outliers, lanes)
 
-    for lane in 0..lanes { has_jump[lane] |= not outliers[lane].is_nan() }
+    for lane in 0..lanes { has_jump[lane] |= not outliers.counts[lane].is_nan() }
   }
 
   has_jump
@@ -82,27 +104,37 @@ spec fn rises_left(rises: [Numbers], count: Int) -> Int {
   rises_left(rises, count - 1) + rule.rises_left(ramp_of(rises, count - 1))
 }
 
-proof fn round_makes_progress(before: [Numbers], after: [Numbers], outliers: Numbers, count: Int) {
+proof fn round_makes_progress(
+  before: [Numbers],
+  after: [Numbers],
+  gaps: Gaps,
+  outliers: Outliers,
+  count: Int,
+) {
   require 0 <= count <= lanes
   require every lane in 0..lanes {
-    identical(ramp_of(after, lane), rule.erased(ramp_of(before, lane), outliers[lane]))
-      and (outliers[lane].is_nan() or any rise in ramp_of(before, lane) { rise == outliers[lane] })
+    (ramp, lengths, jump) = (ramp_of(before, lane), gaps.of_lane(lane), outliers.of_lane(lane))
+    identical(ramp_of(after, lane), rule.erased(ramp, lengths, jump))
+      and (jump.counts.is_nan() or jump.is_in(ramp, lengths))
   }
 
   claim rises_left(after, count) <= rises_left(before, count)
-  claim if any lane in 0..count { not outliers[lane].is_nan() } {
+  claim if any lane in 0..count { not outliers.counts[lane].is_nan() } {
     rises_left(after, count) < rises_left(before, count)
   }
 
   if count == 0 { return }
-  round_makes_progress(before, after, outliers, count - 1)
-  rule.erasing_shortens(ramp_of(before, count - 1), outliers[count - 1])
+  lane = count - 1
+  round_makes_progress(before, after, gaps, outliers, lane)
+  rule.erasing_shortens(ramp_of(before, lane), gaps.of_lane(lane), outliers.of_lane(lane))
 }
 
-inline fn blank_equal(edit rises: [Numbers], outliers: Numbers) {
+inline fn blank_equal(edit rises: [Numbers], gaps: Gaps, has_gaps: Bool, outliers: Outliers) {
+  proved require gaps.frames == rises.size and has_gaps == gaps.has_any
+  proved require has_gaps or every length in outliers.lengths { length.is_nan() }
   claim every frame in 0..rises.size {
     every lane in 0..lanes {
-      if (old rises)[frame][lane] == outliers[lane] {
+      if outliers.of_lane(lane).stands_for((old rises)[frame][lane], gaps.of_lane(lane)[frame]) {
         rises[frame][lane].is_nan()
       } else {
         identical(rises[frame][lane], (old rises)[frame][lane])
@@ -110,17 +142,24 @@ inline fn blank_equal(edit rises: [Numbers], outliers: Numbers) {
     }
   }
 
-  for edit rise in rises {
+  for frame, edit rise in rises {
+    length = gaps.at(frame, has_gaps)
     for lane in 0..lanes {
-      rise[lane] = if rise[lane] == outliers[lane] { blank } else { rise[lane] }
+      is_jump = if has_gaps {
+        outliers.includes(lane, rise[lane], length[lane])
+      } else {
+        rise[lane] == outliers.counts[lane]
+      }
+
+      rise[lane] = if is_jump { blank } else { rise[lane] }
     }
   }
 }
 
 // Whether no pixel has a jump, by the rule and not by the search.
-pub spec fn is_clean(rises: [Numbers], noise: Noise, threshold: F64) -> Bool {
+pub spec fn is_clean(rises: [Numbers], gaps: Gaps, noise: Noise, threshold: F64) -> Bool {
   every lane in 0..lanes {
-    not rule.has_jump(ramp_of(rises, lane), noise.of_lane(lane), threshold)
+    not rule.has_jump(ramp_of(rises, lane), gaps.of_lane(lane), noise.of_lane(lane), threshold)
   }
 }
 
@@ -138,8 +177,26 @@ spec fn lost_a_rise(before: [Numbers], after: [Numbers], lane: Int) -> Bool {
   }
 }
 
+inline fn worst_jumps(rises: [Numbers], gaps: Gaps, noise: Noise, threshold: F64) -> Outliers {
+  proved require gaps.frames == rises.size
+  claim gaps.has_any or every length in result.lengths { length.is_nan() }
+  claim every lane in 0..lanes {
+    identical(
+      result.of_lane(lane),
+      rule.worst_jump(ramp_of(rises, lane), gaps.of_lane(lane), noise.of_lane(lane), threshold),
+    )
+  }
+
+  even = Outliers { counts: worst_outliers(rises, noise, threshold), lengths: [blank; lanes] }
+  if gaps.has_any {
+    gap_jumps.worst_outliers(rises, gaps, noise, threshold, even)
+  } else {
+    even
+  }
+}
+
 // Returns each pixel's rise that's furthest from its mean, if that's more than `threshold` standard
-// deviations away, and otherwise a blank.
+// deviations away, and otherwise a blank. It takes each rise to be one frame long.
 inline fn worst_outliers(rises: [Numbers], noise: Noise, threshold: F64) -> Numbers {
   claim every lane in 0..lanes {
     result[lane].is_nan() or any rise in rises { rise[lane] == result[lane] }
@@ -147,7 +204,7 @@ inline fn worst_outliers(rises: [Numbers], noise: Noise, threshold: F64) -> Numb
 
   claim every lane in 0..lanes {
     ramp = ramp_of(rises, lane)
-    if rule.has_jump(ramp, noise.of_lane(lane), threshold) {
+    if rule.has_outlier(ramp, noise.of_lane(lane), threshold) {
       identical(result[lane], rule.furthest(ramp)) and not result[lane].is_nan()
     } else {
       result[lane].is_nan()

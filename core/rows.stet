@@ -181,9 +181,9 @@ simd fn fit_block(
 
   // A lit pixel's slope is fitted to rises with no jump left in them. A border pixel loses the
   // jumps that the drift was measured without, and no search can find it another.
-  claim before slopes.fit(ramps, _, noise) {
+  claim before slopes.fit(ramps, block_gaps, noise) {
     if references.is_empty() {
-      jumps.is_clean(ramps, noise, options.jump_threshold)
+      jumps.is_clean(ramps, block_gaps, noise, options.jump_threshold)
     } else {
       lacks_jumps(ramps, references)
     }
@@ -230,7 +230,7 @@ simd fn fit_block(
 
   // The border isn't searched again, since a jump that was found now would already be in the drift.
   has_jump = if references.is_empty() {
-    jumps.cut(edit scratch.ramps, noise, options.jump_threshold)
+    jumps.cut(edit scratch.ramps, scratch.gaps, noise, options.jump_threshold)
   } else {
     cut_known_jumps(edit scratch.ramps, references)
   }

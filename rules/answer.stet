@@ -56,10 +56,10 @@ pub spec fn kept_of(
     return Kept { rises: without_frames(rises, jumps), had_jump: jumps.size > 0 }
   }
 
-  noise = noise_of(calibration, pixel)
+  (lengths, noise) = (lengths_of(exposure, pixel), noise_of(calibration, pixel))
   Kept {
-    rises: without_jumps(rises, noise, options.jump_threshold),
-    had_jump: has_jump(rises, noise, options.jump_threshold),
+    rises: without_jumps(rises, lengths, noise, options.jump_threshold),
+    had_jump: has_jump(rises, lengths, noise, options.jump_threshold),
   }
 }
 

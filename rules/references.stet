@@ -6,7 +6,7 @@ import ../core/inputs { Calibration, Exposure }
 import ../core/step { Step }
 import ../core/usable { ends_rise }
 import ./answer { is_listed, without_frames }
-import ./levels { curve_of, item, rises_of }
+import ./levels { curve_of, item, lengths_of, rises_of }
 import ./offsets { channel_at, offsets_of }
 import ./outliers { has_jump, without_jumps }
 
@@ -47,10 +47,10 @@ pub spec fn Search.finds(
 
   pixel = y * exposure.width + x
   noise = border_noise(calibration, pixel, @usual_noise)
-  rises = @rises(exposure, calibration, x, y)
-  every frame, rise in without_jumps(rises, noise, @threshold) {
+  (rises, lengths) = (@rises(exposure, calibration, x, y), lengths_of(exposure, pixel))
+  every frame, rise in without_jumps(rises, lengths, noise, @threshold) {
     is_listed(jumps, frame)
-      == (has_jump(rises, noise, @threshold)
+      == (has_jump(rises, lengths, noise, @threshold)
         and ends_rise(exposure, calibration, pixel, frame)
         and rise.is_nan())
   }
@@ -68,11 +68,16 @@ pub proof fn kept_rises_have_no_jump(
   require search.finds(exposure, calibration, x, y, jumps)
   claim not has_jump(
     without_frames(search.rises(exposure, calibration, x, y), jumps),
+    lengths_of(exposure, y * exposure.width + x),
     border_noise(calibration, y * exposure.width + x, search.usual_noise),
     search.threshold,
   )
 
   rises = search.rises(exposure, calibration, x, y)
+  lengths = lengths_of(exposure, y * exposure.width + x)
   noise = border_noise(calibration, y * exposure.width + x, search.usual_noise)
-  prove identical(without_frames(rises, jumps), without_jumps(rises, noise, search.threshold))
+  prove identical(
+    without_frames(rises, jumps),
+    without_jumps(rises, lengths, noise, search.threshold),
+  )
 }
