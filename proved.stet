@@ -11,25 +11,35 @@ import ./core/border_jumps {
   estimate_drift, lists_jumps, measure_drift, read_noise_of, search, usual_read_noise,
 }
 import ./core/drift { Drift }
+import ./core/gaps { frame_before, frames_left }
 import ./core/inputs { Calibration, Exposure, Options }
 import ./core/pool { Average, ReadNoise }
 import ./core/quality { flag_drift_unmeasured, has }
-import ./core/usable { has_usable_pair, is_usable, saturates }
+import ./core/usable { has_usable_pair, is_usable, last_present, rules_out, saturates, skips }
 import ./rules/answer { answer_at, finding, is_listed, kept_of, without_frames }
-import ./rules/levels { Curve, curve_of, reading_of, rise_of, rises_of }
+import ./rules/levels { Curve, curve_of, frames_since, lengths_of, reading_of, rise_of, rises_of }
 import ./rules/offsets { channel_at, is_all_measured, offsets_of }
 import ./rules/references { Search }
 
-// Whether two exposures differ in nothing but their readings.
+// Whether two exposures differ in nothing but their readings, and how the same ones are ruled out.
 pub spec fn are_alike(a: Exposure, b: Exposure) -> Bool {
   a.is_valid()
     and b.is_valid()
     and (a.width, a.height, a.frames, a.border, a.channels)
       == (b.width, b.height, b.frames, b.border, b.channels)
     and identical(a.frame_seconds, b.frame_seconds)
+    and have_same_gaps(a, b)
 }
 
-// Whether a pixel reads the same in both until it first saturates, which it does in the same frame.
+pub spec fn have_same_gaps(a: Exposure, b: Exposure) -> Bool {
+  opaque
+
+  every frame in 0..a.frames {
+    every pixel in 0..a.area() { rules_out(a, pixel, frame) == rules_out(b, pixel, frame) }
+  }
+}
+
+// Whether a pixel has the same usable readings in both, and so first saturates in the same frame.
 pub spec fn agree_at(a: Exposure, b: Exposure, calibration: Calibration, pixel: Int) -> Bool {
   opaque
 
@@ -57,9 +67,10 @@ pub spec fn borders_agree(
   }
 }
 
-// A pixel's answer depends only on its own readings before saturation, and on those of the border
-// pixels that aren't ruled out. So nothing from saturation onward changes a bit of any image, and
-// no hit on a lit or ruled-out pixel changes a bit of another's.
+// A pixel's answer depends only on its own usable readings, and on those of the border
+// pixels that aren't ruled out. So nothing from saturation onward, or in a reading that's ruled
+// out, changes a bit of any image, and no hit on a lit or ruled-out pixel changes a bit of
+// another's.
 pub proof fn other_readings_are_ignored(
   a: Exposure,
   b: Exposure,
@@ -99,10 +110,21 @@ pub proof fn other_readings_are_ignored(
     noise,
     first.references,
     second.references,
-    Average.for_frames(a.frames),
+    Average.for_frames(frames_left(a)),
   )
+  same_frames(a, b)
   same_lists(a, b, calibration, method, first.references, second.references, x, y)
   same_answer(a, b, calibration, options, first, second, x, y, given)
+}
+
+pub spec fn have_same_rises(a: Exposure, b: Exposure, first: Reference, second: Reference) -> Bool {
+  require a.is_valid(), b.is_valid(), first.is_in(a), second.is_in(b)
+
+  every frame in 0..a.frames {
+    every earlier in 0..frame {
+      identical(first.rise(a, earlier, frame), second.rise(b, earlier, frame))
+    }
+  }
 }
 
 pub spec fn give_same_rises(
@@ -114,11 +136,7 @@ pub spec fn give_same_rises(
   opaque
 
   are_alike(a, b) and covers(first, a) and covers(second, b) and every y, row in first {
-    every at, reference in row {
-      every frame in 0..a.frames {
-        identical(reference.rise(a, frame), second[y][at].rise(b, frame))
-      }
-    }
+    every at, reference in row { have_same_rises(a, b, reference, second[y][at]) }
   }
 }
 
@@ -139,12 +157,16 @@ pub proof fn same_steps(
     Drift.measure(b, options, noise, second, average).steps,
   )
 
-  prove every before in 0..a.frames - 1 {
-    identical(rises_at(first, a, before + 1), rises_at(second, b, before + 1))
+  same_frames(a, b)
+  prove every frame in 0..a.frames {
+    every earlier in 0..frame {
+      identical(rises_at(first, a, earlier, frame), rises_at(second, b, earlier, frame))
+    }
   }
 }
 
-// Whether a pixel is in the border, and has a rise into this frame that's usable and wasn't cut.
+// Whether a pixel is in the border, and has a rise from the `earlier` frame to this one that's
+// usable and wasn't cut.
 pub spec fn shows_drift(
   exposure: Exposure,
   calibration: Calibration,
@@ -152,16 +174,18 @@ pub spec fn shows_drift(
   references: References,
   x: Int,
   y: Int,
+  earlier: Int,
   frame: Int,
 ) -> Bool {
   jumps_at(references, exposure, x, y) is some(jumps)
     and not is_listed(jumps, frame)
     and not is_ruled_out(flags, y * exposure.width + x)
+    and is_usable(exposure, calibration, y * exposure.width + x, earlier)
     and is_usable(exposure, calibration, y * exposure.width + x, frame)
 }
 
-// With side columns but no top or bottom border, a pixel is flagged if there's any frame in which
-// no pixel of its channel shows the drift.
+// With side columns but no top or bottom border, a pixel is flagged if there are any two frames,
+// with only skipped ones between them, whose drift no pixel of its channel shows.
 pub proof fn unseen_drift_is_flagged(
   exposure: Exposure,
   calibration: Calibration,
@@ -169,6 +193,7 @@ pub proof fn unseen_drift_is_flagged(
   flags: [u32],
   x: Size,
   y: Size,
+  earlier: Size,
   frame: Size,
   given: u32,
 ) {
@@ -178,14 +203,18 @@ pub proof fn unseen_drift_is_flagged(
     flags.size == exposure.area()
   require exposure.border.top + exposure.border.bottom == 0,
     exposure.border.left + exposure.border.right > 0
-  require x < exposure.width, y < exposure.height, 1 <= frame < exposure.frames
+  require x < exposure.width, y < exposure.height, earlier < frame < exposure.frames
+  require not skips(exposure, earlier), not skips(exposure, frame)
+  require every between in earlier + 1..frame { skips(exposure, between) }
 
   spec drift = measure_drift(exposure, calibration, options, flags)
 
   require every row in 0..exposure.height {
     every column in 0..exposure.width {
       channel_at(exposure, column) != channel_at(exposure, x)
-        or not shows_drift(exposure, calibration, flags, drift.references, column, row, frame)
+        or not shows_drift(
+          exposure, calibration, flags, drift.references, column, row, earlier, frame,
+        )
     }
   }
 
@@ -195,13 +224,14 @@ pub proof fn unseen_drift_is_flagged(
   )
 
   channel = channel_at(exposure, x)
-  rises = rises_at(drift.references, exposure, frame)
+  prove frame_before(exposure, frame) == earlier
+  rises = rises_at(drift.references, exposure, earlier, frame)
   prove every row, line in rises {
     every at, rise in line {
       rise is none or channel_at(exposure, column_of(exposure, row, at)) != channel
     }
   } by {
-    rise_shows_drift(exposure, calibration, flags, drift.references, row, at, frame)
+    rise_shows_drift(exposure, calibration, flags, drift.references, row, at, earlier, frame)
   }
 
   prove is_unseen(rises, exposure.layout(), channel)
@@ -218,15 +248,25 @@ proof fn rise_shows_drift(
   references: References,
   y: Size,
   at: Size,
+  earlier: Size,
   frame: Size,
 ) {
   require exposure.is_valid(),
     covers(references, exposure),
     are_counted(references, exposure, calibration, flags)
-  require y < references.size, at < references[y].size
+  require y < references.size, at < references[y].size, earlier < frame
   claim 0 <= column_of(exposure, y, at) < exposure.width
-  claim references[y][at].rise(exposure, frame) is none
-    or shows_drift(exposure, calibration, flags, references, column_of(exposure, y, at), y, frame)
+  claim references[y][at].rise(exposure, earlier, frame) is none
+    or shows_drift(
+      exposure,
+      calibration,
+      flags,
+      references,
+      column_of(exposure, y, at),
+      y,
+      earlier,
+      frame,
+    )
 }
 
 proof fn unmeasured_is_flagged(

@@ -1,16 +1,17 @@
-// Measures how much the unlit border pixels moved from one frame to the next.
+// Measures how much the unlit border pixels moved from one frame to another.
 
 import parallel
 
 import ../rules/levels { reading_of }
 import ../rules/offsets { channel_at }
+import ./gaps { is_present }
 import ./inputs { Calibration, Exposure }
 import ./quality { flag_do_not_use, has }
-import ./usable { ends_at, is_usable }
+import ./usable { ends_at, is_saturated, rules_out }
 
-// A border pixel, with the number of readings that it has before its first saturated one, and
-// the frames whose rises were cut from it as jumps.
-pub data Reference { pixel: Size, usable: Size, jumps: List<Size> = [] }
+// A border pixel, with the frame of its first saturated reading, or the number of frames if it has
+// none, and the frames whose rises were cut from it as jumps.
+pub data Reference { pixel: Size, end: Size, jumps: List<Size> = [] }
 
 pub fn Reference.new(
   exposure: Exposure,
@@ -21,38 +22,35 @@ pub fn Reference.new(
   proved require exposure.is_valid() and pixel < exposure.area()
   proved require calibration.saturation.size == exposure.area() and flags.size == exposure.area()
   claim result.is_in(exposure) and result.pixel == pixel
-  claim every frame in 0..result.usable { is_usable(exposure, calibration, pixel, frame) }
+  claim every frame in 0..result.end { not is_saturated(exposure, calibration, pixel, frame) }
   claim result.is_counted(exposure, calibration, flags) and result.jumps.is_empty()
 
-  if (flags[pixel] & flag_do_not_use) != 0 { return Reference { pixel, usable: 0 } }
+  if (flags[pixel] & flag_do_not_use) != 0 { return Reference { pixel, end: 0 } }
 
   for frame in 0..exposure.frames {
-    if exposure.frame(frame)[pixel] >= calibration.saturation[pixel] {
-      return Reference { pixel, usable: frame }
+    if exposure.frame(frame)[pixel] >= calibration.saturation[pixel]
+        and is_present(exposure, pixel, frame) {
+      return Reference { pixel, end: frame }
     }
   }
 
-  Reference { pixel, usable: exposure.frames }
+  Reference { pixel, end: exposure.frames }
 }
 
 pub spec fn Reference.is_in(self, exposure: Exposure) -> Bool {
   @pixel < exposure.area()
-    and @usable <= exposure.frames
+    and @end <= exposure.frames
     and every frame in @jumps { frame < exposure.frames }
 }
 
-// Whether `usable` is right. It's zero for a pixel that the caller ruled out.
+// Whether `end` is right. It's zero for a pixel that the caller ruled out.
 pub spec fn Reference.is_counted(
   self,
   exposure: Exposure,
   calibration: Calibration,
   flags: [u32],
 ) -> Bool {
-  if is_ruled_out(flags, @pixel) {
-    @usable == 0
-  } else {
-    ends_at(exposure, calibration, @pixel, @usable)
-  }
+  if is_ruled_out(flags, @pixel) { @end == 0 } else { ends_at(exposure, calibration, @pixel, @end) }
 }
 
 pub spec fn is_ruled_out(flags: [u32], pixel: Int) -> Bool {
@@ -140,19 +138,28 @@ fn find_in_row(
   )
 }
 
-// What the pixel gained since the frame before, if both readings are usable and it's no jump.
-pub fn Reference.rise(self, exposure: Exposure, frame: Size) -> F64? {
-  proved require exposure.is_valid() and @is_in(exposure)
-  claim (result is not none) == (1 <= frame < @usable and not @jumps.has(frame))
+// What the pixel gained from the `earlier` frame to this one, if both readings are usable and it's
+// no jump.
+pub fn Reference.rise(self, exposure: Exposure, earlier: Size, frame: Size) -> F64? {
+  proved require exposure.is_valid() and @is_in(exposure) and earlier < frame
+  claim (result is not none)
+    == (frame < @end
+      and not rules_out(exposure, @pixel, earlier)
+      and not rules_out(exposure, @pixel, frame)
+      and not @jumps.has(frame))
   claim if result is some(rise) {
     identical(
       rise,
-      F64(reading_of(exposure, @pixel, frame)) - F64(reading_of(exposure, @pixel, frame - 1)),
+      F64(reading_of(exposure, @pixel, frame)) - F64(reading_of(exposure, @pixel, earlier)),
     )
   }
 
-  if frame == 0 or frame >= @usable or @jumps.has(frame) { return none }
-  F64(exposure.frame(frame)[@pixel]) - F64(exposure.frame(frame - 1)[@pixel])
+  if frame >= @end or @jumps.has(frame) { return none }
+  if not is_present(exposure, @pixel, earlier) or not is_present(exposure, @pixel, frame) {
+    return none
+  }
+
+  F64(exposure.frame(frame)[@pixel]) - F64(exposure.frame(earlier)[@pixel])
 }
 
 // One frame's rise for each border pixel that has one, laid out like `References`.
@@ -172,20 +179,25 @@ pub spec fn is_unseen<T>(rises: [List<T?>], exposure: Exposure, channel: Int) ->
   }
 }
 
-pub fn rises_at(references: References, exposure: Exposure, frame: Size) -> Rises {
-  proved require exposure.is_valid() and covers(references, exposure)
+pub fn rises_at(references: References, exposure: Exposure, earlier: Size, frame: Size) -> Rises {
+  proved require exposure.is_valid() and covers(references, exposure) and earlier < frame
   claim fills(result, exposure)
   claim every y, row in references {
-    every at, reference in row { identical(result[y][at], reference.rise(exposure, frame)) }
+    every at, reference in row {
+      identical(result[y][at], reference.rise(exposure, earlier, frame))
+    }
   }
 
-  references.map(row => rises_in_row(row, exposure, frame))
+  references.map(row => rises_in_row(row, exposure, earlier, frame))
 }
 
-fn rises_in_row(row: [Reference], exposure: Exposure, frame: Size) -> List<F64?> {
+fn rises_in_row(row: [Reference], exposure: Exposure, earlier: Size, frame: Size) -> List<F64?> {
   proved require exposure.is_valid() and every reference in row { reference.is_in(exposure) }
+  proved require earlier < frame
   claim result.size == row.size
-  claim every at, reference in row { identical(result[at], reference.rise(exposure, frame)) }
+  claim every at, reference in row {
+    identical(result[at], reference.rise(exposure, earlier, frame))
+  }
 
-  row.map(reference => reference.rise(exposure, frame))
+  row.map(reference => reference.rise(exposure, earlier, frame))
 }

@@ -1,10 +1,18 @@
+import ./gaps { frame_before }
+
 // Returns a lone border pixel's rise at each frame.
 fn rises_of(readings: [u16], flags: u32) -> List<F64?> {
   exposure = Exposure { width: 1, height: 1, frames: readings.size, frame_seconds: 1.0, readings }
   levels = [u16(100)]
   calibration = Calibration { saturation: levels, gain: [], read_noise: [] }
   reference = Reference.new(exposure, calibration, [flags], 0)
-  List.filled_by(readings.size, frame => reference.rise(exposure, frame))
+  each_rise(reference, exposure)
+}
+
+fn each_rise(reference: Reference, exposure: Exposure) -> List<F64?> {
+  List.filled_by(exposure.frames, frame => {
+    reference.rise(exposure, try frame_before(exposure, frame), frame)
+  })
 }
 
 test "a border pixel is used until it first saturates" {
@@ -15,11 +23,30 @@ test "a border pixel is used until it first saturates" {
 test "a border pixel's jump is left out, and its other rises still count" {
   readings = [u16(10), 15, 90, 92]
   exposure = Exposure { width: 1, height: 1, frames: 4, frame_seconds: 1.0, readings }
-  reference = Reference { pixel: 0, usable: 4, jumps: [2] }
-  expect List.filled_by(4, frame => reference.rise(exposure, frame)) == [none, 5.0, none, 2.0]
+  reference = Reference { pixel: 0, end: 4, jumps: [2] }
+  expect each_rise(reference, exposure) == [none, 5.0, none, 2.0]
 }
 
 test "a border pixel that the caller ruled out isn't used" {
   expect rises_of([10, 15, 12], flag_do_not_use) == [none, none, none]
   expect rises_of([10, 15, 12], ~flag_do_not_use) == [none, 5.0, -3.0]
+}
+
+test "a border pixel's rise counts across a skipped frame, and across no other gap" {
+  // Frame 1 is skipped, and in frame 3 just the first of two pixels is ruled out.
+  readings = [u16(10), 0, 999, 0, 15, 0, 999, 0, 17, 0, 20, 0]
+  reading_flags = [u8(0), 0, 1, 1, 0, 0, 1, 0, 0, 0, 0, 0]
+  exposure = Exposure {
+    width: 2,
+    height: 1,
+    frames: 6,
+    frame_seconds: 1.0,
+    readings,
+    reading_flags,
+  }
+
+  levels = [u16(100), 100]
+  calibration = Calibration { saturation: levels, gain: [], read_noise: [] }
+  reference = Reference.new(exposure, calibration, [0, 0], 0)
+  expect each_rise(reference, exposure) == [none, none, 5.0, none, none, 3.0]
 }

@@ -11,7 +11,7 @@ import ./border {
   Reference, References, are_counted, column_of, covers, covers_row, find_references,
 }
 import ./drift { Drift }
-import ./gaps { Gaps }
+import ./gaps { Gaps, frames_left }
 import ./inputs { Calibration, Exposure, Options, is_positive }
 import ./jumps
 import ./linearity { Curves }
@@ -55,7 +55,7 @@ pub fn measure_drift(
   noise = read_noise_of(exposure.layout(), calibration, flags)
   estimate = estimate_drift(exposure, calibration, options, flags)
   references = search(exposure, calibration, options, flags, estimate)
-  Drift.measure(exposure, options, noise, references, Average.for_frames(exposure.frames))
+  Drift.measure(exposure, options, noise, references, Average.for_frames(frames_left(exposure)))
 }
 
 // The drift that the border's jumps are settled against.
@@ -74,7 +74,7 @@ pub fn estimate_drift(
   rough =
     Drift.measure(exposure, options, noise, find_references(exposure, calibration, flags), :median)
   references = search(exposure, calibration, options, flags, rough)
-  Drift.measure(exposure, options, noise, references, Average.for_frames(exposure.frames))
+  Drift.measure(exposure, options, noise, references, Average.for_frames(frames_left(exposure)))
 }
 
 pub spec fn is_mean_of_references(
@@ -90,7 +90,13 @@ pub spec fn is_mean_of_references(
   noise = read_noise_of(exposure.layout(), calibration, flags)
   identical(
     drift,
-    Drift.measure(exposure, options, noise, drift.references, Average.for_frames(exposure.frames)),
+    Drift.measure(
+      exposure,
+      options,
+      noise,
+      drift.references,
+      Average.for_frames(frames_left(exposure)),
+    ),
   )
 }
 
@@ -111,7 +117,7 @@ pub spec fn lists_jumps(
 
 spec fn are_same_pixels(before: [Reference], after: [Reference]) -> Bool {
   before.size == after.size and every at in 0..after.size {
-    after[at].pixel == before[at].pixel and after[at].usable == before[at].usable
+    after[at].pixel == before[at].pixel and after[at].end == before[at].end
   }
 }
 

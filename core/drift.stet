@@ -4,12 +4,14 @@ import parallel
 
 import ../rules/offsets { is_all_measured, offset, offsets_of }
 import ./border { References, covers, rises_at }
+import ./gaps { frame_before }
 import ./inputs { Exposure, Options }
 import ./pool { Average, ReadNoise }
 import ./step { Step }
 
-// `steps` has an item for each frame after the first. The drift keeps the references that it was
-// measured from, so that the jumps that the fit cuts from them are the ones that it left out.
+// `steps` has an item for each frame after the first. The drift across skipped frames is in the
+// step of the frame that follows them. The drift keeps the references that it was measured from, so
+// that the jumps that the fit cuts from them are the ones that it left out.
 pub type Drift { pub readonly steps: List<Step>, pub readonly references: References }
 
 pub spec fn Drift.covers(self, exposure: Exposure) -> Bool {
@@ -33,28 +35,20 @@ pub fn Drift.measure(
 
   // A step is made from nothing but the rises that those references give for its frame.
   claim every before, step in result.steps {
-    identical(
-      step,
-      Step.measure(
-        exposure.layout(),
-        options,
-        noise,
-        rises_at(references, exposure, before + 1),
-        average,
-      ),
-    )
+    if frame_before(exposure, before + 1) is some(earlier) {
+      rises = rises_at(references, exposure, earlier, before + 1)
+      identical(step, Step.measure(exposure.layout(), options, noise, rises, average))
+    } else {
+      identical(step, Step.still(exposure.layout()))
+    }
   }
 
-  steps = parallel.filled_by(
-    max(exposure.frames - 1, 0),
-    before => Step.measure(
-      exposure.layout(),
-      options,
-      noise,
-      rises_at(references, exposure, before + 1),
-      average,
-    ),
-  )
+  steps = parallel.filled_by(max(exposure.frames - 1, 0), before => {
+    earlier = frame_before(exposure, before + 1) else return Step.still(exposure.layout())
+    rises = rises_at(references, exposure, earlier, before + 1)
+    Step.measure(exposure.layout(), options, noise, rises, average)
+  })
+
   Drift { steps, references }
 }
 

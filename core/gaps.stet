@@ -4,7 +4,7 @@ import ../rules/levels { frames_since, length_of, lengths_of }
 import ./block { Numbers, Span, blank, lanes, ramp_of }
 import ./inputs { Exposure }
 import ./quality { flag_do_not_use }
-import ./usable { is_first_pair, is_whole, rules_out }
+import ./usable { is_first_pair, is_whole, rules_out, skips }
 
 // A block's gaps. `lengths` has how many frames each rise took, and is blank in a gap. It's only
 // read if there are any. `first_pairs` has the frame where each pixel first has a second reading in
@@ -75,12 +75,12 @@ simd fn measure_into(
 
   var since = [blank; lanes], last_absent = [-1; lanes], first_pairs = [1; lanes]
   for frame in 0..lengths.size {
-    is_present = present_in(exposure, span, frame)
+    present = present_in(exposure, span, frame)
     for lane in 0..lanes {
-      lengths[frame][lane] = if is_present[lane] { since[lane] } else { blank }
-      since[lane] = if is_present[lane] { 1.0 } else { since[lane] + 1.0 }
-      last_absent[lane] = if is_present[lane] { last_absent[lane] } else { frame }
-      spoils_pair = (not is_present[lane]) & (first_pairs[lane] >= frame)
+      lengths[frame][lane] = if present[lane] { since[lane] } else { blank }
+      since[lane] = if present[lane] { 1.0 } else { since[lane] + 1.0 }
+      last_absent[lane] = if present[lane] { last_absent[lane] } else { frame }
+      spoils_pair = (not present[lane]) & (first_pairs[lane] >= frame)
       first_pairs[lane] = if spoils_pair { frame + 2 } else { first_pairs[lane] }
     }
   }
@@ -99,12 +99,70 @@ pub inline fn present_in(exposure: Exposure, span: Span, frame: Size) -> [Bool; 
 
   if is_lost(exposure, frame) { return [false; lanes] }
 
-  var is_present = [true; lanes]
-  if exposure.reading_flags.is_empty() { return is_present }
+  var present = [true; lanes]
+  if exposure.reading_flags.is_empty() { return present }
 
   flags = span.load(flags_of(exposure, frame))
-  for lane in 0..lanes { is_present[lane] = allows(flags[lane]) }
-  is_present
+  for lane in 0..lanes { present[lane] = allows(flags[lane]) }
+  present
+}
+
+pub inline fn is_present(exposure: Exposure, pixel: Size, frame: Size) -> Bool {
+  proved require exposure.is_valid() and pixel < exposure.area() and frame < exposure.frames
+  claim result != rules_out(exposure, pixel, frame)
+
+  not is_lost(exposure, frame)
+    and (exposure.reading_flags.is_empty() or allows(flags_of(exposure, frame)[pixel]))
+}
+
+// The frame that this one's drift is measured from. There's none for a frame that's skipped, or for
+// the first that isn't.
+pub fn frame_before(exposure: Exposure, frame: Size) -> Size? {
+  proved require exposure.is_valid() and frame < exposure.frames
+  claim if result is some(earlier) {
+    earlier < frame
+      and not skips(exposure, earlier)
+      and not skips(exposure, frame)
+      and every between in earlier + 1..frame { skips(exposure, between) }
+  } else {
+    skips(exposure, frame) or every earlier in 0..frame { skips(exposure, earlier) }
+  }
+
+  if is_skipped(exposure, frame) { return none }
+  for earlier in reverse 0..frame {
+    if not is_skipped(exposure, earlier) { return earlier }
+  }
+
+  none
+}
+
+// How many frames aren't skipped.
+pub fn frames_left(exposure: Exposure) -> Int {
+  proved require exposure.is_valid()
+  claim result == range_list(0, exposure.frames).count(frame => not skips(exposure, frame))
+
+  var count = 0
+  for frame in 0..exposure.frames {
+    invariant count == range_list(0, frame).count(done => not skips(exposure, done))
+
+    if not is_skipped(exposure, frame) { count += 1 }
+  }
+
+  count
+}
+
+simd fn is_skipped(exposure: Exposure, frame: Size) -> Bool {
+  proved require exposure.is_valid() and frame < exposure.frames
+  claim result == skips(exposure, frame)
+
+  if is_lost(exposure, frame) { return true }
+  if exposure.reading_flags.is_empty() { return false }
+
+  for flags in flags_of(exposure, frame) {
+    if allows(flags) { return false }
+  }
+
+  true
 }
 
 inline fn is_lost(exposure: Exposure, frame: Size) -> Bool {

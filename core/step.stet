@@ -14,6 +14,18 @@ import ./shares
 // rise. `stand_in` is taken off a channel that has none.
 pub data Step { channels: List<F64?>, rows: List<F64?>, stand_in: F64 }
 
+// The step of a frame that has no drift to measure.
+pub fn Step.still(layout: Exposure) -> Step {
+  proved require layout.is_valid()
+  claim result.channels.size == layout.channels and result.rows.size == layout.height
+
+  Step {
+    channels: List<F64?>.filled(layout.channels, 0.0),
+    rows: List<F64?>.filled(layout.height, 0.0),
+    stand_in: 0.0,
+  }
+}
+
 pub fn Step.measure(
   layout: Exposure,
   options: Options,

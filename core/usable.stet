@@ -16,6 +16,11 @@ pub spec fn is_whole(exposure: Exposure, pixel: Int) -> Bool {
   every frame in 0..exposure.frames { not rules_out(exposure, pixel, frame) }
 }
 
+// Whether all of a frame's readings are ruled out.
+pub spec fn skips(exposure: Exposure, frame: Int) -> Bool {
+  every pixel in 0..exposure.width * exposure.height { rules_out(exposure, pixel, frame) }
+}
+
 pub spec fn is_saturated(
   exposure: Exposure,
   calibration: Calibration,

@@ -39,7 +39,16 @@ proof fn same_estimate(
     search(b, calibration, options, flags, rough_b),
   )
   same_after_search(a, b, calibration, flags, method, cut_a, cut_b)
-  same_steps(a, b, options, noise, cut_a, cut_b, Average.for_frames(a.frames))
+  same_frames(a, b)
+  same_steps(a, b, options, noise, cut_a, cut_b, Average.for_frames(frames_left(a)))
+}
+
+proof fn same_frames(a: Exposure, b: Exposure) {
+  require are_alike(a, b)
+  claim frames_left(a) == frames_left(b)
+  claim every frame in 0..a.frames { frame_before(a, frame) == frame_before(b, frame) }
+
+  prove every frame in 0..a.frames { skips(a, frame) == skips(b, frame) }
 }
 
 proof fn same_before_search(
@@ -66,13 +75,9 @@ proof fn same_before_search(
   claim give_same_rises(a, b, first, second)
 
   prove every y, row in first {
-    every at, reference in row {
-      every frame in 0..a.frames {
-        identical(reference.rise(a, frame), second[y][at].rise(b, frame))
-      }
-    }
+    every at, reference in row { have_same_rises(a, b, reference, second[y][at]) }
   } by {
-    same_rise(a, b, calibration, flags, reference, second[y][at], frame)
+    same_rise(a, b, calibration, flags, reference, second[y][at])
   }
 }
 
@@ -94,11 +99,7 @@ proof fn same_after_search(
   claim give_same_rises(a, b, first, second)
 
   prove every y, row in first {
-    every at, reference in row {
-      every frame in 0..a.frames {
-        identical(reference.rise(a, frame), second[y][at].rise(b, frame))
-      }
-    }
+    every at, reference in row { have_same_rises(a, b, reference, second[y][at]) }
   } by {
     border_pixel_agrees(a, b, calibration, flags, column_of(a, y, at), y)
     if not is_ruled_out(flags, reference.pixel) {
@@ -114,7 +115,7 @@ proof fn same_after_search(
       )
     }
 
-    same_rise(a, b, calibration, flags, reference, second[y][at], frame)
+    same_rise(a, b, calibration, flags, reference, second[y][at])
   }
 }
 
@@ -144,22 +145,13 @@ proof fn same_rise(
   flags: [u32],
   first: Reference,
   second: Reference,
-  frame: Size,
 ) {
-  require are_alike(a, b),
-    first.is_in(a),
-    second.is_in(b),
-    first.pixel == second.pixel,
-    frame < a.frames
+  require are_alike(a, b), first.is_in(a), second.is_in(b), first.pixel == second.pixel
   require first.is_counted(a, calibration, flags), second.is_counted(b, calibration, flags)
   require is_ruled_out(flags, first.pixel)
     or (agree_at(a, b, calibration, first.pixel)
       and list_same_frames(first.jumps, second.jumps, a.frames))
-  claim identical(first.rise(a, frame), second.rise(b, frame))
-
-  if is_ruled_out(flags, first.pixel) or frame == 0 { return }
-
-  prove is_listed(first.jumps, frame) == is_listed(second.jumps, frame)
+  claim have_same_rises(a, b, first, second)
 }
 
 proof fn same_rises(

@@ -24,7 +24,7 @@ fn step_at(scene: Scene, drift: Drift, pixel: Int, frame: Int) -> F64 {
 fn furthest_kept(scene: Scene, drift: Drift, reference: Reference) -> F64 {
   var rises = List<F64>(), total = 0.0
   for frame in 1..scene.frames {
-    raw = reference.rise(scene.exposure(), frame) else continue
+    raw = reference.rise(scene.exposure(), frame - 1, frame) else continue
     rise = raw - step_at(scene, drift, reference.pixel, frame)
     rises.push(rise)
     total += rise
