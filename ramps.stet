@@ -29,9 +29,19 @@ pub data Exposure {
 
 // The stages have their own record, since a new field in C's could break a caller that fills it in
 // by position, or a field at a time.
-fn Exposure.stack(self) -> inputs.Exposure {
+fn Exposure.stack(self, lost_frames: [Bool], reading_flags: [u8]) -> inputs.Exposure {
   Exposure { width, height, frames, frame_seconds, readings, border, channels } = self
-  inputs.Exposure { width, height, frames, frame_seconds, readings, border, channels }
+  inputs.Exposure {
+    width,
+    height,
+    frames,
+    frame_seconds,
+    readings,
+    border,
+    channels,
+    lost_frames,
+    reading_flags,
+  }
 }
 
 // Fits every pixel's ramp. `slope` and `uncertainty`, which is one standard deviation, are
@@ -45,7 +55,7 @@ export fn fit(
   edit uncertainty: [F32],
   edit flags: [u32],
 ) fails Problem {
-  spec given = exposure.stack()
+  spec given = exposure.stack([], [])
   spec area = given.area()
   spec is_valid = given.is_valid()
     and calibration.is_valid(area)
@@ -103,7 +113,91 @@ export fn fit(
     }
   }
 
-  stack = exposure.stack()
+  var no_flags = List<u8>()
+  fit_readings(
+    exposure,
+    calibration,
+    options,
+    [],
+    edit no_flags,
+    edit slope,
+    edit uncertainty,
+    edit flags,
+  )
+}
+
+// The same as `fit`, but single readings can be ruled out, and then nothing that they hold matters.
+// Either of these may be left empty:
+// - `lost_frames` has an item for each frame. True rules out all of that frame's readings.
+// - `reading_flags` is laid out like the readings, and `flag_do_not_use` rules one out. It has to
+//   be initialized, and mustn't overlap another argument.
+export fn fit_readings(
+  exposure: Exposure,
+  calibration: Calibration,
+  options: Options,
+  lost_frames: [Bool],
+  edit reading_flags: [u8],
+  edit slope: [F32],
+  edit uncertainty: [F32],
+  edit flags: [u32],
+) fails Problem {
+  spec given = exposure.stack(lost_frames, old reading_flags)
+  spec area = given.area()
+  spec is_valid = given.is_valid()
+    and calibration.is_valid(area)
+    and options.is_valid()
+    and (old slope).size == area
+    and (old uncertainty).size == area
+    and (old flags).size == area
+
+  claim terminates
+
+  // A call is refused only for a mistake in its arguments, and then it changes nothing.
+  claim succeeds == is_valid
+  claim if fails {
+    identical(slope, old slope)
+      and identical(uncertainty, old uncertainty)
+      and flags == old flags
+      and reading_flags == old reading_flags
+  }
+
+  // No flag is ever cleared.
+  claim every pixel in 0..flags.size { has(flags[pixel], (old flags)[pixel]) }
+
+  // The images are as `fit` describes them.
+  claim if succeeds {
+    every pixel in 0..flags.size {
+      has_usable_pair(given, calibration, pixel)
+        or is_marked_unknown(slope[pixel], uncertainty[pixel], flags[pixel])
+    }
+  }
+
+  claim if succeeds {
+    every pixel in 0..flags.size {
+      is_marked_unknown(slope[pixel], uncertainty[pixel], flags[pixel])
+        or (slope[pixel].is_finite() and uncertainty[pixel].is_finite())
+    }
+  }
+
+  claim if succeeds {
+    every pixel in 0..flags.size {
+      written = Answer { slope: slope[pixel], uncertainty: uncertainty[pixel], flags: flags[pixel] }
+      is_flagged_rightly(given, calibration, pixel, (old flags)[pixel], written)
+    }
+  }
+
+  claim if is_valid {
+    measured = border_jumps.measure_drift(given, calibration, options, old flags)
+    every pixel in 0..flags.size {
+      (x, y) = (pixel % exposure.width, pixel / exposure.width)
+      identical(
+        Answer { slope: slope[pixel], uncertainty: uncertainty[pixel], flags: flags[pixel] },
+        answer_at(given, calibration, options, measured, x, y, (old flags)[pixel]),
+      )
+    }
+  }
+
+  stack = exposure.stack(lost_frames, reading_flags)
   pixels = stack.check()
   calibration.check(pixels)
   options.check()

@@ -1,6 +1,6 @@
 // The bits of the flags image. The library only ever sets them, and bits 6 to 31 are the caller's.
 
-// Set by the caller, to rule a pixel out. The pixel is then unknown.
+// Set by the caller, to rule out a pixel, which is then unknown, or a single reading.
 export const flag_do_not_use: u32 = 1
 
 // A reading was saturated, so it and all the later ones were left out.

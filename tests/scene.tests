@@ -18,9 +18,16 @@ pub data Scene {
   bias: List<F32> = [],
   nonlinearity: List<F32> = [],
   options: Options = Options {},
+  lost_frames: List<Bool> = [],
+  reading_flags: List<u8> = [],
 }
 
-pub data Images { slope: List<F32>, uncertainty: List<F32>, flags: List<u32> }
+pub data Images {
+  slope: List<F32>,
+  uncertainty: List<F32>,
+  flags: List<u32>,
+  reading_flags: List<u8>,
+}
 
 // A scene whose readings are `reading(frame, x, y)`, with a frame every two seconds.
 pub fn Scene.new(
@@ -63,6 +70,18 @@ pub fn Scene.add(edit self, counts: fn(Int, Int, Int) -> Int) {
   }
 }
 
+// Rules out each reading that `is_out(frame, x, y)` picks, by its own flag, and puts `holds` in it.
+pub fn Scene.rule_out(edit self, holds: u16, is_out: fn(Int, Int, Int) -> Bool) {
+  (width, pixels) = (@width, @width * @height)
+  @reading_flags.grow_to(@readings.size, 0)
+  for i in 0..@readings.size {
+    if is_out(i / pixels, i % width, i % pixels / width) {
+      @readings[i] = holds
+      @reading_flags[i] |= 1
+    }
+  }
+}
+
 pub fn Scene.is_lit(self, x: Int, y: Int) -> Bool {
   @border.left <= x < @width - @border.right and @border.top <= y < @height - @border.bottom
 }
@@ -81,6 +100,8 @@ pub fn Scene.exposure(self) -> Exposure {
     readings: @readings,
     border: @border,
     channels: @channels,
+    lost_frames: @lost_frames,
+    reading_flags: @reading_flags,
   }
 }
 
@@ -95,6 +116,20 @@ pub fn Scene.calibration(self) -> Calibration {
 }
 
 pub fn Scene.fit_into(self, edit images: Images) {
+  if not @lost_frames.is_empty() or not images.reading_flags.is_empty() {
+    ramps.fit_readings(
+      @as_passed(),
+      @calibration(),
+      @options,
+      @lost_frames,
+      edit images.reading_flags,
+      edit images.slope,
+      edit images.uncertainty,
+      edit images.flags,
+    )
+    return
+  }
+
   ramps.fit(
     @as_passed(),
     @calibration(),
@@ -108,7 +143,7 @@ pub fn Scene.fit_into(self, edit images: Images) {
 // The images before a fit. No test expects a result of -1.
 pub fn Scene.unfitted(self) -> Images {
   stale = List.filled(@flags.size, F32(-1))
-  Images { slope: stale, uncertainty: stale, flags: @flags }
+  Images { slope: stale, uncertainty: stale, flags: @flags, reading_flags: @reading_flags }
 }
 
 pub fn Scene.fit(self) -> Images {

@@ -1,0 +1,140 @@
+// Single readings and whole frames that the caller rules out.
+
+import ../core/inputs { Border }
+import ../core/quality { flag_drift_unmeasured, flag_jump, flag_saturated, flag_unknown }
+import ./scene { Images, Scene }
+
+// Stands for a reading that's ruled out by its own flag.
+const gap = -1
+
+// One pixel, with frames a second apart. Its readings that are ruled out have `holds` in them.
+fn pixel(ramp: [Int], holds: u16 = 0) -> Scene {
+  var scene = Scene { ..Scene.of_ramp(ramp.map(reading => max(reading, 0))), frame_seconds: 1.0 }
+  scene.rule_out(holds, (frame, _, _) => ramp[frame] == gap)
+  scene
+}
+
+// A pixel's slope and uncertainty to two decimals, and its flags.
+fn shown(images: Images, at: Int = 0) -> (Text, u32) {
+  (slope, uncertainty) = (F64(images.slope[at]), F64(images.uncertainty[at]))
+  ("{slope.to_fixed(2)} ± {uncertainty.to_fixed(2)}", images.flags[at])
+}
+
+const faint = [1000, 1005, gap, 1015, 1020, 1025, 1030]
+
+test "a reading that's ruled out makes no jump and ends no ramp, whatever it holds" {
+  var scene = pixel(faint, each(u16(0), 1050, 65_535))
+  expect shown(scene.fit()) == ("5.00 ± 2.04", 0)
+  expect scene.fit().reading_flags == [0, 0, 1, 0, 0, 0, 0]
+
+  scene.reading_flags = []
+  scene.lost_frames = faint.map(reading => reading == gap)
+  expect shown(scene.fit()) == ("5.00 ± 2.04", 0)
+}
+
+test "the same readings count if they aren't ruled out" {
+  expect shown(Scene { ..pixel(faint, 0), reading_flags: [] }.fit()) == ("5.00 ± 4.35", flag_jump)
+  expect shown(Scene { ..pixel(faint, 1050), reading_flags: [] }.fit()) == ("3.60 ± 1.97", 0)
+  expect shown(Scene { ..pixel(faint, 65_535), reading_flags: [] }.fit())
+    == ("5.00 ± 14.23", flag_saturated)
+}
+
+test "the rise across a gap counts, over the time that it took" {
+  expect shown(pixel([1000, 1031, 1037, gap, gap, 1094, 1128, 1135]).fit()) == ("19.29 ± 1.97", 0)
+  expect shown(pixel([1000, 6000, gap, gap, gap, 26_000, 31_000]).fit()) == ("5000.00 ± 20.54", 0)
+}
+
+test "a jump in a gap is cut" {
+  images = pixel([1000, 1100, 1200, gap, 4400, 4500, 4600]).fit()
+  expect shown(images) == ("100.00 ± 6.12", flag_jump)
+}
+
+test "a pixel can keep just the rise across its gap" {
+  images = pixel([1000, 1500, gap, gap, gap, gap, gap, gap, 2200]).fit()
+  expect shown(images) == ("100.00 ± 3.35", flag_jump)
+}
+
+test "a pixel still needs usable readings in two neighboring frames" {
+  images = pixel([1000, gap, 1200, gap, 1400]).fit()
+  expect images.flags == [flag_unknown] and images.has_no_number(0)
+  expect shown(pixel([gap, 1100, 1200, gap]).fit()) == ("100.00 ± 15.81", 0)
+}
+
+// Two channels, with a border of four. The left one steps up in frame 5.
+fn field() -> Scene {
+  var scene =
+    Scene.new(48, 48, 10, (frame, x, _) => if x < 24 and frame >= 5 { 1500 } else { 1000 })
+  scene.add((frame, x, y) => if 4 <= x < 44 and 4 <= y < 44 { 5 * frame } else { 0 })
+  border = Border { top: 4, bottom: 4, left: 4, right: 4 }
+  Scene { ..scene, border, channels: 2, frame_seconds: 1.0 }
+}
+
+fn losing(lost: Int) -> Scene {
+  var scene = field()
+  scene.rule_out(0, (frame, _, _) => frame == lost)
+  Scene { ..scene, reading_flags: [], lost_frames: List.filled_by(10, frame => frame == lost) }
+}
+
+fn expect_field(scene: Scene, lit: Str, flags: u32) {
+  images = scene.fit()
+  for at in 0..48 * 48 {
+    expect images.flags[at] == flags
+    expect not scene.is_lit(at % 48, at / 48) or shown(images, at).0 == lit
+  }
+}
+
+test "drift is measured across a frame that's ruled out, by either means or both" {
+  lost = losing(5)
+  expect_field(lost, "5.00 ± 1.23", 0)
+  images = lost.fit()
+  for at in 0..48 * 48 {
+    expect lost.is_lit(at % 48, at / 48) or shown(images, at).0 == "0.00 ± 1.10"
+  }
+
+  var flagged = if each(true, false) { field() } else { losing(5) }
+  flagged.rule_out(0, (frame, _, _) => frame == 5)
+  expect Images { ..flagged.fit(), reading_flags: [] } == images
+}
+
+test "a lost first frame leaves no drift unmeasured" { expect_field(losing(0), "5.00 ± 1.42", 0) }
+
+test "the rest of a pool measures the drift that a packet of its rows missed" {
+  var scene = field()
+  scene.rule_out(0, (frame, _, y) => frame == 5 and y < 4)
+  expect_field(scene, "5.00 ± 1.23", 0)
+}
+
+// README.md gives this limit.
+test "a pool that's all ruled out in a frame that isn't skipped is unmeasured" {
+  var scene = field()
+  scene.rule_out(0, (frame, x, _) => frame == 5 and not (4 <= x < 44))
+  expect_field(scene, "5.00 ± 1.23", flag_drift_unmeasured)
+}
+
+test "a hit on the border during a lost frame is cut, and stays out of the drift" {
+  // The track has just under half of a row's pool, which is too many to pass for outliers.
+  var scene = losing(5)
+  scene.add((frame, x, y) => if frame > 5 and x < 4 and 15 <= y < 25 { 300 } else { 0 })
+  images = scene.fit()
+  for at in 0..48 * 48 {
+    (x, y) = (at % 48, at / 48)
+    expect images.flags[at] == if x < 4 and 15 <= y < 25 { flag_jump } else { 0 }
+    expect not scene.is_lit(x, y) or shown(images, at).0 == "5.00 ± 1.23"
+  }
+}
+
+test "reading flags or lost frames of the wrong size are refused, and nothing is written" {
+  scene = pixel(faint)
+  (short, long) = (
+    Scene { ..scene, reading_flags: List.filled(6, u8(128)) },
+    Scene { ..scene, lost_frames: List.filled(8, false) },
+  )
+
+  var images = short.unfitted()
+  expect short.fit_into(edit images) fails :bad_reading_flags_size
+  expect images == short.unfitted()
+
+  images = long.unfitted()
+  expect long.fit_into(edit images) fails :bad_lost_frames_size
+  expect images == long.unfitted()
+}
