@@ -6,11 +6,13 @@ import parallel
 
 import ./core/border_jumps
 import ./core/inputs { Border, Calibration, Options, Problem }
-import ./core/quality { has, is_marked_unknown }
+import ./core/marks { Marks }
+import ./core/quality { flag_jump, flag_saturated, has, is_marked_unknown }
 import ./core/rows
 import ./core/usable { has_usable_pair }
 import ./rules/answer { Answer, answer_at }
 import ./rules/flags as flag_rules { is_flagged_rightly }
+import ./rules/readings { mark_at }
 
 // A stack of frames from one exposure.
 pub data Exposure {
@@ -130,7 +132,9 @@ export fn fit(
 // Either of these may be left empty:
 // - `lost_frames` has an item for each frame. True rules out all of that frame's readings.
 // - `reading_flags` is laid out like the readings, and `flag_do_not_use` rules one out. It has to
-//   be initialized, and mustn't overlap another argument.
+//   be initialized, and mustn't overlap another argument. `flag_saturated` is added to a pixel's
+//   first saturated reading and all later ones, and `flag_jump` to the reading that ends each rise
+//   that was cut.
 export fn fit_readings(
   exposure: Exposure,
   calibration: Calibration,
@@ -197,6 +201,22 @@ export fn fit_readings(
     }
   }
 
+  // No bit of a reading's flags is cleared, and only those two are added.
+  claim every at in 0..reading_flags.size {
+    (before, after) = (u32((old reading_flags)[at]), u32(reading_flags[at]))
+    has(after, before) and has(before | flag_saturated | flag_jump, after)
+  }
+
+  claim if is_valid {
+    measured = border_jumps.measure_drift(given, calibration, options, old flags)
+    every at in 0..reading_flags.size {
+      (x, line) = (at % exposure.width, at / exposure.width)
+      (y, frame) = (line % exposure.height, line / exposure.height)
+      mark = mark_at(given, calibration, options, measured, x, y, frame)
+      reading_flags[at] == ((old reading_flags)[at] | mark.flags())
+    }
+  }
+
   stack = exposure.stack(lost_frames, reading_flags)
   pixels = stack.check()
   calibration.check(pixels)
@@ -207,8 +227,9 @@ export fn fit_readings(
 
   drift = border_jumps.measure_drift(stack, calibration, options, flags)
   width = exposure.width
+  var marked = List.filled(exposure.height, Marks.new(width, 0))
   parallel.each_index(exposure.height, y => {
-    rows.fit(
+    marked[y] = rows.fit(
       stack,
       calibration,
       options,
@@ -219,6 +240,10 @@ export fn fit_readings(
       edit flags.chunk(y, width),
     )
   })
+
+  if not reading_flags.is_empty() {
+    marks.write(marked, width, exposure.frames, edit reading_flags)
+  }
 }
 
 export fn default_options() -> Options { Options {} }

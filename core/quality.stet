@@ -1,4 +1,5 @@
 // The bits of the flags image. The library only ever sets them, and bits 6 to 31 are the caller's.
+// A reading's own flags share the first three, and the rest of its byte is the caller's.
 
 // Set by the caller, to rule out a pixel, which is then unknown, or a single reading.
 export const flag_do_not_use: u32 = 1

@@ -5,6 +5,7 @@ import ../rules/answer {
 }
 import ../rules/flags as flag_rules { answer_is_flagged_rightly, is_flagged_rightly }
 import ../rules/offsets { channel_at, is_all_measured, offsets_of }
+import ../rules/readings { mark_at, mark_of }
 import ./block { Noise, Numbers, Span, blank, lanes, ramp_of, widen }
 import ./border { Reference, jumps_at }
 import ./drift { Drift }
@@ -12,15 +13,17 @@ import ./gaps { Gaps }
 import ./inputs { Calibration, Exposure, Options, is_positive, references_before }
 import ./jumps
 import ./linearity { Curves }
+import ./marks { Mark, Marks }
 import ./quality {
   flag_bad_calibration, flag_do_not_use, flag_drift_unmeasured, flag_if, flag_jump, flag_saturated,
   flag_unknown, has, is_marked_unknown,
 }
 import ./rises
 import ./slopes
-import ./usable { has_usable_pair, is_usable, saturates }
+import ./usable { ends_at, has_usable_pair, is_usable, saturates }
 
-// Fits row `y`. The last three arguments are that row of each image.
+// Fits row `y`. The last three arguments are that row of each image. Returns what to add to the
+// row's reading flags, if there are any.
 pub fn fit(
   exposure: Exposure,
   calibration: Calibration,
@@ -30,7 +33,7 @@ pub fn fit(
   edit slope: [F32],
   edit uncertainty: [F32],
   edit flags: [u32],
-) {
+) -> Marks {
   require slope.size == exposure.width,
     uncertainty.size == exposure.width,
     flags.size == exposure.width
@@ -69,6 +72,16 @@ pub fn fit(
     answer_is_flagged_rightly(exposure, calibration, options, drift, x, y, (old flags)[x])
   }
 
+  claim result.width == exposure.width
+  claim result.frames == if exposure.reading_flags.is_empty() { 0 } else { exposure.frames }
+  claim every x in 0..exposure.width {
+    every frame in 0..result.frames {
+      result.at(x, frame) == mark_at(exposure, calibration, options, drift, x, y, frame)
+    }
+  }
+
+  has_flags = not exposure.reading_flags.is_empty()
+  var marked = Marks.new(exposure.width, if has_flags { exposure.frames } else { 0 })
   var scratch = Scratch {
     ramps: List.filled(exposure.frames, [0.0; lanes]),
     offsets: List.filled(exposure.frames, 0.0),
@@ -90,6 +103,17 @@ pub fn fit(
     invariant if channel >= 0 {
       identical(scratch.offsets, offsets_of(drift.steps, channel, y, exposure.frames))
         and is_drift_measured == is_all_measured(drift.steps, channel, y)
+    }
+
+    invariant every done in 0..exposure.width {
+      every frame in 0..marked.frames {
+        marked.at(done, frame)
+          == if done < x {
+            mark_at(exposure, calibration, options, drift, done, y, frame)
+          } else {
+            Mark {}
+          }
+      }
     }
 
     if exposure.channel_of(x) != channel {
@@ -122,8 +146,14 @@ pub fn fit(
       edit uncertainty[x..end],
       edit flags[x..end],
     )
+    if has_flags {
+      mark_block(found, scratch, references, x, span.size, edit marked)
+    }
+
     x = end
   }
+
+  marked
 }
 
 // Space that each block of a row uses in turn. The lists have an item for each frame.
@@ -137,7 +167,12 @@ spec fn Scratch.suits(self, exposure: Exposure, calibration: Calibration) -> Boo
 }
 
 // What was found for each pixel of a block.
-data Findings { slope: [F32; lanes], uncertainty: [F32; lanes], flags: [u32; lanes] }
+data Findings {
+  slope: [F32; lanes],
+  uncertainty: [F32; lanes],
+  flags: [u32; lanes],
+  ends: [Int; lanes],
+}
 
 spec fn Findings.of_lane(self, lane: Int) -> Answer {
   require 0 <= lane < lanes
@@ -269,7 +304,29 @@ simd fn fit_block(
       | flag_if(not is_calibrated, flag_bad_calibration | flag_unknown)
   }
 
-  Findings { slope, uncertainty, flags }
+  Findings { slope, uncertainty, flags, ends }
+}
+
+// Lists the readings to flag in the `size` pixels from column `x`, whose rises are still in
+// `scratch`.
+fn mark_block(
+  found: Findings,
+  scratch: Scratch,
+  references: [Reference],
+  x: Size,
+  size: Size,
+  edit marked: Marks,
+) {
+  for lane in 0..size {
+    end = found.ends[lane]
+    if (found.flags[lane] & flag_jump) == 0 {
+      if end < marked.frames { marked.add(x + lane, end, []) }
+    } else if references.is_empty() {
+      marked.add(x + lane, end, jumps.cut_frames(scratch.ramps, scratch.gaps, lane, end))
+    } else {
+      marked.add(x + lane, end, references[lane].jumps)
+    }
+  }
 }
 
 spec fn lacks_jumps(ramps: [Numbers], references: [Reference]) -> Bool {

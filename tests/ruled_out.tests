@@ -47,11 +47,47 @@ test "the rise across a gap counts, over the time that it took" {
 test "a jump in a gap is cut" {
   images = pixel([1000, 1100, 1200, gap, 4400, 4500, 4600]).fit()
   expect shown(images) == ("100.00 ± 6.12", flag_jump)
+  expect images.reading_flags == [0, 0, 0, 1, 4, 0, 0]
 }
 
 test "a pixel can keep just the rise across its gap" {
   images = pixel([1000, 1500, gap, gap, gap, gap, gap, gap, 2200]).fit()
   expect shown(images) == ("100.00 ± 3.35", flag_jump)
+  expect images.reading_flags == [0, 4, 1, 1, 1, 1, 1, 1, 0]
+}
+
+test "every reading from saturation onward is marked, and a second call changes nothing" {
+  var scene = pixel([1000, 21_000, 41_000, 60_000, 0, 59_000])
+  scene.reading_flags = [0, 128, 4, 0, 1, 0]
+  var images = scene.fit()
+  expect shown(images) == ("20000.00 ± 71.06", flag_saturated)
+  expect images.reading_flags == [0, 128, 4, 2, 3, 2]
+
+  scene.fit_into(edit images)
+  expect images == scene.fit()
+}
+
+test "a lost frame's readings get no flag for being lost" {
+  var scene = pixel([1000, 0, 1200, 1300, 60_000, 0])
+  scene.lost_frames = [false, true, false, false, false, true]
+  expect scene.fit().reading_flags == [0, 0, 0, 0, 2, 2]
+}
+
+test "a badly calibrated pixel's readings get no jump, lit or border" {
+  var scene =
+    Scene.new(5, 1, 5, (frame, x, _) => if x % 4 == 0 and frame >= 2 { 4000 } else { 1000 })
+  scene.border = Border { left: 4 }
+  scene.rule_out(0, (_, _, _) => false)
+  expect scene.fit().reading_flags[10..15] == [4, 0, 0, 0, 4]
+
+  scene.gain.fill(0.0)
+  expect scene.fit().reading_flags == scene.reading_flags
+}
+
+test "a pixel that's unknown for its gaps is still searched" {
+  images = pixel([1000, gap, 1200, gap, 4400, gap, 4600]).fit()
+  expect images.flags == [flag_unknown | flag_jump]
+  expect images.reading_flags == [0, 1, 0, 1, 4, 1, 0]
 }
 
 test "a pixel still needs usable readings in two neighboring frames" {

@@ -1,0 +1,78 @@
+// What a call has to add to one reading's flags. None of this is built.
+
+import ../core/border { jumps_at }
+import ../core/drift { Drift }
+import ../core/inputs { Calibration, Exposure, Options }
+import ../core/marks { Mark }
+import ../core/quality { flag_jump, flag_saturated, has }
+import ../core/usable { ends_rise, is_saturated }
+import ./answer { Kept, answer_at, finding, is_listed, kept_of }
+import ./offsets { channel_at, offsets_of }
+
+pub spec fn mark_at(
+  exposure: Exposure,
+  calibration: Calibration,
+  options: Options,
+  drift: Drift,
+  x: Int,
+  y: Int,
+  frame: Int,
+) -> Mark {
+  opaque
+
+  pixel = y * exposure.width + x
+  offsets = offsets_of(drift.steps, channel_at(exposure, x), y, exposure.frames)
+  listed = jumps_at(drift.references, exposure, x, y)
+  kept = kept_of(exposure, calibration, options, pixel, offsets, listed)
+  mark_of(exposure, calibration, pixel, kept, listed, frame)
+}
+
+// `listed` has a border pixel's jumps. A lit pixel's are the rises that it had, and didn't keep.
+pub spec fn mark_of(
+  exposure: Exposure,
+  calibration: Calibration,
+  pixel: Int,
+  kept: Kept,
+  listed: List<Size>?,
+  frame: Int,
+) -> Mark {
+  opaque
+
+  was_cut = if listed is some(jumps) {
+    is_listed(jumps, frame)
+  } else {
+    ends_rise(exposure, calibration, pixel, frame)
+      and kept.rises.get(frame) is some(rise)
+      and rise.is_nan()
+  }
+
+  Mark {
+    is_saturated: any first in 0..frame + 1 { is_saturated(exposure, calibration, pixel, first) },
+    is_cut: was_cut and has(finding(exposure, calibration, pixel, kept).flags, flag_jump),
+  }
+}
+
+// A pixel is given either flag exactly when one of its readings is.
+pub proof fn marks_agree_with_flags(
+  exposure: Exposure,
+  calibration: Calibration,
+  options: Options,
+  drift: Drift,
+  x: Size,
+  y: Size,
+  given: u32,
+) {
+  require exposure.is_valid(), drift.covers(exposure), x < exposure.width, y < exposure.height
+
+  spec flags = answer_at(exposure, calibration, options, drift, x, y, given).flags
+
+  claim has(flags, flag_saturated)
+    == (has(given, flag_saturated) or any frame in 0..exposure.frames {
+      mark_at(exposure, calibration, options, drift, x, y, frame).is_saturated
+    })
+
+  claim has(flags, flag_jump)
+    == (has(given, flag_jump) or any frame in 0..exposure.frames {
+      mark_at(exposure, calibration, options, drift, x, y, frame).is_cut
+    })
+}
