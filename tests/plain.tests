@@ -3,39 +3,60 @@
 import ../core/inputs { Border }
 import ./scene { Scene }
 
-// A slope and its uncertainty, if there are any, and the flags.
-pub data Answer { fit: (F64, F64)?, flags: u32 }
+// A slope and its uncertainty, if there are any, the flags, and what's added to each reading's.
+pub data Answer { fit: (F64, F64)?, flags: u32, added: List<u8> }
 
-// A way to measure drift: by medians or by means, and without some of each pixel's rises. A rise's
-// position is that of the frame before it.
-data Method { is_median: Bool, cut: List<List<Int>>, usual_noise: F64?, is_wary: Bool = false }
+// A way to measure drift: between which frames, by medians or by means, and without each pixel's
+// rises into some of them.
+data Method {
+  frames: List<Int>,
+  is_median: Bool,
+  cut: List<List<Int>>,
+  usual_noise: F64?,
+  is_wary: Bool = false,
+}
 
 // The border is searched with the medians' drift, and then again with the means of what that kept.
 pub fn answers(scene: Scene) -> List<Answer> {
   pixels = scene.width * scene.height
+  frames = List.filled_by(scene.frames, frame => frame).filter(frame => {
+    List.filled_by(pixels, pixel => is_ruled_out(scene, pixel, frame)).has(false)
+  })
+
   usual_noise = usual_read_noise(scene)
-  var method = Method { is_median: true, cut: List.filled(pixels, List<Int>()), usual_noise }
+  var method = Method {
+    frames,
+    is_median: true,
+    cut: List.filled(pixels, List<Int>()),
+    usual_noise,
+  }
+
   for _ in 0..2 {
     rough = drift_steps(scene, method)
     cut = List.filled_by(pixels, pixel => border_jumps(scene, rough, pixel))
-    method = Method { is_median: false, cut, usual_noise }
+    method = Method { frames, is_median: false, cut, usual_noise }
   }
 
   steps = drift_steps(scene, method)
   List.filled_by(pixels, pixel => answer(scene, method, steps, pixel))
 }
 
-// How far each channel and each row drifted from one frame to the next.
-data Step { channels: List<F64?>, rows: List<F64?> }
+// How far each channel and each row drifted from the last frame that wasn't skipped to this one.
+data Step { frame: Int, channels: List<F64?>, rows: List<F64?> }
 
 fn drift_steps(scene: Scene, method: Method) -> List<Step> {
-  List.filled_by(max(scene.frames - 1, 0), before => {
-    channels = channel_steps(scene, method, before + 1)
-    for_rows = Method { ..method, is_wary: scene.frames == 2 }
-    rows = List.filled_by(scene.height, y => row_step(scene, for_rows, before + 1, channels, y))
-    Step { channels, rows }
+  method.frames[min(1, method.frames.size)..].map(frame => {
+    channels = channel_steps(scene, method, frame)
+    for_rows = Method { ..method, is_wary: method.frames.size == 2 }
+    rows = List.filled_by(scene.height, y => row_step(scene, for_rows, frame, channels, y))
+    Step { frame, channels, rows }
   })
 }
+
+// What a pixel gained between its readings in two frames.
+data Rise { from: Int, to: Int, counts: F64 }
+
+fn Rise.length(self) -> F64 { F64(@to - @from) }
 
 fn border_jumps(scene: Scene, steps: [Step], pixel: Int) -> List<Int> {
   if scene.is_lit(pixel % scene.width, pixel / scene.width) { return [] }
@@ -44,8 +65,8 @@ fn border_jumps(scene: Scene, steps: [Step], pixel: Int) -> List<Int> {
   own = F64(scene.read_noise[pixel])
   noise = if own > 0.0 { own } else { usual_read_noise(scene) else return [] }
   (rises, _) = corrected_rises(scene, steps, pixel)
-  clean = clean_positions(rises, gain, noise, scene.options.jump_threshold)
-  List.filled_by(rises.size, at => at).filter(at => not clean.has(at))
+  clean = clean_rises(rises, gain, noise, scene.options.jump_threshold)
+  rises.filter(rise => not clean.has(rise)).map(rise => rise.to)
 }
 
 fn usual_read_noise(scene: Scene) -> F64? {
@@ -61,40 +82,43 @@ fn usual_read_noise(scene: Scene) -> F64? {
 }
 
 fn answer(scene: Scene, method: Method, steps: [Step], pixel: Int) -> Answer {
-  (x, y) = (pixel % scene.width, pixel / scene.width)
+  end = first_saturated(scene, pixel)
+  var added = List.filled_by(scene.frames, frame => if frame >= end { u8(2) } else { 0 })
   var flags = scene.flags[pixel]
-  if usable_readings(scene, x, y).size < scene.frames { flags |= 2 }
+  if end < scene.frames { flags |= 2 }
 
   (rises, is_measured) = corrected_rises(scene, steps, pixel)
   if not is_measured { flags |= 32 }
 
   (gain, noise) = (F64(scene.gain[pixel]), F64(scene.read_noise[pixel]))
-  if not (gain > 0.0 and noise > 0.0) { return Answer { fit: none, flags: flags | 16 | 8 } }
-  if rises.is_empty() { return Answer { fit: none, flags: flags | 8 } }
+  if not (gain > 0.0 and noise > 0.0) { return Answer { fit: none, flags: flags | 16 | 8, added } }
 
-  clean = if scene.is_lit(x, y) {
-    clean_positions(rises, gain, noise, scene.options.jump_threshold)
+  clean = if scene.is_lit(pixel % scene.width, pixel / scene.width) {
+    clean_rises(rises, gain, noise, scene.options.jump_threshold)
   } else {
-    List.filled_by(rises.size, at => at).filter(at => not method.cut[pixel].has(at))
+    rises.filter(rise => not method.cut[pixel].has(rise.to))
   }
 
-  if clean.size < rises.size { flags |= 4 }
-  if (flags & 1) != 0 { return Answer { fit: none, flags: flags | 8 } }
+  for rise in rises.filter(rise => not clean.has(rise)) {
+    flags |= 4
+    added[rise.to] |= 4
+  }
 
-  (first, _) = weighted_fit(rises, clean, mean(clean.map(at => rises[at])), gain, noise)
-  (rise, variance) = weighted_fit(rises, clean, first, gain, noise)
-  Answer { fit: (rise / scene.frame_seconds, variance.sqrt() / scene.frame_seconds), flags }
+  has_pair = rises.any(rise => rise.to == rise.from + 1)
+  if (flags & 1) != 0 or not has_pair { return Answer { fit: none, flags: flags | 8, added } }
+
+  (first, _) = weighted_fit(clean, per_frame(clean), gain, noise)
+  (rise, variance) = weighted_fit(clean, first, gain, noise)
+  Answer { fit: (rise / scene.frame_seconds, variance.sqrt() / scene.frame_seconds), flags, added }
 }
 
 // Also returns whether all of the pixel's drift was measured.
-fn corrected_rises(scene: Scene, steps: [Step], pixel: Int) -> (List<F64>, Bool) {
+fn corrected_rises(scene: Scene, steps: [Step], pixel: Int) -> (List<Rise>, Bool) {
   (x, y) = (pixel % scene.width, pixel / scene.width)
-  raw = usable_readings(scene, x, y)
-  var levels = List<F64>(), drift = 0.0, is_measured = true
-  for frame in 0..scene.frames {
-    if frame > 0 {
-      channels = steps[frame - 1].channels
-      for step in [channels[channel_of(scene, x)], steps[frame - 1].rows[y]] {
+  var levels = List<(Int, F64)>(), drift = 0.0, is_measured = true
+  for frame, reading in usable_readings(scene, pixel) {
+    if steps.first_where(step => step.frame == frame) is some(Step { channels, rows, .. }) {
+      for step in [channels[channel_of(scene, x)], rows[y]] {
         if step is some(counts) { drift += counts } else { is_measured = false }
       }
 
@@ -104,21 +128,36 @@ fn corrected_rises(scene: Scene, steps: [Step], pixel: Int) -> (List<F64>, Bool)
       }
     }
 
-    if frame < raw.size { levels.push(linear(scene, pixel, raw[frame] - drift)) }
+    if reading is some(raw) { levels.push((frame, linear(scene, pixel, raw - drift))) }
   }
 
-  (List.filled_by(max(levels.size - 1, 0), at => levels[at + 1] - levels[at]), is_measured)
+  rises = List.filled_by(max(levels.size - 1, 0), at => {
+    Rise { from: levels[at].0, to: levels[at + 1].0, counts: levels[at + 1].1 - levels[at].1 }
+  })
+
+  (rises, is_measured)
 }
 
-fn usable_readings(scene: Scene, x: Int, y: Int) -> List<F64> {
-  var usable = List<F64>()
+fn is_ruled_out(scene: Scene, pixel: Int, frame: Int) -> Bool {
+  (scene.lost_frames.get(frame) else false)
+    or (scene.reading_flags.get(frame * scene.flags.size + pixel) else 0) % 2 == 1
+}
+
+fn first_saturated(scene: Scene, pixel: Int) -> Int {
   for frame in 0..scene.frames {
-    reading = scene.readings[(frame * scene.height + y) * scene.width + x]
-    if reading >= scene.saturation[y * scene.width + x] { break }
-    usable.push(F64(reading))
+    is_high = scene.readings[frame * scene.flags.size + pixel] >= scene.saturation[pixel]
+    if is_high and not is_ruled_out(scene, pixel, frame) { return frame }
   }
 
-  usable
+  scene.frames
+}
+
+fn usable_readings(scene: Scene, pixel: Int) -> List<F64?> {
+  end = first_saturated(scene, pixel)
+  List<F64?>.filled_by(scene.frames, frame => {
+    if frame >= end or is_ruled_out(scene, pixel, frame) { return none }
+    F64(scene.readings[frame * scene.flags.size + pixel])
+  })
 }
 
 // A border pixel's rise, with where it's from and how noisy it is.
@@ -128,10 +167,11 @@ fn Point.less(self, drift: F64) -> Point { Point { ..self, rise: @rise - drift }
 
 fn border_rise(scene: Scene, method: Method, frame: Int, x: Int, y: Int) -> Point? {
   pixel = y * scene.width + x
-  if (scene.flags[pixel] & 1) != 0 or method.cut[pixel].has(frame - 1) { return none }
+  if (scene.flags[pixel] & 1) != 0 or method.cut[pixel].has(frame) { return none }
 
-  readings = usable_readings(scene, x, y)
-  rise = (try readings.get(frame)) - readings[frame - 1]
+  readings = usable_readings(scene, pixel)
+  earlier = try method.frames.last_where(other => other < frame)
+  rise = (try readings[frame]) - (try readings[earlier])
   (own, usual) = (F64(scene.read_noise[pixel]), method.usual_noise else 0.0)
   noise = if own > 0.0 { own } else { usual }
   weight = if noise > 0.0 { min(usual * usual / (noise * noise), 1.0) } else { 1.0 }
@@ -198,7 +238,7 @@ fn is_stripe(scene: Scene) -> Bool {
 
 fn stripe_steps(scene: Scene, method: Method, frame: Int) -> List<F64?> {
   var steps = compare_in_rows(method, channel_pools(scene, method, frame, _ => 0.0))
-  for_rows = Method { ..method, is_wary: scene.frames == 2 }
+  for_rows = Method { ..method, is_wary: method.frames.size == 2 }
   for _ in 0..6 {
     pools =
       channel_pools(scene, method, frame, y => row_step(scene, for_rows, frame, steps, y) else 0.0)
@@ -344,33 +384,58 @@ fn linear(scene: Scene, pixel: Int, level: F64) -> F64 {
   total
 }
 
-fn clean_positions(rises: [F64], gain: F64, noise: F64, threshold: F64) -> List<Int> {
-  var clean = List.filled_by(rises.size, at => at)
+fn time(rises: [Rise]) -> F64 { F64(rises.sum(rise => rise.to - rise.from)) }
+
+fn per_frame(rises: [Rise]) -> F64 {
+  mean(rises.map(rise => rise.counts)) / mean(rises.map(rise => rise.length()))
+}
+
+fn clean_rises(rises: [Rise], gain: F64, noise: F64, threshold: F64) -> List<Rise> {
+  var clean = copy rises
   while clean.size >= 2 {
-    average = mean(clean.map(at => rises[at]))
-    center = if clean.size == 2 { 0.0 } else { average }
-    worst = clean.max_by(at => ((rises[at] - center).abs(), rises[at])) else panic("there are two")
-    others = clean.filter(at => at != worst)
-    photons = max(mean(others.map(at => rises[at])), 0.0) / gain
-    variance = 2.0 * noise * noise + photons * F64(others.size) / F64(clean.size)
-    if (rises[worst] - average).abs() <= threshold * variance.sqrt() { break }
+    worst = clean.max_by(rise => (blame(rise, clean, gain, noise), rise.counts))
+      else panic("there are two")
+    others = clean.filter(rise => rise != worst)
+    (length, whole) = (worst.length(), time(clean))
+    photons = max(per_frame(others), 0.0) / gain * length * time(others) / whole
+    ends = if clean.size == 2 { 0.0 } else { (length.powi(2) - 1.0) / whole.powi(2) }
+    variance = 2.0 * noise * noise * (1.0 + ends) + photons
+    if (worst.counts - length * per_frame(clean)).abs() <= threshold * variance.sqrt() { break }
     clean = others
   }
 
   clean
 }
 
+// Across a gap, the worst rise is the one that leaves the others agreeing best.
+fn blame(rise: Rise, all: [Rise], gain: F64, noise: F64) -> F64 {
+  if all.size == 2 { return (rise.counts / rise.length()).abs() }
+  if all.all(other => other.length() == 1.0) { return (rise.counts - per_frame(all)).abs() }
+
+  photons = max(per_frame(all), 0.0) / gain
+  rates = all.filter(other => other != rise).map(other => {
+    variance = (2.0 * noise * noise + photons * other.length()) / other.length().powi(2)
+    (other.counts / other.length(), 1.0 / variance)
+  })
+
+  center =
+    mean(rates.map(((rate, weight)) => weight * rate)) / mean(rates.map(((_, weight)) => weight))
+  -mean(rates.map(((rate, weight)) => weight * (rate - center).powi(2)))
+}
+
 // Writes out the whole covariance matrix of the clean rises, and solves it for their weights by
-// Gauss-Jordan elimination. Returns the weighted mean and its variance.
-fn weighted_fit(rises: [F64], clean: [Int], expected: F64, gain: F64, noise: F64) -> (F64, F64) {
+// Gauss-Jordan elimination. Returns the best rise per frame and its variance.
+fn weighted_fit(clean: [Rise], expected: F64, gain: F64, noise: F64) -> (F64, F64) {
   var rows = clean.map(a => {
-    covariances = clean.map(b => match (a - b).abs() {
-      0 => 2.0 * noise * noise + max(expected, 0.0) / gain
-      1 => -noise * noise
-      else => 0.0
+    covariances = clean.map(b => {
+      if a == b {
+        return 2.0 * noise * noise + max(expected, 0.0) * a.length() / gain
+      }
+
+      if a.to == b.from or b.to == a.from { -noise * noise } else { 0.0 }
     })
 
-    covariances + [1.0]
+    covariances + [a.length()]
   })
 
   for pivot in 0..clean.size {
@@ -380,9 +445,9 @@ fn weighted_fit(rises: [F64], clean: [Int], expected: F64, gain: F64, noise: F64
   }
 
   var total = 0.0, weight = 0.0
-  for index, at in clean {
-    total += rows[index][clean.size] * rises[at]
-    weight += rows[index][clean.size]
+  for index, rise in clean {
+    total += rows[index][clean.size] * rise.counts
+    weight += rows[index][clean.size] * rise.length()
   }
 
   (total / weight, 1.0 / weight)

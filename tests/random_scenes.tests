@@ -99,10 +99,15 @@ pub fn random_scene(layout: Layout, seed: u64) -> Scene {
   scene
 }
 
-fn expect_plain_answers(scene: Scene) {
+pub fn expect_plain_answers(scene: Scene) {
   images = scene.fit()
   for pixel, expected in plain.answers(scene) {
     expect images.flags[pixel] == expected.flags
+    for at in pixel..images.reading_flags.size by images.flags.size {
+      expect images.reading_flags[at]
+        == (scene.reading_flags[at] | expected.added[at / images.flags.size])
+    }
+
     if expected.fit is some((slope, uncertainty)) {
       expect F64(images.slope[pixel]).is_near(slope, 1e-6 * (slope.abs() + uncertainty))
       expect F64(images.uncertainty[pixel]).is_near(uncertainty, 1e-6 * uncertainty)
@@ -126,7 +131,7 @@ test "rounding doesn't decide whether a side pixel's rise is a far outlier" {
   expect_plain_answers(random_scene(:usual, 13447379931038286466))
 }
 
-fn bits(image: [F32]) -> List<u32> { image.map(value => value.bits()) }
+pub fn bits(image: [F32]) -> List<u32> { image.map(value => value.bits()) }
 
 test "rewriting all that follows saturation changes no bit of any image" (seed: u64) {
   set_time_limit(120s)
