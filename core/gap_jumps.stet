@@ -165,6 +165,10 @@ inline fn weigh(rises: [Numbers], gaps: Gaps, scales: Scales) -> Trends {
   trends
 }
 
+// Readings are whole counts, so scores can be equal but for rounding. The larger rise is then
+// blamed.
+const tie = 1e-9
+
 // Finds each pixel's rise that's the most deviations from its trend. A hit in a long rise pulls the
 // mean so far that, by counts or by counts per frame, a clean rise could be further from it.
 inline fn find_suspects(
@@ -211,8 +215,8 @@ inline fn find_suspects(
       variance = if is_pair { length * length } else { own - length * length * variances[lane] }
       score = distance * distance / variance
 
-      is_worse =
-        (score > scores[lane]) | ((score == scores[lane]) & (counts > suspects.counts[lane]))
+      margin = if counts > suspects.counts[lane] { 1.0 - tie } else { 1.0 + tie }
+      is_worse = score > margin * scores[lane]
       scores[lane] = if is_worse { score } else { scores[lane] }
       suspects.counts[lane] = if is_worse { counts } else { suspects.counts[lane] }
       suspects.lengths[lane] = if is_worse { length } else { suspects.lengths[lane] }

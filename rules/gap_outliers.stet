@@ -71,7 +71,7 @@ pub spec fn Judge.score(self, rise: F64, length: F64) -> F64 {
 
 pub spec data Suspect { rise: Rise, score: F64 }
 
-// The rise with the highest score. A tie goes to the larger one.
+// The rise with the highest score. A tie, to within rounding, goes to the larger one.
 pub spec fn suspect(ramp: [F64], lengths: [F64], judge: Judge) -> Suspect {
   claim result.rise.counts.is_nan() or result.rise.is_in(ramp, lengths)
 
@@ -80,6 +80,10 @@ pub spec fn suspect(ramp: [F64], lengths: [F64], judge: Judge) -> Suspect {
   earlier = suspect(ramp[..ramp.size - 1], lengths, judge)
   length = length_at(lengths, ramp.size - 1)
   score = judge.score(counts, length)
-  is_worse = score > earlier.score or (score == earlier.score and counts > earlier.rise.counts)
-  if is_worse { Suspect { rise: Rise { counts, length }, score } } else { earlier }
+  margin = if counts > earlier.rise.counts { 1.0 - 1e-9 } else { 1.0 + 1e-9 }
+  if score > margin * earlier.score {
+    Suspect { rise: Rise { counts, length }, score }
+  } else {
+    earlier
+  }
 }

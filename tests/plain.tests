@@ -393,15 +393,20 @@ fn per_frame(rises: [Rise]) -> F64 {
 fn clean_rises(rises: [Rise], gain: F64, noise: F64, threshold: F64) -> List<Rise> {
   var clean = copy rises
   while clean.size >= 2 {
-    worst = clean.max_by(rise => (blame(rise, clean, gain, noise), rise.counts))
-      else panic("there are two")
+    blames = clean.map(rise => (rise, blame(rise, clean, gain, noise)))
+    (_, most) = blames.max_by(((_, own)) => own) else panic("there are two")
+    rounding = if time(clean) > F64(clean.size) { 1e-9 * most } else { 0.0 }
+    (worst, _) = blames
+        .filter(((_, own)) => own >= most - rounding)
+        .min_by(((rise, _)) => (-rise.counts, rise.to))
+      else panic("one has the most")
     others = clean.filter(rise => rise != worst)
     (length, whole) = (worst.length(), time(clean))
     photons = max(per_frame(others), 0.0) / gain * length * time(others) / whole
     ends = if clean.size == 2 { 0.0 } else { (length.powi(2) - 1.0) / whole.powi(2) }
     variance = 2.0 * noise * noise * (1.0 + ends) + photons
     if (worst.counts - length * per_frame(clean)).abs() <= threshold * variance.sqrt() { break }
-    clean = others
+    clean = others.filter(rise => (rise.counts, rise.length()) != (worst.counts, length))
   }
 
   clean
@@ -413,14 +418,20 @@ fn blame(rise: Rise, all: [Rise], gain: F64, noise: F64) -> F64 {
   if all.all(other => other.length() == 1.0) { return (rise.counts - per_frame(all)).abs() }
 
   photons = max(per_frame(all), 0.0) / gain
-  rates = all.filter(other => other != rise).map(other => {
-    variance = (2.0 * noise * noise + photons * other.length()) / other.length().powi(2)
-    (other.counts / other.length(), 1.0 / variance)
+  disagreement(all, noise, photons)
+    - disagreement(all.filter(other => other != rise), noise, photons)
+}
+
+// Chi squared, if the rises were independent.
+fn disagreement(rises: [Rise], noise: F64, photons: F64) -> F64 {
+  rates = rises.map(rise => {
+    variance = (2.0 * noise * noise + photons * rise.length()) / rise.length().powi(2)
+    (rise.counts / rise.length(), 1.0 / variance)
   })
 
   center =
     mean(rates.map(((rate, weight)) => weight * rate)) / mean(rates.map(((_, weight)) => weight))
-  -mean(rates.map(((rate, weight)) => weight * (rate - center).powi(2)))
+  F64(rates.size) * mean(rates.map(((rate, weight)) => weight * (rate - center).powi(2)))
 }
 
 // Writes out the whole covariance matrix of the clean rises, and solves it for their weights by

@@ -45,6 +45,11 @@ test "across gaps, the fit and the reading flags agree with the plain version" (
   expect_plain_answers(scene_with_gaps(each(Layout.all), seed))
 }
 
+// One of this scene's pixels has rises of 72 and -111 that are equally far from its trend.
+test "rounding doesn't decide which rise is blamed" {
+  expect_plain_answers(scene_with_gaps(:stripe, 16_169))
+}
+
 test "rewriting what's ruled out, or calling again, changes no bit that's written" (seed: u64) {
   set_time_limit(120s)
   scene = scene_with_gaps(each(Layout.all), seed)
