@@ -16,6 +16,11 @@ diff - dist/first.txt <<'END'
 10.00 +- 0.76 counts/s, jump
 2000.00 +- 7.11 counts/s, saturated
 unknown, saturated
+without frame 3, and with each reading's flags:
+0 0 0 0 1  10.00 +- 0.87 counts/s
+0 0 4 0 0  10.00 +- 0.76 counts/s, jump
+0 0 0 0 2  2000.00 +- 7.11 counts/s, saturated
+0 2 2 2 2  unknown, saturated
 END
 
 compile boundary
@@ -30,3 +35,8 @@ dist/observe --faint-border 1024 10
 dist/observe --faint-border 512 100
 dist/observe --stripe 2048 10
 dist/observe --stripe 512 100
+dist/observe --gaps 1024 10
+dist/observe --gaps 512 100
+
+compile gaps
+dist/gaps

@@ -70,6 +70,34 @@ static void callers_at_once_match_a_single_thread(void) {
   }
 }
 
+static ramps_NothingOrProblem fit_readings(ramps_MutableBytes reading_flags, Images *images) {
+  static const bool lost[FRAMES] = {[5] = true};
+  ramps_Options options = ramps_default_options();
+  return ramps_fit_readings(
+    &exposure, &calibration, &options, (ramps_BoolSlice){lost, FRAMES}, reading_flags,
+    (ramps_MutableF32Slice){images->slope, PIXELS}, (ramps_MutableF32Slice){images->uncertainty, PIXELS},
+    (ramps_MutableU32Slice){images->flags, PIXELS});
+}
+
+static void reading_flags_match_a_single_thread(void) {
+  static Images images[2];
+  static uint8_t flags[2][FRAMES * PIXELS];
+  for (int i = 0; i < FRAMES * PIXELS; i++) flags[0][i] = flags[1][i] = rand() % 20 == 0;
+  for (int run = 0; run < 2; run++) {
+    ramps_limit_threads(run ? 4 : 1);
+    ramps_MutableBytes given = {flags[run], FRAMES * PIXELS};
+    assert(fit_readings(given, &images[run]).kind == ramps_NothingOrProblem_ok);
+  }
+  assert(memcmp(&images[0], &images[1], sizeof *images) == 0);
+  assert(memcmp(flags[0], flags[1], sizeof *flags) == 0);
+}
+
+static void reading_flags_that_overlap_the_stack_stop_the_call(void) {
+  static Images images;
+  ramps_MutableBytes overlapping = {(uint8_t *)readings, FRAMES * PIXELS};
+  assert(ramps_TRY(NULL, fit_readings(overlapping, &images)) != ramps_RETURNED);
+}
+
 static void running_out_of_memory_can_be_survived(void) {
   static Images images;
   static ramps_Heap small = {.limit = 4096}, large = {.limit = 64 << 20};
@@ -90,5 +118,7 @@ int main(void) {
   a_refusal_is_explained_and_changes_nothing();
   no_frames_need_no_pointer();
   callers_at_once_match_a_single_thread();
+  reading_flags_match_a_single_thread();
+  reading_flags_that_overlap_the_stack_stop_the_call();
   running_out_of_memory_can_be_survived();
 }

@@ -1,11 +1,27 @@
-// The smallest caller: four pixels, each read five times.
+// The smallest caller: four pixels, each read five times. It fits them once as they are, and again
+// after losing a frame and one more reading.
 #include "ramps.h"
 #include <stdio.h>
+#include <string.h>
 
 enum { PIXELS = 4, FRAMES = 5 };
 
+static bool is_refused(ramps_NothingOrProblem result) {
+  if (result.kind == ramps_NothingOrProblem_ok) return false;
+  ramps_Str why = ramps_explain(result.failed);
+  fprintf(stderr, "can't fit: %.*s\n", (int)why.size, why.data);
+  return true;
+}
+
+static void print_pixel(float slope, float uncertainty, uint32_t flags) {
+  if (flags & ramps_flag_unknown) printf("unknown");
+  else printf("%.2f +- %.2f counts/s", slope, uncertainty);
+  if (flags & ramps_flag_jump) printf(", jump");
+  if (flags & ramps_flag_saturated) printf(", saturated");
+}
+
 int main(void) {
-  const uint16_t readings[FRAMES * PIXELS] = {
+  uint16_t readings[FRAMES * PIXELS] = {
     // steady, hit by a cosmic ray, saturates, saturates at once
     1000, 1000, 1000,  1000,
     1100, 1100, 21000, 65535,
@@ -30,17 +46,31 @@ int main(void) {
   ramps_NothingOrProblem result = ramps_fit(
     &exposure, &calibration, &options, (ramps_MutableF32Slice){slope, PIXELS},
     (ramps_MutableF32Slice){uncertainty, PIXELS}, (ramps_MutableU32Slice){flags, PIXELS});
-  if (result.kind == ramps_NothingOrProblem_failed) {
-    ramps_Str why = ramps_explain(result.failed);
-    fprintf(stderr, "can't fit: %.*s\n", (int)why.size, why.data);
-    return 1;
-  }
+  if (is_refused(result)) return 1;
 
   for (int i = 0; i < PIXELS; i++) {
-    if (flags[i] & ramps_flag_unknown) printf("unknown");
-    else printf("%.2f +- %.2f counts/s", slope[i], uncertainty[i]);
-    if (flags[i] & ramps_flag_jump) printf(", jump");
-    if (flags[i] & ramps_flag_saturated) printf(", saturated");
+    print_pixel(slope[i], uncertainty[i], flags[i]);
+    printf("\n");
+  }
+
+  // Frame 3 is lost, and the first pixel's last reading is spoiled. Either array can be {NULL, 0}.
+  bool lost_frames[FRAMES] = {[3] = true};
+  uint8_t reading_flags[FRAMES * PIXELS] = {[4 * PIXELS] = ramps_flag_do_not_use};
+  memset(&readings[3 * PIXELS], 0, PIXELS * sizeof *readings);
+  readings[4 * PIXELS] = 65535;
+
+  memset(flags, 0, sizeof flags);
+  result = ramps_fit_readings(
+    &exposure, &calibration, &options, (ramps_BoolSlice){lost_frames, FRAMES},
+    (ramps_MutableBytes){reading_flags, FRAMES * PIXELS}, (ramps_MutableF32Slice){slope, PIXELS},
+    (ramps_MutableF32Slice){uncertainty, PIXELS}, (ramps_MutableU32Slice){flags, PIXELS});
+  if (is_refused(result)) return 1;
+
+  printf("without frame 3, and with each reading's flags:\n");
+  for (int i = 0; i < PIXELS; i++) {
+    for (int frame = 0; frame < FRAMES; frame++) printf("%d ", reading_flags[frame * PIXELS + i]);
+    printf(" ");
+    print_pixel(slope[i], uncertainty[i], flags[i]);
     printf("\n");
   }
 }

@@ -1,7 +1,7 @@
 // Simulates an exposure of a star field, fits it, and compares the result with the true sky. It
 // exits with 1 if the slopes are biased, their uncertainties are wrong, or jumps are misjudged.
 //
-//     observe [--faint-border | --stripe] [SIDE [FRAMES [PICTURE.pgm]]]
+//     observe [--faint-border | --stripe | --gaps] [SIDE [FRAMES [PICTURE.pgm]]]
 //
 // The picture has the last frame minus the first on the left, and the fitted slope on the right.
 //
@@ -9,6 +9,8 @@
 // --faint-border has those, and it checks that the bias is what they account for.
 //
 // --stripe has no top or bottom border. The inner channels have to be flagged, and the outer ones right.
+//
+// --gaps loses a frame, a packet of rows from each of the others, and one reading in a hundred.
 #include "ramps.h"
 #include <math.h>
 #include <stdio.h>
@@ -38,6 +40,8 @@ typedef struct {
   double false_drift;  // What the border's missed hits should take from the average slope.
   float *slope, *uncertainty;
   uint32_t *flags;
+  bool *lost_frames;  // This and the next are only for --gaps.
+  uint8_t *reading_flags;
 } Observation;
 
 static void *zeros(size_t count, size_t size) {
@@ -191,6 +195,21 @@ static void expose(Observation *o) {
   free(collected);
 }
 
+// The first two frames and the last are left whole, so that every hit is between two readings.
+static void lose_readings(Observation *o) {
+  o->lost_frames = zeros(o->frames, sizeof(bool));
+  o->reading_flags = zeros(o->frames, o->pixels);
+  for (size_t frame = 2; frame < o->frames - 1; frame++) {
+    o->lost_frames[frame] = frame == o->frames / 2;
+    size_t packet = uniform() * (o->side / 4);
+    for (size_t i = 0; i < o->pixels; i++) {
+      size_t at = frame * o->pixels + i;
+      if (i / o->side / 4 == packet || uniform() < 0.01) o->reading_flags[at] = ramps_flag_do_not_use;
+      if (o->lost_frames[frame] || o->reading_flags[at]) o->readings[at] = i % 2 ? 0 : 65535;
+    }
+  }
+}
+
 static void fit(Observation *o) {
   size_t n = o->pixels;
   int ends = o->is_stripe ? 0 : BORDER;
@@ -207,9 +226,12 @@ static void fit(Observation *o) {
 
   struct timespec start, end;
   clock_gettime(CLOCK_MONOTONIC, &start);
-  ramps_NothingOrProblem result = ramps_fit(
-    &exposure, &calibration, &options, (ramps_MutableF32Slice){o->slope, n},
-    (ramps_MutableF32Slice){o->uncertainty, n}, (ramps_MutableU32Slice){o->flags, n});
+  ramps_MutableF32Slice slope = {o->slope, n}, uncertainty = {o->uncertainty, n};
+  ramps_MutableU32Slice flags = {o->flags, n};
+  ramps_NothingOrProblem result = o->reading_flags
+    ? ramps_fit_readings(&exposure, &calibration, &options, (ramps_BoolSlice){o->lost_frames, o->frames},
+                         (ramps_MutableBytes){o->reading_flags, n * o->frames}, slope, uncertainty, flags)
+    : ramps_fit(&exposure, &calibration, &options, slope, uncertainty, flags);
   clock_gettime(CLOCK_MONOTONIC, &end);
   if (result.kind == ramps_NothingOrProblem_failed) {
     ramps_Str why = ramps_explain(result.failed);
@@ -231,6 +253,17 @@ static bool is_dim(const Observation *o, size_t i) { return o->sky[i] >= 0.1 && 
 static bool is_bright(const Observation *o, size_t i) { return o->sky[i] >= 2; }
 static bool is_widely_hit(const Observation *o, size_t i) { return is_lit(o, i) && o->hits[i].is_wide; }
 
+static size_t usable_readings(const Observation *o, size_t i) {
+  size_t count = 0;
+  for (size_t frame = 0; frame < o->frames; frame++) {
+    size_t at = frame * o->pixels + i;
+    if (o->reading_flags && (o->lost_frames[frame] || o->reading_flags[at] & ramps_flag_do_not_use)) continue;
+    if (o->readings[at] >= SATURATION) break;
+    count++;
+  }
+  return count;
+}
+
 // In units of each pixel's own uncertainty, errors should spread by 1. Their mean isn't taken in
 // those units, since a slope that comes out high also gets a larger uncertainty, which would show
 // a bias where there's none.
@@ -241,7 +274,7 @@ static bool check_errors(const Observation *o, const char *group, bool is_member
     if (o->hits[i].is_faint) continue;  // `check_faint_hits` has these.
 
     // With just two usable readings, a hit looks like light. `check_jumps` counts it as missed.
-    if (o->hits[i].times && o->readings[2 * o->pixels + i] >= SATURATION) continue;
+    if (o->hits[i].times && usable_readings(o, i) < 3) continue;
 
     double error = o->slope[i] - o->sky[i];
     count++;
@@ -330,7 +363,7 @@ static void save_picture(const Observation *o, const char *path) {
 }
 
 // Every call has the same sky and the same noise.
-static Observation observe(int side, int frames, bool has_faint_border, bool is_stripe) {
+static Observation observe(int side, int frames, bool has_faint_border, bool is_stripe, bool has_gaps) {
   noise_state = 0, wide_state = 1;
   size_t n = (size_t)side * side;
   Observation o = {
@@ -346,6 +379,7 @@ static Observation observe(int side, int frames, bool has_faint_border, bool is_
   draw_sky(&o);
   calibrate(&o);
   expose(&o);
+  if (has_gaps) lose_readings(&o);
   fit(&o);
   return o;
 }
@@ -353,19 +387,20 @@ static Observation observe(int side, int frames, bool has_faint_border, bool is_
 int main(int argc, char **argv) {
   bool has_faint_border = argc > 1 && strcmp(argv[1], "--faint-border") == 0;
   bool is_stripe = argc > 1 && strcmp(argv[1], "--stripe") == 0;
-  if (has_faint_border || is_stripe) argc--, argv++;
+  bool has_gaps = argc > 1 && strcmp(argv[1], "--gaps") == 0;
+  if (has_faint_border || is_stripe || has_gaps) argc--, argv++;
   int side = argc > 1 ? atoi(argv[1]) : 512, frames = argc > 2 ? atoi(argv[2]) : 10;
   if (side < 512 || side > 65536 || frames < 3) {
-    fputs("usage: observe [--faint-border | --stripe] "
+    fputs("usage: observe [--faint-border | --stripe | --gaps] "
           "[SIDE (512 to 65536) [FRAMES (3 or more) [PICTURE.pgm]]]\n", stderr);
     return 2;
   }
 
-  Observation o = observe(side, frames, has_faint_border, is_stripe);
+  Observation o = observe(side, frames, has_faint_border, is_stripe, has_gaps);
   if (argc > 3) save_picture(&o, argv[3]);
 
   if (has_faint_border) {
-    Observation clear = observe(side, frames, false, false);
+    Observation clear = observe(side, frames, false, false, false);
     bool is_explained = check_false_drift(&o, &clear);
     return !(check_jumps(&o) && is_explained);
   }
@@ -373,7 +408,7 @@ int main(int argc, char **argv) {
   bool is_good = check_errors(&o, "dim", is_dim);
   is_good &= check_errors(&o, "bright", is_bright);
   is_good &= check_unmeasured(&o);
-  if (is_stripe) return !(check_jumps(&o) && is_good);
+  if (is_stripe || has_gaps) return !(check_jumps(&o) && is_good);
 
   // A wide hit's pixels share their rows' error in the drift. A smaller frame has so few such hits
   // that their mean error varies by half of its tolerance.
