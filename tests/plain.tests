@@ -395,7 +395,7 @@ fn clean_rises(rises: [Rise], gain: F64, noise: F64, threshold: F64) -> List<Ris
   while clean.size >= 2 {
     blames = clean.map(rise => (rise, blame(rise, clean, gain, noise)))
     (_, most) = blames.max_by(((_, own)) => own) else panic("there are two")
-    rounding = if time(clean) > F64(clean.size) { 1e-9 * most } else { 0.0 }
+    rounding = if time(clean) > F64(clean.size) { 1e-9 * most.abs() } else { 0.0 }
     (worst, _) = blames
         .filter(((_, own)) => own >= most - rounding)
         .min_by(((rise, _)) => (-rise.counts, rise.to))
