@@ -15,10 +15,14 @@ import ./core/gaps { frame_before, frames_left }
 import ./core/inputs { Calibration, Exposure, Options }
 import ./core/pool { Average, ReadNoise }
 import ./core/quality { flag_drift_unmeasured, has }
-import ./core/usable { has_usable_pair, is_usable, last_present, rules_out, saturates, skips }
+import ./core/usable {
+  ends_rise, has_saturated, has_usable_pair, is_saturated, is_usable, last_present, rules_out,
+  saturates, skips,
+}
 import ./rules/answer { answer_at, finding, is_listed, kept_of, without_frames }
 import ./rules/levels { Curve, curve_of, frames_since, lengths_of, reading_of, rise_of, rises_of }
 import ./rules/offsets { channel_at, is_all_measured, offsets_of }
+import ./rules/readings { mark_at, mark_of }
 import ./rules/references { Search }
 
 // Whether two exposures differ in nothing but their readings, and how the same ones are ruled out.
@@ -34,16 +38,19 @@ pub spec fn are_alike(a: Exposure, b: Exposure) -> Bool {
 pub spec fn have_same_gaps(a: Exposure, b: Exposure) -> Bool {
   opaque
 
-  every frame in 0..a.frames {
-    every pixel in 0..a.area() { rules_out(a, pixel, frame) == rules_out(b, pixel, frame) }
-  }
+  every pixel in 0..a.area() { have_same_gaps_at(a, b, pixel) }
 }
 
-// Whether a pixel has the same usable readings in both, and so first saturates in the same frame.
+pub spec fn have_same_gaps_at(a: Exposure, b: Exposure, pixel: Int) -> Bool {
+  every frame in 0..a.frames { rules_out(a, pixel, frame) == rules_out(b, pixel, frame) }
+}
+
+// Whether a pixel has the same gaps and usable readings in both, and so first saturates in the same
+// frame.
 pub spec fn agree_at(a: Exposure, b: Exposure, calibration: Calibration, pixel: Int) -> Bool {
   opaque
 
-  every frame in 0..a.frames {
+  have_same_gaps_at(a, b, pixel) and every frame in 0..a.frames {
     is_usable(a, calibration, pixel, frame) == is_usable(b, calibration, pixel, frame)
       and (not is_usable(a, calibration, pixel, frame)
         or reading_of(a, pixel, frame) == reading_of(b, pixel, frame))
@@ -92,6 +99,19 @@ pub proof fn other_readings_are_ignored(
     answer_at(b, calibration, options, measure_drift(b, calibration, options, flags), x, y, given),
   )
 
+  claim every frame in 0..a.frames {
+    mark_at(a, calibration, options, measure_drift(a, calibration, options, flags), x, y, frame)
+      == mark_at(
+        b,
+        calibration,
+        options,
+        measure_drift(b, calibration, options, flags),
+        x,
+        y,
+        frame,
+      )
+  }
+
   same_estimate(a, b, calibration, options, flags)
   first = measure_drift(a, calibration, options, flags)
   second = measure_drift(b, calibration, options, flags)
@@ -115,6 +135,56 @@ pub proof fn other_readings_are_ignored(
   same_frames(a, b)
   same_lists(a, b, calibration, method, first.references, second.references, x, y)
   same_answer(a, b, calibration, options, first, second, x, y, given)
+}
+
+// What a ruled-out reading holds changes nothing that's written for any pixel. Nor does it matter
+// which means ruled it out, or what other bits a reading's flags have.
+pub proof fn ruled_out_readings_are_ignored(
+  a: Exposure,
+  b: Exposure,
+  calibration: Calibration,
+  options: Options,
+  flags: [u32],
+  x: Size,
+  y: Size,
+  given: u32,
+) {
+  require are_alike(a, b),
+    calibration.is_valid(a.area()),
+    options.is_valid(),
+    flags.size == a.area()
+  require x < a.width, y < a.height
+  require every pixel in 0..a.area() { reads_alike(a, b, pixel) }
+  claim identical(
+    answer_at(a, calibration, options, measure_drift(a, calibration, options, flags), x, y, given),
+    answer_at(b, calibration, options, measure_drift(b, calibration, options, flags), x, y, given),
+  )
+
+  claim every frame in 0..a.frames {
+    mark_at(a, calibration, options, measure_drift(a, calibration, options, flags), x, y, frame)
+      == mark_at(
+        b,
+        calibration,
+        options,
+        measure_drift(b, calibration, options, flags),
+        x,
+        y,
+        frame,
+      )
+  }
+
+  prove every pixel in 0..a.area() { agree_at(a, b, calibration, pixel) } by {
+    alike_readings_agree(a, b, calibration, pixel)
+  }
+
+  other_readings_are_ignored(a, b, calibration, options, flags, x, y, given)
+}
+
+// Whether a pixel reads the same in both, wherever it isn't ruled out.
+pub spec fn reads_alike(a: Exposure, b: Exposure, pixel: Int) -> Bool {
+  every frame in 0..a.frames {
+    rules_out(a, pixel, frame) or reading_of(a, pixel, frame) == reading_of(b, pixel, frame)
+  }
 }
 
 pub spec fn have_same_rises(a: Exposure, b: Exposure, first: Reference, second: Reference) -> Bool {
@@ -237,6 +307,10 @@ pub proof fn unseen_drift_is_flagged(
   prove is_unseen(rises, exposure.layout(), channel)
   prove 0 <= channel < exposure.channels
   step = drift.steps[frame - 1]
+  noise = read_noise_of(exposure.layout(), calibration, flags)
+  average = Average.for_frames(frames_left(exposure))
+  prove identical(drift, Drift.measure(exposure, options, noise, drift.references, average))
+  prove step.shows_no_more_than(rises, exposure.layout())
   prove step.channels[channel] is none or step.rows[y] is none
   unmeasured_is_flagged(exposure, calibration, options, drift, x, y, given)
 }

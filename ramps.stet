@@ -229,6 +229,29 @@ export fn fit_readings(
   width = exposure.width
   var marked = List.filled(exposure.height, Marks.new(width, 0))
   parallel.each_index(exposure.height, y => {
+    invariant every pixel in 0..y * width {
+      identical(
+        Answer { slope: slope[pixel], uncertainty: uncertainty[pixel], flags: flags[pixel] },
+        answer_at(
+          stack,
+          calibration,
+          options,
+          drift,
+          pixel % width,
+          pixel / width,
+          (old flags)[pixel],
+        ),
+      )
+    }
+
+    invariant every done in 0..y {
+      every x in 0..width {
+        every frame in 0..marked[done].frames {
+          marked[done].at(x, frame) == mark_at(stack, calibration, options, drift, x, done, frame)
+        }
+      }
+    }
+
     marked[y] = rows.fit(
       stack,
       calibration,

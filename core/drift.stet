@@ -38,6 +38,9 @@ pub fn Drift.measure(
     if frame_before(exposure, before + 1) is some(earlier) {
       rises = rises_at(references, exposure, earlier, before + 1)
       identical(step, Step.measure(exposure.layout(), options, noise, rises, average))
+        and (not exposure.has_only_sides()
+          or average is :median
+          or step.shows_no_more_than(rises, exposure.layout()))
     } else {
       identical(step, Step.still(exposure.layout()))
     }

@@ -75,6 +75,29 @@ simd fn measure_into(
 
   var since = [blank; lanes], last_absent = [-1; lanes], first_pairs = [1; lanes]
   for frame in 0..lengths.size {
+    invariant every lane in 0..span.size {
+      pixel = span.first + lane
+      identical(since[lane], frames_since(exposure, pixel, frame)) and every done in 1..frame {
+        identical(lengths[done][lane], length_of(exposure, pixel, done))
+      }
+    }
+
+    invariant every lane in 0..span.size {
+      last_absent[lane] >= 0
+        or every done in 0..frame { not rules_out(exposure, span.first + lane, done) }
+    }
+
+    // No earlier frame has a pair, and nothing so far has spoiled this one.
+    invariant every lane in 0..span.size {
+      (pixel, first) = (span.first + lane, first_pairs[lane])
+      1 <= first <= frame + 1
+        and every earlier in 1..first {
+          rules_out(exposure, pixel, earlier - 1) or rules_out(exposure, pixel, earlier)
+        }
+        and (first > frame or not rules_out(exposure, pixel, first - 1))
+        and (first >= frame or not rules_out(exposure, pixel, first))
+    }
+
     present = present_in(exposure, span, frame)
     for lane in 0..lanes {
       lengths[frame][lane] = if present[lane] { since[lane] } else { blank }

@@ -70,6 +70,32 @@ pub simd fn cut(edit rises: [Numbers], gaps: Gaps, noise: Noise, threshold: F64)
       blank_equal(edit rises, gaps, false, outliers)
     }
 
+    prove every lane in 0..lanes {
+      identical(
+        ramp_of(rises, lane),
+        rule.erased(ramp_of(before, lane), gaps.of_lane(lane), outliers.of_lane(lane)),
+      )
+    }
+
+    prove every lane in 0..lanes {
+      identical(
+        rule.without_jumps(
+          ramp_of(rises, lane),
+          gaps.of_lane(lane),
+          noise.of_lane(lane),
+          threshold,
+        ),
+        rule.without_jumps(
+          ramp_of(before, lane),
+          gaps.of_lane(lane),
+          noise.of_lane(lane),
+          threshold,
+        ),
+      )
+    } by {
+      rule.one_round(ramp_of(before, lane), gaps.of_lane(lane), noise.of_lane(lane), threshold)
+    }
+
     proof round_makes_progress(before, rises, gaps, outliers, lanes)
 
     for lane in 0..lanes { has_jump[lane] |= not outliers.counts[lane].is_nan() }

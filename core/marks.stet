@@ -86,9 +86,24 @@ fn Marks.write_line(self, frame: Size, edit flags: [u8]) {
   proved require frame < @frames and flags.size == @width
   claim every x in 0..flags.size { flags[x] == ((old flags)[x] | @at(x, frame).flags()) }
 
-  for saturation in @saturations {
+  for done, saturation in @saturations {
+    invariant every x in 0..flags.size {
+      is_saturated = any earlier in @saturations[..done] {
+        earlier.x == x and earlier.frame <= frame
+      }
+
+      flags[x] == ((old flags)[x] | Mark { is_saturated }.flags())
+    }
+
     if saturation.frame <= frame { flags[saturation.x] |= u8(flag_saturated) }
   }
 
-  for x in @jumps[frame] { flags[x] |= u8(flag_jump) }
+  for done, column in @jumps[frame] {
+    invariant every x in 0..flags.size {
+      is_cut = any earlier in @jumps[frame][..done] { earlier == x }
+      flags[x] == ((old flags)[x] | Mark { ..@at(x, frame), is_cut }.flags())
+    }
+
+    flags[column] |= u8(flag_jump)
+  }
 }

@@ -2,6 +2,7 @@
 
 import ../rules/answer {
   Answer, Kept, answer_at, finding, kept_of, noise_of, without_frames, has_gain_and_noise,
+  is_listed,
 }
 import ../rules/flags as flag_rules { answer_is_flagged_rightly, is_flagged_rightly }
 import ../rules/offsets { channel_at, is_all_measured, offsets_of }
@@ -20,7 +21,7 @@ import ./quality {
 }
 import ./rises
 import ./slopes
-import ./usable { ends_at, has_usable_pair, is_usable, saturates }
+import ./usable { ends_at, ends_rise, has_usable_pair, is_usable, saturates }
 
 // Fits row `y`. The last three arguments are that row of each image. Returns what to add to the
 // row's reading flags, if there are any.
@@ -146,6 +147,25 @@ pub fn fit(
       edit uncertainty[x..end],
       edit flags[x..end],
     )
+    prove every at in x..end {
+      every frame in 0..exposure.frames {
+        found.mark(scratch, references, at - x, frame)
+          == mark_at(exposure, calibration, options, drift, at, y, frame)
+      }
+    } by {
+      block_is_marked_rightly(
+        found,
+        scratch,
+        exposure,
+        calibration,
+        options,
+        span,
+        references,
+        at - x,
+        frame,
+      )
+    }
+
     if has_flags {
       mark_block(found, scratch, references, x, span.size, edit marked)
     }
@@ -184,6 +204,34 @@ spec fn listed_jumps(references: [Reference], lane: Int) -> List<Size>? {
   references.get(lane)?.jumps
 }
 
+// Whether a block's findings, and the rises and gaps that are left in `scratch`, are its pixels'.
+spec fn Findings.fits(
+  self,
+  scratch: Scratch,
+  exposure: Exposure,
+  calibration: Calibration,
+  options: Options,
+  span: Span,
+  references: [Reference],
+) -> Bool {
+  opaque
+
+  scratch.gaps.are_of(exposure, span) and every lane in 0..span.size {
+    pixel = span.first + lane
+    kept = kept_of(
+      exposure,
+      calibration,
+      options,
+      pixel,
+      scratch.offsets,
+      listed_jumps(references, lane),
+    )
+    identical(@of_lane(lane), finding(exposure, calibration, pixel, kept))
+      and identical(ramp_of(scratch.ramps, lane), kept.rises)
+      and ends_at(exposure, calibration, pixel, @ends[lane])
+  }
+}
+
 // `references` has an item for each pixel of a block in the border, and none for a lit block.
 simd fn fit_block(
   exposure: Exposure,
@@ -213,6 +261,9 @@ simd fn fit_block(
     )
     identical(result.of_lane(lane), finding(exposure, calibration, pixel, kept))
   }
+
+  claim every lane in 0..span.size { 0 <= result.ends[lane] <= exposure.frames }
+  claim result.fits(scratch, exposure, calibration, options, span, references)
 
   // A lit pixel's slope is fitted to rises with no jump left in them. A border pixel loses the
   // jumps that the drift was measured without, and no search can find it another.
@@ -307,6 +358,29 @@ simd fn fit_block(
   Findings { slope, uncertainty, flags, ends }
 }
 
+// What's added to the flags of one of a block's readings.
+spec fn Findings.mark(
+  self,
+  scratch: Scratch,
+  references: [Reference],
+  lane: Int,
+  frame: Int,
+) -> Mark {
+  require 0 <= lane < lanes,
+    0 <= frame < scratch.ramps.size,
+    scratch.gaps.frames == scratch.ramps.size
+
+  was_cut = if listed_jumps(references, lane) is some(listed) {
+    is_listed(listed, frame)
+  } else {
+    1 <= frame < @ends[lane]
+      and scratch.ramps[frame][lane].is_nan()
+      and not scratch.gaps.of_lane(lane)[frame].is_nan()
+  }
+
+  Mark { is_saturated: @ends[lane] <= frame, is_cut: was_cut and has(@flags[lane], flag_jump) }
+}
+
 // Lists the readings to flag in the `size` pixels from column `x`, whose rises are still in
 // `scratch`.
 fn mark_block(
@@ -317,7 +391,43 @@ fn mark_block(
   size: Size,
   edit marked: Marks,
 ) {
+  proved require size <= lanes and x + size <= marked.width
+  proved require scratch.ramps.size == marked.frames and scratch.gaps.frames == marked.frames
+  proved require every lane in 0..size { 0 <= found.ends[lane] <= marked.frames }
+  proved require references.is_empty() or references.size == size
+  proved require every reference in references {
+    every frame in reference.jumps { frame < marked.frames }
+  }
+
+  proved require every column in x..x + size {
+    every frame in 0..marked.frames { marked.at(column, frame) == Mark {} }
+  }
+
+  claim marked.width == (old marked).width and marked.frames == (old marked).frames
+  claim every column in 0..marked.width {
+    every frame in 0..marked.frames {
+      marked.at(column, frame)
+        == if x <= column < x + size {
+          found.mark(scratch, references, column - x, frame)
+        } else {
+          (old marked).at(column, frame)
+        }
+    }
+  }
+
   for lane in 0..size {
+    invariant marked.width == (old marked).width and marked.frames == (old marked).frames
+    invariant every column in 0..marked.width {
+      every frame in 0..marked.frames {
+        marked.at(column, frame)
+          == if x <= column < x + lane {
+            found.mark(scratch, references, column - x, frame)
+          } else {
+            (old marked).at(column, frame)
+          }
+      }
+    }
+
     end = found.ends[lane]
     if (found.flags[lane] & flag_jump) == 0 {
       if end < marked.frames { marked.add(x + lane, end, []) }
@@ -327,6 +437,32 @@ fn mark_block(
       marked.add(x + lane, end, references[lane].jumps)
     }
   }
+}
+
+proof fn block_is_marked_rightly(
+  found: Findings,
+  scratch: Scratch,
+  exposure: Exposure,
+  calibration: Calibration,
+  options: Options,
+  span: Span,
+  references: [Reference],
+  lane: Int,
+  frame: Int,
+) {
+  require scratch.suits(exposure, calibration), 0 <= lane < span.size, 0 <= frame < exposure.frames
+  require found.fits(scratch, exposure, calibration, options, span, references)
+
+  spec pixel = span.first + lane
+  spec listed = listed_jumps(references, lane)
+  spec kept = kept_of(exposure, calibration, options, pixel, scratch.offsets, listed)
+
+  claim found.mark(scratch, references, lane, frame)
+    == mark_of(exposure, calibration, pixel, kept, listed, frame)
+
+  prove ends_at(exposure, calibration, pixel, found.ends[lane])
+  prove ends_rise(exposure, calibration, pixel, frame)
+    == (1 <= frame < found.ends[lane] and not scratch.gaps.of_lane(lane)[frame].is_nan())
 }
 
 spec fn lacks_jumps(ramps: [Numbers], references: [Reference]) -> Bool {

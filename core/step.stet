@@ -26,6 +26,14 @@ pub fn Step.still(layout: Exposure) -> Step {
   }
 }
 
+// With only side columns, a channel's drift is never taken as known unless its own pixels show it.
+// The rows have all of a lone channel's.
+pub spec fn Step.shows_no_more_than(self, rises: Rises, layout: Exposure) -> Bool {
+  every channel, step in @channels {
+    not is_unseen(rises, layout, channel) or step is none or every row in @rows { row is none }
+  }
+}
+
 pub fn Step.measure(
   layout: Exposure,
   options: Options,
@@ -37,12 +45,8 @@ pub fn Step.measure(
   proved require noise.own.size == layout.area()
   claim result.channels.size == layout.channels and result.rows.size == layout.height
 
-  // With only side columns, a channel's drift is never taken as known unless its own pixels show
-  // it. The rows have all of a lone channel's.
   claim if layout.has_only_sides() and average is not :median {
-    every channel, step in result.channels {
-      not is_unseen(rises, layout, channel) or step is none or result.rows.all(row => row is none)
-    }
+    result.shows_no_more_than(rises, layout)
   }
 
   samples = noise.samples(layout, rises)

@@ -37,6 +37,16 @@ pub spec fn saturates(exposure: Exposure, calibration: Calibration, pixel: Int) 
   any frame in 0..exposure.frames { is_saturated(exposure, calibration, pixel, frame) }
 }
 
+// Whether this reading or an earlier one is saturated.
+pub spec fn has_saturated(
+  exposure: Exposure,
+  calibration: Calibration,
+  pixel: Int,
+  frame: Int,
+) -> Bool {
+  any first in 0..frame + 1 { is_saturated(exposure, calibration, pixel, first) }
+}
+
 // A reading is usable if it isn't ruled out, and comes before the pixel's first saturated one.
 pub spec fn is_usable(
   exposure: Exposure,

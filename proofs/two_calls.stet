@@ -167,6 +167,41 @@ proof fn same_rises(
     rises_of(a, calibration, curve, offsets, pixel),
     rises_of(b, calibration, curve, offsets, pixel),
   )
+
+  claim identical(lengths_of(a, pixel), lengths_of(b, pixel))
+  claim every frame in 0..a.frames {
+    ends_rise(a, calibration, pixel, frame) == ends_rise(b, calibration, pixel, frame)
+  }
+
+  prove every frame in 0..a.frames {
+    last_present(a, pixel, frame) == last_present(b, pixel, frame)
+      and identical(frames_since(a, pixel, frame), frames_since(b, pixel, frame))
+  } by {
+    same_last_reading(a, b, pixel, frame)
+  }
+
+  prove every frame in 0..a.frames {
+    last = last_present(a, pixel, frame)
+    not ends_rise(a, calibration, pixel, frame) or is_usable(a, calibration, pixel, last)
+  }
+}
+
+proof fn same_last_reading(a: Exposure, b: Exposure, pixel: Int, frame: Int) {
+  require have_same_gaps_at(a, b, pixel), frame <= a.frames
+  claim last_present(a, pixel, frame) == last_present(b, pixel, frame)
+  claim identical(frames_since(a, pixel, frame), frames_since(b, pixel, frame))
+
+  if frame > 0 { same_last_reading(a, b, pixel, frame - 1) }
+}
+
+proof fn alike_readings_agree(a: Exposure, b: Exposure, calibration: Calibration, pixel: Int) {
+  require are_alike(a, b), 0 <= pixel < a.area(), reads_alike(a, b, pixel)
+  claim agree_at(a, b, calibration, pixel)
+
+  prove have_same_gaps_at(a, b, pixel)
+  prove every frame in 0..a.frames {
+    is_saturated(a, calibration, pixel, frame) == is_saturated(b, calibration, pixel, frame)
+  }
 }
 
 proof fn same_jumps(
@@ -246,6 +281,11 @@ proof fn same_answer(
     answer_at(b, calibration, options, second, x, y, given),
   )
 
+  claim every frame in 0..a.frames {
+    mark_at(a, calibration, options, first, x, y, frame)
+      == mark_at(b, calibration, options, second, x, y, frame)
+  }
+
   pixel = y * a.width + x
   offsets = offsets_of(first.steps, channel_at(a, x), y, a.frames)
   same_rises(a, b, calibration, curve_of(calibration, pixel), offsets, pixel)
@@ -255,10 +295,22 @@ proof fn same_answer(
 
   same_saturation(a, b, calibration, pixel)
   prove identical(finding(a, calibration, pixel, kept), finding(b, calibration, pixel, kept))
+  prove every frame in 0..a.frames {
+    mark_of(a, calibration, pixel, kept, listed_a, frame)
+      == mark_of(b, calibration, pixel, kept, listed_b, frame)
+  }
 }
 
 proof fn same_saturation(a: Exposure, b: Exposure, calibration: Calibration, pixel: Int) {
   require a.frames == b.frames, agree_at(a, b, calibration, pixel)
   claim saturates(a, calibration, pixel) == saturates(b, calibration, pixel)
   claim has_usable_pair(a, calibration, pixel) == has_usable_pair(b, calibration, pixel)
+  claim every frame in 0..a.frames {
+    has_saturated(a, calibration, pixel, frame) == has_saturated(b, calibration, pixel, frame)
+  }
+
+  prove every frame in 0..a.frames + 1 {
+    has_saturated(a, calibration, pixel, frame - 1)
+      == has_saturated(b, calibration, pixel, frame - 1)
+  }
 }

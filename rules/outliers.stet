@@ -168,3 +168,23 @@ pub proof fn erasing_shortens(ramp: [F64], lengths: [F64], jump: Rise) {
   claim rises_left(erased(ramp, lengths, jump)) <= rises_left(ramp)
   claim if jump.is_in(ramp, lengths) { rises_left(erased(ramp, lengths, jump)) < rises_left(ramp) }
 }
+
+pub proof fn one_round(ramp: [F64], lengths: [F64], noise: PixelNoise, threshold: F64) {
+  spec after = erased(ramp, lengths, worst_jump(ramp, lengths, noise, threshold))
+
+  claim identical(
+    without_jumps(after, lengths, noise, threshold),
+    without_jumps(ramp, lengths, noise, threshold),
+  )
+
+  if not has_jump(ramp, lengths, noise, threshold) { prove identical(after, ramp) }
+}
+
+pub proof fn jump_is_erased(ramp: [F64], lengths: [F64], noise: PixelNoise, threshold: F64) {
+  require has_jump(ramp, lengths, noise, threshold)
+  claim any frame, rise in ramp {
+    not rise.is_nan() and without_jumps(ramp, lengths, noise, threshold)[frame].is_nan()
+  }
+
+  one_round(ramp, lengths, noise, threshold)
+}

@@ -5,9 +5,11 @@ import ../core/drift { Drift }
 import ../core/inputs { Calibration, Exposure, Options }
 import ../core/marks { Mark }
 import ../core/quality { flag_jump, flag_saturated, has }
-import ../core/usable { ends_rise, is_saturated }
-import ./answer { Kept, answer_at, finding, is_listed, kept_of }
+import ../core/usable { ends_rise, has_saturated }
+import ./answer { Kept, answer_at, finding, is_listed, kept_of, noise_of }
+import ./levels { curve_of, lengths_of, rises_of }
 import ./offsets { channel_at, offsets_of }
+import ./outliers { jump_is_erased }
 
 pub spec fn mark_at(
   exposure: Exposure,
@@ -47,7 +49,7 @@ pub spec fn mark_of(
   }
 
   Mark {
-    is_saturated: any first in 0..frame + 1 { is_saturated(exposure, calibration, pixel, first) },
+    is_saturated: has_saturated(exposure, calibration, pixel, frame),
     is_cut: was_cut and has(finding(exposure, calibration, pixel, kept).flags, flag_jump),
   }
 }
@@ -75,4 +77,53 @@ pub proof fn marks_agree_with_flags(
     == (has(given, flag_jump) or any frame in 0..exposure.frames {
       mark_at(exposure, calibration, options, drift, x, y, frame).is_cut
     })
+
+  pixel = y * exposure.width + x
+  offsets = offsets_of(drift.steps, channel_at(exposure, x), y, exposure.frames)
+  listed = jumps_at(drift.references, exposure, x, y)
+  kept = kept_of(exposure, calibration, options, pixel, offsets, listed)
+  prove every frame in 0..exposure.frames {
+    mark_at(exposure, calibration, options, drift, x, y, frame)
+      == mark_of(exposure, calibration, pixel, kept, listed, frame)
+  }
+
+  found = finding(exposure, calibration, pixel, kept)
+  prove has(flags, flag_jump) == (has(given, flag_jump) or has(found.flags, flag_jump))
+  jump_is_marked(exposure, calibration, options, pixel, offsets, listed)
+}
+
+proof fn jump_is_marked(
+  exposure: Exposure,
+  calibration: Calibration,
+  options: Options,
+  pixel: Int,
+  offsets: [F64],
+  listed: List<Size>?,
+) {
+  require if listed is some(jumps) {
+    every frame in jumps { frame < exposure.frames }
+  }
+
+  spec kept = kept_of(exposure, calibration, options, pixel, offsets, listed)
+  spec is_flagged = has(finding(exposure, calibration, pixel, kept).flags, flag_jump)
+
+  claim is_flagged == any frame in 0..exposure.frames {
+    mark_of(exposure, calibration, pixel, kept, listed, frame).is_cut
+  }
+
+  if not is_flagged { return }
+
+  if listed is some(jumps) {
+    prove mark_of(exposure, calibration, pixel, kept, listed, jumps[0]).is_cut
+  } else {
+    rises = rises_of(exposure, calibration, curve_of(calibration, pixel), offsets, pixel)
+    (lengths, noise) = (lengths_of(exposure, pixel), noise_of(calibration, pixel))
+    jump_is_erased(rises, lengths, noise, options.jump_threshold)
+    prove any frame, rise in rises { not rise.is_nan() and kept.rises[frame].is_nan() }
+    prove every frame, rise in rises {
+      rise.is_nan()
+        or not kept.rises[frame].is_nan()
+        or mark_of(exposure, calibration, pixel, kept, listed, frame).is_cut
+    }
+  }
 }
