@@ -16,11 +16,10 @@ import ./core/inputs { Calibration, Exposure, Options }
 import ./core/pool { Average, ReadNoise }
 import ./core/quality { flag_drift_unmeasured, has }
 import ./core/usable {
-  ends_rise, has_saturated, has_usable_pair, is_saturated, is_usable, last_present, rules_out,
-  saturates, skips,
+  ends_rise, has_saturated, has_usable_pair, is_usable, last_present, rules_out, saturates, skips,
 }
 import ./rules/answer { answer_at, finding, is_listed, kept_of, without_frames }
-import ./rules/levels { Curve, curve_of, frames_since, lengths_of, reading_of, rise_of, rises_of }
+import ./rules/levels { Curve, curve_of, lengths_of, reading_of, rise_of, rises_of }
 import ./rules/offsets { channel_at, is_all_measured, offsets_of }
 import ./rules/readings { mark_at, mark_of }
 import ./rules/references { Search }
@@ -305,13 +304,11 @@ pub proof fn unseen_drift_is_flagged(
   }
 
   prove is_unseen(rises, exposure.layout(), channel)
-  prove 0 <= channel < exposure.channels
   step = drift.steps[frame - 1]
   noise = read_noise_of(exposure.layout(), calibration, flags)
   average = Average.for_frames(frames_left(exposure))
   prove identical(drift, Drift.measure(exposure, options, noise, drift.references, average))
   prove step.shows_no_more_than(rises, exposure.layout())
-  prove step.channels[channel] is none or step.rows[y] is none
   unmeasured_is_flagged(exposure, calibration, options, drift, x, y, given)
 }
 

@@ -6,7 +6,7 @@ import ../rules/answer { is_listed }
 import ../rules/offsets { channel_at }
 import ../rules/outliers { without_jumps }
 import ../rules/references { Search, border_noise }
-import ./block { Noise, Numbers, Span, lanes, ramp_of, widen }
+import ./block { Noise, Span, lanes, ramp_of, widen }
 import ./border {
   Reference, References, are_counted, column_of, covers, covers_row, find_references,
 }

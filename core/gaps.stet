@@ -82,11 +82,6 @@ simd fn measure_into(
       }
     }
 
-    invariant every lane in 0..span.size {
-      last_absent[lane] >= 0
-        or every done in 0..frame { not rules_out(exposure, span.first + lane, done) }
-    }
-
     // No earlier frame has a pair, and nothing so far has spoiled this one.
     invariant every lane in 0..span.size {
       (pixel, first) = (span.first + lane, first_pairs[lane])
@@ -166,8 +161,6 @@ pub fn frames_left(exposure: Exposure) -> Int {
 
   var count = 0
   for frame in 0..exposure.frames {
-    invariant count == range_list(0, frame).count(done => not skips(exposure, done))
-
     if not is_skipped(exposure, frame) { count += 1 }
   }
 

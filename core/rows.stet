@@ -21,7 +21,7 @@ import ./quality {
 }
 import ./rises
 import ./slopes
-import ./usable { ends_at, ends_rise, has_usable_pair, is_usable, saturates }
+import ./usable { ends_at, has_usable_pair, is_usable, saturates }
 
 // Fits row `y`. The last three arguments are that row of each image. Returns what to add to the
 // row's reading flags, if there are any.
@@ -106,6 +106,7 @@ pub fn fit(
         and is_drift_measured == is_all_measured(drift.steps, channel, y)
     }
 
+    // Just those pixels' readings are marked.
     invariant every done in 0..exposure.width {
       every frame in 0..marked.frames {
         marked.at(done, frame)
@@ -416,18 +417,6 @@ fn mark_block(
   }
 
   for lane in 0..size {
-    invariant marked.width == (old marked).width and marked.frames == (old marked).frames
-    invariant every column in 0..marked.width {
-      every frame in 0..marked.frames {
-        marked.at(column, frame)
-          == if x <= column < x + lane {
-            found.mark(scratch, references, column - x, frame)
-          } else {
-            (old marked).at(column, frame)
-          }
-      }
-    }
-
     end = found.ends[lane]
     if (found.flags[lane] & flag_jump) == 0 {
       if end < marked.frames { marked.add(x + lane, end, []) }
@@ -461,8 +450,6 @@ proof fn block_is_marked_rightly(
     == mark_of(exposure, calibration, pixel, kept, listed, frame)
 
   prove ends_at(exposure, calibration, pixel, found.ends[lane])
-  prove ends_rise(exposure, calibration, pixel, frame)
-    == (1 <= frame < found.ends[lane] and not scratch.gaps.of_lane(lane)[frame].is_nan())
 }
 
 spec fn lacks_jumps(ramps: [Numbers], references: [Reference]) -> Bool {

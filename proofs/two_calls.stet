@@ -174,24 +174,9 @@ proof fn same_rises(
   }
 
   prove every frame in 0..a.frames {
-    last_present(a, pixel, frame) == last_present(b, pixel, frame)
-      and identical(frames_since(a, pixel, frame), frames_since(b, pixel, frame))
-  } by {
-    same_last_reading(a, b, pixel, frame)
-  }
-
-  prove every frame in 0..a.frames {
     last = last_present(a, pixel, frame)
     not ends_rise(a, calibration, pixel, frame) or is_usable(a, calibration, pixel, last)
   }
-}
-
-proof fn same_last_reading(a: Exposure, b: Exposure, pixel: Int, frame: Int) {
-  require have_same_gaps_at(a, b, pixel), frame <= a.frames
-  claim last_present(a, pixel, frame) == last_present(b, pixel, frame)
-  claim identical(frames_since(a, pixel, frame), frames_since(b, pixel, frame))
-
-  if frame > 0 { same_last_reading(a, b, pixel, frame - 1) }
 }
 
 proof fn alike_readings_agree(a: Exposure, b: Exposure, calibration: Calibration, pixel: Int) {
@@ -199,9 +184,6 @@ proof fn alike_readings_agree(a: Exposure, b: Exposure, calibration: Calibration
   claim agree_at(a, b, calibration, pixel)
 
   prove have_same_gaps_at(a, b, pixel)
-  prove every frame in 0..a.frames {
-    is_saturated(a, calibration, pixel, frame) == is_saturated(b, calibration, pixel, frame)
-  }
 }
 
 proof fn same_jumps(
@@ -251,7 +233,6 @@ proof fn same_lists(
   if a.is_lit(x, y) { return }
 
   at = if x < a.border.left { x } else { x - lit_width(a, y) }
-  prove column_of(a, y, at) == x and column_of(b, y, at) == x
   same_jumps(a, b, calibration, method, x, y, first[y][at].jumps, second[y][at].jumps)
   if first[y][at].jumps.first() is some(frame) { prove is_listed(second[y][at].jumps, frame) }
   if second[y][at].jumps.first() is some(frame) { prove is_listed(first[y][at].jumps, frame) }
@@ -307,10 +288,5 @@ proof fn same_saturation(a: Exposure, b: Exposure, calibration: Calibration, pix
   claim has_usable_pair(a, calibration, pixel) == has_usable_pair(b, calibration, pixel)
   claim every frame in 0..a.frames {
     has_saturated(a, calibration, pixel, frame) == has_saturated(b, calibration, pixel, frame)
-  }
-
-  prove every frame in 0..a.frames + 1 {
-    has_saturated(a, calibration, pixel, frame - 1)
-      == has_saturated(b, calibration, pixel, frame - 1)
   }
 }

@@ -179,12 +179,3 @@ pub proof fn one_round(ramp: [F64], lengths: [F64], noise: PixelNoise, threshold
 
   if not has_jump(ramp, lengths, noise, threshold) { prove identical(after, ramp) }
 }
-
-pub proof fn jump_is_erased(ramp: [F64], lengths: [F64], noise: PixelNoise, threshold: F64) {
-  require has_jump(ramp, lengths, noise, threshold)
-  claim any frame, rise in ramp {
-    not rise.is_nan() and without_jumps(ramp, lengths, noise, threshold)[frame].is_nan()
-  }
-
-  one_round(ramp, lengths, noise, threshold)
-}

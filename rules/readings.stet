@@ -6,10 +6,9 @@ import ../core/inputs { Calibration, Exposure, Options }
 import ../core/marks { Mark }
 import ../core/quality { flag_jump, flag_saturated, has }
 import ../core/usable { ends_rise, has_saturated }
-import ./answer { Kept, answer_at, finding, is_listed, kept_of, noise_of }
-import ./levels { curve_of, lengths_of, rises_of }
+import ./answer { Kept, answer_at, finding, is_listed, kept_of }
+import ./levels { curve_of, rises_of }
 import ./offsets { channel_at, offsets_of }
-import ./outliers { jump_is_erased }
 
 pub spec fn mark_at(
   exposure: Exposure,
@@ -117,9 +116,6 @@ proof fn jump_is_marked(
     prove mark_of(exposure, calibration, pixel, kept, listed, jumps[0]).is_cut
   } else {
     rises = rises_of(exposure, calibration, curve_of(calibration, pixel), offsets, pixel)
-    (lengths, noise) = (lengths_of(exposure, pixel), noise_of(calibration, pixel))
-    jump_is_erased(rises, lengths, noise, options.jump_threshold)
-    prove any frame, rise in rises { not rise.is_nan() and kept.rises[frame].is_nan() }
     prove every frame, rise in rises {
       rise.is_nan()
         or not kept.rises[frame].is_nan()
