@@ -10,6 +10,9 @@ One call, `ramps_fit`, does all of this, and writes images of slope, uncertainty
 4. It cuts out cosmic ray jumps: rises, from one frame to the next, that are too far from the mean.
 5. It fits one slope to the clean segments, with the best weights for read noise and photon noise.
 
+`ramps_fit_readings` does the same, but lets you [rule out single readings](#ruling-out-readings), and
+shows which were cut.
+
 ## Build it and try it
 
     stet release ramps.stet --lib c -o out
@@ -22,6 +25,11 @@ That prints:
     10.00 +- 0.76 counts/s, jump
     2000.00 +- 7.11 counts/s, saturated
     unknown, saturated
+    without frame 3, and with each reading's flags:
+    0 0 0 0 1  10.00 +- 0.87 counts/s
+    0 0 4 0 0  10.00 +- 0.76 counts/s, jump
+    0 0 0 0 2  2000.00 +- 7.11 counts/s, saturated
+    0 2 2 2 2  unknown, saturated
 
 [hosts/c/first.c](hosts/c/first.c) is the caller to copy, and out/ramps.h documents each field.
 [hosts/c/observe.c](hosts/c/observe.c) uses the rest of the interface. It simulates a star field,
@@ -50,8 +58,8 @@ checks the fit against the true sky, and saves a picture of before and after:
 | `drift_unmeasured` | 32 | For some frame, the border had no usable pixel, or only jumps, to show the drift of this pixel's channel or row. The pixel is still fitted, with that drift left in. In a [stripe](#stripes), a channel with no side columns has it too, and an unmeasured channel takes the mean drift of the others |
 
 A wrong size or option is refused with a `ramps_Problem`, which `ramps_explain` puts in words. The
-three images mustn't overlap each other or an input, and the call aborts if they do. It also aborts
-if memory runs out, unless you make it inside `ramps_TRY`, as
+three images and any reading flags mustn't overlap each other or an input, and the call aborts if they
+do. It also aborts if memory runs out, unless you make it inside `ramps_TRY`, as
 [hosts/c/boundary.c](hosts/c/boundary.c) does.
 
 The stack isn't copied. A call uses every core unless you call `ramps_limit_threads`, and several
@@ -59,6 +67,45 @@ threads may call at once. On four cores with AVX-512, 2048 x 2048 x 10 readings 
 4096 x 4096 x 100 took about 3 s. Each jump in a pixel costs another pass over its ramp, so a
 threshold or read noise that's far too low is slow: cutting nearly every rise of 1,000 took at least
 45 times as long. Time also grows with `row_smoothing`: over all 2048 rows, it took 20 times as long.
+
+## Ruling out readings
+`ramps_fit_readings` takes two more arrays. Pass `{NULL, 0}` for one that you don't have.
+
+| Argument | What it holds |
+|-|-|
+| `lost_frames` | A `bool` for each frame. True rules out all of its readings |
+| `reading_flags` | A byte for each reading, laid out like the stack. You initialize it, and the library adds to it |
+
+| In a reading's flags | Value | Meaning |
+|-|-:|-|
+| `do_not_use` | 1 | You set this to rule the reading out. It's never added, even in a lost frame |
+| `saturated` | 2 | Added to a pixel's first saturated reading and all later ones, ruled out or not |
+| `jump` | 4 | Added to the reading that ends each rise that was cut, unless the pixel is badly calibrated |
+
+Other bits that you set change no answer, and nor do 2 and 4, so you can call again with the flags that
+came back.
+
+What a ruled-out reading holds doesn't matter. The rise from the usable reading before a gap to the one
+after it is searched for jumps and fitted, over the time between them. A pixel is still unknown unless
+it has usable readings in two neighboring frames.
+
+A frame whose readings are all ruled out, by either means, is skipped, and drift is measured from the
+frame before it to the frame after. **Across any other gap, a border pixel's rise is left out of the
+drift.** The rest of its pool measures that, and a pool with no rise left is flagged `drift_unmeasured`.
+So with the default `row_smoothing`, losing the side pixels of eleven rows in one frame flags the middle
+row, and losing all of one frame's side columns flags every pixel. [Errors in the drift](#errors-in-the-drift)
+and [Hits across a gap](#hits-across-a-gap) have the other limits.
+
+`ramps_fit` is as fast as it was before there were gaps. Against it, on the same four cores:
+
+| What's passed | 2048 x 2048 x 10 | 4096 x 4096 x 100 |
+|-|-|-|
+| Reading flags that rule nothing out | 1.2 times as long | 1.5 times |
+| One lost frame, and no reading flags | 1.5 times | 1.9 times |
+| Reading flags that rule out one reading in a hundred | 1.6 times | 2.5 times |
+
+With reading flags, a call also holds a list of the jumps and saturated pixels until it has fitted
+every row.
 
 ## Stripes
 A stripe is a frame with several channels and some side columns, but no top or bottom border. A channel
@@ -115,6 +162,22 @@ In the border, a missed hit is taken for drift, so the rest of its channel or ro
 about 5% of all pixels took a faint hit, the unharmed dim ones were low by 0.1 to 0.3 of an
 uncertainty. No flag shows either error.
 
+## Hits across a gap
+The light of a gap has to be judged from the other rises, so a hit there has to be larger to be found,
+in the border too. These are from a simulated faint field. Each dot is a frame, and each X a lost one:
+
+| Frames | Hit that's found nine times in ten, in units of a one-frame rise's noise |
+|-|-|
+| `..........` | 7 |
+| `.....X....` | 8 |
+| `...XXXXXX...` | 20 |
+| `..XXXXXXXX..` | about 45 |
+
+**If two long gaps take up most of a ramp,** a hit in one looks much like a fall in the other. Near the
+threshold, the wrong rise can then be cut, and the hit is left in a slope that's flagged `jump`. In
+`..XXX.XXX.`, that happened to 6% of hits of 12 times the noise, 1% at 20, and under 0.1% at 30. With one
+gap, it happened to under 1% at any size that was tried.
+
 ## Errors in the drift
 The uncertainty leaves these out, and no flag shows them. The sizes are from simulated dark fields,
 where they matter most.
@@ -124,6 +187,9 @@ where they matter most.
 - **A rise that's cut from the border leaves its noise behind,** which adds up over a long exposure.
   With one reading in 500 hit, slopes scattered by 1.01 times their uncertainties at 100 frames, and
   1.3 times at 400. With no hits, but `row_smoothing` at 0, it was 1.5 times at 400.
+- **So does a border reading that's ruled out,** unless its whole frame is. With one reading in a hundred
+  ruled out, slopes scattered by 1.07 times their uncertainties at 100 frames, and 2.2 times at 400.
+  With a packet of four rows lost from every frame, it was 1.1 and 1.8 times. At 10 frames, neither showed.
 - **A hot or dead border pixel is taken for drift,** so flag it `do_not_use`. With a border of four and
   100 frames a second apart, a side pixel that gains 50 counts a frame puts eleven rows 16 uncertainties
   low, at -0.568 ± 0.035. Such a pixel shows in its own slope, which is 49.4 there, so look for border
@@ -133,18 +199,27 @@ where they matter most.
   that are far outliers, the rows' drift is taken for a difference between the channels.
 
 ## What's proved
-For every input, the following holds of the images that `ramps_fit` writes. The main claims are in
+For every input, the following holds of what `ramps_fit` and `ramps_fit_readings` write. The main claims are in
 [ramps.stet](ramps.stet) and [proved.stet](proved.stet), and their terms are in [rules/](rules).
 
 **Flags**
 - No flag bit that you set is cleared, and `do_not_use` and bits 6 to 31 are never set for you.
-- `saturated` is added exactly when one of the pixel's readings is saturated.
-- A pixel is flagged unknown, and gets NaNs, if it lacks two consecutive usable readings, if you ruled
-  it out, if its gain or read noise is bad, or if its result isn't a finite float. Every other pixel
+- `saturated` is added exactly when one of the pixel's readings is saturated, and isn't ruled out.
+- A pixel is flagged unknown, and gets NaNs, if it lacks usable readings in two neighboring frames, if
+  you ruled it out, if its gain or read noise is bad, or if its result isn't a finite float. Every other pixel
   gets a finite slope and uncertainty, and isn't given that flag.
 - `jump` is added exactly when a rise was cut from a pixel that isn't badly calibrated.
 - With side columns but no top or bottom border, `drift_unmeasured` is added to all of a channel's
-  pixels if, in any frame after the first, none of its side pixels has a rise that's usable and kept.
+  pixels if, from any frame that isn't skipped to the next, none of its side pixels has a rise that's
+  usable and kept.
+
+**Readings that are ruled out, and reading flags**
+- What a ruled-out reading holds changes no pixel's slope, uncertainty or flags, and no reading's flags,
+  whether it's lit or in the border. Nor does which means ruled it out, or a reading's other bits.
+- No bit of a reading's flags is cleared, and only `saturated` and `jump` are added.
+- `saturated` is added to exactly the readings from a pixel's first saturated one onward, and `jump` to
+  exactly those that end a rise that was cut from a pixel that isn't badly calibrated.
+- A pixel is given either flag exactly when one of its readings is.
 
 **Saturation**
 - Nothing from a pixel's first saturated reading onward changes any pixel's slope, uncertainty or
@@ -152,11 +227,12 @@ For every input, the following holds of the images that `ramps_fit` writes. The 
 - Nor do the readings of a lit pixel, or of one that you ruled out, change any other pixel's.
 
 **Jumps**
-- A slope and its uncertainty are worked out from just the pixel's kept rises, its noise and the frame
-  time. A rise that was cut isn't among them.
+- A slope and its uncertainty are worked out from just the pixel's kept rises, their lengths, its
+  noise and the frame time. A rise that was cut isn't among them.
 - A lit pixel loses exactly the rises that [rules/outliers.stet](rules/outliers.stet) calls jumps,
   and never all of them. Unless the ones that it keeps are all equal, the furthest from their mean
-  isn't over the threshold.
+  isn't over the threshold. If one of them spans a gap, that's instead the one that
+  [rules/gap_outliers.stet](rules/gap_outliers.stet) suspects.
 - The same goes for a border pixel, but against the estimate of the drift. It's only proved against
   the final drift when the border's two searches list the same jumps.
 - The final drift is made only from the rises that border pixels keep, so from none that's cut as a
@@ -164,11 +240,12 @@ For every input, the following holds of the images that `ramps_fit` writes. The 
 
 **Calls**
 - A call is refused exactly when a size, the frame's layout, the frame time or an option is invalid,
-  and a refused call changes nothing.
+  and a refused call changes nothing, in the images or the reading flags.
 - Every call ends, and no index or integer overflow can crash one.
 
 ## What's checked at run time
-That the images don't overlap each other or an input, and that there's enough memory.
+That the images and the reading flags don't overlap each other or an input, and that there's enough
+memory.
 
 ## What's only tested
 - How the border's kept rises are pooled, weighted and averaged into drift, and when else that's
@@ -177,18 +254,22 @@ That the images don't overlap each other or an input, and that there's enough me
   that the others take the mean.
 - That clear hits on under half of a pool flag no other pixel, that the border's noise cancels from
   frame to frame, and that gaps in the top and bottom rows bias no channel while one of those is whole.
+- That a skipped frame leaves no drift in and adds no flag, that ruling out the first or last frames
+  gives the images of a stack without them, and that a second call with the flags that came back changes
+  nothing.
+- That across gaps, a clear hit is blamed on its own rise, and false jumps stay about as rare.
 - The read noise that a border pixel borrows, and that a ruled-out pixel's calibration changes no
   other pixel.
 - That the formulas for nonlinearity, a jump's threshold, slope and uncertainty are the right ones.
   The proofs only show that the code follows those in rules/. Random exposures, with tiny, lopsided,
-  side-only and realistic borders, are compared with a plain version that solves each pixel's whole
-  covariance matrix.
+  side-only and realistic borders, with gaps and without, are compared with a plain version that solves
+  each pixel's whole covariance matrix.
 - How far a border pixel's kept rises can be over the threshold against the final drift.
 - That real hits are found, whether they're single pixels, streaks or blobs, that faint ones are
   found as often as the threshold says, and that good pixels are seldom flagged.
 - That slopes are unbiased and scatter by their uncertainties, to within 5% of an uncertainty and 3%,
-  on simulated exposures, apart from the limits above. That includes a stripe's outer channels. No
-  real detector's data has been tried.
-- That the images are the same on one thread or several.
+  on simulated exposures, apart from the limits above. That includes a stripe's outer channels, and
+  exposures with gaps. No real detector's data has been tried.
+- That the images and reading flags are the same on one thread or several.
 
 [NOTES.md](NOTES.md) has the rules that must always hold, and the finer ones.

@@ -90,6 +90,12 @@ test "a pixel that's unknown for its gaps is still searched" {
   expect images.reading_flags == [0, 1, 0, 1, 4, 1, 0]
 }
 
+// README.md gives this limit.
+test "a hit in a long gap has to be large to be found" {
+  (hit, flags) = each((440, u32(0)), (470, flag_jump))
+  expect pixel([1000, 1000] + List.filled(8, gap) + [1000 + hit, 1000 + hit]).fit().flags == [flags]
+}
+
 test "a pixel still needs usable readings in two neighboring frames" {
   images = pixel([1000, gap, 1200, gap, 1400]).fit()
   expect images.flags == [flag_unknown] and images.has_no_number(0)
@@ -145,6 +151,14 @@ test "a pool that's all ruled out in a frame that isn't skipped is unmeasured" {
   var scene = field()
   scene.rule_out(0, (frame, x, _) => frame == 5 and not (4 <= x < 44))
   expect_field(scene, "5.00 ± 1.23", flag_drift_unmeasured)
+}
+
+test "a packet of rows leaves just those unmeasured whose whole pool it has" {
+  var scene = field()
+  scene.rule_out(0, (frame, _, y) => frame == 5 and 20 <= y <= 30)
+  for at, flags in scene.fit().flags {
+    expect flags == if at / 48 == 25 { flag_drift_unmeasured } else { 0 }
+  }
 }
 
 test "a hit on the border during a lost frame is cut, and stays out of the drift" {
