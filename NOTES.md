@@ -31,9 +31,9 @@ None.
   before a gap to the one after it counts, over the time between them.
 - Each pixel is judged by its own ramp. A hit's neighbors lose nothing.
 - Jumps are cut one at a time, the worst first, and may go up or down. A tie goes against the larger
-  rise, and rises of the same counts and length are cut together. Of two rises that disagree,
-  the one nearer to zero per second is kept. A pixel always keeps at least one rise, and one that loses
-  half or more of them keeps its slope. It's flagged as having a jump, unless all were hit alike.
+  rise, and rises of the same counts and length are cut together. Of two rises that disagree, the one
+  nearer to zero per second is kept. A pixel always keeps at least one rise, and one that loses half or
+  more of them keeps its slope. It's flagged as having a jump, unless all were hit alike.
 - Neighboring readings are counted before jumps are cut, so a pixel may be fitted from just a rise
   across a gap. One that's unknown for lack of them is still searched, and flagged for its jumps.
 - A pixel with just two usable readings can't be searched for jumps, and is fitted as it is.

@@ -91,12 +91,12 @@ it has usable readings in two neighboring frames.
 
 A frame whose readings are all ruled out, by either means, is skipped, and drift is measured from the
 frame before it to the frame after. **Across any other gap, a border pixel's rise is left out of the
-drift.** The rest of its pool measures that, and a pool with no rise left is flagged `drift_unmeasured`.
-So with the default `row_smoothing`, losing the side pixels of eleven rows in one frame flags the middle
-row, and losing all of one frame's side columns flags every pixel. [Errors in the drift](#errors-in-the-drift)
-and [Hits across a gap](#hits-across-a-gap) have the other limits.
+drift.** The rest of its pool measures that, and a pool with no rise left is flagged
+`drift_unmeasured`. So with the default `row_smoothing`, losing the side pixels of eleven rows in one
+frame flags the middle row, and losing all of one frame's side columns flags every pixel. [Errors in
+the drift](#errors-in-the-drift) and [Hits across a gap](#hits-across-a-gap) have the other limits.
 
-`ramps_fit` is as fast as it was before there were gaps. Against it, on the same four cores:
+`ramps_fit` pays nothing for gaps. Against it, on the same four cores:
 
 | What's passed | 2048 x 2048 x 10 | 4096 x 4096 x 100 |
 |-|-|-|
@@ -166,12 +166,12 @@ uncertainty. No flag shows either error.
 The light of a gap has to be judged from the other rises, so a hit there has to be larger to be found,
 in the border too. These are from a simulated faint field. Each dot is a frame, and each X a lost one:
 
-| Frames | Hit that's found nine times in ten, in units of a one-frame rise's noise |
+| Frames | Roughly the hit that's found nine times in ten, in units of a one-frame rise's noise |
 |-|-|
 | `..........` | 7 |
 | `.....X....` | 8 |
 | `...XXXXXX...` | 20 |
-| `..XXXXXXXX..` | about 45 |
+| `..XXXXXXXX..` | 45 |
 
 **If two long gaps take up most of a ramp,** a hit in one looks much like a fall in the other. Near the
 threshold, the wrong rise can then be cut, and the hit is left in a slope that's flagged `jump`. In
@@ -187,9 +187,10 @@ where they matter most.
 - **A rise that's cut from the border leaves its noise behind,** which adds up over a long exposure.
   With one reading in 500 hit, slopes scattered by 1.01 times their uncertainties at 100 frames, and
   1.3 times at 400. With no hits, but `row_smoothing` at 0, it was 1.5 times at 400.
-- **So does a border reading that's ruled out,** unless its whole frame is. With one reading in a hundred
-  ruled out, slopes scattered by 1.07 times their uncertainties at 100 frames, and 2.2 times at 400.
-  With a packet of four rows lost from every frame, it was 1.1 and 1.8 times. At 10 frames, neither showed.
+- **So does a border reading that's ruled out,** unless its whole frame is. With one reading in a
+  hundred ruled out, slopes scattered by 1.07 times their uncertainties at 100 frames, and 2.2 times at
+  400. With a packet of four rows lost from every frame, it was 1.1 and 1.8 times. At 10 frames,
+  neither showed.
 - **A hot or dead border pixel is taken for drift,** so flag it `do_not_use`. With a border of four and
   100 frames a second apart, a side pixel that gains 50 counts a frame puts eleven rows 16 uncertainties
   low, at -0.568 ± 0.035. Such a pixel shows in its own slope, which is 49.4 there, so look for border
@@ -199,15 +200,16 @@ where they matter most.
   that are far outliers, the rows' drift is taken for a difference between the channels.
 
 ## What's proved
-For every input, the following holds of what `ramps_fit` and `ramps_fit_readings` write. The main claims are in
-[ramps.stet](ramps.stet) and [proved.stet](proved.stet), and their terms are in [rules/](rules).
+For every input, the following holds of what `ramps_fit` and `ramps_fit_readings` write. The main
+claims are in [ramps.stet](ramps.stet) and [proved.stet](proved.stet), and their terms are in
+[rules/](rules).
 
 **Flags**
 - No flag bit that you set is cleared, and `do_not_use` and bits 6 to 31 are never set for you.
 - `saturated` is added exactly when one of the pixel's readings is saturated, and isn't ruled out.
 - A pixel is flagged unknown, and gets NaNs, if it lacks usable readings in two neighboring frames, if
-  you ruled it out, if its gain or read noise is bad, or if its result isn't a finite float. Every other pixel
-  gets a finite slope and uncertainty, and isn't given that flag.
+  you ruled it out, if its gain or read noise is bad, or if its result isn't a finite float. Every
+  other pixel gets a finite slope and uncertainty, and isn't given that flag.
 - `jump` is added exactly when a rise was cut from a pixel that isn't badly calibrated.
 - With side columns but no top or bottom border, `drift_unmeasured` is added to all of a channel's
   pixels if, from any frame that isn't skipped to the next, none of its side pixels has a rise that's
