@@ -17,6 +17,7 @@ fn read_with(readings: [u16], saturation: u16, lost_frames: [Bool], reading_flag
     reading_flags,
   }
 
+  _ = exposure.check()
   levels = [saturation]
   calibration = Calibration { saturation: levels, gain: [], read_noise: [] }
   var rises = List.filled(frames, [0.0; lanes]), gaps = Gaps { frames }
