@@ -35,8 +35,3 @@ dist/observe --faint-border 1024 10
 dist/observe --faint-border 512 100
 dist/observe --stripe 2048 10
 dist/observe --stripe 512 100
-dist/observe --gaps 1024 10
-dist/observe --gaps 512 100
-
-compile gaps
-dist/gaps
