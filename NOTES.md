@@ -1,15 +1,18 @@
 # Notes
 
 ## Open questions about the spec
-None.
+- **Is 1 the right fullness for a pixel that saturated?** The ticket asks for the highest level that a
+  pixel reached, but rule 2 forbids using what a saturated reading holds. The readings before it would
+  make a full pixel look part empty, and leave it unmasked. So such a pixel gets exactly 1, even if its
+  first reading is saturated, and fullness doesn't show how far past saturation it went.
 
 ## Rules that must always hold
 1. A jump that was detected, in a lit pixel or a border pixel, contributes to no pixel's slope, even
    if it's in a rise across a gap.
 2. Nothing from a pixel's first saturated reading onward is used, whether the pixel is lit or in the
-   border.
+   border. Only the fact that it saturated shows, in its flags and its fullness.
 3. A pixel without usable readings in two neighboring frames is flagged as unknown, and isn't given a
-   number.
+   slope or an uncertainty.
 4. A flag bit that I set, on a pixel or on a reading, is never cleared.
 5. A call that's refused leaves my images and my reading flags as they were, and no reading or
    calibration value crashes my pipeline.
@@ -23,6 +26,8 @@ None.
    border.
 10. The library gives a pixel `saturated` or `jump` exactly when it gives that flag to one of the
     pixel's readings, if I pass reading flags. It adds no other bit to a reading.
+11. Asking for fullness changes nothing else that the library writes.
+12. No pixel's readings change another pixel's fullness.
 
 ## Other rules
 - Frames are evenly spaced. A single reading is unusable only from saturation onward, or if the caller
@@ -76,3 +81,7 @@ None.
 - Border pixels are fitted and flagged like any others, except that their jumps are settled before
   the final drift is measured, against an estimate of it.
 - An `unknown` flag that the caller set is kept, but only `do_not_use` stops a pixel from being fitted.
+- A reading that's ruled out plays no part in fullness, by rule 9. A pixel with no others gets NaN.
+- A bias that isn't finite, or isn't below the saturation level, gives a fullness of NaN even if the
+  pixel saturated.
+- Calling `ramps_fit_with_fullness` is asking for fullness, so an empty image is of the wrong size.
