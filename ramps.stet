@@ -5,6 +5,7 @@ must not panic
 import parallel
 
 import ./core/border_jumps
+import ./core/fullness { measure_fullness }
 import ./core/inputs { Border, Calibration, Options, Problem }
 import ./core/marks { Marks }
 import ./core/quality { flag_jump, flag_saturated, has, is_marked_unknown }
@@ -267,6 +268,41 @@ export fn fit_readings(
   if not reading_flags.is_empty() {
     marks.write(marked, width, exposure.frames, edit reading_flags)
   }
+}
+
+// The same as `fit_readings`, but it also overwrites `fullness`, which mustn't overlap another
+// argument. That needs a bias for each pixel.
+//
+// A pixel's fullness is its highest raw reading that isn't ruled out, less its bias, as a share of
+// the range from its bias to its saturation level. It's exactly 1 if the pixel saturated. It's NaN
+// if there's no such reading, or if the bias isn't finite or isn't below the saturation level.
+export fn fit_with_fullness(
+  exposure: Exposure,
+  calibration: Calibration,
+  options: Options,
+  lost_frames: [Bool],
+  edit reading_flags: [u8],
+  edit slope: [F32],
+  edit uncertainty: [F32],
+  edit flags: [u32],
+  edit fullness: [F32],
+) fails Problem {
+  pixels = exposure.stack(lost_frames, reading_flags).check()
+  if calibration.bias.size != pixels { fail :bad_bias_size }
+  if fullness.size != pixels { fail :bad_fullness_size }
+
+  // The fit can still refuse the call, so it goes first. It rules no more readings out.
+  fit_readings(
+    exposure,
+    calibration,
+    options,
+    lost_frames,
+    edit reading_flags,
+    edit slope,
+    edit uncertainty,
+    edit flags,
+  )
+  measure_fullness(exposure.stack(lost_frames, reading_flags), calibration, edit fullness)
 }
 
 export fn default_options() -> Options { Options {} }

@@ -28,7 +28,8 @@ pub data Calibration {
   gain: [F32],
   // The standard deviation of a single reading, in counts.
   read_noise: [F32],
-  // What an empty pixel reads. It may be left empty if `nonlinearity` is.
+  // What an empty pixel reads. It may be left empty if `nonlinearity` is, and fullness isn't asked
+  // for.
   bias: [F32] = [],
   // Any number of images, one after another, which hold the coefficients c2, c3 and so on. A signal
   // of s counts above the bias is corrected to s + c2 * s^2 + c3 * s^3 + ...
@@ -57,6 +58,8 @@ pub table Problem        | message: Str {
   bad_image_size         | "slope, uncertainty and flags must each have width * height items"
   bad_lost_frames_size   | "lost_frames must be empty, or have an item for each frame"
   bad_reading_flags_size | "reading_flags must be empty, or have width * height * frames items"
+  bad_bias_size          | "fullness needs a bias for each pixel"
+  bad_fullness_size      | "fullness must have width * height items"
 }
 
 pub spec fn Exposure.is_valid(self) -> Bool {

@@ -140,6 +140,20 @@ pub fn Scene.fit_into(self, edit images: Images) {
   )
 }
 
+pub fn Scene.fit_with_fullness_into(self, edit images: Images, edit fullness: [F32]) {
+  ramps.fit_with_fullness(
+    @as_passed(),
+    @calibration(),
+    @options,
+    @lost_frames,
+    edit images.reading_flags,
+    edit images.slope,
+    edit images.uncertainty,
+    edit images.flags,
+    edit fullness,
+  )
+}
+
 // The images before a fit. No test expects a result of -1.
 pub fn Scene.unfitted(self) -> Images {
   stale = List.filled(@flags.size, F32(-1))
@@ -150,6 +164,12 @@ pub fn Scene.fit(self) -> Images {
   var images = @unfitted()
   @fit_into(edit images)
   images
+}
+
+pub fn Scene.fit_with_fullness(self) -> (Images, List<F32>) {
+  var images = @unfitted(), fullness = List.filled(@flags.size, F32(-1))
+  @fit_with_fullness_into(edit images, edit fullness)
+  (images, fullness)
 }
 
 pub fn Images.has_no_number(self, pixel: Int) -> Bool {

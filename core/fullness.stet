@@ -1,0 +1,57 @@
+// Measures how full each pixel got. It goes by raw counts, so it needs nothing from the fit.
+
+import parallel
+
+import ./gaps { is_present }
+import ./inputs { Calibration, Exposure }
+
+// Stands for the highest reading of a pixel that has none.
+const no_reading: i32 = -1
+
+pub fn measure_fullness(exposure: Exposure, calibration: Calibration, edit fullness: [F32]) {
+  proved require exposure.is_valid() and calibration.is_valid(exposure.area())
+  proved require calibration.bias.size == exposure.area() and fullness.size == exposure.area()
+
+  width = exposure.width
+  parallel.each_index(exposure.height, y => {
+    measure_row(exposure, calibration, y * width, edit fullness.chunk(y, width))
+  })
+}
+
+// `first` is the row's first pixel.
+simd fn measure_row(
+  exposure: Exposure,
+  calibration: Calibration,
+  first: Size,
+  edit fullness: [F32],
+) {
+  proved require exposure.is_valid() and calibration.is_valid(exposure.area())
+  proved require calibration.bias.size == exposure.area()
+  proved require first + fullness.size <= exposure.area()
+
+  var peaks = List.filled(fullness.size, no_reading)
+  for frame in 0..exposure.frames { raise(edit peaks, exposure, first, frame) }
+  for x in 0..fullness.size {
+    fullness[x] = share(peaks[x], calibration.bias[first + x], calibration.saturation[first + x])
+  }
+}
+
+// Raises each pixel's peak to its reading in this frame, unless that's ruled out.
+inline fn raise(edit peaks: [i32], exposure: Exposure, first: Size, frame: Size) {
+  proved require exposure.is_valid() and frame < exposure.frames
+  proved require first + peaks.size <= exposure.area()
+
+  readings = exposure.frame(frame)
+  for x in 0..peaks.size {
+    reading = i32(readings[first + x])
+    peaks[x] =
+      max(peaks[x], if is_present(exposure, first + x, frame) { reading } else { no_reading })
+  }
+}
+
+// A pixel that saturated is just full, so nothing that it read from then on makes a difference.
+inline fn share(peak: i32, bias: F32, saturation: u16) -> F32 {
+  (empty, full) = (F64(bias), F64(saturation))
+  if peak == no_reading or not (empty.is_finite() and empty < full) { return F32.nan() }
+  if peak >= i32(saturation) { 1.0 } else { F32((F64(peak) - empty) / (full - empty)) }
+}
