@@ -138,7 +138,7 @@ fn corrected_rises(scene: Scene, steps: [Step], pixel: Int) -> (List<Rise>, Bool
   (rises, is_measured)
 }
 
-fn is_ruled_out(scene: Scene, pixel: Int, frame: Int) -> Bool {
+pub fn is_ruled_out(scene: Scene, pixel: Int, frame: Int) -> Bool {
   (scene.lost_frames.get(frame) else false)
     or (scene.reading_flags.get(frame * scene.flags.size + pixel) else 0) % 2 == 1
 }
@@ -158,6 +158,16 @@ fn usable_readings(scene: Scene, pixel: Int) -> List<F64?> {
     if frame >= end or is_ruled_out(scene, pixel, frame) { return none }
     F64(scene.readings[frame * scene.flags.size + pixel])
   })
+}
+
+pub fn fullness(scene: Scene, pixel: Int) -> F64? {
+  (bias, saturation) = (F64(scene.bias[pixel]), F64(scene.saturation[pixel]))
+  if not bias.is_finite() or bias >= saturation { return none }
+  if first_saturated(scene, pixel) < scene.frames { return 1.0 }
+
+  levels = usable_readings(scene, pixel).filter_map(reading => reading)
+  highest = try levels.max_by(level => level)
+  (highest - bias) / (saturation - bias)
 }
 
 // A border pixel's rise, with where it's from and how noisy it is.

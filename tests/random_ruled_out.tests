@@ -6,7 +6,7 @@ import random
 import ./random_scenes { Layout, bits, expect_plain_answers, random_scene }
 import ./scene { Images, Scene }
 
-fn scene_with_gaps(layout: Layout, seed: u64) -> Scene {
+pub fn scene_with_gaps(layout: Layout, seed: u64) -> Scene {
   var scene = random_scene(layout, seed), rng = random.new(~seed)
   if rng.chance(0.7) {
     share = 0.6 * rng.float()
@@ -34,7 +34,7 @@ fn scene_with_gaps(layout: Layout, seed: u64) -> Scene {
   scene
 }
 
-fn expect_same_images(first: Images, second: Images) {
+pub fn expect_same_images(first: Images, second: Images) {
   expect bits(first.slope) == bits(second.slope)
   expect bits(first.uncertainty) == bits(second.uncertainty)
   expect first.flags == second.flags
