@@ -16,6 +16,11 @@ diff - dist/first.txt <<'END'
 10.00 +- 0.76 counts/s, jump
 2000.00 +- 7.11 counts/s, saturated
 unknown, saturated
+how full each pixel got:
+0.0068
+0.0576
+1.0000, so mask it in the next exposure
+1.0000, so mask it in the next exposure
 without frame 3, and with each reading's flags:
 0 0 0 0 1  10.00 +- 0.87 counts/s
 0 0 4 0 0  10.00 +- 0.76 counts/s, jump

@@ -11,7 +11,7 @@ enum { WIDTH = 300, HEIGHT = 200, FRAMES = 12, PIXELS = WIDTH * HEIGHT, CALLERS 
 typedef struct { float slope[PIXELS], uncertainty[PIXELS]; uint32_t flags[PIXELS]; } Images;
 
 static uint16_t readings[FRAMES * PIXELS], saturation[PIXELS];
-static float gain[PIXELS], read_noise[PIXELS];
+static float gain[PIXELS], read_noise[PIXELS], bias[PIXELS];
 
 static const ramps_Exposure exposure = {
   .width = WIDTH, .height = HEIGHT, .frames = FRAMES, .frame_seconds = 1, .channels = 3,
@@ -98,6 +98,50 @@ static void reading_flags_that_overlap_the_stack_stop_the_call(void) {
   assert(ramps_TRY(NULL, fit_readings(overlapping, &images)) != ramps_RETURNED);
 }
 
+typedef struct { Images images; float fullness[PIXELS]; } FourImages;
+
+static ramps_NothingOrProblem fit_with_fullness(Images *images, float *fullness) {
+  ramps_Calibration with_bias = calibration;
+  with_bias.bias = (ramps_F32Slice){bias, PIXELS};
+  ramps_Options options = ramps_default_options();
+  return ramps_fit_with_fullness(
+    &exposure, &with_bias, &options, (ramps_BoolSlice){NULL, 0}, (ramps_MutableBytes){NULL, 0},
+    (ramps_MutableF32Slice){images->slope, PIXELS}, (ramps_MutableF32Slice){images->uncertainty, PIXELS},
+    (ramps_MutableU32Slice){images->flags, PIXELS}, (ramps_MutableF32Slice){fullness, PIXELS});
+}
+
+static void *fit_four_images(void *argument) {
+  FourImages *four = argument;
+  assert(fit_with_fullness(&four->images, four->fullness).kind == ramps_NothingOrProblem_ok);
+  return NULL;
+}
+
+static void fullness_matches_a_single_thread_and_changes_no_other_image(void) {
+  static Images unasked;
+  static FourImages alone, together[CALLERS];
+  ramps_limit_threads(1);
+  fit_exposure(&unasked);
+  fit_four_images(&alone);
+  assert(memcmp(&alone.images, &unasked, sizeof unasked) == 0);
+
+  ramps_limit_threads(4);
+  pthread_t threads[CALLERS];
+  for (int i = 0; i < CALLERS; i++) assert(pthread_create(&threads[i], NULL, fit_four_images, &together[i]) == 0);
+  for (int i = 0; i < CALLERS; i++) {
+    assert(pthread_join(threads[i], NULL) == 0);
+    assert(memcmp(&together[i], &alone, sizeof alone) == 0);
+  }
+}
+
+static void fullness_that_overlaps_another_argument_stops_the_call(void) {
+  static Images images, untouched;
+  float *others[] = {images.slope, images.uncertainty + 1, (float *)images.flags, (float *)readings, bias};
+  for (size_t i = 0; i < sizeof others / sizeof *others; i++) {
+    assert(ramps_TRY(NULL, fit_with_fullness(&images, others[i])) != ramps_RETURNED);
+    assert(memcmp(&images, &untouched, sizeof images) == 0);
+  }
+}
+
 static void running_out_of_memory_can_be_survived(void) {
   static Images images;
   static ramps_Heap small = {.limit = 4096}, large = {.limit = 64 << 20};
@@ -107,7 +151,7 @@ static void running_out_of_memory_can_be_survived(void) {
 
 int main(void) {
   for (int i = 0; i < PIXELS; i++) {
-    saturation[i] = 60000, gain[i] = 2, read_noise[i] = 10;
+    saturation[i] = 60000, gain[i] = 2, read_noise[i] = 10, bias[i] = 1000;
     int level = 1000, rise = i % WIDTH < 4 || i / WIDTH < 4 ? 0 : rand() % 8000;
     for (int frame = 0; frame < FRAMES; frame++) {
       level += rise + (rand() % 50 == 0 ? 2000 : 0);
@@ -120,5 +164,7 @@ int main(void) {
   callers_at_once_match_a_single_thread();
   reading_flags_match_a_single_thread();
   reading_flags_that_overlap_the_stack_stop_the_call();
+  fullness_matches_a_single_thread_and_changes_no_other_image();
+  fullness_that_overlaps_another_argument_stops_the_call();
   running_out_of_memory_can_be_survived();
 }

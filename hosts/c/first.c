@@ -1,5 +1,5 @@
-// The smallest caller: four pixels, each read five times. It fits them once as they are, and again
-// after losing a frame and one more reading.
+// The smallest caller: four pixels, each read five times. It fits them as they are, again to see how
+// full they got, and once more after losing a frame and one more reading.
 #include "ramps.h"
 #include <stdio.h>
 #include <string.h>
@@ -51,6 +51,23 @@ int main(void) {
   for (int i = 0; i < PIXELS; i++) {
     print_pixel(slope[i], uncertainty[i], flags[i]);
     printf("\n");
+  }
+
+  // Fullness needs a bias. This call can rule readings out too, in the same way as the next.
+  const float bias[PIXELS] = {1000, 1000, 1000, 1000};
+  calibration.bias = (ramps_F32Slice){bias, PIXELS};
+
+  float fullness[PIXELS];
+  memset(flags, 0, sizeof flags);
+  result = ramps_fit_with_fullness(
+    &exposure, &calibration, &options, (ramps_BoolSlice){NULL, 0}, (ramps_MutableBytes){NULL, 0},
+    (ramps_MutableF32Slice){slope, PIXELS}, (ramps_MutableF32Slice){uncertainty, PIXELS},
+    (ramps_MutableU32Slice){flags, PIXELS}, (ramps_MutableF32Slice){fullness, PIXELS});
+  if (is_refused(result)) return 1;
+
+  printf("how full each pixel got:\n");
+  for (int i = 0; i < PIXELS; i++) {
+    printf("%.4f%s\n", fullness[i], fullness[i] > 0.5f ? ", so mask it in the next exposure" : "");
   }
 
   // Frame 3 is lost, and the first pixel's last reading is spoiled. Either array can be {NULL, 0}.
