@@ -18,7 +18,9 @@ import ./core/quality { flag_drift_unmeasured, has }
 import ./core/usable {
   ends_rise, has_saturated, has_usable_pair, is_usable, last_present, rules_out, saturates, skips,
 }
+import ./ramps
 import ./rules/answer { answer_at, finding, is_listed, kept_of, without_frames }
+import ./rules/fullness { fullness_at }
 import ./rules/levels { Curve, curve_of, lengths_of, reading_of, rise_of, rises_of }
 import ./rules/offsets { channel_at, is_all_measured, offsets_of }
 import ./rules/readings { mark_at, mark_of }
@@ -184,6 +186,71 @@ pub spec fn reads_alike(a: Exposure, b: Exposure, pixel: Int) -> Bool {
   every frame in 0..a.frames {
     rules_out(a, pixel, frame) or reading_of(a, pixel, frame) == reading_of(b, pixel, frame)
   }
+}
+
+// A pixel's fullness depends only on its own usable readings, and on whether it saturated. So
+// neither another pixel's readings, nor what it holds where it's ruled out or from saturation
+// onward, can change a bit of it.
+pub proof fn fullness_ignores_other_readings(
+  a: Exposure,
+  b: Exposure,
+  calibration: Calibration,
+  pixel: Size,
+) {
+  require a.frames == b.frames, agree_at(a, b, calibration, pixel)
+  claim identical(fullness_at(a, calibration, pixel), fullness_at(b, calibration, pixel))
+
+  same_saturation(a, b, calibration, pixel)
+}
+
+// What a call writes, apart from fullness.
+pub data Written {
+  reading_flags: List<u8>,
+  slope: List<F32>,
+  uncertainty: List<F32>,
+  flags: List<u32>,
+}
+
+// Asking for fullness changes nothing else that's written.
+pub fn fullness_changes_nothing_else(
+  exposure: ramps.Exposure,
+  calibration: Calibration,
+  options: Options,
+  lost_frames: [Bool],
+  before: Written,
+  edit fullness: [F32],
+) -> ProofOnly<Bool> {
+  claim result
+
+  var asked = copy before, unasked = copy before
+  ramps.fit_with_fullness(
+    exposure,
+    calibration,
+    options,
+    lost_frames,
+    edit asked.reading_flags,
+    edit asked.slope,
+    edit asked.uncertainty,
+    edit asked.flags,
+    edit fullness,
+  ) catch _ {
+    return proof_only(identical(asked, before))
+  }
+
+  ramps.fit_readings(
+    exposure,
+    calibration,
+    options,
+    lost_frames,
+    edit unasked.reading_flags,
+    edit unasked.slope,
+    edit unasked.uncertainty,
+    edit unasked.flags,
+  ) catch _ {
+    return proof_only(false)
+  }
+
+  proof_only(identical(asked, unasked))
 }
 
 pub spec fn have_same_rises(a: Exposure, b: Exposure, first: Reference, second: Reference) -> Bool {

@@ -13,6 +13,7 @@ import ./core/rows
 import ./core/usable { has_usable_pair }
 import ./rules/answer { Answer, answer_at }
 import ./rules/flags as flag_rules { is_flagged_rightly }
+import ./rules/fullness as fullness_rules { fullness_at }
 import ./rules/readings { mark_at }
 
 // A stack of frames from one exposure.
@@ -287,6 +288,35 @@ export fn fit_with_fullness(
   edit flags: [u32],
   edit fullness: [F32],
 ) fails Problem {
+  spec given = exposure.stack(lost_frames, old reading_flags)
+  spec area = given.area()
+  spec is_valid = given.is_valid()
+    and calibration.is_valid(area)
+    and calibration.bias.size == area
+    and options.is_valid()
+    and (old slope).size == area
+    and (old uncertainty).size == area
+    and (old flags).size == area
+    and (old fullness).size == area
+
+  claim terminates
+
+  // A call is refused only for a mistake in its arguments, and then it changes nothing.
+  claim succeeds == is_valid
+  claim if fails {
+    identical(slope, old slope)
+      and identical(uncertainty, old uncertainty)
+      and flags == old flags
+      and reading_flags == old reading_flags
+      and identical(fullness, old fullness)
+  }
+
+  claim if succeeds {
+    every pixel in 0..fullness.size {
+      identical(fullness[pixel], fullness_at(given, calibration, pixel))
+    }
+  }
+
   pixels = exposure.stack(lost_frames, reading_flags).check()
   if calibration.bias.size != pixels { fail :bad_bias_size }
   if fullness.size != pixels { fail :bad_fullness_size }

@@ -2,6 +2,7 @@
 
 import parallel
 
+import ../rules/fullness as rule { fullness_at, peak_before }
 import ./gaps { is_present }
 import ./inputs { Calibration, Exposure }
 
@@ -11,9 +12,16 @@ const no_reading: i32 = -1
 pub fn measure_fullness(exposure: Exposure, calibration: Calibration, edit fullness: [F32]) {
   proved require exposure.is_valid() and calibration.is_valid(exposure.area())
   proved require calibration.bias.size == exposure.area() and fullness.size == exposure.area()
+  claim every pixel in 0..fullness.size {
+    identical(fullness[pixel], fullness_at(exposure, calibration, pixel))
+  }
 
   width = exposure.width
   parallel.each_index(exposure.height, y => {
+    invariant every pixel in 0..y * width {
+      identical(fullness[pixel], fullness_at(exposure, calibration, pixel))
+    }
+
     measure_row(exposure, calibration, y * width, edit fullness.chunk(y, width))
   })
 }
@@ -28,9 +36,17 @@ simd fn measure_row(
   proved require exposure.is_valid() and calibration.is_valid(exposure.area())
   proved require calibration.bias.size == exposure.area()
   proved require first + fullness.size <= exposure.area()
+  claim every x in 0..fullness.size {
+    identical(fullness[x], fullness_at(exposure, calibration, first + x))
+  }
 
   var peaks = List.filled(fullness.size, no_reading)
-  for frame in 0..exposure.frames { raise(edit peaks, exposure, first, frame) }
+  for frame in 0..exposure.frames {
+    invariant every x in 0..peaks.size { peaks[x] == peak_before(exposure, first + x, frame) }
+
+    raise(edit peaks, exposure, first, frame)
+  }
+
   for x in 0..fullness.size {
     fullness[x] = share(peaks[x], calibration.bias[first + x], calibration.saturation[first + x])
   }
@@ -40,6 +56,8 @@ simd fn measure_row(
 inline fn raise(edit peaks: [i32], exposure: Exposure, first: Size, frame: Size) {
   proved require exposure.is_valid() and frame < exposure.frames
   proved require first + peaks.size <= exposure.area()
+  proved require every x in 0..peaks.size { peaks[x] == peak_before(exposure, first + x, frame) }
+  claim every x in 0..peaks.size { peaks[x] == peak_before(exposure, first + x, frame + 1) }
 
   readings = exposure.frame(frame)
   for x in 0..peaks.size {
