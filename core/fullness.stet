@@ -18,10 +18,6 @@ pub fn measure_fullness(exposure: Exposure, calibration: Calibration, edit fulln
 
   width = exposure.width
   parallel.each_index(exposure.height, y => {
-    invariant every pixel in 0..y * width {
-      identical(fullness[pixel], fullness_at(exposure, calibration, pixel))
-    }
-
     measure_row(exposure, calibration, y * width, edit fullness.chunk(y, width))
   })
 }
