@@ -11,7 +11,8 @@ One call, `ramps_fit`, does all of this, and writes images of slope, uncertainty
 5. It fits one slope to the clean segments, with the best weights for read noise and photon noise.
 
 `ramps_fit_readings` does the same, but lets you [rule out single readings](#ruling-out-readings), and
-shows which were cut.
+shows which were cut. `ramps_fit_with_fullness` does all that, and also tells you
+[how full each pixel got](#fullness).
 
 ## Build it and try it
 
@@ -63,7 +64,7 @@ checks the fit against the true sky, and saves a picture of before and after:
 | `drift_unmeasured` | 32 | For some frame, the border had no usable pixel, or only jumps, to show the drift of this pixel's channel or row. The pixel is still fitted, with that drift left in. In a [stripe](#stripes), a channel with no side columns has it too, and an unmeasured channel takes the mean drift of the others |
 
 A wrong size or option is refused with a `ramps_Problem`, which `ramps_explain` puts in words. The
-three images and any reading flags mustn't overlap each other or an input, and the call aborts if they
+images and any reading flags mustn't overlap each other or an input, and the call aborts if they
 do. It also aborts if memory runs out, unless you make it inside `ramps_TRY`, as
 [hosts/c/boundary.c](hosts/c/boundary.c) does.
 
@@ -111,6 +112,28 @@ the drift](#errors-in-the-drift) and [Hits across a gap](#hits-across-a-gap) hav
 
 With reading flags, a call also holds a list of the jumps and saturated pixels until it has fitted
 every row.
+
+## Fullness
+A pixel that was filled past about half of its well glows in the next exposure. To find those, call
+`ramps_fit_with_fullness`. It takes the arguments of `ramps_fit_readings`, whose two arrays can still be
+`{NULL, 0}`, and then a fourth image of floats, which it overwrites with:
+
+    fullness = (highest reading - bias) / (saturation level - bias)
+
+- So 0 is empty, and 1 is full. Noise can put a dark pixel a little below 0.
+- It goes by raw counts, with no drift subtracted and no nonlinearity corrected. A cosmic ray's charge
+  counts.
+- **A pixel that saturated gets exactly 1,** whatever it read from then on.
+- **A reading that's ruled out doesn't count.** So if a pixel's last readings are, it may have got
+  fuller than this shows.
+- Border pixels have one, and so do pixels that are unknown or flagged `do_not_use`. It needs no gain or
+  read noise, and one reading is enough.
+- It's NaN if the pixel has no reading that isn't ruled out, or if its bias isn't finite or isn't below
+  its saturation level. That adds no flag, and a test such as `fullness > 0.5` doesn't pick it.
+
+The call needs a bias for each pixel, even with no nonlinearity. It's refused without one, or if the
+fullness image is of the wrong size, or empty. It reads the stack once more, and took up to about 1.1
+times as long as the same fit without fullness, at both of the sizes above.
 
 ## Stripes
 A stripe is a frame with several channels and some side columns, but no top or bottom border. A channel
@@ -205,16 +228,15 @@ where they matter most.
   that are far outliers, the rows' drift is taken for a difference between the channels.
 
 ## What's proved
-For every input, the following holds of what `ramps_fit` and `ramps_fit_readings` write. The main
-claims are in [ramps.stet](ramps.stet) and [proved.stet](proved.stet), and their terms are in
-[rules/](rules).
+For every input, the following holds of what all three fits write. The main claims are in
+[ramps.stet](ramps.stet) and [proved.stet](proved.stet), and their terms are in [rules/](rules).
 
 **Flags**
 - No flag bit that you set is cleared, and `do_not_use` and bits 6 to 31 are never set for you.
 - `saturated` is added exactly when one of the pixel's readings is saturated, and isn't ruled out.
-- A pixel is flagged unknown, and gets NaNs, if it lacks usable readings in two neighboring frames, if
-  you ruled it out, if its gain or read noise is bad, or if its result isn't a finite float. Every
-  other pixel gets a finite slope and uncertainty, and isn't given that flag.
+- A pixel is flagged unknown, and its slope and uncertainty are NaN, if it lacks usable readings in two
+  neighboring frames, if you ruled it out, if its gain or read noise is bad, or if its result isn't a
+  finite float. Every other pixel gets a finite slope and uncertainty, and isn't given that flag.
 - `jump` is added exactly when a rise was cut from a pixel that isn't badly calibrated.
 - With side columns but no top or bottom border, `drift_unmeasured` is added to all of a channel's
   pixels if, from any frame that isn't skipped to the next, none of its side pixels has a rise that's
@@ -245,9 +267,20 @@ claims are in [ramps.stet](ramps.stet) and [proved.stet](proved.stet), and their
 - The final drift is made only from the rises that border pixels keep, so from none that's cut as a
   jump. A jump's size can still sway the searches, and so which other rises are cut.
 
+**Fullness**
+- It's NaN if the bias isn't finite or isn't below the saturation level, or if the pixel has no reading
+  that isn't ruled out. Otherwise it's 1 if the pixel saturated, and if not, it's the formula above, for
+  the highest reading that isn't ruled out.
+- If one of those readings is halfway from bias to saturation or more, fullness is at least 0.499999.
+  That's for a bias from -65535 to one count under the saturation level.
+- No other pixel's readings change it. Nor does what a ruled-out reading holds, or anything that the
+  pixel read once it had saturated.
+- Asking for it changes no slope, uncertainty or flag, on a pixel or on a reading.
+
 **Calls**
 - A call is refused exactly when a size, the frame's layout, the frame time or an option is invalid,
-  and a refused call changes nothing, in the images or the reading flags.
+  or it asks for fullness with no bias. A refused call changes nothing, in the images or the reading
+  flags.
 - Every call ends, and no index or integer overflow can crash one.
 
 ## What's checked at run time
