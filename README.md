@@ -231,16 +231,21 @@ where they matter most.
 For every input, the following holds of what all three fits write. The main claims are in
 [ramps.stet](ramps.stet) and [proved.stet](proved.stet), and their terms are in [rules/](rules).
 
+The proofs don't show that a slope is the true brightness, or that the drift is measured well, and a
+wrong drift can make a good rise look like a jump. Nor do they cover the first step of a call, which
+gathers your exposure, lost frames and reading flags into one record. All of that is
+[only tested](#whats-only-tested).
+
 **Flags**
 - No flag bit that you set is cleared, and `do_not_use` and bits 6 to 31 are never set for you.
-- `saturated` is added exactly when one of the pixel's readings is saturated, and isn't ruled out.
+- `saturated` is added exactly when the pixel has a saturated reading that isn't ruled out.
 - A pixel is flagged unknown, and its slope and uncertainty are NaN, if it lacks usable readings in two
   neighboring frames, if you ruled it out, if its gain or read noise is bad, or if its result isn't a
   finite float. Every other pixel gets a finite slope and uncertainty, and isn't given that flag.
 - `jump` is added exactly when a rise was cut from a pixel that isn't badly calibrated.
 - With side columns but no top or bottom border, `drift_unmeasured` is added to all of a channel's
-  pixels if, from any frame that isn't skipped to the next, none of its side pixels has a rise that's
-  usable and kept.
+  pixels if none of its side pixels has a usable, uncut rise into some frame. Skipped frames don't
+  count, and nor does the first of the rest. That the flag isn't added needlessly is only tested.
 
 **Readings that are ruled out, and reading flags**
 - What a ruled-out reading holds changes no pixel's slope, uncertainty or flags, and no reading's flags,
@@ -251,19 +256,21 @@ For every input, the following holds of what all three fits write. The main clai
 - A pixel is given either flag exactly when one of its readings is.
 
 **Saturation**
-- Nothing from a pixel's first saturated reading onward changes any pixel's slope, uncertainty or
-  flags, whether it's lit or in the border.
-- Nor do the readings of a lit pixel, or of one that you ruled out, change any other pixel's.
+- What a pixel reads from its first saturated reading onward changes no pixel's slope, uncertainty or
+  flags, whether it's lit or in the border. Only when it saturated matters.
+- What a lit pixel reads changes no other pixel's slope, uncertainty or flags. The same goes for a
+  border pixel that you flagged `do_not_use`.
 
 **Jumps**
 - A slope and its uncertainty are worked out from just the pixel's kept rises, their lengths, its
   noise and the frame time. A rise that was cut isn't among them.
 - A lit pixel loses exactly the rises that [rules/outliers.stet](rules/outliers.stet) calls jumps,
-  and never all of them. Unless the ones that it keeps are all equal, the furthest from their mean
-  isn't over the threshold. If one of them spans a gap, that's instead the one that
-  [rules/gap_outliers.stet](rules/gap_outliers.stet) suspects.
-- The same goes for a border pixel, but against the estimate of the drift. It's only proved against
-  the final drift when the border's two searches list the same jumps.
+  and never all of them. Unless the rises that it keeps are all equal, the furthest from their mean
+  is within the threshold.
+- If a kept rise spans a gap, less is proved: just the one rise that
+  [looks most like a jump](rules/gap_outliers.stet) has to be within the threshold.
+- Those two rules hold for a border pixel too, but against an estimate of the drift. Against the final
+  drift, it can [keep a rise that's over the threshold](#cosmic-rays-in-the-border).
 - The final drift is made only from the rises that border pixels keep, so from none that's cut as a
   jump. A jump's size can still sway the searches, and so which other rises are cut.
 
@@ -271,8 +278,8 @@ For every input, the following holds of what all three fits write. The main clai
 - It's NaN if the bias isn't finite or isn't below the saturation level, or if the pixel has no reading
   that isn't ruled out. Otherwise it's 1 if the pixel saturated, and if not, it's the formula above, for
   the highest reading that isn't ruled out.
-- If one of those readings is halfway from bias to saturation or more, fullness is at least 0.499999.
-  That's for a bias from -65535 to one count under the saturation level.
+- If a reading that isn't ruled out is halfway from bias to saturation or more, fullness is at least
+  0.499999. That's for a bias from -65535 to one count under the saturation level.
 - No other pixel's readings change it. Nor does what a ruled-out reading holds, or anything that the
   pixel read once it had saturated.
 - Asking for it changes no slope, uncertainty or flag, on a pixel or on a reading.
@@ -288,6 +295,7 @@ That the images and the reading flags don't overlap each other or an input, and 
 memory.
 
 ## What's only tested
+- That your exposure, lost frames and reading flags reach the proved code as you passed them.
 - How the border's kept rises are pooled, weighted and averaged into drift, and when else that's
   unmeasured. The proofs would still hold if no drift were subtracted at all.
 - That a stripe's channel whose side columns show its drift has it subtracted, and isn't flagged, and
