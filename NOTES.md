@@ -16,8 +16,8 @@
 4. A flag bit that I set, on a pixel or on a reading, is never cleared.
 5. A call that's refused leaves my images and my reading flags as they were, and no reading or
    calibration value crashes my pipeline.
-6. Slopes aren't biased, and they scatter by as much as their uncertainties say, across gaps too,
-   except within the limits that README.md gives.
+6. Slopes aren't biased, and they scatter by as much as their uncertainties say, across gaps too, and
+   even if the border has no read noise, except within the limits that README.md gives.
 7. If my detector has side columns but no top or bottom border, a channel whose own border didn't show
    its drift is always flagged `drift_unmeasured`.
 8. There, a channel's steady or sudden drift that its own side columns show is subtracted, and isn't
@@ -55,9 +55,14 @@
 - A rise that's cut from a border pixel as a jump plays no part in any channel's or row's drift,
   however small its pool is. The pixel's other rises still count.
 - A border pixel with a bad calibration is still searched for jumps, though it isn't flagged for
-  them. If it has no read noise, it borrows the median of the middle row, or of the next that has any.
-  A pixel that's flagged `do_not_use` lends none.
-- A border pixel that's noisier than that median counts for less in the drift, by its variance. One
+  them.
+- The usual read noise is the median of the middle row, or of the next that has any, without pixels
+  that are flagged `do_not_use`. A border pixel that has none takes the most of these: the usual noise,
+  the median that such pixels show along its edge of its channel, and, if it has eight rises, what it
+  shows itself. A pixel needs three rises to count in a median, and a median needs thirty in all, or
+  that of the whole border stands in for it. A rise that's cut as a jump doesn't count toward the noise
+  that the drift is measured with.
+- A border pixel that's noisier than usual counts for less in the drift, by its variance. One
   that's quieter counts for no more.
 - Channels are only compared within a row, so that each takes the same share of the top and bottom
   rows' own drift. In a frame where a pixel of those gives no rise, because it's cut, saturated or

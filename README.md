@@ -145,6 +145,19 @@ A channel that has no side columns, or whose side pixels give no usable rise in 
 plain mean of the channels that were measured, so only what it doesn't share with them is left in. If
 none was measured, all of the drift is.
 
+## A border with no read noise
+If a border pixel's read noise isn't positive and finite, its noise is measured from the border's own
+readings, without their hits. Lit slopes are then about as good as if you had given it. The pixel is
+still flagged `bad_calibration` and `unknown`. A read noise that you do give is always trusted.
+
+The noise is never taken to be under the usual one, which is the median of the frame's middle row. So
+a hit in a quieter border has to be as large to be found as it would in a lit pixel.
+
+**It takes four frames, and thirty rises in all** from the pixels that have no read noise. With fewer,
+they take the usual noise. In three frames, that did no harm with a border twice as noisy as the lit
+pixels. With one five times as noisy, slopes scattered by 1.4 times their uncertainties, against 1.15
+with its noise given. It takes nine frames to tell that a single pixel is noisier than its neighbors.
+
 ## Cosmic rays in the border
 A channel's drift is measured by a pool of pixels: those in its top and bottom border, or in a stripe,
 its side pixels. A row's pool is the side pixels of that row, and of the rows that it's smoothed with.
@@ -306,8 +319,9 @@ memory.
   gives the images of a stack without them, and that a second call with the flags that came back changes
   nothing.
 - That across gaps, a clear hit is blamed on its own rise, and false jumps stay about as rare.
-- The read noise that a border pixel borrows, and that a ruled-out pixel's calibration changes no
-  other pixel.
+- The read noise that a border pixel takes if it has none, and that lit slopes are then about as good
+  as with it given.
+- That a ruled-out pixel's calibration changes no other pixel.
 - That the formulas for nonlinearity, a jump's threshold, slope and uncertainty are the right ones.
   The proofs only show that the code follows those in rules/. Random exposures, with tiny, lopsided,
   side-only and realistic borders, with gaps and without, are compared with a plain version that solves

@@ -8,7 +8,7 @@ import ./core/border {
   jumps_at, lit_width, rises_at,
 }
 import ./core/border_jumps {
-  estimate_drift, lists_jumps, measure_drift, read_noise_of, search, usual_read_noise,
+  estimate_drift, lists_jumps, measure_drift, read_noise_of, search, search_against,
 }
 import ./core/drift { Drift }
 import ./core/gaps { frame_before, frames_left }
@@ -116,12 +116,8 @@ pub proof fn other_readings_are_ignored(
   same_estimate(a, b, calibration, options, flags)
   first = measure_drift(a, calibration, options, flags)
   second = measure_drift(b, calibration, options, flags)
-  method = Search {
-    estimate: estimate_drift(a, calibration, options, flags).steps,
-    usual_noise: usual_read_noise(a.layout(), calibration, flags),
-    threshold: options.jump_threshold,
-  }
-
+  method =
+    search_against(a, calibration, options, flags, estimate_drift(a, calibration, options, flags))
   same_after_search(a, b, calibration, flags, method, first.references, second.references)
   noise = read_noise_of(a.layout(), calibration, flags)
   same_steps(

@@ -18,6 +18,7 @@ import ./linearity { Curves }
 import ./pool { Average, ReadNoise, median }
 import ./quality { flag_do_not_use }
 import ./rises
+import ./shown_noise { noise_shown }
 import ./usable { ends_rise }
 
 // A jump only shows once the drift is gone, so the search starts from the median, which hits on
@@ -39,11 +40,18 @@ pub fn measure_drift(
 
   // The references list just the jumps that show against the estimate, and the drift is made from
   // the rises that they have left.
-  claim lists_jumps(result.references, exposure, calibration, Search {
-    estimate: estimate_drift(exposure, calibration, options, flags).steps,
-    usual_noise: usual_read_noise(exposure.layout(), calibration, flags),
-    threshold: options.jump_threshold,
-  })
+  claim lists_jumps(
+    result.references,
+    exposure,
+    calibration,
+    search_against(
+      exposure,
+      calibration,
+      options,
+      flags,
+      estimate_drift(exposure, calibration, options, flags),
+    ),
+  )
 
   claim is_mean_of_references(result, exposure, calibration, options, flags)
 
@@ -55,7 +63,7 @@ pub fn measure_drift(
   noise = read_noise_of(exposure.layout(), calibration, flags)
   estimate = estimate_drift(exposure, calibration, options, flags)
   references = search(exposure, calibration, options, flags, estimate)
-  Drift.measure(exposure, options, noise, references, Average.for_frames(frames_left(exposure)))
+  mean_drift(exposure, options, noise, references)
 }
 
 // The drift that the border's jumps are settled against.
@@ -74,7 +82,27 @@ pub fn estimate_drift(
   rough =
     Drift.measure(exposure, options, noise, find_references(exposure, calibration, flags), :median)
   references = search(exposure, calibration, options, flags, rough)
-  Drift.measure(exposure, options, noise, references, Average.for_frames(frames_left(exposure)))
+  mean_drift(exposure, options, noise, references)
+}
+
+// The read noise that wasn't given is measured afresh from just these references' rises, or a jump
+// that was cut from them could reach the drift through the pools' weights.
+pub fn mean_drift(
+  exposure: Exposure,
+  options: Options,
+  given: ReadNoise,
+  references: References,
+) -> Drift {
+  proved require exposure.is_valid() and options.is_valid() and covers(references, exposure)
+  proved require given.own.size == exposure.area()
+  claim result.covers(exposure) and result.references == references
+
+  average = Average.for_frames(frames_left(exposure))
+  first = Drift.measure(exposure, options, given, references, average)
+  shown = noise_shown(exposure, given, first)
+  if shown.is_empty() { return first }
+
+  Drift.measure(exposure, options, ReadNoise { ..given, shown }, references, average)
 }
 
 pub spec fn is_mean_of_references(
@@ -88,16 +116,27 @@ pub spec fn is_mean_of_references(
   require options.is_valid() and flags.size == exposure.area() and drift.covers(exposure)
 
   noise = read_noise_of(exposure.layout(), calibration, flags)
-  identical(
-    drift,
-    Drift.measure(
-      exposure,
-      options,
-      noise,
-      drift.references,
-      Average.for_frames(frames_left(exposure)),
-    ),
-  )
+  identical(drift, mean_drift(exposure, options, noise, drift.references))
+}
+
+// What the border is searched with, when `drift` is the estimate.
+pub spec fn search_against(
+  exposure: Exposure,
+  calibration: Calibration,
+  options: Options,
+  flags: [u32],
+  drift: Drift,
+) -> Search {
+  require exposure.is_valid() and calibration.is_valid(exposure.area())
+  require flags.size == exposure.area() and drift.covers(exposure)
+
+  given = read_noise_of(exposure.layout(), calibration, flags)
+  Search {
+    estimate: drift.steps,
+    usual_noise: given.usual,
+    shown_noise: noise_shown(exposure, given, drift),
+    threshold: options.jump_threshold,
+  }
 }
 
 pub spec fn lists_jumps(
@@ -133,16 +172,18 @@ pub fn search(
   proved require flags.size == exposure.area() and drift.covers(exposure)
   claim covers(result, exposure)
   claim every y, row in result { are_same_pixels(drift.references[y], row) }
-  claim lists_jumps(result, exposure, calibration, Search {
-    estimate: drift.steps,
-    usual_noise: usual_read_noise(exposure.layout(), calibration, flags),
-    threshold: options.jump_threshold,
-  })
+  claim lists_jumps(
+    result,
+    exposure,
+    calibration,
+    search_against(exposure, calibration, options, flags, drift),
+  )
 
-  usual = usual_read_noise(exposure.layout(), calibration, flags)
+  given = read_noise_of(exposure.layout(), calibration, flags)
+  noise = ReadNoise { ..given, shown: noise_shown(exposure, given, drift) }
   parallel.filled_by(
     exposure.height,
-    y => search_row(exposure, calibration, options, drift, usual, y),
+    y => search_row(exposure, calibration, options, drift, noise, y),
   )
 }
 
@@ -151,13 +192,19 @@ fn search_row(
   calibration: Calibration,
   options: Options,
   drift: Drift,
-  usual_noise: F64,
+  read_noise: ReadNoise,
   y: Size,
 ) -> List<Reference> {
-  spec method = Search { estimate: drift.steps, usual_noise, threshold: options.jump_threshold }
+  spec method = Search {
+    estimate: drift.steps,
+    usual_noise: read_noise.usual,
+    shown_noise: read_noise.shown,
+    threshold: options.jump_threshold,
+  }
 
   proved require exposure.is_valid() and calibration.is_valid(exposure.area())
   proved require drift.covers(exposure) and y < exposure.height
+  proved require identical(read_noise.own, calibration.read_noise)
   claim covers_row(result, exposure, y) and are_same_pixels(drift.references[y], result)
   claim every at, reference in result {
     method.finds(exposure, calibration, column_of(exposure, y, at), y, reference.jumps)
@@ -195,7 +242,7 @@ fn search_row(
       }
     }
 
-    noise = load_noise(calibration, span, usual_noise)
+    noise = load_noise(calibration, span, read_noise)
     has_jump = jumps.cut(edit ramps, gaps, noise, options.jump_threshold)
     for lane in 0..span.size {
       cut = if has_jump[lane] { jumps.cut_frames(ramps, gaps, lane, ends[lane]) } else { [] }
@@ -212,18 +259,20 @@ fn search_row(
 
 // A border pixel measures drift even with no calibration, so its jumps still have to be found. It
 // sees no light, so it can do without a gain.
-inline fn load_noise(calibration: Calibration, span: Span, usual_noise: F64) -> Noise {
+inline fn load_noise(calibration: Calibration, span: Span, read_noise: ReadNoise) -> Noise {
   proved require span.first + span.size <= min(calibration.gain.size, calibration.read_noise.size)
+  proved require identical(read_noise.own, calibration.read_noise)
   claim every lane in 0..span.size {
-    identical(result.of_lane(lane), border_noise(calibration, span.first + lane, usual_noise))
+    pixel = span.first + lane
+    stand_in = read_noise.shown.get(pixel) else read_noise.usual
+    identical(result.of_lane(lane), border_noise(calibration, pixel, stand_in))
   }
 
   gain = widen(span.load(calibration.gain))
-  own = widen(span.load(calibration.read_noise))
   var noise = Noise { read_variance: [0.0; lanes], counts_per_electron: [0.0; lanes] }
   for lane in 0..lanes {
-    read_noise = if is_positive(own[lane]) { own[lane] } else { usual_noise }
-    noise.read_variance[lane] = read_noise * read_noise
+    own = read_noise.of(span.first + min(lane, span.size - 1))
+    noise.read_variance[lane] = own * own
     noise.counts_per_electron[lane] = if is_positive(gain[lane]) { 1.0 / gain[lane] } else { 0.0 }
   }
 

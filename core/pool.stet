@@ -16,9 +16,17 @@ pub fn Sample.less(self, drift: F64) -> Sample { Sample { ..self, rise: @rise - 
 // One frame's samples, laid out like its `Rises`.
 pub type Samples = List<List<Sample?>>
 
-// `own` is the calibration's image, and `usual` stands in for a bad item of it. That's NaN if there
-// are only bad ones.
-pub data ReadNoise { own: [F32], usual: F64 }
+// `own` is the calibration's image. A bad item of it is replaced by the pixel's item in `shown`, if
+// its readings show it to be noisier than `usual`, and otherwise by that, which is NaN if there are
+// only bad ones.
+pub data ReadNoise { own: [F32], usual: F64, shown: Map<Int, F64> = Map() }
+
+pub inline fn ReadNoise.of(self, pixel: Size) -> F64 {
+  proved require pixel < @own.size
+
+  own = F64(@own[pixel])
+  if is_positive(own) { own } else { @shown.get(pixel) else @usual }
+}
 
 pub fn ReadNoise.samples(self, layout: Exposure, rises: Rises) -> Samples {
   proved require layout.is_valid() and @own.size == layout.area() and fills(rises, layout)
@@ -28,9 +36,9 @@ pub fn ReadNoise.samples(self, layout: Exposure, rises: Rises) -> Samples {
   }
 
   List.filled_by(layout.height, y => {
-    row = @own.chunk(y, layout.width)
     List.filled_by(rises[y].size, at => {
-      rises[y][at].map(rise => sample(rise, F64(row[layout.border_column(y, at)]), @usual))
+      pixel = y * layout.width + layout.border_column(y, at)
+      rises[y][at].map(rise => sample(rise, @of(pixel), @usual))
     })
   })
 }
@@ -38,7 +46,7 @@ pub fn ReadNoise.samples(self, layout: Exposure, rises: Rises) -> Samples {
 // A noisy pixel counts for less, by its variance. A quiet one counts for no more than usual, since
 // a dead pixel is the quietest of all.
 fn sample(rise: F64, own: F64, usual: F64) -> Sample {
-  read_noise = if is_positive(own) { own } else if is_positive(usual) { usual } else { 0.0 }
+  read_noise = if is_positive(own) { own } else { 0.0 }
   weight = if read_noise > usual { (usual / read_noise).powi(2) } else { 1.0 }
   Sample { rise, read_noise, weight }
 }

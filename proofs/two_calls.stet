@@ -28,12 +28,7 @@ proof fn same_estimate(
     Drift.measure(b, options, noise, second, :median),
   )
   prove identical(a.layout(), b.layout())
-  method = Search {
-    estimate: rough_a.steps,
-    usual_noise: usual_read_noise(a.layout(), calibration, flags),
-    threshold: options.jump_threshold,
-  }
-
+  method = search_against(a, calibration, options, flags, rough_a)
   (cut_a, cut_b) = (
     search(a, calibration, options, flags, rough_a),
     search(b, calibration, options, flags, rough_b),

@@ -10,8 +10,18 @@ import ./levels { curve_of, item, lengths_of, rises_of }
 import ./offsets { channel_at, offsets_of }
 import ./outliers { has_jump, without_jumps }
 
-// What the border is searched with. `usual_noise` is lent to a pixel that has no read noise.
-pub spec data Search { estimate: List<Step>, usual_noise: F64, threshold: F64 }
+// What the border is searched with. A pixel that has no read noise takes its item in `shown_noise`,
+// or failing that, `usual_noise`.
+pub spec data Search {
+  estimate: List<Step>,
+  usual_noise: F64,
+  shown_noise: Map<Int, F64>,
+  threshold: F64,
+}
+
+pub spec fn Search.noise(self, calibration: Calibration, pixel: Int) -> PixelNoise {
+  border_noise(calibration, pixel, @shown_noise.get(pixel) else @usual_noise)
+}
 
 pub spec fn Search.rises(
   self,
@@ -25,9 +35,9 @@ pub spec fn Search.rises(
   rises_of(exposure, calibration, curve_of(calibration, pixel).known_part(), offsets, pixel)
 }
 
-pub spec fn border_noise(calibration: Calibration, pixel: Int, usual_noise: F64) -> PixelNoise {
+pub spec fn border_noise(calibration: Calibration, pixel: Int, stand_in: F64) -> PixelNoise {
   (gain, own) = (item(calibration.gain, pixel), item(calibration.read_noise, pixel))
-  read_noise = if 0.0 < own < F64.infinity() { own } else { usual_noise }
+  read_noise = if 0.0 < own < F64.infinity() { own } else { stand_in }
   PixelNoise {
     read_variance: read_noise * read_noise,
     counts_per_electron: if 0.0 < gain < F64.infinity() { 1.0 / gain } else { 0.0 },
@@ -46,7 +56,7 @@ pub spec fn Search.finds(
   opaque
 
   pixel = y * exposure.width + x
-  noise = border_noise(calibration, pixel, @usual_noise)
+  noise = @noise(calibration, pixel)
   (rises, lengths) = (@rises(exposure, calibration, x, y), lengths_of(exposure, pixel))
   every frame, rise in without_jumps(rises, lengths, noise, @threshold) {
     is_listed(jumps, frame)
@@ -69,13 +79,13 @@ pub proof fn kept_rises_have_no_jump(
   claim not has_jump(
     without_frames(search.rises(exposure, calibration, x, y), jumps),
     lengths_of(exposure, y * exposure.width + x),
-    border_noise(calibration, y * exposure.width + x, search.usual_noise),
+    search.noise(calibration, y * exposure.width + x),
     search.threshold,
   )
 
   rises = search.rises(exposure, calibration, x, y)
   lengths = lengths_of(exposure, y * exposure.width + x)
-  noise = border_noise(calibration, y * exposure.width + x, search.usual_noise)
+  noise = search.noise(calibration, y * exposure.width + x)
   prove identical(
     without_frames(rises, jumps),
     without_jumps(rises, lengths, noise, search.threshold),

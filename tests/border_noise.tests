@@ -47,3 +47,48 @@ test "a border that's noisier than the lit pixels doesn't spoil them, with a hit
   expect (squares / lit).sqrt() <= 1.1
   expect jumps / lit < 0.01
 }
+
+// Eight rows with two columns on each side, whose pools are too small to tell an outlier by. The
+// border has a noise of 30, which is given as `given`.
+fn small(frames: Size, given: F32) -> Scene {
+  var rng = random.new(7)
+  noise = List.filled_by(48 * frames, _ => (30.0 * rng.normal()).to_int_clamped(-999, 999))
+  var scene = Scene.new(6, 8, frames, (frame, x, y) => {
+    5000 + if 2 <= x < 4 { 0 } else { noise[48 * frame + 6 * y + x] }
+  })
+
+  scene.border = Border { left: 2, right: 2 }
+  scene.options.row_smoothing = 0
+  for pixel in 0..48 {
+    if not scene.is_lit(pixel % 6, pixel / 6) { scene.read_noise[pixel] = given }
+  }
+
+  scene
+}
+
+fn lit_slopes(scene: Scene) -> List<F32> {
+  slopes = scene.fit().slope
+  List.filled_by(16, at => slopes[at / 2 * 6 + 2 + at % 2])
+}
+
+fn struck(take scene: Scene, counts: Int) -> Scene {
+  scene.add((frame, x, y) => if frame >= 9 and (x, y) == (0, 3) { counts } else { 0 })
+  scene
+}
+
+test "a clear hit on such a border is left out of the drift, and of the noise that it shows" {
+  slopes = lit_slopes(struck(small(20, 0.0), 400))
+  expect slopes == lit_slopes(struck(small(20, 0.0), 30_000))
+  for at, unhit in lit_slopes(small(20, 0.0)) { expect slopes[at].is_near(unhit, 1.0) }
+}
+
+test "a read noise that's given is trusted, though the readings show more" {
+  flags = small(20, 10.0).fit().flags
+  expect List.filled_by(8, y => flags[6 * y]).count(own => (own & flag_jump) != 0) >= 6
+}
+
+// README.md gives this limit.
+test "with three frames, the border takes the usual read noise, and with four, its own" {
+  (frames, is_usual) = each((3, true), (4, false))
+  expect (lit_slopes(small(frames, 0.0)) == lit_slopes(small(frames, 10.0))) == is_usual
+}

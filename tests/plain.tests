@@ -13,6 +13,7 @@ data Method {
   is_median: Bool,
   cut: List<List<Int>>,
   usual_noise: F64?,
+  shown_noise: Map<Int, F64> = Map(),
   is_wary: Bool = false,
 }
 
@@ -33,8 +34,10 @@ pub fn answers(scene: Scene) -> List<Answer> {
 
   for _ in 0..2 {
     rough = drift_steps(scene, method)
-    cut = List.filled_by(pixels, pixel => border_jumps(scene, rough, pixel))
+    shown = shown_noise(scene, method, rough)
+    cut = List.filled_by(pixels, pixel => border_jumps(scene, rough, shown, pixel))
     method = Method { frames, is_median: false, cut, usual_noise }
+    method.shown_noise = shown_noise(scene, method, drift_steps(scene, method))
   }
 
   steps = drift_steps(scene, method)
@@ -58,12 +61,12 @@ data Rise { from: Int, to: Int, counts: F64 }
 
 fn Rise.length(self) -> F64 { F64(@to - @from) }
 
-fn border_jumps(scene: Scene, steps: [Step], pixel: Int) -> List<Int> {
+fn border_jumps(scene: Scene, steps: [Step], shown: Map<Int, F64>, pixel: Int) -> List<Int> {
   if scene.is_lit(pixel % scene.width, pixel / scene.width) { return [] }
 
   gain = if scene.gain[pixel] > 0.0 { F64(scene.gain[pixel]) } else { F64.infinity() }
   own = F64(scene.read_noise[pixel])
-  noise = if own > 0.0 { own } else { usual_read_noise(scene) else return [] }
+  noise = if own > 0.0 { own } else { shown.get(pixel) else usual_read_noise(scene) else return [] }
   (rises, _) = corrected_rises(scene, steps, pixel)
   clean = clean_rises(rises, gain, noise, scene.options.jump_threshold)
   rises.filter(rise => not clean.has(rise)).map(rise => rise.to)
@@ -79,6 +82,53 @@ fn usual_read_noise(scene: Scene) -> F64? {
 
   middle = scene.height / 2
   median(try (rows[middle..] + rows[..middle]).first_where(row => not row.is_empty()))
+}
+
+// A border pixel with no read noise: its channel and edge, and its rises once the drift is off
+// them.
+data Unrated { pixel: Int, part: (Int, Text), rises: List<F64> }
+
+fn shown_noise(scene: Scene, method: Method, steps: [Step]) -> Map<Int, F64> {
+  usual = method.usual_noise else return Map()
+  var all = List<Unrated>()
+  for pixel, given in scene.read_noise {
+    (x, y) = (pixel % scene.width, pixel / scene.width)
+    if given > 0.0 or scene.is_lit(x, y) { continue }
+
+    rises = steps.filter_map(step => {
+      point = try border_rise(scene, method, step.frame, x, y)
+      point.rise - (try step.channels[point.channel]) - (try step.rows[y])
+    })
+
+    end = if y < scene.border.top { "top" } else { "bottom" }
+    side = if x < scene.border.left { "left" } else { "right" }
+    all.push(Unrated {
+      pixel,
+      part: (channel_of(scene, x), if is_end(scene, y) { end } else { side }),
+      rises,
+    })
+  }
+
+  whole = common_noise(all, usual) else return Map()
+  Map.of(all, own => {
+    common = common_noise(all.filter(other => other.part == own.part), usual) else whole
+    alone = if own.rises.size >= 8 { reading_noise(own.rises, usual) } else { 0.0 }
+    (own.pixel, max(max(common, alone), usual))
+  })
+}
+
+fn common_noise(pixels: [Unrated], usual: F64) -> F64? {
+  long = pixels.filter(pixel => pixel.rises.size >= 3)
+  if long.sum(pixel => pixel.rises.size) < 30 { return none }
+  median(long.map(pixel => reading_noise(pixel.rises, usual)))
+}
+
+fn reading_noise(rises: [F64], usual: F64) -> F64 {
+  center = median(rises)
+  deviation = max(1.48 * median(rises.map(rise => (rise - center).abs())), 2.0.sqrt() * usual)
+  clean = rises.filter(rise => (rise - center).abs() <= 4.0 * deviation + 1e-6)
+  variance = mean(clean.map(rise => (rise - mean(clean)).powi(2)))
+  (variance * F64(clean.size) / F64(clean.size - 1) / 2.0).sqrt()
 }
 
 fn answer(scene: Scene, method: Method, steps: [Step], pixel: Int) -> Answer {
@@ -183,7 +233,7 @@ fn border_rise(scene: Scene, method: Method, frame: Int, x: Int, y: Int) -> Poin
   earlier = try method.frames.last_where(other => other < frame)
   rise = (try readings[frame]) - (try readings[earlier])
   (own, usual) = (F64(scene.read_noise[pixel]), method.usual_noise else 0.0)
-  noise = if own > 0.0 { own } else { usual }
+  noise = if own > 0.0 { own } else { method.shown_noise.get(pixel) else usual }
   weight = if noise > 0.0 { min(usual * usual / (noise * noise), 1.0) } else { 1.0 }
   Point { channel: channel_of(scene, x), y, rise, noise, weight }
 }
