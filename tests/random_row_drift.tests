@@ -1,0 +1,156 @@
+// Draws a drift of rows, with a few border pixels lost, and compares the fit with what was put in.
+
+import random
+
+import ../core/inputs { Border }
+import ../core/quality { flag_do_not_use, flag_drift_unmeasured }
+import ./scene { Images, Scene }
+
+const light = 100
+
+// A frame with side columns, in which each channel has a pool. Only the channels drift so far, and
+// there's no noise.
+fn level_scene(height: Size, edit rng: random.Rng) -> Scene {
+  has_ends = rng.chance(0.7)
+  channels = rng.between(1, if has_ends { 4 } else { 2 })
+  width = channels * rng.between(6, 10)
+  widest = min(4, width / 2 - 1)
+  (left, right) = (rng.between(1, widest), rng.between(if has_ends { 0 } else { 1 }, widest))
+  top = if has_ends { rng.between(1, min(4, height / 2)) } else { 0 }
+  bottom = if has_ends { rng.between(0, min(4, (height - 1) / 2)) } else { 0 }
+
+  // With neither, the rows carry the channel's drift, and one that's unmeasured would keep it.
+  (frames, most) = (rng.between(2, 6), if has_ends or channels > 1 { 1000 } else { 0 })
+  by_channel = List.filled_by(frames * channels, _ => rng.between(-most, most))
+  scene = Scene.new(width, height, frames, (frame, x, y) => {
+    is_lit = left <= x < width - right and top <= y < height - bottom
+    signal = if is_lit { light * frame } else { 0 }
+    30_000 + signal + by_channel[frame * channels + x * channels / width]
+  })
+
+  Scene { ..scene, border: Border { top, bottom, left, right }, channels }
+}
+
+fn pixels_where(scene: Scene, is_wanted: fn(Int, Int) -> Bool) -> List<Int> {
+  List
+    .filled_by(scene.flags.size, pixel => pixel)
+    .filter(pixel => is_wanted(pixel % scene.width, pixel / scene.width))
+}
+
+fn side_pixels(scene: Scene) -> List<Int> {
+  pixels_where(scene, (x, _) => not scene.is_lit(x, scene.border.top))
+}
+
+fn row_pools(scene: Scene) -> List<List<Int>> {
+  sides = side_pixels(scene)
+  List.filled_by(scene.height, y => {
+    sides.filter(pixel => (pixel / scene.width - y).abs() <= scene.options.row_smoothing)
+  })
+}
+
+// Picks up to a fifth of the side pixels, and of each channel's pool, and favors the corners.
+fn a_few(scene: Scene, edit rng: random.Rng) -> List<Int> {
+  (width, size, sides) = (scene.width, scene.flags.size, side_pixels(scene))
+  ends = pixels_where(scene, (_, y) => not scene.is_lit(scene.border.left, y))
+  var pools = List.filled_by(scene.channels, channel => {
+    (if ends.is_empty() { sides } else { ends }).filter(
+      pixel => pixel % width * scene.channels / width == channel
+    )
+  })
+
+  pools.push(sides)
+  corners: List<Int> = [0, width - 1, size - width, size - 1]
+  var picked = List<Int>()
+  for _ in 0..rng.between(0, 12) {
+    choices = if rng.chance(0.3) { corners } else { pools[rng.below(pools.size)] }
+    pixel = choices[rng.below(choices.size)]
+    if picked.has(pixel) or scene.is_lit(pixel % width, pixel / width) { continue }
+
+    picked.push(pixel)
+    if pools.any(pool => 5 * pool.count(other => picked.has(other)) > pool.size) {
+      _ = picked.pop()
+    }
+  }
+
+  picked
+}
+
+// Each pixel is ruled out, loses a reading or saturates, or it's hit if half of a row's pool isn't
+// lost.
+fn lose(edit scene: Scene, pixels: [Int], edit rng: random.Rng) {
+  crowded = row_pools(scene).filter(pool => 2 * pool.count(pixel => pixels.has(pixel)) >= pool.size)
+  for pixel in pixels {
+    at = rng.between(1, scene.frames - 1)
+    place = (pixel % scene.width, pixel / scene.width)
+    match rng.below(if crowded.any(pool => pool.has(pixel)) { 3 } else { 5 }) {
+      0 => scene.flags[pixel] = flag_do_not_use
+      1 => scene.rule_out(0, (frame, x, y) => frame == at and (x, y) == place)
+      2 => scene.set(at, place.0, place.1, 65_535)
+      else => {
+        counts = rng.between(3000, 9000) * if rng.chance(0.7) { 1 } else { -1 }
+        scene.add((frame, x, y) => if frame >= at and (x, y) == place { counts } else { 0 })
+      }
+    }
+  }
+}
+
+// Expects the row's other pixels to have their true slopes, and no flag but `allowed`.
+fn expect_row_right(scene: Scene, images: Images, y: Int, lost: [Int], allowed: u32) {
+  for x in 0..scene.width {
+    pixel = y * scene.width + x
+    if lost.has(pixel) { continue }
+
+    rise = if scene.is_lit(x, y) { light } else { 0 }
+    expect (images.flags[pixel] & ~allowed) == 0
+    expect F64(images.slope[pixel]).is_near(F64(rise) / scene.frame_seconds, 0.001)
+  }
+}
+
+test "a tilt is subtracted in every row, and isn't a jump, though a few border pixels are lost" (
+  seed: u64,
+) {
+  set_time_limit(120s)
+  var rng = random.new(seed)
+  var scene = level_scene(rng.between(3, 30), edit rng)
+  scene.options.row_smoothing = [0, 1, 2, 5, 5, 5, 100][rng.below(7)]
+  steepest = [3, 40, 500][rng.below(3)]
+  tilts = List.filled_by(scene.frames, _ => rng.between(-steepest, steepest))
+  scene.add((frame, _, y) => tilts[frame] * y)
+  lost = a_few(scene, edit rng)
+  lose(edit scene, lost, edit rng)
+
+  images = scene.fit()
+  for y, pool in row_pools(scene) {
+    allowed = if pool.all(pixel => lost.has(pixel)) { flag_drift_unmeasured } else { 0 }
+    expect_row_right(scene, images, y, lost, allowed)
+  }
+}
+
+test "with noise, and some of the border ruled out, tilts add no scatter and no flags" {
+  set_time_limit(120s)
+  (frames, steepness) = (each(2, 10), each(2.0, 60.0))
+  var rng = random.new(1), lit = 0.0, squares = 0.0, flagged = 0.0
+  for _ in 0..30 {
+    tilts = List.filled_by(frames, _ => steepness * rng.normal())
+    noise = List.filled_by(frames * 48 * 48, _ => 10.0 * rng.normal())
+    var scene = Scene.new(48, 48, frames, (frame, x, y) => {
+      reading = 30_000.0 + tilts[frame] * F64(y) + noise[(frame * 48 + y) * 48 + x]
+      reading.round().to_int_clamped(0, 65_535)
+    })
+
+    scene = Scene { ..scene, border: Border { top: 4, bottom: 4, left: 4, right: 4 }, channels: 4 }
+    for pixel in pixels_where(scene, (x, y) => not scene.is_lit(x, y)) {
+      if rng.chance(0.05) { scene.flags[pixel] = flag_do_not_use }
+    }
+
+    images = scene.fit()
+    for pixel in pixels_where(scene, (x, y) => scene.is_lit(x, y)) {
+      lit += 1.0
+      squares += F64(images.slope[pixel] / images.uncertainty[pixel]).powi(2)
+      if images.flags[pixel] != 0 { flagged += 1.0 }
+    }
+  }
+
+  expect (squares / lit).sqrt() < 1.03
+  expect flagged / lit < 0.0003
+}
