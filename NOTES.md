@@ -28,6 +28,8 @@
     pixel's readings, if I pass reading flags. It adds no other bit to a reading.
 11. Asking for fullness changes nothing else that the library writes.
 12. No pixel's readings change another pixel's fullness.
+13. A drift that grows evenly down the frame, and that the side columns show, is subtracted and isn't a
+    jump, even if a few border pixels are hit or ruled out.
 
 ## Other rules
 - Frames are evenly spaced. A single reading is unusable only from saturation onward, or if the caller
@@ -64,6 +66,10 @@
   that the drift is measured with.
 - A border pixel that's noisier than usual counts for less in the drift, by its variance. One
   that's quieter counts for no more.
+- A frame has one tilt, which is measured from pairs of pixels in the same side column. Hits on under
+  half of the side pixels can't make one up. In an exposure of two frames, a tilt is only subtracted if
+  it's over about four times its own error.
+- A row that's flagged `drift_unmeasured` still has the tilt subtracted, counting from row 0.
 - Channels are only compared within a row, so that each takes the same share of the top and bottom
   rows' own drift. In a frame where a pixel of those gives no rise, because it's cut, saturated or
   ruled out, what the side columns show of that drift is taken off first, if that more than halves

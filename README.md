@@ -4,8 +4,8 @@ A library for C that turns a stack of infrared detector readings into a brightne
 One call, `ramps_fit`, does all of this, and writes images of slope, uncertainty and quality flags:
 
 1. It ends each pixel's ramp at its first saturated reading.
-2. It subtracts the drift of each readout channel and each row, as seen in the unlit border, whose own
-   jumps are left out.
+2. It subtracts the drift of each readout channel and each row, and any tilt from top to bottom, as seen
+   in the unlit border, whose own jumps are left out.
 3. It corrects nonlinearity, with a polynomial for each pixel.
 4. It cuts out cosmic ray jumps: rises, from one frame to the next, that are too far from the mean.
 5. It fits one slope to the clean segments, with the best weights for read noise and photon noise.
@@ -61,7 +61,7 @@ checks the fit against the true sky, and saves a picture of before and after:
 | `jump` | 4 | A jump was cut out |
 | `unknown` | 8 | There's no slope. Slope and uncertainty are NaN |
 | `bad_calibration` | 16 | Gain or read noise isn't positive and finite, or the result isn't a finite float. The pixel is unknown |
-| `drift_unmeasured` | 32 | For some frame, the border had no usable pixel, or only jumps, to show the drift of this pixel's channel or row. The pixel is still fitted, with that drift left in. In a [stripe](#stripes), a channel with no side columns has it too, and an unmeasured channel takes the mean drift of the others |
+| `drift_unmeasured` | 32 | For some frame, the border had no usable pixel, or only jumps, to show the drift of this pixel's channel or row. The pixel is still fitted, with that drift left in, apart from any [tilt](#drift-that-changes-down-the-frame). In a [stripe](#stripes), a channel with no side columns has it too, and an unmeasured channel takes the mean drift of the others |
 
 A wrong size or option is refused with a `ramps_Problem`, which `ramps_explain` puts in words. The
 images and any reading flags mustn't overlap each other or an input, and the call aborts if they
@@ -145,6 +145,24 @@ A channel that has no side columns, or whose side pixels give no usable rise in 
 plain mean of the channels that were measured, so only what it doesn't share with them is left in. If
 none was measured, all of the drift is.
 
+## Drift that changes down the frame
+A tilt is a drift that grows evenly from row to row. If there are side columns, it's subtracted in every
+row, however steep it is, and it isn't a jump. Those pixels have to span over a quarter of the frame's
+height, and no more than a sixth of them can be hit in one frame, or none if it has just two rows.
+
+These limits remain. The sizes are for 48 x 48 pixels with a border of four, a read noise of 10, and ten
+frames a second apart. Lit pixels gain 5 ± 1.23 counts a second, and the drift comes in the sixth frame.
+
+- **Drift that bends faster than the smoothing can follow is partly left in.** Apart from the tilt, a
+  row takes the mean drift of its pool, which by default has eleven rows. If the lower half of the frame
+  steps by 100 counts, the six nearest rows read from -1.89 to 11.74, with no flag. Rows at the frame's
+  edge suffer too, if the tilt there isn't the whole frame's. If the drift grows by 40 counts a row both
+  ways from the middle, 13 of the 40 lit rows are flagged `jump`, and the rest read from -4.09 to 13.86.
+  A lower `row_smoothing` follows more, but is [noisier](#errors-in-the-drift).
+- **With no side columns, a tilt is left in.** At 1 count a row, slopes run from 2.06 to 7.91, with no
+  flag. At 4, the top and bottom rows are so far apart that both are cut, and every lit pixel is flagged
+  `jump` and `drift_unmeasured`.
+
 ## A border with no read noise
 If a border pixel's read noise isn't positive and finite, its noise is measured from the border's own
 readings, without their hits. Lit slopes are then about as good as if you had given it. The pixel is
@@ -174,7 +192,8 @@ pool's median is taken for the drift:
   is flagged as unmeasured.
 
 A hit is clear if it stands out from the rest of its pool, so the limit comes sooner where those
-disagree among themselves: if some glow, or if rows drift apart faster than their pools can follow.
+disagree among themselves: if some glow, or if the rows' drift bends faster than their pools can
+follow.
 A hit is also missed in a pixel that has no clean rises to outnumber it, and then only the limit on
 far outliers in [NOTES.md](NOTES.md) keeps it out of the drift. In an exposure of two frames, that's
 every hit: none is flagged, and the limit is half of a row's pool but a quarter of a channel's.
@@ -311,6 +330,7 @@ memory.
 - That your exposure, lost frames and reading flags reach the proved code as you passed them.
 - How the border's kept rises are pooled, weighted and averaged into drift, and when else that's
   unmeasured. The proofs would still hold if no drift were subtracted at all.
+- That a tilt is subtracted in every row and isn't a jump, even with a few border pixels lost.
 - That a stripe's channel whose side columns show its drift has it subtracted, and isn't flagged, and
   that the others take the mean.
 - That clear hits on under half of a pool flag no other pixel, that the border's noise cancels from

@@ -25,8 +25,8 @@ import ./usable { ends_rise }
 // under half of a pool can't move far. They do move it to the edge of the noise, where unharmed
 // pixels can look hit, so the search is made afresh with the mean of what the first one kept.
 //
-// That second search is final. If it were repeated until nothing changed, then under a steep drift
-// from row to row, each row that was cut would skew the next one's pool, all the way down the
+// That second search is final. If it were repeated until nothing changed, then under a drift that
+// bends sharply, each row that was cut would skew the next one's pool, all the way down the
 // frame.
 pub fn measure_drift(
   exposure: Exposure,

@@ -185,6 +185,14 @@ pub inline fn Exposure.border_column(self, y: Int, at: Size) -> Int {
   if at < start { at } else { at + (end - start) }
 }
 
+// Which of row `y`'s border pixels is in side column number `side`, counting from the left.
+pub inline fn Exposure.side_index(self, y: Int, side: Size) -> Int {
+  proved require @is_valid() and side < @border.left + @border.right
+
+  between = @width - @border.left - @border.right
+  if side >= @border.left and @is_end(y) { side + between } else { side }
+}
+
 // Where a channel's pixels start and end among row `y`'s border pixels.
 pub inline fn Exposure.border_in_channel(self, y: Int, channel: Size) -> (Int, Int) {
   proved require @is_valid() and channel < @channels

@@ -64,7 +64,7 @@ fn Spread.of(layout: Exposure, usual: F64, steps: [Step], pixel: Size, rises: [F
   var left = List<F64>()
   for before, step in steps {
     drift = (step.channels[channel] else continue) + (step.rows[y] else continue)
-    left.push((rises[before + 1] else continue) - drift)
+    left.push((rises[before + 1] else continue) - drift - step.tilt * F64(y))
   }
 
   Spread { pixel, rises: left.size, noise: noise_of(left, usual) }

@@ -1,6 +1,6 @@
 // Works out one frame's drift from the border's rises. Each readout channel has its own, which the
 // top and bottom rows show, or in a stripe its side columns. What's left in the side columns is a
-// drift that a whole row shares.
+// drift that a whole row shares. The tilt is taken off before either is measured.
 //
 // `layout` is an exposure with no readings, so a rise that was left out can't reach this module.
 
@@ -8,11 +8,13 @@ import ./border { Rises, fills, is_unseen }
 import ./inputs { Exposure, Options }
 import ./pool { Average, ReadNoise, Sample, Samples, Tally, rounding }
 import ./shares
+import ./tilts
 
 // How far each channel and each row drifted since the frame before. It's zero if the detector has
 // no border to show any channel's, or any row's, and otherwise none where a pool has no usable
-// rise. `stand_in` is taken off a channel that has none.
-pub data Step { channels: List<F64?>, rows: List<F64?>, stand_in: F64 }
+// rise. `stand_in` is taken off a channel that has none. Every row, measured or not, also drifted
+// by `tilt` for each row that's above it.
+pub data Step { channels: List<F64?>, rows: List<F64?>, stand_in: F64, tilt: F64 }
 
 // The step of a frame that has no drift to measure.
 pub fn Step.still(layout: Exposure) -> Step {
@@ -23,6 +25,7 @@ pub fn Step.still(layout: Exposure) -> Step {
     channels: List<F64?>.filled(layout.channels, 0.0),
     rows: List<F64?>.filled(layout.height, 0.0),
     stand_in: 0.0,
+    tilt: 0.0,
   }
 }
 
@@ -49,7 +52,9 @@ pub fn Step.measure(
     result.shows_no_more_than(rises, layout)
   }
 
-  samples = noise.samples(layout, rises)
+  var samples = noise.samples(layout, rises)
+  tilt = tilts.measure(layout, samples, average)
+  tilts.take_off(edit samples, tilt)
 
   // The top rows are about half of a channel's pool. If they drifted away from the bottom, a wary
   // mean would leave them out of some channels and not of others.
@@ -61,7 +66,8 @@ pub fn Step.measure(
   }
 
   rows = row_steps(layout, options, samples, channels, average, 0, layout.height)
-  Step { channels, rows, stand_in: if layout.is_stripe() { mean_of_known(channels) } else { 0.0 } }
+  stand_in = if layout.is_stripe() { mean_of_known(channels) } else { 0.0 }
+  Step { channels, rows, stand_in, tilt }
 }
 
 fn mean_of_known(steps: [F64?]) -> F64 {
@@ -248,7 +254,7 @@ fn row_steps(
       // If a channel's drift isn't known, its pixels are left out, or that drift would be taken for
       // the row's, and reach the other channels.
       channel_drift = channel_drifts[at] else continue
-      sample = row[if at < left { at } else { row.size - (left + right) + at }] else continue
+      sample = row[layout.side_index(skipped + y, at)] else continue
       sides.push(sample.less(channel_drift))
     }
 

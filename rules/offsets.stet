@@ -18,6 +18,7 @@ pub spec fn offset(steps: [Step], channel: Int, y: Int, frame: Int) -> F64 {
   offset(steps, channel, y, frame - 1)
     + (measured(steps[frame - 1].channels, channel) else steps[frame - 1].stand_in)
     + (measured(steps[frame - 1].rows, y) else 0.0)
+    + steps[frame - 1].tilt * F64(y)
 }
 
 pub spec fn offsets_of(steps: [Step], channel: Int, y: Int, frames: Int) -> [F64] {

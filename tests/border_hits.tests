@@ -126,16 +126,11 @@ test "a hit on most of a pool is taken for drift" {
   expect images.slope == [0.0, 0.0, 100.0, 100.0, 0.0, 0.0]
 }
 
-test "a drift that's too steep for the pools at the frame's edge doesn't cost the other rows" {
+test "a steep drift from row to row costs no row, even at the frame's edge" {
   var scene = square()
-
-  // At worst, each of the three measurements skews the pools of five more rows.
-  (steepness, edge) = each((30, 10), (40, 10), (300, 15))
+  steepness = each(30, 40, 300)
   scene.add((frame, _, y) => if frame >= 5 { steepness * y } else { 0 })
-  images = scene.fit()
-  for y in edge..48 - edge {
-    expect shown(images, y * 48 + 24) == "5.00 ± 1.23" and images.flags[y * 48 + 24] == 0
-  }
+  expect_harmless(scene, 0, 0, (_, _) => false, "5.00 ± 1.23")
 }
 
 // Three channels, in which the top of the frame suddenly drifts away from the bottom.

@@ -18,6 +18,7 @@ fn step_at(scene: Scene, drift: Drift, pixel: Int, frame: Int) -> F64 {
   step = drift.steps[frame - 1]
   (step.channels[pixel % scene.width * scene.channels / scene.width] else 0.0)
     + (step.rows[pixel / scene.width] else 0.0)
+    + step.tilt * F64(pixel / scene.width)
 }
 
 // How many counts the pixel's furthest kept rise is from their mean.

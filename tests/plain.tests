@@ -15,6 +15,7 @@ data Method {
   usual_noise: F64?,
   shown_noise: Map<Int, F64> = Map(),
   is_wary: Bool = false,
+  tilt: F64 = 0.0,
 }
 
 // The border is searched with the medians' drift, and then again with the means of what that kept.
@@ -45,15 +46,61 @@ pub fn answers(scene: Scene) -> List<Answer> {
 }
 
 // How far each channel and each row drifted from the last frame that wasn't skipped to this one.
-data Step { frame: Int, channels: List<F64?>, rows: List<F64?> }
+data Step { frame: Int, tilt: F64, channels: List<F64?>, rows: List<F64?> }
 
 fn drift_steps(scene: Scene, method: Method) -> List<Step> {
   method.frames[min(1, method.frames.size)..].map(frame => {
-    channels = channel_steps(scene, method, frame)
-    for_rows = Method { ..method, is_wary: method.frames.size == 2 }
+    tilt = tilt_of(scene, method, frame)
+    channels = channel_steps(scene, Method { ..method, tilt }, frame)
+    for_rows = Method { ..method, tilt, is_wary: method.frames.size == 2 }
     rows = List.filled_by(scene.height, y => row_step(scene, for_rows, frame, channels, y))
-    Step { frame, channels, rows }
+    Step { frame, tilt, channels, rows }
   })
+}
+
+fn tilt_of(scene: Scene, method: Method, frame: Int) -> F64 {
+  columns = List
+    .filled_by(scene.width, x => x)
+    .filter(x => not (scene.border.left <= x < scene.width - scene.border.right))
+    .map(
+      x => List
+        .filled_by(scene.height, y => y)
+        .filter_map(y => border_rise(scene, method, frame, x, y))
+    )
+    .filter(column => column.size > 1)
+  if columns.all(column => column[column.size - 1].y - column[0].y + 1 <= scene.height / 4) {
+    return 0.0
+  }
+
+  // Each of these has what a pixel gained on one further up, and `y` is how much further.
+  pairs = columns.flat_map(column => {
+    apart = (column.size + 7) / 8
+    List.filled_by(column.size - apart, at => {
+      (upper, lower) = (column[at], column[at + apart])
+      Point {
+        ..lower.less(upper.rise),
+        y: lower.y - upper.y,
+        noise: (upper.noise * upper.noise + lower.noise * lower.noise).sqrt(),
+        weight: upper.weight * lower.weight / (upper.weight + lower.weight),
+      }
+    })
+  })
+
+  tilts = pairs.map(pair => pair.rise / F64(pair.y))
+  pixels = columns.sum(column => column.size)
+  rough = tilts
+      .filter(tilt => 2 * tilts.count(other => other * tilt >= tilt * tilt) >= pixels)
+      .max_by(tilt => tilt.abs())
+    else 0.0
+  distance = tilts.map(tilt => (tilt - rough).abs()).sorted_by(own => own)[(tilts.size - 1) / 2]
+  has_hits = method.is_median or method.frames.size == 2
+  if has_hits and 8.0 * distance >= rough.abs() * F64(tilts.size).sqrt() { return 0.0 }
+
+  near = pairs.filter(
+    pair => (pair.rise - rough * F64(pair.y)).abs() <= max(6.6 * pair.noise, 3.0) + 1e-6
+  )
+  if near.is_empty() { return rough }
+  weighted_mean(near) / weighted_mean(near.map(pair => Point { ..pair, rise: F64(pair.y) }))
 }
 
 // What a pixel gained between its readings in two frames.
@@ -97,7 +144,7 @@ fn shown_noise(scene: Scene, method: Method, steps: [Step]) -> Map<Int, F64> {
 
     rises = steps.filter_map(step => {
       point = try border_rise(scene, method, step.frame, x, y)
-      point.rise - (try step.channels[point.channel]) - (try step.rows[y])
+      point.rise - (try step.channels[point.channel]) - (try step.rows[y]) - step.tilt * F64(y)
     })
 
     end = if y < scene.border.top { "top" } else { "bottom" }
@@ -167,7 +214,8 @@ fn corrected_rises(scene: Scene, steps: [Step], pixel: Int) -> (List<Rise>, Bool
   (x, y) = (pixel % scene.width, pixel / scene.width)
   var levels = List<(Int, F64)>(), drift = 0.0, is_measured = true
   for frame, reading in usable_readings(scene, pixel) {
-    if steps.first_where(step => step.frame == frame) is some(Step { channels, rows, .. }) {
+    if steps.first_where(step => step.frame == frame) is some(Step { tilt, channels, rows, .. }) {
+      drift += tilt * F64(y)
       for step in [channels[channel_of(scene, x)], rows[y]] {
         if step is some(counts) { drift += counts } else { is_measured = false }
       }
@@ -231,7 +279,7 @@ fn border_rise(scene: Scene, method: Method, frame: Int, x: Int, y: Int) -> Poin
 
   readings = usable_readings(scene, pixel)
   earlier = try method.frames.last_where(other => other < frame)
-  rise = (try readings[frame]) - (try readings[earlier])
+  rise = (try readings[frame]) - (try readings[earlier]) - method.tilt * F64(y)
   (own, usual) = (F64(scene.read_noise[pixel]), method.usual_noise else 0.0)
   noise = if own > 0.0 { own } else { method.shown_noise.get(pixel) else usual }
   weight = if noise > 0.0 { min(usual * usual / (noise * noise), 1.0) } else { 1.0 }

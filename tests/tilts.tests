@@ -68,3 +68,40 @@ test "with no side columns, a tilt is left in, or is taken for jumps" {
 
   expect_lit(tilted(48, ends, 5, y => 500 + 4 * y), 5.0, flag_jump | flag_drift_unmeasured)
 }
+
+// The slope and flags of the middle of each lit row.
+fn lit_rows(scene: Scene) -> (List<F32>, List<u32>) {
+  (images, pixels) = (scene.fit(), List.filled_by(40, at => (4 + at) * 48 + 24))
+  (pixels.map(pixel => images.slope[pixel]), pixels.map(pixel => images.flags[pixel]))
+}
+
+test "a drift that starts partway down the frame isn't taken for a tilt, and doesn't hide one" {
+  tilt = each(0, 300, -40)
+  scene = tilted(48, all_round, 5, y => tilt * y + if y >= 24 { 1000 } else { 0 })
+  (slopes, flags) = lit_rows(scene)
+  for at, slope in slopes {
+    expect slope.is_near(5.0, 0.005)
+    expect flags[at] == if 4 + at is 23 | 24 { flag_jump } else { 0 }
+  }
+}
+
+// README.md gives these sizes.
+test "drift that bends faster than the smoothing can follow is partly left in" {
+  (is_step, lowest, highest, jumps) = each((true, -1.89, 11.74, 0), (false, -4.09, 13.86, 13))
+  scene = tilted(48, all_round, 5, y => if is_step { 100 * (y / 24) } else { 40 * (y - 24).abs() })
+  (slopes, flags) = lit_rows(scene)
+  sorted = slopes.map(slope => F64(slope)).sorted_by(slope => slope)
+  expect sorted[0].is_near(lowest, 0.005) and sorted[39].is_near(highest, 0.005)
+  expect flags.count(own => own == flag_jump) == jumps
+}
+
+// README.md gives this limit.
+test "side pixels have to span over a quarter of the frame to show a tilt" {
+  (rows, slope) = each((13, F32(5)), (12, 4.25))
+  var scene = tilted(48, Border { left: 4 }, 5, y => 2 * y)
+  for pixel in rows * 48..48 * 48 {
+    if pixel % 48 < 4 { scene.flags[pixel] = flag_do_not_use }
+  }
+
+  expect scene.fit().slope[24].is_near(slope, 0.005)
+}
