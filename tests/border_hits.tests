@@ -254,3 +254,19 @@ test "a border with no read noise doesn't borrow that of a row that's ruled out"
   expect images.flags[12 * 48 + 24] == 0
   expect shown(images, 12 * 48 + 24) == "5.00 ± 1.23"
 }
+
+test "a sudden drift of rows isn't a jump where two opposite corners are lost" {
+  // The bottom half steps away from the top, so there's no tilt to take off.
+  var scene = steady(128, 128, 10, Border { top: 4, bottom: 4, left: 4, right: 4 }, 100)
+  scene.channels = 4
+  scene.options.row_smoothing = each(0, 5)
+  scene.add((frame, _, y) => if frame >= 5 and y >= 64 { 1000 } else { 0 })
+  for pixel in [127, 127 * 128] { scene.flags[pixel] = flag_do_not_use }
+  images = scene.fit()
+  for y in 4..124 {
+    if scene.options.row_smoothing > 0 and y is 63 | 64 { continue }
+    for x in 4..124 {
+      expect images.flags[y * 128 + x] == 0 and images.slope[y * 128 + x].is_near(100.0, 0.005)
+    }
+  }
+}
