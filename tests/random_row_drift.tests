@@ -126,6 +126,50 @@ test "a tilt is subtracted in every row, and isn't a jump, though a few border p
   }
 }
 
+// Each row has its own drift, which takes no smoothing to follow.
+fn ragged_scene(edit rng: random.Rng) -> Scene {
+  var scene = level_scene(rng.between(2, 16), edit rng)
+  scene.options.row_smoothing = 0
+  (height, most) = (scene.height, if rng.chance(0.5) { 50 } else { 500 })
+  by_row = List.filled_by(scene.frames * height, _ => rng.between(-most, most))
+  scene.add((frame, _, y) => by_row[frame * height + y])
+  scene
+}
+
+fn expect_measured_rows_right(scene: Scene, lost: [Int]) {
+  images = scene.fit()
+  for y, pool in row_pools(scene) {
+    if pool.any(pixel => not lost.has(pixel)) { expect_row_right(scene, images, y, lost, 0) }
+  }
+}
+
+test "however the rows drift, losing a few border pixels spoils no row that has any left" (
+  seed: u64,
+) {
+  set_time_limit(120s)
+  var rng = random.new(seed)
+  for _ in 0..10 {
+    var scene = ragged_scene(edit rng)
+    lost = a_few(scene, edit rng)
+    lose(edit scene, lost, edit rng)
+    expect_measured_rows_right(scene, lost)
+  }
+}
+
+test "nor does ruling out many, so long as the channels have one whole row in common" (seed: u64) {
+  set_time_limit(120s)
+  var rng = random.new(seed)
+  for _ in 0..10 {
+    var scene = ragged_scene(edit rng)
+    (share, whole) =
+      (0.6 * rng.float(), if scene.border.top > 0 { 0 } else { rng.below(scene.height) })
+    lost =
+      pixels_where(scene, (x, y) => y != whole and not scene.is_lit(x, y) and rng.chance(share))
+    for pixel in lost { scene.flags[pixel] = flag_do_not_use }
+    expect_measured_rows_right(scene, lost)
+  }
+}
+
 test "with noise, and some of the border ruled out, tilts add no scatter and no flags" {
   set_time_limit(120s)
   (frames, steepness) = (each(2, 10), each(2.0, 60.0))
