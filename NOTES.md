@@ -73,7 +73,7 @@
 - Channels are only compared within a row, so that each takes the same share of the top and bottom
   rows' own drift. In a frame where a pixel of those gives no rise, because it's cut, saturated or
   ruled out, what the side columns show of that drift is taken off first, if that more than halves
-  their scatter. Channels that have no usable row in common, even by way of other channels, can still
+  their scatter, or in an exposure of two frames, if it lessens it. Channels that have no usable row in common, even by way of other channels, can still
   take different shares, with no flag.
 - A stripe's channels are only compared within a row too, with the same exception. What the side columns
   show of the rows' drift is always taken off before its far outliers are judged. If the only rows

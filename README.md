@@ -161,7 +161,8 @@ frames a second apart. Lit pixels gain 5 ± 1.23 counts a second, and the drift 
   A lower `row_smoothing` follows more, but is [noisier](#errors-in-the-drift).
 - **With no side columns, a tilt is left in.** At 1 count a row, slopes run from 2.06 to 7.91, with no
   flag. At 4, the top and bottom rows are so far apart that both are cut, and every lit pixel is flagged
-  `jump` and `drift_unmeasured`.
+  `jump` and `drift_unmeasured`. Any other drift between top and bottom does the same if none of their
+  rows has a side pixel left in its pool.
 
 ## A border with no read noise
 If a border pixel's read noise isn't positive and finite, its noise is measured from the border's own
@@ -330,7 +331,8 @@ memory.
 - That your exposure, lost frames and reading flags reach the proved code as you passed them.
 - How the border's kept rises are pooled, weighted and averaged into drift, and when else that's
   unmeasured. The proofs would still hold if no drift were subtracted at all.
-- That a tilt is subtracted in every row and isn't a jump, even with a few border pixels lost.
+- That a tilt is subtracted in every row and isn't a jump, and that losing a few border pixels leaves
+  the drift measured, however the rows drift.
 - That a stripe's channel whose side columns show its drift has it subtracted, and isn't flagged, and
   that the others take the mean.
 - That clear hits on under half of a pool flag no other pixel, that the border's noise cancels from

@@ -119,6 +119,11 @@ const far = 3.0
 // The interquartile range of a pixel's rises, for each count of its read noise.
 const range_per_noise = 1.9
 
+// Whether a rise is further from `center` than its pixel's read noise accounts for.
+pub fn Sample.is_far_from(self, center: F64) -> Bool {
+  (@rise - center).abs() > far * range_per_noise * @read_noise + rounding
+}
+
 // Adds up the rises that aren't far outliers.
 pub fn Fence.tally(self, samples: [Sample]) -> Tally {
   // Readings are whole counts, so a quiet border's quartiles can be equal.

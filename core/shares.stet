@@ -7,7 +7,7 @@
 import ../rules/offsets { channel_at }
 import ./border { column_of, fills, is_unseen }
 import ./inputs { Exposure }
-import ./pool { Average, Sample, Samples, Tally }
+import ./pool { Average, Sample, Samples, Tally, median }
 
 // A round leaves at most 7/8 of the error if one row in eight is whole, and usually far less.
 const rounds = 64
@@ -81,6 +81,55 @@ fn mean_above(channel: [Tally], others: [Tally]) -> F64? {
   }
 
   gaps.mean()
+}
+
+// A guess at each channel's step that no drift of rows can move. It's `link_up` by medians, so no
+// row has to be left out as an outlier, and a few hits do no harm.
+pub fn line_up(layout: Exposure, samples: Samples) -> List<F64?> {
+  proved require layout.is_valid() and fills(samples, layout)
+  claim result.size == layout.channels
+
+  pooled = List.filled_by(layout.height, y => y).filter(y => layout.measures_channels(y))
+  by_channel =
+    List.filled_by(layout.channels, channel => row_medians(layout, samples, pooled, channel))
+  var steps = by_channel.map(rises => median(rises.filter_map(rise => rise)))
+  var waiting = List
+    .filled_by(layout.channels, channel => channel)
+    .filter(channel => steps[channel] is not none)
+  var shown = List<F64?>.filled(pooled.size, none)
+  while not waiting.is_empty() {
+    decreases waiting.size
+
+    next = waiting.find_where(channel => median_above(by_channel[channel], shown) is not none)
+    channel = waiting.remove(next else 0)
+    steps[channel] = median_above(by_channel[channel], shown) else steps[channel]
+    step = steps[channel] else continue
+    for at, own in by_channel[channel] {
+      if shown[at] is none { shown[at] = own.map(rise => rise - step) }
+    }
+  }
+
+  steps
+}
+
+// A channel's median rise in each of the rows `pooled`.
+fn row_medians(layout: Exposure, samples: Samples, pooled: [Int], channel: Size) -> List<F64?> {
+  proved require layout.is_valid() and fills(samples, layout) and channel < layout.channels
+  proved require every y in pooled { 0 <= y < layout.height }
+  claim result.size == pooled.size
+
+  pooled.map(y => {
+    (first, end) = layout.border_in_channel(y, channel)
+    median(samples[y][first..end].filter_map(known => known?.rise))
+  })
+}
+
+fn median_above(channel: [F64?], others: [F64?]) -> F64? {
+  proved require channel.size == others.size
+
+  var gaps = List<F64>()
+  for at, own in channel { gaps.push((own else continue) - (others[at] else continue)) }
+  median(gaps)
 }
 
 // Adds up a channel's rises in each of the rows `pooled`, without the channel's far outliers.

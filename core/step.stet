@@ -6,7 +6,7 @@
 
 import ./border { Rises, fills, is_unseen }
 import ./inputs { Exposure, Options }
-import ./pool { Average, ReadNoise, Sample, Samples, Tally, rounding }
+import ./pool { Average, ReadNoise, Sample, Samples, Tally, median, rounding }
 import ./shares
 import ./tilts
 
@@ -56,13 +56,10 @@ pub fn Step.measure(
   tilt = tilts.measure(layout, samples, average)
   tilts.take_off(edit samples, tilt)
 
-  // The top rows are about half of a channel's pool. If they drifted away from the bottom, a wary
-  // mean would leave them out of some channels and not of others.
-  channels_average = if average is :wary_mean { Average.mean } else { average }
   channels = if layout.is_stripe() and average is not :median {
     stripe_means(layout, options, samples, average)
   } else {
-    channel_steps(layout, options, samples, channels_average)
+    channel_steps(layout, options, samples, average)
   }
 
   rows = row_steps(layout, options, samples, channels, average, 0, layout.height)
@@ -79,10 +76,6 @@ fn mean_of_known(steps: [F64?]) -> F64 {
   tally.mean() else 0.0
 }
 
-// The rows' drift is itself measured against the channels', so where rows have different side
-// pixels, a round may only halve the error. Most frames stop after one or two.
-const max_levelings = 6
-
 // The top and bottom rows have their rows' drift too. That does no harm while each channel takes
 // the same share of it, but a median takes one row's or another's, and a missing rise leaves a row
 // short of pixels. So then the channels are measured again, with the rows' drift taken off. The
@@ -97,52 +90,130 @@ fn channel_steps(
   claim result.size == layout.channels
 
   (height, top, bottom) = (layout.height, layout.border.top, layout.border.bottom)
-  is_stripe = layout.is_stripe()
-  if top + bottom == 0 and not is_stripe { return List<F64?>.filled(layout.channels, 0.0) }
-
-  var taken_off = List<F64?>.filled(height, 0.0)
-  var best = measure_pools(layout, samples, taken_off, average)
+  if top + bottom == 0 and not layout.is_stripe() { return List<F64?>.filled(layout.channels, 0.0) }
 
   // Every row shares a lone channel's drift, so the side columns can measure all of it.
-  has_sides = layout.border.left + layout.border.right > 0
+  (level, has_sides) =
+    (List<F64?>.filled(height, 0.0), layout.border.left + layout.border.right > 0)
   if layout.channels == 1 {
-    return if has_sides { [best.steps[0] else 0.0] } else { best.steps }
+    // The top rows are about half of the pool. If they drifted away from the bottom, a wary mean
+    // would leave them out.
+    steps =
+      measure_pools(layout, samples, level, if average is :median { :median } else { :mean }).steps
+    return if has_sides { [steps[0] else 0.0] } else { steps }
   }
 
+  // Until the hits have been cut, only medians can tell the rows' drift.
+  leveling = if average is :mean { Average.mean } else { Average.median }
+  unleveled = measure_pools(layout, samples, level, leveling)
   is_uneven =
-    average is :median or lacks_a_rise(samples[..top]) or lacks_a_rise(samples[height - bottom..])
-  levelings = if is_uneven { max_levelings } else { 0 }
+    leveling is :median or lacks_a_rise(samples[..top]) or lacks_a_rise(samples[height - bottom..])
+  best = if is_uneven and has_sides {
+    best_leveled(layout, options, samples, leveling, unleveled)
+  } else {
+    unleveled
+  }
+
+  // That leaves any drift that's under the noise. Even with no gap, weights make the shares differ.
+  if average is :median { best.steps } else { shares.even_out(layout, samples, best.rows) }
+}
+
+// The rows' drift is measured against a guess at the channels'. If that puts the left and right
+// sides far apart, as when their medians come from different rows, no round may bring them
+// together. A guess that's lined up row by row can't do that, but many hits can mislead it. So it
+// comes second, and has to do much better.
+fn best_leveled(
+  layout: Exposure,
+  options: Options,
+  samples: Samples,
+  average: Average,
+  unleveled: Pools,
+) -> Pools {
+  proved require layout.is_valid() and options.is_valid() and fills(samples, layout)
+  proved require unleveled.suit(layout)
+  claim result.suit(layout)
+
+  // A stripe's channels may share too few rows to move a median, so they start out compared in
+  // those.
+  guess = if layout.is_stripe() {
+    shares.link_up(layout, samples, unleveled.rows, :wary_mean)
+  } else {
+    unleveled.steps
+  }
+
+  first = leveled(layout, options, samples, average, unleveled, guess)
+  if first.strays == 0 { return first }
+
+  second = leveled(layout, options, samples, average, unleveled, shares.line_up(layout, samples))
+  if second.strays <= first.strays / 2 { second } else { first }
+}
+
+// Where rows have different side pixels, a round may only halve the error. Most frames stop after
+// one or two.
+const max_levelings = 6
+
+// Measures the rows and the channels in turn, for as long as that helps.
+fn leveled(
+  layout: Exposure,
+  options: Options,
+  samples: Samples,
+  average: Average,
+  take unleveled: Pools,
+  take first_guess: List<F64?>,
+) -> Pools {
+  proved require layout.is_valid() and options.is_valid() and fills(samples, layout)
+  proved require unleveled.suit(layout) and first_guess.size == layout.channels
+  claim result.suit(layout)
 
   // What looks like the rows' drift may be a hit in a corner, or noise, so it has to explain the
   // channels' pools better. A median's scatter includes the hits, which nothing would halve.
   margin = if average is :median { 1.0 } else { 2.0 }
-
-  // A stripe's channels may share too few rows to move a median, so they start out compared in
-  // those.
-  var guess = if is_stripe {
-    shares.link_up(layout, samples, taken_off, :wary_mean)
-  } else {
-    best.steps
+  var best = unleveled, guess = first_guess
+  for _ in 0..max_levelings {
+    rows = pooled_row_steps(layout, options, samples, guess, average)
+    next = measure_pools(layout, samples, rows, average)
+    if not (margin * next.scatter + rounding < best.scatter) { break }
+    guess = next.steps
+    best = next
   }
 
-  for _ in 0..levelings {
-    rows = if is_stripe {
-      row_steps(layout, options, samples, guess, average, 0, height)
-    } else {
-      row_steps(layout, options, samples, guess, average, 0, top)
-        + List<F64?>.filled(height - top - bottom, none)
-        + row_steps(layout, options, samples, guess, average, height - bottom, height)
+  best
+}
+
+// The steps of the rows that the channels' pools are in.
+fn pooled_row_steps(
+  layout: Exposure,
+  options: Options,
+  samples: Samples,
+  channels: [F64?],
+  average: Average,
+) -> List<F64?> {
+  proved require layout.is_valid() and options.is_valid() and fills(samples, layout)
+  proved require channels.size == layout.channels
+  claim result.size == layout.height
+
+  (height, top, bottom) = (layout.height, layout.border.top, layout.border.bottom)
+  if layout.is_stripe() {
+    return row_steps(layout, options, samples, channels, average, 0, height)
+  }
+
+  var rows = row_steps(layout, options, samples, channels, average, 0, top)
+    + List<F64?>.filled(height - top - bottom, none)
+    + row_steps(layout, options, samples, channels, average, height - bottom, height)
+
+  // A top or bottom row that has lost its side pixels still shows its drift in the others.
+  for y, row in samples {
+    if not layout.is_end(y) or rows[y] is not none { continue }
+
+    var rises = List<F64>()
+    for x, known in row {
+      rises.push((known else continue).rise - (channels[layout.channel_of(x)] else continue))
     }
 
-    leveled = measure_pools(layout, samples, rows, average)
-    if not (margin * leveled.scatter + rounding < best.scatter) { break }
-    guess = leveled.steps
-    best = leveled
-    taken_off = rows
+    rows[y] = median(rises)
   }
 
-  // That leaves any drift that's under the noise. Even with no gap, weights make the shares differ.
-  if average is :mean { shares.even_out(layout, samples, taken_off) } else { best.steps }
+  rows
 }
 
 // Comparing channels within a row cancels the rows' drift, but that can still hide an outlier, or
@@ -174,15 +245,20 @@ fn stripe_means(
 
 fn lacks_a_rise(rows: [List<Sample?>]) -> Bool { rows.any(row => row.any(known => known is none)) }
 
-// Each channel's step, and the total distance of the rises from their channels' steps.
-data Pools { steps: List<F64?>, scatter: F64 }
+// Each channel's step, once `rows` is taken off. `scatter` is the total distance of the rises from
+// their channels' steps, and `strays` is how many are further than their noise accounts for.
+data Pools { rows: List<F64?>, steps: List<F64?>, scatter: F64 = 0.0, strays: Int = 0 }
+
+spec fn Pools.suit(self, layout: Exposure) -> Bool {
+  @rows.size == layout.height and @steps.size == layout.channels
+}
 
 // Averages the rises of each channel's pool, less `rows`.
 fn measure_pools(layout: Exposure, samples: Samples, rows: [F64?], average: Average) -> Pools {
   proved require layout.is_valid() and fills(samples, layout) and rows.size == layout.height
-  claim result.steps.size == layout.channels
+  claim result.suit(layout)
 
-  var pools = Pools { steps: [], scatter: 0.0 }, pool = List<Sample>()
+  var pools = Pools { rows: copy rows, steps: [] }, pool = List<Sample>()
   for channel in 0..layout.channels {
     pool.clear()
     for y, row in samples {
@@ -197,6 +273,7 @@ fn measure_pools(layout: Exposure, samples: Samples, rows: [F64?], average: Aver
     step = average.of(pool)
     if step is some(center) {
       for sample in pool { pools.scatter += (sample.rise - center).abs() }
+      pools.strays += pool.count(sample => sample.is_far_from(center))
     }
 
     pools.steps.push(step)

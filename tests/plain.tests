@@ -295,30 +295,82 @@ fn channel_steps(scene: Scene, method: Method, frame: Int) -> List<F64?> {
   }
 
   var pools = channel_pools(scene, method, frame, _ => 0.0)
-  if pools.size == 1 and pools[0].is_empty() and scene.border.left + scene.border.right > 0 {
-    return [0.0]
-  }
+  has_sides = scene.border.left + scene.border.right > 0
+  if pools.size == 1 and pools[0].is_empty() and has_sides { return [0.0] }
 
   is_short = List
     .filled_by(method.cut.size, pixel => (pixel % scene.width, pixel / scene.width))
     .any(((x, y)) => is_end(scene, y) and border_rise(scene, method, frame, x, y) is none)
-  rounds = if scene.channels > 1 and (method.is_median or is_short) { 6 } else { 0 }
-  for round in 0..rounds {
-    steps = if is_stripe(scene) and round == 0 {
+  leveling = Method { ..method, is_median: method.is_median or method.frames.size == 2 }
+  if scene.channels > 1 and has_sides and (leveling.is_median or is_short) {
+    guess = if is_stripe(scene) {
       compare_in_rows(Method { ..method, is_wary: true }, pools)
     } else {
-      pools.map(rises => average(method, rises))
+      pools.map(rises => average(leveling, rises))
     }
 
-    leveled =
-      channel_pools(scene, method, frame, y => row_step(scene, method, frame, steps, y) else 0.0)
-    limit = (scatter(method, pools) - 1e-6) / if method.is_median { 1.0 } else { 2.0 }
-    if scatter(method, leveled) >= limit { break }
-    pools = leveled
+    first = level_pools(scene, leveling, frame, pools, guess)
+    second = level_pools(scene, leveling, frame, pools, compare_row_medians(pools))
+    (before, after) = (strays(leveling, first), strays(leveling, second))
+    pools = if before > 0 and 2 * after <= before { second } else { first }
   }
 
   if method.is_median or scene.channels == 1 { return pools.map(rises => average(method, rises)) }
   fit_channels_and_rows(scene, pools.flat_map(rises => without_outliers(method, rises)))
+}
+
+// Takes the rows' drift off the channels' pools, while that brings each closer together.
+fn level_pools(
+  scene: Scene,
+  method: Method,
+  frame: Int,
+  given: [List<Point>],
+  guess: [F64?],
+) -> List<List<Point>> {
+  var pools = copy given, steps = copy guess
+  for _ in 0..6 {
+    leveled = channel_pools(scene, method, frame, y => {
+      if row_step(scene, method, frame, steps, y) is some(step) { return step }
+
+      row = given.flat_map(pool => pool.filter(point => point.y == y))
+      if row.is_empty() {
+        0.0
+      } else {
+        median(row.map(point => point.rise - (steps[point.channel] else 0.0)))
+      }
+    })
+
+    limit = (scatter(method, pools) - 1e-6) / if method.is_median { 1.0 } else { 2.0 }
+    if scatter(method, leveled) >= limit { break }
+    pools = leveled
+    steps = pools.map(rises => average(method, rises))
+  }
+
+  pools
+}
+
+fn strays(method: Method, pools: [List<Point>]) -> Int {
+  pools.sum(pool => {
+    center = average(method, pool) else return 0
+    pool.count(point => (point.rise - center).abs() > 5.7 * point.noise + 1e-6)
+  })
+}
+
+// Compares each channel's median in a row with that of the first channel to be known there.
+fn compare_row_medians(pools: [List<Point>]) -> List<F64?> {
+  var steps = List<F64?>.filled(pools.size, none), known = Map<Int, F64>()
+  var left = pools.filter(pool => not pool.is_empty())
+  while not left.is_empty() {
+    linked = left.find_where(pool => pool.any(point => known.has(point.y)))
+    own = left.remove(linked else 0)
+    rows = own.group_by(point => point.y).map((y, row) => (y, median(row.map(point => point.rise))))
+    gaps = rows.filter_map(((y, rise)) => rise - (try known.get(y)))
+    step = median(if linked is none { rows.map(row => row.1) } else { gaps })
+    steps[own[0].channel] = step
+    for (y, rise) in rows { _ = known.get_or_insert(y, rise - step) }
+  }
+
+  steps
 }
 
 // Fits the channels to what the rows leave, and the rows to what the channels leave, in turn.

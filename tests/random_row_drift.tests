@@ -87,7 +87,8 @@ fn lose(edit scene: Scene, pixels: [Int], edit rng: random.Rng) {
       1 => scene.rule_out(0, (frame, x, y) => frame == at and (x, y) == place)
       2 => scene.set(at, place.0, place.1, 65_535)
       else => {
-        counts = rng.between(3000, 9000) * if rng.chance(0.7) { 1 } else { -1 }
+        // Two hits that differed by less than the noise could move the tilt by as little.
+        counts = 1000 * rng.between(3, 9) * if rng.chance(0.7) { 1 } else { -1 }
         scene.add((frame, x, y) => if frame >= at and (x, y) == place { counts } else { 0 })
       }
     }
@@ -137,6 +138,11 @@ fn ragged_scene(edit rng: random.Rng) -> Scene {
 }
 
 fn expect_measured_rows_right(scene: Scene, lost: [Int]) {
+  // README.md gives this limit: the top and bottom rows' drift has to be measured in one of them.
+  corners =
+    side_pixels(scene).filter(pixel => not scene.is_lit(scene.border.left, pixel / scene.width))
+  if not corners.is_empty() and corners.all(pixel => lost.has(pixel)) { return }
+
   images = scene.fit()
   for y, pool in row_pools(scene) {
     if pool.any(pixel => not lost.has(pixel)) { expect_row_right(scene, images, y, lost, 0) }
