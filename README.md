@@ -260,6 +260,34 @@ where they matter most.
 - **Channels are only compared within a row.** If their pools have no usable row in common, or only rows
   that are far outliers, the rows' drift is taken for a difference between the channels.
 
+## Very faint pixels
+A pixel's photon noise goes by its own slope, since one ramp can't tell a few electrons from none. So a
+very faint pixel that happens to read low also gets an uncertainty that's too small, with no flag.
+
+That matters when a pixel collects only a few electrons in all, and the ramp is long or quiet enough for
+their noise to rival the read noise. These are from simulated light:
+
+| Frames | Read noise | Gain | Counts a frame | Scatter, in uncertainties | Weighted mean / truth |
+|-:|-:|-:|-:|-:|-:|
+| 100 | 3 | 1 | 0.04 | 1.3 | 0.65 |
+| 100 | 1 | 1 | 0.04 | 1.9 | 0.50 |
+| 1,000 | 10 | 2 | 0.003 | 1.1 | 0.80 |
+| 100 | 10 | 2 | 0.05 | 1.0 | 0.90 |
+| 100 | 3 | 1 | 1 | 1.0 | 0.99 |
+
+The slopes themselves aren't biased. **So combine faint slopes by a plain mean, and don't weight each by
+its own uncertainty.** The uncertainty of that mean is the rms of theirs, over the square root of their
+number. If exposures differ in length or noise, use weights that don't depend on the slope that's being
+weighted, such as one over the mean squared uncertainty of many similar pixels in that exposure.
+
+## An offset in the first frame
+Drift counts from the first frame that isn't skipped, so an offset that's already there isn't subtracted.
+That includes drift that came during lost frames at the start. It does no harm to a linear pixel, but
+nonlinearity is corrected as if the offset were charge. With a square term of 0.000005, an offset of 500
+counts makes a slope of 5000 read 5021, which is 0.4% high, with no flag.
+
+**Put such an offset into the bias,** so that the bias is what an empty pixel reads in that first frame.
+
 ## What's proved
 For every input, the following holds of what all three fits write. The main claims are in
 [ramps.stet](ramps.stet) and [proved.stet](proved.stet), and their terms are in [rules/](rules).
