@@ -1,10 +1,7 @@
 # Notes
 
 ## Open questions about the spec
-- **Is 1 the right fullness for a pixel that saturated?** The ticket asks for the highest level that a
-  pixel reached, but rule 2 forbids using what a saturated reading holds. The readings before it would
-  make a full pixel look part empty, and leave it unmasked. So such a pixel gets exactly 1, even if its
-  first reading is saturated, and fullness doesn't show how far past saturation it went.
+None.
 
 ## Rules that must always hold
 1. A jump that was detected, in a lit pixel or a border pixel, contributes to no pixel's slope, even
@@ -92,6 +89,7 @@
 - Border pixels are fitted and flagged like any others, except that their jumps are settled before
   the final drift is measured, against an estimate of it.
 - An `unknown` flag that the caller set is kept, but only `do_not_use` stops a pixel from being fitted.
+- A pixel that saturated has a fullness of exactly 1, even if its first reading is saturated.
 - A reading that's ruled out plays no part in fullness, by rule 9. A pixel with no others gets NaN.
 - A bias that isn't finite, or isn't below the saturation level, gives a fullness of NaN even if the
   pixel saturated.
