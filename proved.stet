@@ -8,13 +8,15 @@ import ./core/border {
   jumps_at, lit_width, rises_at,
 }
 import ./core/border_jumps {
-  estimate_drift, lists_jumps, measure_drift, read_noise_of, search, search_against,
+  estimate_drift, lists_jumps, mean_drift, measure_drift, read_noise_of, search, usual_read_noise,
 }
 import ./core/drift { Drift }
 import ./core/gaps { frame_before, frames_left }
 import ./core/inputs { Calibration, Exposure, Options }
 import ./core/pool { Average, ReadNoise }
 import ./core/quality { flag_drift_unmeasured, has }
+import ./core/shown_noise { frames_before, noise_shown, row_spreads, spreads, suit }
+import ./core/step { Step }
 import ./core/usable {
   ends_rise, has_saturated, has_usable_pair, is_usable, last_present, rules_out, saturates, skips,
 }
@@ -116,20 +118,16 @@ pub proof fn other_readings_are_ignored(
   same_estimate(a, b, calibration, options, flags)
   first = measure_drift(a, calibration, options, flags)
   second = measure_drift(b, calibration, options, flags)
-  method =
-    search_against(a, calibration, options, flags, estimate_drift(a, calibration, options, flags))
+  method = Search {
+    estimate: estimate_drift(a, calibration, options, flags).steps,
+    usual_noise: usual_read_noise(a.layout(), calibration, flags),
+    shown_noise: estimate_drift(a, calibration, options, flags).shown_noise,
+    threshold: options.jump_threshold,
+  }
+
   same_after_search(a, b, calibration, flags, method, first.references, second.references)
   noise = read_noise_of(a.layout(), calibration, flags)
-  same_steps(
-    a,
-    b,
-    options,
-    noise,
-    first.references,
-    second.references,
-    Average.for_frames(frames_left(a)),
-  )
-  same_frames(a, b)
+  same_mean_drift(a, b, options, noise, first.references, second.references)
   same_lists(a, b, calibration, method, first.references, second.references, x, y)
   same_answer(a, b, calibration, options, first, second, x, y, given)
 }
@@ -297,6 +295,43 @@ pub proof fn same_steps(
   }
 }
 
+// So does the noise that they show, and with it the whole of a mean drift.
+pub proof fn same_mean_drift(
+  a: Exposure,
+  b: Exposure,
+  options: Options,
+  given: ReadNoise,
+  first: References,
+  second: References,
+) {
+  require are_alike(a, b), options.is_valid(), covers(first, a), covers(second, b)
+  require given.own.size == a.area(), give_same_rises(a, b, first, second)
+  claim identical(
+    mean_drift(a, options, given, first).steps,
+    mean_drift(b, options, given, second).steps,
+  )
+
+  claim identical(
+    mean_drift(a, options, given, first).shown_noise,
+    mean_drift(b, options, given, second).shown_noise,
+  )
+
+  same_frames(a, b)
+  average = Average.for_frames(frames_left(a))
+  same_steps(a, b, options, given, first, second, average)
+  drift = Drift.measure(a, options, given, first, average)
+  same_noise(a, b, given, drift, Drift.measure(b, options, given, second, average))
+  same_steps(
+    a,
+    b,
+    options,
+    ReadNoise { ..given, shown: noise_shown(a, given, drift) },
+    first,
+    second,
+    average,
+  )
+}
+
 // Whether a pixel is in the border, and has a rise from the `earlier` frame to this one that's
 // usable and wasn't cut.
 pub spec fn shows_drift(
@@ -369,8 +404,7 @@ pub proof fn unseen_drift_is_flagged(
   prove is_unseen(rises, exposure.layout(), channel)
   step = drift.steps[frame - 1]
   noise = read_noise_of(exposure.layout(), calibration, flags)
-  average = Average.for_frames(frames_left(exposure))
-  prove identical(drift, Drift.measure(exposure, options, noise, drift.references, average))
+  prove identical(drift, mean_drift(exposure, options, noise, drift.references))
   prove step.shows_no_more_than(rises, exposure.layout())
   unmeasured_is_flagged(exposure, calibration, options, drift, x, y, given)
 }

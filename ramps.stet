@@ -267,6 +267,12 @@ export fn fit_readings(
   })
 
   if not reading_flags.is_empty() {
+    prove every at in 0..reading_flags.size {
+      (x, line) = (at % width, at / width)
+      (y, frame) = (line % exposure.height, line / exposure.height)
+      marked[y].at(x, frame) == mark_at(stack, calibration, options, drift, x, y, frame)
+    }
+
     marks.write(marked, width, exposure.frames, edit reading_flags)
   }
 }

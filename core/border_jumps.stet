@@ -8,10 +8,10 @@ import ../rules/outliers { without_jumps }
 import ../rules/references { Search, border_noise }
 import ./block { Noise, Span, lanes, ramp_of, widen }
 import ./border {
-  Reference, References, are_counted, column_of, covers, covers_row, find_references,
+  Reference, References, are_counted, column_of, covers, covers_row, find_references, rises_at,
 }
 import ./drift { Drift }
-import ./gaps { Gaps, frames_left }
+import ./gaps { Gaps, frame_before, frames_left }
 import ./inputs { Calibration, Exposure, Options, is_positive }
 import ./jumps
 import ./linearity { Curves }
@@ -40,18 +40,12 @@ pub fn measure_drift(
 
   // The references list just the jumps that show against the estimate, and the drift is made from
   // the rises that they have left.
-  claim lists_jumps(
-    result.references,
-    exposure,
-    calibration,
-    search_against(
-      exposure,
-      calibration,
-      options,
-      flags,
-      estimate_drift(exposure, calibration, options, flags),
-    ),
-  )
+  claim lists_jumps(result.references, exposure, calibration, Search {
+    estimate: estimate_drift(exposure, calibration, options, flags).steps,
+    usual_noise: usual_read_noise(exposure.layout(), calibration, flags),
+    shown_noise: estimate_drift(exposure, calibration, options, flags).shown_noise,
+    threshold: options.jump_threshold,
+  })
 
   claim is_mean_of_references(result, exposure, calibration, options, flags)
 
@@ -62,7 +56,7 @@ pub fn measure_drift(
 
   noise = read_noise_of(exposure.layout(), calibration, flags)
   estimate = estimate_drift(exposure, calibration, options, flags)
-  references = search(exposure, calibration, options, flags, estimate)
+  references = search(exposure, calibration, options, flags, estimate, estimate.shown_noise)
   mean_drift(exposure, options, noise, references)
 }
 
@@ -81,7 +75,8 @@ pub fn estimate_drift(
   noise = read_noise_of(exposure.layout(), calibration, flags)
   rough =
     Drift.measure(exposure, options, noise, find_references(exposure, calibration, flags), :median)
-  references = search(exposure, calibration, options, flags, rough)
+  references =
+    search(exposure, calibration, options, flags, rough, noise_shown(exposure, noise, rough))
   mean_drift(exposure, options, noise, references)
 }
 
@@ -96,6 +91,14 @@ pub fn mean_drift(
   proved require exposure.is_valid() and options.is_valid() and covers(references, exposure)
   proved require given.own.size == exposure.area()
   claim result.covers(exposure) and result.references == references
+  claim every before, step in result.steps {
+    if exposure.has_only_sides() and frame_before(exposure, before + 1) is some(earlier) {
+      step.shows_no_more_than(
+        rises_at(references, exposure, earlier, before + 1),
+        exposure.layout(),
+      )
+    }
+  }
 
   average = Average.for_frames(frames_left(exposure))
   first = Drift.measure(exposure, options, given, references, average)
@@ -117,26 +120,6 @@ pub spec fn is_mean_of_references(
 
   noise = read_noise_of(exposure.layout(), calibration, flags)
   identical(drift, mean_drift(exposure, options, noise, drift.references))
-}
-
-// What the border is searched with, when `drift` is the estimate.
-pub spec fn search_against(
-  exposure: Exposure,
-  calibration: Calibration,
-  options: Options,
-  flags: [u32],
-  drift: Drift,
-) -> Search {
-  require exposure.is_valid() and calibration.is_valid(exposure.area())
-  require flags.size == exposure.area() and drift.covers(exposure)
-
-  given = read_noise_of(exposure.layout(), calibration, flags)
-  Search {
-    estimate: drift.steps,
-    usual_noise: given.usual,
-    shown_noise: noise_shown(exposure, given, drift),
-    threshold: options.jump_threshold,
-  }
 }
 
 pub spec fn lists_jumps(
@@ -161,26 +144,28 @@ spec fn are_same_pixels(before: [Reference], after: [Reference]) -> Bool {
 }
 
 // Returns the border pixels, each with just the jumps that it shows when `drift` is subtracted.
+// `shown_noise` stands in for the read noise that wasn't given.
 pub fn search(
   exposure: Exposure,
   calibration: Calibration,
   options: Options,
   flags: [u32],
   drift: Drift,
+  shown_noise: List<List<F64>>,
 ) -> References {
   proved require exposure.is_valid() and calibration.is_valid(exposure.area())
   proved require flags.size == exposure.area() and drift.covers(exposure)
   claim covers(result, exposure)
   claim every y, row in result { are_same_pixels(drift.references[y], row) }
-  claim lists_jumps(
-    result,
-    exposure,
-    calibration,
-    search_against(exposure, calibration, options, flags, drift),
-  )
+  claim lists_jumps(result, exposure, calibration, Search {
+    estimate: drift.steps,
+    usual_noise: usual_read_noise(exposure.layout(), calibration, flags),
+    shown_noise,
+    threshold: options.jump_threshold,
+  })
 
   given = read_noise_of(exposure.layout(), calibration, flags)
-  noise = ReadNoise { ..given, shown: noise_shown(exposure, given, drift) }
+  noise = ReadNoise { ..given, shown: shown_noise }
   parallel.filled_by(
     exposure.height,
     y => search_row(exposure, calibration, options, drift, noise, y),
@@ -242,7 +227,11 @@ fn search_row(
       }
     }
 
-    noise = load_noise(calibration, span, read_noise)
+    noise = load_noise(calibration, span, read_noise, y, at)
+    prove every lane in 0..span.size {
+      identical(noise.of_lane(lane), method.noise(exposure, calibration, x + lane, y))
+    }
+
     has_jump = jumps.cut(edit ramps, gaps, noise, options.jump_threshold)
     for lane in 0..span.size {
       cut = if has_jump[lane] { jumps.cut_frames(ramps, gaps, lane, ends[lane]) } else { [] }
@@ -258,20 +247,28 @@ fn search_row(
 }
 
 // A border pixel measures drift even with no calibration, so its jumps still have to be found. It
-// sees no light, so it can do without a gain.
-inline fn load_noise(calibration: Calibration, span: Span, read_noise: ReadNoise) -> Noise {
+// sees no light, so it can do without a gain. The block starts at row `y`'s border pixel number
+// `at`.
+inline fn load_noise(
+  calibration: Calibration,
+  span: Span,
+  read_noise: ReadNoise,
+  y: Size,
+  at: Size,
+) -> Noise {
   proved require span.first + span.size <= min(calibration.gain.size, calibration.read_noise.size)
   proved require identical(read_noise.own, calibration.read_noise)
   claim every lane in 0..span.size {
     pixel = span.first + lane
-    stand_in = read_noise.shown.get(pixel) else read_noise.usual
+    stand_in = read_noise.shown.get(y)?.get(at + lane) else read_noise.usual
     identical(result.of_lane(lane), border_noise(calibration, pixel, stand_in))
   }
 
   gain = widen(span.load(calibration.gain))
   var noise = Noise { read_variance: [0.0; lanes], counts_per_electron: [0.0; lanes] }
   for lane in 0..lanes {
-    own = read_noise.of(span.first + min(lane, span.size - 1))
+    used = min(lane, span.size - 1)
+    own = read_noise.of(span.first + used, y, at + used)
     noise.read_variance[lane] = own * own
     noise.counts_per_electron[lane] = if is_positive(gain[lane]) { 1.0 / gain[lane] } else { 0.0 }
   }

@@ -11,8 +11,13 @@ import ./step { Step }
 
 // `steps` has an item for each frame after the first. The drift across skipped frames is in the
 // step of the frame that follows them. The drift keeps the references that it was measured from, so
-// that the jumps that the fit cuts from them are the ones that it left out.
-pub type Drift { pub readonly steps: List<Step>, pub readonly references: References }
+// that the jumps that the fit cuts from them are the ones that it left out, and the read noise that
+// they were taken to have where none was given.
+pub type Drift {
+  pub readonly steps: List<Step>,
+  pub readonly references: References,
+  pub readonly shown_noise: List<List<F64>>,
+}
 
 pub spec fn Drift.covers(self, exposure: Exposure) -> Bool {
   covers(@references, exposure)
@@ -32,6 +37,7 @@ pub fn Drift.measure(
   proved require exposure.is_valid() and options.is_valid() and covers(references, exposure)
   proved require noise.own.size == exposure.area()
   claim result.covers(exposure) and result.references == references
+  claim identical(result.shown_noise, noise.shown)
 
   // A step is made from nothing but the rises that those references give for its frame.
   claim every before, step in result.steps {
@@ -52,7 +58,7 @@ pub fn Drift.measure(
     Step.measure(exposure.layout(), options, noise, rises, average)
   })
 
-  Drift { steps, references }
+  Drift { steps, references, shown_noise: noise.shown }
 }
 
 // Sets `offsets[frame]` to the drift since the first frame, in one channel of one row. Returns

@@ -16,16 +16,17 @@ pub fn Sample.less(self, drift: F64) -> Sample { Sample { ..self, rise: @rise - 
 // One frame's samples, laid out like its `Rises`.
 pub type Samples = List<List<Sample?>>
 
-// `own` is the calibration's image. A bad item of it is replaced by the pixel's item in `shown`, if
-// its readings show it to be noisier than `usual`, and otherwise by that, which is NaN if there are
-// only bad ones.
-pub data ReadNoise { own: [F32], usual: F64, shown: Map<Int, F64> = Map() }
+// `own` is the calibration's image. A bad item of it is replaced by the pixel's item in `shown`,
+// which is laid out like `References`. If that's empty, it's replaced by `usual`, which is NaN if
+// there are only bad ones.
+pub data ReadNoise { own: [F32], usual: F64, shown: List<List<F64>> = [] }
 
-pub inline fn ReadNoise.of(self, pixel: Size) -> F64 {
+// `pixel` is row `y`'s border pixel number `at`.
+pub inline fn ReadNoise.of(self, pixel: Size, y: Int, at: Int) -> F64 {
   proved require pixel < @own.size
 
   own = F64(@own[pixel])
-  if is_positive(own) { own } else { @shown.get(pixel) else @usual }
+  if is_positive(own) { own } else { @shown.get(y)?.get(at) else @usual }
 }
 
 pub fn ReadNoise.samples(self, layout: Exposure, rises: Rises) -> Samples {
@@ -38,7 +39,7 @@ pub fn ReadNoise.samples(self, layout: Exposure, rises: Rises) -> Samples {
   List.filled_by(layout.height, y => {
     List.filled_by(rises[y].size, at => {
       pixel = y * layout.width + layout.border_column(y, at)
-      rises[y][at].map(rise => sample(rise, @of(pixel), @usual))
+      rises[y][at].map(rise => sample(rise, @of(pixel, y, at), @usual))
     })
   })
 }

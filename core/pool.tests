@@ -32,7 +32,7 @@ fn with_one(rise: F64, read_noise: F64) -> F64 {
 
 test "a rise is only an outlier if its pixel's read noise can't account for it" {
   for given in [F32(10), 0.0] {
-    read_noise = ReadNoise { own: [given], usual: 10.0 }.of(0)
+    read_noise = ReadNoise { own: [given], usual: 10.0 }.of(0, 0, 0)
     expect with_one(56.0, read_noise) == 7.0
     expect with_one(58.0, read_noise) == 0.0
   }

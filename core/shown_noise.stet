@@ -5,7 +5,7 @@
 
 import parallel
 
-import ./border { Reference }
+import ./border { Reference, fills, lit_width }
 import ./drift { Drift }
 import ./gaps { frame_before }
 import ./inputs { Exposure, is_positive }
@@ -25,9 +25,9 @@ const far = 4.0
 // The standard deviation of normal noise, for each count of its median distance from its median.
 const deviation_per_distance = 1.48
 
-// Returns the noise of each such pixel that's noisier than usual. It goes by the rises that `drift`
-// was measured from, once that's taken off them.
-pub fn noise_shown(exposure: Exposure, given: ReadNoise, drift: Drift) -> Map<Int, F64> {
+// Returns the items of `ReadNoise.shown`, or an empty list if no such pixel is noisier than usual.
+// It goes by the rises that `drift` was measured from, once that's taken off them.
+pub fn noise_shown(exposure: Exposure, given: ReadNoise, drift: Drift) -> List<List<F64>> {
   proved require exposure.is_valid() and drift.covers(exposure)
   proved require given.own.size == exposure.area()
 
@@ -35,27 +35,101 @@ pub fn noise_shown(exposure: Exposure, given: ReadNoise, drift: Drift) -> Map<In
 }
 
 // How many rises a pixel has, and the read noise that they show, if there are enough of them.
-pub data Spread { pixel: Size, rises: Int, noise: F64? }
+pub data Spread { rises: Size, noise: F64? }
 
-// Has an item for each reference, which is none if its read noise was given.
+// Has an item for each reference.
 pub fn spreads(exposure: Exposure, given: ReadNoise, drift: Drift) -> List<List<Spread?>> {
   proved require exposure.is_valid() and drift.covers(exposure)
   proved require given.own.size == exposure.area()
+  claim fills(result, exposure)
+  claim every y, row in drift.references {
+    identical(result[y], row_spreads(exposure, given, drift.steps, frames_before(exposure), row))
+  }
 
-  earlier = List.filled_by(exposure.frames, frame => frame_before(exposure, frame))
-  parallel.filled_by(exposure.height, y => drift.references[y].map(reference => {
-    if is_positive(F64(given.own[reference.pixel])) { return none }
+  earlier = frames_before(exposure)
+  parallel.filled_by(
+    exposure.height,
+    y => row_spreads(exposure, given, drift.steps, earlier, drift.references[y]),
+  )
+}
 
-    rises =
-      List.filled_by(exposure.frames, frame => reference.rise(exposure, try earlier[frame], frame))
-    Spread.of(exposure.layout(), given.usual, drift.steps, reference.pixel, rises)
-  }))
+// The frame that each one's drift is measured from. Finding it can take a pass over a frame's
+// flags, so it isn't done for each pixel.
+pub fn frames_before(exposure: Exposure) -> List<Size?> {
+  proved require exposure.is_valid()
+  claim result.size == exposure.frames
+  claim every frame, earlier in result { earlier == frame_before(exposure, frame) }
+
+  List.filled_by(exposure.frames, frame => frame_before(exposure, frame))
+}
+
+pub spec fn suit(steps: [Step], earlier: [Size?], exposure: Exposure) -> Bool {
+  steps.size == max(exposure.frames - 1, 0)
+    and earlier.size == exposure.frames
+    and every step in steps {
+      step.channels.size == exposure.channels and step.rows.size == exposure.height
+    }
+    and every frame, known in earlier {
+      if known is some(before) { before < frame }
+    }
+}
+
+pub fn row_spreads(
+  exposure: Exposure,
+  given: ReadNoise,
+  steps: [Step],
+  earlier: [Size?],
+  row: [Reference],
+) -> List<Spread?> {
+  proved require exposure.is_valid()
+    and given.own.size == exposure.area()
+    and suit(steps, earlier, exposure)
+  proved require every reference in row { reference.is_in(exposure) }
+  claim result.size == row.size
+  claim every at, reference in row {
+    identical(result[at], spread_of(exposure, given, steps, earlier, reference))
+  }
+
+  row.map(reference => spread_of(exposure, given, steps, earlier, reference))
+}
+
+// It's none if the pixel's read noise was given.
+pub fn spread_of(
+  exposure: Exposure,
+  given: ReadNoise,
+  steps: [Step],
+  earlier: [Size?],
+  reference: Reference,
+) -> Spread? {
+  proved require exposure.is_valid() and given.own.size == exposure.area()
+  proved require suit(steps, earlier, exposure) and reference.is_in(exposure)
+
+  if is_positive(F64(given.own[reference.pixel])) { return none }
+
+  rises = rises_of(reference, exposure, earlier)
+  Spread.of(exposure.layout(), given.usual, steps, reference.pixel, rises)
+}
+
+pub fn rises_of(reference: Reference, exposure: Exposure, earlier: [Size?]) -> List<F64?> {
+  proved require exposure.is_valid() and reference.is_in(exposure)
+  proved require every frame, known in earlier {
+    if known is some(before) { before < frame }
+  }
+
+  claim result.size == earlier.size
+  claim every frame, known in earlier {
+    identical(
+      result[frame],
+      if known is some(before) { reference.rise(exposure, before, frame) } else { none },
+    )
+  }
+
+  List.filled_by(earlier.size, frame => reference.rise(exposure, try earlier[frame], frame))
 }
 
 fn Spread.of(layout: Exposure, usual: F64, steps: [Step], pixel: Size, rises: [F64?]) -> Spread {
-  proved require layout.is_valid()
-    and pixel < layout.area()
-    and steps.size == max(rises.size - 1, 0)
+  proved require layout.is_valid() and pixel < layout.area()
+  proved require steps.size == max(rises.size - 1, 0)
   proved require every step in steps {
     step.channels.size == layout.channels and step.rows.size == layout.height
   }
@@ -67,7 +141,7 @@ fn Spread.of(layout: Exposure, usual: F64, steps: [Step], pixel: Size, rises: [F
     left.push((rises[before + 1] else continue) - drift - step.tilt * F64(y))
   }
 
-  Spread { pixel, rises: left.size, noise: noise_of(left, usual) }
+  Spread { rises: left.size, noise: noise_of(left, usual) }
 }
 
 // The standard deviation of a reading, from the rises that aren't hits.
@@ -92,44 +166,48 @@ fn noise_of(rises: [F64], usual: F64) -> F64? {
 
 // A pixel's own rises are too few to rely on, and it does far more harm to take its noise too low
 // than too high. So it has at least that of its part of the border, or failing that, of the whole.
-fn settle(layout: Exposure, usual: F64, by_row: [List<Spread?>]) -> Map<Int, F64> {
-  proved require layout.is_valid()
+fn settle(layout: Exposure, usual: F64, by_row: [List<Spread?>]) -> List<List<F64>> {
+  proved require layout.is_valid() and fills(by_row, layout)
 
-  pixels = by_row.flat_map(row => row.filter_map(spread => spread))
-  var shown = Map<Int, F64>()
-  whole = shared_noise(pixels) else return shown
-  for _, part in pixels.group_by(spread => part_of(layout, spread.pixel)) {
-    shared = shared_noise(part) else whole
-    for Spread { pixel, rises, noise } in part {
-      most = if rises >= fewest_alone { max(noise else shared, shared) } else { shared }
-      if most > usual { shown[pixel] = most }
+  whole = shared_noise(by_row.flat_map(row => row.filter_map(spread => spread))) else return []
+
+  // A part is one channel's pixels along one edge.
+  var parts = List.filled(layout.channels, List.filled(Edge.all.size, List<Spread>()))
+  for y, row in by_row {
+    for at, known in row {
+      (channel, edge) = part_of(layout, y, at)
+      parts[channel][edge].push(known else continue)
     }
   }
 
-  shown
+  shared = parts.map(channel => channel.map(part => shared_noise(part) else whole))
+  shown = List.filled_by(by_row.size, y => List.filled_by(by_row[y].size, at => {
+    Spread { rises, noise } = by_row[y][at] else return usual
+    (channel, edge) = part_of(layout, y, at)
+    most = max(shared[channel][edge], if rises >= fewest_alone { noise else 0.0 } else { 0.0 })
+    if most > usual { most } else { usual }
+  }))
+
+  if shown.any(row => row.any(noise => noise > usual)) { shown } else { [] }
 }
 
 fn shared_noise(pixels: [Spread]) -> F64? {
-  rises = pixels.sum(spread => if spread.noise is none { 0 } else { spread.rises })
-  if rises < fewest_together { return none }
+  var rises = 0
+  for spread in pixels {
+    if spread.noise is not none { rises += spread.rises }
+    if rises >= fewest_together { return median(pixels.filter_map(pixel => pixel.noise)) }
+  }
 
-  median(pixels.filter_map(spread => spread.noise))
+  none
 }
 
 type Edge = top | bottom | left | right
 
-// A part of the border is one channel's pixels along one edge.
-fn part_of(layout: Exposure, pixel: Size) -> (Int, Edge) {
-  proved require layout.is_valid()
+// The channel of row `y`'s border pixel number `at`, and the position of its `Edge`.
+inline fn part_of(layout: Exposure, y: Size, at: Size) -> (Int, Int) {
+  proved require layout.is_valid() and at < layout.width - lit_width(layout, y)
 
-  (x, y) = (pixel % layout.width, pixel / layout.width)
-  edge: Edge = if layout.is_end(y) {
-    if y < layout.border.top { :top } else { :bottom }
-  } else if x < layout.border.left {
-    :left
-  } else {
-    :right
-  }
-
-  (layout.channel_of(x), edge)
+  end = if y < layout.border.top { Edge.top } else { Edge.bottom }
+  side = if at < layout.border.left { Edge.left } else { Edge.right }
+  (layout.channel_of(layout.border_column(y, at)), Int(if layout.is_end(y) { end } else { side }))
 }

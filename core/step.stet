@@ -142,10 +142,10 @@ fn best_leveled(
   }
 
   first = leveled(layout, options, samples, average, unleveled, guess)
-  if first.strays == 0 { return first }
+  if first.strays == 0.0 { return first }
 
   second = leveled(layout, options, samples, average, unleveled, shares.line_up(layout, samples))
-  if second.strays <= first.strays / 2 { second } else { first }
+  if 2.0 * second.strays <= first.strays { second } else { first }
 }
 
 // Where rows have different side pixels, a round may only halve the error. Most frames stop after
@@ -247,7 +247,7 @@ fn lacks_a_rise(rows: [List<Sample?>]) -> Bool { rows.any(row => row.any(known =
 
 // Each channel's step, once `rows` is taken off. `scatter` is the total distance of the rises from
 // their channels' steps, and `strays` is how many are further than their noise accounts for.
-data Pools { rows: List<F64?>, steps: List<F64?>, scatter: F64 = 0.0, strays: Int = 0 }
+data Pools { rows: List<F64?>, steps: List<F64?>, scatter: F64 = 0.0, strays: F64 = 0.0 }
 
 spec fn Pools.suit(self, layout: Exposure) -> Bool {
   @rows.size == layout.height and @steps.size == layout.channels
@@ -273,7 +273,7 @@ fn measure_pools(layout: Exposure, samples: Samples, rows: [F64?], average: Aver
     step = average.of(pool)
     if step is some(center) {
       for sample in pool { pools.scatter += (sample.rise - center).abs() }
-      pools.strays += pool.count(sample => sample.is_far_from(center))
+      pools.strays += F64(pool.count(sample => sample.is_far_from(center)))
     }
 
     pools.steps.push(step)

@@ -39,6 +39,8 @@ pub fn measure(layout: Exposure, samples: Samples, average: Average) -> F64 {
 
   var pairs = List<Pair>(), column = List<(Size, Sample)>(), paired = 0, is_long = false
   for side in 0..layout.border.left + layout.border.right {
+    invariant 0 <= paired <= 2 * pairs.size
+
     column.clear()
     for y, row in samples {
       if row[layout.side_index(y, side)] is some(sample) { column.push((y, sample)) }

@@ -19,6 +19,11 @@ proof fn same_estimate(
     estimate_drift(b, calibration, options, flags).steps,
   )
 
+  claim identical(
+    estimate_drift(a, calibration, options, flags).shown_noise,
+    estimate_drift(b, calibration, options, flags).shown_noise,
+  )
+
   (first, second) = (find_references(a, calibration, flags), find_references(b, calibration, flags))
   same_before_search(a, b, calibration, flags, first, second)
   noise = read_noise_of(a.layout(), calibration, flags)
@@ -28,14 +33,76 @@ proof fn same_estimate(
     Drift.measure(b, options, noise, second, :median),
   )
   prove identical(a.layout(), b.layout())
-  method = search_against(a, calibration, options, flags, rough_a)
+  same_noise(a, b, noise, rough_a, rough_b)
+  method = Search {
+    estimate: rough_a.steps,
+    usual_noise: usual_read_noise(a.layout(), calibration, flags),
+    shown_noise: noise_shown(a, noise, rough_a),
+    threshold: options.jump_threshold,
+  }
+
   (cut_a, cut_b) = (
-    search(a, calibration, options, flags, rough_a),
-    search(b, calibration, options, flags, rough_b),
+    search(a, calibration, options, flags, rough_a, noise_shown(a, noise, rough_a)),
+    search(b, calibration, options, flags, rough_b, noise_shown(b, noise, rough_b)),
   )
   same_after_search(a, b, calibration, flags, method, cut_a, cut_b)
+  same_mean_drift(a, b, options, noise, cut_a, cut_b)
+}
+
+proof fn same_noise(a: Exposure, b: Exposure, given: ReadNoise, first: Drift, second: Drift) {
+  require are_alike(a, b), given.own.size == a.area(), first.covers(a), second.covers(b)
+  require identical(first.steps, second.steps),
+    give_same_rises(a, b, first.references, second.references)
+  claim identical(noise_shown(a, given, first), noise_shown(b, given, second))
+
   same_frames(a, b)
-  same_steps(a, b, options, noise, cut_a, cut_b, Average.for_frames(frames_left(a)))
+  earlier = frames_before(a)
+  prove identical(earlier, frames_before(b))
+  prove identical(a.layout(), b.layout())
+  prove every y, row in first.references {
+    identical(
+      row_spreads(a, given, first.steps, earlier, row),
+      row_spreads(b, given, first.steps, earlier, second.references[y]),
+    )
+  } by {
+    same_spreads(a, b, given, first.steps, earlier, row, second.references[y])
+  }
+
+  prove identical(spreads(a, given, first), spreads(b, given, second))
+}
+
+proof fn same_spreads(
+  a: Exposure,
+  b: Exposure,
+  given: ReadNoise,
+  steps: [Step],
+  earlier: [Size?],
+  first: [Reference],
+  second: [Reference],
+) {
+  require are_alike(a, b),
+    given.own.size == a.area(),
+    suit(steps, earlier, a),
+    first.size == second.size
+  require every at, reference in first {
+    reference.is_in(a)
+      and second[at].is_in(b)
+      and reference.pixel == second[at].pixel
+      and have_same_rises(a, b, reference, second[at])
+  }
+
+  claim identical(
+    row_spreads(a, given, steps, earlier, first),
+    row_spreads(b, given, steps, earlier, second),
+  )
+
+  prove identical(a.layout(), b.layout())
+  prove every at, reference in first {
+    identical(
+      shown_noise.rises_of(reference, a, earlier),
+      shown_noise.rises_of(second[at], b, earlier),
+    )
+  }
 }
 
 proof fn same_frames(a: Exposure, b: Exposure) {

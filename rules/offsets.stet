@@ -11,6 +11,10 @@ spec fn measured(drifts: [F64?], at: Int) -> F64? {
   if 0 <= at < drifts.size { drifts[at] } else { none }
 }
 
+spec fn tilt_at(step: Step, y: Int) -> F64 {
+  if 0 <= y < step.rows.size { step.tilt * F64(y) } else { 0.0 }
+}
+
 // The drift from the first frame to this one. A channel that wasn't measured takes the stand-in.
 pub spec fn offset(steps: [Step], channel: Int, y: Int, frame: Int) -> F64 {
   if not (1 <= frame <= steps.size) { return 0.0 }
@@ -18,7 +22,7 @@ pub spec fn offset(steps: [Step], channel: Int, y: Int, frame: Int) -> F64 {
   offset(steps, channel, y, frame - 1)
     + (measured(steps[frame - 1].channels, channel) else steps[frame - 1].stand_in)
     + (measured(steps[frame - 1].rows, y) else 0.0)
-    + steps[frame - 1].tilt * F64(y)
+    + tilt_at(steps[frame - 1], y)
 }
 
 pub spec fn offsets_of(steps: [Step], channel: Int, y: Int, frames: Int) -> [F64] {

@@ -2,6 +2,7 @@
 // built.
 
 import ../core/block { PixelNoise }
+import ../core/border { lit_width }
 import ../core/inputs { Calibration, Exposure }
 import ../core/step { Step }
 import ../core/usable { ends_rise }
@@ -15,12 +16,19 @@ import ./outliers { has_jump, without_jumps }
 pub spec data Search {
   estimate: List<Step>,
   usual_noise: F64,
-  shown_noise: Map<Int, F64>,
+  shown_noise: List<List<F64>>,
   threshold: F64,
 }
 
-pub spec fn Search.noise(self, calibration: Calibration, pixel: Int) -> PixelNoise {
-  border_noise(calibration, pixel, @shown_noise.get(pixel) else @usual_noise)
+pub spec fn Search.noise(
+  self,
+  exposure: Exposure,
+  calibration: Calibration,
+  x: Int,
+  y: Int,
+) -> PixelNoise {
+  at = if x < exposure.border.left { x } else { x - lit_width(exposure, y) }
+  border_noise(calibration, y * exposure.width + x, @shown_noise.get(y)?.get(at) else @usual_noise)
 }
 
 pub spec fn Search.rises(
@@ -56,7 +64,7 @@ pub spec fn Search.finds(
   opaque
 
   pixel = y * exposure.width + x
-  noise = @noise(calibration, pixel)
+  noise = @noise(exposure, calibration, x, y)
   (rises, lengths) = (@rises(exposure, calibration, x, y), lengths_of(exposure, pixel))
   every frame, rise in without_jumps(rises, lengths, noise, @threshold) {
     is_listed(jumps, frame)
@@ -79,13 +87,13 @@ pub proof fn kept_rises_have_no_jump(
   claim not has_jump(
     without_frames(search.rises(exposure, calibration, x, y), jumps),
     lengths_of(exposure, y * exposure.width + x),
-    search.noise(calibration, y * exposure.width + x),
+    search.noise(exposure, calibration, x, y),
     search.threshold,
   )
 
   rises = search.rises(exposure, calibration, x, y)
   lengths = lengths_of(exposure, y * exposure.width + x)
-  noise = search.noise(calibration, y * exposure.width + x)
+  noise = search.noise(exposure, calibration, x, y)
   prove identical(
     without_frames(rises, jumps),
     without_jumps(rises, lengths, noise, search.threshold),

@@ -35,7 +35,7 @@ pub fn answers(scene: Scene) -> List<Answer> {
 
   for _ in 0..2 {
     rough = drift_steps(scene, method)
-    shown = shown_noise(scene, method, rough)
+    shown = if method.is_median { shown_noise(scene, method, rough) } else { method.shown_noise }
     cut = List.filled_by(pixels, pixel => border_jumps(scene, rough, shown, pixel))
     method = Method { frames, is_median: false, cut, usual_noise }
     method.shown_noise = shown_noise(scene, method, drift_steps(scene, method))
