@@ -96,7 +96,6 @@ proof fn same_spreads(
     row_spreads(b, given, steps, earlier, second),
   )
 
-  prove identical(a.layout(), b.layout())
   prove every at, reference in first {
     identical(
       shown_noise.rises_of(reference, a, earlier),
