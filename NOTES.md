@@ -53,8 +53,7 @@ None.
 - Hits on half of a pool or more are a limit, and add no further flag.
 - A rise that's cut from a border pixel as a jump plays no part in any channel's or row's drift,
   however small its pool is. The pixel's other rises still count.
-- A border pixel with a bad calibration is still searched for jumps, though it isn't flagged for
-  them.
+- A border pixel with a bad calibration is still searched for jumps, though it isn't flagged for them.
 - The usual read noise is the median of the middle row, or of the next that has any, without pixels
   that are flagged `do_not_use`. A border pixel that has none takes the most of these: the usual noise,
   the median that such pixels show along its edge of its channel, and, if it has eight rises, what it

@@ -169,6 +169,9 @@ If a border pixel's read noise isn't positive and finite, its noise is measured 
 readings, without their hits. Lit slopes are then about as good as if you had given it. The pixel is
 still flagged `bad_calibration` and `unknown`. A read noise that you do give is always trusted.
 
+Measuring it takes time. With a border twice as noisy as the lit pixels, 2048 x 2048 x 10 readings took
+1.8 times as long as with its noise given, and 4096 x 4096 x 100 took 1.3 times.
+
 The noise is never taken to be under the usual one, which is the median of the frame's middle row. So
 a hit in a quieter border has to be as large to be found as it would in a lit pixel.
 
@@ -193,11 +196,10 @@ pool's median is taken for the drift:
   is flagged as unmeasured.
 
 A hit is clear if it stands out from the rest of its pool, so the limit comes sooner where those
-disagree among themselves: if some glow, or if the rows' drift bends faster than their pools can
-follow.
-A hit is also missed in a pixel that has no clean rises to outnumber it, and then only the limit on
-far outliers in [NOTES.md](NOTES.md) keeps it out of the drift. In an exposure of two frames, that's
-every hit: none is flagged, and the limit is half of a row's pool but a quarter of a channel's.
+disagree among themselves: if some glow, or if the rows' drift bends faster than their pools can follow.
+A hit is also missed in a pixel that has no clean rises to outnumber it, and then only the limit on far
+outliers in [NOTES.md](NOTES.md) keeps it out of the drift. In an exposure of two frames, that's every
+hit: none is flagged, and the limit is half of a row's pool but a quarter of a channel's.
 
 **The border's jumps are settled against an estimate of the drift,** and the final drift is then
 measured without them. A rise that was kept can be over the threshold against that, by up to twice
@@ -333,7 +335,9 @@ gathers your exposure, lost frames and reading flags into one record. All of tha
 - Those two rules hold for a border pixel too, but against an estimate of the drift. Against the final
   drift, it can [keep a rise that's over the threshold](#cosmic-rays-in-the-border).
 - The final drift is made only from the rises that border pixels keep, so from none that's cut as a
-  jump. A jump's size can still sway the searches, and so which other rises are cut.
+  jump. The same goes for the noise that it takes them to have, where you gave none. A jump's size can
+  still sway the searches, and so which other rises are cut.
+- A border pixel whose read noise you gave is searched with that.
 
 **Fullness**
 - It's NaN if the bias isn't finite or isn't below the saturation level, or if the pixel has no reading
