@@ -66,11 +66,13 @@ None.
   half of the side pixels can't make one up. In an exposure of two frames, a tilt is only subtracted if
   it's over about four times its own error.
 - A row that's flagged `drift_unmeasured` still has the tilt subtracted, counting from row 0.
-- Channels are only compared within a row, so that each takes the same share of the top and bottom
-  rows' own drift. In a frame where a pixel of those gives no rise, because it's cut, saturated or
-  ruled out, what the side columns show of that drift is taken off first, if that more than halves
-  their scatter, or in an exposure of two frames, if it lessens it. Channels that have no usable row in common, even by way of other channels, can still
-  take different shares, with no flag.
+- Losing a few border pixels, to flags or to hits, leaves the drift measured while their pools are
+  nearly whole, however far apart the rows have drifted.
+- Channels are only compared within a row, so that each takes the same share of the top and bottom rows'
+  own drift. In a frame where a pixel of those gives no rise, because it's cut, saturated or ruled out,
+  what the side columns show of that drift is taken off first, if that more than halves their scatter,
+  or in an exposure of two frames, if it lessens it. Channels that have no usable row in common, even by
+  way of other channels, can still take different shares, with no flag.
 - A stripe's channels are only compared within a row too, with the same exception. What the side columns
   show of the rows' drift is always taken off before its far outliers are judged. If the only rows
   that two channels share drift far from all the rest, those can still be taken for outliers.

@@ -246,7 +246,8 @@ The uncertainty leaves these out, and no flag shows them. The sizes are from sim
 where they matter most.
 
 - **A small pool is noisy.** With four pixels in a row's pool, slopes scattered by 1.1 times their
-  uncertainties, and with one, by 1.4 times.
+  uncertainties, and with one, by 1.4 times. So is the tilt of a small frame: with eight rows and one
+  side column, it was 1.06 times.
 - **A rise that's cut from the border leaves its noise behind,** which adds up over a long exposure.
   With one reading in 500 hit, slopes scattered by 1.01 times their uncertainties at 100 frames, and
   1.3 times at 400. With no hits, but `row_smoothing` at 0, it was 1.5 times at 400.
