@@ -157,3 +157,37 @@ test "a refused call leaves all four images, and the reading flags, as they were
 test "a fit that doesn't ask for fullness needs no bias" {
   expect Scene { ..pixel(steady), bias: [] }.fit() == pixel(steady).fit_with_fullness().0
 }
+
+// README.md gives this limit.
+test "a saturation level that's too high can turn a bright pixel dark" {
+  var scene = pixel([1000, 11_000, 21_000, 21_000, 21_000, 21_000])
+  scene.reading_flags.grow_to(6, 0)
+  expect shown(scene) == ("0.4000", "0.00 ± 4.47", flag_jump)
+  expect scene.fit_with_fullness().0.reading_flags == [0, 4, 4, 0, 0, 0]
+}
+
+test "a call with several mistakes is refused for each in turn, as they're mended" {
+  var scene = Scene { ..pixel([1000, 2000]), frame_seconds: 0.0, bias: [], gain: [], flags: [0, 0] }
+  scene.options.jump_threshold = 0.0
+  var images = scene.unfitted(), fullness: List<F32> = [-1.0, -1.0]
+  expect scene.fit_with_fullness_into(edit images, edit fullness) fails :bad_frame_seconds
+
+  scene.frame_seconds = 1.0
+  expect scene.fit_with_fullness_into(edit images, edit fullness) fails :bad_bias_size
+
+  scene.bias = [1000.0]
+  expect scene.fit_with_fullness_into(edit images, edit fullness) fails :bad_fullness_size
+
+  fullness.truncate(1)
+  expect scene.fit_with_fullness_into(edit images, edit fullness) fails :bad_calibration_size
+
+  scene.gain = [2.0]
+  expect scene.fit_with_fullness_into(edit images, edit fullness) fails :bad_jump_threshold
+
+  scene.options.jump_threshold = 4.5
+  expect scene.fit_with_fullness_into(edit images, edit fullness) fails :bad_image_size
+
+  scene.flags = [0]
+  images = scene.unfitted()
+  expect scene.fit_with_fullness_into(edit images, edit fullness) succeeds
+}

@@ -1,7 +1,9 @@
 // Drift that grows evenly down the frame.
 
 import ../core/inputs { Border }
-import ../core/quality { flag_do_not_use, flag_drift_unmeasured, flag_jump }
+import ../core/quality {
+  flag_bad_calibration, flag_do_not_use, flag_drift_unmeasured, flag_jump, flag_unknown,
+}
 import ./scene { Scene }
 
 const all_round = Border { top: 4, bottom: 4, left: 4, right: 4 }
@@ -37,6 +39,68 @@ test "a tilt is subtracted around rows whose side pixels are ruled out" {
   }
 
   expect_lit(scene, 5.0)
+}
+
+// Expects each lit pixel to have the slope and uncertainty, to two decimals, and the flags that
+// `expected(x, y)` gives.
+fn expect_each_lit(scene: Scene, expected: fn(Int, Int) -> (Text, u32)) {
+  images = scene.fit()
+  for pixel, flags in images.flags {
+    (x, y) = (pixel % scene.width, pixel / scene.width)
+    (slope, uncertainty) = (F64(images.slope[pixel]), F64(images.uncertainty[pixel]))
+    if scene.is_lit(x, y) {
+      expect ("{slope.to_fixed(2)} ± {uncertainty.to_fixed(2)}", flags) == expected(x, y)
+    }
+  }
+}
+
+test "a tilt that comes in a lost frame is subtracted" {
+  var scene = tilted(48, all_round, 5, y => 40 * y)
+  scene.readings[5 * 48 * 48..6 * 48 * 48].fill(65_535)
+  scene.lost_frames = List.filled_by(10, frame => frame == 5)
+  expect_each_lit(scene, (_, _) => ("5.00 ± 1.23", 0))
+}
+
+test "a row whose whole pool is ruled out is flagged, and still has the tilt subtracted" {
+  var scene = tilted(48, all_round, 5, y => 40 * y)
+  for y in 20..=30 {
+    for x in [0, 1, 2, 3, 44, 45, 46, 47] { scene.flags[y * 48 + x] = flag_do_not_use }
+  }
+
+  expect_each_lit(scene, (_, y) => ("5.00 ± 1.23", if y == 25 { flag_drift_unmeasured } else { 0 }))
+}
+
+test "a tilt is subtracted in a stripe, whose inner channels take the mean of the others' drift" {
+  var scene = Scene { ..tilted(48, Border { left: 4, right: 4 }, 5, y => 40 * y), channels: 4 }
+  scene.add((frame, x, _) => [20, 30, 0, -10][x / 12] * frame)
+  expect_each_lit(scene, (x, _) => match x / 12 {
+    1 => ("30.00 ± 1.74", flag_drift_unmeasured)
+    2 => ("0.00 ± 1.10", flag_drift_unmeasured)
+    else => ("5.00 ± 1.23", 0)
+  })
+}
+
+test "a tilt is subtracted in an exposure of two frames" {
+  var scene = Scene { ..tilted(48, all_round, 100, _ => 0), frames: 2 }
+  scene.readings.truncate(2 * 48 * 48)
+  scene.add((frame, _, y) => 40 * y * frame)
+  expect_each_lit(scene, (_, _) => ("100.00 ± 15.81", 0))
+}
+
+test "under a tilt, a hit on a border with no read noise is cut, and marks no reading" {
+  var scene = tilted(48, all_round, 5, y => 40 * y)
+  scene.reading_flags.grow_to(scene.readings.size, 0)
+  scene.add((frame, x, y) => if frame >= 5 and x < 4 and 20 <= y <= 22 { 3000 } else { 0 })
+  for pixel in 0..48 * 48 {
+    if not scene.is_lit(pixel % 48, pixel / 48) { scene.read_noise[pixel] = F32.nan() }
+  }
+
+  expect_each_lit(scene, (_, _) => ("5.00 ± 1.23", 0))
+  images = scene.fit()
+  expect images.reading_flags.all(flags => flags == 0)
+  for pixel, flags in images.flags {
+    expect scene.is_lit(pixel % 48, pixel / 48) or flags == (flag_bad_calibration | flag_unknown)
+  }
 }
 
 type Loss = ruled_out | one_reading | hit
