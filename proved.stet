@@ -13,7 +13,8 @@ import ./core/border_jumps {
 import ./core/drift { Drift }
 import ./core/gaps { frame_before, frames_left }
 import ./core/inputs { Calibration, Exposure, Options }
-import ./core/pool { Average, ReadNoise }
+import ./core/pass { Pass }
+import ./core/pool { ReadNoise }
 import ./core/quality { flag_drift_unmeasured, has }
 import ./core/shown_noise { frames_before, noise_shown, row_spreads, spreads, suit }
 import ./core/step { Step }
@@ -278,13 +279,13 @@ pub proof fn same_steps(
   noise: ReadNoise,
   first: References,
   second: References,
-  average: Average,
+  pass: Pass,
 ) {
   require are_alike(a, b), options.is_valid(), covers(first, a), covers(second, b)
   require noise.own.size == a.area(), give_same_rises(a, b, first, second)
   claim identical(
-    Drift.measure(a, options, noise, first, average).steps,
-    Drift.measure(b, options, noise, second, average).steps,
+    Drift.measure(a, options, noise, first, pass).steps,
+    Drift.measure(b, options, noise, second, pass).steps,
   )
 
   same_frames(a, b)
@@ -317,10 +318,10 @@ pub proof fn same_mean_drift(
   )
 
   same_frames(a, b)
-  average = Average.for_frames(frames_left(a))
-  same_steps(a, b, options, given, first, second, average)
-  drift = Drift.measure(a, options, given, first, average)
-  same_noise(a, b, given, drift, Drift.measure(b, options, given, second, average))
+  pass = Pass.after_search(frames_left(a))
+  same_steps(a, b, options, given, first, second, pass)
+  drift = Drift.measure(a, options, given, first, pass)
+  same_noise(a, b, given, drift, Drift.measure(b, options, given, second, pass))
   same_steps(
     a,
     b,
@@ -328,7 +329,7 @@ pub proof fn same_mean_drift(
     ReadNoise { ..given, shown: noise_shown(a, given, drift) },
     first,
     second,
-    average,
+    pass,
   )
 }
 

@@ -15,7 +15,8 @@ import ./gaps { Gaps, frame_before, frames_left }
 import ./inputs { Calibration, Exposure, Options, is_positive }
 import ./jumps
 import ./linearity { Curves }
-import ./pool { Average, ReadNoise, median }
+import ./pass { Pass }
+import ./pool { ReadNoise, median }
 import ./quality { flag_do_not_use }
 import ./rises
 import ./shown_noise { noise_shown }
@@ -73,8 +74,13 @@ pub fn estimate_drift(
   claim is_mean_of_references(result, exposure, calibration, options, flags)
 
   noise = read_noise_of(exposure.layout(), calibration, flags)
-  rough =
-    Drift.measure(exposure, options, noise, find_references(exposure, calibration, flags), :median)
+  rough = Drift.measure(
+    exposure,
+    options,
+    noise,
+    find_references(exposure, calibration, flags),
+    :first_look,
+  )
   references =
     search(exposure, calibration, options, flags, rough, noise_shown(exposure, noise, rough))
   mean_drift(exposure, options, noise, references)
@@ -100,12 +106,12 @@ pub fn mean_drift(
     }
   }
 
-  average = Average.for_frames(frames_left(exposure))
-  first = Drift.measure(exposure, options, given, references, average)
+  pass = Pass.after_search(frames_left(exposure))
+  first = Drift.measure(exposure, options, given, references, pass)
   shown = noise_shown(exposure, given, first)
   if shown.is_empty() { return first }
 
-  Drift.measure(exposure, options, ReadNoise { ..given, shown }, references, average)
+  Drift.measure(exposure, options, ReadNoise { ..given, shown }, references, pass)
 }
 
 pub spec fn is_mean_of_references(

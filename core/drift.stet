@@ -6,7 +6,8 @@ import ../rules/offsets { is_all_measured, offset, offsets_of }
 import ./border { References, covers, rises_at }
 import ./gaps { frame_before }
 import ./inputs { Exposure, Options }
-import ./pool { Average, ReadNoise }
+import ./pass { Pass }
+import ./pool { ReadNoise }
 import ./step { Step }
 
 // `steps` has an item for each frame after the first. The drift across skipped frames is in the
@@ -32,7 +33,7 @@ pub fn Drift.measure(
   options: Options,
   noise: ReadNoise,
   take references: References,
-  average: Average,
+  pass: Pass,
 ) -> Drift {
   proved require exposure.is_valid() and options.is_valid() and covers(references, exposure)
   proved require noise.own.size == exposure.area()
@@ -43,9 +44,9 @@ pub fn Drift.measure(
   claim every before, step in result.steps {
     if frame_before(exposure, before + 1) is some(earlier) {
       rises = rises_at(references, exposure, earlier, before + 1)
-      identical(step, Step.measure(exposure.layout(), options, noise, rises, average))
+      identical(step, Step.measure(exposure.layout(), options, noise, rises, pass))
         and (not exposure.has_only_sides()
-          or average is :median
+          or pass is :first_look
           or step.shows_no_more_than(rises, exposure.layout()))
     } else {
       identical(step, Step.still(exposure.layout()))
@@ -55,7 +56,7 @@ pub fn Drift.measure(
   steps = parallel.filled_by(max(exposure.frames - 1, 0), before => {
     earlier = frame_before(exposure, before + 1) else return Step.still(exposure.layout())
     rises = rises_at(references, exposure, earlier, before + 1)
-    Step.measure(exposure.layout(), options, noise, rises, average)
+    Step.measure(exposure.layout(), options, noise, rises, pass)
   })
 
   Drift { steps, references, shown_noise: noise.shown }

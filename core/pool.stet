@@ -57,11 +57,6 @@ fn sample(rise: F64, own: F64, usual: F64) -> Sample {
 // quarter of the pool, and `wary_mean` if they're under half.
 pub type Average = median | mean | wary_mean
 
-// A pixel with just one rise can't be searched for jumps, so then the pools have all of their hits.
-pub fn Average.for_frames(frames: Int) -> Average {
-  if frames > 2 { :mean } else { :wary_mean }
-}
-
 pub fn Average.of(self, pool: [Sample]) -> F64? {
   claim if pool.is_empty() { result is none }
 

@@ -6,6 +6,7 @@
 
 import ./border { Rises, fills, is_unseen }
 import ./inputs { Exposure, Options }
+import ./pass { Pass }
 import ./pool { Average, ReadNoise, Sample, Samples, Tally, median, rounding }
 import ./shares
 import ./tilts
@@ -42,27 +43,27 @@ pub fn Step.measure(
   options: Options,
   noise: ReadNoise,
   rises: Rises,
-  average: Average,
+  pass: Pass,
 ) -> Step {
   proved require layout.is_valid() and options.is_valid() and fills(rises, layout)
   proved require noise.own.size == layout.area()
   claim result.channels.size == layout.channels and result.rows.size == layout.height
 
-  claim if layout.has_only_sides() and average is not :median {
+  claim if layout.has_only_sides() and pass is not :first_look {
     result.shows_no_more_than(rises, layout)
   }
 
   var samples = noise.samples(layout, rises)
-  tilt = tilts.measure(layout, samples, average)
+  tilt = tilts.measure(layout, samples, pass)
   tilts.take_off(edit samples, tilt)
 
-  channels = if layout.is_stripe() and average is not :median {
-    stripe_means(layout, options, samples, average)
+  channels = if layout.is_stripe() and pass is not :first_look {
+    stripe_means(layout, options, samples, pass.rows)
   } else {
-    channel_steps(layout, options, samples, average)
+    channel_steps(layout, options, samples, pass)
   }
 
-  rows = row_steps(layout, options, samples, channels, average, 0, layout.height)
+  rows = row_steps(layout, options, samples, channels, pass.rows, 0, layout.height)
   stand_in = if layout.is_stripe() { mean_of_known(channels) } else { 0.0 }
   Step { channels, rows, stand_in, tilt }
 }
@@ -80,12 +81,7 @@ fn mean_of_known(steps: [F64?]) -> F64 {
 // the same share of it, but a median takes one row's or another's, and a missing rise leaves a row
 // short of pixels. So then the channels are measured again, with the rows' drift taken off. The
 // same goes for a stripe's medians.
-fn channel_steps(
-  layout: Exposure,
-  options: Options,
-  samples: Samples,
-  average: Average,
-) -> List<F64?> {
+fn channel_steps(layout: Exposure, options: Options, samples: Samples, pass: Pass) -> List<F64?> {
   proved require layout.is_valid() and options.is_valid() and fills(samples, layout)
   claim result.size == layout.channels
 
@@ -96,26 +92,21 @@ fn channel_steps(
   (level, has_sides) =
     (List<F64?>.filled(height, 0.0), layout.border.left + layout.border.right > 0)
   if layout.channels == 1 {
-    // The top rows are about half of the pool. If they drifted away from the bottom, a wary mean
-    // would leave them out.
-    steps =
-      measure_pools(layout, samples, level, if average is :median { :median } else { :mean }).steps
+    steps = measure_pools(layout, samples, level, pass.lone_channel).steps
     return if has_sides { [steps[0] else 0.0] } else { steps }
   }
 
-  // Until the hits have been cut, only medians can tell the rows' drift.
-  leveling = if average is :mean { Average.mean } else { Average.median }
-  unleveled = measure_pools(layout, samples, level, leveling)
+  unleveled = measure_pools(layout, samples, level, pass.untangling)
   is_uneven =
-    leveling is :median or lacks_a_rise(samples[..top]) or lacks_a_rise(samples[height - bottom..])
+    pass.has_hits or lacks_a_rise(samples[..top]) or lacks_a_rise(samples[height - bottom..])
   best = if is_uneven and has_sides {
-    best_leveled(layout, options, samples, leveling, unleveled)
+    best_leveled(layout, options, samples, pass, unleveled)
   } else {
     unleveled
   }
 
   // That leaves any drift that's under the noise. Even with no gap, weights make the shares differ.
-  if average is :median { best.steps } else { shares.even_out(layout, samples, best.rows) }
+  if pass is :first_look { best.steps } else { shares.even_out(layout, samples, best.rows) }
 }
 
 // The rows' drift is measured against a guess at the channels'. If that puts the left and right
@@ -126,7 +117,7 @@ fn best_leveled(
   layout: Exposure,
   options: Options,
   samples: Samples,
-  average: Average,
+  pass: Pass,
   unleveled: Pools,
 ) -> Pools {
   proved require layout.is_valid() and options.is_valid() and fills(samples, layout)
@@ -141,10 +132,10 @@ fn best_leveled(
     unleveled.steps
   }
 
-  first = leveled(layout, options, samples, average, unleveled, guess)
+  first = leveled(layout, options, samples, pass, unleveled, guess)
   if first.strays == 0.0 { return first }
 
-  second = leveled(layout, options, samples, average, unleveled, shares.line_up(layout, samples))
+  second = leveled(layout, options, samples, pass, unleveled, shares.line_up(layout, samples))
   if 2.0 * second.strays <= first.strays { second } else { first }
 }
 
@@ -157,7 +148,7 @@ fn leveled(
   layout: Exposure,
   options: Options,
   samples: Samples,
-  average: Average,
+  pass: Pass,
   take unleveled: Pools,
   take first_guess: List<F64?>,
 ) -> Pools {
@@ -167,11 +158,11 @@ fn leveled(
 
   // What looks like the rows' drift may be a hit in a corner, or noise, so it has to explain the
   // channels' pools better. A median's scatter includes the hits, which nothing would halve.
-  margin = if average is :median { 1.0 } else { 2.0 }
+  margin = if pass.has_hits { 1.0 } else { 2.0 }
   var best = unleveled, guess = first_guess
   for _ in 0..max_levelings {
-    rows = pooled_row_steps(layout, options, samples, guess, average)
-    next = measure_pools(layout, samples, rows, average)
+    rows = pooled_row_steps(layout, options, samples, guess, pass.untangling)
+    next = measure_pools(layout, samples, rows, pass.untangling)
     if not (margin * next.scatter + rounding < best.scatter) { break }
     guess = next.steps
     best = next

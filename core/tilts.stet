@@ -8,7 +8,8 @@ import sorted/numbers
 
 import ./border { fills }
 import ./inputs { Exposure }
-import ./pool { Average, Sample, Samples, Tally, rounding }
+import ./pass { Pass }
+import ./pool { Sample, Samples, Tally, rounding }
 
 // A pair's pixels are an eighth of their column apart. Further ones would be less noisy, but more
 // of them would straddle a drift that starts partway down the frame.
@@ -34,7 +35,7 @@ fn Pair.new(upper: (Size, Sample), lower: (Size, Sample)) -> Pair {
 fn Pair.tilt(self) -> F64 { @counts / @rows }
 
 // Returns zero if the side columns don't show a tilt.
-pub fn measure(layout: Exposure, samples: Samples, average: Average) -> F64 {
+pub fn measure(layout: Exposure, samples: Samples, pass: Pass) -> F64 {
   proved require layout.is_valid() and fills(samples, layout)
 
   var pairs = List<Pair>(), column = List<(Size, Sample)>(), paired = 0, is_long = false
@@ -59,7 +60,7 @@ pub fn measure(layout: Exposure, samples: Samples, average: Average) -> F64 {
 
   // Where the hits haven't been cut, they can leave too few pairs to tell a tilt from noise.
   rough = shown_by_half(pairs, paired)
-  if average is not :mean and not is_clear(rough, pairs) { return 0.0 }
+  if pass.has_hits and not is_clear(rough, pairs) { return 0.0 }
 
   // A mean's errors cancel from frame to frame, where the rough tilt's would add up.
   var tally = Tally {}

@@ -27,10 +27,10 @@ proof fn same_estimate(
   (first, second) = (find_references(a, calibration, flags), find_references(b, calibration, flags))
   same_before_search(a, b, calibration, flags, first, second)
   noise = read_noise_of(a.layout(), calibration, flags)
-  same_steps(a, b, options, noise, first, second, :median)
+  same_steps(a, b, options, noise, first, second, :first_look)
   (rough_a, rough_b) = (
-    Drift.measure(a, options, noise, first, :median),
-    Drift.measure(b, options, noise, second, :median),
+    Drift.measure(a, options, noise, first, :first_look),
+    Drift.measure(b, options, noise, second, :first_look),
   )
   prove identical(a.layout(), b.layout())
   same_noise(a, b, noise, rough_a, rough_b)
