@@ -150,10 +150,16 @@ pub inline fn Exposure.is_end(self, y: Int) -> Bool {
   y < @border.top or y >= @height - @border.bottom
 }
 
+pub inline fn Exposure.has_sides(self) -> Bool {
+  proved require @is_valid()
+
+  @border.left + @border.right > 0
+}
+
 pub inline fn Exposure.has_only_sides(self) -> Bool {
   proved require @is_valid()
 
-  @border.top + @border.bottom == 0 and @border.left + @border.right > 0
+  @border.top + @border.bottom == 0 and @has_sides()
 }
 
 // A stripe has several channels, and only side columns to tell them apart by.
