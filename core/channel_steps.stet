@@ -81,7 +81,7 @@ fn stripe_medians(layout: Exposure, options: Options, samples: Samples) -> List<
   claim result.size == layout.channels
 
   as_read = Pools.as_read(layout, samples, :median)
-  guess = shares.link_up(layout, samples, as_read.rows, :wary_mean)
+  guess = shares.chain_by_means(layout, samples, as_read.rows, :wary_mean)
   untangle(layout, options, samples, :first_look, as_read, guess).steps
 }
 
@@ -93,10 +93,10 @@ fn stripe_means(layout: Exposure, options: Options, samples: Samples, pass: Pass
   claim result.size == layout.channels
   claim every channel, step in result { step is none or not is_unseen(samples, layout, channel) }
 
-  var steps = shares.link_up(layout, samples, List<F64?>.filled(layout.height, none), :mean)
+  var steps = shares.chain_by_means(layout, samples, List<F64?>.filled(layout.height, none), :mean)
   for _ in 0..max_rounds {
     rows = row_steps(layout, options, samples, steps, pass.rows, 0, layout.height)
-    before = replace(edit steps, shares.link_up(layout, samples, rows, :mean))
+    before = replace(edit steps, shares.chain_by_means(layout, samples, rows, :mean))
     var moved = 0.0
     for channel, step in steps {
       moved = max(moved, ((step else 0.0) - (before[channel] else 0.0)).abs())

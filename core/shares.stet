@@ -30,8 +30,13 @@ pub fn even_out(layout: Exposure, samples: Samples, rows: [F64?]) -> List<F64?> 
 }
 
 // The same for a stripe. It has so many rows that `even_out` could need thousands of rounds, so its
-// channels are taken one at a time, and compared with what the earlier ones show of the rows.
-pub fn link_up(layout: Exposure, samples: Samples, rows: [F64?], average: Average) -> List<F64?> {
+// channels are chained. A row's drift is the mean of what the earlier channels show of it.
+pub fn chain_by_means(
+  layout: Exposure,
+  samples: Samples,
+  rows: [F64?],
+  average: Average,
+) -> List<F64?> {
   proved require layout.is_valid() and fills(samples, layout) and rows.size == layout.height
   claim result.size == layout.channels
   claim every channel, step in result { step is none or not is_unseen(samples, layout, channel) }
@@ -41,34 +46,69 @@ pub fn link_up(layout: Exposure, samples: Samples, rows: [F64?], average: Averag
     layout.channels,
     channel => tally_rows(layout, samples, rows, all_rows, channel, average),
   )
-  var steps = means_less(by_channel, List<F64?>.filled(layout.height, none))
-  var waiting = List
-    .filled_by(layout.channels, channel => channel)
-    .filter(channel => steps[channel] is not none)
-  var shown = List.filled(layout.height, Tally {})
+  means = means_less(by_channel, List<F64?>.filled(layout.height, none))
+  chain(by_channel, means, List.filled(layout.height, Tally {}), mean_gap, (shown, own, step) => {
+    var sum = shown
+    if own.mean() is some(rise) { sum.add(rise - step, own.weight) }
+    sum
+  })
+}
+
+// A guess at each channel's step that no drift of rows can move. It goes by medians, so no row has
+// to be left out as an outlier, and a few hits do no harm. A row's drift is what the first channel
+// to have that row shows of it.
+pub fn chain_by_medians(layout: Exposure, samples: Samples) -> List<F64?> {
+  proved require layout.is_valid() and fills(samples, layout)
+  claim result.size == layout.channels
+
+  pooled = List.filled_by(layout.height, y => y).filter(y => layout.measures_channels(y))
+  by_channel =
+    List.filled_by(layout.channels, channel => row_medians(layout, samples, pooled, channel))
+  medians = by_channel.map(rises => median(rises.filter_map(rise => rise)))
+  unknown = List<F64?>.filled(pooled.size, none)
+  chain(by_channel, medians, unknown, median_gap, (shown, own, step) => {
+    shown else own.map(rise => rise - step)
+  })
+}
+
+// Takes the channels one at a time, and gives each its `gap` from what the earlier ones have
+// `shown` of the rows' drift. `learn` then adds what it shows of a row, less its step.
+//
+// `by_channel` has each channel's rise in each row, and `alone` has its step if it's not compared.
+fn chain<Row: Plain>(
+  by_channel: [List<Row>],
+  alone: [F64?],
+  take shown: List<Row>,
+  gap: fn([Row], [Row]) -> F64?,
+  learn: fn(Row, Row, F64) -> Row,
+) -> List<F64?> {
+  proved require by_channel.size == alone.size
+  proved require every rises in by_channel { rises.size == shown.size }
+  claim result.size == alone.size
+  claim every channel, step in result { step is none or alone[channel] is not none }
+
+  var steps = copy alone
+  var waiting =
+    List.filled_by(alone.size, channel => channel).filter(channel => alone[channel] is not none)
   while not waiting.is_empty() {
     decreases waiting.size
-    invariant every other in waiting {
-      0 <= other < steps.size and not is_unseen(samples, layout, other)
-    }
+    invariant every other in waiting { 0 <= other < alone.size and alone[other] is not none }
+    invariant every other, step in steps { step is none or alone[other] is not none }
 
-    invariant every other, step in steps { step is none or not is_unseen(samples, layout, other) }
-
-    // If none has a row in common with the earlier ones, the first keeps its own mean.
-    next = waiting.find_where(channel => mean_above(by_channel[channel], shown) is not none)
+    // If none has a row in common with the earlier ones, the first keeps the step that it has
+    // alone.
+    next = waiting.find_where(channel => gap(by_channel[channel], shown) is not none)
     channel = waiting.remove(next else 0)
-    steps[channel] = mean_above(by_channel[channel], shown) else steps[channel]
+    steps[channel] = gap(by_channel[channel], shown) else alone[channel]
     step = steps[channel] else continue
-    for y, own in by_channel[channel] {
-      if own.mean() is some(rise) { shown[y].add(rise - step, own.weight) }
-    }
+    for at, own in by_channel[channel] { shown[at] = learn(shown[at], own, step) }
   }
 
   steps
 }
 
 // How far a channel's rises are above the others', in the rows that both have.
-fn mean_above(channel: [Tally], others: [Tally]) -> F64? {
+fn mean_gap(channel: [Tally], others: [Tally]) -> F64? {
   proved require channel.size == others.size
 
   var gaps = Tally {}
@@ -83,33 +123,12 @@ fn mean_above(channel: [Tally], others: [Tally]) -> F64? {
   gaps.mean()
 }
 
-// A guess at each channel's step that no drift of rows can move. It's `link_up` by medians, so no
-// row has to be left out as an outlier, and a few hits do no harm.
-pub fn line_up(layout: Exposure, samples: Samples) -> List<F64?> {
-  proved require layout.is_valid() and fills(samples, layout)
-  claim result.size == layout.channels
+fn median_gap(channel: [F64?], others: [F64?]) -> F64? {
+  proved require channel.size == others.size
 
-  pooled = List.filled_by(layout.height, y => y).filter(y => layout.measures_channels(y))
-  by_channel =
-    List.filled_by(layout.channels, channel => row_medians(layout, samples, pooled, channel))
-  var steps = by_channel.map(rises => median(rises.filter_map(rise => rise)))
-  var waiting = List
-    .filled_by(layout.channels, channel => channel)
-    .filter(channel => steps[channel] is not none)
-  var shown = List<F64?>.filled(pooled.size, none)
-  while not waiting.is_empty() {
-    decreases waiting.size
-
-    next = waiting.find_where(channel => median_above(by_channel[channel], shown) is not none)
-    channel = waiting.remove(next else 0)
-    steps[channel] = median_above(by_channel[channel], shown) else steps[channel]
-    step = steps[channel] else continue
-    for at, own in by_channel[channel] {
-      if shown[at] is none { shown[at] = own.map(rise => rise - step) }
-    }
-  }
-
-  steps
+  var gaps = List<F64>()
+  for at, own in channel { gaps.push((own else continue) - (others[at] else continue)) }
+  median(gaps)
 }
 
 // A channel's median rise in each of the rows `pooled`.
@@ -122,14 +141,6 @@ fn row_medians(layout: Exposure, samples: Samples, pooled: [Int], channel: Size)
     (first, end) = layout.border_in_channel(y, channel)
     median(samples[y][first..end].filter_map(known => known?.rise))
   })
-}
-
-fn median_above(channel: [F64?], others: [F64?]) -> F64? {
-  proved require channel.size == others.size
-
-  var gaps = List<F64>()
-  for at, own in channel { gaps.push((own else continue) - (others[at] else continue)) }
-  median(gaps)
 }
 
 // Adds up a channel's rises in each of the rows `pooled`, without the channel's far outliers.

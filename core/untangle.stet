@@ -78,7 +78,7 @@ pub fn untangle(
   first = refine_guess(layout, options, samples, pass, as_read, guess)
   if first.strays == 0.0 { return first }
 
-  second_guess = shares.line_up(layout, samples)
+  second_guess = shares.chain_by_medians(layout, samples)
   second = refine_guess(layout, options, samples, pass, as_read, second_guess)
   if 2.0 * second.strays <= first.strays { second } else { first }
 }
