@@ -7,16 +7,13 @@ import ./core/border {
   Reference, References, are_counted, column_of, covers, find_references, is_ruled_out, is_unseen,
   jumps_at, lit_width, rises_at,
 }
-import ./core/border_jumps {
-  estimate_drift, lists_jumps, mean_drift, measure_drift, read_noise_of, search, usual_read_noise,
-}
+import ./core/border_jumps { estimate_drift, lists_jumps, mean_drift, measure_drift, search }
 import ./core/drift { Drift }
 import ./core/gaps { frame_before, frames_left }
 import ./core/inputs { Calibration, Exposure, Options }
 import ./core/pass { Pass }
-import ./core/pool { ReadNoise }
 import ./core/quality { flag_drift_unmeasured, has }
-import ./core/shown_noise { frames_before, noise_shown, row_spreads, spreads, suit }
+import ./core/read_noise { ReadNoise, frames_before, row_spreads, spreads, suit }
 import ./core/step { Step }
 import ./core/usable {
   ends_rise, has_saturated, has_usable_pair, is_usable, last_present, rules_out, saturates, skips,
@@ -116,18 +113,19 @@ pub proof fn other_readings_are_ignored(
       )
   }
 
-  same_estimate(a, b, calibration, options, flags)
+  noise = ReadNoise.given(a.layout(), calibration, flags)
+  same_estimate(a, b, calibration, options, flags, noise)
+  estimate = estimate_drift(a, calibration, options, flags, noise)
   first = measure_drift(a, calibration, options, flags)
   second = measure_drift(b, calibration, options, flags)
   method = Search {
-    estimate: estimate_drift(a, calibration, options, flags).steps,
-    usual_noise: usual_read_noise(a.layout(), calibration, flags),
-    shown_noise: estimate_drift(a, calibration, options, flags).shown_noise,
+    estimate: estimate.steps,
+    usual_noise: noise.usual,
+    shown_noise: estimate.noise.shown,
     threshold: options.jump_threshold,
   }
 
   same_after_search(a, b, calibration, flags, method, first.references, second.references)
-  noise = read_noise_of(a.layout(), calibration, flags)
   same_mean_drift(a, b, options, noise, first.references, second.references)
   same_lists(a, b, calibration, method, first.references, second.references, x, y)
   same_answer(a, b, calibration, options, first, second, x, y, given)
@@ -282,7 +280,7 @@ pub proof fn same_steps(
   pass: Pass,
 ) {
   require are_alike(a, b), options.is_valid(), covers(first, a), covers(second, b)
-  require noise.own.size == a.area(), give_same_rises(a, b, first, second)
+  require noise.suits(a), give_same_rises(a, b, first, second)
   claim identical(
     Drift.measure(a, options, noise, first, pass).steps,
     Drift.measure(b, options, noise, second, pass).steps,
@@ -306,15 +304,15 @@ pub proof fn same_mean_drift(
   second: References,
 ) {
   require are_alike(a, b), options.is_valid(), covers(first, a), covers(second, b)
-  require given.own.size == a.area(), give_same_rises(a, b, first, second)
+  require given.suits(a), give_same_rises(a, b, first, second)
   claim identical(
     mean_drift(a, options, given, first).steps,
     mean_drift(b, options, given, second).steps,
   )
 
   claim identical(
-    mean_drift(a, options, given, first).shown_noise,
-    mean_drift(b, options, given, second).shown_noise,
+    mean_drift(a, options, given, first).noise,
+    mean_drift(b, options, given, second).noise,
   )
 
   same_frames(a, b)
@@ -322,15 +320,7 @@ pub proof fn same_mean_drift(
   same_steps(a, b, options, given, first, second, pass)
   drift = Drift.measure(a, options, given, first, pass)
   same_noise(a, b, given, drift, Drift.measure(b, options, given, second, pass))
-  same_steps(
-    a,
-    b,
-    options,
-    ReadNoise { ..given, shown: noise_shown(a, given, drift) },
-    first,
-    second,
-    pass,
-  )
+  same_steps(a, b, options, given.measured(a, drift), first, second, pass)
 }
 
 // Whether a pixel is in the border, and has a rise from the `earlier` frame to this one that's
@@ -404,7 +394,7 @@ pub proof fn unseen_drift_is_flagged(
 
   prove is_unseen(rises, exposure.layout(), channel)
   step = drift.steps[frame - 1]
-  noise = read_noise_of(exposure.layout(), calibration, flags)
+  noise = ReadNoise.given(exposure.layout(), calibration, flags)
   prove identical(drift, mean_drift(exposure, options, noise, drift.references))
   prove step.shows_no_more_than(rises, exposure.layout())
   unmeasured_is_flagged(exposure, calibration, options, drift, x, y, given)

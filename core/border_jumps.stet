@@ -16,10 +16,8 @@ import ./inputs { Calibration, Exposure, Options, is_positive }
 import ./jumps
 import ./linearity { Curves }
 import ./pass { Pass }
-import ./pool { ReadNoise, median }
-import ./quality { flag_do_not_use }
+import ./read_noise { ReadNoise }
 import ./rises
-import ./shown_noise { noise_shown }
 import ./usable { ends_rise }
 
 // A jump only shows once the drift is gone, so the search starts from the median, which hits on
@@ -35,30 +33,34 @@ pub fn measure_drift(
   options: Options,
   flags: [u32],
 ) -> Drift {
+  from calibration
   proved require exposure.is_valid() and calibration.is_valid(exposure.area())
   proved require options.is_valid() and flags.size == exposure.area()
+
+  spec calibrated = ReadNoise.given(exposure.layout(), calibration, flags)
+  spec estimated = estimate_drift(exposure, calibration, options, flags, calibrated)
+
   claim result.covers(exposure) and are_counted(result.references, exposure, calibration, flags)
 
   // The references list just the jumps that show against the estimate, and the drift is made from
   // the rises that they have left.
   claim lists_jumps(result.references, exposure, calibration, Search {
-    estimate: estimate_drift(exposure, calibration, options, flags).steps,
-    usual_noise: usual_read_noise(exposure.layout(), calibration, flags),
-    shown_noise: estimate_drift(exposure, calibration, options, flags).shown_noise,
+    estimate: estimated.steps,
+    usual_noise: calibrated.usual,
+    shown_noise: estimated.noise.shown,
     threshold: options.jump_threshold,
   })
 
-  claim is_mean_of_references(result, exposure, calibration, options, flags)
+  claim identical(result, mean_drift(exposure, options, calibrated, result.references))
 
   // If the second search changed nothing, the estimate is the final drift, so no jump shows against
   // that either.
-  claim result.references != estimate_drift(exposure, calibration, options, flags).references
-    or identical(result.steps, estimate_drift(exposure, calibration, options, flags).steps)
+  claim result.references != estimated.references or identical(result.steps, estimated.steps)
 
-  noise = read_noise_of(exposure.layout(), calibration, flags)
-  estimate = estimate_drift(exposure, calibration, options, flags)
-  references = search(exposure, calibration, options, flags, estimate, estimate.shown_noise)
-  mean_drift(exposure, options, noise, references)
+  given = ReadNoise.given(exposure.layout(), calibration, flags)
+  estimate = estimate_drift(exposure, calibration, options, flags, given)
+  references = search(exposure, calibration, options, estimate, estimate.noise)
+  mean_drift(exposure, options, given, references)
 }
 
 // The drift that the border's jumps are settled against.
@@ -67,23 +69,20 @@ pub fn estimate_drift(
   calibration: Calibration,
   options: Options,
   flags: [u32],
+  given: ReadNoise,
 ) -> Drift {
+  from given
   proved require exposure.is_valid() and calibration.is_valid(exposure.area())
   proved require options.is_valid() and flags.size == exposure.area()
+  proved require given.suits(exposure) and identical(given.own, calibration.read_noise)
   claim result.covers(exposure) and are_counted(result.references, exposure, calibration, flags)
-  claim is_mean_of_references(result, exposure, calibration, options, flags)
+  claim identical(result.noise.own, given.own) and identical(result.noise.usual, given.usual)
+  claim identical(result, mean_drift(exposure, options, given, result.references))
 
-  noise = read_noise_of(exposure.layout(), calibration, flags)
-  rough = Drift.measure(
-    exposure,
-    options,
-    noise,
-    find_references(exposure, calibration, flags),
-    :first_look,
-  )
-  references =
-    search(exposure, calibration, options, flags, rough, noise_shown(exposure, noise, rough))
-  mean_drift(exposure, options, noise, references)
+  uncut = find_references(exposure, calibration, flags)
+  rough = Drift.measure(exposure, options, given, uncut, :first_look)
+  references = search(exposure, calibration, options, rough, given.measured(exposure, rough))
+  mean_drift(exposure, options, given, references)
 }
 
 // The read noise that wasn't given is measured afresh from just these references' rises, or a jump
@@ -91,12 +90,14 @@ pub fn estimate_drift(
 pub fn mean_drift(
   exposure: Exposure,
   options: Options,
-  given: ReadNoise,
+  take given: ReadNoise,
   references: References,
 ) -> Drift {
+  from given
   proved require exposure.is_valid() and options.is_valid() and covers(references, exposure)
-  proved require given.own.size == exposure.area()
+  proved require given.suits(exposure)
   claim result.covers(exposure) and result.references == references
+  claim identical(result.noise.own, given.own) and identical(result.noise.usual, given.usual)
   claim every before, step in result.steps {
     if exposure.has_only_sides() and frame_before(exposure, before + 1) is some(earlier) {
       step.shows_no_more_than(
@@ -108,24 +109,10 @@ pub fn mean_drift(
 
   pass = Pass.after_search(frames_left(exposure))
   first = Drift.measure(exposure, options, given, references, pass)
-  shown = noise_shown(exposure, given, first)
-  if shown.is_empty() { return first }
+  noise = given.measured(exposure, first)
+  if noise.shown is none { return first }
 
-  Drift.measure(exposure, options, ReadNoise { ..given, shown }, references, pass)
-}
-
-pub spec fn is_mean_of_references(
-  drift: Drift,
-  exposure: Exposure,
-  calibration: Calibration,
-  options: Options,
-  flags: [u32],
-) -> Bool {
-  require exposure.is_valid() and calibration.is_valid(exposure.area())
-  require options.is_valid() and flags.size == exposure.area() and drift.covers(exposure)
-
-  noise = read_noise_of(exposure.layout(), calibration, flags)
-  identical(drift, mean_drift(exposure, options, noise, drift.references))
+  Drift.measure(exposure, options, noise, references, pass)
 }
 
 pub spec fn lists_jumps(
@@ -150,28 +137,25 @@ spec fn are_same_pixels(before: [Reference], after: [Reference]) -> Bool {
 }
 
 // Returns the border pixels, each with just the jumps that it shows when `drift` is subtracted.
-// `shown_noise` stands in for the read noise that wasn't given.
 pub fn search(
   exposure: Exposure,
   calibration: Calibration,
   options: Options,
-  flags: [u32],
   drift: Drift,
-  shown_noise: List<List<F64>>,
+  noise: ReadNoise,
 ) -> References {
   proved require exposure.is_valid() and calibration.is_valid(exposure.area())
-  proved require flags.size == exposure.area() and drift.covers(exposure)
+  proved require drift.covers(exposure)
+  proved require noise.suits(exposure) and identical(noise.own, calibration.read_noise)
   claim covers(result, exposure)
   claim every y, row in result { are_same_pixels(drift.references[y], row) }
   claim lists_jumps(result, exposure, calibration, Search {
     estimate: drift.steps,
-    usual_noise: usual_read_noise(exposure.layout(), calibration, flags),
-    shown_noise,
+    usual_noise: noise.usual,
+    shown_noise: noise.shown,
     threshold: options.jump_threshold,
   })
 
-  given = read_noise_of(exposure.layout(), calibration, flags)
-  noise = ReadNoise { ..given, shown: shown_noise }
   parallel.filled_by(
     exposure.height,
     y => search_row(exposure, calibration, options, drift, noise, y),
@@ -195,7 +179,7 @@ fn search_row(
 
   proved require exposure.is_valid() and calibration.is_valid(exposure.area())
   proved require drift.covers(exposure) and y < exposure.height
-  proved require identical(read_noise.own, calibration.read_noise)
+  proved require read_noise.suits(exposure) and identical(read_noise.own, calibration.read_noise)
   claim covers_row(result, exposure, y) and are_same_pixels(drift.references[y], result)
   claim every at, reference in result {
     method.finds(exposure, calibration, column_of(exposure, y, at), y, reference.jumps)
@@ -264,9 +248,13 @@ inline fn load_noise(
 ) -> Noise {
   proved require span.first + span.size <= min(calibration.gain.size, calibration.read_noise.size)
   proved require identical(read_noise.own, calibration.read_noise)
+  proved require if read_noise.shown is some(shown) {
+    y < shown.size and at + span.size <= shown[y].size
+  }
+
   claim every lane in 0..span.size {
     pixel = span.first + lane
-    stand_in = read_noise.shown.get(y)?.get(at + lane) else read_noise.usual
+    stand_in = read_noise.shown?.get(y)?.get(at + lane) else read_noise.usual
     identical(result.of_lane(lane), border_noise(calibration, pixel, stand_in))
   }
 
@@ -280,32 +268,4 @@ inline fn load_noise(
   }
 
   noise
-}
-
-pub fn read_noise_of(layout: Exposure, calibration: Calibration, flags: [u32]) -> ReadNoise {
-  proved require layout.is_valid() and calibration.is_valid(layout.area())
-  proved require flags.size == layout.area()
-  claim result.own.size == layout.area()
-
-  ReadNoise { own: calibration.read_noise, usual: usual_read_noise(layout, calibration, flags) }
-}
-
-// The median read noise of the middle row, or of the next that has any, without the pixels that
-// are ruled out. If no pixel has one, it's NaN, and no jump is found.
-pub fn usual_read_noise(exposure: Exposure, calibration: Calibration, flags: [u32]) -> F64 {
-  proved require exposure.is_valid() and calibration.is_valid(exposure.area())
-  proved require flags.size == exposure.area()
-
-  for step in 0..exposure.height {
-    y = (exposure.height / 2 + step) % exposure.height
-    given = flags.chunk(y, exposure.width)
-    var known = List<F64>()
-    for x, noise in calibration.read_noise.chunk(y, exposure.width) {
-      if is_positive(F64(noise)) and (given[x] & flag_do_not_use) == 0 { known.push(F64(noise)) }
-    }
-
-    if median(known) is some(noise) { return noise }
-  }
-
-  F64.nan()
 }

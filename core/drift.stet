@@ -7,21 +7,22 @@ import ./border { References, covers, rises_at }
 import ./gaps { frame_before }
 import ./inputs { Exposure, Options }
 import ./pass { Pass }
-import ./pool { ReadNoise }
+import ./read_noise { ReadNoise }
 import ./step { Step }
 
 // `steps` has an item for each frame after the first. The drift across skipped frames is in the
 // step of the frame that follows them. The drift keeps the references that it was measured from, so
 // that the jumps that the fit cuts from them are the ones that it left out, and the read noise that
-// they were taken to have where none was given.
+// they were taken to have.
 pub type Drift {
   pub readonly steps: List<Step>,
   pub readonly references: References,
-  pub readonly shown_noise: List<List<F64>>,
+  pub readonly noise: ReadNoise,
 }
 
 pub spec fn Drift.covers(self, exposure: Exposure) -> Bool {
   covers(@references, exposure)
+    and @noise.suits(exposure)
     and @steps.size == max(exposure.frames - 1, 0)
     and every step in @steps {
       step.channels.size == exposure.channels and step.rows.size == exposure.height
@@ -31,14 +32,15 @@ pub spec fn Drift.covers(self, exposure: Exposure) -> Bool {
 pub fn Drift.measure(
   exposure: Exposure,
   options: Options,
-  noise: ReadNoise,
+  take noise: ReadNoise,
   take references: References,
   pass: Pass,
 ) -> Drift {
+  from noise
   proved require exposure.is_valid() and options.is_valid() and covers(references, exposure)
-  proved require noise.own.size == exposure.area()
+  proved require noise.suits(exposure)
   claim result.covers(exposure) and result.references == references
-  claim identical(result.shown_noise, noise.shown)
+  claim identical(result.noise, noise)
 
   // A step is made from nothing but the rises that those references give for its frame.
   claim every before, step in result.steps {
@@ -59,7 +61,7 @@ pub fn Drift.measure(
     Step.measure(exposure.layout(), options, noise, rises, pass)
   })
 
-  Drift { steps, references, shown_noise: noise.shown }
+  Drift { steps, references, noise }
 }
 
 // Sets `offsets[frame]` to the drift since the first frame, in one channel of one row. Returns

@@ -2,8 +2,7 @@
 
 import sorted/numbers
 
-import ./border { Rises, fills }
-import ./inputs { Exposure, is_positive }
+import ./inputs { is_positive }
 
 // Readings are whole counts, so ties are common. Numbers of counts that are this close are a tie.
 pub const rounding = 1e-6
@@ -11,46 +10,18 @@ pub const rounding = 1e-6
 // A border pixel's rise, with the pixel's read noise, and how much it counts for in a mean.
 pub data Sample { rise: F64, read_noise: F64, weight: F64 }
 
-pub fn Sample.less(self, drift: F64) -> Sample { Sample { ..self, rise: @rise - drift } }
-
-// One frame's samples, laid out like its `Rises`.
-pub type Samples = List<List<Sample?>>
-
-// `own` is the calibration's image. A bad item of it is replaced by the pixel's item in `shown`,
-// which is laid out like `References`. If that's empty, it's replaced by `usual`, which is NaN if
-// there are only bad ones.
-pub data ReadNoise { own: [F32], usual: F64, shown: List<List<F64>> = [] }
-
-// `pixel` is row `y`'s border pixel number `at`.
-pub inline fn ReadNoise.of(self, pixel: Size, y: Int, at: Int) -> F64 {
-  proved require pixel < @own.size
-
-  own = F64(@own[pixel])
-  if is_positive(own) { own } else { @shown.get(y)?.get(at) else @usual }
-}
-
-pub fn ReadNoise.samples(self, layout: Exposure, rises: Rises) -> Samples {
-  proved require layout.is_valid() and @own.size == layout.area() and fills(rises, layout)
-  claim fills(result, layout)
-  claim every y, row in result {
-    every at, known in row { (known is none) == (rises[y][at] is none) }
-  }
-
-  List.filled_by(layout.height, y => {
-    List.filled_by(rises[y].size, at => {
-      pixel = y * layout.width + layout.border_column(y, at)
-      rises[y][at].map(rise => sample(rise, @of(pixel, y, at), @usual))
-    })
-  })
-}
-
 // A noisy pixel counts for less, by its variance. A quiet one counts for no more than usual, since
 // a dead pixel is the quietest of all.
-fn sample(rise: F64, own: F64, usual: F64) -> Sample {
+pub fn Sample.new(rise: F64, own: F64, usual: F64) -> Sample {
   read_noise = if is_positive(own) { own } else { 0.0 }
   weight = if read_noise > usual { (usual / read_noise).powi(2) } else { 1.0 }
   Sample { rise, read_noise, weight }
 }
+
+pub fn Sample.less(self, drift: F64) -> Sample { Sample { ..self, rise: @rise - drift } }
+
+// One frame's samples, laid out like its `Rises`.
+pub type Samples = List<List<Sample?>>
 
 // A median moves in whole counts, and its errors add up from frame to frame where a mean's cancel.
 // So it's only for a first look. Either mean leaves out far outliers: `mean` if they're under a

@@ -1,6 +1,8 @@
+import ./read_noise { ReadNoise }
+
 // The mean of a pool that has no read noise.
 fn common(rises: [F64]) -> F64? {
-  Average.mean.of(rises.map(rise => sample(rise, F64.nan(), F64.nan())))
+  Average.mean.of(rises.map(rise => Sample.new(rise, F64.nan(), F64.nan())))
 }
 
 test "the common rise is the mean, and isn't rounded to whole counts" {
@@ -26,7 +28,7 @@ test "two halves of a border that disagree both count" {
 
 // The mean of seven usual pixels that don't rise, and one more.
 fn with_one(rise: F64, read_noise: F64) -> F64 {
-  pool = List.filled(7, sample(0.0, 10.0, 10.0)) + [sample(rise, read_noise, 10.0)]
+  pool = List.filled(7, Sample.new(0.0, 10.0, 10.0)) + [Sample.new(rise, read_noise, 10.0)]
   Average.mean.of(pool) else panic("the pool isn't empty")
 }
 

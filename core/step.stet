@@ -8,7 +8,8 @@ import ./border { Rises, fills, is_unseen }
 import ./channel_steps { channel_steps }
 import ./inputs { Exposure, Options }
 import ./pass { Pass }
-import ./pool { ReadNoise, Tally }
+import ./pool { Tally }
+import ./read_noise { ReadNoise }
 import ./row_steps { row_steps }
 import ./tilts
 
@@ -47,7 +48,7 @@ pub fn Step.measure(
   pass: Pass,
 ) -> Step {
   proved require layout.is_valid() and options.is_valid() and fills(rises, layout)
-  proved require noise.own.size == layout.area()
+  proved require noise.suits(layout)
   claim result.channels.size == layout.channels and result.rows.size == layout.height
 
   claim if layout.has_only_sides() and pass is not :first_look {

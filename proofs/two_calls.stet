@@ -8,52 +8,53 @@ proof fn same_estimate(
   calibration: Calibration,
   options: Options,
   flags: [u32],
+  given: ReadNoise,
 ) {
   require are_alike(a, b),
     calibration.is_valid(a.area()),
     options.is_valid(),
     flags.size == a.area()
+  require given.suits(a), identical(given.own, calibration.read_noise)
   require borders_agree(a, b, calibration, flags)
   claim identical(
-    estimate_drift(a, calibration, options, flags).steps,
-    estimate_drift(b, calibration, options, flags).steps,
+    estimate_drift(a, calibration, options, flags, given).steps,
+    estimate_drift(b, calibration, options, flags, given).steps,
   )
 
   claim identical(
-    estimate_drift(a, calibration, options, flags).shown_noise,
-    estimate_drift(b, calibration, options, flags).shown_noise,
+    estimate_drift(a, calibration, options, flags, given).noise,
+    estimate_drift(b, calibration, options, flags, given).noise,
   )
 
   (first, second) = (find_references(a, calibration, flags), find_references(b, calibration, flags))
   same_before_search(a, b, calibration, flags, first, second)
-  noise = read_noise_of(a.layout(), calibration, flags)
-  same_steps(a, b, options, noise, first, second, :first_look)
+  same_steps(a, b, options, given, first, second, :first_look)
   (rough_a, rough_b) = (
-    Drift.measure(a, options, noise, first, :first_look),
-    Drift.measure(b, options, noise, second, :first_look),
+    Drift.measure(a, options, given, first, :first_look),
+    Drift.measure(b, options, given, second, :first_look),
   )
-  prove identical(a.layout(), b.layout())
-  same_noise(a, b, noise, rough_a, rough_b)
+  same_noise(a, b, given, rough_a, rough_b)
+  noise = given.measured(a, rough_a)
   method = Search {
     estimate: rough_a.steps,
-    usual_noise: usual_read_noise(a.layout(), calibration, flags),
-    shown_noise: noise_shown(a, noise, rough_a),
+    usual_noise: noise.usual,
+    shown_noise: noise.shown,
     threshold: options.jump_threshold,
   }
 
   (cut_a, cut_b) = (
-    search(a, calibration, options, flags, rough_a, noise_shown(a, noise, rough_a)),
-    search(b, calibration, options, flags, rough_b, noise_shown(b, noise, rough_b)),
+    search(a, calibration, options, rough_a, noise),
+    search(b, calibration, options, rough_b, given.measured(b, rough_b)),
   )
   same_after_search(a, b, calibration, flags, method, cut_a, cut_b)
-  same_mean_drift(a, b, options, noise, cut_a, cut_b)
+  same_mean_drift(a, b, options, given, cut_a, cut_b)
 }
 
 proof fn same_noise(a: Exposure, b: Exposure, given: ReadNoise, first: Drift, second: Drift) {
-  require are_alike(a, b), given.own.size == a.area(), first.covers(a), second.covers(b)
+  require are_alike(a, b), given.suits(a), first.covers(a), second.covers(b)
   require identical(first.steps, second.steps),
     give_same_rises(a, b, first.references, second.references)
-  claim identical(noise_shown(a, given, first), noise_shown(b, given, second))
+  claim identical(given.measured(a, first), given.measured(b, second))
 
   same_frames(a, b)
   earlier = frames_before(a)
@@ -80,10 +81,7 @@ proof fn same_spreads(
   first: [Reference],
   second: [Reference],
 ) {
-  require are_alike(a, b),
-    given.own.size == a.area(),
-    suit(steps, earlier, a),
-    first.size == second.size
+  require are_alike(a, b), given.suits(a), suit(steps, earlier, a), first.size == second.size
   require every at, reference in first {
     reference.is_in(a)
       and second[at].is_in(b)
@@ -98,8 +96,8 @@ proof fn same_spreads(
 
   prove every at, reference in first {
     identical(
-      shown_noise.rises_of(reference, a, earlier),
-      shown_noise.rises_of(second[at], b, earlier),
+      read_noise.rises_of(reference, a, earlier),
+      read_noise.rises_of(second[at], b, earlier),
     )
   }
 }

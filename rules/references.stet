@@ -12,11 +12,11 @@ import ./offsets { channel_at, offsets_of }
 import ./outliers { has_jump, without_jumps }
 
 // What the border is searched with. A pixel that has no read noise takes its item in `shown_noise`,
-// or failing that, `usual_noise`.
+// or `usual_noise` if that's none.
 pub spec data Search {
   estimate: List<Step>,
   usual_noise: F64,
-  shown_noise: List<List<F64>>,
+  shown_noise: List<List<F64>>?,
   threshold: F64,
 }
 
@@ -28,7 +28,7 @@ pub spec fn Search.noise(
   y: Int,
 ) -> PixelNoise {
   at = if x < exposure.border.left { x } else { x - lit_width(exposure, y) }
-  border_noise(calibration, y * exposure.width + x, @shown_noise.get(y)?.get(at) else @usual_noise)
+  border_noise(calibration, y * exposure.width + x, @shown_noise?.get(y)?.get(at) else @usual_noise)
 }
 
 pub spec fn Search.rises(

@@ -7,6 +7,7 @@ import ../core/border { Reference }
 import ../core/border_jumps { estimate_drift, measure_drift }
 import ../core/drift { Drift }
 import ../core/inputs { Border }
+import ../core/read_noise { ReadNoise }
 import ./random_scenes { Layout, random_scene, usual_frame }
 import ./scene { Scene }
 
@@ -87,7 +88,9 @@ test "however many hits there are, a kept rise is only as far over as the estima
   scene.gain.fill(0.0)
 
   drift = final_drift(scene)
-  estimate = estimate_drift(scene.exposure(), scene.calibration(), scene.options, scene.flags)
+  (exposure, calibration) = (scene.exposure(), scene.calibration())
+  given = ReadNoise.given(exposure.layout(), calibration, scene.flags)
+  estimate = estimate_drift(exposure, calibration, scene.options, scene.flags, given)
   for row in drift.references {
     for reference in row.filter(reference => scene.read_noise[reference.pixel] > 0.0) {
       pixel = reference.pixel

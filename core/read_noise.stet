@@ -1,16 +1,96 @@
-// Measures the read noise of the border pixels whose calibration gives none.
+// The read noise that each border pixel is taken to have. Where the calibration gives none, it's
+// measured from the border's own readings.
 //
 // If it's taken to be too low, ordinary rises are left out of the drift as jumps or outliers. Each
 // then leaves its readings' noise behind, which adds up instead of canceling.
 
 import parallel
 
-import ./border { Reference, fills, lit_width }
+import ./border { Reference, Rises, fills, lit_width }
 import ./drift { Drift }
 import ./gaps { frame_before }
-import ./inputs { Exposure, is_positive }
-import ./pool { ReadNoise, median, rounding }
+import ./inputs { Calibration, Exposure, is_positive }
+import ./pool { Sample, Samples, median, rounding }
+import ./quality { flag_do_not_use }
 import ./step { Step }
+
+pub data ReadNoise {
+  // The calibration's image. A pixel's item is trusted if it's positive and finite.
+  own: [F32],
+  // What the other pixels take while `shown` is none. It's NaN if no pixel has a read noise.
+  usual: F64,
+  // What they take once any has shown itself to be noisier than that, laid out like `References`.
+  shown: List<List<F64>>? = none,
+}
+
+pub spec fn ReadNoise.suits(self, layout: Exposure) -> Bool {
+  @own.size == layout.area() and if @shown is some(shown) { fills(shown, layout) }
+}
+
+// All that's known before any readings are looked at.
+pub fn ReadNoise.given(layout: Exposure, calibration: Calibration, flags: [u32]) -> ReadNoise {
+  from calibration
+  proved require layout.is_valid() and calibration.is_valid(layout.area())
+  proved require flags.size == layout.area()
+  claim result.suits(layout)
+
+  ReadNoise { own: calibration.read_noise, usual: usual_read_noise(layout, calibration, flags) }
+}
+
+// The median read noise of the middle row, or of the next that has any, without the pixels that
+// are ruled out. If no pixel has one, it's NaN, and no jump is found.
+fn usual_read_noise(layout: Exposure, calibration: Calibration, flags: [u32]) -> F64 {
+  proved require layout.is_valid() and calibration.is_valid(layout.area())
+  proved require flags.size == layout.area()
+
+  for step in 0..layout.height {
+    y = (layout.height / 2 + step) % layout.height
+    given = flags.chunk(y, layout.width)
+    var known = List<F64>()
+    for x, noise in calibration.read_noise.chunk(y, layout.width) {
+      if is_positive(F64(noise)) and (given[x] & flag_do_not_use) == 0 { known.push(F64(noise)) }
+    }
+
+    if median(known) is some(noise) { return noise }
+  }
+
+  F64.nan()
+}
+
+// `pixel` is row `y`'s border pixel number `at`.
+pub inline fn ReadNoise.of(self, pixel: Size, y: Size, at: Size) -> F64 {
+  proved require pixel < @own.size
+  proved require if @shown is some(shown) { y < shown.size and at < shown[y].size }
+
+  own = F64(@own[pixel])
+  if is_positive(own) { own } else if @shown is some(shown) { shown[y][at] } else { @usual }
+}
+
+pub fn ReadNoise.samples(self, layout: Exposure, rises: Rises) -> Samples {
+  proved require layout.is_valid() and @suits(layout) and fills(rises, layout)
+  claim fills(result, layout)
+  claim every y, row in result {
+    every at, known in row { (known is none) == (rises[y][at] is none) }
+  }
+
+  List.filled_by(layout.height, y => {
+    List.filled_by(rises[y].size, at => {
+      pixel = y * layout.width + layout.border_column(y, at)
+      rises[y][at].map(rise => Sample.new(rise, @of(pixel, y, at), @usual))
+    })
+  })
+}
+
+// Measures `shown` afresh, from the rises that `drift` was measured from, once that's taken off
+// them.
+pub fn ReadNoise.measured(take self, exposure: Exposure, drift: Drift) -> ReadNoise {
+  from self
+  proved require exposure.is_valid() and drift.covers(exposure) and @suits(exposure)
+  claim result.suits(exposure) and identical(result.own, @own) and identical(result.usual, @usual)
+
+  shown = settle(exposure.layout(), @usual, spreads(exposure, self, drift))
+  ReadNoise { ..self, shown }
+}
 
 // A pixel needs three rises to tell a hit from its noise, and eight to show that it's noisier than
 // its neighbors. It takes thirty in all to show the noise that some pixels share.
@@ -24,15 +104,6 @@ const far = 4.0
 
 // The standard deviation of normal noise, for each count of its median distance from its median.
 const deviation_per_distance = 1.48
-
-// Returns the items of `ReadNoise.shown`, or an empty list if no such pixel is noisier than usual.
-// It goes by the rises that `drift` was measured from, once that's taken off them.
-pub fn noise_shown(exposure: Exposure, given: ReadNoise, drift: Drift) -> List<List<F64>> {
-  proved require exposure.is_valid() and drift.covers(exposure)
-  proved require given.own.size == exposure.area()
-
-  settle(exposure.layout(), given.usual, spreads(exposure, given, drift))
-}
 
 // How many rises a pixel has, and the read noise that they show, if there are enough of them.
 pub data Spread { rises: Size, noise: F64? }
@@ -166,10 +237,12 @@ fn noise_of(rises: [F64], usual: F64) -> F64? {
 
 // A pixel's own rises are too few to rely on, and it does far more harm to take its noise too low
 // than too high. So it has at least that of its part of the border, or failing that, of the whole.
-fn settle(layout: Exposure, usual: F64, by_row: [List<Spread?>]) -> List<List<F64>> {
+// Returns none if no pixel is then noisier than usual.
+fn settle(layout: Exposure, usual: F64, by_row: [List<Spread?>]) -> List<List<F64>>? {
   proved require layout.is_valid() and fills(by_row, layout)
+  claim if result is some(shown) { fills(shown, layout) }
 
-  whole = shared_noise(by_row.flat_map(row => row.filter_map(spread => spread))) else return []
+  whole = try shared_noise(by_row.flat_map(row => row.filter_map(spread => spread)))
 
   // A part is one channel's pixels along one edge.
   var parts = List.filled(layout.channels, List.filled(Edge.all.size, List<Spread>()))
@@ -188,7 +261,7 @@ fn settle(layout: Exposure, usual: F64, by_row: [List<Spread?>]) -> List<List<F6
     if most > usual { most } else { usual }
   }))
 
-  if shown.any(row => row.any(noise => noise > usual)) { shown } else { [] }
+  if shown.any(row => row.any(noise => noise > usual)) { shown } else { none }
 }
 
 fn shared_noise(pixels: [Spread]) -> F64? {
