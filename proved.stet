@@ -7,8 +7,8 @@ import ./core/border {
   Reference, References, are_counted, column_of, covers, find_references, is_ruled_out, is_unseen,
   jumps_at, lit_width, rises_at,
 }
-import ./core/border_jumps { estimate_drift, lists_jumps, mean_drift, measure_drift, search }
-import ./core/drift { Drift }
+import ./core/border_jumps { lists_jumps, search }
+import ./core/drift { Drift, estimate_drift, mean_drift, measure_drift }
 import ./core/gaps { frame_before, frames_left }
 import ./core/inputs { Calibration, Exposure, Options }
 import ./core/pass { Pass }
@@ -19,9 +19,9 @@ import ./core/usable {
   ends_rise, has_saturated, has_usable_pair, is_usable, last_present, rules_out, saturates, skips,
 }
 import ./ramps
-import ./rules/answer { answer_at, finding, is_listed, kept_of, without_frames }
+import ./rules/answer { answer_at, finding, is_listed, kept_of }
 import ./rules/fullness { fullness_at }
-import ./rules/levels { Curve, curve_of, lengths_of, reading_of, rise_of, rises_of }
+import ./rules/levels { Curve, curve_of, lengths_of, reading_of, rises_of }
 import ./rules/offsets { channel_at, is_all_measured, offsets_of }
 import ./rules/readings { mark_at, mark_of }
 import ./rules/references { Search }

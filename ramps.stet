@@ -4,7 +4,7 @@ must not panic
 
 import parallel
 
-import ./core/border_jumps
+import ./core/drift { measure_drift }
 import ./core/fullness { measure_fullness }
 import ./core/inputs { Border, Calibration, Options, Problem }
 import ./core/marks { Marks }
@@ -107,7 +107,7 @@ export fn fit(
   // Each pixel gets the line through just the rises that are left once those from saturation
   // onward, and its jumps, are erased.
   claim if is_valid {
-    measured = border_jumps.measure_drift(given, calibration, options, old flags)
+    measured = measure_drift(given, calibration, options, old flags)
     every pixel in 0..flags.size {
       (x, y) = (pixel % exposure.width, pixel / exposure.width)
       identical(
@@ -193,7 +193,7 @@ export fn fit_readings(
   }
 
   claim if is_valid {
-    measured = border_jumps.measure_drift(given, calibration, options, old flags)
+    measured = measure_drift(given, calibration, options, old flags)
     every pixel in 0..flags.size {
       (x, y) = (pixel % exposure.width, pixel / exposure.width)
       identical(
@@ -210,7 +210,7 @@ export fn fit_readings(
   }
 
   claim if is_valid {
-    measured = border_jumps.measure_drift(given, calibration, options, old flags)
+    measured = measure_drift(given, calibration, options, old flags)
     every at in 0..reading_flags.size {
       (x, line) = (at % exposure.width, at / exposure.width)
       (y, frame) = (line % exposure.height, line / exposure.height)
@@ -227,7 +227,7 @@ export fn fit_readings(
     fail :bad_image_size
   }
 
-  drift = border_jumps.measure_drift(stack, calibration, options, flags)
+  drift = measure_drift(stack, calibration, options, flags)
   width = exposure.width
   var marked = List.filled(exposure.height, Marks.new(width, 0))
   parallel.each_index(exposure.height, y => {

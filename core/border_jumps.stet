@@ -1,119 +1,19 @@
-// Finds the border's jumps before the drift is measured, so that none of them gets into it.
+// Searches the border for jumps before the final drift is measured, so that none gets into it.
 
 import parallel
 
-import ../rules/answer { is_listed }
 import ../rules/offsets { channel_at }
-import ../rules/outliers { without_jumps }
 import ../rules/references { Search, border_noise }
 import ./block { Noise, Span, lanes, ramp_of, widen }
-import ./border {
-  Reference, References, are_counted, column_of, covers, covers_row, find_references, rises_at,
-}
+import ./border { Reference, References, column_of, covers, covers_row }
 import ./drift { Drift }
-import ./gaps { Gaps, frame_before, frames_left }
+import ./gaps { Gaps }
 import ./inputs { Calibration, Exposure, Options, is_positive }
 import ./jumps
 import ./linearity { Curves }
-import ./pass { Pass }
 import ./read_noise { ReadNoise }
 import ./rises
 import ./usable { ends_rise }
-
-// A jump only shows once the drift is gone, so the search starts from the median, which hits on
-// under half of a pool can't move far. They do move it to the edge of the noise, where unharmed
-// pixels can look hit, so the search is made afresh with the mean of what the first one kept.
-//
-// That second search is final. If it were repeated until nothing changed, then under a drift that
-// bends sharply, each row that was cut would skew the next one's pool, all the way down the
-// frame.
-pub fn measure_drift(
-  exposure: Exposure,
-  calibration: Calibration,
-  options: Options,
-  flags: [u32],
-) -> Drift {
-  from calibration
-  proved require exposure.is_valid() and calibration.is_valid(exposure.area())
-  proved require options.is_valid() and flags.size == exposure.area()
-
-  spec calibrated = ReadNoise.given(exposure.layout(), calibration, flags)
-  spec estimated = estimate_drift(exposure, calibration, options, flags, calibrated)
-
-  claim result.covers(exposure) and are_counted(result.references, exposure, calibration, flags)
-
-  // The references list just the jumps that show against the estimate, and the drift is made from
-  // the rises that they have left.
-  claim lists_jumps(result.references, exposure, calibration, Search {
-    estimate: estimated.steps,
-    usual_noise: calibrated.usual,
-    shown_noise: estimated.noise.shown,
-    threshold: options.jump_threshold,
-  })
-
-  claim identical(result, mean_drift(exposure, options, calibrated, result.references))
-
-  // If the second search changed nothing, the estimate is the final drift, so no jump shows against
-  // that either.
-  claim result.references != estimated.references or identical(result.steps, estimated.steps)
-
-  given = ReadNoise.given(exposure.layout(), calibration, flags)
-  estimate = estimate_drift(exposure, calibration, options, flags, given)
-  references = search(exposure, calibration, options, estimate, estimate.noise)
-  mean_drift(exposure, options, given, references)
-}
-
-// The drift that the border's jumps are settled against.
-pub fn estimate_drift(
-  exposure: Exposure,
-  calibration: Calibration,
-  options: Options,
-  flags: [u32],
-  given: ReadNoise,
-) -> Drift {
-  from given
-  proved require exposure.is_valid() and calibration.is_valid(exposure.area())
-  proved require options.is_valid() and flags.size == exposure.area()
-  proved require given.suits(exposure) and identical(given.own, calibration.read_noise)
-  claim result.covers(exposure) and are_counted(result.references, exposure, calibration, flags)
-  claim identical(result.noise.own, given.own) and identical(result.noise.usual, given.usual)
-  claim identical(result, mean_drift(exposure, options, given, result.references))
-
-  uncut = find_references(exposure, calibration, flags)
-  rough = Drift.measure(exposure, options, given, uncut, :first_look)
-  references = search(exposure, calibration, options, rough, given.measured(exposure, rough))
-  mean_drift(exposure, options, given, references)
-}
-
-// The read noise that wasn't given is measured afresh from just these references' rises, or a jump
-// that was cut from them could reach the drift through the pools' weights.
-pub fn mean_drift(
-  exposure: Exposure,
-  options: Options,
-  take given: ReadNoise,
-  references: References,
-) -> Drift {
-  from given
-  proved require exposure.is_valid() and options.is_valid() and covers(references, exposure)
-  proved require given.suits(exposure)
-  claim result.covers(exposure) and result.references == references
-  claim identical(result.noise.own, given.own) and identical(result.noise.usual, given.usual)
-  claim every before, step in result.steps {
-    if exposure.has_only_sides() and frame_before(exposure, before + 1) is some(earlier) {
-      step.shows_no_more_than(
-        rises_at(references, exposure, earlier, before + 1),
-        exposure.layout(),
-      )
-    }
-  }
-
-  pass = Pass.after_search(frames_left(exposure))
-  first = Drift.measure(exposure, options, given, references, pass)
-  noise = given.measured(exposure, first)
-  if noise.shown is none { return first }
-
-  Drift.measure(exposure, options, noise, references, pass)
-}
 
 pub spec fn lists_jumps(
   border: References,

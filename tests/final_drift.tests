@@ -4,8 +4,7 @@
 import random
 
 import ../core/border { Reference }
-import ../core/border_jumps { estimate_drift, measure_drift }
-import ../core/drift { Drift }
+import ../core/drift { Drift, estimate_drift, measure_drift }
 import ../core/inputs { Border }
 import ../core/read_noise { ReadNoise }
 import ./random_scenes { Layout, random_scene, usual_frame }
