@@ -4,8 +4,8 @@
 part proofs/two_calls
 
 import ./core/border {
-  Reference, References, are_counted, column_of, covers, find_references, is_ruled_out, is_unseen,
-  jumps_at, lit_width, rises_at,
+  Reference, References, are_counted, column_of, covers, find_references, have_same_rises,
+  is_ruled_out, is_unseen, jumps_at, lit_width, rises_at,
 }
 import ./core/border_jumps { lists_jumps, search }
 import ./core/drift { Drift, estimate_drift, mean_drift, measure_drift }
@@ -13,8 +13,8 @@ import ./core/gaps { frame_before, frames_left }
 import ./core/inputs { Calibration, Exposure, Options }
 import ./core/pass { Pass }
 import ./core/quality { flag_drift_unmeasured, has }
-import ./core/read_noise { ReadNoise, frames_before, row_spreads, spreads, suit }
-import ./core/step { Step }
+import ./core/read_noise { ReadNoise, same_noise }
+import ./core/step
 import ./core/usable {
   ends_rise, has_saturated, has_usable_pair, is_usable, last_present, rules_out, saturates, skips,
 }
@@ -244,16 +244,6 @@ pub fn fullness_changes_nothing_else(
   }
 
   proof_only(identical(asked, unasked))
-}
-
-pub spec fn have_same_rises(a: Exposure, b: Exposure, first: Reference, second: Reference) -> Bool {
-  require a.is_valid(), b.is_valid(), first.is_in(a), second.is_in(b)
-
-  every frame in 0..a.frames {
-    every earlier in 0..frame {
-      identical(first.rise(a, earlier, frame), second.rise(b, earlier, frame))
-    }
-  }
 }
 
 pub spec fn give_same_rises(

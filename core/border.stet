@@ -162,6 +162,17 @@ pub fn Reference.rise(self, exposure: Exposure, earlier: Size, frame: Size) -> F
   F64(exposure.frame(frame)[@pixel]) - F64(exposure.frame(earlier)[@pixel])
 }
 
+// Whether two exposures' border pixels give the same rise between any two frames.
+pub spec fn have_same_rises(a: Exposure, b: Exposure, first: Reference, second: Reference) -> Bool {
+  require a.is_valid(), b.is_valid(), first.is_in(a), second.is_in(b)
+
+  every frame in 0..a.frames {
+    every earlier in 0..frame {
+      identical(first.rise(a, earlier, frame), second.rise(b, earlier, frame))
+    }
+  }
+}
+
 // One frame's rise for each border pixel that has one, laid out like `References`.
 pub type Rises = List<List<F64?>>
 

@@ -6,7 +6,7 @@
 
 import parallel
 
-import ./border { Reference, Rises, fills, lit_width }
+import ./border { Reference, Rises, fills, have_same_rises, lit_width }
 import ./drift { Drift }
 import ./gaps { frame_before }
 import ./inputs { Calibration, Exposure, is_positive }
@@ -106,10 +106,10 @@ const far = 4.0
 const deviation_per_distance = 1.48
 
 // How many rises a pixel has, and the read noise that they show, if there are enough of them.
-pub data Spread { rises: Size, noise: F64? }
+data Spread { rises: Size, noise: F64? }
 
 // Has an item for each reference.
-pub fn spreads(exposure: Exposure, given: ReadNoise, drift: Drift) -> List<List<Spread?>> {
+fn spreads(exposure: Exposure, given: ReadNoise, drift: Drift) -> List<List<Spread?>> {
   proved require exposure.is_valid() and drift.covers(exposure)
   proved require given.own.size == exposure.area()
   claim fills(result, exposure)
@@ -126,7 +126,7 @@ pub fn spreads(exposure: Exposure, given: ReadNoise, drift: Drift) -> List<List<
 
 // The frame that each one's drift is measured from. Finding it can take a pass over a frame's
 // flags, so it isn't done for each pixel.
-pub fn frames_before(exposure: Exposure) -> List<Size?> {
+fn frames_before(exposure: Exposure) -> List<Size?> {
   proved require exposure.is_valid()
   claim result.size == exposure.frames
   claim every frame, earlier in result { earlier == frame_before(exposure, frame) }
@@ -134,7 +134,7 @@ pub fn frames_before(exposure: Exposure) -> List<Size?> {
   List.filled_by(exposure.frames, frame => frame_before(exposure, frame))
 }
 
-pub spec fn suit(steps: [Step], earlier: [Size?], exposure: Exposure) -> Bool {
+spec fn suit(steps: [Step], earlier: [Size?], exposure: Exposure) -> Bool {
   steps.size == max(exposure.frames - 1, 0)
     and earlier.size == exposure.frames
     and every step in steps {
@@ -145,7 +145,7 @@ pub spec fn suit(steps: [Step], earlier: [Size?], exposure: Exposure) -> Bool {
     }
 }
 
-pub fn row_spreads(
+fn row_spreads(
   exposure: Exposure,
   given: ReadNoise,
   steps: [Step],
@@ -165,7 +165,7 @@ pub fn row_spreads(
 }
 
 // It's none if the pixel's read noise was given.
-pub fn spread_of(
+fn spread_of(
   exposure: Exposure,
   given: ReadNoise,
   steps: [Step],
@@ -181,7 +181,7 @@ pub fn spread_of(
   Spread.of(exposure.layout(), given.usual, steps, reference.pixel, rises)
 }
 
-pub fn rises_of(reference: Reference, exposure: Exposure, earlier: [Size?]) -> List<F64?> {
+fn rises_of(reference: Reference, exposure: Exposure, earlier: [Size?]) -> List<F64?> {
   proved require exposure.is_valid() and reference.is_in(exposure)
   proved require every frame, known in earlier {
     if known is some(before) { before < frame }
@@ -283,4 +283,58 @@ inline fn part_of(layout: Exposure, y: Size, at: Size) -> (Int, Int) {
   end = if y < layout.border.top { Edge.top } else { Edge.bottom }
   side = if at < layout.border.left { Edge.left } else { Edge.right }
   (layout.channel_of(layout.border_column(y, at)), Int(if layout.is_end(y) { end } else { side }))
+}
+
+// The noise that a border shows depends on its readings only by way of `Reference.rise`. That's one
+// step of the laws in proved.stet, which is here so that the functions above can be private.
+pub proof fn same_noise(a: Exposure, b: Exposure, given: ReadNoise, first: Drift, second: Drift) {
+  require a.is_valid(), b.is_valid(), identical(a.layout(), b.layout()), a.frames == b.frames
+  require every frame in 0..a.frames { frame_before(a, frame) == frame_before(b, frame) }
+  require given.suits(a), first.covers(a), second.covers(b), identical(first.steps, second.steps)
+  require every y, row in first.references {
+    every at, reference in row { have_same_rises(a, b, reference, second.references[y][at]) }
+  }
+
+  claim identical(given.measured(a, first), given.measured(b, second))
+
+  earlier = frames_before(a)
+  prove identical(earlier, frames_before(b))
+  prove every y, row in first.references {
+    identical(
+      row_spreads(a, given, first.steps, earlier, row),
+      row_spreads(b, given, first.steps, earlier, second.references[y]),
+    )
+  } by {
+    same_spreads(a, b, given, first.steps, earlier, row, second.references[y])
+  }
+
+  prove identical(spreads(a, given, first), spreads(b, given, second))
+}
+
+proof fn same_spreads(
+  a: Exposure,
+  b: Exposure,
+  given: ReadNoise,
+  steps: [Step],
+  earlier: [Size?],
+  first: [Reference],
+  second: [Reference],
+) {
+  require a.is_valid(), b.is_valid(), identical(a.layout(), b.layout()), a.frames == b.frames
+  require given.suits(a), suit(steps, earlier, a), first.size == second.size
+  require every at, reference in first {
+    reference.is_in(a)
+      and second[at].is_in(b)
+      and reference.pixel == second[at].pixel
+      and have_same_rises(a, b, reference, second[at])
+  }
+
+  claim identical(
+    row_spreads(a, given, steps, earlier, first),
+    row_spreads(b, given, steps, earlier, second),
+  )
+
+  prove every at, reference in first {
+    identical(rises_of(reference, a, earlier), rises_of(second[at], b, earlier))
+  }
 }

@@ -33,6 +33,7 @@ proof fn same_estimate(
     Drift.measure(a, options, given, first, :first_look),
     Drift.measure(b, options, given, second, :first_look),
   )
+  same_frames(a, b)
   same_noise(a, b, given, rough_a, rough_b)
   noise = given.measured(a, rough_a)
   method = Search {
@@ -48,58 +49,6 @@ proof fn same_estimate(
   )
   same_after_search(a, b, calibration, flags, method, cut_a, cut_b)
   same_mean_drift(a, b, options, given, cut_a, cut_b)
-}
-
-proof fn same_noise(a: Exposure, b: Exposure, given: ReadNoise, first: Drift, second: Drift) {
-  require are_alike(a, b), given.suits(a), first.covers(a), second.covers(b)
-  require identical(first.steps, second.steps),
-    give_same_rises(a, b, first.references, second.references)
-  claim identical(given.measured(a, first), given.measured(b, second))
-
-  same_frames(a, b)
-  earlier = frames_before(a)
-  prove identical(earlier, frames_before(b))
-  prove identical(a.layout(), b.layout())
-  prove every y, row in first.references {
-    identical(
-      row_spreads(a, given, first.steps, earlier, row),
-      row_spreads(b, given, first.steps, earlier, second.references[y]),
-    )
-  } by {
-    same_spreads(a, b, given, first.steps, earlier, row, second.references[y])
-  }
-
-  prove identical(spreads(a, given, first), spreads(b, given, second))
-}
-
-proof fn same_spreads(
-  a: Exposure,
-  b: Exposure,
-  given: ReadNoise,
-  steps: [Step],
-  earlier: [Size?],
-  first: [Reference],
-  second: [Reference],
-) {
-  require are_alike(a, b), given.suits(a), suit(steps, earlier, a), first.size == second.size
-  require every at, reference in first {
-    reference.is_in(a)
-      and second[at].is_in(b)
-      and reference.pixel == second[at].pixel
-      and have_same_rises(a, b, reference, second[at])
-  }
-
-  claim identical(
-    row_spreads(a, given, steps, earlier, first),
-    row_spreads(b, given, steps, earlier, second),
-  )
-
-  prove every at, reference in first {
-    identical(
-      read_noise.rises_of(reference, a, earlier),
-      read_noise.rises_of(second[at], b, earlier),
-    )
-  }
 }
 
 proof fn same_frames(a: Exposure, b: Exposure) {
