@@ -1,25 +1,21 @@
 // Takes a row of pixels through each stage of the fit, a block at a time.
 
-import ../rules/answer {
-  Answer, Kept, answer_at, finding, kept_of, noise_of, without_frames, has_gain_and_noise,
-  is_listed,
-}
+import ../rules/answer { Answer, Kept, answer_at, finding, is_listed, kept_of, without_frames }
 import ../rules/flags as flag_rules { answer_is_flagged_rightly, is_flagged_rightly }
 import ../rules/offsets { channel_at, is_all_measured, offsets_of }
 import ../rules/readings { mark_at, mark_of }
-import ./block { Noise, Numbers, Span, blank, lanes, ramp_of, widen }
+import ./block { Numbers, Span, blank, lanes, ramp_of }
+import ./block_noise { noise_for_fit }
 import ./border { Reference, jumps_at }
 import ./drift { Drift }
-import ./gaps { Gaps }
-import ./inputs { Calibration, Exposure, Options, is_positive, references_before }
+import ./inputs { Calibration, Exposure, Options, references_before }
 import ./jumps
-import ./linearity { Curves }
 import ./marks { Mark, Marks }
 import ./quality {
   flag_bad_calibration, flag_do_not_use, flag_drift_unmeasured, flag_if, flag_jump, flag_saturated,
   flag_unknown, has, is_marked_unknown,
 }
-import ./rises
+import ./scratch { Scratch }
 import ./slopes
 import ./usable { ends_at, has_usable_pair, is_usable, saturates }
 
@@ -83,13 +79,7 @@ pub fn fit(
 
   has_flags = not exposure.reading_flags.is_empty()
   var marked = Marks.new(exposure.width, if has_flags { exposure.frames } else { 0 })
-  var scratch = Scratch {
-    ramps: List.filled(exposure.frames, [0.0; lanes]),
-    offsets: List.filled(exposure.frames, 0.0),
-    gaps: Gaps { frames: exposure.frames },
-    curves: Curves.new(calibration, calibration.gain.size),
-  }
-
+  var scratch = Scratch.new(exposure, calibration)
   (lit_start, lit_end) = exposure.lit_columns(y)
   var x = 0, channel = -1, is_drift_measured = true
   while x < exposure.width {
@@ -175,16 +165,6 @@ pub fn fit(
   }
 
   marked
-}
-
-// Space that each block of a row uses in turn. The lists have an item for each frame.
-data Scratch { ramps: List<Numbers>, offsets: List<F64>, gaps: Gaps, curves: Curves }
-
-spec fn Scratch.suits(self, exposure: Exposure, calibration: Calibration) -> Bool {
-  @ramps.size == exposure.frames
-    and @offsets.size == exposure.frames
-    and @gaps.frames == exposure.frames
-    and @curves.suit(calibration, exposure.area())
 }
 
 // What was found for each pixel of a block.
@@ -297,18 +277,9 @@ simd fn fit_block(
       or (result.slope[lane].is_finite() and result.uncertainty[lane].is_finite())
   }
 
-  noise = load_noise(calibration, span)
-  scratch.curves.load(calibration, calibration.gain.size, span)
-  scratch.gaps.load(exposure, span)
-  ends = rises.read_into(
-    edit scratch.ramps,
-    exposure,
-    calibration,
-    scratch.curves,
-    scratch.offsets,
-    span,
-    scratch.gaps,
-  )
+  noise = noise_for_fit(calibration, span)
+  scratch.load(exposure, calibration, span)
+  ends = scratch.read_rises(exposure, calibration, span)
   prove every lane in 0..span.size {
     has_usable_pair(exposure, calibration, span.first + lane)
         == (scratch.gaps.first_pairs[lane] < ends[lane])
@@ -493,32 +464,6 @@ fn cut_known_jumps(edit ramps: [Numbers], references: [Reference]) -> [Bool; lan
   }
 
   has_jump
-}
-
-// A pixel with a bad gain or read noise gets a read variance of NaN, so that it has no jumps. With
-// a noise of zero, its whole block would go through a round of the search for each frame.
-inline fn load_noise(calibration: Calibration, span: Span) -> Noise {
-  proved require span.first + span.size <= min(calibration.gain.size, calibration.read_noise.size)
-  claim every lane in 0..span.size {
-    identical(result.of_lane(lane), noise_of(calibration, span.first + lane))
-      and result.read_variance[lane].is_nan() != has_gain_and_noise(calibration, span.first + lane)
-  }
-
-  gain = widen(span.load(calibration.gain))
-  read_noise = widen(span.load(calibration.read_noise))
-  var noise = Noise { read_variance: [0.0; lanes], counts_per_electron: [0.0; lanes] }
-  for lane in 0..lanes {
-    is_good = is_positive(gain[lane]) & is_positive(read_noise[lane])
-    noise.read_variance[lane] = if is_good {
-      read_noise[lane] * read_noise[lane]
-    } else {
-      F64.nan()
-    }
-
-    noise.counts_per_electron[lane] = 1.0 / gain[lane]
-  }
-
-  noise
 }
 
 fn write(
