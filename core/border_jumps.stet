@@ -1,10 +1,12 @@
 // Searches the border for jumps before the final drift is measured, so that none gets into it.
+// The fit then cuts just those jumps from the border's own ramps.
 
 import parallel
 
+import ../rules/answer { without_frames }
 import ../rules/offsets { channel_at }
 import ../rules/references { Search }
-import ./block { Span, ramp_of }
+import ./block { Numbers, Span, blank, lanes, ramp_of }
 import ./block_noise { noise_for_border_search }
 import ./border { Reference, References, column_of, covers, covers_row }
 import ./drift { Drift }
@@ -132,4 +134,47 @@ fn search_row(
   }
 
   row
+}
+
+pub spec fn lacks_jumps(ramps: [Numbers], references: [Reference]) -> Bool {
+  references.size <= lanes and every lane in 0..references.size {
+    every frame in references[lane].jumps { frame < ramps.size and ramps[frame][lane].is_nan() }
+  }
+}
+
+// Blanks the jumps that a search listed for a block's pixels. Returns which had any.
+pub fn cut_known_jumps(edit ramps: [Numbers], references: [Reference]) -> [Bool; lanes] {
+  proved require references.size <= lanes
+  proved require every reference in references {
+    every frame in reference.jumps { frame < ramps.size }
+  }
+
+  claim lacks_jumps(ramps, references) and jumps.only_blanked(old ramps, ramps)
+  claim every lane in 0..references.size {
+    identical(
+      ramp_of(ramps, lane),
+      without_frames(ramp_of(old ramps, lane), references[lane].jumps),
+    )
+  }
+
+  claim every lane in 0..references.size { result[lane] == (references[lane].jumps.size > 0) }
+
+  var has_jump = [false; lanes]
+  for lane, reference in references {
+    for done, jump in reference.jumps {
+      invariant every frame in 0..ramps.size {
+        every other in 0..lanes {
+          is_cut = (other < lane and references[other].jumps.has(frame))
+            or (other == lane and reference.jumps[..done].has(frame))
+          identical(ramps[frame][other], if is_cut { blank } else { (old ramps)[frame][other] })
+        }
+      }
+
+      ramps[jump][lane] = blank
+    }
+
+    has_jump[lane] = not reference.jumps.is_empty()
+  }
+
+  has_jump
 }
