@@ -30,8 +30,7 @@ import ./rules/references { Search }
 pub spec fn are_alike(a: Exposure, b: Exposure) -> Bool {
   a.is_valid()
     and b.is_valid()
-    and (a.width, a.height, a.frames, a.border, a.channels)
-      == (b.width, b.height, b.frames, b.border, b.channels)
+    and (a.layout, a.frames) == (b.layout, b.frames)
     and identical(a.frame_seconds, b.frame_seconds)
     and have_same_gaps(a, b)
 }
@@ -66,11 +65,11 @@ pub spec fn borders_agree(
 ) -> Bool {
   opaque
 
-  every y in 0..a.height {
-    every x in 0..a.width {
-      a.is_lit(x, y)
-        or is_ruled_out(flags, y * a.width + x)
-        or agree_at(a, b, calibration, y * a.width + x)
+  every y in 0..a.layout.height {
+    every x in 0..a.layout.width {
+      a.layout.is_lit(x, y)
+        or is_ruled_out(flags, y * a.layout.width + x)
+        or agree_at(a, b, calibration, y * a.layout.width + x)
     }
   }
 }
@@ -93,8 +92,9 @@ pub proof fn other_readings_are_ignored(
     calibration.is_valid(a.area()),
     options.is_valid(),
     flags.size == a.area()
-  require x < a.width, y < a.height
-  require borders_agree(a, b, calibration, flags), agree_at(a, b, calibration, y * a.width + x)
+  require x < a.layout.width, y < a.layout.height
+  require borders_agree(a, b, calibration, flags),
+    agree_at(a, b, calibration, y * a.layout.width + x)
   claim identical(
     answer_at(a, calibration, options, measure_drift(a, calibration, options, flags), x, y, given),
     answer_at(b, calibration, options, measure_drift(b, calibration, options, flags), x, y, given),
@@ -113,7 +113,7 @@ pub proof fn other_readings_are_ignored(
       )
   }
 
-  noise = ReadNoise.given(a.layout(), calibration, flags)
+  noise = ReadNoise.given(a.layout, calibration, flags)
   same_estimate(a, b, calibration, options, flags, noise)
   estimate = estimate_drift(a, calibration, options, flags, noise)
   first = measure_drift(a, calibration, options, flags)
@@ -147,7 +147,7 @@ pub proof fn ruled_out_readings_are_ignored(
     calibration.is_valid(a.area()),
     options.is_valid(),
     flags.size == a.area()
-  require x < a.width, y < a.height
+  require x < a.layout.width, y < a.layout.height
   require every pixel in 0..a.area() { reads_alike(a, b, pixel) }
   claim identical(
     answer_at(a, calibration, options, measure_drift(a, calibration, options, flags), x, y, given),
@@ -270,7 +270,7 @@ pub proof fn same_steps(
   pass: Pass,
 ) {
   require are_alike(a, b), options.is_valid(), covers(first, a), covers(second, b)
-  require noise.suits(a), give_same_rises(a, b, first, second)
+  require noise.suits(a.layout), give_same_rises(a, b, first, second)
   claim identical(
     Drift.measure(a, options, noise, first, pass).steps,
     Drift.measure(b, options, noise, second, pass).steps,
@@ -294,7 +294,7 @@ pub proof fn same_mean_drift(
   second: References,
 ) {
   require are_alike(a, b), options.is_valid(), covers(first, a), covers(second, b)
-  require given.suits(a), give_same_rises(a, b, first, second)
+  require given.suits(a.layout), give_same_rises(a, b, first, second)
   claim identical(
     mean_drift(a, options, given, first).steps,
     mean_drift(b, options, given, second).steps,
@@ -325,11 +325,11 @@ pub spec fn shows_drift(
   earlier: Int,
   frame: Int,
 ) -> Bool {
-  jumps_at(references, exposure, x, y) is some(jumps)
+  jumps_at(references, exposure.layout, x, y) is some(jumps)
     and not is_listed(jumps, frame)
-    and not is_ruled_out(flags, y * exposure.width + x)
-    and is_usable(exposure, calibration, y * exposure.width + x, earlier)
-    and is_usable(exposure, calibration, y * exposure.width + x, frame)
+    and not is_ruled_out(flags, y * exposure.layout.width + x)
+    and is_usable(exposure, calibration, y * exposure.layout.width + x, earlier)
+    and is_usable(exposure, calibration, y * exposure.layout.width + x, frame)
 }
 
 // With side columns but no top or bottom border, a pixel is flagged if there are any two frames,
@@ -349,17 +349,17 @@ pub proof fn unseen_drift_is_flagged(
     calibration.is_valid(exposure.area()),
     options.is_valid(),
     flags.size == exposure.area()
-  require exposure.border.top + exposure.border.bottom == 0,
-    exposure.border.left + exposure.border.right > 0
-  require x < exposure.width, y < exposure.height, earlier < frame < exposure.frames
+  require exposure.layout.border.top + exposure.layout.border.bottom == 0,
+    exposure.layout.border.left + exposure.layout.border.right > 0
+  require x < exposure.layout.width, y < exposure.layout.height, earlier < frame < exposure.frames
   require not skips(exposure, earlier), not skips(exposure, frame)
   require every between in earlier + 1..frame { skips(exposure, between) }
 
   spec drift = measure_drift(exposure, calibration, options, flags)
 
-  require every row in 0..exposure.height {
-    every column in 0..exposure.width {
-      channel_at(exposure, column) != channel_at(exposure, x)
+  require every row in 0..exposure.layout.height {
+    every column in 0..exposure.layout.width {
+      channel_at(exposure.layout, column) != channel_at(exposure.layout, x)
         or not shows_drift(
           exposure, calibration, flags, drift.references, column, row, earlier, frame,
         )
@@ -371,22 +371,22 @@ pub proof fn unseen_drift_is_flagged(
     flag_drift_unmeasured,
   )
 
-  channel = channel_at(exposure, x)
+  channel = channel_at(exposure.layout, x)
   prove frame_before(exposure, frame) == earlier
   rises = rises_at(drift.references, exposure, earlier, frame)
   prove every row, line in rises {
     every at, rise in line {
-      rise is none or channel_at(exposure, column_of(exposure, row, at)) != channel
+      rise is none or channel_at(exposure.layout, column_of(exposure.layout, row, at)) != channel
     }
   } by {
     rise_shows_drift(exposure, calibration, flags, drift.references, row, at, earlier, frame)
   }
 
-  prove is_unseen(rises, exposure.layout(), channel)
+  prove is_unseen(rises, exposure.layout, channel)
   step = drift.steps[frame - 1]
-  noise = ReadNoise.given(exposure.layout(), calibration, flags)
+  noise = ReadNoise.given(exposure.layout, calibration, flags)
   prove identical(drift, mean_drift(exposure, options, noise, drift.references))
-  prove step.shows_no_more_than(rises, exposure.layout())
+  prove step.shows_no_more_than(rises, exposure.layout)
   unmeasured_is_flagged(exposure, calibration, options, drift, x, y, given)
 }
 
@@ -404,14 +404,14 @@ proof fn rise_shows_drift(
     covers(references, exposure),
     are_counted(references, exposure, calibration, flags)
   require y < references.size, at < references[y].size, earlier < frame
-  claim 0 <= column_of(exposure, y, at) < exposure.width
+  claim 0 <= column_of(exposure.layout, y, at) < exposure.layout.width
   claim references[y][at].rise(exposure, earlier, frame) is none
     or shows_drift(
       exposure,
       calibration,
       flags,
       references,
-      column_of(exposure, y, at),
+      column_of(exposure.layout, y, at),
       y,
       earlier,
       frame,
@@ -427,7 +427,7 @@ proof fn unmeasured_is_flagged(
   y: Size,
   given: u32,
 ) {
-  require not is_all_measured(drift.steps, channel_at(exposure, x), y)
+  require not is_all_measured(drift.steps, channel_at(exposure.layout, x), y)
   claim has(
     answer_at(exposure, calibration, options, drift, x, y, given).flags,
     flag_drift_unmeasured,

@@ -6,7 +6,8 @@ import parallel
 
 import ./core/drift { measure_drift }
 import ./core/fullness { measure_fullness }
-import ./core/inputs { Border, Calibration, Options, Problem }
+import ./core/inputs { Calibration, Options, Problem }
+import ./core/layout { Border, Layout }
 import ./core/marks { Marks }
 import ./core/quality { flag_jump, flag_saturated, has, is_marked_unknown }
 import ./core/rows
@@ -35,17 +36,8 @@ pub data Exposure {
 // by position, or a field at a time.
 fn Exposure.stack(self, lost_frames: [Bool], reading_flags: [u8]) -> inputs.Exposure {
   Exposure { width, height, frames, frame_seconds, readings, border, channels } = self
-  inputs.Exposure {
-    width,
-    height,
-    frames,
-    frame_seconds,
-    readings,
-    border,
-    channels,
-    lost_frames,
-    reading_flags,
-  }
+  layout = Layout { width, height, border, channels }
+  inputs.Exposure { layout, frames, frame_seconds, readings, lost_frames, reading_flags }
 }
 
 // Fits every pixel's ramp. `slope` and `uncertainty`, which is one standard deviation, are

@@ -6,6 +6,7 @@ import ../rules/levels { reading_of }
 import ../rules/offsets { channel_at }
 import ./gaps { is_present }
 import ./inputs { Calibration, Exposure }
+import ./layout { Layout }
 import ./quality { flag_do_not_use, has }
 import ./usable { ends_at, is_saturated, rules_out }
 
@@ -72,38 +73,35 @@ pub spec fn are_counted(
 pub type References = List<List<Reference>>
 
 pub spec fn covers(references: References, exposure: Exposure) -> Bool {
-  references.size == exposure.height
+  references.size == exposure.layout.height
     and every y in 0..references.size { covers_row(references[y], exposure, y) }
 }
 
-pub spec fn lit_width(exposure: Exposure, y: Int) -> Int {
-  is_end = y < exposure.border.top or y >= exposure.height - exposure.border.bottom
-  if is_end {
-    0
-  } else {
-    exposure.width - exposure.border.left - exposure.border.right
-  }
+pub spec fn lit_width(layout: Layout, y: Int) -> Int {
+  is_end = y < layout.border.top or y >= layout.height - layout.border.bottom
+  if is_end { 0 } else { layout.width - layout.border.left - layout.border.right }
 }
 
 // The column of row `y`'s reference number `at`.
-pub spec fn column_of(exposure: Exposure, y: Int, at: Int) -> Int {
-  if at < exposure.border.left { at } else { at + lit_width(exposure, y) }
+pub spec fn column_of(layout: Layout, y: Int, at: Int) -> Int {
+  if at < layout.border.left { at } else { at + lit_width(layout, y) }
 }
 
 pub spec fn covers_row(row: [Reference], exposure: Exposure, y: Int) -> Bool {
-  lit = lit_width(exposure, y)
-  row.size == exposure.width - lit and every at in 0..row.size {
+  lit = lit_width(exposure.layout, y)
+  row.size == exposure.layout.width - lit and every at in 0..row.size {
     row[at].is_in(exposure)
-      and row[at].pixel == y * exposure.width + at + if at < exposure.border.left { 0 } else { lit }
+      and row[at].pixel
+        == y * exposure.layout.width + at + if at < exposure.layout.border.left { 0 } else { lit }
   }
 }
 
 // The jumps that are listed for a border pixel. A lit pixel has no list.
-pub spec fn jumps_at(references: References, exposure: Exposure, x: Int, y: Int) -> List<Size>? {
-  if exposure.is_lit(x, y) { return none }
+pub spec fn jumps_at(references: References, layout: Layout, x: Int, y: Int) -> List<Size>? {
+  if layout.is_lit(x, y) { return none }
 
   row = try references.get(y)
-  row.get(if x < exposure.border.left { x } else { x - lit_width(exposure, y) })?.jumps
+  row.get(if x < layout.border.left { x } else { x - lit_width(layout, y) })?.jumps
 }
 
 pub fn find_references(exposure: Exposure, calibration: Calibration, flags: [u32]) -> References {
@@ -114,7 +112,7 @@ pub fn find_references(exposure: Exposure, calibration: Calibration, flags: [u32
     every reference in row { reference.jumps.is_empty() }
   }
 
-  parallel.filled_by(exposure.height, y => find_in_row(exposure, calibration, flags, y))
+  parallel.filled_by(exposure.layout.height, y => find_in_row(exposure, calibration, flags, y))
 }
 
 fn find_in_row(
@@ -124,17 +122,17 @@ fn find_in_row(
   y: Size,
 ) -> List<Reference> {
   proved require exposure.is_valid() and calibration.is_valid(exposure.area())
-  proved require flags.size == exposure.area() and y < exposure.height
+  proved require flags.size == exposure.area() and y < exposure.layout.height
   claim covers_row(result, exposure, y)
   claim every reference in result {
     reference.is_counted(exposure, calibration, flags) and reference.jumps.is_empty()
   }
 
-  (start, end) = exposure.lit_columns(y)
-  first = y * exposure.width
+  (start, end) = exposure.layout.lit_columns(y)
+  first = y * exposure.layout.width
   List.filled_by(
-    exposure.width - (end - start),
-    at => Reference.new(exposure, calibration, flags, first + exposure.border_column(y, at)),
+    exposure.layout.width - (end - start),
+    at => Reference.new(exposure, calibration, flags, first + exposure.layout.border_column(y, at)),
   )
 }
 
@@ -176,23 +174,23 @@ pub spec fn have_same_rises(a: Exposure, b: Exposure, first: Reference, second: 
 // One frame's rise for each border pixel that has one, laid out like `References`.
 pub type Rises = List<List<F64?>>
 
-pub spec fn fills<T>(rises: [List<T>], exposure: Exposure) -> Bool {
-  rises.size == exposure.height
-    and every y in 0..rises.size { rises[y].size == exposure.width - lit_width(exposure, y) }
+pub spec fn fills<T>(rises: [List<T>], layout: Layout) -> Bool {
+  rises.size == layout.height
+    and every y in 0..rises.size { rises[y].size == layout.width - lit_width(layout, y) }
 }
 
 // Whether none of a channel's border pixels has a rise.
-pub spec fn is_unseen<T>(rises: [List<T?>], exposure: Exposure, channel: Int) -> Bool {
+pub spec fn is_unseen<T>(rises: [List<T?>], layout: Layout, channel: Int) -> Bool {
   every y, row in rises {
     every at, rise in row {
-      rise is none or channel_at(exposure, column_of(exposure, y, at)) != channel
+      rise is none or channel_at(layout, column_of(layout, y, at)) != channel
     }
   }
 }
 
 pub fn rises_at(references: References, exposure: Exposure, earlier: Size, frame: Size) -> Rises {
   proved require exposure.is_valid() and covers(references, exposure) and earlier < frame
-  claim fills(result, exposure)
+  claim fills(result, exposure.layout)
   claim every y, row in references {
     every at, reference in row {
       identical(result[y][at], reference.rise(exposure, earlier, frame))

@@ -2,7 +2,13 @@ import ./gaps { frame_before }
 
 // Returns a lone border pixel's rise at each frame.
 fn rises_of(readings: [u16], flags: u32) -> List<F64?> {
-  exposure = Exposure { width: 1, height: 1, frames: readings.size, frame_seconds: 1.0, readings }
+  exposure = Exposure {
+    layout: Layout { width: 1, height: 1 },
+    frames: readings.size,
+    frame_seconds: 1.0,
+    readings,
+  }
+
   levels = [u16(100)]
   calibration = Calibration { saturation: levels, gain: [], read_noise: [] }
   reference = Reference.new(exposure, calibration, [flags], 0)
@@ -22,7 +28,13 @@ test "a border pixel is used until it first saturates" {
 
 test "a border pixel's jump is left out, and its other rises still count" {
   readings = [u16(10), 15, 90, 92]
-  exposure = Exposure { width: 1, height: 1, frames: 4, frame_seconds: 1.0, readings }
+  exposure = Exposure {
+    layout: Layout { width: 1, height: 1 },
+    frames: 4,
+    frame_seconds: 1.0,
+    readings,
+  }
+
   reference = Reference { pixel: 0, end: 4, jumps: [2] }
   expect each_rise(reference, exposure) == [none, 5.0, none, 2.0]
 }
@@ -37,8 +49,7 @@ test "a border pixel's rise counts across a skipped frame, and across no other g
   readings = [u16(10), 0, 999, 0, 15, 0, 999, 0, 17, 0, 20, 0]
   reading_flags = [u8(0), 0, 1, 1, 0, 0, 1, 0, 0, 0, 0, 0]
   exposure = Exposure {
-    width: 2,
-    height: 1,
+    layout: Layout { width: 2, height: 1 },
     frames: 6,
     frame_seconds: 1.0,
     readings,

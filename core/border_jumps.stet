@@ -26,7 +26,7 @@ pub spec fn lists_jumps(
 
   every y, row in border {
     every at, reference in row {
-      method.finds(exposure, calibration, column_of(exposure, y, at), y, reference.jumps)
+      method.finds(exposure, calibration, column_of(exposure.layout, y, at), y, reference.jumps)
     }
   }
 }
@@ -47,7 +47,7 @@ pub fn search(
 ) -> References {
   proved require exposure.is_valid() and calibration.is_valid(exposure.area())
   proved require drift.covers(exposure)
-  proved require noise.suits(exposure) and identical(noise.own, calibration.read_noise)
+  proved require noise.suits(exposure.layout) and identical(noise.own, calibration.read_noise)
   claim covers(result, exposure)
   claim every y, row in result { are_same_pixels(drift.references[y], row) }
   claim lists_jumps(result, exposure, calibration, Search {
@@ -58,7 +58,7 @@ pub fn search(
   })
 
   parallel.filled_by(
-    exposure.height,
+    exposure.layout.height,
     y => search_row(exposure, calibration, options, drift, noise, y),
   )
 }
@@ -79,28 +79,32 @@ fn search_row(
   }
 
   proved require exposure.is_valid() and calibration.is_valid(exposure.area())
-  proved require drift.covers(exposure) and y < exposure.height
-  proved require read_noise.suits(exposure) and identical(read_noise.own, calibration.read_noise)
+  proved require drift.covers(exposure) and y < exposure.layout.height
+  proved require read_noise.suits(exposure.layout)
+    and identical(read_noise.own, calibration.read_noise)
   claim covers_row(result, exposure, y) and are_same_pixels(drift.references[y], result)
   claim every at, reference in result {
-    method.finds(exposure, calibration, column_of(exposure, y, at), y, reference.jumps)
+    method.finds(exposure, calibration, column_of(exposure.layout, y, at), y, reference.jumps)
   }
 
   var row = copy drift.references[y], scratch = Scratch.new(exposure, calibration), at = 0
   while at < row.size {
     // The pixels to the left have their new lists of jumps.
     invariant 0 <= at <= row.size and every done in 0..at {
-      method.finds(exposure, calibration, column_of(exposure, y, done), y, row[done].jumps)
+      method.finds(exposure, calibration, column_of(exposure.layout, y, done), y, row[done].jumps)
     }
 
-    x = exposure.border_column(y, at)
-    span = Span { first: y * exposure.width + x, size: exposure.block_end(x, y) - x }
-    _ = drift.offsets_into(edit scratch.offsets, exposure.channel_of(x), y)
+    x = exposure.layout.border_column(y, at)
+    span = Span { first: y * exposure.layout.width + x, size: exposure.layout.block_end(x, y) - x }
+    _ = drift.offsets_into(edit scratch.offsets, exposure.layout.channel_of(x), y)
     scratch.load(exposure, calibration, span)
     scratch.curves.drop_unknown_terms()
     ends = scratch.read_rises(exposure, calibration, span)
-    prove every lane in 0..span.size { column_of(exposure, y, at + lane) == x + lane }
-    prove every lane in 0..span.size { channel_at(exposure, x + lane) == exposure.channel_of(x) }
+    prove every lane in 0..span.size { column_of(exposure.layout, y, at + lane) == x + lane }
+    prove every lane in 0..span.size {
+      channel_at(exposure.layout, x + lane) == exposure.layout.channel_of(x)
+    }
+
     prove every lane in 0..span.size {
       identical(ramp_of(scratch.ramps, lane), method.rises(exposure, calibration, x + lane, y))
     }

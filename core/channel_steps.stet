@@ -1,19 +1,15 @@
 // Measures each readout channel's drift in one frame, in the way that suits the detector's border.
 
 import ./border { fills, is_unseen }
-import ./inputs { Exposure, Options }
+import ./inputs { Options }
+import ./layout { Layout }
 import ./pass { Pass }
 import ./pool { Sample, Samples, rounding }
 import ./row_steps { row_steps }
 import ./shares
 import ./untangle { Pools, max_rounds, untangle }
 
-pub fn channel_steps(
-  layout: Exposure,
-  options: Options,
-  samples: Samples,
-  pass: Pass,
-) -> List<F64?> {
+pub fn channel_steps(layout: Layout, options: Options, samples: Samples, pass: Pass) -> List<F64?> {
   proved require layout.is_valid() and options.is_valid() and fills(samples, layout)
   claim result.size == layout.channels
   claim if layout.is_stripe() and pass is not :first_look {
@@ -38,7 +34,7 @@ pub fn channel_steps(
 
 // One channel, with top or bottom rows. Every row shares its drift, so if those show none of it,
 // the side columns can measure it all.
-fn lone_channel(layout: Exposure, samples: Samples, pass: Pass) -> List<F64?> {
+fn lone_channel(layout: Layout, samples: Samples, pass: Pass) -> List<F64?> {
   proved require layout.is_valid() and fills(samples, layout) and layout.channels == 1
   claim result.size == 1
 
@@ -49,12 +45,7 @@ fn lone_channel(layout: Exposure, samples: Samples, pass: Pass) -> List<F64?> {
 // Several channels, with top or bottom rows. Those have their rows' drift too. That does no harm
 // while each channel takes the same share of it, but a median takes one row's or another's, and a
 // missing rise leaves a row short of pixels. So then the rows' drift is taken off first.
-fn several_channels(
-  layout: Exposure,
-  options: Options,
-  samples: Samples,
-  pass: Pass,
-) -> List<F64?> {
+fn several_channels(layout: Layout, options: Options, samples: Samples, pass: Pass) -> List<F64?> {
   proved require layout.is_valid() and options.is_valid() and fills(samples, layout)
   claim result.size == layout.channels
 
@@ -76,7 +67,7 @@ fn lacks_a_rise(rows: [List<Sample?>]) -> Bool { rows.any(row => row.any(known =
 
 // A stripe's first look. Its channels may share too few rows to move a median, so they start out
 // compared in those.
-fn stripe_medians(layout: Exposure, options: Options, samples: Samples) -> List<F64?> {
+fn stripe_medians(layout: Layout, options: Options, samples: Samples) -> List<F64?> {
   proved require layout.is_valid() and options.is_valid() and fills(samples, layout)
   claim result.size == layout.channels
 
@@ -88,7 +79,7 @@ fn stripe_medians(layout: Exposure, options: Options, samples: Samples) -> List<
 // A stripe's later passes. Comparing channels within a row cancels the rows' drift, but that can
 // still hide an outlier, or make a good row look like one. So it's taken off, until no channel
 // moves by a whole count.
-fn stripe_means(layout: Exposure, options: Options, samples: Samples, pass: Pass) -> List<F64?> {
+fn stripe_means(layout: Layout, options: Options, samples: Samples, pass: Pass) -> List<F64?> {
   proved require layout.is_valid() and options.is_valid() and fills(samples, layout)
   claim result.size == layout.channels
   claim every channel, step in result { step is none or not is_unseen(samples, layout, channel) }

@@ -24,10 +24,10 @@ pub type Drift {
 
 pub spec fn Drift.covers(self, exposure: Exposure) -> Bool {
   covers(@references, exposure)
-    and @noise.suits(exposure)
+    and @noise.suits(exposure.layout)
     and @steps.size == max(exposure.frames - 1, 0)
     and every step in @steps {
-      step.channels.size == exposure.channels and step.rows.size == exposure.height
+      step.channels.size == exposure.layout.channels and step.rows.size == exposure.layout.height
     }
 }
 
@@ -50,7 +50,7 @@ pub fn measure_drift(
   proved require exposure.is_valid() and calibration.is_valid(exposure.area())
   proved require options.is_valid() and flags.size == exposure.area()
 
-  spec calibrated = ReadNoise.given(exposure.layout(), calibration, flags)
+  spec calibrated = ReadNoise.given(exposure.layout, calibration, flags)
   spec estimated = estimate_drift(exposure, calibration, options, flags, calibrated)
 
   claim result.covers(exposure) and are_counted(result.references, exposure, calibration, flags)
@@ -70,7 +70,7 @@ pub fn measure_drift(
   // that either.
   claim result.references != estimated.references or identical(result.steps, estimated.steps)
 
-  given = ReadNoise.given(exposure.layout(), calibration, flags)
+  given = ReadNoise.given(exposure.layout, calibration, flags)
   estimate = estimate_drift(exposure, calibration, options, flags, given)
   references = border_jumps.search(exposure, calibration, options, estimate, estimate.noise)
   mean_drift(exposure, options, given, references)
@@ -87,7 +87,7 @@ pub fn estimate_drift(
   from given
   proved require exposure.is_valid() and calibration.is_valid(exposure.area())
   proved require options.is_valid() and flags.size == exposure.area()
-  proved require given.suits(exposure) and identical(given.own, calibration.read_noise)
+  proved require given.suits(exposure.layout) and identical(given.own, calibration.read_noise)
   claim result.covers(exposure) and are_counted(result.references, exposure, calibration, flags)
   claim identical(result.noise.own, given.own) and identical(result.noise.usual, given.usual)
   claim identical(result, mean_drift(exposure, options, given, result.references))
@@ -109,15 +109,12 @@ pub fn mean_drift(
 ) -> Drift {
   from given
   proved require exposure.is_valid() and options.is_valid() and covers(references, exposure)
-  proved require given.suits(exposure)
+  proved require given.suits(exposure.layout)
   claim result.covers(exposure) and result.references == references
   claim identical(result.noise.own, given.own) and identical(result.noise.usual, given.usual)
   claim every before, step in result.steps {
-    if exposure.has_only_sides() and frame_before(exposure, before + 1) is some(earlier) {
-      step.shows_no_more_than(
-        rises_at(references, exposure, earlier, before + 1),
-        exposure.layout(),
-      )
+    if exposure.layout.has_only_sides() and frame_before(exposure, before + 1) is some(earlier) {
+      step.shows_no_more_than(rises_at(references, exposure, earlier, before + 1), exposure.layout)
     }
   }
 
@@ -139,7 +136,7 @@ pub fn Drift.measure(
 ) -> Drift {
   from noise
   proved require exposure.is_valid() and options.is_valid() and covers(references, exposure)
-  proved require noise.suits(exposure)
+  proved require noise.suits(exposure.layout)
   claim result.covers(exposure) and result.references == references
   claim identical(result.noise, noise)
 
@@ -147,19 +144,19 @@ pub fn Drift.measure(
   claim every before, step in result.steps {
     if frame_before(exposure, before + 1) is some(earlier) {
       rises = rises_at(references, exposure, earlier, before + 1)
-      identical(step, Step.measure(exposure.layout(), options, noise, rises, pass))
-        and (not exposure.has_only_sides()
+      identical(step, Step.measure(exposure.layout, options, noise, rises, pass))
+        and (not exposure.layout.has_only_sides()
           or pass is :first_look
-          or step.shows_no_more_than(rises, exposure.layout()))
+          or step.shows_no_more_than(rises, exposure.layout))
     } else {
-      identical(step, Step.still(exposure.layout()))
+      identical(step, Step.still(exposure.layout))
     }
   }
 
   steps = parallel.filled_by(max(exposure.frames - 1, 0), before => {
-    earlier = frame_before(exposure, before + 1) else return Step.still(exposure.layout())
+    earlier = frame_before(exposure, before + 1) else return Step.still(exposure.layout)
     rises = rises_at(references, exposure, earlier, before + 1)
-    Step.measure(exposure.layout(), options, noise, rises, pass)
+    Step.measure(exposure.layout, options, noise, rises, pass)
   })
 
   Drift { steps, references, noise }

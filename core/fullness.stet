@@ -16,8 +16,8 @@ pub fn measure_fullness(exposure: Exposure, calibration: Calibration, edit fulln
     identical(fullness[pixel], fullness_at(exposure, calibration, pixel))
   }
 
-  width = exposure.width
-  parallel.each_index(exposure.height, y => {
+  width = exposure.layout.width
+  parallel.each_index(exposure.layout.height, y => {
     measure_row(exposure, calibration, y * width, edit fullness.chunk(y, width))
   })
 }

@@ -191,7 +191,7 @@ inline fn flags_of(exposure: Exposure, frame: Size) -> [u8] {
   proved require exposure.is_valid() and frame < exposure.frames
   proved require not exposure.reading_flags.is_empty()
 
-  exposure.reading_flags.chunk(frame, exposure.width * exposure.height)
+  exposure.reading_flags.chunk(frame, exposure.layout.width * exposure.layout.height)
 }
 
 inline fn allows(flags: u8) -> Bool { (flags & u8(flag_do_not_use)) == 0 }

@@ -1,20 +1,14 @@
 // What the caller passes in, and the checks on it. They fail instead of being `where` clauses, so
 // that C gets an error for a mistake, and not an abort.
 
-import ./block { lanes }
-
-// How many unlit rows or columns a frame has on each side. `top` is the side where y is 0.
-pub data Border { top: Int = 0, bottom: Int = 0, left: Int = 0, right: Int = 0 }
+import ./layout { Layout }
 
 // The fields of ramps.stet's `Exposure`, and which of its readings are ruled out.
 pub data Exposure {
-  width: Int,
-  height: Int,
+  layout: Layout,
   frames: Int,
   frame_seconds: F64,
   readings: [u16],
-  border: Border = Border {},
-  channels: Int = 1,
   // An item for each frame, and one for each reading. Either is empty if it wasn't given.
   lost_frames: [Bool] = [],
   reading_flags: [u8] = [],
@@ -63,21 +57,11 @@ pub table Problem        | message: Str {
 }
 
 pub spec fn Exposure.is_valid(self) -> Bool {
-  @width >= 1
-    and @height >= 1
+  @layout.is_valid()
     and @frames >= 0
-    and @width * @height <= Size.largest()
-    and @readings.size == @width * @height * @frames
+    and @readings.size == @area() * @frames
     and (@lost_frames.size == 0 or @lost_frames.size == @frames)
     and (@reading_flags.size == 0 or @reading_flags.size == @readings.size)
-    and @border.top >= 0
-    and @border.bottom >= 0
-    and @border.top + @border.bottom <= @height
-    and @border.left >= 0
-    and @border.right >= 0
-    and @border.left + @border.right <= @width
-    and @channels >= 1
-    and @width % @channels == 0
     and @frame_seconds > 0.0
     and @frame_seconds.is_finite()
 }
@@ -98,13 +82,14 @@ pub fn Exposure.check(self) -> Size fails Problem {
   claim succeeds == @is_valid()
   claim if succeeds { result > 0 and result == @area() }
 
-  if @width < 1 or @height < 1 or @frames < 0 { fail :bad_shape }
-  if not fits(@border.top, @border.bottom, @height) { fail :bad_border }
-  if not fits(@border.left, @border.right, @width) { fail :bad_border }
-  if @channels < 1 or @width % @channels != 0 { fail :bad_channels }
+  Layout { width, height, border, channels } = @layout
+  if width < 1 or height < 1 or @frames < 0 { fail :bad_shape }
+  if not fits(border.top, border.bottom, height) { fail :bad_border }
+  if not fits(border.left, border.right, width) { fail :bad_border }
+  if channels < 1 or width % channels != 0 { fail :bad_channels }
   if not is_positive(@frame_seconds) { fail :bad_frame_seconds }
 
-  pixels = @width.checked_mul(@height) else fail :bad_shape
+  pixels = width.checked_mul(height) else fail :bad_shape
   if pixels.checked_mul(@frames) != @readings.size { fail :bad_readings_size }
   if not @lost_frames.is_empty() and @lost_frames.size != @frames { fail :bad_lost_frames_size }
   if not @reading_flags.is_empty() and @reading_flags.size != @readings.size {
@@ -118,118 +103,13 @@ fn fits(near: Int, far: Int, length: Int) -> Bool {
   0 <= near <= length and 0 <= far <= length - near
 }
 
-pub spec fn Exposure.area(self) -> Int { @width * @height }
-
-// The same frame, border and channels, with no readings.
-pub fn Exposure.layout(self) -> Exposure {
-  Exposure { ..self, frames: 0, readings: [], lost_frames: [], reading_flags: [] }
-}
-
-pub inline fn Exposure.channel_width(self) -> Int {
-  proved require @is_valid()
-  claim result >= 1 and result * @channels == @width
-
-  @width / @channels
-}
-
-pub inline fn Exposure.channel_of(self, x: Int) -> Int {
-  proved require @is_valid() and 0 <= x < @width
-  claim 0 <= result < @channels
-
-  x / @channel_width()
-}
-
-pub spec fn Exposure.is_lit(self, x: Int, y: Int) -> Bool {
-  @border.left <= x < @width - @border.right and @border.top <= y < @height - @border.bottom
-}
-
-// Whether row `y` is in the top or the bottom border.
-pub inline fn Exposure.is_end(self, y: Int) -> Bool {
-  proved require @is_valid()
-
-  y < @border.top or y >= @height - @border.bottom
-}
-
-pub inline fn Exposure.has_sides(self) -> Bool {
-  proved require @is_valid()
-
-  @border.left + @border.right > 0
-}
-
-pub inline fn Exposure.has_only_sides(self) -> Bool {
-  proved require @is_valid()
-
-  @border.top + @border.bottom == 0 and @has_sides()
-}
-
-// A stripe has several channels, and only side columns to tell them apart by.
-pub inline fn Exposure.is_stripe(self) -> Bool {
-  proved require @is_valid()
-
-  @channels > 1 and @has_only_sides()
-}
-
-// Whether row `y`'s border pixels are in their channels' pools.
-pub inline fn Exposure.measures_channels(self, y: Int) -> Bool {
-  proved require @is_valid()
-
-  @is_end(y) or @is_stripe()
-}
-
-// Where row `y`'s lit pixels start and end.
-pub inline fn Exposure.lit_columns(self, y: Int) -> (Int, Int) {
-  proved require @is_valid()
-
-  (@border.left, if @is_end(y) { @border.left } else { @width - @border.right })
-}
-
-// The column of row `y`'s border pixel number `at`, counting from the left.
-pub inline fn Exposure.border_column(self, y: Int, at: Size) -> Int {
-  proved require @is_valid()
-
-  (start, end) = @lit_columns(y)
-  if at < start { at } else { at + (end - start) }
-}
-
-// Which of row `y`'s border pixels is in side column number `side`, counting from the left.
-pub inline fn Exposure.side_index(self, y: Int, side: Size) -> Int {
-  proved require @is_valid() and side < @border.left + @border.right
-
-  between = @width - @border.left - @border.right
-  if side >= @border.left and @is_end(y) { side + between } else { side }
-}
-
-// Where a channel's pixels start and end among row `y`'s border pixels.
-pub inline fn Exposure.border_in_channel(self, y: Int, channel: Size) -> (Int, Int) {
-  proved require @is_valid() and channel < @channels
-
-  (start, end) = @lit_columns(y)
-  first = channel * @channel_width()
-  (references_before(first, start, end), references_before(first + @channel_width(), start, end))
-}
-
-// How many of a row's border pixels are to the left of column `x`.
-pub inline fn references_before(x: Size, lit_start: Size, lit_end: Size) -> Int {
-  min(x, lit_start) + max(x - lit_end, 0)
-}
-
-// Where a block that starts at column `x` ends. It stays inside one channel, so that its pixels
-// share their drift, and they're either all lit or all in the border.
-pub inline fn Exposure.block_end(self, x: Int, y: Int) -> Int {
-  proved require @is_valid() and 0 <= x < @width
-  claim x < result <= min(x + lanes, @width)
-  claim every other in x..result { @channel_of(other) == @channel_of(x) }
-
-  (start, end) = @lit_columns(y)
-  edge = if x < start { start } else if x < end { end } else { @width }
-  min(min(x + lanes, edge), (@channel_of(x) + 1) * @channel_width())
-}
+pub spec fn Exposure.area(self) -> Int { @layout.area() }
 
 // One frame's readings.
 pub inline fn Exposure.frame(self, frame: Size) -> [u16] {
   proved require @is_valid() and frame < @frames
 
-  @readings.chunk(frame, @width * @height)
+  @readings.chunk(frame, @layout.width * @layout.height)
 }
 
 pub fn Calibration.check(self, pixels: Size) fails Problem {

@@ -1,8 +1,12 @@
+import ./layout { Border }
+
 const twelve = [u16(0); 12]
 
 fn exposure(width: Int, height: Int, frames: Int, frame_seconds: F64 = 1.0) -> Exposure {
-  Exposure { width, height, frames, frame_seconds, readings: twelve }
+  Exposure { layout: Layout { width, height }, frames, frame_seconds, readings: twelve }
 }
+
+fn check_layout(layout: Layout) -> Size { Exposure { ..exposure(3, 2, 2), layout }.check() }
 
 test "an exposure's readings have to fill its shape" {
   expect exposure(3, 2, 2).check() == 6
@@ -53,8 +57,8 @@ test "the jump threshold has to be positive" {
 }
 
 test "the border has to fit in the frame" {
-  good = exposure(3, 2, 2)
-  expect Exposure { ..good, border: Border { top: 1, bottom: 1, left: 3 } }.check() succeeds
+  good = Layout { width: 3, height: 2 }
+  expect check_layout(Layout { ..good, border: Border { top: 1, bottom: 1, left: 3 } }) succeeds
 
   border = each(
     Border { top: 2, bottom: 1 },
@@ -63,12 +67,16 @@ test "the border has to fit in the frame" {
     Border { right: -1 },
     Border { left: Int.max_value(), right: Int.max_value() },
   )
-  expect Exposure { ..good, border }.check() fails :bad_border
+  expect check_layout(Layout { ..good, border }) fails :bad_border
 }
 
 test "the channels have to share the width equally" {
-  expect Exposure { ..exposure(6, 1, 2), channels: each(1, 2, 3, 6) }.check() succeeds
-  expect Exposure { ..exposure(6, 1, 2), channels: each(0, -2, 4, 12) }.check() fails :bad_channels
+  expect check_layout(Layout { width: 6, height: 1, channels: each(1, 2, 3, 6) }) succeeds
+  expect check_layout(Layout {
+    width: 6,
+    height: 1,
+    channels: each(0, -2, 4, 12),
+  }) fails :bad_channels
 }
 
 test "row smoothing can't be negative" {

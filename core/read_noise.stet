@@ -10,6 +10,7 @@ import ./border { Reference, Rises, fills, have_same_rises, lit_width }
 import ./drift { Drift }
 import ./gaps { frame_before }
 import ./inputs { Calibration, Exposure, is_positive }
+import ./layout { Layout }
 import ./pool { Sample, Samples, median, rounding }
 import ./quality { flag_do_not_use }
 import ./step { Step }
@@ -23,12 +24,12 @@ pub data ReadNoise {
   shown: List<List<F64>>? = none,
 }
 
-pub spec fn ReadNoise.suits(self, layout: Exposure) -> Bool {
+pub spec fn ReadNoise.suits(self, layout: Layout) -> Bool {
   @own.size == layout.area() and if @shown is some(shown) { fills(shown, layout) }
 }
 
 // All that's known before any readings are looked at.
-pub fn ReadNoise.given(layout: Exposure, calibration: Calibration, flags: [u32]) -> ReadNoise {
+pub fn ReadNoise.given(layout: Layout, calibration: Calibration, flags: [u32]) -> ReadNoise {
   from calibration
   proved require layout.is_valid() and calibration.is_valid(layout.area())
   proved require flags.size == layout.area()
@@ -39,7 +40,7 @@ pub fn ReadNoise.given(layout: Exposure, calibration: Calibration, flags: [u32])
 
 // The median read noise of the middle row, or of the next that has any, without the pixels that
 // are ruled out. If no pixel has one, it's NaN, and no jump is found.
-fn usual_read_noise(layout: Exposure, calibration: Calibration, flags: [u32]) -> F64 {
+fn usual_read_noise(layout: Layout, calibration: Calibration, flags: [u32]) -> F64 {
   proved require layout.is_valid() and calibration.is_valid(layout.area())
   proved require flags.size == layout.area()
 
@@ -66,7 +67,7 @@ pub inline fn ReadNoise.of(self, pixel: Size, y: Size, at: Size) -> F64 {
   if is_positive(own) { own } else if @shown is some(shown) { shown[y][at] } else { @usual }
 }
 
-pub fn ReadNoise.samples(self, layout: Exposure, rises: Rises) -> Samples {
+pub fn ReadNoise.samples(self, layout: Layout, rises: Rises) -> Samples {
   proved require layout.is_valid() and @suits(layout) and fills(rises, layout)
   claim fills(result, layout)
   claim every y, row in result {
@@ -85,10 +86,12 @@ pub fn ReadNoise.samples(self, layout: Exposure, rises: Rises) -> Samples {
 // them.
 pub fn ReadNoise.measured(take self, exposure: Exposure, drift: Drift) -> ReadNoise {
   from self
-  proved require exposure.is_valid() and drift.covers(exposure) and @suits(exposure)
-  claim result.suits(exposure) and identical(result.own, @own) and identical(result.usual, @usual)
+  proved require exposure.is_valid() and drift.covers(exposure) and @suits(exposure.layout)
+  claim result.suits(exposure.layout)
+    and identical(result.own, @own)
+    and identical(result.usual, @usual)
 
-  shown = settle(exposure.layout(), @usual, spreads(exposure, self, drift))
+  shown = settle(exposure.layout, @usual, spreads(exposure, self, drift))
   ReadNoise { ..self, shown }
 }
 
@@ -112,14 +115,14 @@ data Spread { rises: Size, noise: F64? }
 fn spreads(exposure: Exposure, given: ReadNoise, drift: Drift) -> List<List<Spread?>> {
   proved require exposure.is_valid() and drift.covers(exposure)
   proved require given.own.size == exposure.area()
-  claim fills(result, exposure)
+  claim fills(result, exposure.layout)
   claim every y, row in drift.references {
     identical(result[y], row_spreads(exposure, given, drift.steps, frames_before(exposure), row))
   }
 
   earlier = frames_before(exposure)
   parallel.filled_by(
-    exposure.height,
+    exposure.layout.height,
     y => row_spreads(exposure, given, drift.steps, earlier, drift.references[y]),
   )
 }
@@ -138,7 +141,7 @@ spec fn suit(steps: [Step], earlier: [Size?], exposure: Exposure) -> Bool {
   steps.size == max(exposure.frames - 1, 0)
     and earlier.size == exposure.frames
     and every step in steps {
-      step.channels.size == exposure.channels and step.rows.size == exposure.height
+      step.channels.size == exposure.layout.channels and step.rows.size == exposure.layout.height
     }
     and every frame, known in earlier {
       if known is some(before) { before < frame }
@@ -178,7 +181,7 @@ fn spread_of(
   if is_positive(F64(given.own[reference.pixel])) { return none }
 
   rises = rises_of(reference, exposure, earlier)
-  Spread.of(exposure.layout(), given.usual, steps, reference.pixel, rises)
+  Spread.of(exposure.layout, given.usual, steps, reference.pixel, rises)
 }
 
 fn rises_of(reference: Reference, exposure: Exposure, earlier: [Size?]) -> List<F64?> {
@@ -198,7 +201,7 @@ fn rises_of(reference: Reference, exposure: Exposure, earlier: [Size?]) -> List<
   List.filled_by(earlier.size, frame => reference.rise(exposure, try earlier[frame], frame))
 }
 
-fn Spread.of(layout: Exposure, usual: F64, steps: [Step], pixel: Size, rises: [F64?]) -> Spread {
+fn Spread.of(layout: Layout, usual: F64, steps: [Step], pixel: Size, rises: [F64?]) -> Spread {
   proved require layout.is_valid() and pixel < layout.area()
   proved require steps.size == max(rises.size - 1, 0)
   proved require every step in steps {
@@ -238,7 +241,7 @@ fn noise_of(rises: [F64], usual: F64) -> F64? {
 // A pixel's own rises are too few to rely on, and it does far more harm to take its noise too low
 // than too high. So it has at least that of its part of the border, or failing that, of the whole.
 // Returns none if no pixel is then noisier than usual.
-fn settle(layout: Exposure, usual: F64, by_row: [List<Spread?>]) -> List<List<F64>>? {
+fn settle(layout: Layout, usual: F64, by_row: [List<Spread?>]) -> List<List<F64>>? {
   proved require layout.is_valid() and fills(by_row, layout)
   claim if result is some(shown) { fills(shown, layout) }
 
@@ -277,7 +280,7 @@ fn shared_noise(pixels: [Spread]) -> F64? {
 type Edge = top | bottom | left | right
 
 // The channel of row `y`'s border pixel number `at`, and the position of its `Edge`.
-inline fn part_of(layout: Exposure, y: Size, at: Size) -> (Int, Int) {
+inline fn part_of(layout: Layout, y: Size, at: Size) -> (Int, Int) {
   proved require layout.is_valid() and at < layout.width - lit_width(layout, y)
 
   end = if y < layout.border.top { Edge.top } else { Edge.bottom }
@@ -288,9 +291,12 @@ inline fn part_of(layout: Exposure, y: Size, at: Size) -> (Int, Int) {
 // The noise that a border shows depends on its readings only by way of `Reference.rise`. That's one
 // step of the laws in proved.stet, which is here so that the functions above can be private.
 pub proof fn same_noise(a: Exposure, b: Exposure, given: ReadNoise, first: Drift, second: Drift) {
-  require a.is_valid(), b.is_valid(), identical(a.layout(), b.layout()), a.frames == b.frames
+  require a.is_valid(), b.is_valid(), a.layout == b.layout, a.frames == b.frames
   require every frame in 0..a.frames { frame_before(a, frame) == frame_before(b, frame) }
-  require given.suits(a), first.covers(a), second.covers(b), identical(first.steps, second.steps)
+  require given.suits(a.layout),
+    first.covers(a),
+    second.covers(b),
+    identical(first.steps, second.steps)
   require every y, row in first.references {
     every at, reference in row { have_same_rises(a, b, reference, second.references[y][at]) }
   }
@@ -320,8 +326,8 @@ proof fn same_spreads(
   first: [Reference],
   second: [Reference],
 ) {
-  require a.is_valid(), b.is_valid(), identical(a.layout(), b.layout()), a.frames == b.frames
-  require given.suits(a), suit(steps, earlier, a), first.size == second.size
+  require a.is_valid(), b.is_valid(), a.layout == b.layout, a.frames == b.frames
+  require given.suits(a.layout), suit(steps, earlier, a), first.size == second.size
   require every at, reference in first {
     reference.is_in(a)
       and second[at].is_in(b)

@@ -1,3 +1,5 @@
+import ./layout { Layout }
+
 fn known(ramp: [Numbers]) -> List<F64?> {
   ramp.map(item => if item[0].is_nan() { none } else { some(item[0]) })
 }
@@ -8,8 +10,7 @@ data Read { end: Int, has_pair: Bool, rises: List<F64?>, lengths: List<F64?> }
 fn read_with(readings: [u16], saturation: u16, lost_frames: [Bool], reading_flags: [u8]) -> Read {
   frames = readings.size
   exposure = Exposure {
-    width: 1,
-    height: 1,
+    layout: Layout { width: 1, height: 1 },
     frames,
     frame_seconds: 1.0,
     readings,

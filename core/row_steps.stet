@@ -2,13 +2,14 @@
 // once their channels' drift is taken off.
 
 import ./border { fills, is_unseen }
-import ./inputs { Exposure, Options }
+import ./inputs { Options }
+import ./layout { Layout }
 import ./pool { Average, Sample, Samples }
 
 // Returns the steps of the rows `first..end`. A row has only a few side pixels, so it pools them
 // with those of the rows around it.
 pub fn row_steps(
-  layout: Exposure,
+  layout: Layout,
   options: Options,
   samples: Samples,
   channels: [F64?],

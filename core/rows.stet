@@ -10,7 +10,8 @@ import ./block_marks { block_is_marked_rightly, mark_block, mark_found }
 import ./border { jumps_at }
 import ./drift { Drift }
 import ./images
-import ./inputs { Calibration, Exposure, Options, references_before }
+import ./inputs { Calibration, Exposure, Options }
+import ./layout { references_before }
 import ./marks { Mark, Marks }
 import ./quality { has, is_marked_unknown }
 import ./scratch { Scratch }
@@ -28,22 +29,23 @@ pub fn fit(
   edit uncertainty: [F32],
   edit flags: [u32],
 ) -> Marks {
-  require slope.size == exposure.width,
-    uncertainty.size == exposure.width,
-    flags.size == exposure.width
+  require slope.size == exposure.layout.width,
+    uncertainty.size == exposure.layout.width,
+    flags.size == exposure.layout.width
   proved require exposure.is_valid() and calibration.is_valid(exposure.area())
-  proved require drift.covers(exposure) and y < exposure.height
+  proved require drift.covers(exposure) and y < exposure.layout.height
 
   // Only lit pixels are fitted without their references.
   claim before fit_block(span: block, references: known) {
-    every x in block.first - y * exposure.width..block.first + block.size - y * exposure.width {
-      exposure.is_lit(x, y) == known.is_empty()
+    every x in block.first - y * exposure.layout.width
+        ..block.first + block.size - y * exposure.layout.width {
+      exposure.layout.is_lit(x, y) == known.is_empty()
     }
   }
 
   claim every x in 0..flags.size { has(flags[x], (old flags)[x]) }
   claim every x in 0..flags.size {
-    has_usable_pair(exposure, calibration, y * exposure.width + x)
+    has_usable_pair(exposure, calibration, y * exposure.layout.width + x)
       or is_marked_unknown(slope[x], uncertainty[x], flags[x])
   }
 
@@ -61,25 +63,31 @@ pub fn fit(
 
   claim every x in 0..flags.size {
     written = Answer { slope: slope[x], uncertainty: uncertainty[x], flags: flags[x] }
-    is_flagged_rightly(exposure, calibration, y * exposure.width + x, (old flags)[x], written)
+    is_flagged_rightly(
+      exposure,
+      calibration,
+      y * exposure.layout.width + x,
+      (old flags)[x],
+      written,
+    )
   } by {
     answer_is_flagged_rightly(exposure, calibration, options, drift, x, y, (old flags)[x])
   }
 
-  claim result.width == exposure.width
+  claim result.width == exposure.layout.width
   claim result.frames == if exposure.reading_flags.is_empty() { 0 } else { exposure.frames }
-  claim every x in 0..exposure.width {
+  claim every x in 0..exposure.layout.width {
     every frame in 0..result.frames {
       result.at(x, frame) == mark_at(exposure, calibration, options, drift, x, y, frame)
     }
   }
 
   has_flags = not exposure.reading_flags.is_empty()
-  var marked = Marks.new(exposure.width, if has_flags { exposure.frames } else { 0 })
+  var marked = Marks.new(exposure.layout.width, if has_flags { exposure.frames } else { 0 })
   var scratch = Scratch.new(exposure, calibration)
-  (lit_start, lit_end) = exposure.lit_columns(y)
+  (lit_start, lit_end) = exposure.layout.lit_columns(y)
   var x = 0, channel = -1, is_drift_measured = true
-  while x < exposure.width {
+  while x < exposure.layout.width {
     // The pixels to the left have their answers, and `scratch` has the last channel's drift.
     invariant every done in 0..x {
       identical(
@@ -94,7 +102,7 @@ pub fn fit(
     }
 
     // Just those pixels' readings are marked.
-    invariant every done in 0..exposure.width {
+    invariant every done in 0..exposure.layout.width {
       every frame in 0..marked.frames {
         marked.at(done, frame)
           == if done < x {
@@ -105,19 +113,19 @@ pub fn fit(
       }
     }
 
-    if exposure.channel_of(x) != channel {
-      channel = exposure.channel_of(x)
+    if exposure.layout.channel_of(x) != channel {
+      channel = exposure.layout.channel_of(x)
       is_drift_measured = drift.offsets_into(edit scratch.offsets, channel, y)
     }
 
-    end = exposure.block_end(x, y)
-    span = Span { first: y * exposure.width + x, size: end - x }
+    end = exposure.layout.block_end(x, y)
+    span = Span { first: y * exposure.layout.width + x, size: end - x }
     references = drift.references[y][
       references_before(x, lit_start, lit_end)..references_before(end, lit_start, lit_end)
     ]
-    prove every lane in 0..span.size { channel_at(exposure, x + lane) == channel }
+    prove every lane in 0..span.size { channel_at(exposure.layout, x + lane) == channel }
     prove every lane in 0..span.size {
-      listed_jumps(references, lane) == jumps_at(drift.references, exposure, x + lane, y)
+      listed_jumps(references, lane) == jumps_at(drift.references, exposure.layout, x + lane, y)
     }
 
     found = fit_block(exposure, calibration, options, span, references, edit scratch)

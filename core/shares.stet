@@ -6,14 +6,14 @@
 
 import ../rules/offsets { channel_at }
 import ./border { column_of, fills, is_unseen }
-import ./inputs { Exposure }
+import ./layout { Layout }
 import ./pool { Average, Sample, Samples, Tally, median }
 
 // A round leaves at most 7/8 of the error if one row in eight is whole, and usually far less.
 const rounds = 64
 
 // Returns each channel's step. `rows` is as much of the rows' drift as is known already.
-pub fn even_out(layout: Exposure, samples: Samples, rows: [F64?]) -> List<F64?> {
+pub fn even_out(layout: Layout, samples: Samples, rows: [F64?]) -> List<F64?> {
   proved require layout.is_valid() and fills(samples, layout) and rows.size == layout.height
   claim result.size == layout.channels
 
@@ -32,7 +32,7 @@ pub fn even_out(layout: Exposure, samples: Samples, rows: [F64?]) -> List<F64?> 
 // The same for a stripe. It has so many rows that `even_out` could need thousands of rounds, so its
 // channels are chained. A row's drift is the mean of what the earlier channels show of it.
 pub fn chain_by_means(
-  layout: Exposure,
+  layout: Layout,
   samples: Samples,
   rows: [F64?],
   average: Average,
@@ -57,7 +57,7 @@ pub fn chain_by_means(
 // A guess at each channel's step that no drift of rows can move. It goes by medians, so no row has
 // to be left out as an outlier, and a few hits do no harm. A row's drift is what the first channel
 // to have that row shows of it.
-pub fn chain_by_medians(layout: Exposure, samples: Samples) -> List<F64?> {
+pub fn chain_by_medians(layout: Layout, samples: Samples) -> List<F64?> {
   proved require layout.is_valid() and fills(samples, layout)
   claim result.size == layout.channels
 
@@ -132,7 +132,7 @@ fn median_gap(channel: [F64?], others: [F64?]) -> F64? {
 }
 
 // A channel's median rise in each of the rows `pooled`.
-fn row_medians(layout: Exposure, samples: Samples, pooled: [Int], channel: Size) -> List<F64?> {
+fn row_medians(layout: Layout, samples: Samples, pooled: [Int], channel: Size) -> List<F64?> {
   proved require layout.is_valid() and fills(samples, layout) and channel < layout.channels
   proved require every y in pooled { 0 <= y < layout.height }
   claim result.size == pooled.size
@@ -145,7 +145,7 @@ fn row_medians(layout: Exposure, samples: Samples, pooled: [Int], channel: Size)
 
 // Adds up a channel's rises in each of the rows `pooled`, without the channel's far outliers.
 fn tally_rows(
-  layout: Exposure,
+  layout: Layout,
   samples: Samples,
   rows: [F64?],
   pooled: [Int],

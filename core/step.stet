@@ -2,11 +2,12 @@
 // top and bottom rows show, or in a stripe its side columns. What's left in the side columns is a
 // drift that a whole row shares. The tilt is taken off before either is measured.
 //
-// `layout` is an exposure with no readings, so a rise that was left out can't reach this module.
+// It's given no readings, so a rise that was left out can't reach this module.
 
 import ./border { Rises, fills, is_unseen }
 import ./channel_steps { channel_steps }
-import ./inputs { Exposure, Options }
+import ./inputs { Options }
+import ./layout { Layout }
 import ./pass { Pass }
 import ./pool { Tally }
 import ./read_noise { ReadNoise }
@@ -20,7 +21,7 @@ import ./tilts
 pub data Step { channels: List<F64?>, rows: List<F64?>, stand_in: F64, tilt: F64 }
 
 // The step of a frame that has no drift to measure.
-pub fn Step.still(layout: Exposure) -> Step {
+pub fn Step.still(layout: Layout) -> Step {
   proved require layout.is_valid()
   claim result.channels.size == layout.channels and result.rows.size == layout.height
 
@@ -34,14 +35,14 @@ pub fn Step.still(layout: Exposure) -> Step {
 
 // With only side columns, a channel's drift is never taken as known unless its own pixels show it.
 // The rows have all of a lone channel's.
-pub spec fn Step.shows_no_more_than(self, rises: Rises, layout: Exposure) -> Bool {
+pub spec fn Step.shows_no_more_than(self, rises: Rises, layout: Layout) -> Bool {
   every channel, step in @channels {
     not is_unseen(rises, layout, channel) or step is none or every row in @rows { row is none }
   }
 }
 
 pub fn Step.measure(
-  layout: Exposure,
+  layout: Layout,
   options: Options,
   noise: ReadNoise,
   rises: Rises,

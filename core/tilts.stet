@@ -7,7 +7,7 @@
 import sorted/numbers
 
 import ./border { fills }
-import ./inputs { Exposure }
+import ./layout { Layout }
 import ./pass { Pass }
 import ./pool { Sample, Samples, Tally, rounding }
 
@@ -35,7 +35,7 @@ fn Pair.new(upper: (Size, Sample), lower: (Size, Sample)) -> Pair {
 fn Pair.tilt(self) -> F64 { @counts / @rows }
 
 // Returns zero if the side columns don't show a tilt.
-pub fn measure(layout: Exposure, samples: Samples, pass: Pass) -> F64 {
+pub fn measure(layout: Layout, samples: Samples, pass: Pass) -> F64 {
   proved require layout.is_valid() and fills(samples, layout)
 
   var pairs = List<Pair>(), column = List<(Size, Sample)>(), paired = 0, is_long = false

@@ -2,7 +2,8 @@
 // two apart, by measuring each in turn with the other taken off.
 
 import ./border { fills }
-import ./inputs { Exposure, Options }
+import ./inputs { Options }
+import ./layout { Layout }
 import ./pass { Pass }
 import ./pool { Average, Sample, Samples, median, rounding }
 import ./row_steps { row_steps }
@@ -12,12 +13,12 @@ import ./shares
 // their channels' steps, and `strays` is how many are further than their noise accounts for.
 pub data Pools { rows: List<F64?>, steps: List<F64?>, scatter: F64 = 0.0, strays: F64 = 0.0 }
 
-pub spec fn Pools.suit(self, layout: Exposure) -> Bool {
+pub spec fn Pools.suit(self, layout: Layout) -> Bool {
   @rows.size == layout.height and @steps.size == layout.channels
 }
 
 // Averages the rises of each channel's pool, with the rows' drift left in.
-pub fn Pools.as_read(layout: Exposure, samples: Samples, average: Average) -> Pools {
+pub fn Pools.as_read(layout: Layout, samples: Samples, average: Average) -> Pools {
   proved require layout.is_valid() and fills(samples, layout)
   claim result.suit(layout)
 
@@ -25,7 +26,7 @@ pub fn Pools.as_read(layout: Exposure, samples: Samples, average: Average) -> Po
 }
 
 fn Pools.less_rows(
-  layout: Exposure,
+  layout: Layout,
   samples: Samples,
   take rows: List<F64?>,
   average: Average,
@@ -64,7 +65,7 @@ fn Pools.less_rows(
 // together. A guess that's lined up row by row can't do that, but many hits can mislead it. So it
 // comes second, and has to do much better.
 pub fn untangle(
-  layout: Exposure,
+  layout: Layout,
   options: Options,
   samples: Samples,
   pass: Pass,
@@ -89,7 +90,7 @@ pub const max_rounds = 6
 
 // Measures the rows and the channels in turn, for as long as that helps.
 fn refine_guess(
-  layout: Exposure,
+  layout: Layout,
   options: Options,
   samples: Samples,
   pass: Pass,
@@ -117,7 +118,7 @@ fn refine_guess(
 
 // The steps of the rows that the channels' pools are in.
 fn pooled_row_steps(
-  layout: Exposure,
+  layout: Layout,
   options: Options,
   samples: Samples,
   channels: [F64?],

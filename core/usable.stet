@@ -6,7 +6,7 @@ import ./quality { flag_do_not_use, has }
 // Whether the caller ruled a reading out, by either means.
 pub spec fn rules_out(exposure: Exposure, pixel: Int, frame: Int) -> Bool {
   exposure.lost_frames.get(frame) == true
-    or (exposure.reading_flags.get(frame * (exposure.width * exposure.height) + pixel)
+    or (exposure.reading_flags.get(frame * (exposure.layout.width * exposure.layout.height) + pixel)
         is some(flags)
       and has(u32(flags), flag_do_not_use))
 }
@@ -18,7 +18,9 @@ pub spec fn is_whole(exposure: Exposure, pixel: Int) -> Bool {
 
 // Whether all of a frame's readings are ruled out.
 pub spec fn skips(exposure: Exposure, frame: Int) -> Bool {
-  every pixel in 0..exposure.width * exposure.height { rules_out(exposure, pixel, frame) }
+  every pixel in 0..exposure.layout.width * exposure.layout.height {
+    rules_out(exposure, pixel, frame)
+  }
 }
 
 pub spec fn is_saturated(
@@ -28,7 +30,8 @@ pub spec fn is_saturated(
   frame: Int,
 ) -> Bool {
   not rules_out(exposure, pixel, frame)
-    and exposure.readings.get(frame * (exposure.width * exposure.height) + pixel) is some(reading)
+    and exposure.readings.get(frame * (exposure.layout.width * exposure.layout.height) + pixel)
+      is some(reading)
     and calibration.saturation.get(pixel) is some(level)
     and reading >= level
 }

@@ -14,7 +14,7 @@ proof fn same_estimate(
     calibration.is_valid(a.area()),
     options.is_valid(),
     flags.size == a.area()
-  require given.suits(a), identical(given.own, calibration.read_noise)
+  require given.suits(a.layout), identical(given.own, calibration.read_noise)
   require borders_agree(a, b, calibration, flags)
   claim identical(
     estimate_drift(a, calibration, options, flags, given).steps,
@@ -109,14 +109,14 @@ proof fn same_after_search(
   prove every y, row in first {
     every at, reference in row { have_same_rises(a, b, reference, second[y][at]) }
   } by {
-    border_pixel_agrees(a, b, calibration, flags, column_of(a, y, at), y)
+    border_pixel_agrees(a, b, calibration, flags, column_of(a.layout, y, at), y)
     if not is_ruled_out(flags, reference.pixel) {
       same_jumps(
         a,
         b,
         calibration,
         method,
-        column_of(a, y, at),
+        column_of(a.layout, y, at),
         y,
         reference.jumps,
         second[y][at].jumps,
@@ -136,10 +136,11 @@ proof fn border_pixel_agrees(
   y: Int,
 ) {
   require borders_agree(a, b, calibration, flags),
-    0 <= x < a.width,
-    0 <= y < a.height,
-    not a.is_lit(x, y)
-  claim is_ruled_out(flags, y * a.width + x) or agree_at(a, b, calibration, y * a.width + x)
+    0 <= x < a.layout.width,
+    0 <= y < a.layout.height,
+    not a.layout.is_lit(x, y)
+  claim is_ruled_out(flags, y * a.layout.width + x)
+    or agree_at(a, b, calibration, y * a.layout.width + x)
 }
 
 spec fn list_same_frames(first: [Size], second: [Size], frames: Int) -> Bool {
@@ -204,18 +205,18 @@ proof fn same_jumps(
   first: [Size],
   second: [Size],
 ) {
-  require are_alike(a, b), agree_at(a, b, calibration, y * a.width + x)
+  require are_alike(a, b), agree_at(a, b, calibration, y * a.layout.width + x)
   require method.finds(a, calibration, x, y, first), method.finds(b, calibration, x, y, second)
   claim list_same_frames(first, second, a.frames)
 
-  offsets = offsets_of(method.estimate, channel_at(a, x), y, a.frames)
+  offsets = offsets_of(method.estimate, channel_at(a.layout, x), y, a.frames)
   same_rises(
     a,
     b,
     calibration,
-    curve_of(calibration, y * a.width + x).known_part(),
+    curve_of(calibration, y * a.layout.width + x).known_part(),
     offsets,
-    y * a.width + x,
+    y * a.layout.width + x,
   )
 }
 
@@ -229,18 +230,21 @@ proof fn same_lists(
   x: Size,
   y: Size,
 ) {
-  require are_alike(a, b), x < a.width, y < a.height, agree_at(a, b, calibration, y * a.width + x)
+  require are_alike(a, b),
+    x < a.layout.width,
+    y < a.layout.height,
+    agree_at(a, b, calibration, y * a.layout.width + x)
   require covers(first, a), covers(second, b)
   require lists_jumps(first, a, calibration, method), lists_jumps(second, b, calibration, method)
-  claim a.is_lit(x, y)
-    or (jumps_at(first, a, x, y) is some(of_a)
-      and jumps_at(second, b, x, y) is some(of_b)
+  claim a.layout.is_lit(x, y)
+    or (jumps_at(first, a.layout, x, y) is some(of_a)
+      and jumps_at(second, b.layout, x, y) is some(of_b)
       and list_same_frames(of_a, of_b, a.frames)
       and of_a.is_empty() == of_b.is_empty())
 
-  if a.is_lit(x, y) { return }
+  if a.layout.is_lit(x, y) { return }
 
-  at = if x < a.border.left { x } else { x - lit_width(a, y) }
+  at = if x < a.layout.border.left { x } else { x - lit_width(a.layout, y) }
   same_jumps(a, b, calibration, method, x, y, first[y][at].jumps, second[y][at].jumps)
   if first[y][at].jumps.first() is some(frame) { prove is_listed(second[y][at].jumps, frame) }
   if second[y][at].jumps.first() is some(frame) { prove is_listed(first[y][at].jumps, frame) }
@@ -258,11 +262,11 @@ proof fn same_answer(
   given: u32,
 ) {
   require are_alike(a, b),
-    agree_at(a, b, calibration, y * a.width + x),
+    agree_at(a, b, calibration, y * a.layout.width + x),
     identical(first.steps, second.steps)
-  require a.is_lit(x, y)
-    or (jumps_at(first.references, a, x, y) is some(of_a)
-      and jumps_at(second.references, b, x, y) is some(of_b)
+  require a.layout.is_lit(x, y)
+    or (jumps_at(first.references, a.layout, x, y) is some(of_a)
+      and jumps_at(second.references, b.layout, x, y) is some(of_b)
       and list_same_frames(of_a, of_b, a.frames)
       and of_a.is_empty() == of_b.is_empty())
   claim identical(
@@ -275,10 +279,11 @@ proof fn same_answer(
       == mark_at(b, calibration, options, second, x, y, frame)
   }
 
-  pixel = y * a.width + x
-  offsets = offsets_of(first.steps, channel_at(a, x), y, a.frames)
+  pixel = y * a.layout.width + x
+  offsets = offsets_of(first.steps, channel_at(a.layout, x), y, a.frames)
   same_rises(a, b, calibration, curve_of(calibration, pixel), offsets, pixel)
-  (listed_a, listed_b) = (jumps_at(first.references, a, x, y), jumps_at(second.references, b, x, y))
+  (listed_a, listed_b) =
+    (jumps_at(first.references, a.layout, x, y), jumps_at(second.references, b.layout, x, y))
   kept = kept_of(a, calibration, options, pixel, offsets, listed_a)
   prove identical(kept, kept_of(b, calibration, options, pixel, offsets, listed_b))
 

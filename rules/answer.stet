@@ -29,9 +29,9 @@ pub spec fn answer_at(
 ) -> Answer {
   opaque
 
-  (pixel, channel) = (y * exposure.width + x, channel_at(exposure, x))
+  (pixel, channel) = (y * exposure.layout.width + x, channel_at(exposure.layout, x))
   offsets = offsets_of(drift.steps, channel, y, exposure.frames)
-  listed = jumps_at(drift.references, exposure, x, y)
+  listed = jumps_at(drift.references, exposure.layout, x, y)
   kept = kept_of(exposure, calibration, options, pixel, offsets, listed)
   finding(exposure, calibration, pixel, kept)
     .reported(given, is_all_measured(drift.steps, channel, y))

@@ -6,7 +6,7 @@ import ../core/quality {
   flag_bad_calibration, flag_do_not_use, flag_saturated, flag_unknown, has, is_marked_unknown,
 }
 import ../core/usable { has_usable_pair, saturates }
-import ./answer { Answer, Kept, answer_at, finding, has_gain_and_noise }
+import ./answer { Answer, answer_at, has_gain_and_noise }
 
 // `do_not_use`, and bits 6 to 31.
 const callers_bits: u32 = 0xffff_ffc1
@@ -55,7 +55,7 @@ pub proof fn answer_is_flagged_rightly(
   claim is_flagged_rightly(
     exposure,
     calibration,
-    y * exposure.width + x,
+    y * exposure.layout.width + x,
     given,
     answer_at(exposure, calibration, options, drift, x, y, given),
   )

@@ -37,7 +37,7 @@ pub spec fn excess(terms: [F64], signal: F64) -> F64 {
 }
 
 pub spec fn reading_of(exposure: Exposure, pixel: Int, frame: Int) -> u16 {
-  exposure.readings.get(frame * (exposure.width * exposure.height) + pixel) else 0
+  exposure.readings.get(frame * (exposure.layout.width * exposure.layout.height) + pixel) else 0
 }
 
 // `offsets` has the pixel's drift since the first frame, which comes off before it's corrected.

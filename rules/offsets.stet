@@ -1,10 +1,10 @@
 // How the drift's steps add up for one pixel, as terms for claims. None of this is built.
 
-import ../core/inputs { Exposure }
+import ../core/layout { Layout }
 import ../core/step { Step }
 
-pub spec fn channel_at(exposure: Exposure, x: Int) -> Int {
-  x / max(exposure.width / max(exposure.channels, 1), 1)
+pub spec fn channel_at(layout: Layout, x: Int) -> Int {
+  x / max(layout.width / max(layout.channels, 1), 1)
 }
 
 spec fn measured(drifts: [F64?], at: Int) -> F64? {

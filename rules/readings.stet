@@ -21,9 +21,9 @@ pub spec fn mark_at(
 ) -> Mark {
   opaque
 
-  pixel = y * exposure.width + x
-  offsets = offsets_of(drift.steps, channel_at(exposure, x), y, exposure.frames)
-  listed = jumps_at(drift.references, exposure, x, y)
+  pixel = y * exposure.layout.width + x
+  offsets = offsets_of(drift.steps, channel_at(exposure.layout, x), y, exposure.frames)
+  listed = jumps_at(drift.references, exposure.layout, x, y)
   kept = kept_of(exposure, calibration, options, pixel, offsets, listed)
   mark_of(exposure, calibration, pixel, kept, listed, frame)
 }
@@ -63,7 +63,10 @@ pub proof fn marks_agree_with_flags(
   y: Size,
   given: u32,
 ) {
-  require exposure.is_valid(), drift.covers(exposure), x < exposure.width, y < exposure.height
+  require exposure.is_valid(),
+    drift.covers(exposure),
+    x < exposure.layout.width,
+    y < exposure.layout.height
 
   spec flags = answer_at(exposure, calibration, options, drift, x, y, given).flags
 
@@ -77,9 +80,9 @@ pub proof fn marks_agree_with_flags(
       mark_at(exposure, calibration, options, drift, x, y, frame).is_cut
     })
 
-  pixel = y * exposure.width + x
-  offsets = offsets_of(drift.steps, channel_at(exposure, x), y, exposure.frames)
-  listed = jumps_at(drift.references, exposure, x, y)
+  pixel = y * exposure.layout.width + x
+  offsets = offsets_of(drift.steps, channel_at(exposure.layout, x), y, exposure.frames)
+  listed = jumps_at(drift.references, exposure.layout, x, y)
   kept = kept_of(exposure, calibration, options, pixel, offsets, listed)
   prove every frame in 0..exposure.frames {
     mark_at(exposure, calibration, options, drift, x, y, frame)

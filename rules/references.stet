@@ -27,8 +27,12 @@ pub spec fn Search.noise(
   x: Int,
   y: Int,
 ) -> PixelNoise {
-  at = if x < exposure.border.left { x } else { x - lit_width(exposure, y) }
-  border_noise(calibration, y * exposure.width + x, @shown_noise?.get(y)?.get(at) else @usual_noise)
+  at = if x < exposure.layout.border.left { x } else { x - lit_width(exposure.layout, y) }
+  border_noise(
+    calibration,
+    y * exposure.layout.width + x,
+    @shown_noise?.get(y)?.get(at) else @usual_noise,
+  )
 }
 
 pub spec fn Search.rises(
@@ -38,8 +42,8 @@ pub spec fn Search.rises(
   x: Int,
   y: Int,
 ) -> [F64] {
-  pixel = y * exposure.width + x
-  offsets = offsets_of(@estimate, channel_at(exposure, x), y, exposure.frames)
+  pixel = y * exposure.layout.width + x
+  offsets = offsets_of(@estimate, channel_at(exposure.layout, x), y, exposure.frames)
   rises_of(exposure, calibration, curve_of(calibration, pixel).known_part(), offsets, pixel)
 }
 
@@ -63,7 +67,7 @@ pub spec fn Search.finds(
 ) -> Bool {
   opaque
 
-  pixel = y * exposure.width + x
+  pixel = y * exposure.layout.width + x
   noise = @noise(exposure, calibration, x, y)
   (rises, lengths) = (@rises(exposure, calibration, x, y), lengths_of(exposure, pixel))
   every frame, rise in without_jumps(rises, lengths, noise, @threshold) {
@@ -86,13 +90,13 @@ pub proof fn kept_rises_have_no_jump(
   require search.finds(exposure, calibration, x, y, jumps)
   claim not has_jump(
     without_frames(search.rises(exposure, calibration, x, y), jumps),
-    lengths_of(exposure, y * exposure.width + x),
+    lengths_of(exposure, y * exposure.layout.width + x),
     search.noise(exposure, calibration, x, y),
     search.threshold,
   )
 
   rises = search.rises(exposure, calibration, x, y)
-  lengths = lengths_of(exposure, y * exposure.width + x)
+  lengths = lengths_of(exposure, y * exposure.layout.width + x)
   noise = search.noise(exposure, calibration, x, y)
   prove identical(
     without_frames(rises, jumps),

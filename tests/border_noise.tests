@@ -2,7 +2,7 @@
 
 import random
 
-import ../core/inputs { Border }
+import ../core/layout { Border }
 import ../core/quality { flag_bad_calibration, flag_jump, flag_unknown }
 import ./scene { Scene }
 

@@ -1,4 +1,4 @@
-import ../core/inputs { Border }
+import ../core/layout { Border }
 import ../core/quality { flag_do_not_use, flag_drift_unmeasured, flag_jump }
 import ./scene { Images, Scene }
 

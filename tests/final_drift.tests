@@ -5,7 +5,7 @@ import random
 
 import ../core/border { Reference }
 import ../core/drift { Drift, estimate_drift, measure_drift }
-import ../core/inputs { Border }
+import ../core/layout { Border }
 import ../core/read_noise { ReadNoise }
 import ./random_scenes { Layout, random_scene, usual_frame }
 import ./scene { Scene }
@@ -88,7 +88,7 @@ test "however many hits there are, a kept rise is only as far over as the estima
 
   drift = final_drift(scene)
   (exposure, calibration) = (scene.exposure(), scene.calibration())
-  given = ReadNoise.given(exposure.layout(), calibration, scene.flags)
+  given = ReadNoise.given(exposure.layout, calibration, scene.flags)
   estimate = estimate_drift(exposure, calibration, scene.options, scene.flags, given)
   for row in drift.references {
     for reference in row.filter(reference => scene.read_noise[reference.pixel] > 0.0) {

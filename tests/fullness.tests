@@ -1,6 +1,7 @@
 // How full each pixel got.
 
-import ../core/inputs { Border, Problem }
+import ../core/inputs { Problem }
+import ../core/layout { Border }
 import ../core/quality {
   flag_bad_calibration, flag_do_not_use, flag_jump, flag_saturated, flag_unknown,
 }

@@ -1,6 +1,6 @@
 // A slow version of the fit, a pixel at a time, that calls none of the library's code.
 
-import ../core/inputs { Border }
+import ../core/layout { Border }
 import ./scene { Scene }
 
 // A slope and its uncertainty, if there are any, the flags, and what's added to each reading's.

@@ -2,7 +2,7 @@
 
 import random
 
-import ../core/inputs { Border }
+import ../core/layout { Border }
 import ../core/quality { flag_drift_unmeasured, flag_jump, flag_saturated }
 import ./scene { Images, Scene }
 

@@ -2,7 +2,7 @@
 
 import random
 
-import ../core/inputs { Border }
+import ../core/layout { Border }
 import ./scene { Scene }
 
 const light = 100

@@ -2,7 +2,7 @@
 
 import random
 
-import ../core/inputs { Border }
+import ../core/layout { Border }
 import ../core/quality { flag_do_not_use, flag_drift_unmeasured }
 import ./scene { Scene }
 

@@ -1,6 +1,6 @@
 // Single readings and whole frames that the caller rules out.
 
-import ../core/inputs { Border }
+import ../core/layout { Border }
 import ../core/quality { flag_drift_unmeasured, flag_jump, flag_saturated, flag_unknown }
 import ./scene { Images, Scene }
 

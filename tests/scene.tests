@@ -1,6 +1,7 @@
 // A made-up detector and exposure, which owns its arrays so that a test can edit them.
 
-import ../core/inputs { Border, Calibration, Exposure, Options }
+import ../core/inputs { Calibration, Exposure, Options }
+import ../core/layout { Border, Layout }
 import ../ramps
 
 pub data Scene {
@@ -87,12 +88,7 @@ pub fn Scene.is_lit(self, x: Int, y: Int) -> Bool {
 }
 
 fn Scene.as_passed(self) -> ramps.Exposure {
-  Exposure { width, height, frames, frame_seconds, readings, border, channels, .. } = @exposure()
-  ramps.Exposure { width, height, frames, frame_seconds, readings, border, channels }
-}
-
-pub fn Scene.exposure(self) -> Exposure {
-  Exposure {
+  ramps.Exposure {
     width: @width,
     height: @height,
     frames: @frames,
@@ -100,6 +96,15 @@ pub fn Scene.exposure(self) -> Exposure {
     readings: @readings,
     border: @border,
     channels: @channels,
+  }
+}
+
+pub fn Scene.exposure(self) -> Exposure {
+  Exposure {
+    layout: Layout { width: @width, height: @height, border: @border, channels: @channels },
+    frames: @frames,
+    frame_seconds: @frame_seconds,
+    readings: @readings,
     lost_frames: @lost_frames,
     reading_flags: @reading_flags,
   }

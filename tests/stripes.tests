@@ -1,6 +1,6 @@
 // Stripes: frames with several channels and side columns, but no top or bottom border.
 
-import ../core/inputs { Border }
+import ../core/layout { Border }
 import ../core/quality { flag_do_not_use, flag_drift_unmeasured, flag_jump, flag_unknown }
 import ./scene { Scene }
 

@@ -1,6 +1,6 @@
 // Drift that grows evenly down the frame.
 
-import ../core/inputs { Border }
+import ../core/layout { Border }
 import ../core/quality {
   flag_bad_calibration, flag_do_not_use, flag_drift_unmeasured, flag_jump, flag_unknown,
 }
