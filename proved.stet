@@ -10,7 +10,7 @@ import ./core/border {
 import ./core/border_jumps { lists_jumps, search }
 import ./core/drift { Drift, estimate_drift, mean_drift, measure_drift }
 import ./core/gaps { frame_before, frames_left }
-import ./core/inputs { Calibration, Exposure, Options }
+import ./core/inputs { Calibration, Options, Stack }
 import ./core/pass { Pass }
 import ./core/quality { flag_drift_unmeasured, has }
 import ./core/read_noise { ReadNoise, same_noise }
@@ -27,7 +27,7 @@ import ./rules/readings { mark_at, mark_of }
 import ./rules/references { Search }
 
 // Whether two exposures differ in nothing but their readings, and how the same ones are ruled out.
-pub spec fn are_alike(a: Exposure, b: Exposure) -> Bool {
+pub spec fn are_alike(a: Stack, b: Stack) -> Bool {
   a.is_valid()
     and b.is_valid()
     and (a.layout, a.frames) == (b.layout, b.frames)
@@ -35,19 +35,19 @@ pub spec fn are_alike(a: Exposure, b: Exposure) -> Bool {
     and have_same_gaps(a, b)
 }
 
-pub spec fn have_same_gaps(a: Exposure, b: Exposure) -> Bool {
+pub spec fn have_same_gaps(a: Stack, b: Stack) -> Bool {
   opaque
 
   every pixel in 0..a.area() { have_same_gaps_at(a, b, pixel) }
 }
 
-pub spec fn have_same_gaps_at(a: Exposure, b: Exposure, pixel: Int) -> Bool {
+pub spec fn have_same_gaps_at(a: Stack, b: Stack, pixel: Int) -> Bool {
   every frame in 0..a.frames { rules_out(a, pixel, frame) == rules_out(b, pixel, frame) }
 }
 
 // Whether a pixel has the same gaps and usable readings in both, and so first saturates in the same
 // frame.
-pub spec fn agree_at(a: Exposure, b: Exposure, calibration: Calibration, pixel: Int) -> Bool {
+pub spec fn agree_at(a: Stack, b: Stack, calibration: Calibration, pixel: Int) -> Bool {
   opaque
 
   have_same_gaps_at(a, b, pixel) and every frame in 0..a.frames {
@@ -57,12 +57,7 @@ pub spec fn agree_at(a: Exposure, b: Exposure, calibration: Calibration, pixel: 
   }
 }
 
-pub spec fn borders_agree(
-  a: Exposure,
-  b: Exposure,
-  calibration: Calibration,
-  flags: [u32],
-) -> Bool {
+pub spec fn borders_agree(a: Stack, b: Stack, calibration: Calibration, flags: [u32]) -> Bool {
   opaque
 
   every y in 0..a.layout.height {
@@ -79,8 +74,8 @@ pub spec fn borders_agree(
 // out, changes a bit of any image, and no hit on a lit or ruled-out pixel changes a bit of
 // another's.
 pub proof fn other_readings_are_ignored(
-  a: Exposure,
-  b: Exposure,
+  a: Stack,
+  b: Stack,
   calibration: Calibration,
   options: Options,
   flags: [u32],
@@ -134,8 +129,8 @@ pub proof fn other_readings_are_ignored(
 // What a ruled-out reading holds changes nothing that's written for any pixel. Nor does it matter
 // which means ruled it out, or what other bits a reading's flags have.
 pub proof fn ruled_out_readings_are_ignored(
-  a: Exposure,
-  b: Exposure,
+  a: Stack,
+  b: Stack,
   calibration: Calibration,
   options: Options,
   flags: [u32],
@@ -175,7 +170,7 @@ pub proof fn ruled_out_readings_are_ignored(
 }
 
 // Whether a pixel reads the same in both, wherever it isn't ruled out.
-pub spec fn reads_alike(a: Exposure, b: Exposure, pixel: Int) -> Bool {
+pub spec fn reads_alike(a: Stack, b: Stack, pixel: Int) -> Bool {
   every frame in 0..a.frames {
     rules_out(a, pixel, frame) or reading_of(a, pixel, frame) == reading_of(b, pixel, frame)
   }
@@ -185,8 +180,8 @@ pub spec fn reads_alike(a: Exposure, b: Exposure, pixel: Int) -> Bool {
 // neither another pixel's readings, nor what it holds where it's ruled out or from saturation
 // onward, can change a bit of it.
 pub proof fn fullness_ignores_other_readings(
-  a: Exposure,
-  b: Exposure,
+  a: Stack,
+  b: Stack,
   calibration: Calibration,
   pixel: Size,
 ) {
@@ -246,12 +241,7 @@ pub fn fullness_changes_nothing_else(
   proof_only(identical(asked, unasked))
 }
 
-pub spec fn give_same_rises(
-  a: Exposure,
-  b: Exposure,
-  first: References,
-  second: References,
-) -> Bool {
+pub spec fn give_same_rises(a: Stack, b: Stack, first: References, second: References) -> Bool {
   opaque
 
   are_alike(a, b) and covers(first, a) and covers(second, b) and every y, row in first {
@@ -261,8 +251,8 @@ pub spec fn give_same_rises(
 
 // The drift depends on the readings only by way of `Reference.rise`, which a listed jump never is.
 pub proof fn same_steps(
-  a: Exposure,
-  b: Exposure,
+  a: Stack,
+  b: Stack,
   options: Options,
   noise: ReadNoise,
   first: References,
@@ -286,8 +276,8 @@ pub proof fn same_steps(
 
 // So does the noise that they show, and with it the whole of a mean drift.
 pub proof fn same_mean_drift(
-  a: Exposure,
-  b: Exposure,
+  a: Stack,
+  b: Stack,
   options: Options,
   given: ReadNoise,
   first: References,
@@ -316,7 +306,7 @@ pub proof fn same_mean_drift(
 // Whether a pixel is in the border, and has a rise from the `earlier` frame to this one that's
 // usable and wasn't cut.
 pub spec fn shows_drift(
-  exposure: Exposure,
+  stack: Stack,
   calibration: Calibration,
   flags: [u32],
   references: References,
@@ -325,17 +315,17 @@ pub spec fn shows_drift(
   earlier: Int,
   frame: Int,
 ) -> Bool {
-  jumps_at(references, exposure.layout, x, y) is some(jumps)
+  jumps_at(references, stack.layout, x, y) is some(jumps)
     and not is_listed(jumps, frame)
-    and not is_ruled_out(flags, y * exposure.layout.width + x)
-    and is_usable(exposure, calibration, y * exposure.layout.width + x, earlier)
-    and is_usable(exposure, calibration, y * exposure.layout.width + x, frame)
+    and not is_ruled_out(flags, y * stack.layout.width + x)
+    and is_usable(stack, calibration, y * stack.layout.width + x, earlier)
+    and is_usable(stack, calibration, y * stack.layout.width + x, frame)
 }
 
 // With side columns but no top or bottom border, a pixel is flagged if there are any two frames,
 // with only skipped ones between them, whose drift no pixel of its channel shows.
 pub proof fn unseen_drift_is_flagged(
-  exposure: Exposure,
+  stack: Stack,
   calibration: Calibration,
   options: Options,
   flags: [u32],
@@ -345,53 +335,48 @@ pub proof fn unseen_drift_is_flagged(
   frame: Size,
   given: u32,
 ) {
-  require exposure.is_valid(),
-    calibration.is_valid(exposure.area()),
+  require stack.is_valid(),
+    calibration.is_valid(stack.area()),
     options.is_valid(),
-    flags.size == exposure.area()
-  require exposure.layout.border.top + exposure.layout.border.bottom == 0,
-    exposure.layout.border.left + exposure.layout.border.right > 0
-  require x < exposure.layout.width, y < exposure.layout.height, earlier < frame < exposure.frames
-  require not skips(exposure, earlier), not skips(exposure, frame)
-  require every between in earlier + 1..frame { skips(exposure, between) }
+    flags.size == stack.area()
+  require stack.layout.border.top + stack.layout.border.bottom == 0,
+    stack.layout.border.left + stack.layout.border.right > 0
+  require x < stack.layout.width, y < stack.layout.height, earlier < frame < stack.frames
+  require not skips(stack, earlier), not skips(stack, frame)
+  require every between in earlier + 1..frame { skips(stack, between) }
 
-  spec drift = measure_drift(exposure, calibration, options, flags)
+  spec drift = measure_drift(stack, calibration, options, flags)
 
-  require every row in 0..exposure.layout.height {
-    every column in 0..exposure.layout.width {
-      channel_at(exposure.layout, column) != channel_at(exposure.layout, x)
-        or not shows_drift(
-          exposure, calibration, flags, drift.references, column, row, earlier, frame,
-        )
+  require every row in 0..stack.layout.height {
+    every column in 0..stack.layout.width {
+      channel_at(stack.layout, column) != channel_at(stack.layout, x)
+        or not shows_drift(stack, calibration, flags, drift.references, column, row, earlier, frame)
     }
   }
 
-  claim has(
-    answer_at(exposure, calibration, options, drift, x, y, given).flags,
-    flag_drift_unmeasured,
-  )
+  claim has(answer_at(stack, calibration, options, drift, x, y, given).flags, flag_drift_unmeasured)
 
-  channel = channel_at(exposure.layout, x)
-  prove frame_before(exposure, frame) == earlier
-  rises = rises_at(drift.references, exposure, earlier, frame)
+  channel = channel_at(stack.layout, x)
+  prove frame_before(stack, frame) == earlier
+  rises = rises_at(drift.references, stack, earlier, frame)
   prove every row, line in rises {
     every at, rise in line {
-      rise is none or channel_at(exposure.layout, column_of(exposure.layout, row, at)) != channel
+      rise is none or channel_at(stack.layout, column_of(stack.layout, row, at)) != channel
     }
   } by {
-    rise_shows_drift(exposure, calibration, flags, drift.references, row, at, earlier, frame)
+    rise_shows_drift(stack, calibration, flags, drift.references, row, at, earlier, frame)
   }
 
-  prove is_unseen(rises, exposure.layout, channel)
+  prove is_unseen(rises, stack.layout, channel)
   step = drift.steps[frame - 1]
-  noise = ReadNoise.given(exposure.layout, calibration, flags)
-  prove identical(drift, mean_drift(exposure, options, noise, drift.references))
-  prove step.shows_no_more_than(rises, exposure.layout)
-  unmeasured_is_flagged(exposure, calibration, options, drift, x, y, given)
+  noise = ReadNoise.given(stack.layout, calibration, flags)
+  prove identical(drift, mean_drift(stack, options, noise, drift.references))
+  prove step.shows_no_more_than(rises, stack.layout)
+  unmeasured_is_flagged(stack, calibration, options, drift, x, y, given)
 }
 
 proof fn rise_shows_drift(
-  exposure: Exposure,
+  stack: Stack,
   calibration: Calibration,
   flags: [u32],
   references: References,
@@ -400,18 +385,18 @@ proof fn rise_shows_drift(
   earlier: Size,
   frame: Size,
 ) {
-  require exposure.is_valid(),
-    covers(references, exposure),
-    are_counted(references, exposure, calibration, flags)
+  require stack.is_valid(),
+    covers(references, stack),
+    are_counted(references, stack, calibration, flags)
   require y < references.size, at < references[y].size, earlier < frame
-  claim 0 <= column_of(exposure.layout, y, at) < exposure.layout.width
-  claim references[y][at].rise(exposure, earlier, frame) is none
+  claim 0 <= column_of(stack.layout, y, at) < stack.layout.width
+  claim references[y][at].rise(stack, earlier, frame) is none
     or shows_drift(
-      exposure,
+      stack,
       calibration,
       flags,
       references,
-      column_of(exposure.layout, y, at),
+      column_of(stack.layout, y, at),
       y,
       earlier,
       frame,
@@ -419,7 +404,7 @@ proof fn rise_shows_drift(
 }
 
 proof fn unmeasured_is_flagged(
-  exposure: Exposure,
+  stack: Stack,
   calibration: Calibration,
   options: Options,
   drift: Drift,
@@ -427,9 +412,6 @@ proof fn unmeasured_is_flagged(
   y: Size,
   given: u32,
 ) {
-  require not is_all_measured(drift.steps, channel_at(exposure.layout, x), y)
-  claim has(
-    answer_at(exposure, calibration, options, drift, x, y, given).flags,
-    flag_drift_unmeasured,
-  )
+  require not is_all_measured(drift.steps, channel_at(stack.layout, x), y)
+  claim has(answer_at(stack, calibration, options, drift, x, y, given).flags, flag_drift_unmeasured)
 }

@@ -6,7 +6,7 @@ import parallel
 
 import ./core/drift { measure_drift }
 import ./core/fullness { measure_fullness }
-import ./core/inputs { Calibration, Options, Problem }
+import ./core/inputs { Calibration, Options, Problem, Stack }
 import ./core/layout { Border, Layout }
 import ./core/marks { Marks }
 import ./core/quality { flag_jump, flag_saturated, has, is_marked_unknown }
@@ -34,10 +34,10 @@ pub data Exposure {
 
 // The stages have their own record, since a new field in C's could break a caller that fills it in
 // by position, or a field at a time.
-fn Exposure.stack(self, lost_frames: [Bool], reading_flags: [u8]) -> inputs.Exposure {
+fn Exposure.stack(self, lost_frames: [Bool], reading_flags: [u8]) -> Stack {
   Exposure { width, height, frames, frame_seconds, readings, border, channels } = self
   layout = Layout { width, height, border, channels }
-  inputs.Exposure { layout, frames, frame_seconds, readings, lost_frames, reading_flags }
+  Stack { layout, frames, frame_seconds, readings, lost_frames, reading_flags }
 }
 
 // Fits every pixel's ramp. `slope` and `uncertainty`, which is one standard deviation, are

@@ -5,7 +5,7 @@ import ./block { Span, lanes, ramp_of }
 import ./block_noise { noise_for_fit }
 import ./border { Reference }
 import ./border_jumps { cut_known_jumps, lacks_jumps }
-import ./inputs { Calibration, Exposure, Options }
+import ./inputs { Calibration, Options, Stack }
 import ./jumps
 import ./quality { flag_bad_calibration, flag_if, flag_jump, flag_saturated, flag_unknown, has }
 import ./scratch { Scratch }
@@ -34,7 +34,7 @@ pub spec fn listed_jumps(references: [Reference], lane: Int) -> List<Size>? {
 pub spec fn Findings.fits(
   self,
   scratch: Scratch,
-  exposure: Exposure,
+  stack: Stack,
   calibration: Calibration,
   options: Options,
   span: Span,
@@ -42,41 +42,35 @@ pub spec fn Findings.fits(
 ) -> Bool {
   opaque
 
-  scratch.gaps.are_of(exposure, span) and every lane in 0..span.size {
+  scratch.gaps.are_of(stack, span) and every lane in 0..span.size {
     pixel = span.first + lane
-    kept = kept_of(
-      exposure,
-      calibration,
-      options,
-      pixel,
-      scratch.offsets,
-      listed_jumps(references, lane),
-    )
-    identical(@of_lane(lane), finding(exposure, calibration, pixel, kept))
+    kept =
+      kept_of(stack, calibration, options, pixel, scratch.offsets, listed_jumps(references, lane))
+    identical(@of_lane(lane), finding(stack, calibration, pixel, kept))
       and identical(ramp_of(scratch.ramps, lane), kept.rises)
-      and ends_at(exposure, calibration, pixel, @ends[lane])
+      and ends_at(stack, calibration, pixel, @ends[lane])
   }
 }
 
 // `references` has an item for each pixel of a block in the border, and none for a lit block.
 pub simd fn fit_block(
-  exposure: Exposure,
+  stack: Stack,
   calibration: Calibration,
   options: Options,
   span: Span,
   references: [Reference],
   edit scratch: Scratch,
 ) -> Findings {
-  proved require exposure.is_valid() and calibration.is_valid(exposure.area())
-  proved require span.first + span.size <= exposure.area() and scratch.suits(exposure, calibration)
+  proved require stack.is_valid() and calibration.is_valid(stack.area())
+  proved require span.first + span.size <= stack.area() and scratch.suits(stack, calibration)
   proved require references.is_empty() or references.size == span.size
   proved require every lane in 0..references.size {
-    references[lane].is_in(exposure) and references[lane].pixel == span.first + lane
+    references[lane].is_in(stack) and references[lane].pixel == span.first + lane
   }
 
-  claim scratch.suits(exposure, calibration) and identical(scratch.offsets, old scratch.offsets)
-  claim every lane in 0..span.size { 0 <= result.ends[lane] <= exposure.frames }
-  claim result.fits(scratch, exposure, calibration, options, span, references)
+  claim scratch.suits(stack, calibration) and identical(scratch.offsets, old scratch.offsets)
+  claim every lane in 0..span.size { 0 <= result.ends[lane] <= stack.frames }
+  claim result.fits(scratch, stack, calibration, options, span, references)
 
   // A lit pixel's slope is fitted to rises with no jump left in them. A border pixel loses the
   // jumps that the drift was measured without, and no search can find it another.
@@ -94,14 +88,13 @@ pub simd fn fit_block(
   claim before slopes.fit(ramps, _, _) {
     every lane in 0..span.size {
       every frame in 0..ramps.size {
-        is_usable(exposure, calibration, span.first + lane, frame) or ramps[frame][lane].is_nan()
+        is_usable(stack, calibration, span.first + lane, frame) or ramps[frame][lane].is_nan()
       }
     }
   }
 
   claim every lane in 0..span.size {
-    has_usable_pair(exposure, calibration, span.first + lane)
-      or has(result.flags[lane], flag_unknown)
+    has_usable_pair(stack, calibration, span.first + lane) or has(result.flags[lane], flag_unknown)
   }
 
   claim every lane in 0..lanes {
@@ -110,12 +103,12 @@ pub simd fn fit_block(
   }
 
   noise = noise_for_fit(calibration, span)
-  scratch.load(exposure, calibration, span)
-  ends = scratch.read_rises(exposure, calibration, span)
+  scratch.load(stack, calibration, span)
+  ends = scratch.read_rises(stack, calibration, span)
   prove every lane in 0..span.size {
-    has_usable_pair(exposure, calibration, span.first + lane)
+    has_usable_pair(stack, calibration, span.first + lane)
         == (scratch.gaps.first_pairs[lane] < ends[lane])
-      and saturates(exposure, calibration, span.first + lane) == (ends[lane] < exposure.frames)
+      and saturates(stack, calibration, span.first + lane) == (ends[lane] < stack.frames)
   }
 
   // The border isn't searched again, since a jump that was found now would already be in the drift.
@@ -129,7 +122,7 @@ pub simd fn fit_block(
     identical(
       Kept { rises: ramp_of(scratch.ramps, lane), had_jump: has_jump[lane] },
       kept_of(
-        exposure,
+        stack,
         calibration,
         options,
         span.first + lane,
@@ -143,8 +136,8 @@ pub simd fn fit_block(
 
   var slope = [F32(0); lanes], uncertainty = [F32(0); lanes], flags = [u32(0); lanes]
   for lane in 0..lanes {
-    slope[lane] = F32(fitted.rise[lane] / exposure.frame_seconds)
-    uncertainty[lane] = F32(fitted.variance[lane].sqrt() / exposure.frame_seconds)
+    slope[lane] = F32(fitted.rise[lane] / stack.frame_seconds)
+    uncertainty[lane] = F32(fitted.variance[lane].sqrt() / stack.frame_seconds)
   }
 
   for lane in 0..lanes {
@@ -153,7 +146,7 @@ pub simd fn fit_block(
     // A bias or a coefficient that isn't finite shows up here too.
     is_in_range = is_short | (slope[lane].is_finite() & uncertainty[lane].is_finite())
     is_calibrated = is_in_range & (not noise.read_variance[lane].is_nan())
-    flags[lane] = flag_if(ends[lane] < exposure.frames, flag_saturated)
+    flags[lane] = flag_if(ends[lane] < stack.frames, flag_saturated)
       | flag_if(has_jump[lane] & is_calibrated, flag_jump)
       | flag_if(is_short, flag_unknown)
       | flag_if(not is_calibrated, flag_bad_calibration | flag_unknown)

@@ -5,7 +5,7 @@ import ../rules/readings { mark_of }
 import ./block { Span, lanes }
 import ./block_fit { Findings, listed_jumps }
 import ./border { Reference }
-import ./inputs { Calibration, Exposure, Options }
+import ./inputs { Calibration, Options, Stack }
 import ./jumps
 import ./marks { Mark, Marks }
 import ./quality { flag_jump, has }
@@ -87,7 +87,7 @@ pub fn mark_block(
 pub proof fn block_is_marked_rightly(
   found: Findings,
   scratch: Scratch,
-  exposure: Exposure,
+  stack: Stack,
   calibration: Calibration,
   options: Options,
   span: Span,
@@ -95,15 +95,15 @@ pub proof fn block_is_marked_rightly(
   lane: Int,
   frame: Int,
 ) {
-  require scratch.suits(exposure, calibration), 0 <= lane < span.size, 0 <= frame < exposure.frames
-  require found.fits(scratch, exposure, calibration, options, span, references)
+  require scratch.suits(stack, calibration), 0 <= lane < span.size, 0 <= frame < stack.frames
+  require found.fits(scratch, stack, calibration, options, span, references)
 
   spec pixel = span.first + lane
   spec listed = listed_jumps(references, lane)
-  spec kept = kept_of(exposure, calibration, options, pixel, scratch.offsets, listed)
+  spec kept = kept_of(stack, calibration, options, pixel, scratch.offsets, listed)
 
   claim mark_found(found, scratch, references, lane, frame)
-    == mark_of(exposure, calibration, pixel, kept, listed, frame)
+    == mark_of(stack, calibration, pixel, kept, listed, frame)
 
-  prove ends_at(exposure, calibration, pixel, found.ends[lane])
+  prove ends_at(stack, calibration, pixel, found.ends[lane])
 }

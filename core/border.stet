@@ -5,7 +5,7 @@ import parallel
 import ../rules/levels { reading_of }
 import ../rules/offsets { channel_at }
 import ./gaps { is_present }
-import ./inputs { Calibration, Exposure }
+import ./inputs { Calibration, Stack }
 import ./layout { Layout }
 import ./quality { flag_do_not_use, has }
 import ./usable { ends_at, is_saturated, rules_out }
@@ -15,43 +15,41 @@ import ./usable { ends_at, is_saturated, rules_out }
 pub data Reference { pixel: Size, end: Size, jumps: List<Size> = [] }
 
 pub fn Reference.new(
-  exposure: Exposure,
+  stack: Stack,
   calibration: Calibration,
   flags: [u32],
   pixel: Size,
 ) -> Reference {
-  proved require exposure.is_valid() and pixel < exposure.area()
-  proved require calibration.saturation.size == exposure.area() and flags.size == exposure.area()
-  claim result.is_in(exposure) and result.pixel == pixel
-  claim every frame in 0..result.end { not is_saturated(exposure, calibration, pixel, frame) }
-  claim result.is_counted(exposure, calibration, flags) and result.jumps.is_empty()
+  proved require stack.is_valid() and pixel < stack.area()
+  proved require calibration.saturation.size == stack.area() and flags.size == stack.area()
+  claim result.is_in(stack) and result.pixel == pixel
+  claim every frame in 0..result.end { not is_saturated(stack, calibration, pixel, frame) }
+  claim result.is_counted(stack, calibration, flags) and result.jumps.is_empty()
 
   if (flags[pixel] & flag_do_not_use) != 0 { return Reference { pixel, end: 0 } }
 
-  for frame in 0..exposure.frames {
-    if exposure.frame(frame)[pixel] >= calibration.saturation[pixel]
-        and is_present(exposure, pixel, frame) {
+  for frame in 0..stack.frames {
+    if stack.frame(frame)[pixel] >= calibration.saturation[pixel]
+        and is_present(stack, pixel, frame) {
       return Reference { pixel, end: frame }
     }
   }
 
-  Reference { pixel, end: exposure.frames }
+  Reference { pixel, end: stack.frames }
 }
 
-pub spec fn Reference.is_in(self, exposure: Exposure) -> Bool {
-  @pixel < exposure.area()
-    and @end <= exposure.frames
-    and every frame in @jumps { frame < exposure.frames }
+pub spec fn Reference.is_in(self, stack: Stack) -> Bool {
+  @pixel < stack.area() and @end <= stack.frames and every frame in @jumps { frame < stack.frames }
 }
 
 // Whether `end` is right. It's zero for a pixel that the caller ruled out.
 pub spec fn Reference.is_counted(
   self,
-  exposure: Exposure,
+  stack: Stack,
   calibration: Calibration,
   flags: [u32],
 ) -> Bool {
-  if is_ruled_out(flags, @pixel) { @end == 0 } else { ends_at(exposure, calibration, @pixel, @end) }
+  if is_ruled_out(flags, @pixel) { @end == 0 } else { ends_at(stack, calibration, @pixel, @end) }
 }
 
 pub spec fn is_ruled_out(flags: [u32], pixel: Int) -> Bool {
@@ -60,21 +58,21 @@ pub spec fn is_ruled_out(flags: [u32], pixel: Int) -> Bool {
 
 pub spec fn are_counted(
   references: References,
-  exposure: Exposure,
+  stack: Stack,
   calibration: Calibration,
   flags: [u32],
 ) -> Bool {
   every row in references {
-    every reference in row { reference.is_counted(exposure, calibration, flags) }
+    every reference in row { reference.is_counted(stack, calibration, flags) }
   }
 }
 
 // Each row's border pixels, from left to right. A top or bottom row has one in every column.
 pub type References = List<List<Reference>>
 
-pub spec fn covers(references: References, exposure: Exposure) -> Bool {
-  references.size == exposure.layout.height
-    and every y in 0..references.size { covers_row(references[y], exposure, y) }
+pub spec fn covers(references: References, stack: Stack) -> Bool {
+  references.size == stack.layout.height
+    and every y in 0..references.size { covers_row(references[y], stack, y) }
 }
 
 pub spec fn lit_width(layout: Layout, y: Int) -> Int {
@@ -87,12 +85,12 @@ pub spec fn column_of(layout: Layout, y: Int, at: Int) -> Int {
   if at < layout.border.left { at } else { at + lit_width(layout, y) }
 }
 
-pub spec fn covers_row(row: [Reference], exposure: Exposure, y: Int) -> Bool {
-  lit = lit_width(exposure.layout, y)
-  row.size == exposure.layout.width - lit and every at in 0..row.size {
-    row[at].is_in(exposure)
+pub spec fn covers_row(row: [Reference], stack: Stack, y: Int) -> Bool {
+  lit = lit_width(stack.layout, y)
+  row.size == stack.layout.width - lit and every at in 0..row.size {
+    row[at].is_in(stack)
       and row[at].pixel
-        == y * exposure.layout.width + at + if at < exposure.layout.border.left { 0 } else { lit }
+        == y * stack.layout.width + at + if at < stack.layout.border.left { 0 } else { lit }
   }
 }
 
@@ -104,64 +102,54 @@ pub spec fn jumps_at(references: References, layout: Layout, x: Int, y: Int) -> 
   row.get(if x < layout.border.left { x } else { x - lit_width(layout, y) })?.jumps
 }
 
-pub fn find_references(exposure: Exposure, calibration: Calibration, flags: [u32]) -> References {
-  proved require exposure.is_valid() and calibration.is_valid(exposure.area())
-  proved require flags.size == exposure.area()
-  claim covers(result, exposure) and are_counted(result, exposure, calibration, flags)
+pub fn find_references(stack: Stack, calibration: Calibration, flags: [u32]) -> References {
+  proved require stack.is_valid() and calibration.is_valid(stack.area())
+  proved require flags.size == stack.area()
+  claim covers(result, stack) and are_counted(result, stack, calibration, flags)
   claim every row in result {
     every reference in row { reference.jumps.is_empty() }
   }
 
-  parallel.filled_by(exposure.layout.height, y => find_in_row(exposure, calibration, flags, y))
+  parallel.filled_by(stack.layout.height, y => find_in_row(stack, calibration, flags, y))
 }
 
-fn find_in_row(
-  exposure: Exposure,
-  calibration: Calibration,
-  flags: [u32],
-  y: Size,
-) -> List<Reference> {
-  proved require exposure.is_valid() and calibration.is_valid(exposure.area())
-  proved require flags.size == exposure.area() and y < exposure.layout.height
-  claim covers_row(result, exposure, y)
+fn find_in_row(stack: Stack, calibration: Calibration, flags: [u32], y: Size) -> List<Reference> {
+  proved require stack.is_valid() and calibration.is_valid(stack.area())
+  proved require flags.size == stack.area() and y < stack.layout.height
+  claim covers_row(result, stack, y)
   claim every reference in result {
-    reference.is_counted(exposure, calibration, flags) and reference.jumps.is_empty()
+    reference.is_counted(stack, calibration, flags) and reference.jumps.is_empty()
   }
 
-  (start, end) = exposure.layout.lit_columns(y)
-  first = y * exposure.layout.width
+  (start, end) = stack.layout.lit_columns(y)
+  first = y * stack.layout.width
   List.filled_by(
-    exposure.layout.width - (end - start),
-    at => Reference.new(exposure, calibration, flags, first + exposure.layout.border_column(y, at)),
+    stack.layout.width - (end - start),
+    at => Reference.new(stack, calibration, flags, first + stack.layout.border_column(y, at)),
   )
 }
 
 // What the pixel gained from the `earlier` frame to this one, if both readings are usable and it's
 // no jump.
-pub fn Reference.rise(self, exposure: Exposure, earlier: Size, frame: Size) -> F64? {
-  proved require exposure.is_valid() and @is_in(exposure) and earlier < frame
+pub fn Reference.rise(self, stack: Stack, earlier: Size, frame: Size) -> F64? {
+  proved require stack.is_valid() and @is_in(stack) and earlier < frame
   claim (result is not none)
     == (frame < @end
-      and not rules_out(exposure, @pixel, earlier)
-      and not rules_out(exposure, @pixel, frame)
+      and not rules_out(stack, @pixel, earlier)
+      and not rules_out(stack, @pixel, frame)
       and not @jumps.has(frame))
   claim if result is some(rise) {
-    identical(
-      rise,
-      F64(reading_of(exposure, @pixel, frame)) - F64(reading_of(exposure, @pixel, earlier)),
-    )
+    identical(rise, F64(reading_of(stack, @pixel, frame)) - F64(reading_of(stack, @pixel, earlier)))
   }
 
   if frame >= @end or @jumps.has(frame) { return none }
-  if not is_present(exposure, @pixel, earlier) or not is_present(exposure, @pixel, frame) {
-    return none
-  }
+  if not is_present(stack, @pixel, earlier) or not is_present(stack, @pixel, frame) { return none }
 
-  F64(exposure.frame(frame)[@pixel]) - F64(exposure.frame(earlier)[@pixel])
+  F64(stack.frame(frame)[@pixel]) - F64(stack.frame(earlier)[@pixel])
 }
 
 // Whether two exposures' border pixels give the same rise between any two frames.
-pub spec fn have_same_rises(a: Exposure, b: Exposure, first: Reference, second: Reference) -> Bool {
+pub spec fn have_same_rises(a: Stack, b: Stack, first: Reference, second: Reference) -> Bool {
   require a.is_valid(), b.is_valid(), first.is_in(a), second.is_in(b)
 
   every frame in 0..a.frames {
@@ -188,25 +176,23 @@ pub spec fn is_unseen<T>(rises: [List<T?>], layout: Layout, channel: Int) -> Boo
   }
 }
 
-pub fn rises_at(references: References, exposure: Exposure, earlier: Size, frame: Size) -> Rises {
-  proved require exposure.is_valid() and covers(references, exposure) and earlier < frame
-  claim fills(result, exposure.layout)
+pub fn rises_at(references: References, stack: Stack, earlier: Size, frame: Size) -> Rises {
+  proved require stack.is_valid() and covers(references, stack) and earlier < frame
+  claim fills(result, stack.layout)
   claim every y, row in references {
     every at, reference in row {
-      identical(result[y][at], reference.rise(exposure, earlier, frame))
+      identical(result[y][at], reference.rise(stack, earlier, frame))
     }
   }
 
-  references.map(row => rises_in_row(row, exposure, earlier, frame))
+  references.map(row => rises_in_row(row, stack, earlier, frame))
 }
 
-fn rises_in_row(row: [Reference], exposure: Exposure, earlier: Size, frame: Size) -> List<F64?> {
-  proved require exposure.is_valid() and every reference in row { reference.is_in(exposure) }
+fn rises_in_row(row: [Reference], stack: Stack, earlier: Size, frame: Size) -> List<F64?> {
+  proved require stack.is_valid() and every reference in row { reference.is_in(stack) }
   proved require earlier < frame
   claim result.size == row.size
-  claim every at, reference in row {
-    identical(result[at], reference.rise(exposure, earlier, frame))
-  }
+  claim every at, reference in row { identical(result[at], reference.rise(stack, earlier, frame)) }
 
-  row.map(reference => reference.rise(exposure, earlier, frame))
+  row.map(reference => reference.rise(stack, earlier, frame))
 }

@@ -2,7 +2,7 @@ import ./gaps { frame_before }
 
 // Returns a lone border pixel's rise at each frame.
 fn rises_of(readings: [u16], flags: u32) -> List<F64?> {
-  exposure = Exposure {
+  stack = Stack {
     layout: Layout { width: 1, height: 1 },
     frames: readings.size,
     frame_seconds: 1.0,
@@ -11,13 +11,13 @@ fn rises_of(readings: [u16], flags: u32) -> List<F64?> {
 
   levels = [u16(100)]
   calibration = Calibration { saturation: levels, gain: [], read_noise: [] }
-  reference = Reference.new(exposure, calibration, [flags], 0)
-  each_rise(reference, exposure)
+  reference = Reference.new(stack, calibration, [flags], 0)
+  each_rise(reference, stack)
 }
 
-fn each_rise(reference: Reference, exposure: Exposure) -> List<F64?> {
-  List.filled_by(exposure.frames, frame => {
-    reference.rise(exposure, try frame_before(exposure, frame), frame)
+fn each_rise(reference: Reference, stack: Stack) -> List<F64?> {
+  List.filled_by(stack.frames, frame => {
+    reference.rise(stack, try frame_before(stack, frame), frame)
   })
 }
 
@@ -28,15 +28,10 @@ test "a border pixel is used until it first saturates" {
 
 test "a border pixel's jump is left out, and its other rises still count" {
   readings = [u16(10), 15, 90, 92]
-  exposure = Exposure {
-    layout: Layout { width: 1, height: 1 },
-    frames: 4,
-    frame_seconds: 1.0,
-    readings,
-  }
+  stack = Stack { layout: Layout { width: 1, height: 1 }, frames: 4, frame_seconds: 1.0, readings }
 
   reference = Reference { pixel: 0, end: 4, jumps: [2] }
-  expect each_rise(reference, exposure) == [none, 5.0, none, 2.0]
+  expect each_rise(reference, stack) == [none, 5.0, none, 2.0]
 }
 
 test "a border pixel that the caller ruled out isn't used" {
@@ -48,7 +43,7 @@ test "a border pixel's rise counts across a skipped frame, and across no other g
   // Frame 1 is skipped, and in frame 3 just the first of two pixels is ruled out.
   readings = [u16(10), 0, 999, 0, 15, 0, 999, 0, 17, 0, 20, 0]
   reading_flags = [u8(0), 0, 1, 1, 0, 0, 1, 0, 0, 0, 0, 0]
-  exposure = Exposure {
+  stack = Stack {
     layout: Layout { width: 2, height: 1 },
     frames: 6,
     frame_seconds: 1.0,
@@ -58,6 +53,6 @@ test "a border pixel's rise counts across a skipped frame, and across no other g
 
   levels = [u16(100), 100]
   calibration = Calibration { saturation: levels, gain: [], read_noise: [] }
-  reference = Reference.new(exposure, calibration, [0, 0], 0)
-  expect each_rise(reference, exposure) == [none, none, 5.0, none, none, 3.0]
+  reference = Reference.new(stack, calibration, [0, 0], 0)
+  expect each_rise(reference, stack) == [none, none, 5.0, none, none, 3.0]
 }

@@ -10,7 +10,7 @@ import ./block { Numbers, Span, blank, lanes, ramp_of }
 import ./block_noise { noise_for_border_search }
 import ./border { Reference, References, column_of, covers, covers_row }
 import ./drift { Drift }
-import ./inputs { Calibration, Exposure, Options }
+import ./inputs { Calibration, Options, Stack }
 import ./jumps
 import ./read_noise { ReadNoise }
 import ./scratch { Scratch }
@@ -18,7 +18,7 @@ import ./usable { ends_rise }
 
 pub spec fn lists_jumps(
   border: References,
-  exposure: Exposure,
+  stack: Stack,
   calibration: Calibration,
   method: Search,
 ) -> Bool {
@@ -26,7 +26,7 @@ pub spec fn lists_jumps(
 
   every y, row in border {
     every at, reference in row {
-      method.finds(exposure, calibration, column_of(exposure.layout, y, at), y, reference.jumps)
+      method.finds(stack, calibration, column_of(stack.layout, y, at), y, reference.jumps)
     }
   }
 }
@@ -39,18 +39,18 @@ spec fn are_same_pixels(before: [Reference], after: [Reference]) -> Bool {
 
 // Returns the border pixels, each with just the jumps that it shows when `drift` is subtracted.
 pub fn search(
-  exposure: Exposure,
+  stack: Stack,
   calibration: Calibration,
   options: Options,
   drift: Drift,
   noise: ReadNoise,
 ) -> References {
-  proved require exposure.is_valid() and calibration.is_valid(exposure.area())
-  proved require drift.covers(exposure)
-  proved require noise.suits(exposure.layout) and identical(noise.own, calibration.read_noise)
-  claim covers(result, exposure)
+  proved require stack.is_valid() and calibration.is_valid(stack.area())
+  proved require drift.covers(stack)
+  proved require noise.suits(stack.layout) and identical(noise.own, calibration.read_noise)
+  claim covers(result, stack)
   claim every y, row in result { are_same_pixels(drift.references[y], row) }
-  claim lists_jumps(result, exposure, calibration, Search {
+  claim lists_jumps(result, stack, calibration, Search {
     estimate: drift.steps,
     usual_noise: noise.usual,
     shown_noise: noise.shown,
@@ -58,13 +58,13 @@ pub fn search(
   })
 
   parallel.filled_by(
-    exposure.layout.height,
-    y => search_row(exposure, calibration, options, drift, noise, y),
+    stack.layout.height,
+    y => search_row(stack, calibration, options, drift, noise, y),
   )
 }
 
 fn search_row(
-  exposure: Exposure,
+  stack: Stack,
   calibration: Calibration,
   options: Options,
   drift: Drift,
@@ -78,47 +78,47 @@ fn search_row(
     threshold: options.jump_threshold,
   }
 
-  proved require exposure.is_valid() and calibration.is_valid(exposure.area())
-  proved require drift.covers(exposure) and y < exposure.layout.height
-  proved require read_noise.suits(exposure.layout)
+  proved require stack.is_valid() and calibration.is_valid(stack.area())
+  proved require drift.covers(stack) and y < stack.layout.height
+  proved require read_noise.suits(stack.layout)
     and identical(read_noise.own, calibration.read_noise)
-  claim covers_row(result, exposure, y) and are_same_pixels(drift.references[y], result)
+  claim covers_row(result, stack, y) and are_same_pixels(drift.references[y], result)
   claim every at, reference in result {
-    method.finds(exposure, calibration, column_of(exposure.layout, y, at), y, reference.jumps)
+    method.finds(stack, calibration, column_of(stack.layout, y, at), y, reference.jumps)
   }
 
-  var row = copy drift.references[y], scratch = Scratch.new(exposure, calibration), at = 0
+  var row = copy drift.references[y], scratch = Scratch.new(stack, calibration), at = 0
   while at < row.size {
     // The pixels to the left have their new lists of jumps.
     invariant 0 <= at <= row.size and every done in 0..at {
-      method.finds(exposure, calibration, column_of(exposure.layout, y, done), y, row[done].jumps)
+      method.finds(stack, calibration, column_of(stack.layout, y, done), y, row[done].jumps)
     }
 
-    x = exposure.layout.border_column(y, at)
-    span = Span { first: y * exposure.layout.width + x, size: exposure.layout.block_end(x, y) - x }
-    _ = drift.offsets_into(edit scratch.offsets, exposure.layout.channel_of(x), y)
-    scratch.load(exposure, calibration, span)
+    x = stack.layout.border_column(y, at)
+    span = Span { first: y * stack.layout.width + x, size: stack.layout.block_end(x, y) - x }
+    _ = drift.offsets_into(edit scratch.offsets, stack.layout.channel_of(x), y)
+    scratch.load(stack, calibration, span)
     scratch.curves.drop_unknown_terms()
-    ends = scratch.read_rises(exposure, calibration, span)
-    prove every lane in 0..span.size { column_of(exposure.layout, y, at + lane) == x + lane }
+    ends = scratch.read_rises(stack, calibration, span)
+    prove every lane in 0..span.size { column_of(stack.layout, y, at + lane) == x + lane }
     prove every lane in 0..span.size {
-      channel_at(exposure.layout, x + lane) == exposure.layout.channel_of(x)
+      channel_at(stack.layout, x + lane) == stack.layout.channel_of(x)
     }
 
     prove every lane in 0..span.size {
-      identical(ramp_of(scratch.ramps, lane), method.rises(exposure, calibration, x + lane, y))
+      identical(ramp_of(scratch.ramps, lane), method.rises(stack, calibration, x + lane, y))
     }
 
     prove every lane in 0..span.size {
       every frame in 0..scratch.ramps.size {
-        ends_rise(exposure, calibration, span.first + lane, frame)
+        ends_rise(stack, calibration, span.first + lane, frame)
           == (1 <= frame < ends[lane] and not scratch.gaps.of_lane(lane)[frame].is_nan())
       }
     }
 
     noise = noise_for_border_search(calibration, span, read_noise, y, at)
     prove every lane in 0..span.size {
-      identical(noise.of_lane(lane), method.noise(exposure, calibration, x + lane, y))
+      identical(noise.of_lane(lane), method.noise(stack, calibration, x + lane, y))
     }
 
     has_jump = jumps.cut(edit scratch.ramps, scratch.gaps, noise, options.jump_threshold)
@@ -129,7 +129,7 @@ fn search_row(
         []
       }
 
-      prove method.finds(exposure, calibration, x + lane, y, cut)
+      prove method.finds(stack, calibration, x + lane, y, cut)
 
       row[at + lane].jumps = cut
     }

@@ -7,7 +7,7 @@ import ../rules/references { Search }
 import ./border { References, are_counted, covers, find_references, rises_at }
 import ./border_jumps { lists_jumps }
 import ./gaps { frame_before, frames_left }
-import ./inputs { Calibration, Exposure, Options }
+import ./inputs { Calibration, Options, Stack }
 import ./pass { Pass }
 import ./read_noise { ReadNoise }
 import ./step { Step }
@@ -22,12 +22,12 @@ pub type Drift {
   pub readonly noise: ReadNoise,
 }
 
-pub spec fn Drift.covers(self, exposure: Exposure) -> Bool {
-  covers(@references, exposure)
-    and @noise.suits(exposure.layout)
-    and @steps.size == max(exposure.frames - 1, 0)
+pub spec fn Drift.covers(self, stack: Stack) -> Bool {
+  covers(@references, stack)
+    and @noise.suits(stack.layout)
+    and @steps.size == max(stack.frames - 1, 0)
     and every step in @steps {
-      step.channels.size == exposure.layout.channels and step.rows.size == exposure.layout.height
+      step.channels.size == stack.layout.channels and step.rows.size == stack.layout.height
     }
 }
 
@@ -41,122 +41,121 @@ pub spec fn Drift.covers(self, exposure: Exposure) -> Bool {
 // bends sharply, each row that was cut would skew the next one's pool, all the way down the
 // frame.
 pub fn measure_drift(
-  exposure: Exposure,
+  stack: Stack,
   calibration: Calibration,
   options: Options,
   flags: [u32],
 ) -> Drift {
   from calibration
-  proved require exposure.is_valid() and calibration.is_valid(exposure.area())
-  proved require options.is_valid() and flags.size == exposure.area()
+  proved require stack.is_valid() and calibration.is_valid(stack.area())
+  proved require options.is_valid() and flags.size == stack.area()
 
-  spec calibrated = ReadNoise.given(exposure.layout, calibration, flags)
-  spec estimated = estimate_drift(exposure, calibration, options, flags, calibrated)
+  spec calibrated = ReadNoise.given(stack.layout, calibration, flags)
+  spec estimated = estimate_drift(stack, calibration, options, flags, calibrated)
 
-  claim result.covers(exposure) and are_counted(result.references, exposure, calibration, flags)
+  claim result.covers(stack) and are_counted(result.references, stack, calibration, flags)
 
   // The references list just the jumps that show against the estimate, and the drift is made from
   // the rises that they have left.
-  claim lists_jumps(result.references, exposure, calibration, Search {
+  claim lists_jumps(result.references, stack, calibration, Search {
     estimate: estimated.steps,
     usual_noise: calibrated.usual,
     shown_noise: estimated.noise.shown,
     threshold: options.jump_threshold,
   })
 
-  claim identical(result, mean_drift(exposure, options, calibrated, result.references))
+  claim identical(result, mean_drift(stack, options, calibrated, result.references))
 
   // If the second search changed nothing, the estimate is the final drift, so no jump shows against
   // that either.
   claim result.references != estimated.references or identical(result.steps, estimated.steps)
 
-  given = ReadNoise.given(exposure.layout, calibration, flags)
-  estimate = estimate_drift(exposure, calibration, options, flags, given)
-  references = border_jumps.search(exposure, calibration, options, estimate, estimate.noise)
-  mean_drift(exposure, options, given, references)
+  given = ReadNoise.given(stack.layout, calibration, flags)
+  estimate = estimate_drift(stack, calibration, options, flags, given)
+  references = border_jumps.search(stack, calibration, options, estimate, estimate.noise)
+  mean_drift(stack, options, given, references)
 }
 
 // The drift that the border's jumps are settled against.
 pub fn estimate_drift(
-  exposure: Exposure,
+  stack: Stack,
   calibration: Calibration,
   options: Options,
   flags: [u32],
   given: ReadNoise,
 ) -> Drift {
   from given
-  proved require exposure.is_valid() and calibration.is_valid(exposure.area())
-  proved require options.is_valid() and flags.size == exposure.area()
-  proved require given.suits(exposure.layout) and identical(given.own, calibration.read_noise)
-  claim result.covers(exposure) and are_counted(result.references, exposure, calibration, flags)
+  proved require stack.is_valid() and calibration.is_valid(stack.area())
+  proved require options.is_valid() and flags.size == stack.area()
+  proved require given.suits(stack.layout) and identical(given.own, calibration.read_noise)
+  claim result.covers(stack) and are_counted(result.references, stack, calibration, flags)
   claim identical(result.noise.own, given.own) and identical(result.noise.usual, given.usual)
-  claim identical(result, mean_drift(exposure, options, given, result.references))
+  claim identical(result, mean_drift(stack, options, given, result.references))
 
-  uncut = find_references(exposure, calibration, flags)
-  rough = Drift.measure(exposure, options, given, uncut, :first_look)
-  references =
-    border_jumps.search(exposure, calibration, options, rough, given.measured(exposure, rough))
-  mean_drift(exposure, options, given, references)
+  uncut = find_references(stack, calibration, flags)
+  rough = Drift.measure(stack, options, given, uncut, :first_look)
+  references = border_jumps.search(stack, calibration, options, rough, given.measured(stack, rough))
+  mean_drift(stack, options, given, references)
 }
 
 // The read noise that wasn't given is measured afresh from just these references' rises, or a jump
 // that was cut from them could reach the drift through the pools' weights.
 pub fn mean_drift(
-  exposure: Exposure,
+  stack: Stack,
   options: Options,
   take given: ReadNoise,
   references: References,
 ) -> Drift {
   from given
-  proved require exposure.is_valid() and options.is_valid() and covers(references, exposure)
-  proved require given.suits(exposure.layout)
-  claim result.covers(exposure) and result.references == references
+  proved require stack.is_valid() and options.is_valid() and covers(references, stack)
+  proved require given.suits(stack.layout)
+  claim result.covers(stack) and result.references == references
   claim identical(result.noise.own, given.own) and identical(result.noise.usual, given.usual)
   claim every before, step in result.steps {
-    if exposure.layout.has_only_sides() and frame_before(exposure, before + 1) is some(earlier) {
-      step.shows_no_more_than(rises_at(references, exposure, earlier, before + 1), exposure.layout)
+    if stack.layout.has_only_sides() and frame_before(stack, before + 1) is some(earlier) {
+      step.shows_no_more_than(rises_at(references, stack, earlier, before + 1), stack.layout)
     }
   }
 
-  pass = Pass.after_search(frames_left(exposure))
-  first = Drift.measure(exposure, options, given, references, pass)
-  noise = given.measured(exposure, first)
+  pass = Pass.after_search(frames_left(stack))
+  first = Drift.measure(stack, options, given, references, pass)
+  noise = given.measured(stack, first)
   if noise.shown is none { return first }
 
-  Drift.measure(exposure, options, noise, references, pass)
+  Drift.measure(stack, options, noise, references, pass)
 }
 
 // One pass over every frame.
 pub fn Drift.measure(
-  exposure: Exposure,
+  stack: Stack,
   options: Options,
   take noise: ReadNoise,
   take references: References,
   pass: Pass,
 ) -> Drift {
   from noise
-  proved require exposure.is_valid() and options.is_valid() and covers(references, exposure)
-  proved require noise.suits(exposure.layout)
-  claim result.covers(exposure) and result.references == references
+  proved require stack.is_valid() and options.is_valid() and covers(references, stack)
+  proved require noise.suits(stack.layout)
+  claim result.covers(stack) and result.references == references
   claim identical(result.noise, noise)
 
   // A step is made from nothing but the rises that those references give for its frame.
   claim every before, step in result.steps {
-    if frame_before(exposure, before + 1) is some(earlier) {
-      rises = rises_at(references, exposure, earlier, before + 1)
-      identical(step, Step.measure(exposure.layout, options, noise, rises, pass))
-        and (not exposure.layout.has_only_sides()
+    if frame_before(stack, before + 1) is some(earlier) {
+      rises = rises_at(references, stack, earlier, before + 1)
+      identical(step, Step.measure(stack.layout, options, noise, rises, pass))
+        and (not stack.layout.has_only_sides()
           or pass is :first_look
-          or step.shows_no_more_than(rises, exposure.layout))
+          or step.shows_no_more_than(rises, stack.layout))
     } else {
-      identical(step, Step.still(exposure.layout))
+      identical(step, Step.still(stack.layout))
     }
   }
 
-  steps = parallel.filled_by(max(exposure.frames - 1, 0), before => {
-    earlier = frame_before(exposure, before + 1) else return Step.still(exposure.layout)
-    rises = rises_at(references, exposure, earlier, before + 1)
-    Step.measure(exposure.layout, options, noise, rises, pass)
+  steps = parallel.filled_by(max(stack.frames - 1, 0), before => {
+    earlier = frame_before(stack, before + 1) else return Step.still(stack.layout)
+    rises = rises_at(references, stack, earlier, before + 1)
+    Step.measure(stack.layout, options, noise, rises, pass)
   })
 
   Drift { steps, references, noise }

@@ -4,43 +4,38 @@ import parallel
 
 import ../rules/fullness as rule { fullness_at, peak_before }
 import ./gaps { is_present }
-import ./inputs { Calibration, Exposure }
+import ./inputs { Calibration, Stack }
 
 // Stands for the highest reading of a pixel that has none.
 const no_reading: i32 = -1
 
-pub fn measure_fullness(exposure: Exposure, calibration: Calibration, edit fullness: [F32]) {
-  proved require exposure.is_valid() and calibration.is_valid(exposure.area())
-  proved require calibration.bias.size == exposure.area() and fullness.size == exposure.area()
+pub fn measure_fullness(stack: Stack, calibration: Calibration, edit fullness: [F32]) {
+  proved require stack.is_valid() and calibration.is_valid(stack.area())
+  proved require calibration.bias.size == stack.area() and fullness.size == stack.area()
   claim every pixel in 0..fullness.size {
-    identical(fullness[pixel], fullness_at(exposure, calibration, pixel))
+    identical(fullness[pixel], fullness_at(stack, calibration, pixel))
   }
 
-  width = exposure.layout.width
-  parallel.each_index(exposure.layout.height, y => {
-    measure_row(exposure, calibration, y * width, edit fullness.chunk(y, width))
+  width = stack.layout.width
+  parallel.each_index(stack.layout.height, y => {
+    measure_row(stack, calibration, y * width, edit fullness.chunk(y, width))
   })
 }
 
 // `first` is the row's first pixel.
-simd fn measure_row(
-  exposure: Exposure,
-  calibration: Calibration,
-  first: Size,
-  edit fullness: [F32],
-) {
-  proved require exposure.is_valid() and calibration.is_valid(exposure.area())
-  proved require calibration.bias.size == exposure.area()
-  proved require first + fullness.size <= exposure.area()
+simd fn measure_row(stack: Stack, calibration: Calibration, first: Size, edit fullness: [F32]) {
+  proved require stack.is_valid() and calibration.is_valid(stack.area())
+  proved require calibration.bias.size == stack.area()
+  proved require first + fullness.size <= stack.area()
   claim every x in 0..fullness.size {
-    identical(fullness[x], fullness_at(exposure, calibration, first + x))
+    identical(fullness[x], fullness_at(stack, calibration, first + x))
   }
 
   var peaks = List.filled(fullness.size, no_reading)
-  for frame in 0..exposure.frames {
-    invariant every x in 0..peaks.size { peaks[x] == peak_before(exposure, first + x, frame) }
+  for frame in 0..stack.frames {
+    invariant every x in 0..peaks.size { peaks[x] == peak_before(stack, first + x, frame) }
 
-    raise(edit peaks, exposure, first, frame)
+    raise(edit peaks, stack, first, frame)
   }
 
   for x in 0..fullness.size {
@@ -49,17 +44,16 @@ simd fn measure_row(
 }
 
 // Raises each pixel's peak to its reading in this frame, unless that's ruled out.
-inline fn raise(edit peaks: [i32], exposure: Exposure, first: Size, frame: Size) {
-  proved require exposure.is_valid() and frame < exposure.frames
-  proved require first + peaks.size <= exposure.area()
-  proved require every x in 0..peaks.size { peaks[x] == peak_before(exposure, first + x, frame) }
-  claim every x in 0..peaks.size { peaks[x] == peak_before(exposure, first + x, frame + 1) }
+inline fn raise(edit peaks: [i32], stack: Stack, first: Size, frame: Size) {
+  proved require stack.is_valid() and frame < stack.frames
+  proved require first + peaks.size <= stack.area()
+  proved require every x in 0..peaks.size { peaks[x] == peak_before(stack, first + x, frame) }
+  claim every x in 0..peaks.size { peaks[x] == peak_before(stack, first + x, frame + 1) }
 
-  readings = exposure.frame(frame)
+  readings = stack.frame(frame)
   for x in 0..peaks.size {
     reading = i32(readings[first + x])
-    peaks[x] =
-      max(peaks[x], if is_present(exposure, first + x, frame) { reading } else { no_reading })
+    peaks[x] = max(peaks[x], if is_present(stack, first + x, frame) { reading } else { no_reading })
   }
 }
 

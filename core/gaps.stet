@@ -2,7 +2,7 @@
 
 import ../rules/levels { frames_since, length_of, lengths_of }
 import ./block { Numbers, Span, blank, lanes, ramp_of }
-import ./inputs { Exposure }
+import ./inputs { Stack }
 import ./quality { flag_do_not_use }
 import ./usable { is_first_pair, is_whole, rules_out, skips }
 
@@ -36,49 +36,45 @@ pub inline fn Gaps.at(self, frame: Size, has_gaps: Bool) -> Numbers {
   if has_gaps { @lengths[frame] } else { [1.0; lanes] }
 }
 
-pub spec fn Gaps.are_of(self, exposure: Exposure, span: Span) -> Bool {
-  @frames == exposure.frames and every lane in 0..span.size {
-    identical(@of_lane(lane), lengths_of(exposure, span.first + lane))
-      and is_first_pair(exposure, span.first + lane, @first_pairs[lane])
-      and (@has_any or is_whole(exposure, span.first + lane))
+pub spec fn Gaps.are_of(self, stack: Stack, span: Span) -> Bool {
+  @frames == stack.frames and every lane in 0..span.size {
+    identical(@of_lane(lane), lengths_of(stack, span.first + lane))
+      and is_first_pair(stack, span.first + lane, @first_pairs[lane])
+      and (@has_any or is_whole(stack, span.first + lane))
   }
 }
 
-pub inline fn Gaps.load(edit self, exposure: Exposure, span: Span) {
-  proved require exposure.is_valid() and span.first + span.size <= exposure.area()
-  proved require @frames == exposure.frames
-  claim @are_of(exposure, span)
+pub inline fn Gaps.load(edit self, stack: Stack, span: Span) {
+  proved require stack.is_valid() and span.first + span.size <= stack.area()
+  proved require @frames == stack.frames
+  claim @are_of(stack, span)
 
   @has_any = false
   @first_pairs = [1; lanes]
-  if exposure.lost_frames.is_empty() and exposure.reading_flags.is_empty() { return }
+  if stack.lost_frames.is_empty() and stack.reading_flags.is_empty() { return }
 
   if @lengths.size != @frames { @lengths = List.filled(@frames, [1.0; lanes]) }
-  (has_any, first_pairs) = measure_into(edit @lengths, exposure, span)
+  (has_any, first_pairs) = measure_into(edit @lengths, stack, span)
   @has_any = has_any
   @first_pairs = first_pairs
 }
 
 // Returns whether there are any gaps, and each pixel's first pair.
-simd fn measure_into(
-  edit lengths: [Numbers],
-  exposure: Exposure,
-  span: Span,
-) -> (Bool, [Int; lanes]) {
-  proved require exposure.is_valid() and span.first + span.size <= exposure.area()
-  proved require lengths.size == exposure.frames
+simd fn measure_into(edit lengths: [Numbers], stack: Stack, span: Span) -> (Bool, [Int; lanes]) {
+  proved require stack.is_valid() and span.first + span.size <= stack.area()
+  proved require lengths.size == stack.frames
   claim every lane in 0..span.size {
-    identical(ramp_of(lengths, lane), lengths_of(exposure, span.first + lane))
-      and is_first_pair(exposure, span.first + lane, result.1[lane])
-      and (result.0 or is_whole(exposure, span.first + lane))
+    identical(ramp_of(lengths, lane), lengths_of(stack, span.first + lane))
+      and is_first_pair(stack, span.first + lane, result.1[lane])
+      and (result.0 or is_whole(stack, span.first + lane))
   }
 
   var since = [blank; lanes], last_absent = [-1; lanes], first_pairs = [1; lanes]
   for frame in 0..lengths.size {
     invariant every lane in 0..span.size {
       pixel = span.first + lane
-      identical(since[lane], frames_since(exposure, pixel, frame)) and every done in 1..frame {
-        identical(lengths[done][lane], length_of(exposure, pixel, done))
+      identical(since[lane], frames_since(stack, pixel, frame)) and every done in 1..frame {
+        identical(lengths[done][lane], length_of(stack, pixel, done))
       }
     }
 
@@ -87,13 +83,13 @@ simd fn measure_into(
       (pixel, first) = (span.first + lane, first_pairs[lane])
       1 <= first <= frame + 1
         and every earlier in 1..first {
-          rules_out(exposure, pixel, earlier - 1) or rules_out(exposure, pixel, earlier)
+          rules_out(stack, pixel, earlier - 1) or rules_out(stack, pixel, earlier)
         }
-        and (first > frame or not rules_out(exposure, pixel, first - 1))
-        and (first >= frame or not rules_out(exposure, pixel, first))
+        and (first > frame or not rules_out(stack, pixel, first - 1))
+        and (first >= frame or not rules_out(stack, pixel, first))
     }
 
-    present = present_in(exposure, span, frame)
+    present = present_in(stack, span, frame)
     for lane in 0..lanes {
       lengths[frame][lane] = if present[lane] { since[lane] } else { blank }
       since[lane] = if present[lane] { 1.0 } else { since[lane] + 1.0 }
@@ -108,90 +104,88 @@ simd fn measure_into(
 }
 
 // Which pixels of a block have a reading in this frame that isn't ruled out.
-pub inline fn present_in(exposure: Exposure, span: Span, frame: Size) -> [Bool; lanes] {
-  proved require exposure.is_valid() and frame < exposure.frames
-  proved require span.first + span.size <= exposure.area()
-  claim every lane in 0..span.size {
-    result[lane] != rules_out(exposure, span.first + lane, frame)
-  }
+pub inline fn present_in(stack: Stack, span: Span, frame: Size) -> [Bool; lanes] {
+  proved require stack.is_valid() and frame < stack.frames
+  proved require span.first + span.size <= stack.area()
+  claim every lane in 0..span.size { result[lane] != rules_out(stack, span.first + lane, frame) }
 
-  if is_lost(exposure, frame) { return [false; lanes] }
+  if is_lost(stack, frame) { return [false; lanes] }
 
   var present = [true; lanes]
-  if exposure.reading_flags.is_empty() { return present }
+  if stack.reading_flags.is_empty() { return present }
 
-  flags = span.load(flags_of(exposure, frame))
+  flags = span.load(flags_of(stack, frame))
   for lane in 0..lanes { present[lane] = allows(flags[lane]) }
   present
 }
 
-pub inline fn is_present(exposure: Exposure, pixel: Size, frame: Size) -> Bool {
-  proved require exposure.is_valid() and pixel < exposure.area() and frame < exposure.frames
-  claim result != rules_out(exposure, pixel, frame)
+pub inline fn is_present(stack: Stack, pixel: Size, frame: Size) -> Bool {
+  proved require stack.is_valid() and pixel < stack.area() and frame < stack.frames
+  claim result != rules_out(stack, pixel, frame)
 
-  not is_lost(exposure, frame)
-    and (exposure.reading_flags.is_empty() or allows(flags_of(exposure, frame)[pixel]))
+  not is_lost(stack, frame)
+    and (stack.reading_flags.is_empty() or allows(flags_of(stack, frame)[pixel]))
 }
 
 // The frame that this one's drift is measured from. There's none for a frame that's skipped, or for
 // the first that isn't.
-pub fn frame_before(exposure: Exposure, frame: Size) -> Size? {
-  proved require exposure.is_valid() and frame < exposure.frames
+pub fn frame_before(stack: Stack, frame: Size) -> Size? {
+  proved require stack.is_valid() and frame < stack.frames
   claim if result is some(earlier) {
     earlier < frame
-      and not skips(exposure, earlier)
-      and not skips(exposure, frame)
-      and every between in earlier + 1..frame { skips(exposure, between) }
+      and not skips(stack, earlier)
+      and not skips(stack, frame)
+      and every between in earlier + 1..frame { skips(stack, between) }
   } else {
-    skips(exposure, frame) or every earlier in 0..frame { skips(exposure, earlier) }
+    skips(stack, frame) or every earlier in 0..frame { skips(stack, earlier) }
   }
 
-  if is_skipped(exposure, frame) { return none }
+  if is_skipped(stack, frame) { return none }
   for earlier in reverse 0..frame {
-    if not is_skipped(exposure, earlier) { return earlier }
+    if not is_skipped(stack, earlier) { return earlier }
   }
 
   none
 }
 
 // How many frames aren't skipped.
-pub fn frames_left(exposure: Exposure) -> Int {
-  proved require exposure.is_valid()
-  claim result == range_list(0, exposure.frames).count(frame => not skips(exposure, frame))
+pub fn frames_left(stack: Stack) -> Int {
+  proved require stack.is_valid()
+  claim result == range_list(0, stack.frames).count(frame => not skips(stack, frame))
 
   var count = 0
-  for frame in 0..exposure.frames {
-    if not is_skipped(exposure, frame) { count += 1 }
+  for frame in 0..stack.frames {
+    if not is_skipped(stack, frame) { count += 1 }
   }
 
   count
 }
 
-simd fn is_skipped(exposure: Exposure, frame: Size) -> Bool {
-  proved require exposure.is_valid() and frame < exposure.frames
-  claim result == skips(exposure, frame)
+simd fn is_skipped(stack: Stack, frame: Size) -> Bool {
+  proved require stack.is_valid() and frame < stack.frames
+  claim result == skips(stack, frame)
 
-  if is_lost(exposure, frame) { return true }
-  if exposure.reading_flags.is_empty() { return false }
+  if is_lost(stack, frame) { return true }
+  if stack.reading_flags.is_empty() { return false }
 
-  for flags in flags_of(exposure, frame) {
+  for flags in flags_of(stack, frame) {
     if allows(flags) { return false }
   }
 
   true
 }
 
-inline fn is_lost(exposure: Exposure, frame: Size) -> Bool {
-  proved require exposure.is_valid() and frame < exposure.frames
+inline fn is_lost(stack: Stack, frame: Size) -> Bool {
+  proved require stack.is_valid() and frame < stack.frames
 
-  not exposure.lost_frames.is_empty() and exposure.lost_frames[frame]
+  not stack.lost_frames.is_empty() and stack.lost_frames[frame]
 }
 
-inline fn flags_of(exposure: Exposure, frame: Size) -> [u8] {
-  proved require exposure.is_valid() and frame < exposure.frames
-  proved require not exposure.reading_flags.is_empty()
+inline fn flags_of(stack: Stack, frame: Size) -> [u8] {
+  proved require stack.is_valid() and frame < stack.frames
+  proved require not stack.reading_flags.is_empty()
 
-  exposure.reading_flags.chunk(frame, exposure.layout.width * exposure.layout.height)
+  stack.reading_flags.chunk(frame, stack.layout.width * stack.layout.height)
 }
 
 inline fn allows(flags: u8) -> Bool { (flags & u8(flag_do_not_use)) == 0 }

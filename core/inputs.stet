@@ -3,8 +3,8 @@
 
 import ./layout { Layout }
 
-// The fields of ramps.stet's `Exposure`, and which of its readings are ruled out.
-pub data Exposure {
+// An exposure as the stages see it: what's in C's `Exposure`, and which readings are ruled out.
+pub data Stack {
   layout: Layout,
   frames: Int,
   frame_seconds: F64,
@@ -56,7 +56,7 @@ pub table Problem        | message: Str {
   bad_fullness_size      | "fullness must have width * height items"
 }
 
-pub spec fn Exposure.is_valid(self) -> Bool {
+pub spec fn Stack.is_valid(self) -> Bool {
   @layout.is_valid()
     and @frames >= 0
     and @readings.size == @area() * @frames
@@ -78,7 +78,7 @@ pub spec fn Calibration.is_valid(self, pixels: Int) -> Bool {
 pub spec fn Options.is_valid(self) -> Bool { @jump_threshold > 0.0 and @row_smoothing >= 0 }
 
 // Returns the number of pixels in a frame.
-pub fn Exposure.check(self) -> Size fails Problem {
+pub fn Stack.check(self) -> Size fails Problem {
   claim succeeds == @is_valid()
   claim if succeeds { result > 0 and result == @area() }
 
@@ -103,10 +103,10 @@ fn fits(near: Int, far: Int, length: Int) -> Bool {
   0 <= near <= length and 0 <= far <= length - near
 }
 
-pub spec fn Exposure.area(self) -> Int { @layout.area() }
+pub spec fn Stack.area(self) -> Int { @layout.area() }
 
 // One frame's readings.
-pub inline fn Exposure.frame(self, frame: Size) -> [u16] {
+pub inline fn Stack.frame(self, frame: Size) -> [u16] {
   proved require @is_valid() and frame < @frames
 
   @readings.chunk(frame, @layout.width * @layout.height)

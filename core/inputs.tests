@@ -2,28 +2,28 @@ import ./layout { Border }
 
 const twelve = [u16(0); 12]
 
-fn exposure(width: Int, height: Int, frames: Int, frame_seconds: F64 = 1.0) -> Exposure {
-  Exposure { layout: Layout { width, height }, frames, frame_seconds, readings: twelve }
+fn stack(width: Int, height: Int, frames: Int, frame_seconds: F64 = 1.0) -> Stack {
+  Stack { layout: Layout { width, height }, frames, frame_seconds, readings: twelve }
 }
 
-fn check_layout(layout: Layout) -> Size { Exposure { ..exposure(3, 2, 2), layout }.check() }
+fn check_layout(layout: Layout) -> Size { Stack { ..stack(3, 2, 2), layout }.check() }
 
 test "an exposure's readings have to fill its shape" {
-  expect exposure(3, 2, 2).check() == 6
-  expect exposure(3, 2, each(0, 1, 3)).check() fails :bad_readings_size
-  expect exposure(each(0, -3), 2, 2).check() fails :bad_shape
-  expect exposure(3, each(0, -2), 2).check() fails :bad_shape
-  expect exposure(3, 2, -2).check() fails :bad_shape
+  expect stack(3, 2, 2).check() == 6
+  expect stack(3, 2, each(0, 1, 3)).check() fails :bad_readings_size
+  expect stack(each(0, -3), 2, 2).check() fails :bad_shape
+  expect stack(3, each(0, -2), 2).check() fails :bad_shape
+  expect stack(3, 2, -2).check() fails :bad_shape
 }
 
 test "a shape whose size would wrap around to the right one is refused" {
-  expect exposure((1 << 62) + 3, 4, 1).check() fails :bad_shape
-  expect exposure(2, 2, (1 << 62) + 3).check() fails :bad_readings_size
+  expect stack((1 << 62) + 3, 4, 1).check() fails :bad_shape
+  expect stack(2, 2, (1 << 62) + 3).check() fails :bad_readings_size
 }
 
 test "the time between frames has to be positive and finite" {
   seconds = each(0.0, -1.0, F64.nan(), F64.infinity())
-  expect exposure(3, 2, 2, seconds).check() fails :bad_frame_seconds
+  expect stack(3, 2, 2, seconds).check() fails :bad_frame_seconds
 }
 
 test "each calibration array needs an item for each pixel" {
@@ -85,15 +85,15 @@ test "row smoothing can't be negative" {
 }
 
 test "lost frames and reading flags are each left out, or have the right size" {
-  (good, lost, flags) = (exposure(3, 2, 2), [false; 3], [u8(0); 13])
-  expect Exposure {
+  (good, lost, flags) = (stack(3, 2, 2), [false; 3], [u8(0); 13])
+  expect Stack {
     ..good,
     lost_frames: lost[..each(0, 2)],
     reading_flags: flags[..each(0, 12)],
   }.check() succeeds
 
-  expect Exposure { ..good, lost_frames: lost[..each(1, 3)] }.check() fails :bad_lost_frames_size
-  expect Exposure {
+  expect Stack { ..good, lost_frames: lost[..each(1, 3)] }.check() fails :bad_lost_frames_size
+  expect Stack {
     ..good,
     reading_flags: flags[..each(6, 11, 13)],
   }.check() fails :bad_reading_flags_size

@@ -9,7 +9,7 @@ import parallel
 import ./border { Reference, Rises, fills, have_same_rises, lit_width }
 import ./drift { Drift }
 import ./gaps { frame_before }
-import ./inputs { Calibration, Exposure, is_positive }
+import ./inputs { Calibration, Stack, is_positive }
 import ./layout { Layout }
 import ./pool { Sample, Samples, median, rounding }
 import ./quality { flag_do_not_use }
@@ -84,14 +84,14 @@ pub fn ReadNoise.samples(self, layout: Layout, rises: Rises) -> Samples {
 
 // Measures `shown` afresh, from the rises that `drift` was measured from, once that's taken off
 // them.
-pub fn ReadNoise.measured(take self, exposure: Exposure, drift: Drift) -> ReadNoise {
+pub fn ReadNoise.measured(take self, stack: Stack, drift: Drift) -> ReadNoise {
   from self
-  proved require exposure.is_valid() and drift.covers(exposure) and @suits(exposure.layout)
-  claim result.suits(exposure.layout)
+  proved require stack.is_valid() and drift.covers(stack) and @suits(stack.layout)
+  claim result.suits(stack.layout)
     and identical(result.own, @own)
     and identical(result.usual, @usual)
 
-  shown = settle(exposure.layout, @usual, spreads(exposure, self, drift))
+  shown = settle(stack.layout, @usual, spreads(stack, self, drift))
   ReadNoise { ..self, shown }
 }
 
@@ -112,36 +112,36 @@ const deviation_per_distance = 1.48
 data Spread { rises: Size, noise: F64? }
 
 // Has an item for each reference.
-fn spreads(exposure: Exposure, given: ReadNoise, drift: Drift) -> List<List<Spread?>> {
-  proved require exposure.is_valid() and drift.covers(exposure)
-  proved require given.own.size == exposure.area()
-  claim fills(result, exposure.layout)
+fn spreads(stack: Stack, given: ReadNoise, drift: Drift) -> List<List<Spread?>> {
+  proved require stack.is_valid() and drift.covers(stack)
+  proved require given.own.size == stack.area()
+  claim fills(result, stack.layout)
   claim every y, row in drift.references {
-    identical(result[y], row_spreads(exposure, given, drift.steps, frames_before(exposure), row))
+    identical(result[y], row_spreads(stack, given, drift.steps, frames_before(stack), row))
   }
 
-  earlier = frames_before(exposure)
+  earlier = frames_before(stack)
   parallel.filled_by(
-    exposure.layout.height,
-    y => row_spreads(exposure, given, drift.steps, earlier, drift.references[y]),
+    stack.layout.height,
+    y => row_spreads(stack, given, drift.steps, earlier, drift.references[y]),
   )
 }
 
 // The frame that each one's drift is measured from. Finding it can take a pass over a frame's
 // flags, so it isn't done for each pixel.
-fn frames_before(exposure: Exposure) -> List<Size?> {
-  proved require exposure.is_valid()
-  claim result.size == exposure.frames
-  claim every frame, earlier in result { earlier == frame_before(exposure, frame) }
+fn frames_before(stack: Stack) -> List<Size?> {
+  proved require stack.is_valid()
+  claim result.size == stack.frames
+  claim every frame, earlier in result { earlier == frame_before(stack, frame) }
 
-  List.filled_by(exposure.frames, frame => frame_before(exposure, frame))
+  List.filled_by(stack.frames, frame => frame_before(stack, frame))
 }
 
-spec fn suit(steps: [Step], earlier: [Size?], exposure: Exposure) -> Bool {
-  steps.size == max(exposure.frames - 1, 0)
-    and earlier.size == exposure.frames
+spec fn suit(steps: [Step], earlier: [Size?], stack: Stack) -> Bool {
+  steps.size == max(stack.frames - 1, 0)
+    and earlier.size == stack.frames
     and every step in steps {
-      step.channels.size == exposure.layout.channels and step.rows.size == exposure.layout.height
+      step.channels.size == stack.layout.channels and step.rows.size == stack.layout.height
     }
     and every frame, known in earlier {
       if known is some(before) { before < frame }
@@ -149,43 +149,41 @@ spec fn suit(steps: [Step], earlier: [Size?], exposure: Exposure) -> Bool {
 }
 
 fn row_spreads(
-  exposure: Exposure,
+  stack: Stack,
   given: ReadNoise,
   steps: [Step],
   earlier: [Size?],
   row: [Reference],
 ) -> List<Spread?> {
-  proved require exposure.is_valid()
-    and given.own.size == exposure.area()
-    and suit(steps, earlier, exposure)
-  proved require every reference in row { reference.is_in(exposure) }
+  proved require stack.is_valid() and given.own.size == stack.area() and suit(steps, earlier, stack)
+  proved require every reference in row { reference.is_in(stack) }
   claim result.size == row.size
   claim every at, reference in row {
-    identical(result[at], spread_of(exposure, given, steps, earlier, reference))
+    identical(result[at], spread_of(stack, given, steps, earlier, reference))
   }
 
-  row.map(reference => spread_of(exposure, given, steps, earlier, reference))
+  row.map(reference => spread_of(stack, given, steps, earlier, reference))
 }
 
 // It's none if the pixel's read noise was given.
 fn spread_of(
-  exposure: Exposure,
+  stack: Stack,
   given: ReadNoise,
   steps: [Step],
   earlier: [Size?],
   reference: Reference,
 ) -> Spread? {
-  proved require exposure.is_valid() and given.own.size == exposure.area()
-  proved require suit(steps, earlier, exposure) and reference.is_in(exposure)
+  proved require stack.is_valid() and given.own.size == stack.area()
+  proved require suit(steps, earlier, stack) and reference.is_in(stack)
 
   if is_positive(F64(given.own[reference.pixel])) { return none }
 
-  rises = rises_of(reference, exposure, earlier)
-  Spread.of(exposure.layout, given.usual, steps, reference.pixel, rises)
+  rises = rises_of(reference, stack, earlier)
+  Spread.of(stack.layout, given.usual, steps, reference.pixel, rises)
 }
 
-fn rises_of(reference: Reference, exposure: Exposure, earlier: [Size?]) -> List<F64?> {
-  proved require exposure.is_valid() and reference.is_in(exposure)
+fn rises_of(reference: Reference, stack: Stack, earlier: [Size?]) -> List<F64?> {
+  proved require stack.is_valid() and reference.is_in(stack)
   proved require every frame, known in earlier {
     if known is some(before) { before < frame }
   }
@@ -194,11 +192,11 @@ fn rises_of(reference: Reference, exposure: Exposure, earlier: [Size?]) -> List<
   claim every frame, known in earlier {
     identical(
       result[frame],
-      if known is some(before) { reference.rise(exposure, before, frame) } else { none },
+      if known is some(before) { reference.rise(stack, before, frame) } else { none },
     )
   }
 
-  List.filled_by(earlier.size, frame => reference.rise(exposure, try earlier[frame], frame))
+  List.filled_by(earlier.size, frame => reference.rise(stack, try earlier[frame], frame))
 }
 
 fn Spread.of(layout: Layout, usual: F64, steps: [Step], pixel: Size, rises: [F64?]) -> Spread {
@@ -290,7 +288,7 @@ inline fn part_of(layout: Layout, y: Size, at: Size) -> (Int, Int) {
 
 // The noise that a border shows depends on its readings only by way of `Reference.rise`. That's one
 // step of the laws in proved.stet, which is here so that the functions above can be private.
-pub proof fn same_noise(a: Exposure, b: Exposure, given: ReadNoise, first: Drift, second: Drift) {
+pub proof fn same_noise(a: Stack, b: Stack, given: ReadNoise, first: Drift, second: Drift) {
   require a.is_valid(), b.is_valid(), a.layout == b.layout, a.frames == b.frames
   require every frame in 0..a.frames { frame_before(a, frame) == frame_before(b, frame) }
   require given.suits(a.layout),
@@ -318,8 +316,8 @@ pub proof fn same_noise(a: Exposure, b: Exposure, given: ReadNoise, first: Drift
 }
 
 proof fn same_spreads(
-  a: Exposure,
-  b: Exposure,
+  a: Stack,
+  b: Stack,
   given: ReadNoise,
   steps: [Step],
   earlier: [Size?],

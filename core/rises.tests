@@ -9,7 +9,7 @@ data Read { end: Int, has_pair: Bool, rises: List<F64?>, lengths: List<F64?> }
 
 fn read_with(readings: [u16], saturation: u16, lost_frames: [Bool], reading_flags: [u8]) -> Read {
   frames = readings.size
-  exposure = Exposure {
+  stack = Stack {
     layout: Layout { width: 1, height: 1 },
     frames,
     frame_seconds: 1.0,
@@ -18,15 +18,15 @@ fn read_with(readings: [u16], saturation: u16, lost_frames: [Bool], reading_flag
     reading_flags,
   }
 
-  _ = exposure.check()
+  _ = stack.check()
   levels = [saturation]
   calibration = Calibration { saturation: levels, gain: [], read_noise: [] }
   var rises = List.filled(frames, [0.0; lanes]), gaps = Gaps { frames }
   span = Span { first: 0, size: 1 }
-  gaps.load(exposure, span)
+  gaps.load(stack, span)
   ends = read_into(
     edit rises,
-    exposure,
+    stack,
     calibration,
     Curves.new(calibration, 1),
     List.filled(frames, 0.0),

@@ -10,7 +10,7 @@ import ./block_marks { block_is_marked_rightly, mark_block, mark_found }
 import ./border { jumps_at }
 import ./drift { Drift }
 import ./images
-import ./inputs { Calibration, Exposure, Options }
+import ./inputs { Calibration, Options, Stack }
 import ./layout { references_before }
 import ./marks { Mark, Marks }
 import ./quality { has, is_marked_unknown }
@@ -20,7 +20,7 @@ import ./usable { has_usable_pair }
 // Fits row `y`. The last three arguments are that row of each image. Returns what to add to the
 // row's reading flags, if there are any.
 pub fn fit(
-  exposure: Exposure,
+  stack: Stack,
   calibration: Calibration,
   options: Options,
   drift: Drift,
@@ -29,23 +29,23 @@ pub fn fit(
   edit uncertainty: [F32],
   edit flags: [u32],
 ) -> Marks {
-  require slope.size == exposure.layout.width,
-    uncertainty.size == exposure.layout.width,
-    flags.size == exposure.layout.width
-  proved require exposure.is_valid() and calibration.is_valid(exposure.area())
-  proved require drift.covers(exposure) and y < exposure.layout.height
+  require slope.size == stack.layout.width,
+    uncertainty.size == stack.layout.width,
+    flags.size == stack.layout.width
+  proved require stack.is_valid() and calibration.is_valid(stack.area())
+  proved require drift.covers(stack) and y < stack.layout.height
 
   // Only lit pixels are fitted without their references.
   claim before fit_block(span: block, references: known) {
-    every x in block.first - y * exposure.layout.width
-        ..block.first + block.size - y * exposure.layout.width {
-      exposure.layout.is_lit(x, y) == known.is_empty()
+    every x in block.first - y * stack.layout.width
+        ..block.first + block.size - y * stack.layout.width {
+      stack.layout.is_lit(x, y) == known.is_empty()
     }
   }
 
   claim every x in 0..flags.size { has(flags[x], (old flags)[x]) }
   claim every x in 0..flags.size {
-    has_usable_pair(exposure, calibration, y * exposure.layout.width + x)
+    has_usable_pair(stack, calibration, y * stack.layout.width + x)
       or is_marked_unknown(slope[x], uncertainty[x], flags[x])
   }
 
@@ -57,82 +57,76 @@ pub fn fit(
   claim every x in 0..flags.size {
     identical(
       Answer { slope: slope[x], uncertainty: uncertainty[x], flags: flags[x] },
-      answer_at(exposure, calibration, options, drift, x, y, (old flags)[x]),
+      answer_at(stack, calibration, options, drift, x, y, (old flags)[x]),
     )
   }
 
   claim every x in 0..flags.size {
     written = Answer { slope: slope[x], uncertainty: uncertainty[x], flags: flags[x] }
-    is_flagged_rightly(
-      exposure,
-      calibration,
-      y * exposure.layout.width + x,
-      (old flags)[x],
-      written,
-    )
+    is_flagged_rightly(stack, calibration, y * stack.layout.width + x, (old flags)[x], written)
   } by {
-    answer_is_flagged_rightly(exposure, calibration, options, drift, x, y, (old flags)[x])
+    answer_is_flagged_rightly(stack, calibration, options, drift, x, y, (old flags)[x])
   }
 
-  claim result.width == exposure.layout.width
-  claim result.frames == if exposure.reading_flags.is_empty() { 0 } else { exposure.frames }
-  claim every x in 0..exposure.layout.width {
+  claim result.width == stack.layout.width
+  claim result.frames == if stack.reading_flags.is_empty() { 0 } else { stack.frames }
+  claim every x in 0..stack.layout.width {
     every frame in 0..result.frames {
-      result.at(x, frame) == mark_at(exposure, calibration, options, drift, x, y, frame)
+      result.at(x, frame) == mark_at(stack, calibration, options, drift, x, y, frame)
     }
   }
 
-  has_flags = not exposure.reading_flags.is_empty()
-  var marked = Marks.new(exposure.layout.width, if has_flags { exposure.frames } else { 0 })
-  var scratch = Scratch.new(exposure, calibration)
-  (lit_start, lit_end) = exposure.layout.lit_columns(y)
+  has_flags = not stack.reading_flags.is_empty()
+  var marked = Marks.new(stack.layout.width, if has_flags { stack.frames } else { 0 })
+  var scratch = Scratch.new(stack, calibration)
+  (lit_start, lit_end) = stack.layout.lit_columns(y)
   var x = 0, channel = -1, is_drift_measured = true
-  while x < exposure.layout.width {
+  while x < stack.layout.width {
     // The pixels to the left have their answers, and `scratch` has the last channel's drift.
     invariant every done in 0..x {
       identical(
         Answer { slope: slope[done], uncertainty: uncertainty[done], flags: flags[done] },
-        answer_at(exposure, calibration, options, drift, done, y, (old flags)[done]),
+        answer_at(stack, calibration, options, drift, done, y, (old flags)[done]),
       )
     }
 
     invariant if channel >= 0 {
-      identical(scratch.offsets, offsets_of(drift.steps, channel, y, exposure.frames))
+      identical(scratch.offsets, offsets_of(drift.steps, channel, y, stack.frames))
         and is_drift_measured == is_all_measured(drift.steps, channel, y)
     }
 
     // Just those pixels' readings are marked.
-    invariant every done in 0..exposure.layout.width {
+    invariant every done in 0..stack.layout.width {
       every frame in 0..marked.frames {
         marked.at(done, frame)
           == if done < x {
-            mark_at(exposure, calibration, options, drift, done, y, frame)
+            mark_at(stack, calibration, options, drift, done, y, frame)
           } else {
             Mark {}
           }
       }
     }
 
-    if exposure.layout.channel_of(x) != channel {
-      channel = exposure.layout.channel_of(x)
+    if stack.layout.channel_of(x) != channel {
+      channel = stack.layout.channel_of(x)
       is_drift_measured = drift.offsets_into(edit scratch.offsets, channel, y)
     }
 
-    end = exposure.layout.block_end(x, y)
-    span = Span { first: y * exposure.layout.width + x, size: end - x }
+    end = stack.layout.block_end(x, y)
+    span = Span { first: y * stack.layout.width + x, size: end - x }
     references = drift.references[y][
       references_before(x, lit_start, lit_end)..references_before(end, lit_start, lit_end)
     ]
-    prove every lane in 0..span.size { channel_at(exposure.layout, x + lane) == channel }
+    prove every lane in 0..span.size { channel_at(stack.layout, x + lane) == channel }
     prove every lane in 0..span.size {
-      listed_jumps(references, lane) == jumps_at(drift.references, exposure.layout, x + lane, y)
+      listed_jumps(references, lane) == jumps_at(drift.references, stack.layout, x + lane, y)
     }
 
-    found = fit_block(exposure, calibration, options, span, references, edit scratch)
+    found = fit_block(stack, calibration, options, span, references, edit scratch)
     prove every at in x..end {
       identical(
         found.of_lane(at - x).reported(flags[at], is_drift_measured),
-        answer_at(exposure, calibration, options, drift, at, y, flags[at]),
+        answer_at(stack, calibration, options, drift, at, y, flags[at]),
       )
     }
 
@@ -144,15 +138,15 @@ pub fn fit(
       edit flags[x..end],
     )
     prove every at in x..end {
-      every frame in 0..exposure.frames {
+      every frame in 0..stack.frames {
         mark_found(found, scratch, references, at - x, frame)
-          == mark_at(exposure, calibration, options, drift, at, y, frame)
+          == mark_at(stack, calibration, options, drift, at, y, frame)
       }
     } by {
       block_is_marked_rightly(
         found,
         scratch,
-        exposure,
+        stack,
         calibration,
         options,
         span,

@@ -3,8 +3,8 @@
 part of proved
 
 proof fn same_estimate(
-  a: Exposure,
-  b: Exposure,
+  a: Stack,
+  b: Stack,
   calibration: Calibration,
   options: Options,
   flags: [u32],
@@ -51,7 +51,7 @@ proof fn same_estimate(
   same_mean_drift(a, b, options, given, cut_a, cut_b)
 }
 
-proof fn same_frames(a: Exposure, b: Exposure) {
+proof fn same_frames(a: Stack, b: Stack) {
   require are_alike(a, b)
   claim frames_left(a) == frames_left(b)
   claim every frame in 0..a.frames { frame_before(a, frame) == frame_before(b, frame) }
@@ -60,8 +60,8 @@ proof fn same_frames(a: Exposure, b: Exposure) {
 }
 
 proof fn same_before_search(
-  a: Exposure,
-  b: Exposure,
+  a: Stack,
+  b: Stack,
   calibration: Calibration,
   flags: [u32],
   first: References,
@@ -90,8 +90,8 @@ proof fn same_before_search(
 }
 
 proof fn same_after_search(
-  a: Exposure,
-  b: Exposure,
+  a: Stack,
+  b: Stack,
   calibration: Calibration,
   flags: [u32],
   method: Search,
@@ -128,8 +128,8 @@ proof fn same_after_search(
 }
 
 proof fn border_pixel_agrees(
-  a: Exposure,
-  b: Exposure,
+  a: Stack,
+  b: Stack,
   calibration: Calibration,
   flags: [u32],
   x: Int,
@@ -148,8 +148,8 @@ spec fn list_same_frames(first: [Size], second: [Size], frames: Int) -> Bool {
 }
 
 proof fn same_rise(
-  a: Exposure,
-  b: Exposure,
+  a: Stack,
+  b: Stack,
   calibration: Calibration,
   flags: [u32],
   first: Reference,
@@ -164,8 +164,8 @@ proof fn same_rise(
 }
 
 proof fn same_rises(
-  a: Exposure,
-  b: Exposure,
+  a: Stack,
+  b: Stack,
   calibration: Calibration,
   curve: Curve,
   offsets: [F64],
@@ -188,7 +188,7 @@ proof fn same_rises(
   }
 }
 
-proof fn alike_readings_agree(a: Exposure, b: Exposure, calibration: Calibration, pixel: Int) {
+proof fn alike_readings_agree(a: Stack, b: Stack, calibration: Calibration, pixel: Int) {
   require are_alike(a, b), 0 <= pixel < a.area(), reads_alike(a, b, pixel)
   claim agree_at(a, b, calibration, pixel)
 
@@ -196,8 +196,8 @@ proof fn alike_readings_agree(a: Exposure, b: Exposure, calibration: Calibration
 }
 
 proof fn same_jumps(
-  a: Exposure,
-  b: Exposure,
+  a: Stack,
+  b: Stack,
   calibration: Calibration,
   method: Search,
   x: Int,
@@ -221,8 +221,8 @@ proof fn same_jumps(
 }
 
 proof fn same_lists(
-  a: Exposure,
-  b: Exposure,
+  a: Stack,
+  b: Stack,
   calibration: Calibration,
   method: Search,
   first: References,
@@ -251,8 +251,8 @@ proof fn same_lists(
 }
 
 proof fn same_answer(
-  a: Exposure,
-  b: Exposure,
+  a: Stack,
+  b: Stack,
   calibration: Calibration,
   options: Options,
   first: Drift,
@@ -295,7 +295,7 @@ proof fn same_answer(
   }
 }
 
-proof fn same_saturation(a: Exposure, b: Exposure, calibration: Calibration, pixel: Int) {
+proof fn same_saturation(a: Stack, b: Stack, calibration: Calibration, pixel: Int) {
   require a.frames == b.frames, agree_at(a, b, calibration, pixel)
   claim saturates(a, calibration, pixel) == saturates(b, calibration, pixel)
   claim has_usable_pair(a, calibration, pixel) == has_usable_pair(b, calibration, pixel)

@@ -3,7 +3,7 @@
 import ../core/block { PixelNoise, blank }
 import ../core/border { jumps_at }
 import ../core/drift { Drift }
-import ../core/inputs { Calibration, Exposure, Options }
+import ../core/inputs { Calibration, Options, Stack }
 import ../core/quality {
   flag_bad_calibration, flag_do_not_use, flag_drift_unmeasured, flag_jump, flag_saturated,
   flag_unknown, has,
@@ -19,7 +19,7 @@ pub spec data Answer { slope: F32, uncertainty: F32, flags: u32 }
 
 // `given` is the flags that the caller passed in.
 pub spec fn answer_at(
-  exposure: Exposure,
+  stack: Stack,
   calibration: Calibration,
   options: Options,
   drift: Drift,
@@ -29,12 +29,11 @@ pub spec fn answer_at(
 ) -> Answer {
   opaque
 
-  (pixel, channel) = (y * exposure.layout.width + x, channel_at(exposure.layout, x))
-  offsets = offsets_of(drift.steps, channel, y, exposure.frames)
-  listed = jumps_at(drift.references, exposure.layout, x, y)
-  kept = kept_of(exposure, calibration, options, pixel, offsets, listed)
-  finding(exposure, calibration, pixel, kept)
-    .reported(given, is_all_measured(drift.steps, channel, y))
+  (pixel, channel) = (y * stack.layout.width + x, channel_at(stack.layout, x))
+  offsets = offsets_of(drift.steps, channel, y, stack.frames)
+  listed = jumps_at(drift.references, stack.layout, x, y)
+  kept = kept_of(stack, calibration, options, pixel, offsets, listed)
+  finding(stack, calibration, pixel, kept).reported(given, is_all_measured(drift.steps, channel, y))
 }
 
 // A pixel's rises once its jumps are erased, and whether it had any.
@@ -42,7 +41,7 @@ pub spec data Kept { rises: List<F64>, had_jump: Bool }
 
 // `listed` has a border pixel's jumps, and is none for a lit pixel, which is searched for its own.
 pub spec fn kept_of(
-  exposure: Exposure,
+  stack: Stack,
   calibration: Calibration,
   options: Options,
   pixel: Int,
@@ -51,12 +50,12 @@ pub spec fn kept_of(
 ) -> Kept {
   opaque
 
-  rises = rises_of(exposure, calibration, curve_of(calibration, pixel), offsets, pixel)
+  rises = rises_of(stack, calibration, curve_of(calibration, pixel), offsets, pixel)
   if listed is some(jumps) {
     return Kept { rises: without_frames(rises, jumps), had_jump: jumps.size > 0 }
   }
 
-  (lengths, noise) = (lengths_of(exposure, pixel), noise_of(calibration, pixel))
+  (lengths, noise) = (lengths_of(stack, pixel), noise_of(calibration, pixel))
   Kept {
     rises: without_jumps(rises, lengths, noise, options.jump_threshold),
     had_jump: has_jump(rises, lengths, noise, options.jump_threshold),
@@ -101,32 +100,26 @@ pub spec fn noise_of(calibration: Calibration, pixel: Int) -> PixelNoise {
 }
 
 // What the pixel's own ramp shows. Its numbers come from no reading except by way of `kept`.
-pub spec fn finding(
-  exposure: Exposure,
-  calibration: Calibration,
-  pixel: Int,
-  kept: Kept,
-) -> Answer {
+pub spec fn finding(stack: Stack, calibration: Calibration, pixel: Int, kept: Kept) -> Answer {
   opaque
 
   claim (result.flags & ~(flag_saturated | flag_jump | flag_unknown | flag_bad_calibration)) == 0
-  claim has(result.flags, flag_saturated) == saturates(exposure, calibration, pixel)
+  claim has(result.flags, flag_saturated) == saturates(stack, calibration, pixel)
   claim has(result.flags, flag_jump)
     == (kept.had_jump and not has(result.flags, flag_bad_calibration))
   claim has(result.flags, flag_unknown)
-    == (has(result.flags, flag_bad_calibration)
-      or not has_usable_pair(exposure, calibration, pixel))
+    == (has(result.flags, flag_bad_calibration) or not has_usable_pair(stack, calibration, pixel))
   claim has(result.flags, flag_bad_calibration) or has_gain_and_noise(calibration, pixel)
   claim has(result.flags, flag_unknown)
     or (result.slope.is_finite() and result.uncertainty.is_finite())
 
-  line = line_through(kept.rises, lengths_of(exposure, pixel), noise_of(calibration, pixel))
-  slope = F32(line.rise / exposure.frame_seconds)
-  uncertainty = F32(line.variance.sqrt() / exposure.frame_seconds)
-  has_pair = has_usable_pair(exposure, calibration, pixel)
+  line = line_through(kept.rises, lengths_of(stack, pixel), noise_of(calibration, pixel))
+  slope = F32(line.rise / stack.frame_seconds)
+  uncertainty = F32(line.variance.sqrt() / stack.frame_seconds)
+  has_pair = has_usable_pair(stack, calibration, pixel)
   is_bad = not has_gain_and_noise(calibration, pixel)
     or (has_pair and not (slope.is_finite() and uncertainty.is_finite()))
-  flags = bit(saturates(exposure, calibration, pixel), flag_saturated)
+  flags = bit(saturates(stack, calibration, pixel), flag_saturated)
     | bit(kept.had_jump and not is_bad, flag_jump)
     | bit(not has_pair, flag_unknown)
     | bit(is_bad, flag_bad_calibration | flag_unknown)

@@ -1,25 +1,25 @@
 // How full one pixel got, as terms for claims. None of this is built.
 
-import ../core/inputs { Calibration, Exposure }
+import ../core/inputs { Calibration, Stack }
 import ../core/usable { rules_out, saturates }
 import ./levels { item, reading_of }
 
 // A pixel's highest reading before frame `end` that isn't ruled out, or -1 if it has none.
-pub spec fn peak_before(exposure: Exposure, pixel: Int, end: Int) -> Int {
+pub spec fn peak_before(stack: Stack, pixel: Int, end: Int) -> Int {
   claim -1 <= result <= 65_535
   claim every frame in 0..end {
-    rules_out(exposure, pixel, frame) or reading_of(exposure, pixel, frame) <= result
+    rules_out(stack, pixel, frame) or reading_of(stack, pixel, frame) <= result
   }
 
   claim result == -1 or any frame in 0..end {
-    not rules_out(exposure, pixel, frame) and reading_of(exposure, pixel, frame) == result
+    not rules_out(stack, pixel, frame) and reading_of(stack, pixel, frame) == result
   }
 
   if end <= 0 { return -1 }
 
-  earlier = peak_before(exposure, pixel, end - 1)
-  if rules_out(exposure, pixel, end - 1) { return earlier }
-  max(earlier, Int(reading_of(exposure, pixel, end - 1)))
+  earlier = peak_before(stack, pixel, end - 1)
+  if rules_out(stack, pixel, end - 1) { return earlier }
+  max(earlier, Int(reading_of(stack, pixel, end - 1)))
 }
 
 // What a pixel reads when it's empty, and when it's full.
@@ -32,21 +32,21 @@ pub spec fn has_well(calibration: Calibration, pixel: Int) -> Bool {
   bias.is_finite() and bias < saturation
 }
 
-pub spec fn fullness_at(exposure: Exposure, calibration: Calibration, pixel: Int) -> F32 {
+pub spec fn fullness_at(stack: Stack, calibration: Calibration, pixel: Int) -> F32 {
   opaque
 
   if not has_well(calibration, pixel) { return F32.nan() }
-  if saturates(exposure, calibration, pixel) { return 1.0 }
+  if saturates(stack, calibration, pixel) { return 1.0 }
 
   (bias, saturation) = well_of(calibration, pixel)
-  peak = peak_before(exposure, pixel, exposure.frames)
+  peak = peak_before(stack, pixel, stack.frames)
   if peak < 0 { F32.nan() } else { F32((F64(peak) - bias) / (saturation - bias)) }
 }
 
 // The harm would be a pixel that glows but isn't masked. If any of its readings was past half of
 // its well, its fullness is at least a half, but for rounding.
 pub proof fn half_full_pixel_shows(
-  exposure: Exposure,
+  stack: Stack,
   calibration: Calibration,
   pixel: Size,
   frame: Size,
@@ -54,9 +54,9 @@ pub proof fn half_full_pixel_shows(
   spec bias = well_of(calibration, pixel).0
   spec saturation = well_of(calibration, pixel).1
 
-  require frame < exposure.frames, not rules_out(exposure, pixel, frame)
+  require frame < stack.frames, not rules_out(stack, pixel, frame)
   require -65_535.0 <= bias <= saturation - 1.0
-  require F64(reading_of(exposure, pixel, frame)) >= (bias + saturation) / 2.0
+  require F64(reading_of(stack, pixel, frame)) >= (bias + saturation) / 2.0
 
-  claim fullness_at(exposure, calibration, pixel) >= 0.499999
+  claim fullness_at(stack, calibration, pixel) >= 0.499999
 }

@@ -2,7 +2,7 @@
 
 import ../core/border { jumps_at }
 import ../core/drift { Drift }
-import ../core/inputs { Calibration, Exposure, Options }
+import ../core/inputs { Calibration, Options, Stack }
 import ../core/marks { Mark }
 import ../core/quality { flag_jump, flag_saturated, has }
 import ../core/usable { ends_rise, has_saturated }
@@ -11,7 +11,7 @@ import ./levels { curve_of, rises_of }
 import ./offsets { channel_at, offsets_of }
 
 pub spec fn mark_at(
-  exposure: Exposure,
+  stack: Stack,
   calibration: Calibration,
   options: Options,
   drift: Drift,
@@ -21,16 +21,16 @@ pub spec fn mark_at(
 ) -> Mark {
   opaque
 
-  pixel = y * exposure.layout.width + x
-  offsets = offsets_of(drift.steps, channel_at(exposure.layout, x), y, exposure.frames)
-  listed = jumps_at(drift.references, exposure.layout, x, y)
-  kept = kept_of(exposure, calibration, options, pixel, offsets, listed)
-  mark_of(exposure, calibration, pixel, kept, listed, frame)
+  pixel = y * stack.layout.width + x
+  offsets = offsets_of(drift.steps, channel_at(stack.layout, x), y, stack.frames)
+  listed = jumps_at(drift.references, stack.layout, x, y)
+  kept = kept_of(stack, calibration, options, pixel, offsets, listed)
+  mark_of(stack, calibration, pixel, kept, listed, frame)
 }
 
 // `listed` has a border pixel's jumps. A lit pixel's are the rises that it had, and didn't keep.
 pub spec fn mark_of(
-  exposure: Exposure,
+  stack: Stack,
   calibration: Calibration,
   pixel: Int,
   kept: Kept,
@@ -42,20 +42,20 @@ pub spec fn mark_of(
   was_cut = if listed is some(jumps) {
     is_listed(jumps, frame)
   } else {
-    ends_rise(exposure, calibration, pixel, frame)
+    ends_rise(stack, calibration, pixel, frame)
       and kept.rises.get(frame) is some(rise)
       and rise.is_nan()
   }
 
   Mark {
-    is_saturated: has_saturated(exposure, calibration, pixel, frame),
-    is_cut: was_cut and has(finding(exposure, calibration, pixel, kept).flags, flag_jump),
+    is_saturated: has_saturated(stack, calibration, pixel, frame),
+    is_cut: was_cut and has(finding(stack, calibration, pixel, kept).flags, flag_jump),
   }
 }
 
 // A pixel is given either flag exactly when one of its readings is.
 pub proof fn marks_agree_with_flags(
-  exposure: Exposure,
+  stack: Stack,
   calibration: Calibration,
   options: Options,
   drift: Drift,
@@ -63,39 +63,36 @@ pub proof fn marks_agree_with_flags(
   y: Size,
   given: u32,
 ) {
-  require exposure.is_valid(),
-    drift.covers(exposure),
-    x < exposure.layout.width,
-    y < exposure.layout.height
+  require stack.is_valid(), drift.covers(stack), x < stack.layout.width, y < stack.layout.height
 
-  spec flags = answer_at(exposure, calibration, options, drift, x, y, given).flags
+  spec flags = answer_at(stack, calibration, options, drift, x, y, given).flags
 
   claim has(flags, flag_saturated)
-    == (has(given, flag_saturated) or any frame in 0..exposure.frames {
-      mark_at(exposure, calibration, options, drift, x, y, frame).is_saturated
+    == (has(given, flag_saturated) or any frame in 0..stack.frames {
+      mark_at(stack, calibration, options, drift, x, y, frame).is_saturated
     })
 
   claim has(flags, flag_jump)
-    == (has(given, flag_jump) or any frame in 0..exposure.frames {
-      mark_at(exposure, calibration, options, drift, x, y, frame).is_cut
+    == (has(given, flag_jump) or any frame in 0..stack.frames {
+      mark_at(stack, calibration, options, drift, x, y, frame).is_cut
     })
 
-  pixel = y * exposure.layout.width + x
-  offsets = offsets_of(drift.steps, channel_at(exposure.layout, x), y, exposure.frames)
-  listed = jumps_at(drift.references, exposure.layout, x, y)
-  kept = kept_of(exposure, calibration, options, pixel, offsets, listed)
-  prove every frame in 0..exposure.frames {
-    mark_at(exposure, calibration, options, drift, x, y, frame)
-      == mark_of(exposure, calibration, pixel, kept, listed, frame)
+  pixel = y * stack.layout.width + x
+  offsets = offsets_of(drift.steps, channel_at(stack.layout, x), y, stack.frames)
+  listed = jumps_at(drift.references, stack.layout, x, y)
+  kept = kept_of(stack, calibration, options, pixel, offsets, listed)
+  prove every frame in 0..stack.frames {
+    mark_at(stack, calibration, options, drift, x, y, frame)
+      == mark_of(stack, calibration, pixel, kept, listed, frame)
   }
 
-  found = finding(exposure, calibration, pixel, kept)
+  found = finding(stack, calibration, pixel, kept)
   prove has(flags, flag_jump) == (has(given, flag_jump) or has(found.flags, flag_jump))
-  jump_is_marked(exposure, calibration, options, pixel, offsets, listed)
+  jump_is_marked(stack, calibration, options, pixel, offsets, listed)
 }
 
 proof fn jump_is_marked(
-  exposure: Exposure,
+  stack: Stack,
   calibration: Calibration,
   options: Options,
   pixel: Int,
@@ -103,26 +100,26 @@ proof fn jump_is_marked(
   listed: List<Size>?,
 ) {
   require if listed is some(jumps) {
-    every frame in jumps { frame < exposure.frames }
+    every frame in jumps { frame < stack.frames }
   }
 
-  spec kept = kept_of(exposure, calibration, options, pixel, offsets, listed)
-  spec is_flagged = has(finding(exposure, calibration, pixel, kept).flags, flag_jump)
+  spec kept = kept_of(stack, calibration, options, pixel, offsets, listed)
+  spec is_flagged = has(finding(stack, calibration, pixel, kept).flags, flag_jump)
 
-  claim is_flagged == any frame in 0..exposure.frames {
-    mark_of(exposure, calibration, pixel, kept, listed, frame).is_cut
+  claim is_flagged == any frame in 0..stack.frames {
+    mark_of(stack, calibration, pixel, kept, listed, frame).is_cut
   }
 
   if not is_flagged { return }
 
   if listed is some(jumps) {
-    prove mark_of(exposure, calibration, pixel, kept, listed, jumps[0]).is_cut
+    prove mark_of(stack, calibration, pixel, kept, listed, jumps[0]).is_cut
   } else {
-    rises = rises_of(exposure, calibration, curve_of(calibration, pixel), offsets, pixel)
+    rises = rises_of(stack, calibration, curve_of(calibration, pixel), offsets, pixel)
     prove every frame, rise in rises {
       rise.is_nan()
         or not kept.rises[frame].is_nan()
-        or mark_of(exposure, calibration, pixel, kept, listed, frame).is_cut
+        or mark_of(stack, calibration, pixel, kept, listed, frame).is_cut
     }
   }
 }

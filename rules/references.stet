@@ -3,7 +3,7 @@
 
 import ../core/block { PixelNoise }
 import ../core/border { lit_width }
-import ../core/inputs { Calibration, Exposure }
+import ../core/inputs { Calibration, Stack }
 import ../core/step { Step }
 import ../core/usable { ends_rise }
 import ./answer { is_listed, without_frames }
@@ -22,29 +22,23 @@ pub spec data Search {
 
 pub spec fn Search.noise(
   self,
-  exposure: Exposure,
+  stack: Stack,
   calibration: Calibration,
   x: Int,
   y: Int,
 ) -> PixelNoise {
-  at = if x < exposure.layout.border.left { x } else { x - lit_width(exposure.layout, y) }
+  at = if x < stack.layout.border.left { x } else { x - lit_width(stack.layout, y) }
   border_noise(
     calibration,
-    y * exposure.layout.width + x,
+    y * stack.layout.width + x,
     @shown_noise?.get(y)?.get(at) else @usual_noise,
   )
 }
 
-pub spec fn Search.rises(
-  self,
-  exposure: Exposure,
-  calibration: Calibration,
-  x: Int,
-  y: Int,
-) -> [F64] {
-  pixel = y * exposure.layout.width + x
-  offsets = offsets_of(@estimate, channel_at(exposure.layout, x), y, exposure.frames)
-  rises_of(exposure, calibration, curve_of(calibration, pixel).known_part(), offsets, pixel)
+pub spec fn Search.rises(self, stack: Stack, calibration: Calibration, x: Int, y: Int) -> [F64] {
+  pixel = y * stack.layout.width + x
+  offsets = offsets_of(@estimate, channel_at(stack.layout, x), y, stack.frames)
+  rises_of(stack, calibration, curve_of(calibration, pixel).known_part(), offsets, pixel)
 }
 
 pub spec fn border_noise(calibration: Calibration, pixel: Int, stand_in: F64) -> PixelNoise {
@@ -59,7 +53,7 @@ pub spec fn border_noise(calibration: Calibration, pixel: Int, stand_in: F64) ->
 // Whether `jumps` has exactly the frames whose rises are usable, and are erased by this search.
 pub spec fn Search.finds(
   self,
-  exposure: Exposure,
+  stack: Stack,
   calibration: Calibration,
   x: Int,
   y: Int,
@@ -67,13 +61,13 @@ pub spec fn Search.finds(
 ) -> Bool {
   opaque
 
-  pixel = y * exposure.layout.width + x
-  noise = @noise(exposure, calibration, x, y)
-  (rises, lengths) = (@rises(exposure, calibration, x, y), lengths_of(exposure, pixel))
+  pixel = y * stack.layout.width + x
+  noise = @noise(stack, calibration, x, y)
+  (rises, lengths) = (@rises(stack, calibration, x, y), lengths_of(stack, pixel))
   every frame, rise in without_jumps(rises, lengths, noise, @threshold) {
     is_listed(jumps, frame)
       == (has_jump(rises, lengths, noise, @threshold)
-        and ends_rise(exposure, calibration, pixel, frame)
+        and ends_rise(stack, calibration, pixel, frame)
         and rise.is_nan())
   }
 }
@@ -81,23 +75,23 @@ pub spec fn Search.finds(
 // With the estimate of the drift taken off, there's no jump in the rises that a border pixel keeps.
 pub proof fn kept_rises_have_no_jump(
   search: Search,
-  exposure: Exposure,
+  stack: Stack,
   calibration: Calibration,
   x: Int,
   y: Int,
   jumps: [Size],
 ) {
-  require search.finds(exposure, calibration, x, y, jumps)
+  require search.finds(stack, calibration, x, y, jumps)
   claim not has_jump(
-    without_frames(search.rises(exposure, calibration, x, y), jumps),
-    lengths_of(exposure, y * exposure.layout.width + x),
-    search.noise(exposure, calibration, x, y),
+    without_frames(search.rises(stack, calibration, x, y), jumps),
+    lengths_of(stack, y * stack.layout.width + x),
+    search.noise(stack, calibration, x, y),
     search.threshold,
   )
 
-  rises = search.rises(exposure, calibration, x, y)
-  lengths = lengths_of(exposure, y * exposure.layout.width + x)
-  noise = search.noise(exposure, calibration, x, y)
+  rises = search.rises(stack, calibration, x, y)
+  lengths = lengths_of(stack, y * stack.layout.width + x)
+  noise = search.noise(stack, calibration, x, y)
   prove identical(
     without_frames(rises, jumps),
     without_jumps(rises, lengths, noise, search.threshold),

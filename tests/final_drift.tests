@@ -11,7 +11,7 @@ import ./random_scenes { Layout, random_scene, usual_frame }
 import ./scene { Scene }
 
 fn final_drift(scene: Scene) -> Drift {
-  measure_drift(scene.exposure(), scene.calibration(), scene.options, scene.flags)
+  measure_drift(scene.stack(), scene.calibration(), scene.options, scene.flags)
 }
 
 fn step_at(scene: Scene, drift: Drift, pixel: Int, frame: Int) -> F64 {
@@ -25,7 +25,7 @@ fn step_at(scene: Scene, drift: Drift, pixel: Int, frame: Int) -> F64 {
 fn furthest_kept(scene: Scene, drift: Drift, reference: Reference) -> F64 {
   var rises = List<F64>(), total = 0.0
   for frame in 1..scene.frames {
-    raw = reference.rise(scene.exposure(), frame - 1, frame) else continue
+    raw = reference.rise(scene.stack(), frame - 1, frame) else continue
     rise = raw - step_at(scene, drift, reference.pixel, frame)
     rises.push(rise)
     total += rise
@@ -87,9 +87,9 @@ test "however many hits there are, a kept rise is only as far over as the estima
   scene.gain.fill(0.0)
 
   drift = final_drift(scene)
-  (exposure, calibration) = (scene.exposure(), scene.calibration())
-  given = ReadNoise.given(exposure.layout, calibration, scene.flags)
-  estimate = estimate_drift(exposure, calibration, scene.options, scene.flags, given)
+  (stack, calibration) = (scene.stack(), scene.calibration())
+  given = ReadNoise.given(stack.layout, calibration, scene.flags)
+  estimate = estimate_drift(stack, calibration, scene.options, scene.flags, given)
   for row in drift.references {
     for reference in row.filter(reference => scene.read_noise[reference.pixel] > 0.0) {
       pixel = reference.pixel

@@ -1,6 +1,6 @@
 // A made-up detector and exposure, which owns its arrays so that a test can edit them.
 
-import ../core/inputs { Calibration, Exposure, Options }
+import ../core/inputs { Calibration, Options, Stack }
 import ../core/layout { Border, Layout }
 import ../ramps
 
@@ -87,7 +87,7 @@ pub fn Scene.is_lit(self, x: Int, y: Int) -> Bool {
   @border.left <= x < @width - @border.right and @border.top <= y < @height - @border.bottom
 }
 
-fn Scene.as_passed(self) -> ramps.Exposure {
+fn Scene.exposure(self) -> ramps.Exposure {
   ramps.Exposure {
     width: @width,
     height: @height,
@@ -99,8 +99,8 @@ fn Scene.as_passed(self) -> ramps.Exposure {
   }
 }
 
-pub fn Scene.exposure(self) -> Exposure {
-  Exposure {
+pub fn Scene.stack(self) -> Stack {
+  Stack {
     layout: Layout { width: @width, height: @height, border: @border, channels: @channels },
     frames: @frames,
     frame_seconds: @frame_seconds,
@@ -123,7 +123,7 @@ pub fn Scene.calibration(self) -> Calibration {
 pub fn Scene.fit_into(self, edit images: Images) {
   if not @lost_frames.is_empty() or not images.reading_flags.is_empty() {
     ramps.fit_readings(
-      @as_passed(),
+      @exposure(),
       @calibration(),
       @options,
       @lost_frames,
@@ -136,7 +136,7 @@ pub fn Scene.fit_into(self, edit images: Images) {
   }
 
   ramps.fit(
-    @as_passed(),
+    @exposure(),
     @calibration(),
     @options,
     edit images.slope,
@@ -147,7 +147,7 @@ pub fn Scene.fit_into(self, edit images: Images) {
 
 pub fn Scene.fit_with_fullness_into(self, edit images: Images, edit fullness: [F32]) {
   ramps.fit_with_fullness(
-    @as_passed(),
+    @exposure(),
     @calibration(),
     @options,
     @lost_frames,
