@@ -5,7 +5,7 @@ part proofs/two_calls
 
 import ./core/border {
   Reference, References, are_counted, column_of, covers, find_references, have_same_rises,
-  is_ruled_out, is_unseen, jumps_at, lit_width, rises_at,
+  is_pixel_ruled_out, is_unseen, jumps_at, lit_width, rises_at,
 }
 import ./core/border_jumps { lists_jumps, search }
 import ./core/drift { Drift, estimate_drift, mean_drift, measure_drift }
@@ -16,7 +16,8 @@ import ./core/quality { flag_drift_unmeasured, has }
 import ./core/read_noise { ReadNoise, same_noise }
 import ./core/step
 import ./core/usable {
-  ends_rise, has_saturated, has_usable_pair, is_usable, last_present, rules_out, saturates, skips,
+  ends_rise, has_saturated, has_usable_pair, is_reading_ruled_out, is_usable, last_present,
+  saturates, skips,
 }
 import ./ramps
 import ./rules/answer { answer_at, finding, is_listed, kept_of }
@@ -42,7 +43,9 @@ pub spec fn have_same_gaps(a: Stack, b: Stack) -> Bool {
 }
 
 pub spec fn have_same_gaps_at(a: Stack, b: Stack, pixel: Int) -> Bool {
-  every frame in 0..a.frames { rules_out(a, pixel, frame) == rules_out(b, pixel, frame) }
+  every frame in 0..a.frames {
+    is_reading_ruled_out(a, pixel, frame) == is_reading_ruled_out(b, pixel, frame)
+  }
 }
 
 // Whether a pixel has the same gaps and usable readings in both, and so first saturates in the same
@@ -63,7 +66,7 @@ pub spec fn borders_agree(a: Stack, b: Stack, calibration: Calibration, flags: [
   every y in 0..a.layout.height {
     every x in 0..a.layout.width {
       a.layout.is_lit(x, y)
-        or is_ruled_out(flags, y * a.layout.width + x)
+        or is_pixel_ruled_out(flags, y * a.layout.width + x)
         or agree_at(a, b, calibration, y * a.layout.width + x)
     }
   }
@@ -172,7 +175,8 @@ pub proof fn ruled_out_readings_are_ignored(
 // Whether a pixel reads the same in both, wherever it isn't ruled out.
 pub spec fn reads_alike(a: Stack, b: Stack, pixel: Int) -> Bool {
   every frame in 0..a.frames {
-    rules_out(a, pixel, frame) or reading_of(a, pixel, frame) == reading_of(b, pixel, frame)
+    is_reading_ruled_out(a, pixel, frame)
+      or reading_of(a, pixel, frame) == reading_of(b, pixel, frame)
   }
 }
 
@@ -317,7 +321,7 @@ pub spec fn shows_drift(
 ) -> Bool {
   jumps_at(references, stack.layout, x, y) is some(jumps)
     and not is_listed(jumps, frame)
-    and not is_ruled_out(flags, y * stack.layout.width + x)
+    and not is_pixel_ruled_out(flags, y * stack.layout.width + x)
     and is_usable(stack, calibration, y * stack.layout.width + x, earlier)
     and is_usable(stack, calibration, y * stack.layout.width + x, frame)
 }

@@ -51,8 +51,8 @@ pub inline fn noise_for_border_search(
 
   claim every lane in 0..span.size {
     pixel = span.first + lane
-    stand_in = read_noise.shown?.get(y)?.get(at + lane) else read_noise.usual
-    identical(result.of_lane(lane), border_noise(calibration, pixel, stand_in))
+    fallback_noise = read_noise.shown?.get(y)?.get(at + lane) else read_noise.usual
+    identical(result.of_lane(lane), border_noise(calibration, pixel, fallback_noise))
   }
 
   gain = widen(span.load(calibration.gain))

@@ -8,7 +8,7 @@ import ./gaps { is_present }
 import ./inputs { Calibration, Stack }
 import ./layout { Layout }
 import ./quality { flag_do_not_use, has }
-import ./usable { ends_at, is_saturated, rules_out }
+import ./usable { ends_at, is_reading_ruled_out, is_saturated }
 
 // A border pixel, with the frame of its first saturated reading, or the number of frames if it has
 // none, and the frames whose rises were cut from it as jumps.
@@ -49,10 +49,14 @@ pub spec fn Reference.is_counted(
   calibration: Calibration,
   flags: [u32],
 ) -> Bool {
-  if is_ruled_out(flags, @pixel) { @end == 0 } else { ends_at(stack, calibration, @pixel, @end) }
+  if is_pixel_ruled_out(flags, @pixel) {
+    @end == 0
+  } else {
+    ends_at(stack, calibration, @pixel, @end)
+  }
 }
 
-pub spec fn is_ruled_out(flags: [u32], pixel: Int) -> Bool {
+pub spec fn is_pixel_ruled_out(flags: [u32], pixel: Int) -> Bool {
   0 <= pixel < flags.size and has(flags[pixel], flag_do_not_use)
 }
 
@@ -135,8 +139,8 @@ pub fn Reference.rise(self, stack: Stack, earlier: Size, frame: Size) -> F64? {
   proved require stack.is_valid() and @is_in(stack) and earlier < frame
   claim (result is not none)
     == (frame < @end
-      and not rules_out(stack, @pixel, earlier)
-      and not rules_out(stack, @pixel, frame)
+      and not is_reading_ruled_out(stack, @pixel, earlier)
+      and not is_reading_ruled_out(stack, @pixel, frame)
       and not @jumps.has(frame))
   claim if result is some(rise) {
     identical(rise, F64(reading_of(stack, @pixel, frame)) - F64(reading_of(stack, @pixel, earlier)))

@@ -173,7 +173,7 @@ pub fn Drift.offsets_into(self, edit offsets: [F64], channel: Size, y: Size) -> 
   var is_measured = true
   for before, step in @steps {
     offsets[before + 1] = offsets[before]
-      + (step.channels[channel] else step.stand_in)
+      + (step.channels[channel] else step.fallback_drift)
       + (step.rows[y] else 0.0)
       + step.tilt * F64(y)
     if step.channels[channel] is none or step.rows[y] is none { is_measured = false }

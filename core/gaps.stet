@@ -4,7 +4,7 @@ import ../rules/levels { frames_since, length_of, lengths_of }
 import ./block { Numbers, Span, blank, lanes, ramp_of }
 import ./inputs { Stack }
 import ./quality { flag_do_not_use }
-import ./usable { is_first_pair, is_whole, rules_out, skips }
+import ./usable { is_first_pair, is_reading_ruled_out, is_whole, skips }
 
 // A block's gaps. `lengths` has how many frames each rise took, and is blank in a gap. It's only
 // read if there are any. `first_pairs` has the frame where each pixel first has a second reading in
@@ -83,10 +83,11 @@ simd fn measure_into(edit lengths: [Numbers], stack: Stack, span: Span) -> (Bool
       (pixel, first) = (span.first + lane, first_pairs[lane])
       1 <= first <= frame + 1
         and every earlier in 1..first {
-          rules_out(stack, pixel, earlier - 1) or rules_out(stack, pixel, earlier)
+          is_reading_ruled_out(stack, pixel, earlier - 1)
+            or is_reading_ruled_out(stack, pixel, earlier)
         }
-        and (first > frame or not rules_out(stack, pixel, first - 1))
-        and (first >= frame or not rules_out(stack, pixel, first))
+        and (first > frame or not is_reading_ruled_out(stack, pixel, first - 1))
+        and (first >= frame or not is_reading_ruled_out(stack, pixel, first))
     }
 
     present = present_in(stack, span, frame)
@@ -107,7 +108,9 @@ simd fn measure_into(edit lengths: [Numbers], stack: Stack, span: Span) -> (Bool
 pub inline fn present_in(stack: Stack, span: Span, frame: Size) -> [Bool; lanes] {
   proved require stack.is_valid() and frame < stack.frames
   proved require span.first + span.size <= stack.area()
-  claim every lane in 0..span.size { result[lane] != rules_out(stack, span.first + lane, frame) }
+  claim every lane in 0..span.size {
+    result[lane] != is_reading_ruled_out(stack, span.first + lane, frame)
+  }
 
   if is_lost(stack, frame) { return [false; lanes] }
 
@@ -121,7 +124,7 @@ pub inline fn present_in(stack: Stack, span: Span, frame: Size) -> [Bool; lanes]
 
 pub inline fn is_present(stack: Stack, pixel: Size, frame: Size) -> Bool {
   proved require stack.is_valid() and pixel < stack.area() and frame < stack.frames
-  claim result != rules_out(stack, pixel, frame)
+  claim result != is_reading_ruled_out(stack, pixel, frame)
 
   not is_lost(stack, frame)
     and (stack.reading_flags.is_empty() or allows(flags_of(stack, frame)[pixel]))

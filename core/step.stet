@@ -16,9 +16,9 @@ import ./tilts
 
 // How far each channel and each row drifted since the frame before. It's zero if the detector has
 // no border to show any channel's, or any row's, and otherwise none where a pool has no usable
-// rise. `stand_in` is taken off a channel that has none. Every row, measured or not, also drifted
-// by `tilt` for each row that's above it.
-pub data Step { channels: List<F64?>, rows: List<F64?>, stand_in: F64, tilt: F64 }
+// rise. `fallback_drift` is taken off a channel that has none. Every row, measured or not, also
+// drifted by `tilt` for each row that's above it.
+pub data Step { channels: List<F64?>, rows: List<F64?>, fallback_drift: F64, tilt: F64 }
 
 // The step of a frame that has no drift to measure.
 pub fn Step.still(layout: Layout) -> Step {
@@ -28,7 +28,7 @@ pub fn Step.still(layout: Layout) -> Step {
   Step {
     channels: List<F64?>.filled(layout.channels, 0.0),
     rows: List<F64?>.filled(layout.height, 0.0),
-    stand_in: 0.0,
+    fallback_drift: 0.0,
     tilt: 0.0,
   }
 }
@@ -62,8 +62,8 @@ pub fn Step.measure(
 
   channels = channel_steps(layout, options, samples, pass)
   rows = row_steps(layout, options, samples, channels, pass.rows, 0, layout.height)
-  stand_in = if layout.is_stripe() { mean_of_known(channels) } else { 0.0 }
-  Step { channels, rows, stand_in, tilt }
+  fallback_drift = if layout.is_stripe() { mean_of_known(channels) } else { 0.0 }
+  Step { channels, rows, fallback_drift, tilt }
 }
 
 fn mean_of_known(steps: [F64?]) -> F64 {

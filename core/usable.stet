@@ -4,7 +4,7 @@ import ./inputs { Calibration, Stack }
 import ./quality { flag_do_not_use, has }
 
 // Whether the caller ruled a reading out, by either means.
-pub spec fn rules_out(stack: Stack, pixel: Int, frame: Int) -> Bool {
+pub spec fn is_reading_ruled_out(stack: Stack, pixel: Int, frame: Int) -> Bool {
   stack.lost_frames.get(frame) == true
     or (stack.reading_flags.get(frame * (stack.layout.width * stack.layout.height) + pixel)
         is some(flags)
@@ -13,16 +13,18 @@ pub spec fn rules_out(stack: Stack, pixel: Int, frame: Int) -> Bool {
 
 // Whether none of a pixel's readings is ruled out.
 pub spec fn is_whole(stack: Stack, pixel: Int) -> Bool {
-  every frame in 0..stack.frames { not rules_out(stack, pixel, frame) }
+  every frame in 0..stack.frames { not is_reading_ruled_out(stack, pixel, frame) }
 }
 
 // Whether all of a frame's readings are ruled out.
 pub spec fn skips(stack: Stack, frame: Int) -> Bool {
-  every pixel in 0..stack.layout.width * stack.layout.height { rules_out(stack, pixel, frame) }
+  every pixel in 0..stack.layout.width * stack.layout.height {
+    is_reading_ruled_out(stack, pixel, frame)
+  }
 }
 
 pub spec fn is_saturated(stack: Stack, calibration: Calibration, pixel: Int, frame: Int) -> Bool {
-  not rules_out(stack, pixel, frame)
+  not is_reading_ruled_out(stack, pixel, frame)
     and stack.readings.get(frame * (stack.layout.width * stack.layout.height) + pixel)
       is some(reading)
     and calibration.saturation.get(pixel) is some(level)
@@ -41,7 +43,7 @@ pub spec fn has_saturated(stack: Stack, calibration: Calibration, pixel: Int, fr
 // A reading is usable if it isn't ruled out, and comes before the pixel's first saturated one.
 pub spec fn is_usable(stack: Stack, calibration: Calibration, pixel: Int, frame: Int) -> Bool {
   0 <= frame < stack.frames
-    and not rules_out(stack, pixel, frame)
+    and not is_reading_ruled_out(stack, pixel, frame)
     and every earlier in 0..frame + 1 { not is_saturated(stack, calibration, pixel, earlier) }
 }
 
@@ -63,19 +65,20 @@ pub spec fn has_usable_pair(stack: Stack, calibration: Calibration, pixel: Int) 
 pub spec fn is_first_pair(stack: Stack, pixel: Int, frame: Int) -> Bool {
   frame >= 1
     and every earlier in 1..frame {
-      rules_out(stack, pixel, earlier - 1) or rules_out(stack, pixel, earlier)
+      is_reading_ruled_out(stack, pixel, earlier - 1) or is_reading_ruled_out(stack, pixel, earlier)
     }
     and (frame >= stack.frames
-      or not (rules_out(stack, pixel, frame - 1) or rules_out(stack, pixel, frame)))
+      or not (is_reading_ruled_out(stack, pixel, frame - 1)
+        or is_reading_ruled_out(stack, pixel, frame)))
 }
 
 // The frame of a pixel's last reading before this frame that isn't ruled out, or -1 if it has none.
 pub spec fn last_present(stack: Stack, pixel: Int, frame: Int) -> Int {
-  claim result == -1 or (0 <= result < frame and not rules_out(stack, pixel, result))
-  claim every later in result + 1..frame { rules_out(stack, pixel, later) }
+  claim result == -1 or (0 <= result < frame and not is_reading_ruled_out(stack, pixel, result))
+  claim every later in result + 1..frame { is_reading_ruled_out(stack, pixel, later) }
 
   if frame <= 0 { return -1 }
-  if not rules_out(stack, pixel, frame - 1) { return frame - 1 }
+  if not is_reading_ruled_out(stack, pixel, frame - 1) { return frame - 1 }
   last_present(stack, pixel, frame - 1)
 }
 

@@ -110,7 +110,7 @@ proof fn same_after_search(
     every at, reference in row { have_same_rises(a, b, reference, second[y][at]) }
   } by {
     border_pixel_agrees(a, b, calibration, flags, column_of(a.layout, y, at), y)
-    if not is_ruled_out(flags, reference.pixel) {
+    if not is_pixel_ruled_out(flags, reference.pixel) {
       same_jumps(
         a,
         b,
@@ -139,7 +139,7 @@ proof fn border_pixel_agrees(
     0 <= x < a.layout.width,
     0 <= y < a.layout.height,
     not a.layout.is_lit(x, y)
-  claim is_ruled_out(flags, y * a.layout.width + x)
+  claim is_pixel_ruled_out(flags, y * a.layout.width + x)
     or agree_at(a, b, calibration, y * a.layout.width + x)
 }
 
@@ -157,7 +157,7 @@ proof fn same_rise(
 ) {
   require are_alike(a, b), first.is_in(a), second.is_in(b), first.pixel == second.pixel
   require first.is_counted(a, calibration, flags), second.is_counted(b, calibration, flags)
-  require is_ruled_out(flags, first.pixel)
+  require is_pixel_ruled_out(flags, first.pixel)
     or (agree_at(a, b, calibration, first.pixel)
       and list_same_frames(first.jumps, second.jumps, a.frames))
   claim have_same_rises(a, b, first, second)

@@ -1,24 +1,24 @@
 // How full one pixel got, as terms for claims. None of this is built.
 
 import ../core/inputs { Calibration, Stack }
-import ../core/usable { rules_out, saturates }
+import ../core/usable { is_reading_ruled_out, saturates }
 import ./levels { item, reading_of }
 
 // A pixel's highest reading before frame `end` that isn't ruled out, or -1 if it has none.
 pub spec fn peak_before(stack: Stack, pixel: Int, end: Int) -> Int {
   claim -1 <= result <= 65_535
   claim every frame in 0..end {
-    rules_out(stack, pixel, frame) or reading_of(stack, pixel, frame) <= result
+    is_reading_ruled_out(stack, pixel, frame) or reading_of(stack, pixel, frame) <= result
   }
 
   claim result == -1 or any frame in 0..end {
-    not rules_out(stack, pixel, frame) and reading_of(stack, pixel, frame) == result
+    not is_reading_ruled_out(stack, pixel, frame) and reading_of(stack, pixel, frame) == result
   }
 
   if end <= 0 { return -1 }
 
   earlier = peak_before(stack, pixel, end - 1)
-  if rules_out(stack, pixel, end - 1) { return earlier }
+  if is_reading_ruled_out(stack, pixel, end - 1) { return earlier }
   max(earlier, Int(reading_of(stack, pixel, end - 1)))
 }
 
@@ -54,7 +54,7 @@ pub proof fn half_full_pixel_shows(
   spec bias = well_of(calibration, pixel).0
   spec saturation = well_of(calibration, pixel).1
 
-  require frame < stack.frames, not rules_out(stack, pixel, frame)
+  require frame < stack.frames, not is_reading_ruled_out(stack, pixel, frame)
   require -65_535.0 <= bias <= saturation - 1.0
   require F64(reading_of(stack, pixel, frame)) >= (bias + saturation) / 2.0
 

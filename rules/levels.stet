@@ -2,7 +2,7 @@
 
 import ../core/block { blank }
 import ../core/inputs { Calibration, Stack }
-import ../core/usable { ends_rise, last_present, rules_out }
+import ../core/usable { ends_rise, is_reading_ruled_out, last_present }
 
 pub spec fn item(image: [F32], at: Int) -> F64 { F64(image.get(at) else F32.nan()) }
 
@@ -91,7 +91,7 @@ pub spec fn lengths_of(stack: Stack, pixel: Int) -> [F64] {
 
 pub spec fn length_of(stack: Stack, pixel: Int, frame: Int) -> F64 {
   if frame == 0 { return 1.0 }
-  if rules_out(stack, pixel, frame) { blank } else { frames_since(stack, pixel, frame) }
+  if is_reading_ruled_out(stack, pixel, frame) { blank } else { frames_since(stack, pixel, frame) }
 }
 
 // How many frames ago the pixel last had a reading that isn't ruled out. It's blank if it had none.
@@ -99,5 +99,9 @@ pub spec fn frames_since(stack: Stack, pixel: Int, frame: Int) -> F64 {
   claim result.is_nan() == (last_present(stack, pixel, frame) < 0)
 
   if frame <= 0 { return blank }
-  if rules_out(stack, pixel, frame - 1) { frames_since(stack, pixel, frame - 1) + 1.0 } else { 1.0 }
+  if is_reading_ruled_out(stack, pixel, frame - 1) {
+    frames_since(stack, pixel, frame - 1) + 1.0
+  } else {
+    1.0
+  }
 }

@@ -15,12 +15,12 @@ spec fn tilt_at(step: Step, y: Int) -> F64 {
   if 0 <= y < step.rows.size { step.tilt * F64(y) } else { 0.0 }
 }
 
-// The drift from the first frame to this one. A channel that wasn't measured takes the stand-in.
+// The drift from the first frame to this one. A channel that wasn't measured takes the fallback.
 pub spec fn offset(steps: [Step], channel: Int, y: Int, frame: Int) -> F64 {
   if not (1 <= frame <= steps.size) { return 0.0 }
 
   offset(steps, channel, y, frame - 1)
-    + (measured(steps[frame - 1].channels, channel) else steps[frame - 1].stand_in)
+    + (measured(steps[frame - 1].channels, channel) else steps[frame - 1].fallback_drift)
     + (measured(steps[frame - 1].rows, y) else 0.0)
     + tilt_at(steps[frame - 1], y)
 }

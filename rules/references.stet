@@ -41,9 +41,9 @@ pub spec fn Search.rises(self, stack: Stack, calibration: Calibration, x: Int, y
   rises_of(stack, calibration, curve_of(calibration, pixel).known_part(), offsets, pixel)
 }
 
-pub spec fn border_noise(calibration: Calibration, pixel: Int, stand_in: F64) -> PixelNoise {
+pub spec fn border_noise(calibration: Calibration, pixel: Int, fallback_noise: F64) -> PixelNoise {
   (gain, own) = (item(calibration.gain, pixel), item(calibration.read_noise, pixel))
-  read_noise = if 0.0 < own < F64.infinity() { own } else { stand_in }
+  read_noise = if 0.0 < own < F64.infinity() { own } else { fallback_noise }
   PixelNoise {
     read_variance: read_noise * read_noise,
     counts_per_electron: if 0.0 < gain < F64.infinity() { 1.0 / gain } else { 0.0 },

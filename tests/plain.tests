@@ -22,7 +22,7 @@ data Method {
 pub fn answers(scene: Scene) -> List<Answer> {
   pixels = scene.width * scene.height
   frames = List.filled_by(scene.frames, frame => frame).filter(frame => {
-    List.filled_by(pixels, pixel => is_ruled_out(scene, pixel, frame)).has(false)
+    List.filled_by(pixels, pixel => is_reading_ruled_out(scene, pixel, frame)).has(false)
   })
 
   usual_noise = usual_read_noise(scene)
@@ -236,7 +236,7 @@ fn corrected_rises(scene: Scene, steps: [Step], pixel: Int) -> (List<Rise>, Bool
   (rises, is_measured)
 }
 
-pub fn is_ruled_out(scene: Scene, pixel: Int, frame: Int) -> Bool {
+pub fn is_reading_ruled_out(scene: Scene, pixel: Int, frame: Int) -> Bool {
   (scene.lost_frames.get(frame) else false)
     or (scene.reading_flags.get(frame * scene.flags.size + pixel) else 0) % 2 == 1
 }
@@ -244,7 +244,7 @@ pub fn is_ruled_out(scene: Scene, pixel: Int, frame: Int) -> Bool {
 fn first_saturated(scene: Scene, pixel: Int) -> Int {
   for frame in 0..scene.frames {
     is_high = scene.readings[frame * scene.flags.size + pixel] >= scene.saturation[pixel]
-    if is_high and not is_ruled_out(scene, pixel, frame) { return frame }
+    if is_high and not is_reading_ruled_out(scene, pixel, frame) { return frame }
   }
 
   scene.frames
@@ -253,7 +253,7 @@ fn first_saturated(scene: Scene, pixel: Int) -> Int {
 fn usable_readings(scene: Scene, pixel: Int) -> List<F64?> {
   end = first_saturated(scene, pixel)
   List<F64?>.filled_by(scene.frames, frame => {
-    if frame >= end or is_ruled_out(scene, pixel, frame) { return none }
+    if frame >= end or is_reading_ruled_out(scene, pixel, frame) { return none }
     F64(scene.readings[frame * scene.flags.size + pixel])
   })
 }

@@ -61,7 +61,7 @@ test "only a pixel's own usable readings change its fullness" (seed: u64) {
     var has_saturated = false
     for frame in 0..scene.frames {
       at = frame * scene.flags.size + pixel
-      if not is_watched[pixel] or has_saturated or plain.is_ruled_out(scene, pixel, frame) {
+      if not is_watched[pixel] or has_saturated or plain.is_reading_ruled_out(scene, pixel, frame) {
         rewritten.readings[at] = u16.wrap(rng.next())
       } else if scene.readings[at] >= level {
         rewritten.readings[at] = u16(rng.between(level, 65_535))
