@@ -7,7 +7,7 @@ import ../core/border { Reference }
 import ../core/drift { Drift, estimate_drift, measure_drift }
 import ../core/layout { Border }
 import ../core/read_noise { ReadNoise }
-import ./random_scenes { Layout, random_scene, usual_frame }
+import ./drawing { FrameKind, random_scene, usual_frame }
 import ./scene { Scene }
 
 fn final_drift(scene: Scene) -> Drift {
@@ -80,7 +80,7 @@ test "however many hits there are, a kept rise is only as far over as the estima
   seed: u64,
 ) {
   set_time_limit(120s)
-  var scene = random_scene(each(Layout.all), seed)
+  var scene = random_scene(each(FrameKind.all), seed)
 
   // With no curve and no photon noise, a change in the drift moves a rise and not its limit.
   scene.nonlinearity = []

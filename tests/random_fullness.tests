@@ -2,20 +2,16 @@
 
 import random
 
+import ./checks { bits, expect_same_images }
+import ./drawing { FrameKind, random_scene, scene_with_gaps }
 import ./plain
-import ./random_ruled_out { expect_same_images, scene_with_gaps }
-import ./random_scenes { Layout, bits, random_scene }
 import ./scene { Scene }
 
 // Some of its pixels have any float at all for a bias, or a bias or a saturation level that's odd.
 fn drawn_scene(seed: u64) -> Scene {
   var rng = random.new(seed +% 1)
-  layout = Layout.all[rng.below(Layout.all.size)]
-  var scene = if rng.chance(0.7) {
-    scene_with_gaps(layout, seed)
-  } else {
-    random_scene(layout, seed)
-  }
+  kind = FrameKind.all[rng.below(FrameKind.all.size)]
+  var scene = if rng.chance(0.7) { scene_with_gaps(kind, seed) } else { random_scene(kind, seed) }
 
   if rng.chance(0.5) { scene.nonlinearity = [] }
 

@@ -3,46 +3,13 @@
 
 import random
 
-import ./random_scenes { Layout, bits, expect_plain_answers, random_scene }
-import ./scene { Images, Scene }
-
-pub fn scene_with_gaps(layout: Layout, seed: u64) -> Scene {
-  var scene = random_scene(layout, seed), rng = random.new(~seed)
-  if rng.chance(0.7) {
-    share = 0.6 * rng.float()
-    scene.lost_frames = List.filled_by(scene.frames, _ => rng.chance(share))
-  }
-
-  if rng.chance(0.2) { return scene }
-
-  strays = 0.5 * rng.float().powi(4)
-  scene.reading_flags = scene.readings.map(_ => {
-    (if rng.chance(0.2) { u8.wrap(rng.next()) & 0xfe } else { 0 })
-      | if rng.chance(strays) { 1 } else { 0 }
-  })
-
-  for lost in 0..scene.frames {
-    (first, end) = match rng.below(8) {
-      0 => (0, scene.height)
-      1 => (rng.between(0, scene.height), rng.between(0, scene.height))
-      else => continue
-    }
-
-    scene.rule_out(u16.wrap(rng.next()), (frame, _, y) => frame == lost and first <= y < end)
-  }
-
-  scene
-}
-
-pub fn expect_same_images(first: Images, second: Images) {
-  expect bits(first.slope) == bits(second.slope)
-  expect bits(first.uncertainty) == bits(second.uncertainty)
-  expect first.flags == second.flags
-}
+import ./checks { expect_plain_answers, expect_same_images }
+import ./drawing { FrameKind, random_scene, scene_with_gaps }
+import ./scene { Scene }
 
 test "across gaps, the fit and the reading flags agree with the plain version" (seed: u64) {
   set_time_limit(120s)
-  expect_plain_answers(scene_with_gaps(each(Layout.all), seed))
+  expect_plain_answers(scene_with_gaps(each(FrameKind.all), seed))
 }
 
 // One of this scene's pixels has rises of 72 and -111 that are equally far from its trend.
@@ -52,7 +19,7 @@ test "rounding doesn't decide which rise is blamed" {
 
 test "rewriting what's ruled out, or calling again, changes no bit that's written" (seed: u64) {
   set_time_limit(120s)
-  scene = scene_with_gaps(each(Layout.all), seed)
+  scene = scene_with_gaps(each(FrameKind.all), seed)
   var rewritten = copy scene, rng = random.new(seed)
   for at in 0..scene.readings.size {
     is_lost = scene.lost_frames.get(at / scene.flags.size) else false
@@ -73,12 +40,8 @@ test "rewriting what's ruled out, or calling again, changes no bit that's writte
 test "ruling out the first and last frames gives the images of a stack without them" (seed: u64) {
   set_time_limit(120s)
   var rng = random.new(seed)
-  layout = each(Layout.all)
-  var inner = if rng.chance(0.5) {
-    scene_with_gaps(layout, seed)
-  } else {
-    random_scene(layout, seed)
-  }
+  kind = each(FrameKind.all)
+  var inner = if rng.chance(0.5) { scene_with_gaps(kind, seed) } else { random_scene(kind, seed) }
 
   // Two frames have their own rule for drift.
   pixels = inner.flags.size
