@@ -1,25 +1,16 @@
 // Cosmic rays that strike the unlit border.
 
-import ../core/layout { Border }
+import ../core/layout { Border, Layout }
 import ../core/quality {
   flag_bad_calibration, flag_do_not_use, flag_drift_unmeasured, flag_jump, flag_unknown,
 }
-import ./scene { Images, Scene }
+import ./scene { Images, Scene, square }
 
-// A frame each second, in which lit pixels gain `light` and the border stays level.
-fn steady(width: Size, height: Size, frames: Size, border: Border, light: Int) -> Scene {
-  dark = Scene { ..Scene.new(width, height, frames, (_, _, _) => 1000), border, frame_seconds: 1.0 }
-  var scene = copy dark
-  scene.add((frame, x, y) => if dark.is_lit(x, y) { light * frame } else { 0 })
-  scene
-}
-
-fn square() -> Scene {
-  steady(48, 48, 10, Border { top: 4, bottom: 4, left: 4, right: 4 }, 5)
-}
+fn faint_square() -> Scene { Scene.steady(square, 10, 5, 1000) }
 
 fn one_row(side: Size) -> Scene {
-  steady(2 * side + 2, 1, 4, Border { left: side, right: side }, 100)
+  border = Border { left: side, right: side }
+  Scene.steady(Layout { width: 2 * side + 2, height: 1, border }, 4, 100, 1000)
 }
 
 fn shown(images: Images, pixel: Int) -> Text {
@@ -49,11 +40,17 @@ fn expect_harmless(
 }
 
 test "a hit on six rows of the left border leaves no stripe" {
-  expect_harmless(square(), each(150, 3000), 5, (x, y) => x < 4 and 20 <= y <= 25, "5.00 ± 1.23")
+  expect_harmless(
+    faint_square(),
+    each(150, 3000),
+    5,
+    (x, y) => x < 4 and 20 <= y <= 25,
+    "5.00 ± 1.23",
+  )
 }
 
 test "a hit on six rows of the left border leaves no stripe in an exposure of two frames" {
-  var scene = steady(48, 48, 2, Border { top: 4, bottom: 4, left: 4, right: 4 }, 100)
+  var scene = Scene.steady(square, 2, 100, 1000)
   scene.add((frame, x, y) => if frame == 1 and x < 4 and 20 <= y <= 25 { 3000 } else { 0 })
   images = scene.fit()
   for y in 4..44 {
@@ -70,13 +67,14 @@ test "a hit on one of a row's four border pixels is left out of its drift" {
 }
 
 test "a hit is left out of a channel's drift, in the frame where that's most sudden" {
-  var scene = Scene { ..steady(16, 4, 6, Border { top: 2 }, 100), channels: 2 }
+  layout = Layout { width: 16, height: 4, border: Border { top: 2 }, channels: 2 }
+  var scene = Scene.steady(layout, 6, 100, 1000)
   scene.add((frame, x, _) => if x < 8 { [0, 40, -30, 500, 480, 0][frame] } else { -20 * frame })
   expect_harmless(scene, 200, 3, (x, y) => x < 5 and y == 0, "100.00 ± 4.02")
 }
 
 test "a sudden drift of the whole frame isn't a jump" {
-  var scene = square()
+  var scene = faint_square()
   scene.add((frame, _, _) => if frame >= 5 { 500 } else { 0 })
   expect_harmless(scene, 0, 0, (_, _) => false, "5.00 ± 1.23")
 }
@@ -96,7 +94,8 @@ test "a border with no gain measures drift, without its far outliers" {
 
 test "a hit on just under half of a noisy pool doesn't get the rest flagged" {
   // The median is then at the top of the noise, and the last pixel is a jump's distance below it.
-  var scene = steady(11, 1, 10, Border { left: 9 }, 100)
+  var scene =
+    Scene.steady(Layout { width: 11, height: 1, border: Border { left: 9 } }, 10, 100, 1000)
   scene.add((frame, x, _) => if frame >= 5 {
     [900, 900, 900, 900, 40, 0, 0, 0, -40, 0, 0][x]
   } else {
@@ -127,7 +126,7 @@ test "a hit on most of a pool is taken for drift" {
 }
 
 test "a steep drift from row to row costs no row, even at the frame's edge" {
-  var scene = square()
+  var scene = faint_square()
   steepness = each(30, 40, 300)
   scene.add((frame, _, y) => if frame >= 5 { steepness * y } else { 0 })
   expect_harmless(scene, 0, 0, (_, _) => false, "5.00 ± 1.23")
@@ -135,8 +134,8 @@ test "a steep drift from row to row costs no row, even at the frame's edge" {
 
 // Three channels, in which the top of the frame suddenly drifts away from the bottom.
 fn torn() -> Scene {
-  var scene = steady(24, 10, 4, Border { top: 2, bottom: 2, left: 4, right: 4 }, 100)
-  scene.channels = 3
+  border = Border { top: 2, bottom: 2, left: 4, right: 4 }
+  var scene = Scene.steady(Layout { width: 24, height: 10, border, channels: 3 }, 4, 100, 1000)
   scene.options.row_smoothing = 0
   scene.add((frame, x, y) => if frame >= 2 {
     70 * (x / 8) + if y < 5 { 900 } else { 0 }
@@ -176,7 +175,8 @@ test "saturated or ruled-out top or bottom pixels don't turn the rows' drift int
 }
 
 test "in two frames, gaps don't make one channel follow the top rows and another the bottom" {
-  var scene = Scene { ..steady(24, 10, 2, Border { top: 2, bottom: 2 }, 100), channels: 2 }
+  layout = Layout { width: 24, height: 10, border: Border { top: 2, bottom: 2 }, channels: 2 }
+  var scene = Scene.steady(layout, 2, 100, 1000)
   scene.add((frame, _, y) => if y < 2 { 900 * frame } else { 0 })
   for pixel in [5, 9 * 24 + 17] { scene.flags[pixel] = flag_do_not_use }
   images = scene.fit()
@@ -201,7 +201,14 @@ test "a sudden drift of rows isn't a jump where a border pixel is ruled out" {
 }
 
 test "a sudden drift of the top rows isn't a jump where they have different side pixels" {
-  var scene = Scene { ..steady(24, 6, 8, Border { top: 2, left: 2, right: 1 }, 100), channels: 3 }
+  layout = Layout {
+    width: 24,
+    height: 6,
+    border: Border { top: 2, left: 2, right: 1 },
+    channels: 3,
+  }
+
+  var scene = Scene.steady(layout, 8, 100, 1000)
   scene.options.row_smoothing = 0
   scene.add((frame, _, y) => if frame >= 2 and y == 0 { 400 } else { 0 })
   for pixel in [22, 24] { scene.flags[pixel] = flag_do_not_use }
@@ -209,7 +216,7 @@ test "a sudden drift of the top rows isn't a jump where they have different side
 }
 
 test "a hit on half of the top rows' side pixels doesn't spoil the channels" {
-  var scene = Scene { ..square(), channels: 3 }
+  var scene = Scene { ..faint_square(), channels: 3 }
   scene.add((frame, x, y) => if frame >= 5 and x < 4 and y < 9 { 3000 } else { 0 })
   images = scene.fit()
   for y in 9..44 {
@@ -239,7 +246,7 @@ test "a hit on border pixels with no calibration doesn't reach the lit pixels, i
 }
 
 test "a border with no read noise doesn't borrow that of a row that's ruled out" {
-  var scene = square()
+  var scene = faint_square()
   for pixel in 0..scene.flags.size {
     if not scene.is_lit(pixel % 48, pixel / 48) { scene.read_noise[pixel] = 0.0 }
   }
@@ -257,8 +264,7 @@ test "a border with no read noise doesn't borrow that of a row that's ruled out"
 
 test "a sudden drift of rows isn't a jump where two opposite corners are lost" {
   // The bottom half steps away from the top, so there's no tilt to take off.
-  var scene = steady(128, 128, 10, Border { top: 4, bottom: 4, left: 4, right: 4 }, 100)
-  scene.channels = 4
+  var scene = Scene.steady(Layout { ..square, width: 128, height: 128, channels: 4 }, 10, 100, 1000)
   scene.options.row_smoothing = each(0, 5)
   scene.add((frame, _, y) => if frame >= 5 and y >= 64 { 1000 } else { 0 })
   for pixel in [127, 127 * 128] { scene.flags[pixel] = flag_do_not_use }

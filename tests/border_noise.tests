@@ -4,12 +4,12 @@ import random
 
 import ../core/layout { Border }
 import ../core/quality { flag_bad_calibration, flag_jump, flag_unknown }
-import ./scene { Scene }
+import ./scene { Scene, all_round }
 
 // A dark exposure whose lit pixels have a noise of 10. The border has 20, and is given as 0.
 fn noisy_border(seed: u64) -> Scene {
   var rng = random.new(seed), scene = Scene.new(128, 128, 100, (_, _, _) => 0)
-  scene.border = Border { top: 4, bottom: 4, left: 4, right: 4 }
+  scene.border = all_round
   scene.channels = 4
   scene.frame_seconds = 1.0
   for pixel in 0..128 * 128 {

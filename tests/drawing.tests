@@ -3,8 +3,22 @@
 
 import random
 
-import ../core/layout { Border }
-import ./scene { Scene }
+import ../core/layout { Border, Layout }
+import ./scene { Scene, all_round }
+
+// The counts that a lit pixel of `lit_scene` gains in each frame.
+pub const light = 100
+
+// What a test that knows the true slopes starts from, before it draws its own drift, noise or hits.
+// Frames are two seconds apart, so that a slope can't be mistaken for a rise.
+pub fn lit_scene(layout: Layout, frames: Size, start: Int = 5000) -> Scene {
+  Scene { ..Scene.steady(layout, frames, light, start), frame_seconds: 2.0 }
+}
+
+pub fn true_slope(scene: Scene, pixel: Int) -> F64 {
+  is_lit = scene.is_lit(pixel % scene.width, pixel / scene.width)
+  if is_lit { F64(light) / scene.frame_seconds } else { 0.0 }
+}
 
 // A frame of a few rows, whose pools are often tiny or empty.
 fn cramped_frame(edit rng: random.Rng) -> Scene {
@@ -25,7 +39,7 @@ pub fn usual_frame(edit rng: random.Rng) -> Scene {
   channels = rng.between(2, 4)
   (width, height) = (channels * rng.between(6, 48 / channels), rng.between(14, 26))
   scene = Scene.new(width, height, rng.between(3, 12), (_, _, _) => 0)
-  Scene { ..scene, channels, border: Border { top: 4, bottom: 4, left: 4, right: 4 } }
+  Scene { ..scene, channels, border: all_round }
 }
 
 // A side of the border may be wider than a block or a channel, or leave no pixel lit.

@@ -1,6 +1,6 @@
-import ../core/layout { Border }
+import ../core/layout { Border, Layout }
 import ../core/quality { flag_do_not_use, flag_drift_unmeasured, flag_jump }
-import ./scene { Images, Scene }
+import ./scene { Images, Scene, square }
 
 const width = 40
 const height = 12
@@ -9,11 +9,11 @@ fn is_lit(x: Int, y: Int) -> Bool { 2 <= x < width - 4 and 1 <= y < height - 2 }
 
 // Two channels, whose lit pixels gain 50 counts a second.
 fn drifting(drift: fn(Int, Int, Int) -> Int) -> Scene {
-  scene = Scene.new(width, height, 5, (frame, x, y) => {
-    5000 + 7 * x + (if is_lit(x, y) { 100 * frame } else { 0 }) + drift(frame, x, y)
-  })
-
-  Scene { ..scene, border: Border { top: 1, bottom: 2, left: 2, right: 4 }, channels: 2 }
+  border = Border { top: 1, bottom: 2, left: 2, right: 4 }
+  var scene = Scene.steady(Layout { width, height, border, channels: 2 }, 5, 100)
+  scene.frame_seconds = 2.0
+  scene.add((frame, x, y) => 7 * x + drift(frame, x, y))
+  scene
 }
 
 fn by_channel(frame: Int, x: Int, _y: Int) -> Int {
@@ -139,10 +139,8 @@ test "a noisy border pixel leaves no stripe, if its read noise says that it's no
 
 // README.md gives these sizes.
 test "a hot border pixel is taken for drift until it's ruled out, and shows in its own slope" {
-  var scene =
-    Scene.new(48, 48, 100, (frame, x, y) => 1000 + if (x, y) == (1, 24) { 50 * frame } else { 0 })
-  scene.border = Border { top: 4, bottom: 4, left: 4, right: 4 }
-  scene.frame_seconds = 1.0
+  var scene = Scene.steady(square, 100, 0, 1000)
+  scene.add((frame, x, y) => if (x, y) == (1, 24) { 50 * frame } else { 0 })
   images = scene.fit()
   expect images.flags.all(flags => flags == 0)
   expect images.slope[24 * 48 + 1].is_near(49.4, 0.05)

@@ -16,7 +16,7 @@ fn final_drift(scene: Scene) -> Drift {
 
 fn step_at(scene: Scene, drift: Drift, pixel: Int, frame: Int) -> F64 {
   step = drift.steps[frame - 1]
-  (step.channels[pixel % scene.width * scene.channels / scene.width] else 0.0)
+  (step.channels[scene.channel_of(pixel % scene.width)] else 0.0)
     + (step.rows[pixel / scene.width] else 0.0)
     + step.tilt * F64(pixel / scene.width)
 }

@@ -2,35 +2,27 @@
 
 import random
 
-import ../core/layout { Border }
+import ../core/layout { Border, Layout }
 import ../core/quality { flag_do_not_use }
+import ./drawing { light, lit_scene }
 import ./scene { Scene }
-
-const light = 100
 
 // Each channel and each row has its own drift. There's no noise, so the right slope is exact.
 fn exact_scene(channels: Int, channel_width: Int, edit rng: random.Rng) -> Scene {
-  (width, height) = (channels * channel_width, rng.between(8, 14))
-  var scene = Scene.new(width, height, rng.between(2, 7), (_, _, _) => 0)
-  scene.border = Border {
+  (width, height, frames) = (channels * channel_width, rng.between(8, 14), rng.between(2, 7))
+  border = Border {
     top: rng.between(1, 3),
     bottom: rng.between(0, 3),
     left: rng.between(1, 3),
     right: rng.between(0, 3),
   }
 
-  scene.channels = channels
+  var scene = lit_scene(Layout { width, height, border, channels }, frames)
   scene.options.row_smoothing = 0
-
-  for frame in 0..scene.frames {
+  for frame in 0..frames {
     by_channel = List.filled_by(channels, _ => rng.between(-1000, 1000))
-    for y in 0..height {
-      by_row = rng.between(-10, 10)
-      for x in 0..width {
-        signal = if scene.is_lit(x, y) { light * frame } else { 0 }
-        scene.set(frame, x, y, u16(5000 + signal + by_channel[x * channels / width] + by_row))
-      }
-    }
+    by_row = List.filled_by(height, _ => rng.between(-10, 10))
+    scene.add_in(frame, (x, y) => by_channel[x / channel_width] + by_row[y])
   }
 
   scene

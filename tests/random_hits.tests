@@ -2,36 +2,28 @@
 
 import random
 
-import ../core/layout { Border }
+import ../core/layout { Border, Layout }
 import ../core/quality { flag_drift_unmeasured, flag_jump, flag_saturated }
+import ./drawing { lit_scene, true_slope }
 import ./scene { Images, Scene }
-
-const light = 100
 
 // The drift is sudden, and differs by channel. One that has no pool follows the mean of the others.
 // The noise is too small to be taken for a jump, even in the drift.
 fn quiet_scene(frames: Size, edit rng: random.Rng) -> Scene {
   channels = rng.between(1, 3)
   (width, height) = (channels * rng.between(7, 36 / channels), rng.between(5, 12))
-  var scene = Scene.new(width, height, frames, (_, _, _) => 0)
   (top, bottom) = (rng.between(0, 2), rng.between(0, 2))
   (left, right) = (rng.between(if top + bottom == 0 { 1 } else { 0 }, 3), rng.between(0, 3))
-  scene.border = Border { top, bottom, left, right }
-  scene.channels = channels
+  border = Border { top, bottom, left, right }
+  var scene = lit_scene(Layout { width, height, border, channels }, frames)
   scene.options.row_smoothing = rng.between(0, 5)
 
-  for frame in 0..scene.frames {
+  for frame in 0..frames {
     own = List.filled_by(channels, _ => rng.between(-1000, 1000))
-    shown = List.filled_by(channels, at => at).filter(at => has_pool(scene, at))
-    mean = shown.sum(at => own[at]) / shown.size
-    drift = List.filled_by(channels, at => if shown.has(at) { own[at] } else { mean })
-    for y in 0..height {
-      for x in 0..width {
-        signal = if scene.is_lit(x, y) { light * frame } else { 0 }
-        channel = x * channels / width
-        scene.set(frame, x, y, u16(5000 + signal + drift[channel] + rng.between(-5, 5)))
-      }
-    }
+    pooled = List.filled_by(channels, at => at).filter(at => has_pool(scene, at))
+    mean = pooled.sum(at => own[at]) / pooled.size
+    drift = List.filled_by(channels, at => if pooled.has(at) { own[at] } else { mean })
+    scene.add_in(frame, (x, _) => drift[x * channels / width] + rng.between(-5, 5))
   }
 
   scene
@@ -46,7 +38,7 @@ fn has_pool(scene: Scene, channel: Int) -> Bool {
 
 // The flags of a pixel that wasn't struck.
 fn unharmed_flags(scene: Scene, pixel: Int) -> u32 {
-  channel = pixel % scene.width * scene.channels / scene.width
+  channel = scene.channel_of(pixel % scene.width)
   if has_pool(scene, channel) { 0 } else { flag_drift_unmeasured }
 }
 
@@ -59,7 +51,7 @@ fn pools(scene: Scene) -> List<List<Int>> {
   for_channels = if ends.is_empty() and scene.channels > 1 { sides } else { ends }
   List.filled_by(
     scene.channels,
-    channel => for_channels.filter(pixel => pixel % width * scene.channels / width == channel),
+    channel => for_channels.filter(pixel => scene.channel_of(pixel % width) == channel),
   )
     + List.filled_by(
       scene.height,
@@ -105,8 +97,7 @@ fn with_hits(take scene: Scene, struck: [Int?], edit rng: random.Rng) -> Scene {
 }
 
 fn is_near_the_truth(scene: Scene, images: Images, pixel: Int) -> Bool {
-  rise = if scene.is_lit(pixel % scene.width, pixel / scene.width) { light } else { 0 }
-  error = F64(images.slope[pixel]) - F64(rise) / scene.frame_seconds
+  error = F64(images.slope[pixel]) - true_slope(scene, pixel)
   error.abs() < 3.0 * F64(images.uncertainty[pixel])
 }
 
@@ -154,9 +145,9 @@ test "in a stripe whose rows drift too, clear hits on under half of a pool flag 
 ) {
   set_time_limit(120s)
   var rng = random.new(seed)
-  var scene = Scene.new(16, rng.between(3, 12), rng.between(4, 6), (_, _, _) => 5000)
+  (height, frames) = (rng.between(3, 12), rng.between(4, 6))
   border = Border { left: rng.between(1, 4), right: rng.between(1, 4) }
-  scene = Scene { ..scene, border, channels: 2 }
+  var scene = lit_scene(Layout { width: 16, height, border, channels: 2 }, frames)
   scene.options.row_smoothing = 0
   by_channel = List.filled_by(scene.frames, _ => [rng.between(-999, 999), rng.between(-999, 999)])
   by_row =
@@ -164,9 +155,8 @@ test "in a stripe whose rows drift too, clear hits on under half of a pool flag 
   struck = minority(scene, edit rng)
   sizes = struck.map(_ => rng.between(3000, 30_000))
   scene.add((frame, x, y) => {
-    signal = if border.left <= x < 16 - border.right { light * frame } else { 0 }
     hit = if struck[y * 16 + x] is some(at) and frame >= at { sizes[y * 16 + x] } else { 0 }
-    signal + hit + by_channel[frame][x / 8] + by_row[frame][y]
+    hit + by_channel[frame][x / 8] + by_row[frame][y]
   })
 
   images = scene.fit()

@@ -3,9 +3,8 @@
 import random
 
 import ../core/layout { Border }
+import ./drawing { light }
 import ./scene { Scene }
-
-const light = 100
 
 // In each row, one pixel in every eight may be far noisier than the rest. Lit pixels have so low a
 // gain that their rises count equally, so only the drift in the last frame can move their slopes.

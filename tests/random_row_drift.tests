@@ -2,11 +2,10 @@
 
 import random
 
-import ../core/layout { Border }
+import ../core/layout { Border, Layout }
 import ../core/quality { flag_do_not_use, flag_drift_unmeasured }
-import ./scene { Images, Scene }
-
-const light = 100
+import ./drawing { lit_scene, true_slope }
+import ./scene { Images, Scene, all_round }
 
 // A frame with side columns, in which each channel has a pool. Only the channels drift so far, and
 // there's no noise.
@@ -22,13 +21,10 @@ fn level_scene(height: Size, edit rng: random.Rng) -> Scene {
   // With neither, the rows carry the channel's drift, and one that's unmeasured would keep it.
   (frames, most) = (rng.between(2, 6), if has_ends or channels > 1 { 1000 } else { 0 })
   by_channel = List.filled_by(frames * channels, _ => rng.between(-most, most))
-  scene = Scene.new(width, height, frames, (frame, x, y) => {
-    is_lit = left <= x < width - right and top <= y < height - bottom
-    signal = if is_lit { light * frame } else { 0 }
-    30_000 + signal + by_channel[frame * channels + x * channels / width]
-  })
-
-  Scene { ..scene, border: Border { top, bottom, left, right }, channels }
+  border = Border { top, bottom, left, right }
+  var scene = lit_scene(Layout { width, height, border, channels }, frames, 30_000)
+  scene.add((frame, x, _) => by_channel[frame * channels + x * channels / width])
+  scene
 }
 
 fn pixels_where(scene: Scene, is_wanted: fn(Int, Int) -> Bool) -> List<Int> {
@@ -54,7 +50,7 @@ fn a_few(scene: Scene, edit rng: random.Rng) -> List<Int> {
   ends = pixels_where(scene, (_, y) => not scene.is_lit(scene.border.left, y))
   var pools = List.filled_by(scene.channels, channel => {
     (if ends.is_empty() { sides } else { ends }).filter(
-      pixel => pixel % width * scene.channels / width == channel
+      pixel => scene.channel_of(pixel % width) == channel
     )
   })
 
@@ -101,9 +97,8 @@ fn expect_row_right(scene: Scene, images: Images, y: Int, lost: [Int], allowed: 
     pixel = y * scene.width + x
     if lost.has(pixel) { continue }
 
-    rise = if scene.is_lit(x, y) { light } else { 0 }
     expect (images.flags[pixel] & ~allowed) == 0
-    expect F64(images.slope[pixel]).is_near(F64(rise) / scene.frame_seconds, 0.001)
+    expect F64(images.slope[pixel]).is_near(true_slope(scene, pixel), 0.001)
   }
 }
 
@@ -188,7 +183,7 @@ test "with noise, and some of the border ruled out, tilts add no scatter and no 
       reading.round().to_int_clamped(0, 65_535)
     })
 
-    scene = Scene { ..scene, border: Border { top: 4, bottom: 4, left: 4, right: 4 }, channels: 4 }
+    scene = Scene { ..scene, border: all_round, channels: 4 }
     for pixel in pixels_where(scene, (x, y) => not scene.is_lit(x, y)) {
       if rng.chance(0.05) { scene.flags[pixel] = flag_do_not_use }
     }

@@ -2,26 +2,20 @@
 
 import random
 
-import ../core/layout { Border }
+import ../core/layout { Border, Layout }
 import ../core/quality { flag_do_not_use, flag_drift_unmeasured }
+import ./drawing { light, lit_scene }
 import ./scene { Scene }
-
-const light = 100
 
 // A side may be missing, or span several channels. Nothing drifts yet, and there's no noise.
 fn still_stripe(edit rng: random.Rng) -> Scene {
   channels = rng.between(2, 6)
-  (width, height) = (channels * rng.between(2, 4), rng.between(1, 40))
-  var scene = Scene.new(width, height, rng.between(2, 6), (_, _, _) => 5000)
+  (width, height, frames) = (channels * rng.between(2, 4), rng.between(1, 40), rng.between(2, 6))
   sides = rng.between(1, min(width - 1, 10))
   left = rng.between(0, sides)
-  scene.border = Border { left, right: sides - left }
-  scene.channels = channels
-  scene.add((frame, x, _) => if left <= x < width - (sides - left) { light * frame } else { 0 })
-  scene
+  border = Border { left, right: sides - left }
+  lit_scene(Layout { width, height, border, channels }, frames)
 }
-
-fn channel_of(scene: Scene, x: Int) -> Int { x * scene.channels / scene.width }
 
 // Pixels are ruled out or saturate. A channel may lose all of its pool at once. Until then it keeps
 // one row that all channels share, and that may be the only one. Returns the first frame in which
@@ -34,7 +28,7 @@ fn make_gaps(edit scene: Scene, edit rng: random.Rng) -> List<Int> {
     (above, below) = (rng.between(0, 2), rng.between(0, 2))
     for pixel in 0..ends.size {
       (x, y) = (pixel % scene.width, pixel / scene.width)
-      if scene.is_lit(x, y) or channel_of(scene, x) != channel { continue }
+      if scene.is_lit(x, y) or scene.channel_of(x) != channel { continue }
 
       is_lost = y != whole and rng.below(2) < if y < whole { above } else { below }
       end = if is_lost { rng.between(0, max(last - 1, 0)) } else { last }
@@ -73,7 +67,7 @@ fn expect_true_slopes(seed: u64) {
   var ramps = List.filled(channels, List.filled(1, 30_000))
   var is_measured = List.filled(channels, true)
   for frame in 1..frames {
-    measured = Set.of(shown[frame].map(pixel => channel_of(scene, pixel % width))).keys()
+    measured = Set.of(shown[frame].map(pixel => scene.channel_of(pixel % width))).keys()
     steps = List.filled_by(channels, at => by_channel[frame][at] - by_channel[frame - 1][at])
     mean = measured.sum(at => steps[at]) / max(measured.size, 1)
     for channel, step in steps {
@@ -86,9 +80,7 @@ fn expect_true_slopes(seed: u64) {
   // What's left in is no jump to a pixel this noisy, so no tie decides which rise is cut.
   for pixel in 0..ends.size {
     (x, y) = (pixel % width, pixel / width)
-    if scene.is_lit(x, y) and not is_measured[channel_of(scene, x)] {
-      scene.read_noise[pixel] = 1e4
-    }
+    if scene.is_lit(x, y) and not is_measured[scene.channel_of(x)] { scene.read_noise[pixel] = 1e4 }
   }
 
   slopes = ramps.map(ramp => Scene { ..Scene.of_ramp(ramp), read_noise: [1e4] }.fit().slope[0])
@@ -97,7 +89,7 @@ fn expect_true_slopes(seed: u64) {
     is_row_measured =
       shown[frames - 1].any(pixel => (pixel / width - y).abs() <= scene.options.row_smoothing)
     for x in 0..width {
-      (pixel, channel) = (y * width + x, channel_of(scene, x))
+      (pixel, channel) = (y * width + x, scene.channel_of(x))
       expect ((images.flags[pixel] & flag_drift_unmeasured) == 0)
         == (is_row_measured and is_measured[channel])
       if is_row_measured and scene.is_lit(x, y) {

@@ -1,8 +1,8 @@
 // Single readings and whole frames that the caller rules out.
 
-import ../core/layout { Border }
+import ../core/layout { Border, Layout }
 import ../core/quality { flag_drift_unmeasured, flag_jump, flag_saturated, flag_unknown }
-import ./scene { Images, Scene }
+import ./scene { Images, Scene, square }
 
 // Stands for a reading that's ruled out by its own flag.
 const gap = -1
@@ -104,11 +104,9 @@ test "a pixel still needs usable readings in two neighboring frames" {
 
 // Two channels, with a border of four. The left one steps up in frame 5.
 fn field() -> Scene {
-  var scene =
-    Scene.new(48, 48, 10, (frame, x, _) => if x < 24 and frame >= 5 { 1500 } else { 1000 })
-  scene.add((frame, x, y) => if 4 <= x < 44 and 4 <= y < 44 { 5 * frame } else { 0 })
-  border = Border { top: 4, bottom: 4, left: 4, right: 4 }
-  Scene { ..scene, border, channels: 2, frame_seconds: 1.0 }
+  var scene = Scene.steady(Layout { ..square, channels: 2 }, 10, 5, 1000)
+  scene.add((frame, x, _) => if x < 24 and frame >= 5 { 500 } else { 0 })
+  scene
 }
 
 fn losing(lost: Int) -> Scene {

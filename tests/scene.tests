@@ -54,6 +54,20 @@ pub fn Scene.new(
   }
 }
 
+// A frame each second. Every pixel starts at `start`, and the lit ones gain `light` in each frame.
+pub fn Scene.steady(layout: Layout, frames: Size, light: Int, start: Int = 5000) -> Scene {
+  Layout { width, height, border, channels } = layout
+  dark = Scene { ..Scene.new(width, height, frames, (_, _, _) => start), border, channels }
+  var scene = Scene { ..dark, frame_seconds: 1.0 }
+  scene.add((frame, x, y) => if dark.is_lit(x, y) { light * frame } else { 0 })
+  scene
+}
+
+pub const all_round = Border { top: 4, bottom: 4, left: 4, right: 4 }
+
+// The frame that most of README.md's sizes are for.
+pub const square = Layout { width: 48, height: 48, border: all_round }
+
 // A detector with just one pixel.
 pub fn Scene.of_ramp(ramp: [Int]) -> Scene {
   Scene.new(1, 1, ramp.size, (frame, _, _) => ramp[frame])
@@ -65,9 +79,14 @@ pub fn Scene.set(edit self, frame: Int, x: Int, y: Int, reading: u16) {
 
 // Adds `counts(frame, x, y)` to each reading.
 pub fn Scene.add(edit self, counts: fn(Int, Int, Int) -> Int) {
-  (width, pixels) = (@width, @width * @height)
-  for i in 0..@readings.size {
-    @readings[i] = u16(Int(@readings[i]) + counts(i / pixels, i % width, i % pixels / width))
+  for frame in 0..@frames { @add_in(frame, (x, y) => counts(frame, x, y)) }
+}
+
+// Adds `counts(x, y)` to each reading of one frame, a row at a time.
+pub fn Scene.add_in(edit self, frame: Int, counts: fn(Int, Int) -> Int) {
+  for pixel in 0..@width * @height {
+    at = frame * @width * @height + pixel
+    @readings[at] = u16(Int(@readings[at]) + counts(pixel % @width, pixel / @width))
   }
 }
 
@@ -86,6 +105,8 @@ pub fn Scene.rule_out(edit self, holds: u16, is_out: fn(Int, Int, Int) -> Bool) 
 pub fn Scene.is_lit(self, x: Int, y: Int) -> Bool {
   @border.left <= x < @width - @border.right and @border.top <= y < @height - @border.bottom
 }
+
+pub fn Scene.channel_of(self, x: Int) -> Int { x * @channels / @width }
 
 fn Scene.exposure(self) -> ramps.Exposure {
   ramps.Exposure {

@@ -1,6 +1,6 @@
 // Stripes: frames with several channels and side columns, but no top or bottom border.
 
-import ../core/layout { Border }
+import ../core/layout { Border, Layout }
 import ../core/quality { flag_do_not_use, flag_drift_unmeasured, flag_jump, flag_unknown }
 import ./scene { Scene }
 
@@ -12,13 +12,10 @@ fn stripe(
   height: Size = 4,
   frames: Size = 6,
 ) -> Scene {
-  width = 8 * channels
-  scene = Scene.new(width, height, frames, (frame, x, y) => {
-    is_lit = border.left <= x < width - border.right
-    1000 + (if is_lit { 100 * frame } else { 0 }) + drift(frame, x / 8, y)
-  })
-
-  Scene { ..scene, border, channels, frame_seconds: 1.0 }
+  layout = Layout { width: 8 * channels, height, border, channels }
+  var scene = Scene.steady(layout, frames, 100, 1000)
+  scene.add((frame, x, y) => drift(frame, x / 8, y))
+  scene
 }
 
 const sides = Border { left: 2, right: 2 }

@@ -1,23 +1,19 @@
 // Drift that grows evenly down the frame.
 
-import ../core/layout { Border }
+import ../core/layout { Border, Layout }
 import ../core/quality {
   flag_bad_calibration, flag_do_not_use, flag_drift_unmeasured, flag_jump, flag_unknown,
 }
-import ./scene { Scene }
+import ./scene { Scene, square }
 
-const all_round = Border { top: 4, bottom: 4, left: 4, right: 4 }
-
-// Ten frames a second apart. From frame 5 on, row y reads `drift(y)` more.
-fn tilted(side: Size, border: Border, light: Int, drift: fn(Int) -> Int) -> Scene {
-  dark = Scene { ..Scene.new(side, side, 10, (_, _, _) => 5000), border, frame_seconds: 1.0 }
-  var scene = copy dark
-  scene.add((frame, x, y) => {
-    (if dark.is_lit(x, y) { light * frame } else { 0 }) + if frame >= 5 { drift(y) } else { 0 }
-  })
-
+// Ten frames. From frame 5 on, row y reads `drift(y)` more.
+fn tilted(layout: Layout, drift: fn(Int) -> Int, light: Int = 5) -> Scene {
+  var scene = Scene.steady(layout, 10, light)
+  scene.add((frame, _, y) => if frame >= 5 { drift(y) } else { 0 })
   scene
 }
+
+const only_sides = Layout { ..square, border: Border { left: 4, right: 4 } }
 
 fn expect_lit(scene: Scene, slope: F32, flags: u32 = 0) {
   images = scene.fit()
@@ -29,11 +25,11 @@ fn expect_lit(scene: Scene, slope: F32, flags: u32 = 0) {
 }
 
 test "a tilt is subtracted in the outermost rows too" {
-  expect_lit(tilted(48, each(all_round, Border { left: 4, right: 4 }), 5, y => 40 * y), 5.0)
+  expect_lit(tilted(each(square, only_sides), y => 40 * y), 5.0)
 }
 
 test "a tilt is subtracted around rows whose side pixels are ruled out" {
-  var scene = tilted(48, all_round, 5, y => 40 * y)
+  var scene = tilted(square, y => 40 * y)
   for y in 20..=23 {
     for x in [0, 1, 2, 3, 44, 45, 46, 47] { scene.flags[y * 48 + x] = flag_do_not_use }
   }
@@ -55,14 +51,14 @@ fn expect_each_lit(scene: Scene, expected: fn(Int, Int) -> (Text, u32)) {
 }
 
 test "a tilt that comes in a lost frame is subtracted" {
-  var scene = tilted(48, all_round, 5, y => 40 * y)
+  var scene = tilted(square, y => 40 * y)
   scene.readings[5 * 48 * 48..6 * 48 * 48].fill(65_535)
   scene.lost_frames = List.filled_by(10, frame => frame == 5)
   expect_each_lit(scene, (_, _) => ("5.00 ± 1.23", 0))
 }
 
 test "a row whose whole pool is ruled out is flagged, and still has the tilt subtracted" {
-  var scene = tilted(48, all_round, 5, y => 40 * y)
+  var scene = tilted(square, y => 40 * y)
   for y in 20..=30 {
     for x in [0, 1, 2, 3, 44, 45, 46, 47] { scene.flags[y * 48 + x] = flag_do_not_use }
   }
@@ -71,7 +67,7 @@ test "a row whose whole pool is ruled out is flagged, and still has the tilt sub
 }
 
 test "a tilt is subtracted in a stripe, whose inner channels take the mean of the others' drift" {
-  var scene = Scene { ..tilted(48, Border { left: 4, right: 4 }, 5, y => 40 * y), channels: 4 }
+  var scene = tilted(Layout { ..only_sides, channels: 4 }, y => 40 * y)
   scene.add((frame, x, _) => [20, 30, 0, -10][x / 12] * frame)
   expect_each_lit(scene, (x, _) => match x / 12 {
     1 => ("30.00 ± 1.74", flag_drift_unmeasured)
@@ -81,14 +77,13 @@ test "a tilt is subtracted in a stripe, whose inner channels take the mean of th
 }
 
 test "a tilt is subtracted in an exposure of two frames" {
-  var scene = Scene { ..tilted(48, all_round, 100, _ => 0), frames: 2 }
-  scene.readings.truncate(2 * 48 * 48)
+  var scene = Scene.steady(square, 2, 100)
   scene.add((frame, _, y) => 40 * y * frame)
   expect_each_lit(scene, (_, _) => ("100.00 ± 15.81", 0))
 }
 
 test "under a tilt, a hit on a border with no read noise is cut, and marks no reading" {
-  var scene = tilted(48, all_round, 5, y => 40 * y)
+  var scene = tilted(square, y => 40 * y)
   scene.reading_flags.grow_to(scene.readings.size, 0)
   scene.add((frame, x, y) => if frame >= 5 and x < 4 and 20 <= y <= 22 { 3000 } else { 0 })
   for pixel in 0..48 * 48 {
@@ -107,7 +102,7 @@ type Loss = ruled_out | one_reading | hit
 
 test "under a tilt, losing two opposite corners spoils nothing else" {
   (tilt, loss) = (each(8, 2), each(Loss.all))
-  var scene = Scene { ..tilted(128, all_round, 100, y => tilt * y), channels: 4 }
+  var scene = tilted(Layout { ..square, width: 128, height: 128, channels: 4 }, y => tilt * y, 100)
   corners = [127, 127 * 128]
   match loss {
     :ruled_out => for pixel in corners { scene.flags[pixel] = flag_do_not_use }
@@ -125,12 +120,12 @@ test "under a tilt, losing two opposite corners spoils nothing else" {
 
 // README.md gives this limit.
 test "with no side columns, a tilt is left in, or is taken for jumps" {
-  ends = Border { top: 4, bottom: 4 }
-  images = tilted(48, ends, 5, y => 500 + y).fit()
+  ends = Layout { ..square, border: Border { top: 4, bottom: 4 } }
+  images = tilted(ends, y => 500 + y).fit()
   expect images.flags.all(flags => flags == 0)
   expect images.slope[4 * 48].is_near(2.06, 0.005) and images.slope[43 * 48].is_near(7.91, 0.005)
 
-  expect_lit(tilted(48, ends, 5, y => 500 + 4 * y), 5.0, flag_jump | flag_drift_unmeasured)
+  expect_lit(tilted(ends, y => 500 + 4 * y), 5.0, flag_jump | flag_drift_unmeasured)
 }
 
 // The slope and flags of the middle of each lit row.
@@ -141,7 +136,7 @@ fn lit_rows(scene: Scene) -> (List<F32>, List<u32>) {
 
 test "a drift that starts partway down the frame isn't taken for a tilt, and doesn't hide one" {
   tilt = each(0, 300, -40)
-  scene = tilted(48, all_round, 5, y => tilt * y + if y >= 24 { 1000 } else { 0 })
+  scene = tilted(square, y => tilt * y + if y >= 24 { 1000 } else { 0 })
   (slopes, flags) = lit_rows(scene)
   for at, slope in slopes {
     expect slope.is_near(5.0, 0.005)
@@ -152,7 +147,7 @@ test "a drift that starts partway down the frame isn't taken for a tilt, and doe
 // README.md gives these sizes.
 test "drift that bends faster than the smoothing can follow is partly left in" {
   (is_step, lowest, highest, jumps) = each((true, -1.89, 11.74, 0), (false, -4.09, 13.86, 13))
-  scene = tilted(48, all_round, 5, y => if is_step { 100 * (y / 24) } else { 40 * (y - 24).abs() })
+  scene = tilted(square, y => if is_step { 100 * (y / 24) } else { 40 * (y - 24).abs() })
   (slopes, flags) = lit_rows(scene)
   sorted = slopes.map(slope => F64(slope)).sorted_by(slope => slope)
   expect sorted[0].is_near(lowest, 0.005) and sorted[39].is_near(highest, 0.005)
@@ -162,7 +157,7 @@ test "drift that bends faster than the smoothing can follow is partly left in" {
 // README.md gives this limit.
 test "side pixels have to span over a quarter of the frame to show a tilt" {
   (rows, slope) = each((13, F32(5)), (12, 4.25))
-  var scene = tilted(48, Border { left: 4 }, 5, y => 2 * y)
+  var scene = tilted(Layout { ..square, border: Border { left: 4 } }, y => 2 * y)
   for pixel in rows * 48..48 * 48 {
     if pixel % 48 < 4 { scene.flags[pixel] = flag_do_not_use }
   }
