@@ -4,17 +4,14 @@ import ../core/layout { Border, Layout }
 import ../core/quality {
   flag_bad_calibration, flag_do_not_use, flag_drift_unmeasured, flag_jump, flag_unknown,
 }
-import ./scene { Images, Scene, square }
+import ./checks { shown }
+import ./scene { Scene, square }
 
 fn faint_square() -> Scene { Scene.steady(square, 10, 5, 1000) }
 
 fn one_row(side: Size) -> Scene {
   border = Border { left: side, right: side }
   Scene.steady(Layout { width: 2 * side + 2, height: 1, border }, 4, 100, 1000)
-}
-
-fn shown(images: Images, pixel: Int) -> Text {
-  "{F64(images.slope[pixel]).to_fixed(2)} ± {F64(images.uncertainty[pixel]).to_fixed(2)}"
 }
 
 // Adds a hit, and expects it to flag the struck pixels and to change nothing else.
@@ -30,7 +27,7 @@ fn expect_harmless(
   for pixel, flags in images.flags {
     (x, y) = (pixel % scene.width, pixel / scene.width)
     if scene.is_lit(x, y) {
-      expect shown(images, pixel) == lit
+      expect shown(images, pixel).0 == lit
     } else {
       expect images.slope[pixel].abs() < 0.005
     }
@@ -53,9 +50,7 @@ test "a hit on six rows of the left border leaves no stripe in an exposure of tw
   var scene = Scene.steady(square, 2, 100, 1000)
   scene.add((frame, x, y) => if frame == 1 and x < 4 and 20 <= y <= 25 { 3000 } else { 0 })
   images = scene.fit()
-  for y in 4..44 {
-    expect shown(images, y * 48 + 24) == "100.00 ± 15.81" and images.flags[y * 48 + 24] == 0
-  }
+  for y in 4..44 { expect shown(images, y * 48 + 24) == ("100.00 ± 15.81", 0) }
 }
 
 test "a hit on two of a row's eight border pixels is left out of its drift" {
@@ -86,7 +81,7 @@ test "a border with no gain measures drift, without its far outliers" {
     (frame, x, _) => [0, 40, -30, 500][frame] + if x == 0 and frame >= 2 { 3000 } else { 0 }
   )
   images = scene.fit()
-  expect shown(images, 4) == "100.00 ± 6.08" and shown(images, 5) == "100.00 ± 6.08"
+  expect shown(images, 4) == ("100.00 ± 6.08", 0) and shown(images, 5) == ("100.00 ± 6.08", 0)
   for x, flags in images.flags {
     expect flags == if scene.is_lit(x, 0) { 0 } else { flag_unknown | flag_bad_calibration }
   }
@@ -171,7 +166,7 @@ test "saturated or ruled-out top or bottom pixels don't turn the rows' drift int
   }
 
   images = scene.fit()
-  expect shown(images, 4 * 24 + 12) == "100.00 ± 6.08" and images.flags[4 * 24 + 12] == 0
+  expect shown(images, 4 * 24 + 12) == ("100.00 ± 6.08", 0)
 }
 
 test "in two frames, gaps don't make one channel follow the top rows and another the bottom" {
@@ -220,9 +215,7 @@ test "a hit on half of the top rows' side pixels doesn't spoil the channels" {
   scene.add((frame, x, y) => if frame >= 5 and x < 4 and y < 9 { 3000 } else { 0 })
   images = scene.fit()
   for y in 9..44 {
-    for x in 4..44 {
-      expect shown(images, y * 48 + x) == "5.00 ± 1.23" and images.flags[y * 48 + x] == 0
-    }
+    for x in 4..44 { expect shown(images, y * 48 + x) == ("5.00 ± 1.23", 0) }
   }
 }
 
@@ -242,7 +235,7 @@ test "a hit on border pixels with no calibration doesn't reach the lit pixels, i
   images = scene.fit()
   expect images.flags[0] == (flag_unknown | flag_bad_calibration)
   expect images.flags.all(flags => (flags & flag_jump) == 0)
-  expect shown(images, 2) == "100.00 ± 6.08" and images.flags[2] == 0
+  expect shown(images, 2) == ("100.00 ± 6.08", 0)
 }
 
 test "a border with no read noise doesn't borrow that of a row that's ruled out" {
@@ -258,8 +251,7 @@ test "a border with no read noise doesn't borrow that of a row that's ruled out"
 
   scene.add((frame, x, y) => if frame >= 5 and x < 4 and 8 <= y < 16 { 100 } else { 0 })
   images = scene.fit()
-  expect images.flags[12 * 48 + 24] == 0
-  expect shown(images, 12 * 48 + 24) == "5.00 ± 1.23"
+  expect shown(images, 12 * 48 + 24) == ("5.00 ± 1.23", 0)
 }
 
 test "a sudden drift of rows isn't a jump where two opposite corners are lost" {

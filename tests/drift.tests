@@ -1,5 +1,6 @@
 import ../core/layout { Border, Layout }
 import ../core/quality { flag_do_not_use, flag_drift_unmeasured, flag_jump }
+import ./checks { Expected, expect_each_lit, expect_lit }
 import ./scene { Images, Scene, square }
 
 const width = 40
@@ -20,23 +21,19 @@ fn by_channel(frame: Int, x: Int, _y: Int) -> Int {
   if x < 20 { [0, 400, -300, 20, 900][frame] } else { -60 * frame }
 }
 
+const right = Expected { slope: 50.0, within: 1e-4 }
+
 fn is_right(images: Images, x: Int, y: Int) -> Bool {
   pixel = y * width + x
-  images.flags[pixel] == 0 and images.slope[pixel].is_near(50.0, 1e-4)
-}
-
-fn expect_lit_pixels_right(images: Images) {
-  for y in 0..height {
-    for x in 0..width { expect not is_lit(x, y) or is_right(images, x, y) }
-  }
+  images.flags[pixel] == 0 and F64(images.slope[pixel]).is_near(right.slope, right.within)
 }
 
 test "each channel's drift is subtracted" {
   var scene = drifting(by_channel)
-  expect_lit_pixels_right(scene.fit())
+  expect_lit(scene, right)
 
   scene.border = Border { top: 1 }
-  expect_lit_pixels_right(scene.fit())
+  expect_each_lit(scene, (x, y) => if is_lit(x, y) { right } else { none })
 
   scene.border = Border {}
   expect scene.fit().flags[5 * width + 10] == flag_jump
@@ -46,7 +43,7 @@ test "each channel's drift is subtracted" {
 test "each row's drift is subtracted, on top of its channel's" {
   var scene = drifting((frame, x, y) => by_channel(frame, x, y) + frame * frame * (y * 5 % 7))
   scene.options.row_smoothing = 0
-  expect_lit_pixels_right(scene.fit())
+  expect_lit(scene, right)
 }
 
 test "smoothing pools a row with its neighbors" {
@@ -66,7 +63,7 @@ test "a cosmic ray in the border doesn't reach the lit pixels" {
   scene = drifting(
     (frame, x, y) => by_channel(frame, x, y) + if (x, y) == hit and frame >= 2 { 3000 } else { 0 }
   )
-  expect_lit_pixels_right(scene.fit())
+  expect_lit(scene, right)
 }
 
 test "drift is subtracted before the nonlinearity is corrected" {
@@ -104,7 +101,7 @@ test "a lone channel whose top and bottom are ruled out takes its drift from the
   }
 
   expect scene.fit().slope[5 * width + 10] == 50.0
-  expect_lit_pixels_right(scene.fit())
+  expect_lit(scene, right)
 }
 
 test "a channel with no top rows isn't biased by a drift of rows that's under the noise" {

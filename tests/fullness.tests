@@ -5,6 +5,7 @@ import ../core/layout { Border }
 import ../core/quality {
   flag_bad_calibration, flag_do_not_use, flag_jump, flag_saturated, flag_unknown,
 }
+import ./checks { shown }
 import ./scene { Scene }
 
 // A row of pixels with these ramps. Frames are a second apart, and a well holds 50,000 counts.
@@ -20,11 +21,10 @@ fn row(ramps: [List<Int>]) -> Scene {
 fn pixel(ramp: [Int]) -> Scene { row([copy ramp]) }
 
 // A pixel's fullness to four decimals, its slope and uncertainty to two, and its flags.
-fn shown(scene: Scene, at: Int = 0) -> (Text, Text, u32) {
+fn fullness_and_fit(scene: Scene, at: Int = 0) -> (Text, Text, u32) {
   (images, fullness) = scene.fit_with_fullness()
-  (slope, uncertainty) = (F64(images.slope[at]), F64(images.uncertainty[at]))
-  fit = "{slope.to_fixed(2)} ± {uncertainty.to_fixed(2)}"
-  (F64(fullness[at]).to_fixed(4), fit, images.flags[at])
+  (fit, flags) = shown(images, at)
+  (F64(fullness[at]).to_fixed(4), fit, flags)
 }
 
 fn fullness_of(scene: Scene) -> List<F32> { scene.fit_with_fullness().1 }
@@ -32,22 +32,22 @@ fn fullness_of(scene: Scene) -> List<F32> { scene.fit_with_fullness().1 }
 const steady = [2000, 12_000, 22_000, 32_000]
 
 test "fullness is the share of the range from bias to saturation that was reached" {
-  expect shown(pixel(steady)) == ("0.6200", "10000.00 ± 41.09", 0)
+  expect fullness_and_fit(pixel(steady)) == ("0.6200", "10000.00 ± 41.09", 0)
 }
 
 test "a cosmic ray's charge counts" {
-  expect shown(pixel([1100, 1200, 31_200, 31_300, 31_400]))
+  expect fullness_and_fit(pixel([1100, 1200, 31_200, 31_300, 31_400]))
     == ("0.6080", "100.00 ± 7.60", flag_jump)
 }
 
 test "it's the highest reading that counts, and not the last" {
-  expect shown(pixel([21_000, 21_100, 21_200, 6000, 6100]))
+  expect fullness_and_fit(pixel([21_000, 21_100, 21_200, 6000, 6100]))
     == ("0.4040", "100.00 ± 7.60", flag_jump)
 }
 
 test "a dark pixel can be below zero" {
-  expect shown(pixel([990, 995, 985])) == ("-0.0001", "-2.50 ± 7.07", 0)
-  expect shown(pixel([0, 0])).0 == "-0.0200"
+  expect fullness_and_fit(pixel([990, 995, 985])) == ("-0.0001", "-2.50 ± 7.07", 0)
+  expect fullness_and_fit(pixel([0, 0])).0 == "-0.0200"
 }
 
 test "no drift is subtracted, and a border pixel has a fullness too" {
@@ -56,33 +56,34 @@ test "no drift is subtracted, and a border pixel has a fullness too" {
   scene.border = Border { left: 1 }
   scene.bias[2] = 3000.0
   scene.saturation[2] = 23_000
-  expect shown(scene, 0).0 == "0.0100" and shown(scene, 0).2 == 0
-  expect shown(scene, 1) == ("0.3100", "5000.00 ± 29.25", 0)
-  expect shown(scene, 2) == ("0.7750", "5000.00 ± 29.25", 0)
+  expect fullness_and_fit(scene, 0).0 == "0.0100" and fullness_and_fit(scene, 0).2 == 0
+  expect fullness_and_fit(scene, 1) == ("0.3100", "5000.00 ± 29.25", 0)
+  expect fullness_and_fit(scene, 2) == ("0.7750", "5000.00 ± 29.25", 0)
 }
 
 test "no nonlinearity is corrected" {
-  expect shown(Scene { ..pixel(steady), nonlinearity: [1e-6] }) == ("0.6200", "10320.00 ± 41.74", 0)
+  expect fullness_and_fit(Scene { ..pixel(steady), nonlinearity: [1e-6] })
+    == ("0.6200", "10320.00 ± 41.74", 0)
 }
 
 test "a pixel that gets no slope still has a fullness" {
   no_slope = "NaN ± NaN"
-  expect shown(
+  expect fullness_and_fit(
     each(Scene { ..pixel(steady), gain: [0.0] }, Scene { ..pixel(steady), read_noise: [0.0] })
   ) == ("0.6200", no_slope, flag_bad_calibration | flag_unknown)
-  expect shown(Scene { ..pixel(steady), flags: [flag_do_not_use] })
+  expect fullness_and_fit(Scene { ..pixel(steady), flags: [flag_do_not_use] })
     == ("0.6200", no_slope, flag_do_not_use | flag_unknown)
-  expect shown(pixel([32_000])) == ("0.6200", no_slope, flag_unknown)
+  expect fullness_and_fit(pixel([32_000])) == ("0.6200", no_slope, flag_unknown)
 }
 
 test "a bias that isn't finite, or isn't below saturation, gives NaN and no flag" {
   bias = each(F32.nan(), F32.infinity(), -F32.infinity(), F32(51_000), F32(60_000))
-  expect shown(Scene { ..pixel(steady), bias: [bias] }) == ("NaN", "10000.00 ± 41.09", 0)
+  expect fullness_and_fit(Scene { ..pixel(steady), bias: [bias] }) == ("NaN", "10000.00 ± 41.09", 0)
   expect fullness_of(Scene { ..pixel([2000, 65_535]), bias: [bias] })[0].is_nan()
 }
 
 test "an exposure of no frames has no fullness" {
-  expect shown(pixel([])) == ("NaN", "NaN ± NaN", flag_unknown)
+  expect fullness_and_fit(pixel([])) == ("NaN", "NaN ± NaN", flag_unknown)
 }
 
 test "a pixel that saturated is exactly full, whatever it read from then on" {
@@ -98,15 +99,16 @@ test "a pixel that saturated is exactly full, whatever it read from then on" {
 test "a reading that's ruled out doesn't count, whatever it holds" {
   var scene = pixel(steady)
   scene.rule_out(each(u16(0), 40_000, 65_535), (frame, _, _) => frame == 3)
-  expect shown(scene).0 == "0.4200"
+  expect fullness_and_fit(scene).0 == "0.4200"
 
   scene.reading_flags = []
   scene.lost_frames = [false, false, false, true]
-  expect shown(scene).0 == "0.4200"
+  expect fullness_and_fit(scene).0 == "0.4200"
 }
 
 test "a reading's other flags don't rule it out" {
-  expect shown(Scene { ..pixel(steady), reading_flags: [0xfe, 0xfe, 0xfe, 0xfe] }).0 == "0.6200"
+  expect fullness_and_fit(Scene { ..pixel(steady), reading_flags: [0xfe, 0xfe, 0xfe, 0xfe] }).0
+    == "0.6200"
 }
 
 test "a pixel whose readings are all ruled out has no fullness" {
@@ -116,8 +118,8 @@ test "a pixel whose readings are all ruled out has no fullness" {
     reading_flags: [0, 0, 1, 0],
   }
 
-  expect shown(scene, 0) == ("NaN", "NaN ± NaN", flag_unknown)
-  expect shown(scene, 1) == ("0.0400", "NaN ± NaN", flag_unknown)
+  expect fullness_and_fit(scene, 0) == ("NaN", "NaN ± NaN", flag_unknown)
+  expect fullness_and_fit(scene, 1) == ("0.0400", "NaN ± NaN", flag_unknown)
 }
 
 test "a refused call leaves all four images, and the reading flags, as they were" {
@@ -163,7 +165,7 @@ test "a fit that doesn't ask for fullness needs no bias" {
 test "a saturation level that's too high can turn a bright pixel dark" {
   var scene = pixel([1000, 11_000, 21_000, 21_000, 21_000, 21_000])
   scene.reading_flags.grow_to(6, 0)
-  expect shown(scene) == ("0.4000", "0.00 ± 4.47", flag_jump)
+  expect fullness_and_fit(scene) == ("0.4000", "0.00 ± 4.47", flag_jump)
   expect scene.fit_with_fullness().0.reading_flags == [0, 4, 4, 0, 0, 0]
 }
 

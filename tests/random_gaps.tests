@@ -4,6 +4,7 @@ import random
 
 import ../core/layout { Border, Layout }
 import ../core/quality { flag_do_not_use }
+import ./checks { Expected, expect_lit }
 import ./drawing { light, lit_scene }
 import ./scene { Scene }
 
@@ -42,15 +43,6 @@ fn end_rows(scene: Scene) -> List<Int> {
   List.filled_by(scene.height, y => y).filter(y => not scene.is_lit(scene.border.left, y))
 }
 
-fn expect_lit_pixels_right(scene: Scene) {
-  images = scene.fit()
-  for pixel, slope in images.slope {
-    if not scene.is_lit(pixel % scene.width, pixel / scene.width) { continue }
-    expect images.flags[pixel] == 0
-    expect F64(slope).is_near(F64(light) / scene.frame_seconds, 0.001)
-  }
-}
-
 test "one channel needs nothing from its top and bottom rows" (seed: u64) {
   var rng = random.new(seed)
   var scene = exact_scene(1, rng.between(7, 12), edit rng)
@@ -61,7 +53,7 @@ test "one channel needs nothing from its top and bottom rows" (seed: u64) {
     }
   }
 
-  expect_lit_pixels_right(scene)
+  expect_lit(scene, Expected { slope: F64(light) / scene.frame_seconds, within: 0.001 })
 }
 
 test "gaps in the top and bottom rows bias no channel, so long as one of those rows is whole" (
@@ -90,5 +82,5 @@ test "gaps in the top and bottom rows bias no channel, so long as one of those r
     }
   }
 
-  expect_lit_pixels_right(scene)
+  expect_lit(scene, Expected { slope: F64(light) / scene.frame_seconds, within: 0.001 })
 }

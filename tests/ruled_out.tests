@@ -2,6 +2,7 @@
 
 import ../core/layout { Border, Layout }
 import ../core/quality { flag_drift_unmeasured, flag_jump, flag_saturated, flag_unknown }
+import ./checks { Expected, expect_flags, expect_lit, shown }
 import ./scene { Images, Scene, square }
 
 // Stands for a reading that's ruled out by its own flag.
@@ -12,12 +13,6 @@ fn pixel(ramp: [Int], holds: u16 = 0) -> Scene {
   var scene = Scene { ..Scene.of_ramp(ramp.map(reading => max(reading, 0))), frame_seconds: 1.0 }
   scene.rule_out(holds, (frame, _, _) => ramp[frame] == gap)
   scene
-}
-
-// A pixel's slope and uncertainty to two decimals, and its flags.
-fn shown(images: Images, at: Int = 0) -> (Text, u32) {
-  (slope, uncertainty) = (F64(images.slope[at]), F64(images.uncertainty[at]))
-  ("{slope.to_fixed(2)} ± {uncertainty.to_fixed(2)}", images.flags[at])
 }
 
 const faint = [1000, 1005, gap, 1015, 1020, 1025, 1030]
@@ -115,17 +110,12 @@ fn losing(lost: Int) -> Scene {
   Scene { ..scene, reading_flags: [], lost_frames: List.filled_by(10, frame => frame == lost) }
 }
 
-fn expect_field(scene: Scene, lit: Str, flags: u32) {
-  images = scene.fit()
-  for at in 0..48 * 48 {
-    expect images.flags[at] == flags
-    expect not scene.is_lit(at % 48, at / 48) or shown(images, at).0 == lit
-  }
-}
+const right = Expected { slope: 5.0, uncertainty: 1.23 }
 
 test "drift is measured across a frame that's ruled out, by either means or both" {
   lost = losing(5)
-  expect_field(lost, "5.00 ± 1.23", 0)
+  expect_lit(lost, right)
+  expect_flags(lost, (_, _) => 0)
   images = lost.fit()
   for at in 0..48 * 48 {
     expect lost.is_lit(at % 48, at / 48) or shown(images, at).0 == "0.00 ± 1.10"
@@ -136,39 +126,38 @@ test "drift is measured across a frame that's ruled out, by either means or both
   expect Images { ..flagged.fit(), reading_flags: [] } == images
 }
 
-test "a lost first frame leaves no drift unmeasured" { expect_field(losing(0), "5.00 ± 1.42", 0) }
+test "a lost first frame leaves no drift unmeasured" {
+  expect_lit(losing(0), Expected { ..right, uncertainty: 1.42 })
+  expect_flags(losing(0), (_, _) => 0)
+}
 
 test "the rest of a pool measures the drift that a packet of its rows missed" {
   var scene = field()
   scene.rule_out(0, (frame, _, y) => frame == 5 and y < 4)
-  expect_field(scene, "5.00 ± 1.23", 0)
+  expect_lit(scene, right)
+  expect_flags(scene, (_, _) => 0)
 }
 
 // README.md gives this limit.
 test "a pool that's all ruled out in a frame that isn't skipped is unmeasured" {
   var scene = field()
   scene.rule_out(0, (frame, x, _) => frame == 5 and not (4 <= x < 44))
-  expect_field(scene, "5.00 ± 1.23", flag_drift_unmeasured)
+  expect_lit(scene, Expected { ..right, flags: flag_drift_unmeasured })
+  expect_flags(scene, (_, _) => flag_drift_unmeasured)
 }
 
 test "a packet of rows leaves just those unmeasured whose whole pool it has" {
   var scene = field()
   scene.rule_out(0, (frame, _, y) => frame == 5 and 20 <= y <= 30)
-  for at, flags in scene.fit().flags {
-    expect flags == if at / 48 == 25 { flag_drift_unmeasured } else { 0 }
-  }
+  expect_flags(scene, (_, y) => if y == 25 { flag_drift_unmeasured } else { 0 })
 }
 
 test "a hit on the border during a lost frame is cut, and stays out of the drift" {
   // The track has just under half of a row's pool, which is too many to pass for outliers.
   var scene = losing(5)
   scene.add((frame, x, y) => if frame > 5 and x < 4 and 15 <= y < 25 { 300 } else { 0 })
-  images = scene.fit()
-  for at in 0..48 * 48 {
-    (x, y) = (at % 48, at / 48)
-    expect images.flags[at] == if x < 4 and 15 <= y < 25 { flag_jump } else { 0 }
-    expect not scene.is_lit(x, y) or shown(images, at).0 == "5.00 ± 1.23"
-  }
+  expect_lit(scene, right)
+  expect_flags(scene, (x, y) => if x < 4 and 15 <= y < 25 { flag_jump } else { 0 })
 }
 
 test "reading flags or lost frames of the wrong size are refused, and nothing is written" {

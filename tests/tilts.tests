@@ -4,6 +4,7 @@ import ../core/layout { Border, Layout }
 import ../core/quality {
   flag_bad_calibration, flag_do_not_use, flag_drift_unmeasured, flag_jump, flag_unknown,
 }
+import ./checks { Expected, expect_each_lit, expect_flags, expect_lit }
 import ./scene { Scene, square }
 
 // Ten frames. From frame 5 on, row y reads `drift(y)` more.
@@ -15,17 +16,10 @@ fn tilted(layout: Layout, drift: fn(Int) -> Int, light: Int = 5) -> Scene {
 
 const only_sides = Layout { ..square, border: Border { left: 4, right: 4 } }
 
-fn expect_lit(scene: Scene, slope: F32, flags: u32 = 0) {
-  images = scene.fit()
-  for pixel in 0..scene.flags.size {
-    if not scene.is_lit(pixel % scene.width, pixel / scene.width) { continue }
-    expect images.flags[pixel] == flags
-    expect images.slope[pixel].is_near(slope, 0.005)
-  }
-}
+const faint = Expected { slope: 5.0, uncertainty: 1.23 }
 
 test "a tilt is subtracted in the outermost rows too" {
-  expect_lit(tilted(each(square, only_sides), y => 40 * y), 5.0)
+  expect_lit(tilted(each(square, only_sides), y => 40 * y), faint)
 }
 
 test "a tilt is subtracted around rows whose side pixels are ruled out" {
@@ -34,27 +28,14 @@ test "a tilt is subtracted around rows whose side pixels are ruled out" {
     for x in [0, 1, 2, 3, 44, 45, 46, 47] { scene.flags[y * 48 + x] = flag_do_not_use }
   }
 
-  expect_lit(scene, 5.0)
-}
-
-// Expects each lit pixel to have the slope and uncertainty, to two decimals, and the flags that
-// `expected(x, y)` gives.
-fn expect_each_lit(scene: Scene, expected: fn(Int, Int) -> (Text, u32)) {
-  images = scene.fit()
-  for pixel, flags in images.flags {
-    (x, y) = (pixel % scene.width, pixel / scene.width)
-    (slope, uncertainty) = (F64(images.slope[pixel]), F64(images.uncertainty[pixel]))
-    if scene.is_lit(x, y) {
-      expect ("{slope.to_fixed(2)} ± {uncertainty.to_fixed(2)}", flags) == expected(x, y)
-    }
-  }
+  expect_lit(scene, faint)
 }
 
 test "a tilt that comes in a lost frame is subtracted" {
   var scene = tilted(square, y => 40 * y)
   scene.readings[5 * 48 * 48..6 * 48 * 48].fill(65_535)
   scene.lost_frames = List.filled_by(10, frame => frame == 5)
-  expect_each_lit(scene, (_, _) => ("5.00 ± 1.23", 0))
+  expect_lit(scene, faint)
 }
 
 test "a row whose whole pool is ruled out is flagged, and still has the tilt subtracted" {
@@ -63,23 +44,25 @@ test "a row whose whole pool is ruled out is flagged, and still has the tilt sub
     for x in [0, 1, 2, 3, 44, 45, 46, 47] { scene.flags[y * 48 + x] = flag_do_not_use }
   }
 
-  expect_each_lit(scene, (_, y) => ("5.00 ± 1.23", if y == 25 { flag_drift_unmeasured } else { 0 }))
+  expect_each_lit(scene, (_, y) => {
+    Expected { ..faint, flags: if y == 25 { flag_drift_unmeasured } else { 0 } }
+  })
 }
 
 test "a tilt is subtracted in a stripe, whose inner channels take the mean of the others' drift" {
   var scene = tilted(Layout { ..only_sides, channels: 4 }, y => 40 * y)
   scene.add((frame, x, _) => [20, 30, 0, -10][x / 12] * frame)
   expect_each_lit(scene, (x, _) => match x / 12 {
-    1 => ("30.00 ± 1.74", flag_drift_unmeasured)
-    2 => ("0.00 ± 1.10", flag_drift_unmeasured)
-    else => ("5.00 ± 1.23", 0)
+    1 => Expected { slope: 30.0, uncertainty: 1.74, flags: flag_drift_unmeasured }
+    2 => Expected { slope: 0.0, uncertainty: 1.10, flags: flag_drift_unmeasured }
+    else => faint
   })
 }
 
 test "a tilt is subtracted in an exposure of two frames" {
   var scene = Scene.steady(square, 2, 100)
   scene.add((frame, _, y) => 40 * y * frame)
-  expect_each_lit(scene, (_, _) => ("100.00 ± 15.81", 0))
+  expect_lit(scene, Expected { slope: 100.0, uncertainty: 15.81 })
 }
 
 test "under a tilt, a hit on a border with no read noise is cut, and marks no reading" {
@@ -90,12 +73,14 @@ test "under a tilt, a hit on a border with no read noise is cut, and marks no re
     if not scene.is_lit(pixel % 48, pixel / 48) { scene.read_noise[pixel] = F32.nan() }
   }
 
-  expect_each_lit(scene, (_, _) => ("5.00 ± 1.23", 0))
-  images = scene.fit()
-  expect images.reading_flags.all(flags => flags == 0)
-  for pixel, flags in images.flags {
-    expect scene.is_lit(pixel % 48, pixel / 48) or flags == (flag_bad_calibration | flag_unknown)
-  }
+  expect_lit(scene, faint)
+  expect_flags(scene, (x, y) => if scene.is_lit(x, y) {
+    0
+  } else {
+    flag_bad_calibration | flag_unknown
+  })
+
+  expect scene.fit().reading_flags.all(flags => flags == 0)
 }
 
 type Loss = ruled_out | one_reading | hit
@@ -112,7 +97,7 @@ test "under a tilt, losing two opposite corners spoils nothing else" {
     })
   }
 
-  expect_lit(scene, 100.0)
+  expect_lit(scene, Expected { slope: 100.0 })
   for pixel, flags in scene.fit().flags {
     expect ((flags & flag_jump) != 0) == (loss is :hit and corners.has(pixel))
   }
@@ -125,7 +110,8 @@ test "with no side columns, a tilt is left in, or is taken for jumps" {
   expect images.flags.all(flags => flags == 0)
   expect images.slope[4 * 48].is_near(2.06, 0.005) and images.slope[43 * 48].is_near(7.91, 0.005)
 
-  expect_lit(tilted(ends, y => 500 + 4 * y), 5.0, flag_jump | flag_drift_unmeasured)
+  steep = tilted(ends, y => 500 + 4 * y)
+  expect_lit(steep, Expected { slope: 5.0, flags: flag_jump | flag_drift_unmeasured })
 }
 
 // The slope and flags of the middle of each lit row.
