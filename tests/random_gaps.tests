@@ -1,12 +1,12 @@
-// Draws gaps in the border, and checks that the rest of it still measures the drift.
+// Draws the loss of top and bottom pixels, and checks that the rest of the border still measures
+// the drift.
 
 import random
 
 import ../core/layout { Border, Layout }
-import ../core/quality { flag_do_not_use }
 import ./checks { Expected, expect_lit }
 import ./drawing { light, lit_scene }
-import ./scene { Scene }
+import ./scene { Loss, Scene }
 
 // Each channel and each row has its own drift. There's no noise, so the right slope is exact.
 fn exact_scene(channels: Int, channel_width: Int, edit rng: random.Rng) -> Scene {
@@ -29,14 +29,9 @@ fn exact_scene(channels: Int, channel_width: Int, edit rng: random.Rng) -> Scene
   scene
 }
 
-// The pixels are ruled out, or else they saturate together.
-fn lose(edit scene: Scene, columns: [Int], y: Int, edit rng: random.Rng) {
-  if rng.chance(0.5) {
-    for x in columns { scene.flags[y * scene.width + x] = flag_do_not_use }
-  } else {
-    frame = rng.between(0, scene.frames - 1)
-    for x in columns { scene.set(frame, x, y, 65_535) }
-  }
+// A loss that leaves a pixel no more rises.
+fn lasting_loss(scene: Scene, edit rng: random.Rng) -> Loss {
+  if rng.chance(0.5) { :pixel_ruled_out } else { :saturated(rng.between(0, scene.frames - 1)) }
 }
 
 fn end_rows(scene: Scene) -> List<Int> {
@@ -49,7 +44,9 @@ test "one channel needs nothing from its top and bottom rows" (seed: u64) {
   share = each(0.5, 1.0)
   for y in end_rows(scene) {
     for x in 0..scene.width {
-      if rng.chance(share) { lose(edit scene, [x], y, edit rng) }
+      if rng.chance(share) {
+        scene.lose(y * scene.width + x, lasting_loss(scene, edit rng))
+      }
     }
   }
 
@@ -77,7 +74,8 @@ test "gaps in the top and bottom rows bias no channel, so long as one of those r
       }
 
       if rng.chance(shares[x * scene.channels / width]) {
-        lose(edit scene, [x, x + 1], y, edit rng)
+        loss = lasting_loss(scene, edit rng)
+        for column in [x, x + 1] { scene.lose(y * width + column, loss) }
       }
     }
   }

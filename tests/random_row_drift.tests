@@ -5,7 +5,7 @@ import random
 import ../core/layout { Border, Layout }
 import ../core/quality { flag_do_not_use, flag_drift_unmeasured }
 import ./drawing { lit_scene, true_slope }
-import ./scene { Images, Scene, all_round }
+import ./scene { Hit, Images, Loss, Scene, all_round }
 
 // A frame with side columns, in which each channel has a pool. Only the channels drift so far, and
 // there's no noise.
@@ -73,21 +73,22 @@ fn a_few(scene: Scene, edit rng: random.Rng) -> List<Int> {
 
 // Each pixel is ruled out, loses a reading or saturates, or it's hit if half of a row's pool isn't
 // lost.
-fn lose(edit scene: Scene, pixels: [Int], edit rng: random.Rng) {
+fn lose_in_any_way(edit scene: Scene, pixels: [Int], edit rng: random.Rng) {
   crowded = row_pools(scene).filter(pool => 2 * pool.count(pixel => pixels.has(pixel)) >= pool.size)
   for pixel in pixels {
     at = rng.between(1, scene.frames - 1)
-    place = (pixel % scene.width, pixel / scene.width)
-    match rng.below(if crowded.any(pool => pool.has(pixel)) { 3 } else { 5 }) {
-      0 => scene.flags[pixel] = flag_do_not_use
-      1 => scene.rule_out(0, (frame, x, y) => frame == at and (x, y) == place)
-      2 => scene.set(at, place.0, place.1, 65_535)
+    loss: Loss = match rng.below(if crowded.any(pool => pool.has(pixel)) { 3 } else { 5 }) {
+      0 => :pixel_ruled_out
+      1 => :reading_ruled_out(at)
+      2 => :saturated(at)
       else => {
         // Two hits that differed by less than the noise could move the tilt by as little.
         counts = 1000 * rng.between(3, 9) * if rng.chance(0.7) { 1 } else { -1 }
-        scene.add((frame, x, y) => if frame >= at and (x, y) == place { counts } else { 0 })
+        :hit(Hit { frame: at, counts })
       }
     }
+
+    scene.lose(pixel, loss)
   }
 }
 
@@ -113,7 +114,7 @@ test "a tilt is subtracted in every row, and isn't a jump, though a few border p
   tilts = List.filled_by(scene.frames, _ => rng.between(-steepest, steepest))
   scene.add((frame, _, y) => tilts[frame] * y)
   lost = a_few(scene, edit rng)
-  lose(edit scene, lost, edit rng)
+  lose_in_any_way(edit scene, lost, edit rng)
 
   images = scene.fit()
   for y, pool in row_pools(scene) {
@@ -152,7 +153,7 @@ test "however the rows drift, losing a few border pixels spoils no row that has 
   for _ in 0..10 {
     var scene = ragged_scene(edit rng)
     lost = a_few(scene, edit rng)
-    lose(edit scene, lost, edit rng)
+    lose_in_any_way(edit scene, lost, edit rng)
     expect_measured_rows_right(scene, lost)
   }
 }

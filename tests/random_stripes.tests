@@ -1,9 +1,9 @@
-// Draws stripes with gaps in their side columns, and compares the fit with what was put in.
+// Draws stripes that lose some of their side pixels, and compares the fit with what was put in.
 
 import random
 
 import ../core/layout { Border, Layout }
-import ../core/quality { flag_do_not_use, flag_drift_unmeasured }
+import ../core/quality { flag_drift_unmeasured }
 import ./drawing { light, lit_scene }
 import ./scene { Scene }
 
@@ -20,7 +20,7 @@ fn still_stripe(edit rng: random.Rng) -> Scene {
 // Pixels are ruled out or saturate. A channel may lose all of its pool at once. Until then it keeps
 // one row that all channels share, and that may be the only one. Returns the first frame in which
 // each pixel has no rise to give, which is 0 if it's lit.
-fn make_gaps(edit scene: Scene, edit rng: random.Rng) -> List<Int> {
+fn lose_side_pixels(edit scene: Scene, edit rng: random.Rng) -> List<Int> {
   (frames, whole) = (scene.frames, rng.below(scene.height))
   var ends = List.filled(scene.flags.size, 0)
   for channel in 0..scene.channels {
@@ -34,9 +34,9 @@ fn make_gaps(edit scene: Scene, edit rng: random.Rng) -> List<Int> {
       end = if is_lost { rng.between(0, max(last - 1, 0)) } else { last }
       ends[pixel] = end
       if end == 0 {
-        scene.flags[pixel] = flag_do_not_use
+        scene.lose(pixel, :pixel_ruled_out)
       } else if end < frames {
-        scene.set(end, x, y, 65_535)
+        scene.lose(pixel, :saturated(end))
       }
     }
   }
@@ -58,7 +58,7 @@ fn expect_true_slopes(seed: u64) {
   })
 
   scene.add((frame, x, y) => by_channel[frame][x * channels / width] + by_row[frame][y])
-  ends = make_gaps(edit scene, edit rng)
+  ends = lose_side_pixels(edit scene, edit rng)
   shown = List.filled_by(frames, frame => {
     List.filled_by(ends.size, pixel => pixel).filter(pixel => frame < ends[pixel])
   })

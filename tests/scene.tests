@@ -2,6 +2,7 @@
 
 import ../core/inputs { Calibration, Options, Stack }
 import ../core/layout { Border, Layout }
+import ../core/quality { flag_do_not_use }
 import ../ramps
 
 pub data Scene {
@@ -99,6 +100,21 @@ pub fn Scene.rule_out(edit self, holds: u16, is_out: fn(Int, Int, Int) -> Bool) 
       @readings[i] = holds
       @reading_flags[i] |= 1
     }
+  }
+}
+
+// How a border pixel can be lost to the drift, and in which frame.
+pub type Loss = pixel_ruled_out | reading_ruled_out(Int) | saturated(Int) | hit(Hit)
+pub data Hit { frame: Int, counts: Int }
+
+pub fn Scene.lose(edit self, pixel: Int, loss: Loss) {
+  place = (pixel % @width, pixel / @width)
+  match loss {
+    :pixel_ruled_out => @flags[pixel] = flag_do_not_use
+    :reading_ruled_out(at) => @rule_out(0, (frame, x, y) => frame == at and (x, y) == place)
+    :saturated(at) => @set(at, place.0, place.1, 65_535)
+    :hit(hit) =>
+      @add((frame, x, y) => if frame >= hit.frame and (x, y) == place { hit.counts } else { 0 })
   }
 }
 

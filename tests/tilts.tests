@@ -5,7 +5,7 @@ import ../core/quality {
   flag_bad_calibration, flag_do_not_use, flag_drift_unmeasured, flag_jump, flag_unknown,
 }
 import ./checks { Expected, expect_each_lit, expect_flags, expect_lit }
-import ./scene { Scene, square }
+import ./scene { Hit, Loss, Scene, square }
 
 // Ten frames. From frame 5 on, row y reads `drift(y)` more.
 fn tilted(layout: Layout, drift: fn(Int) -> Int, light: Int = 5) -> Scene {
@@ -83,23 +83,21 @@ test "under a tilt, a hit on a border with no read noise is cut, and marks no re
   expect scene.fit().reading_flags.all(flags => flags == 0)
 }
 
-type Loss = ruled_out | one_reading | hit
-
 test "under a tilt, losing two opposite corners spoils nothing else" {
-  (tilt, loss) = (each(8, 2), each(Loss.all))
+  tilt = each(8, 2)
+  (upper, lower) = each(
+    (Loss.pixel_ruled_out, Loss.pixel_ruled_out),
+    (:reading_ruled_out(5), :reading_ruled_out(5)),
+    (:hit(Hit { frame: 5, counts: 5000 }), :hit(Hit { frame: 5, counts: -3000 })),
+  )
+
   var scene = tilted(Layout { ..square, width: 128, height: 128, channels: 4 }, y => tilt * y, 100)
   corners = [127, 127 * 128]
-  match loss {
-    :ruled_out => for pixel in corners { scene.flags[pixel] = flag_do_not_use }
-    :one_reading => scene.rule_out(0, (frame, x, y) => frame == 5 and corners.has(y * 128 + x))
-    :hit => scene.add((frame, x, y) => {
-      if frame < 5 or not corners.has(y * 128 + x) { 0 } else if y == 0 { 5000 } else { -3000 }
-    })
-  }
-
+  scene.lose(corners[0], upper)
+  scene.lose(corners[1], lower)
   expect_lit(scene, Expected { slope: 100.0 })
   for pixel, flags in scene.fit().flags {
-    expect ((flags & flag_jump) != 0) == (loss is :hit and corners.has(pixel))
+    expect ((flags & flag_jump) != 0) == (upper is :hit(_) and corners.has(pixel))
   }
 }
 
