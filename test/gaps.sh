@@ -1,5 +1,7 @@
 #!/bin/sh
 # Runs the simulations in C that rule readings out. It runs in the package's folder.
+# They're apart from hosts.sh so that each script takes well under a minute. Scripts run side by side,
+# so this one builds the library in a folder of its own.
 set -eu
 
 out=dist/with-gaps

@@ -149,3 +149,21 @@ test "a hot border pixel is taken for drift until it's ruled out, and shows in i
   scene.flags[24 * 48 + 1] = flag_do_not_use
   expect scene.fit().slope[24 * 48 + 24] == 0.0
 }
+
+// README.md gives this limit.
+test "with nonlinearity, an offset in the first frame stays in unless it's in the bias" {
+  ramp = [5500, 10_381, 15_045, 19_518, 23_822, 27_974, 31_991, 35_884, 39_664, 43_340]
+  (bias, slope, uncertainty) = each((F32(5000), 5020.95, 16.77), (5500.0, 4999.93, 16.74))
+  scene = Scene {
+    ..Scene.new(2, 1, 10, (frame, x, _) => if x == 0 { 5500 } else { ramp[frame] }),
+    border: Border { left: 1 },
+    frame_seconds: 1.0,
+    bias: [bias, bias],
+    nonlinearity: [0.000005, 0.000005],
+  }
+
+  images = scene.fit()
+  expect images.flags == [0, 0]
+  expect F64(images.slope[1]).is_near(slope, 0.005)
+  expect F64(images.uncertainty[1]).is_near(uncertainty, 0.005)
+}

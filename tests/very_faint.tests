@@ -1,8 +1,7 @@
-// Limits that README.md gives, with its sizes.
+// Pixels that collect only a few electrons in all.
 
 import random
 
-import ../core/layout { Border }
 import ./scene { Scene }
 
 fn poisson(mean: F64, edit rng: random.Rng) -> Int {
@@ -15,6 +14,7 @@ fn poisson(mean: F64, edit rng: random.Rng) -> Int {
   count
 }
 
+// README.md gives these sizes.
 test "very faint slopes are right in a plain mean, but not weighted by their own uncertainties" {
   set_time_limit(120s)
   (pixels, light) = (20_000, 0.04)
@@ -49,20 +49,3 @@ fn mean(values: [F64]) -> F64 {
 }
 
 fn rms(values: [F64]) -> F64 { mean(values.map(value => value * value)).sqrt() }
-
-test "with nonlinearity, an offset in the first frame stays in unless it's in the bias" {
-  ramp = [5500, 10_381, 15_045, 19_518, 23_822, 27_974, 31_991, 35_884, 39_664, 43_340]
-  (bias, slope, uncertainty) = each((F32(5000), 5020.95, 16.77), (5500.0, 4999.93, 16.74))
-  scene = Scene {
-    ..Scene.new(2, 1, 10, (frame, x, _) => if x == 0 { 5500 } else { ramp[frame] }),
-    border: Border { left: 1 },
-    frame_seconds: 1.0,
-    bias: [bias, bias],
-    nonlinearity: [0.000005, 0.000005],
-  }
-
-  images = scene.fit()
-  expect images.flags == [0, 0]
-  expect F64(images.slope[1]).is_near(slope, 0.005)
-  expect F64(images.uncertainty[1]).is_near(uncertainty, 0.005)
-}
