@@ -5,9 +5,19 @@ set -eu
 stet build --lib c ramps.stet -o dist/c
 
 compile() {
-  cc -O2 -Wall -Wextra -Werror -iquote dist/c "hosts/c/$1.c" dist/c/ramps_rt.c dist/c/libramps.a \
-    -pthread -lm -o "dist/$1"
+  cc -O2 -Wall -Wextra -Werror -iquote dist/c "${2:-hosts/c}/$1.c" dist/c/ramps_rt.c \
+    dist/c/libramps.a -pthread -lm -o "dist/$1"
 }
+
+# Prints README.md's block of code in this language.
+from_readme() {
+  sed -n '/^```'"$1"'$/,/^```$/p' README.md | grep -v '^```'
+}
+
+from_readme c > dist/example.c
+compile example dist
+dist/example > dist/example.txt
+from_readme text | diff - dist/example.txt
 
 compile first
 dist/first > dist/first.txt

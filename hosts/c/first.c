@@ -1,4 +1,4 @@
-// The smallest caller: four pixels, each read five times. It fits them as they are, again to see how
+// A small caller: four pixels, each read five times. It fits them as they are, again to see how
 // full they got, and once more after losing a frame and one more reading.
 #include "ramps.h"
 #include <stdio.h>
