@@ -47,11 +47,17 @@ pub fn chain_by_means(
     channel => tally_rows(layout, samples, rows, all_rows, channel, average),
   )
   means = means_less(by_channel, List<F64?>.filled(layout.height, none))
-  chain(by_channel, means, List.filled(layout.height, Tally {}), mean_gap, (shown, own, step) => {
-    var sum = shown
-    if own.mean() is some(rise) { sum.add(rise - step, own.weight) }
-    sum
-  })
+  chain(
+    by_channel,
+    means,
+    List.filled(layout.height, Tally {}),
+    mean_difference,
+    (shown, own, step) => {
+      var sum = shown
+      if own.mean() is some(rise) { sum.add(rise - step, own.weight) }
+      sum
+    },
+  )
 }
 
 // A guess at each channel's step that no drift of rows can move. It goes by medians, so no row has
@@ -66,12 +72,12 @@ pub fn chain_by_medians(layout: Layout, samples: Samples) -> List<F64?> {
     List.filled_by(layout.channels, channel => row_medians(layout, samples, pooled, channel))
   medians = by_channel.map(rises => median(rises.filter_map(rise => rise)))
   unknown = List<F64?>.filled(pooled.size, none)
-  chain(by_channel, medians, unknown, median_gap, (shown, own, step) => {
+  chain(by_channel, medians, unknown, median_difference, (shown, own, step) => {
     shown else own.map(rise => rise - step)
   })
 }
 
-// Takes the channels one at a time, and gives each its `gap` from what the earlier ones have
+// Takes the channels one at a time, and gives each its `difference` from what the earlier ones have
 // `shown` of the rows' drift. `learn` then adds what it shows of a row, less its step.
 //
 // `by_channel` has each channel's rise in each row, and `alone` has its step if it's not compared.
@@ -79,7 +85,7 @@ fn chain<Row: Plain>(
   by_channel: [List<Row>],
   alone: [F64?],
   take shown: List<Row>,
-  gap: fn([Row], [Row]) -> F64?,
+  difference: fn([Row], [Row]) -> F64?,
   learn: fn(Row, Row, F64) -> Row,
 ) -> List<F64?> {
   proved require by_channel.size == alone.size
@@ -97,9 +103,9 @@ fn chain<Row: Plain>(
 
     // If none has a row in common with the earlier ones, the first keeps the step that it has
     // alone.
-    next = waiting.find_where(channel => gap(by_channel[channel], shown) is not none)
+    next = waiting.find_where(channel => difference(by_channel[channel], shown) is not none)
     channel = waiting.remove(next else 0)
-    steps[channel] = gap(by_channel[channel], shown) else alone[channel]
+    steps[channel] = difference(by_channel[channel], shown) else alone[channel]
     step = steps[channel] else continue
     for at, own in by_channel[channel] { shown[at] = learn(shown[at], own, step) }
   }
@@ -108,27 +114,30 @@ fn chain<Row: Plain>(
 }
 
 // How far a channel's rises are above the others', in the rows that both have.
-fn mean_gap(channel: [Tally], others: [Tally]) -> F64? {
+fn mean_difference(channel: [Tally], others: [Tally]) -> F64? {
   proved require channel.size == others.size
 
-  var gaps = Tally {}
+  var differences = Tally {}
   for y, own in channel {
     other = others[y]
-    gap = (own.mean() else continue) - (other.mean() else continue)
+    difference = (own.mean() else continue) - (other.mean() else continue)
 
-    // A gap counts by the inverse of its variance.
-    gaps.add(gap, 1.0 / (1.0 / own.weight + 1.0 / other.weight))
+    // A difference counts by the inverse of its variance.
+    differences.add(difference, 1.0 / (1.0 / own.weight + 1.0 / other.weight))
   }
 
-  gaps.mean()
+  differences.mean()
 }
 
-fn median_gap(channel: [F64?], others: [F64?]) -> F64? {
+fn median_difference(channel: [F64?], others: [F64?]) -> F64? {
   proved require channel.size == others.size
 
-  var gaps = List<F64>()
-  for at, own in channel { gaps.push((own else continue) - (others[at] else continue)) }
-  median(gaps)
+  var differences = List<F64>()
+  for at, own in channel {
+    differences.push((own else continue) - (others[at] else continue))
+  }
+
+  median(differences)
 }
 
 // A channel's median rise in each of the rows `pooled`.
