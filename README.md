@@ -141,8 +141,9 @@ channel or one row.
   `row_smoothing` rows above and below it, which makes eleven rows by default.
 
 A border pixel counts until it first saturates, unless you flag it `do_not_use`. The border is searched
-for jumps before the drift is settled, and a rise that's cut is left out of every pool. If clear hits
-strike fewer than half of a pool in one frame, only the struck pixels are flagged for jumps.
+for jumps before the drift is settled, and a rise that's cut is left out of every pool. If
+[clear hits](#hits-in-the-border) strike fewer than half of a pool in one frame, only the struck pixels
+are flagged for jumps.
 
 Losing a few border pixels, to flags or to hits, leaves the drift measured while their pools are nearly
 whole, however far apart the rows have drifted. If a pool has no rise left in some frame, its channel or
@@ -325,8 +326,8 @@ own slope, which is 49.4 there. So look for border pixels whose slopes are far f
 `do_not_use`, and fit again.
 
 **Channels are only compared within a row.** If their pools have no usable row in common, even by way of
-other channels, or only rows that are far outliers, the rows' drift is taken for a
-difference between the channels. When you rule out border pixels, leave some rows whole.
+other channels, or only rows that are far outliers, the rows' drift is taken for a difference between the
+channels. When you rule out border pixels, leave some rows whole.
 
 **An offset that's already in the first frame isn't subtracted,** because drift counts from the first
 frame that isn't skipped. That includes drift that came during lost frames at the start. It does no
