@@ -24,7 +24,7 @@ import ./rules/answer { answer_at, finding, is_listed, kept_of }
 import ./rules/fullness { fullness_at }
 import ./rules/levels { Curve, curve_of, lengths_of, reading_of, rises_of }
 import ./rules/offsets { channel_at, is_all_measured, offsets_of }
-import ./rules/readings { mark_at, mark_of }
+import ./rules/readings { mark_at }
 import ./rules/references { Search }
 
 // Whether two exposures differ in nothing but their readings, and how the same ones are ruled out.

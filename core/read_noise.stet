@@ -302,7 +302,6 @@ pub proof fn same_noise(a: Stack, b: Stack, given: ReadNoise, first: Drift, seco
   claim identical(given.measured(a, first), given.measured(b, second))
 
   earlier = frames_before(a)
-  prove identical(earlier, frames_before(b))
   prove every y, row in first.references {
     identical(
       row_spreads(a, given, first.steps, earlier, row),
@@ -311,8 +310,6 @@ pub proof fn same_noise(a: Stack, b: Stack, given: ReadNoise, first: Drift, seco
   } by {
     same_spreads(a, b, given, first.steps, earlier, row, second.references[y])
   }
-
-  prove identical(spreads(a, given, first), spreads(b, given, second))
 }
 
 proof fn same_spreads(
@@ -338,6 +335,7 @@ proof fn same_spreads(
     row_spreads(b, given, steps, earlier, second),
   )
 
+  // These are all that a spread takes from the readings.
   prove every at, reference in first {
     identical(rises_of(reference, a, earlier), rises_of(second[at], b, earlier))
   }

@@ -99,7 +99,6 @@ fn chain<Row: Plain>(
   while not waiting.is_empty() {
     decreases waiting.size
     invariant every other in waiting { 0 <= other < alone.size and alone[other] is not none }
-    invariant every other, step in steps { step is none or alone[other] is not none }
 
     // If none has a row in common with the earlier ones, the first keeps the step that it has
     // alone.

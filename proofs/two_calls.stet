@@ -109,7 +109,6 @@ proof fn same_after_search(
   prove every y, row in first {
     every at, reference in row { have_same_rises(a, b, reference, second[y][at]) }
   } by {
-    border_pixel_agrees(a, b, calibration, flags, column_of(a.layout, y, at), y)
     if not is_pixel_ruled_out(flags, reference.pixel) {
       same_jumps(
         a,
@@ -125,22 +124,6 @@ proof fn same_after_search(
 
     same_rise(a, b, calibration, flags, reference, second[y][at])
   }
-}
-
-proof fn border_pixel_agrees(
-  a: Stack,
-  b: Stack,
-  calibration: Calibration,
-  flags: [u32],
-  x: Int,
-  y: Int,
-) {
-  require borders_agree(a, b, calibration, flags),
-    0 <= x < a.layout.width,
-    0 <= y < a.layout.height,
-    not a.layout.is_lit(x, y)
-  claim is_pixel_ruled_out(flags, y * a.layout.width + x)
-    or agree_at(a, b, calibration, y * a.layout.width + x)
 }
 
 spec fn list_same_frames(first: [Size], second: [Size], frames: Int) -> Bool {
@@ -289,10 +272,6 @@ proof fn same_answer(
 
   same_saturation(a, b, calibration, pixel)
   prove identical(finding(a, calibration, pixel, kept), finding(b, calibration, pixel, kept))
-  prove every frame in 0..a.frames {
-    mark_of(a, calibration, pixel, kept, listed_a, frame)
-      == mark_of(b, calibration, pixel, kept, listed_b, frame)
-  }
 }
 
 proof fn same_saturation(a: Stack, b: Stack, calibration: Calibration, pixel: Int) {
